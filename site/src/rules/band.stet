@@ -77,6 +77,12 @@ pub fn Band.ids(self) -> List<Int> { List.filled_by(@players.size, id => id) }
 
 pub fn Band.name(self, id: Int) -> Text { @players[id].name() }
 
+pub fn Band.remember(edit self, id: Int, phrase: Phrase, take memory: Memory) {
+  require @has_player(id)
+
+  @players[id].memories[Int(phrase)] = memory
+}
+
 pub fn Band.give_new_pan(edit self, id: Int, voice: Voice) {
   require @has_player(id)
 

@@ -1,0 +1,35 @@
+// Small tunes and bands whose results can be worked out by hand.
+import ./band { Band }
+import ./memory { Beat, Memory, Slip }
+import ./tune { Note, Phrase, Tune, Voice, phrase_count }
+
+// One phrase, in which each of the four pans has one note on each of the eight beats.
+pub fn plain_tune() -> Tune {
+  var notes = List<Note>()
+  for beat in 0..8 {
+    for voice in Voice.all {
+      notes.push(Note { voice, step: beat * 4, pitch: 72 - 12 * Int(voice) + beat })
+    }
+  }
+
+  Tune { title: "Scales", tempo: 120, phrases: [:intro], written: List.filled(phrase_count, notes) }
+}
+
+// Reads a memory such as "..+.", where a dot is a right beat and a plus is a semitone too high.
+pub fn knowing(beats: Str) -> Memory {
+  slip = Beat.wrong(Slip { shift: 1, by: 0, evening: 0 })
+  Memory {
+    beats: beats.bytes.map(mark => if mark == '+' { slip } else { Beat.right }),
+    grip: :steady,
+  }
+}
+
+// The founders, of whom the first few know this much of the intro.
+pub fn band_knowing(intros: [Str]) -> Band {
+  var band = Band()
+  for id, beats in intros {
+    if not beats.is_empty() { band.remember(id, :intro, knowing(beats)) }
+  }
+
+  band
+}

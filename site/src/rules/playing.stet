@@ -1,0 +1,119 @@
+// Turns what the players remember into strokes of a stick. Strokes are all that the speakers sound,
+// and all that the judges are given.
+import json { Json }
+import ./band { Band, Pan }
+import ./memory { Memory, flawless }
+import ./tune { Note, Phrase, Tune }
+
+pub type Musician = arranger | player(Int)
+
+pub Musician is Json
+
+// `note` is what was really struck, `cents` is how far out of tune it rang, and `force` is a
+// percentage.
+pub data Stroke { by: Musician, note: Note, cents: Int, late_ms: Int, force: Int }
+
+// One time through a phrase.
+pub data Pass { phrase: Phrase, strokes: List<Stroke> }
+
+const arrangers_pan = Pan { number: 0, voice: :tenor }
+
+// A number from 0 to 100 that looks random, but is the same each time for the same pair. So a
+// recording sounds the same whenever it's played, and a pan's sour notes stay where they are.
+fn scatter(one: Int, other: Int) -> Int {
+  ((one * 37 + other * 59 + 11) * (other + 7)).floor_mod(101)
+}
+
+fn strike(by: Musician, pan: Pan, memory: Memory, written: Note) -> Stroke {
+  require written.beat() < memory.beats.size
+
+  pitch = written.pitch + memory.beats[written.beat()].shift()
+  Stroke {
+    by,
+    note: Note { ..written, pitch },
+    cents: pan.drift * (scatter(pan.number, pitch) - 50) / 50,
+    late_ms: memory.grip.latest_ms * scatter(pan.number, written.step) / 100,
+    force: memory.grip.force,
+  }
+}
+
+fn play(by: Musician, pan: Pan, memory: Memory, written: [Note]) -> List<Stroke> {
+  written.filter(note => note.beat() < memory.beats.size).map(note => strike(by, pan, memory, note))
+}
+
+// Whether this stroke is that written note, as someone with this memory was taught it.
+spec fn is_as_taught(stroke: Stroke, written: Note, memory: Memory) -> Bool {
+  beat = memory.beats.get(written.step / 4) else return false
+  stroke.note.voice == written.voice and stroke.note.step == written.step and match beat {
+    :right => stroke.note.pitch == written.pitch
+    :wrong(slip) => stroke.note.pitch == written.pitch + slip.shift
+  }
+}
+
+// Whether a player struck this on their own pan, from their own memory of the phrase.
+pub spec fn is_honest(stroke: Stroke, band: Band, tune: Tune, phrase: Phrase) -> Bool {
+  :player(id) = stroke.by else return false
+  player = band.players.get(id) else return false
+  pan = player.pan else return false
+  pan.voice == stroke.note.voice
+    and any written in tune.notes(phrase) { is_as_taught(stroke, written, player.memory(phrase)) }
+}
+
+fn own_part(band: Band, id: Int, tune: Tune, phrase: Phrase) -> List<Stroke> {
+  require band.has_player(id)
+  claim every stroke in result {
+    stroke.by == :player(id) and is_honest(stroke, band, tune, phrase)
+  }
+
+  // Every note that they've been taught is played, so they can't leave a mistake out.
+  claim if band.players[id].pan is some(pan) {
+    result.size == tune.part(phrase, pan.voice)
+      .count(note => note.step / 4 < band.players[id].memory(phrase).beats.size)
+  }
+
+  pan = band.players[id].pan else return []
+  play(:player(id), pan, band.players[id].memory(phrase), tune.part(phrase, pan.voice))
+}
+
+// These players play a phrase together, each taking their own pan's part.
+pub fn together(band: Band, ids: [Int], tune: Tune, phrase: Phrase) -> Pass {
+  require ids.all(id => band.has_player(id))
+  claim result.phrase == phrase
+  claim every stroke in result.strokes { is_honest(stroke, band, tune, phrase) }
+  claim every stroke in result.strokes { stroke.by is :player(id) and ids.has(id) }
+
+  Pass { phrase, strokes: ids.flat_map(id => own_part(band, id, tune, phrase)) }
+}
+
+// One musician plays a phrase's melody alone, as they do in a lesson.
+pub fn alone(band: Band, by: Musician, tune: Tune, phrase: Phrase) -> Pass {
+  claim result.phrase == phrase
+  claim every stroke in result.strokes { stroke.by == by }
+  claim if by is :player(id) {
+    every stroke in result.strokes {
+      band.players[id].pan is some(pan) and any written in tune.melody(phrase, pan.voice) {
+        is_as_taught(stroke, written, band.players[id].memory(phrase))
+      }
+    }
+  }
+
+  :player(id) = by else return Pass {
+    phrase,
+    strokes: play(by, arrangers_pan, flawless, tune.melody(phrase, :tenor)),
+  }
+
+  player = band.players[id]
+  pan = player.pan else return Pass { phrase, strokes: [] }
+  Pass { phrase, strokes: play(by, pan, player.memory(phrase), tune.melody(phrase, pan.voice)) }
+}
+
+// The whole band plays the tune as it would for the judges, with each phrase twice over.
+pub fn performance(band: Band, tune: Tune) -> List<Pass> {
+  claim every pass in result {
+    every stroke in pass.strokes { is_honest(stroke, band, tune, pass.phrase) }
+  }
+
+  tune.phrases
+    .flat_map(phrase => [phrase, phrase])
+    .map(phrase => together(band, band.ids(), tune, phrase))
+}
