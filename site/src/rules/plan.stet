@@ -1,0 +1,125 @@
+// Who does what on one evening.
+import json { Json }
+import ./band { Band }
+import ./people { arranger_name }
+import ./playing { Musician }
+import ./tune { Phrase }
+
+pub data Lesson { teacher: Musician, pupil: Int, phrase: Phrase }
+
+pub fn Lesson.involves(self, id: Int) -> Bool { @pupil == id or @teacher == :player(id) }
+
+// Nobody takes two lessons at once, or teaches while they learn, or teaches two phrases at once.
+fn can_share_an_evening(one: Lesson, other: Lesson) -> Bool {
+  not one.involves(other.pupil)
+    and not other.involves(one.pupil)
+    and (one.teacher != other.teacher or one.phrase == other.phrase)
+}
+
+// `crew` is the players who are away at the gig.
+pub type Plan { pub readonly crew: List<Int>, pub readonly lessons: List<Lesson> }
+  // Nobody is in a lesson and at the gig on the same evening.
+  // allow(slow-guard): a band has twelve players at most.
+  claim every lesson in @lessons {
+    every id in @crew { not lesson.involves(id) }
+  }
+  // allow(slow-guard): each player takes one lesson at most.
+  claim every later in 0..@lessons.size {
+    every earlier in 0..later { can_share_an_evening(@lessons[earlier], @lessons[later]) }
+  }
+
+pub Plan is Json
+
+pub fn Plan.new(crew: List<Int> = []) -> Plan { Plan { crew, lessons: [] } }
+
+pub table Objection | reason: Str {
+  no_pan            | "has no pan"
+  at_gig            | "is at the gig"
+  nothing_to_teach  | "hasn't been taught that phrase"
+  learning          | "is already in a lesson"
+  teaching          | "is already teaching"
+  full              | "has no room for another pupil"
+}
+
+pub fn name_of(band: Band, musician: Musician) -> Text {
+  if musician is :player(id) { band.name(id) } else { arranger_name }
+}
+
+// The arranger takes one pupil an evening, so most of the band has to learn from each other.
+pub fn seats(band: Band, teacher: Musician) -> Int {
+  if teacher is :player(id) { band.players[id].person.seats } else { 1 }
+}
+
+fn can_teach(band: Band, teacher: Musician, phrase: Phrase) -> Bool {
+  :player(id) = teacher else return true
+  band.has_pan(id) and band.players[id].memory(phrase).is_started()
+}
+
+// Whether everyone in the plan has a pan, and every teacher has something to teach.
+pub fn Plan.fits(self, band: Band) -> Bool {
+  @crew.all(id => band.has_pan(id))
+    and @lessons.all(
+      lesson => band.has_pan(lesson.pupil) and can_teach(band, lesson.teacher, lesson.phrase)
+    )
+}
+
+pub fn Plan.lesson_for(self, pupil: Int) -> Lesson? {
+  @lessons.first_where(lesson => lesson.pupil == pupil)
+}
+
+pub fn Plan.lessons_by(self, teacher: Musician) -> List<Lesson> {
+  @lessons.filter(lesson => lesson.teacher == teacher)
+}
+
+// Why this musician can't take one more pupil for this phrase.
+pub fn Plan.teacher_objection(self, band: Band, teacher: Musician, phrase: Phrase) -> Objection? {
+  if teacher is :player(id) {
+    if not band.has_pan(id) { return :no_pan }
+    if not can_teach(band, teacher, phrase) { return :nothing_to_teach }
+    if @crew.has(id) { return :at_gig }
+    if @lessons.any(lesson => lesson.pupil == id) { return :learning }
+  }
+
+  if @lessons.any(lesson => lesson.teacher == teacher and lesson.phrase != phrase) {
+    return :teaching
+  }
+
+  if @lessons_by(teacher).size >= seats(band, teacher) { return :full }
+  none
+}
+
+// Why this player can't take a lesson.
+pub fn Plan.pupil_objection(self, band: Band, pupil: Int) -> Objection? {
+  if not band.has_pan(pupil) { return :no_pan }
+  if @crew.has(pupil) { return :at_gig }
+  if @lessons.any(lesson => lesson.pupil == pupil) { return :learning }
+  if @lessons.any(lesson => lesson.teacher == :player(pupil)) { return :teaching }
+  none
+}
+
+pub fn Plan.allows(self, band: Band, lesson: Lesson) -> Bool {
+  lesson.teacher != :player(lesson.pupil)
+    and @teacher_objection(band, lesson.teacher, lesson.phrase) is none
+    and @pupil_objection(band, lesson.pupil) is none
+}
+
+// A lesson that isn't allowed is left out.
+pub fn Plan.add(edit self, band: Band, lesson: Lesson) {
+  claim @crew == old @crew
+  claim @lessons
+    == if (old self).allows(band, lesson) { old @lessons + [lesson] } else { old @lessons }
+  claim if (old self).fits(band) { @fits(band) }
+
+  if @allows(band, lesson) { @lessons.push(lesson) }
+}
+
+// The plan with this crew, and whichever of these lessons are still possible.
+pub fn rebuilt(band: Band, crew: [Int], lessons: [Lesson]) -> Plan {
+  require crew.all(id => band.has_pan(id))
+  claim result.crew == crew and result.fits(band)
+
+  var plan = Plan(crew: crew)
+  for lesson in lessons { plan.add(band, lesson) }
+
+  plan
+}

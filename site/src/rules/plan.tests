@@ -1,0 +1,40 @@
+import ./examples { band_knowing }
+
+fn lesson(teacher: Int, pupil: Int) -> Lesson {
+  Lesson { teacher: :player(teacher), pupil, phrase: :intro }
+}
+
+fn from_arranger(pupil: Int) -> Lesson { Lesson { teacher: :arranger, pupil, phrase: :intro } }
+
+test "the arranger takes one pupil, and a player as many as they have seats for" {
+  band = band_knowing(["", "...."])
+  expect rebuilt(band, [], [from_arranger(0), from_arranger(2)]).lessons == [from_arranger(0)]
+  plan = rebuilt(band, [], [lesson(1, 0), lesson(1, 2), lesson(1, 3)])
+  expect plan.lessons == [lesson(1, 0), lesson(1, 2)]
+  expect plan.teacher_objection(band, :player(1), :intro) == :full
+}
+
+test "each objection is given for its own reason" {
+  var band = band_knowing(["....", "....", "....", "....", "...."])
+  band.remember(0, :verse, band.players[0].memory(:intro))
+  plan = rebuilt(band, [3], [lesson(0, 1)])
+  as_pupils = band.ids().map(id => plan.pupil_objection(band, id)?.name else "free")
+  expect as_pupils == ["teaching", "learning", "free", "at_gig", "no_pan", "no_pan"]
+  as_teachers =
+    band.ids().map(id => plan.teacher_objection(band, :player(id), :intro)?.name else "free")
+  expect as_teachers == ["free", "learning", "free", "at_gig", "no_pan", "no_pan"]
+  expect plan.teacher_objection(band, :player(0), :verse) == :teaching
+  expect plan.teacher_objection(band, :player(2), :verse) == :nothing_to_teach
+}
+
+test "nobody teaches themselves, or someone who isn't in the band" {
+  band = band_knowing(["...."])
+  expect rebuilt(band, [], [lesson(0, 0), lesson(0, 6), lesson(-1, 1)]).lessons == []
+}
+
+test "a gig ends the lessons of those who go, and leaves the rest" {
+  band = band_knowing(["....", "...."])
+  lessons = [lesson(0, 2), from_arranger(1), lesson(0, 3)]
+  expect rebuilt(band, [0], lessons).lessons == [from_arranger(1)]
+  expect rebuilt(band, [1, 3], lessons).lessons == [lesson(0, 2)]
+}
