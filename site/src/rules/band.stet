@@ -83,6 +83,17 @@ pub fn Band.remember(edit self, id: Int, phrase: Phrase, take memory: Memory) {
   @players[id].memories[Int(phrase)] = memory
 }
 
+// The same players on the same pans, with new memories and some wear on each pan.
+pub fn Band.after_playing(self, memories: [List<Memory>], wear: [Drift]) -> Band {
+  players = List.filled_by(@players.size, id => Player {
+    person: @players[id].person,
+    pan: @players[id].pan.map(pan => pan.knocked(wear[id])),
+    memories: memories[id],
+  })
+
+  Band { players, pans_made: @pans_made }
+}
+
 pub fn Band.give_new_pan(edit self, id: Int, voice: Voice) {
   require @has_player(id)
 

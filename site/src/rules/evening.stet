@@ -1,0 +1,118 @@
+// One evening in the yard: what everyone learns, and the wear on their pans.
+import json { Json }
+import random
+import ./band { Band, Drift }
+import ./memory { Beat, Memory, Slip, flawless }
+import ./plan { Lesson, Plan }
+import ./playing { Musician }
+import ./tune { Phrase, beats_in_phrase }
+
+const private_lesson_bonus = 2
+const drift_for_each_percent = 6
+const phrases_drilled_alone = 2
+const yard_wear: Drift = 2
+const gig_wear: Drift = 8
+
+// `band` is the band as the evening began. What happens follows from these four, so an evening can
+// be heard again from them.
+pub data Evening { seed: Int, number: Int, band: Band, plan: Plan } where plan.fits(band)
+
+pub Evening is Json
+
+pub fn shown_by(band: Band, teacher: Musician, phrase: Phrase) -> Memory {
+  if teacher is :player(id) { band.players[id].memory(phrase) } else { flawless }
+}
+
+fn attention(band: Band, lesson: Lesson, is_private: Bool) -> Int {
+  band.players[lesson.pupil].person.ear.attention
+    + if is_private { private_lesson_bonus } else { 0 }
+}
+
+fn drift_of(band: Band, musician: Musician) -> Int {
+  if musician is :player(id) { band.players[id].pan?.drift else 0 } else { 0 }
+}
+
+// A note is harder to catch when either pan is out of tune.
+pub fn slip_percent(band: Band, lesson: Lesson) -> Int {
+  drift = drift_of(band, lesson.teacher) + drift_of(band, :player(lesson.pupil))
+  band.players[lesson.pupil].person.ear.slip_percent + drift / drift_for_each_percent
+}
+
+// What a pupil would know after this lesson if they misheard nothing.
+pub fn at_best(band: Band, lesson: Lesson, is_private: Bool) -> Memory {
+  shown = shown_by(band, lesson.teacher, lesson.phrase)
+  band.players[lesson.pupil].memory(lesson.phrase)
+    .taught(shown, attention(band, lesson, is_private), flawless.beats)
+}
+
+fn Evening.as_heard(self, lesson: Lesson) -> List<Beat> {
+  var rng = random.stream(@seed, @number * 100 + lesson.pupil)
+  var beats = List<Beat>()
+  for _ in 0..beats_in_phrase {
+    slip = Slip { shift: [-2, -1, 1, 2][rng.below(4)], by: lesson.pupil, evening: @number }
+    beats.push(if rng.below(100) < slip_percent(@band, lesson) { :wrong(slip) } else { :right })
+  }
+
+  beats
+}
+
+pub fn Evening.outcome(self, lesson: Lesson) -> Memory {
+  is_private = @plan.lessons_by(lesson.teacher).size == 1
+  shown = shown_by(@band, lesson.teacher, lesson.phrase)
+  had = @band.players[lesson.pupil].memory(lesson.phrase)
+  had.taught(shown, attention(@band, lesson, is_private), @as_heard(lesson))
+}
+
+// The players who rehearse, which is everyone who has a pan and isn't at the gig.
+pub fn Evening.in_yard(self) -> List<Int> {
+  claim every id in result { @band.has_pan(id) and not @plan.crew.has(id) }
+
+  @band.ids().filter(id => @band.has_pan(id) and not @plan.crew.has(id))
+}
+
+// A teacher drills the phrase that they teach, and someone who's left alone drills their shakiest.
+fn Evening.drills(self, id: Int) -> List<Phrase> {
+  if @plan.lessons_by(:player(id)).first() is some(lesson) { return [lesson.phrase] }
+  player = @band.players[id]
+  var shakiest = Phrase.all.filter(phrase => player.memory(phrase).is_started())
+  shakiest.sort_by(phrase => Int(player.memory(phrase).grip))
+  shakiest.truncate(phrases_drilled_alone)
+  shakiest
+}
+
+fn Evening.memory_after(self, id: Int, phrase: Phrase) -> Memory {
+  had = @band.players[id].memory(phrase)
+  if not @band.has_pan(id) or @plan.crew.has(id) { return had }
+  if @plan.lesson_for(id) is some(lesson) {
+    return if lesson.phrase == phrase { @outcome(lesson) } else { had }
+  }
+
+  if @drills(id).has(phrase) { had.drilled() } else { had }
+}
+
+pub fn Evening.band_after(self) -> Band {
+  claim result.players.size == @band.players.size
+
+  // Beats come only from a lesson in that very phrase, and each lesson has its outcome.
+  claim every id, player in @band.players {
+    every phrase: Phrase {
+      result.players[id].memory(phrase).beats == player.memory(phrase).beats
+        or any lesson in @plan.lessons { lesson.pupil == id and lesson.phrase == phrase }
+    }
+  }
+
+  claim every lesson in @plan.lessons {
+    result.players[lesson.pupil].memory(lesson.phrase) == @outcome(lesson)
+  }
+
+  // Whoever is at the gig, or has no pan, gets nothing from the rehearsal.
+  claim every id, player in @band.players {
+    if @plan.crew.has(id) or player.pan is none {
+      every phrase: Phrase { result.players[id].memory(phrase) == player.memory(phrase) }
+    }
+  }
+
+  memories = @band.ids().map(id => Phrase.all.map(phrase => @memory_after(id, phrase)))
+  wear = @band.ids().map(id => if @plan.crew.has(id) { gig_wear } else { yard_wear })
+  @band.after_playing(memories, wear)
+}

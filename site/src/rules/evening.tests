@@ -1,0 +1,63 @@
+import ./examples { band_knowing, knowing }
+import ./plan { rebuilt }
+
+fn lesson(teacher: Int, pupil: Int) -> Lesson {
+  Lesson { teacher: :player(teacher), pupil, phrase: :intro }
+}
+
+fn evening(band: Band, crew: [Int], lessons: [Lesson], seed: Int = 1) -> Evening {
+  Evening { seed, number: 3, band, plan: rebuilt(band, crew, lessons) }
+}
+
+fn intro_sizes(band: Band) -> List<Int> {
+  band.players.map(player => player.memory(:intro).beats.size)
+}
+
+test "a pupil catches what their ear allows, and two beats more if they're taught alone" {
+  band = band_knowing(["........"])
+  circle = evening(band, [], [lesson(0, 1), lesson(0, 2), lesson(0, 3)])
+  expect intro_sizes(circle.band_after()) == [8, 8, 4, 6, 0, 0]
+  expect intro_sizes(evening(band, [], [lesson(0, 2)]).band_after()) == [8, 0, 6, 0, 0, 0]
+}
+
+test "every pupil inherits the teacher's mistake" (seed: u32) {
+  after =
+    evening(band_knowing([".+......"]), [], [lesson(0, 1), lesson(0, 2)], seed: seed).band_after()
+  for id in [1, 2] {
+    expect after.players[id].memory(:intro).beats[1] == knowing("+").beats[0]
+  }
+}
+
+test "a beat is misheard about as often as the ear and the tuning say" {
+  // Kerwin's ear gives 13%, and the two pans are 22 and 38 cents out, which adds 10%.
+  band = band_knowing(["........"])
+  expect slip_percent(band, lesson(0, 2)) == 23
+  var slips = 0
+  for seed in 0..500 {
+    heard = evening(band, [], [lesson(0, 2)], seed: seed).outcome(lesson(0, 2))
+    expect heard.beats.all(beat => beat is :right | :wrong(Slip { by: 2, evening: 3, .. }))
+    slips += heard.wrong_count()
+  }
+
+  expect 620 < slips < 760
+}
+
+test "someone left alone drills their two shakiest phrases, and a teacher the one they teach" {
+  var band = Band()
+  for id in 0..6 {
+    band.remember(id, :intro, Memory { beats: [:right], grip: :settling })
+    for phrase in [Phrase.verse, :chorus, :jam] {
+      band.remember(id, phrase, Memory { beats: [:right] })
+    }
+  }
+
+  after = evening(band, [3], [lesson(0, 1)]).band_after()
+  grips = after.players.map(player => player.memories[..4].map(memory => Int(memory.grip)))
+  expect grips[..5] == [[2, 0, 0, 0], [2, 0, 0, 0], [1, 1, 1, 0], [1, 0, 0, 0], [1, 0, 0, 0]]
+}
+
+test "the road to a gig is harder on a pan than the yard is" {
+  tonight = evening(band_knowing(["...."]), [0], [])
+  expect tonight.in_yard() == [1, 2, 3]
+  expect tonight.band_after().players.filter_map(player => player.pan?.drift) == [30, 12, 40, 18]
+}
