@@ -15,9 +15,21 @@ const gig_wear: Drift = 8
 
 // `band` is the band as the evening began. What happens follows from these four, so an evening can
 // be heard again from them.
-pub data Evening { seed: Int, number: Int, band: Band, plan: Plan } where plan.fits(band)
+pub type Evening {
+  seed: Int,
+  pub readonly number: Int,
+  pub readonly band: Band,
+  pub readonly plan: Plan,
+}
+  claim @plan.fits(@band)
 
 pub Evening is Json
+
+pub fn Evening.new(seed: Int, number: Int, band: Band, plan: Plan) -> Evening {
+  proved require plan.fits(band)
+
+  Evening { seed, number, band, plan }
+}
 
 pub fn shown_by(band: Band, teacher: Musician, phrase: Phrase) -> Memory {
   if teacher is :player(id) { band.players[id].memory(phrase) } else { flawless }
