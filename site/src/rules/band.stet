@@ -73,6 +73,8 @@ pub fn Band.has_player(self, id: Int) -> Bool { 0 <= id < @players.size }
 
 pub fn Band.has_pan(self, id: Int) -> Bool { @has_player(id) and @players[id].pan is not none }
 
+pub fn Band.pan(self, id: Int) -> Pan? { (try @players.get(id)).pan }
+
 pub fn Band.ids(self) -> List<Int> { List.filled_by(@players.size, id => id) }
 
 pub fn Band.name(self, id: Int) -> Text { @players[id].name() }
@@ -101,6 +103,23 @@ pub fn Band.give_new_pan(edit self, id: Int, voice: Voice) {
   @players[id].pan = Pan { number: @pans_made, voice }
 }
 
+pub fn Band.remove_pan(edit self, id: Int) { @players[id].pan = none }
+
+pub fn Band.tune_pan(edit self, id: Int) {
+  if edit @players[id].pan is some(pan) { pan.drift = 0 }
+}
+
+pub fn Band.chrome_pan(edit self, id: Int) {
+  if edit @players[id].pan is some(pan) { pan.is_chromed = true }
+}
+
+// A recruit comes with no pan, and knowing none of the tune.
+pub fn Band.welcome(edit self, person: Person) {
+  require @players.size < most_players
+
+  @players.push(Player(person))
+}
+
 // Either player may be empty-handed, so this also hands a pan over.
 pub fn Band.swap_pans(edit self, one: Int, other: Int) {
   require @has_player(one) and @has_player(other)
@@ -115,6 +134,14 @@ pub fn Band.swap_pans(edit self, one: Int, other: Int) {
 // The players who could perform, with the best teacher first. That's whoever has the most beats
 // right, and between equals, whoever can teach more pupils.
 pub fn Band.best_teachers(self) -> List<Int> {
+  claim every id in result { @has_player(id) and @players[id].can_perform() }
+  claim every id, player in @players { result.has(id) or not player.can_perform() }
+  claim every later in 0..result.size {
+    every earlier in 0..later {
+      @players[result[earlier]].right_count() >= @players[result[later]].right_count()
+    }
+  }
+
   @ids()
     .filter(id => @players[id].can_perform())
     .sorted_by(id => (-@players[id].right_count(), -@players[id].person.seats))

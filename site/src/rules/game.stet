@@ -4,7 +4,9 @@ import ./band { Band }
 import ./compose { compose }
 import ./evening { Evening }
 import ./gigs { Gig, evenings_in_season, gigs_offered }
+import ./people { Person }
 import ./plan { Lesson, Plan, rebuilt }
+import ./shop { Deal }
 import ./tune { Tune }
 
 const opening_cash = 600
@@ -15,6 +17,7 @@ pub type Game {
   pub readonly year: Int = 1,
   pub readonly cash: Int = opening_cash,
   pub readonly band: Band,
+  pub readonly hopefuls: List<Person>,
   pub readonly plan: Plan,
   pub readonly diary: List<Evening> = [],
 }
@@ -24,7 +27,9 @@ pub type Game {
 
 pub Game is Json
 
-pub fn Game.new(seed: u32) -> Game { Game { seed, band: Band(), plan: Plan() } }
+pub fn Game.new(seed: u32) -> Game {
+  Game { seed, band: Band(), hopefuls: shop.hopefuls_for(Band(), seed), plan: Plan() }
+}
 
 pub fn Game.tune(self) -> Tune { compose(@seed, @year) }
 
@@ -41,27 +46,15 @@ pub fn Game.has_evenings_left(self) -> Bool { @diary.size < evenings_in_season }
 
 pub fn Game.is_gig_booked(self) -> Bool { not @plan.crew.is_empty() }
 
-// Who tonight's gig would take. It's empty if there's no gig, or too few can perform.
-pub fn Game.crew_wanted(self) -> List<Int> {
-  claim every id in result { @band.has_pan(id) }
+pub fn Game.tonights_gig(self) -> Gig? { @gig_on(@diary.size) }
 
-  // Nobody who could have gone instead has more beats right than someone who goes.
-  claim every goes in result {
-    every id, stays in @band.players {
-      result.has(id)
-        or not stays.can_perform()
-        or stays.right_count() <= @band.players[goes].right_count()
-    }
-  }
+pub fn Game.set_gig_booked(edit self, is_booked: Bool) { @regroup(copy @band, is_booked) }
 
-  gig = @gig_on(@diary.size) else return []
-  best = @band.best_teachers()
-  if best.size < gig.players { [] } else { best[..gig.players] }
-}
-
-pub fn Game.set_gig_booked(edit self, is_booked: Bool) {
-  crew: List<Int> = if is_booked { @crew_wanted() } else { [] }
-  @plan = rebuilt(@band, crew, @plan.lessons)
+// A change to the band can change who the gig wants, and which lessons can still be given.
+fn Game.regroup(edit self, take band: Band, goes_to_gig: Bool) {
+  crew: List<Int> = if goes_to_gig and @tonights_gig() is some(gig) { gig.crew(band) } else { [] }
+  @plan = rebuilt(band, crew, @plan.lessons)
+  @band = band
 }
 
 pub fn Game.add_lesson(edit self, lesson: Lesson) {
@@ -73,7 +66,7 @@ pub fn Game.cancel_lesson(edit self, pupil: Int) {
 }
 
 pub fn Game.tonights_fee(self) -> Int {
-  if @is_gig_booked() { @gig_on(@diary.size)?.fee else 0 } else { 0 }
+  if @is_gig_booked() { @tonights_gig()?.fee else 0 } else { 0 }
 }
 
 pub fn Game.hold_evening(edit self) {
@@ -91,4 +84,31 @@ pub fn Game.hold_evening(edit self) {
   @plan = Plan()
   @band = evening.band_after()
   @diary.push(evening)
+}
+
+pub fn Game.price(self, deal: Deal) -> Int? { shop.price(@band, @hopefuls, deal) }
+
+pub fn Game.can_afford(self, deal: Deal) -> Bool { @price(deal) is some(price) and price <= @cash }
+
+pub fn Game.make_deal(edit self, deal: Deal) {
+  claim if (old self).price(deal) is some(price) and price <= old @cash {
+    @cash == old @cash - price
+  } else {
+    identical(self, old self)
+  }
+
+  price = @price(deal) else return
+  if price > @cash { return }
+  var band = copy @band
+  shop.carry_out(edit band, deal)
+  @regroup(band, @is_gig_booked())
+  @cash -= price
+  @hopefuls.retain(person => deal != :recruit(person))
+}
+
+pub fn Game.swap_pans(edit self, one: Int, other: Int) {
+  if not @band.has_player(one) or not @band.has_player(other) { return }
+  var band = copy @band
+  band.swap_pans(one, other)
+  @regroup(band, @is_gig_booked())
 }

@@ -60,3 +60,54 @@ test "a game reads back as it was saved" {
   game.set_gig_booked(true)
   expect json.try_decode<Game>(json.encode(game)) == game
 }
+
+test "a pan is paid for once, and only if there's the money" {
+  var game = Game(1)
+  for _ in 0..2 { game.make_deal(:buy_pan(4, :guitar)) }
+  game.make_deal(:buy_pan(5, :bass))
+  expect game.cash == 200 and game.band.pan(4)?.voice == :guitar and game.band.pan(5) is none
+}
+
+test "tuning and chrome are charged only when they change something" {
+  var game = Game(1)
+  for deal in [Deal.tune_pan(2), :tune_pan(2), :tune_pan(5), :chrome_pan(2), :chrome_pan(2)] {
+    game.make_deal(deal)
+  }
+
+  pan = game.band.pan(2) else panic("Kerwin has a pan")
+  expect game.cash == 250 and pan.drift == 0 and pan.is_chromed
+}
+
+test "a hopeful joins once, with no pan, and a stranger can't" {
+  var game = Game(1)
+  person = copy game.hopefuls[0]
+  for deal in [Deal.recruit(person), :recruit(person), :recruit(:asha)] { game.make_deal(deal) }
+  expect game.cash == 600 - person.fee and game.hopefuls.size == 2
+  expect game.band.players.size == 7 and not game.band.has_pan(6)
+}
+
+test "a player who gives up their pan drops out of the plan" {
+  var game = on_first_gig_night()
+  game.add_lesson(from_arranger(3))
+  game.set_gig_booked(true)
+  game.swap_pans(3, 4)
+  expect game.plan.lessons == [] and game.plan.crew == [1, 2]
+  game.make_deal(:sell_pan(1))
+  expect game.cash == 825 and not game.is_gig_booked()
+}
+
+test "the best teacher can't be hidden from a gig by lending out their pan" {
+  var game = Game(1)
+  for pupil in [1, 2, 3] {
+    game.add_lesson(from_arranger(pupil))
+    game.hold_evening()
+  }
+
+  while game.tonights_gig() is none { game.hold_evening() }
+  best = game.band.best_teachers()[0]
+  game.swap_pans(best, 4)
+  game.set_gig_booked(true)
+  expect game.is_gig_booked() and not game.plan.crew.has(best)
+  game.swap_pans(best, 4)
+  expect game.plan.crew.has(best)
+}

@@ -1,5 +1,6 @@
 // The season's calendar, and the paid work that's offered in it.
 import random
+import ./band { Band }
 
 pub const evenings_in_season = 12
 const gigs_in_season = 6
@@ -15,6 +16,24 @@ const occasions: List<Text> = [
 
 // Evenings are counted from 0.
 pub data Gig { evening: Int, occasion: Text, players: Int, fee: Int } where players > 0 and fee > 0
+
+// Who the gig would take. It's empty if too few can perform.
+pub fn Gig.crew(self, band: Band) -> List<Int> {
+  claim result.size == if band.best_teachers().size < @players { 0 } else { @players }
+  claim every id in result { band.has_pan(id) }
+
+  // Nobody who could have gone instead has more beats right than someone who goes.
+  claim every goes in result {
+    every id, stays in band.players {
+      result.has(id)
+        or not stays.can_perform()
+        or stays.right_count() <= band.players[goes].right_count()
+    }
+  }
+
+  best = band.best_teachers()
+  if best.size < @players { [] } else { best[..@players] }
+}
 
 // Gigs grow larger and pay better as Carnival nears.
 pub fn gigs_offered(seed: Int) -> List<Gig> {

@@ -1,0 +1,58 @@
+// What money can do for the band.
+import random
+import ./band { Band, most_players }
+import ./people { Person }
+import ./tune { Voice }
+
+pub const tuning_price = 50
+pub const chrome_price = 300
+const hopefuls_each_year = 3
+
+pub table pan_price(voice: Voice) -> Int {
+  :tenor or :seconds => 450
+  :guitar or :bass   => 400
+}
+
+pub type Deal =
+  | buy_pan(id: Int, voice: Voice)
+  | sell_pan(id: Int)
+  | tune_pan(id: Int)
+  | chrome_pan(id: Int)
+  | recruit(Person)
+
+// What the band would pay, which is negative for a sale. It's none if the deal makes no sense, such
+// as tuning a pan that's in tune, or buying one for a player who has one.
+pub fn price(band: Band, hopefuls: [Person], deal: Deal) -> Int? {
+  match deal {
+    :buy_pan(id, voice) => if band.has_player(id) and not band.has_pan(id) {
+      pan_price(voice)
+    } else {
+      none
+    }
+    :sell_pan(id) => -pan_price((try band.pan(id)).voice) / 2
+    :tune_pan(id) => if (try band.pan(id)).drift > 0 { tuning_price } else { none }
+    :chrome_pan(id) => if (try band.pan(id)).is_chromed { none } else { chrome_price }
+    :recruit(person) => if hopefuls.has(person) and band.players.size < most_players {
+      person.fee
+    } else {
+      none
+    }
+  }
+}
+
+pub fn carry_out(edit band: Band, deal: Deal) {
+  match deal {
+    :buy_pan(id, voice) => band.give_new_pan(id, voice)
+    :sell_pan(id) => band.remove_pan(id)
+    :tune_pan(id) => band.tune_pan(id)
+    :chrome_pan(id) => band.chrome_pan(id)
+    :recruit(person) => band.welcome(person)
+  }
+}
+
+// The neighbors who come by this year hoping to join.
+pub fn hopefuls_for(band: Band, seed: Int) -> List<Person> {
+  var rng = random.stream(seed, -2)
+  outsiders = Person.all.filter(person => not band.players.any(player => player.person == person))
+  rng.sample(outsiders, hopefuls_each_year).sorted_by(person => person.fee)
+}
