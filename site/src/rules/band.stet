@@ -6,6 +6,7 @@ import ./tune { Phrase, Voice, phrase_count }
 
 pub const most_players = 12
 pub const worst_drift = 60
+const rainy_season_wear: Drift = 20
 
 // How far a pan's worst note is out of tune, in hundredths of a semitone.
 pub type Drift = Int where 0 <= it <= worst_drift
@@ -94,6 +95,11 @@ pub fn Band.after_playing(self, memories: [List<Memory>], wear: [Drift]) -> Band
   })
 
   Band { players, pans_made: @pans_made }
+}
+
+pub fn Band.after_rainy_season(self) -> Band {
+  blank = List.filled(phrase_count, Memory {})
+  @after_playing(List.filled(@players.size, blank), List.filled(@players.size, rainy_season_wear))
 }
 
 pub fn Band.give_new_pan(edit self, id: Int, voice: Voice) {

@@ -4,14 +4,18 @@ import ./band { Band }
 import ./compose { compose }
 import ./evening { Evening }
 import ./gigs { Gig, evenings_in_season, gigs_offered }
+import ./judges { judge }
+import ./panorama { Entry, Verdict }
 import ./people { Person }
 import ./plan { Lesson, Plan, rebuilt }
+import ./playing { Pass, performance }
 import ./shop { Deal }
-import ./tune { Tune }
+import ./tune { Phrase, Tune }
 
 const opening_cash = 600
 
-// `plan` is for the coming evening, and `diary` has this season's evenings so far.
+// `plan` is for the coming evening, `diary` has this season's evenings so far, and `verdicts` has
+// one for each Panorama that's been played.
 pub type Game {
   pub readonly seed: u32,
   pub readonly year: Int = 1,
@@ -20,10 +24,14 @@ pub type Game {
   pub readonly hopefuls: List<Person>,
   pub readonly plan: Plan,
   pub readonly diary: List<Evening> = [],
+  pub readonly verdicts: List<Verdict> = [],
 }
   claim @cash >= 0
   claim @plan.fits(@band)
   claim @diary.size <= evenings_in_season
+  // A year is judged once, after its last evening.
+  claim @verdicts.size == @year - 1
+    or (@verdicts.size == @year and @diary.size == evenings_in_season)
 
 pub Game is Json
 
@@ -43,6 +51,8 @@ pub fn Game.gig_on(self, evening: Int) -> Gig? {
 }
 
 pub fn Game.has_evenings_left(self) -> Bool { @diary.size < evenings_in_season }
+
+pub fn Game.is_judged(self) -> Bool { @verdicts.size == @year }
 
 pub fn Game.is_gig_booked(self) -> Bool { not @plan.crew.is_empty() }
 
@@ -86,11 +96,15 @@ pub fn Game.hold_evening(edit self) {
   @diary.push(evening)
 }
 
-pub fn Game.price(self, deal: Deal) -> Int? { shop.price(@band, @hopefuls, deal) }
+// The band stays just as it was judged until the next year begins, so it can be heard again.
+pub fn Game.price(self, deal: Deal) -> Int? {
+  if @is_judged() { none } else { shop.price(@band, @hopefuls, deal) }
+}
 
 pub fn Game.can_afford(self, deal: Deal) -> Bool { @price(deal) is some(price) and price <= @cash }
 
 pub fn Game.make_deal(edit self, deal: Deal) {
+  claim if (old self).is_judged() { identical(self, old self) }
   claim if (old self).price(deal) is some(price) and price <= old @cash {
     @cash == old @cash - price
   } else {
@@ -107,8 +121,64 @@ pub fn Game.make_deal(edit self, deal: Deal) {
 }
 
 pub fn Game.swap_pans(edit self, one: Int, other: Int) {
-  if not @band.has_player(one) or not @band.has_player(other) { return }
+  claim if (old self).is_judged() { identical(self, old self) }
+
+  if @is_judged() or not @band.has_player(one) or not @band.has_player(other) { return }
   var band = copy @band
   band.swap_pans(one, other)
   @regroup(band, @is_gig_booked())
+}
+
+// What the band would play if it went on stage now. The page sounds this, and the judges mark it.
+pub fn Game.on_stage(self) -> List<Pass> { performance(@band, @tune()) }
+
+pub fn Game.rivals(self) -> List<Entry> { panorama.rivals(@season_seed(), @year) }
+
+pub fn Game.verdict(self) -> Verdict? {
+  if @is_judged() { @verdicts.last() } else { none }
+}
+
+pub fn Game.compete(edit self) {
+  claim if (old self).has_evenings_left() or (old self).is_judged() {
+    identical(self, old self)
+  } else {
+    @verdict() is some(verdict) and verdict.card == judge(@tune(), @on_stage())
+  }
+
+  if @has_evenings_left() or @is_judged() { return }
+  card = judge(@tune(), @on_stage())
+  place = panorama.place_of(card.total(), @rivals())
+  @verdicts.push(Verdict {
+    title: @tune().title,
+    players: @band.players.count(player => player.can_perform()),
+    card,
+    place,
+  })
+}
+
+// The prize is paid, the old tune is put away, and the pans have sat through a rainy season.
+pub fn Game.begin_next_year(edit self) {
+  claim if (old self).verdict() is some(verdict) {
+    @cash == old @cash + panorama.prize_for(verdict.place) and @year == old @year + 1
+  } else {
+    identical(self, old self)
+  }
+
+  // Nobody begins a year knowing any of its tune.
+  claim if @year != old @year {
+    every player in @band.players {
+      every phrase: Phrase { player.memory(phrase).beats.is_empty() }
+    }
+  }
+
+  verdict = @verdict() else return
+  self = Game {
+    seed: @seed,
+    year: @year + 1,
+    cash: @cash + panorama.prize_for(verdict.place),
+    band: @band.after_rainy_season(),
+    hopefuls: shop.hopefuls_for(@band, @season_seed()),
+    plan: Plan(),
+    verdicts: @verdicts,
+  }
 }

@@ -111,3 +111,35 @@ test "the best teacher can't be hidden from a gig by lending out their pan" {
   game.swap_pans(best, 4)
   expect game.plan.crew.has(best)
 }
+
+fn on_panorama_night() -> Game {
+  var game = on_first_gig_night()
+  while game.has_evenings_left() { game.hold_evening() }
+
+  game
+}
+
+test "Panorama comes once, after the last evening, and then the band can't be changed" {
+  var early = on_first_gig_night()
+  early.compete()
+  early.begin_next_year()
+  expect early == on_first_gig_night()
+
+  var game = on_panorama_night()
+  for _ in 0..2 { game.compete() }
+  judged = copy game
+  game.make_deal(:tune_pan(1))
+  game.swap_pans(1, 5)
+  expect game == judged
+    and game.verdicts.map(verdict => (verdict.players, verdict.place)) == [(2, 6)]
+}
+
+test "the prize funds the next year, with the same band and a tune that nobody knows" {
+  var game = on_panorama_night()
+  game.make_deal(:tune_pan(1))
+  game.compete()
+  for _ in 0..2 { game.begin_next_year() }
+  expect (game.year, game.cash, game.diary.size) == (2, 550 + 500, 0)
+  expect game.band.players.size == 6 and game.band.pan(1)?.drift == 20
+  expect game.on_stage().size == 10 and game.on_stage().all(pass => pass.strokes.is_empty())
+}
