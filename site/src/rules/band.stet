@@ -6,6 +6,7 @@ import ./tune { Phrase, Voice, phrase_count }
 
 pub const most_players = 12
 pub const worst_drift = 60
+const seasons_that_help = 3
 const rainy_season_wear: Drift = 20
 
 // How far a pan's worst note is out of tune, in hundredths of a semitone.
@@ -19,7 +20,8 @@ pub fn Pan.knocked(self, cents: Drift) -> Pan {
   Pan { ..self, drift: min(@drift + if @is_chromed { cents / 2 } else { cents }, worst_drift) }
 }
 
-pub data Player { person: Person, pan: Pan? = none, memories: List<Memory> }
+// `seasons` counts the years that they've finished with the band.
+pub data Player { person: Person, pan: Pan? = none, memories: List<Memory>, seasons: Size = 0 }
   where memories.size == phrase_count
 
 pub fn Player.new(person: Person, pan: Pan? = none) -> Player {
@@ -27,6 +29,9 @@ pub fn Player.new(person: Person, pan: Pan? = none) -> Player {
 }
 
 pub fn Player.name(self) -> Text { @person.label }
+
+// How many new beats they catch in a lesson. Each of their first few seasons adds one.
+pub fn Player.attention(self) -> Int { @person.ear.attention + min(@seasons, seasons_that_help) }
 
 pub fn Player.memory(self, phrase: Phrase) -> read Memory { @memories[Int(phrase)] }
 
@@ -89,7 +94,7 @@ pub fn Band.remember(edit self, id: Int, phrase: Phrase, take memory: Memory) {
 // The same players on the same pans, with new memories and some wear on each pan.
 pub fn Band.after_playing(self, memories: [List<Memory>], wear: [Drift]) -> Band {
   players = List.filled_by(@players.size, id => Player {
-    person: @players[id].person,
+    ..@players[id],
     pan: @players[id].pan.map(pan => pan.knocked(wear[id])),
     memories: memories[id],
   })
@@ -99,7 +104,12 @@ pub fn Band.after_playing(self, memories: [List<Memory>], wear: [Drift]) -> Band
 
 pub fn Band.after_rainy_season(self) -> Band {
   blank = List.filled(phrase_count, Memory {})
-  @after_playing(List.filled(@players.size, blank), List.filled(@players.size, rainy_season_wear))
+  rested =
+    @after_playing(List.filled(@players.size, blank), List.filled(@players.size, rainy_season_wear))
+  Band {
+    ..rested,
+    players: rested.players.map(player => Player { ..player, seasons: player.seasons + 1 }),
+  }
 }
 
 pub fn Band.give_new_pan(edit self, id: Int, voice: Voice) {

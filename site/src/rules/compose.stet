@@ -53,11 +53,11 @@ table opening_degree(phrase: Phrase) -> Int {
   :chorus or :climax => 7
 }
 
-// The first year's tune has four phrases, and it gains one a year until it has all six.
+// The tune gains a phrase every second year, until it has all six.
 table phrases_for(year: Int) -> List<Phrase> {
-  1    => [:intro, :verse, :chorus, :jam]
-  2    => [:intro, :verse, :chorus, :jam, :climax]
-  else => [:intro, :verse, :chorus, :jam, :minor, :climax]
+  1 or 2 => [:intro, :verse, :chorus, :jam]
+  3 or 4 => [:intro, :verse, :chorus, :jam, :climax]
+  else   => [:intro, :verse, :chorus, :jam, :minor, :climax]
 }
 
 pub fn compose(seed: Int, year: Int) -> Tune {

@@ -6,10 +6,10 @@ test "a seed gives the same tune each time, and a new one each year" {
   expect compose(7, 1).written != compose(8, 1).written
 }
 
-expect [1, 2, 3, 9].map(year => compose(7, year).phrases.size) == [4, 5, 6, 6]
+expect [1, 2, 3, 4, 5, 9].map(year => compose(7, year).phrases.size) == [4, 4, 5, 5, 6, 6]
 
 test "every pan has a note on every beat, so no mistake is silent" (seed: u32) {
-  tune = compose(seed, 3)
+  tune = compose(seed, 5)
   for phrase in tune.phrases {
     for voice in Voice.all {
       beats = Set.of(tune.part(phrase, voice).map(note => note.beat()))
@@ -19,7 +19,7 @@ test "every pan has a note on every beat, so no mistake is silent" (seed: u32) {
 }
 
 test "a tune stays in one key, and in the range of real pans" (seed: u32) {
-  notes = compose(seed, 3).written.flat_map(phrase => phrase)
+  notes = compose(seed, 5).written.flat_map(phrase => phrase)
   expect keynotes.any(key => notes.all(note => major_scale.has((note.pitch - key).floor_mod(12))))
   for note in notes {
     expect match note.voice {
@@ -32,7 +32,7 @@ test "a tune stays in one key, and in the range of real pans" (seed: u32) {
 }
 
 test "a slip of one or two semitones never lands on another written note" (seed: u32) {
-  for notes in compose(seed, 3).written {
+  for notes in compose(seed, 5).written {
     for note in notes {
       together = notes.filter(other => other.voice == note.voice and other.step == note.step)
       expect together.count(other => (other.pitch - note.pitch).abs() <= 2) == 1

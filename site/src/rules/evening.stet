@@ -8,8 +8,8 @@ import ./playing { Musician }
 import ./tune { Phrase, beats_in_phrase }
 
 const private_lesson_bonus = 2
-const drift_for_each_percent = 6
-const phrases_drilled_alone = 2
+const drift_for_each_percent = 10
+const phrases_drilled_alone = 3
 const yard_wear: Drift = 2
 const gig_wear: Drift = 8
 
@@ -36,8 +36,7 @@ pub fn shown_by(band: Band, teacher: Musician, phrase: Phrase) -> Memory {
 }
 
 fn attention(band: Band, lesson: Lesson, is_private: Bool) -> Int {
-  band.players[lesson.pupil].person.ear.attention
-    + if is_private { private_lesson_bonus } else { 0 }
+  band.players[lesson.pupil].attention() + if is_private { private_lesson_bonus } else { 0 }
 }
 
 fn drift_of(band: Band, musician: Musician) -> Int {
@@ -82,23 +81,23 @@ pub fn Evening.in_yard(self) -> List<Int> {
   @band.ids().filter(id => @band.has_pan(id) and not @plan.crew.has(id))
 }
 
-// A teacher drills the phrase that they teach, and someone who's left alone drills their shakiest.
+// Everyone in the yard drills their shakiest phrase, besides any that they teach or learn. Someone
+// who's in no lesson has time for more.
 fn Evening.drills(self, id: Int) -> List<Phrase> {
-  if @plan.lessons_by(:player(id)).first() is some(lesson) { return [lesson.phrase] }
   player = @band.players[id]
-  var shakiest = Phrase.all.filter(phrase => player.memory(phrase).is_started())
+  in_lesson = @plan.lessons.first_where(lesson => lesson.involves(id))?.phrase
+  var shakiest =
+    Phrase.all.filter(phrase => player.memory(phrase).is_started() and in_lesson != phrase)
   shakiest.sort_by(phrase => Int(player.memory(phrase).grip))
-  shakiest.truncate(phrases_drilled_alone)
+  shakiest.truncate(if in_lesson is none { phrases_drilled_alone } else { 1 })
+  if in_lesson is some(phrase) { shakiest.push(phrase) }
   shakiest
 }
 
 fn Evening.memory_after(self, id: Int, phrase: Phrase) -> Memory {
   had = @band.players[id].memory(phrase)
   if not @band.has_pan(id) or @plan.crew.has(id) { return had }
-  if @plan.lesson_for(id) is some(lesson) {
-    return if lesson.phrase == phrase { @outcome(lesson) } else { had }
-  }
-
+  if @plan.lesson_for(id) is some(lesson) and lesson.phrase == phrase { return @outcome(lesson) }
   if @drills(id).has(phrase) { had.drilled() } else { had }
 }
 

@@ -29,9 +29,9 @@ test "every pupil inherits the teacher's mistake" (seed: u32) {
 }
 
 test "a beat is misheard about as often as the ear and the tuning say" {
-  // Kerwin's ear gives 13%, and the two pans are 22 and 38 cents out, which adds 10%.
+  // Kerwin's ear gives 10%, and the two pans are 22 and 38 cents out, which adds 6%.
   band = band_knowing(["........"])
-  expect slip_percent(band, lesson(0, 2)) == 23
+  expect slip_percent(band, lesson(0, 2)) == 16
   var slips = 0
   for seed in 0..500 {
     heard = evening(band, [], [lesson(0, 2)], seed: seed).outcome(lesson(0, 2))
@@ -39,10 +39,10 @@ test "a beat is misheard about as often as the ear and the tuning say" {
     slips += heard.wrong_count()
   }
 
-  expect 620 < slips < 760
+  expect 420 < slips < 540
 }
 
-test "someone left alone drills their two shakiest phrases, and a teacher the one they teach" {
+test "someone left alone drills three phrases, and someone in a lesson that one and one more" {
   var band = Band()
   for id in 0..6 {
     band.remember(id, :intro, Memory { beats: [:right], grip: :settling })
@@ -53,7 +53,7 @@ test "someone left alone drills their two shakiest phrases, and a teacher the on
 
   after = evening(band, [3], [lesson(0, 1)]).band_after()
   grips = after.players.map(player => player.memories[..4].map(memory => Int(memory.grip)))
-  expect grips[..5] == [[2, 0, 0, 0], [2, 0, 0, 0], [1, 1, 1, 0], [1, 0, 0, 0], [1, 0, 0, 0]]
+  expect grips[..5] == [[2, 1, 0, 0], [2, 1, 0, 0], [1, 1, 1, 1], [1, 0, 0, 0], [1, 0, 0, 0]]
 }
 
 test "the road to a gig is harder on a pan than the yard is" {

@@ -141,5 +141,6 @@ test "the prize funds the next year, with the same band and a tune that nobody k
   for _ in 0..2 { game.begin_next_year() }
   expect (game.year, game.cash, game.diary.size) == (2, 550 + 500, 0)
   expect game.band.players.size == 6 and game.band.pan(1)?.drift == 20
-  expect game.on_stage().size == 10 and game.on_stage().all(pass => pass.strokes.is_empty())
+  expect game.band.players.map(player => player.attention()) == [7, 9, 5, 7, 5, 9]
+  expect game.on_stage().size == 8 and game.on_stage().all(pass => pass.strokes.is_empty())
 }

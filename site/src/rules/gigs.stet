@@ -46,7 +46,7 @@ pub fn gigs_offered(seed: Int) -> List<Gig> {
   var gigs = List<Gig>()
   for at, evening in evenings {
     players = 2 + (at + rng.below(2)) / 3
-    fee = players * 10 * (rng.between(11, 17) + evening / 2)
+    fee = players * 10 * (rng.between(15, 22) + evening / 2)
     gigs.push(Gig { evening, occasion: names[at], players, fee })
   }
 

@@ -14,7 +14,7 @@ pub const arrangement_marks = 300
 pub const power_marks = 300
 pub const rhythm_marks = 200
 pub const tone_marks = 200
-const wrong_note_marks = 900
+const wrong_note_marks = 600
 
 // `covered` counts the written notes that at least one player got right. The rest count strokes,
 // and only a right one can be in time or in tune.

@@ -44,7 +44,7 @@ test "a mistake is charged for each player who makes it" {
   band = band_knowing(["........", "...+....", "...+...."])
   heard = tally(plain_tune(), performance(band, plain_tune()))
   expect (heard.written, heard.covered, heard.right, heard.wrong) == (64, 30, 44, 4)
-  expect mark(heard).penalty == 56
+  expect mark(heard).penalty == 37
 }
 
 test "a band that plays only wrong notes scores nothing, and no less" {

@@ -22,7 +22,7 @@ pub fn Beat.shift(self) -> Int {
 pub table Grip | latest_ms: Int | force: Int | cost_to_change: Int {
   shaky        | 110            | 55         | 2
   settling     | 50             | 80         | 2
-  steady       | 12             | 100        | 4
+  steady       | 12             | 100        | 3
 }
 
 pub table Grip.firmer(self) -> Grip {

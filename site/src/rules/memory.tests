@@ -37,7 +37,7 @@ test "mending takes attention from new beats, and more once the mistake is drill
   expect fresh.taught(flawless, 5, flawless.beats).beats == List.filled(5, Beat.right)
   drilled = fresh.drilled().drilled()
   expect drilled == Memory { beats: fresh.beats, grip: :steady }
-  expect drilled.taught(flawless, 5, flawless.beats).beats == List.filled(3, Beat.right)
+  expect drilled.taught(flawless, 5, flawless.beats).beats == List.filled(4, Beat.right)
 }
 
 test "two players who made the same slip don't notice it in each other" {

@@ -9,11 +9,11 @@ pub const prizes = [3000, 2200, 1600, 1100, 750, 500]
 
 // Scores are in tenths of a point. Each rival aims for a little more every year, up to its peak.
 table Rival | label: Str              | first_score: Int | peak: Int {
-  comets    | "Harbour Comets"        | 800              | 950
-  ironwood  | "Ironwood Symphony"     | 730              | 900
-  firefly   | "Firefly Serenaders"    | 640              | 850
-  tamarind  | "Tamarind Valley Stars" | 520              | 780
-  breakers  | "North Coast Breakers"  | 360              | 680
+  comets    | "Harbour Comets"        | 760              | 860
+  ironwood  | "Ironwood Symphony"     | 690              | 800
+  firefly   | "Firefly Serenaders"    | 600              | 720
+  tamarind  | "Tamarind Valley Stars" | 490              | 620
+  breakers  | "North Coast Breakers"  | 340              | 500
 }
 
 pub data Entry { name: Text, score: Int }

@@ -4,9 +4,9 @@ import json { Json }
 // `attention` is how many new beats someone catches in a lesson, and `slip_percent` is the chance
 // that they mishear each one on well-tuned pans.
 pub table Ear | attention: Int | slip_percent: Int {
-  fair        | 4              | 13
-  good        | 6              | 8
-  sharp       | 8              | 4
+  fair        | 4              | 10
+  good        | 6              | 6
+  sharp       | 8              | 3
 }
 
 // `seats` is how many pupils someone can teach at once. `fee` is what it costs to recruit them.

@@ -1,0 +1,106 @@
+// These play whole seasons, to check that the game rewards what it's meant to.
+import ./tune { Voice }
+
+// A thrifty captain spends nothing. An ambitious one grows the band, and a careful one mends
+// mistakes too.
+type Style = thrifty | ambitious | careful
+
+fn buy_pans(edit game: Game) {
+  for id in game.band.ids() {
+    scarcest =
+      Voice.all.min_by(voice => game.band.players.count(player => player.pan?.voice == voice))
+    game.make_deal(:buy_pan(id, scarcest else panic("there are four voices")))
+  }
+}
+
+fn grow(edit game: Game) {
+  buy_pans(edit game)
+  is_equipped = game.band.ids().all(id => game.band.has_pan(id))
+  person = game.hopefuls.last() else return
+  if is_equipped
+      and game.diary.size < 7
+      and game.can_afford(:recruit(person))
+      and game.cash >= person.fee + 450 {
+    game.make_deal(:recruit(person))
+    grow(edit game)
+  }
+}
+
+fn tune_pans(edit game: Game, worse_than: Int) {
+  for id in game.band.ids() {
+    if (game.band.pan(id)?.drift else 0) > worse_than { game.make_deal(:tune_pan(id)) }
+  }
+}
+
+fn careful_worth(band: Band, lesson: Lesson) -> Int {
+  had = band.players[lesson.pupil].memory(lesson.phrase)
+  worth(band, lesson) + 10 * (had.wrong_count() - at_best(band, lesson, false).wrong_count())
+}
+
+fn plan_carefully(edit game: Game) {
+  loop {
+    best = open_lessons(game, game.tune().phrases)
+        .max_by(lesson => careful_worth(game.band, lesson))
+      else return
+    if careful_worth(game.band, best) <= 0 { return }
+    game.add_lesson(best)
+  }
+}
+
+fn play_season(edit game: Game, style: Style) {
+  while game.has_evenings_left() {
+    if style != :thrifty {
+      grow(edit game)
+      game.set_gig_booked(game.diary.size < 7 or game.cash < 300)
+    }
+
+    if style == :careful {
+      tune_pans(edit game, 25)
+      plan_carefully(edit game)
+    } else {
+      fill_plan(edit game)
+    }
+
+    game.hold_evening()
+  }
+
+  if style != :thrifty { tune_pans(edit game, 12) }
+  game.compete()
+}
+
+fn first_score(seed: u32, style: Style) -> Int {
+  var game = Game(seed)
+  play_season(edit game, style)
+  game.verdicts[0].card.total()
+}
+
+test "the first suggestion gives the intro to a sharp ear with room for pupils" {
+  var game = Game(1)
+  fill_plan(edit game)
+  expect game.plan.lessons == [Lesson { teacher: :arranger, pupil: 1, phrase: :intro }]
+}
+
+test "suggestions keep the lessons that are already planned" {
+  var game = Game(1)
+  fill_plan(edit game)
+  game.hold_evening()
+  chosen = Lesson { teacher: :player(1), pupil: 2, phrase: :intro }
+  game.add_lesson(chosen)
+  fill_plan(edit game)
+  expect game.plan.lessons[0] == chosen and game.plan.lessons.size == 3
+}
+
+test "spending beats saving, and mending mistakes beats ignoring them" {
+  totals = Style.all.map(style => [1, 2, 3, 4, 5].sum(seed => first_score(u32(seed), style)))
+  expect totals[0] + 500 < totals[1] and totals[1] + 300 < totals[2]
+}
+
+test "a careful captain can fill the yard and win within four years" {
+  var game = Game(each(1, 2, 3))
+  for _ in 0..4 {
+    play_season(edit game, :careful)
+    game.begin_next_year()
+  }
+
+  expect game.band.players.size == 12 and game.verdicts.any(verdict => verdict.place == 1)
+}
