@@ -16,7 +16,7 @@ pub data Stroke { by: Musician, note: Note, cents: Int, late_ms: Int, force: Int
 // One time through a phrase.
 pub data Pass { phrase: Phrase, strokes: List<Stroke> }
 
-const arrangers_pan = Pan { number: 0, voice: :tenor }
+pub const arrangers_pan = Pan { number: 0, voice: :tenor }
 
 // A number from 0 to 100 that looks random, but is the same each time for the same pair. So a
 // recording sounds the same whenever it's played, and a pan's sour notes stay where they are.

@@ -1,0 +1,18 @@
+// The game in progress, which is saved in the browser after every move.
+import storage
+import ./rules/compose { compose }
+import ./rules/game { Game }
+
+fn random_seed() -> u32 { u32(Random.below(1_000_000_000)) }
+
+var unplayed = Game(random_seed())
+live saved = storage.slot("panyard", @unplayed)
+
+pub live game = @saved.value
+pub live band = @game.band
+pub live plan = @game.plan
+
+// These two seldom change, so the tune isn't composed again at each move.
+live seed = @game.seed
+live year = @game.year
+pub live tune = compose(@seed, @year)
