@@ -1,13 +1,17 @@
+import ./panels/transport { Transport }
 import ./rules/panorama { band_name }
 import ./scene/scene { Scene }
 import ./session
+import ./sound/speaker { Speaker, WebAudio }
 import ./words { dollars }
+
+with Speaker = WebAudio {}
 
 view Page() {
   <div class="page dark">
     <Masthead/>
     <main>
-      <div class="stage"><Scene/></div>
+      <div class="stage"><Scene/><Transport/></div>
     </main>
   </div>
 }

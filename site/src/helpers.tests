@@ -1,0 +1,25 @@
+// What the page tests share.
+import json
+import test_tabs { BrowserTab, open_blank_tab }
+import ./rules/game { Game }
+import ./rules/playing { Stroke }
+import ./sound/speaker { Speaker }
+
+// A test reads what was sent to this speaker from the port's list of calls.
+pub data SilentSpeaker {}
+
+pub SilentSpeaker is Speaker {
+  fn restart(self) {}
+  fn sound(self, _strokes: [Stroke], _from: F64, _step_seconds: F64, _has_iron: Bool) {}
+  fn set_muted(self, _is_muted: Bool) {}
+}
+
+pub fn open_game(game: Game) -> BrowserTab {
+  tab = open_blank_tab()
+  tab.store(:local, "panyard", json.encode(game))
+  tab.visit("/")
+  tab
+}
+
+// The strokes of each pass that the speaker has been given.
+pub fn heard() -> List<List<Stroke>> { Speaker.sound.calls.map(call => call.args.strokes) }

@@ -1,0 +1,56 @@
+// What's being played now. The speaker is given each cue ahead of time, and the picture follows by
+// the clock.
+import ./rules/programme { Cue, Programme }
+import ./rules/tune { steps_in_beat, steps_in_phrase }
+import ./sound/speaker { Speaker, lead }
+
+pub var playing: Programme? = none
+pub var is_muted = false
+pub var cue_number = 0
+pub var step = 0
+
+pub live cue: Cue? = @playing?.cues.get(@cue_number)
+
+pub action play(programme: Programme, first_cue: Int = 0) {
+  restart if running
+
+  Speaker.restart()
+  steps_a_minute = programme.tune.tempo * steps_in_beat
+  step_seconds = 60.0 / F64(steps_a_minute)
+  cues = programme.cues[first_cue..]
+  started = Clock.monotonic()
+  @playing = programme
+
+  var cues_sent = 0, steps_gone = 0
+  while steps_gone < cues.size * steps_in_phrase {
+    current = steps_gone / steps_in_phrase
+    while cues_sent <= current + 1 and cues.get(cues_sent) is some(next) {
+      Speaker.sound(
+        next.pass.strokes,
+        F64(cues_sent * steps_in_phrase) * step_seconds,
+        step_seconds,
+        false,
+      )
+      cues_sent += 1
+    }
+
+    (@cue_number, @step) = (first_cue + current, steps_gone % steps_in_phrase)
+    steps_gone += 1
+    due = started + lead + 1m * steps_gone / steps_a_minute
+    await sleep(due - Clock.monotonic())
+  }
+
+  @playing = none
+}
+
+pub fn stop() {
+  if @playing is none { return }
+  play.stop()
+  Speaker.restart()
+  @playing = none
+}
+
+pub fn toggle_mute() {
+  @is_muted = not @is_muted
+  Speaker.set_muted(@is_muted)
+}
