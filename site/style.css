@@ -34,3 +34,9 @@
 .cash strong { color: var(--money); font-size: 1.35rem; font-variant-numeric: tabular-nums; }
 
 .stage { overflow: hidden; border: 1px solid var(--border); border-radius: 14px; background: var(--card); }
+
+.desk { display: grid; grid-template-columns: minmax(0, 1fr) 24rem; align-items: start; gap: 1.25rem; margin-top: 0.6rem; }
+
+@media (width < 1000px) {
+  .desk { grid-template-columns: minmax(0, 1fr); }
+}

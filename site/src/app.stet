@@ -1,4 +1,6 @@
+import ./panels/board { Board }
 import ./panels/transport { Transport }
+import ./picking
 import ./rules/panorama { band_name }
 import ./scene/scene { Scene }
 import ./session
@@ -8,10 +10,11 @@ import ./words { dollars }
 with Speaker = WebAudio {}
 
 view Page() {
-  <div class="page dark">
+  <div class="page dark" on.keydown.escape={picking.clear()}>
     <Masthead/>
     <main>
       <div class="stage"><Scene/><Transport/></div>
+      <div class="desk"><section><Board/></section></div>
     </main>
   </div>
 }

@@ -1,6 +1,6 @@
 // What the page tests share.
 import json
-import test_tabs { BrowserTab, open_blank_tab }
+import test_tabs { BrowserTab, css, open_blank_tab }
 import ./rules/game { Game }
 import ./rules/playing { Stroke }
 import ./sound/speaker { Speaker }
@@ -23,3 +23,11 @@ pub fn open_game(game: Game) -> BrowserTab {
 
 // The strokes of each pass that the speaker has been given.
 pub fn heard() -> List<List<Stroke>> { Speaker.sound.calls.map(call => call.args.strokes) }
+
+pub fn prompt(tab: BrowserTab) -> Text { tab.texts(css(".prompt p")).join("") }
+
+// How many right and wrong beads the board's cell with this label shows.
+pub fn beads(tab: BrowserTab, label: Str) -> (Int, Int) {
+  cell = "[aria-label='{label}']"
+  (tab.count(css("{cell} .right")), tab.count(css("{cell} .wrong")))
+}

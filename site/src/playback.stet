@@ -43,6 +43,12 @@ pub action play(programme: Programme, first_cue: Int = 0) {
   @playing = none
 }
 
+// A sample is only a courtesy, so it doesn't cut off anything but another solo.
+pub fn sample(programme: Programme) {
+  is_silent = programme.cues.all(next => next.pass.strokes.is_empty())
+  if not is_silent and (@cue is none or @cue?.occasion is some(:solo(_))) { play(programme) }
+}
+
 pub fn stop() {
   if @playing is none { return }
   play.stop()

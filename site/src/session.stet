@@ -2,6 +2,7 @@
 import storage
 import ./rules/compose { compose }
 import ./rules/game { Game }
+import ./rules/plan { Lesson }
 
 fn random_seed() -> u32 { u32(Random.below(1_000_000_000)) }
 
@@ -16,3 +17,7 @@ pub live plan = @game.plan
 live seed = @game.seed
 live year = @game.year
 pub live tune = compose(@seed, @year)
+
+pub fn add_lesson(lesson: Lesson) { @saved.change(it => it.add_lesson(lesson)) }
+
+pub fn cancel_lesson(pupil: Int) { @saved.change(it => it.cancel_lesson(pupil)) }

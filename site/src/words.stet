@@ -1,5 +1,29 @@
 // How figures and lists are written on the page.
+import ./rules/memory { Memory }
+import ./rules/people { Person }
+import ./rules/tune { beats_in_phrase }
 
 pub fn dollars(amount: Int) -> Text { "${amount.with_commas()}" }
 
-expect dollars(1250) == "$1,250"
+pub fn talents(person: Person) -> Text { "{person.ear.name} ear · teaches {person.seats}" }
+
+pub fn knowledge(memory: Memory) -> Text {
+  "{memory.beats.size} of {beats_in_phrase} beats, {memory.wrong_count()} wrong"
+}
+
+// What a lesson does to a memory, in a few words.
+pub fn change(had: Memory, has: Memory) -> Text {
+  gained = has.beats.size - had.beats.size
+  var mended = 0, spoiled = 0
+  for at, beat in has.beats {
+    before = had.beats.get(at) else :right
+    if beat == before { continue }
+    if beat == :right { mended += 1 } else { spoiled += 1 }
+  }
+
+  var parts = List<Text>()
+  if gained > 0 { parts.push("+{gained.with_noun("beat", "beats")}") }
+  if mended > 0 { parts.push("{mended} mended") }
+  if spoiled > 0 { parts.push("{spoiled} wrong") }
+  if parts.is_empty() { "nothing new" } else { parts.join(", ") }
+}

@@ -1,0 +1,150 @@
+// Who knows how much of each phrase. Lessons are planned by pressing its cells.
+import fields
+import extra/data_table
+import ../picking { Pick }
+import ../rules/band { Band }
+import ../rules/evening { at_best, shown_by }
+import ../rules/memory { Memory }
+import ../rules/people { arranger_name }
+import ../rules/plan { Lesson, name_of, seats }
+import ../rules/playing { Musician }
+import ../rules/tune { Phrase }
+import ../scene/figure { Portrait, arrangers_look, look_of }
+import ../session
+import ../words
+import ./beads { Beads }
+
+// The arranger's row has no id.
+data Row { name: Text, id: Int? }
+
+Row is fields.Fields
+
+fn Row.musician(self) -> Musician {
+  if @id is some(id) { :player(id) } else { :arranger }
+}
+
+fn rows_of(band: Band) -> List<Row> {
+  [Row { name: arranger_name, id: none }] + band.ids().map(id => Row { name: band.name(id), id })
+}
+
+live columns = [data_table.column("name", "Player", sortable: false)] + session.tune.phrases.map(
+  phrase => data_table.column(phrase.name, phrase.label, has_data: false)
+)
+
+pub view Board() {
+  live table = data_table.table(rows_of(session.band), row => row.name, @columns)
+
+  <Prompt/>
+  <data_table.Table table={@table} label="Who knows what" cards={false} class="board pin-first">
+    view cell(row, field) {
+      if Phrase.from_name(field) is some(phrase) {
+        <Cell musician={row.musician()} phrase={phrase}/>
+      } else {
+        <Nameplate band={session.band} musician={row.musician()}/>
+      }
+    }
+  </data_table.Table>
+}
+
+view Prompt() {
+  <div class="prompt">
+    <p role="status">
+      if picking.picked is some(pick) {
+        "Who learns the {pick.phrase.name} from {name_of(session.band, pick.teacher)}? Press a green cell."
+      } else if picking.refusal is some(refusal) {
+        {refusal}
+      } else if not session.game.has_evenings_left() {
+        "Press any phrase to hear how that player has it."
+      } else if session.band.players.any(player => player.can_perform()) {
+        "Press a phrase that someone knows, to hear it and to have them teach it."
+      } else {
+        "Only {arranger_name} knows the tune. Press a phrase in her row, and then choose her pupil."
+      }
+    </p>
+    if picking.picked is not none {
+      <button class="small" on.click={picking.clear()}>"Done"</button>
+    }
+  </div>
+}
+
+view Nameplate(band: Band, musician: Musician) {
+  <div class="nameplate">
+    if musician is :player(id) {
+      person = band.players[id].person
+      <Portrait look={look_of(person)}/>
+      <div>
+        <strong>{person.label}</strong>
+        if session.plan.crew.has(id) {
+          <span class="tag away">"At the gig"</span>
+        } else if band.pan(id) is some(pan) {
+          <span class="tag">{pan.voice.label}</span>
+        } else {
+          <span class="tag lacking">"No pan"</span>
+        }
+        <small>{words.talents(person)}</small>
+      </div>
+    } else {
+      <Portrait look={arrangers_look}/>
+      <div>
+        <strong>{arranger_name}</strong>
+        <span class="tag">"Arranger"</span>
+        <small>"never slips · teaches 1"</small>
+      </div>
+    }
+  </div>
+}
+
+// What a cell shows, and so what a press on it does.
+type Role = planned(Lesson) | offered(Lesson) | known
+
+fn role_of(musician: Musician, phrase: Phrase) -> Role {
+  :player(id) = musician else return :known
+  if session.plan.lesson_for(id) is some(lesson) and lesson.phrase == phrase {
+    return :planned(lesson)
+  }
+
+  if picking.offer(id, phrase) is some(lesson) { :offered(lesson) } else { :known }
+}
+
+// It's one button whatever its role, so that it keeps the focus when it's pressed.
+view Cell(musician: Musician, phrase: Phrase) {
+  live role = role_of(musician, phrase)
+  live had = shown_by(session.band, musician, phrase)
+  live pupils = session.plan.lessons_by(musician).count(lesson => lesson.phrase == phrase)
+  live hoped: Memory = match @role {
+    :planned(lesson) =>
+      at_best(session.band, lesson, session.plan.lessons_by(lesson.teacher).size == 1)
+    :offered(lesson) =>
+      at_best(session.band, lesson, session.plan.lessons_by(lesson.teacher).is_empty())
+    :known => @had
+  }
+
+  live note = match @role {
+    :planned(lesson) => "from {name_of(session.band, lesson.teacher)} ✕"
+    :offered(_) => words.change(@had, @hoped)
+    :known if @pupils > 0 => "teaching {@pupils} of {seats(session.band, musician)}"
+    :known => if @had.is_started() { @had.grip.name } else { "" }
+  }
+
+  fn press() {
+    match @role {
+      :planned(lesson) => session.cancel_lesson(lesson.pupil)
+      :offered(lesson) => picking.accept(lesson)
+      :known => picking.pick(Pick { teacher: musician, phrase })
+    }
+  }
+
+  <button
+    class="plain cell"
+    class.planned={@role is :planned(_)}
+    class.offered={@role is :offered(_)}
+    class.teaching={@pupils > 0}
+    aria-label="{name_of(session.band, musician)}, {phrase.name}"
+    aria-description="{words.knowledge(@had)}. {@note}"
+    aria-pressed={picking.picked == Pick { teacher: musician, phrase }}
+    on.click={if event.click_count < 2 { press() }}
+  >
+    <Beads memory={@hoped} had={@had}/>
+    <small>{@note}</small>
+  </button>
+}

@@ -1,0 +1,7 @@
+import ./rules/examples { knowing }
+
+expect dollars(1250) == "$1,250"
+expect knowledge(knowing(".+.")) == "3 of 8 beats, 1 wrong"
+expect change(knowing(".+."), knowing(".+.")) == "nothing new"
+expect change(knowing(".+."), knowing(".+..")) == "+1 beat"
+expect change(knowing(".+."), knowing("+...+")) == "+2 beats, 1 mended, 2 wrong"
