@@ -37,6 +37,10 @@
 
 .desk { display: grid; grid-template-columns: minmax(0, 1fr) 24rem; align-items: start; gap: 1.25rem; margin-top: 0.6rem; }
 
+.desk > aside { display: grid; gap: 0.75rem; }
+.panel { display: grid; gap: 0.65rem; padding: 0.8rem 0.9rem 0.9rem; border: 1px solid var(--border); border-radius: 14px; background: var(--card); }
+.panel h2 { margin: 0; font-size: 1.3rem; line-height: 1.2; }
+
 @media (width < 1000px) {
   .desk { grid-template-columns: minmax(0, 1fr); }
 }

@@ -1,4 +1,5 @@
 import ./panels/board { Board }
+import ./panels/tonight { Tonight }
 import ./panels/transport { Transport }
 import ./picking
 import ./rules/panorama { band_name }
@@ -14,7 +15,14 @@ view Page() {
     <Masthead/>
     <main>
       <div class="stage"><Scene/><Transport/></div>
-      <div class="desk"><section><Board/></section></div>
+      <div class="desk">
+        <section><Board/></section>
+        <aside>
+          <section class="panel">
+            if session.game.has_evenings_left() { <Tonight/> }
+          </section>
+        </aside>
+      </div>
     </main>
   </div>
 }

@@ -1,6 +1,7 @@
 // What the page tests share.
 import json
 import test_tabs { BrowserTab, css, open_blank_tab }
+import ./rules/advice
 import ./rules/game { Game }
 import ./rules/playing { Stroke }
 import ./sound/speaker { Speaker }
@@ -30,4 +31,20 @@ pub fn prompt(tab: BrowserTab) -> Text { tab.texts(css(".prompt p")).join("") }
 pub fn beads(tab: BrowserTab, label: Str) -> (Int, Int) {
   cell = "[aria-label='{label}']"
   (tab.count(css("{cell} .right")), tab.count(css("{cell} .wrong")))
+}
+
+// A game in which this many evenings have gone by on suggested lessons.
+pub fn after_evenings(seed: u32, evenings: Int) -> Game {
+  var game = Game(seed)
+  for _ in 0..evenings {
+    advice.fill_plan(edit game)
+    game.hold_evening()
+  }
+
+  game
+}
+
+pub fn cash(tab: BrowserTab) -> Int {
+  tab.texts(css(".cash strong"))[0].replace("$", "").replace(",", "").to_int()
+    else panic("no cash is shown")
 }

@@ -1,5 +1,6 @@
 // The game in progress, which is saved in the browser after every move.
 import storage
+import ./rules/advice
 import ./rules/compose { compose }
 import ./rules/game { Game }
 import ./rules/plan { Lesson }
@@ -18,6 +19,14 @@ live seed = @game.seed
 live year = @game.year
 pub live tune = compose(@seed, @year)
 
+pub live has_suggestions = advice.next_lesson(@game, @tune.phrases) is not none
+
 pub fn add_lesson(lesson: Lesson) { @saved.change(it => it.add_lesson(lesson)) }
 
 pub fn cancel_lesson(pupil: Int) { @saved.change(it => it.cancel_lesson(pupil)) }
+
+pub fn suggest_lessons() { @saved.change(it => advice.fill_plan(edit it)) }
+
+pub fn set_gig_booked(is_booked: Bool) { @saved.change(it => it.set_gig_booked(is_booked)) }
+
+pub fn hold_evening() { @saved.change(it => it.hold_evening()) }

@@ -1,9 +1,17 @@
 // How figures and lists are written on the page.
+import ./rules/band { Band }
 import ./rules/memory { Memory }
 import ./rules/people { Person }
 import ./rules/tune { beats_in_phrase }
 
 pub fn dollars(amount: Int) -> Text { "${amount.with_commas()}" }
+
+// Such as "Asha, Kerwin and Marva".
+pub fn names(band: Band, ids: [Int]) -> Text {
+  var all = ids.map(id => band.name(id))
+  last = all.pop() else return "nobody"
+  if all.is_empty() { last } else { "{all.join(", ")} and {last}" }
+}
 
 pub fn talents(person: Person) -> Text { "{person.ear.name} ear · teaches {person.seats}" }
 

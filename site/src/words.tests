@@ -5,3 +5,4 @@ expect knowledge(knowing(".+.")) == "3 of 8 beats, 1 wrong"
 expect change(knowing(".+."), knowing(".+.")) == "nothing new"
 expect change(knowing(".+."), knowing(".+..")) == "+1 beat"
 expect change(knowing(".+."), knowing("+...+")) == "+2 beats, 1 mended, 2 wrong"
+expect names(Band(), [1]) == "Asha" and names(Band(), [1, 2, 3]) == "Asha, Kerwin and Marva"

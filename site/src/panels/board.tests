@@ -1,18 +1,10 @@
 import test_tabs { css }
 import ../helpers { SilentSpeaker, beads, heard, open_game, prompt }
-import ../rules/advice
 import ../rules/game { Game }
+import ../rules/plan { Lesson }
 import ../sound/speaker { Speaker }
 
 with test_tabs, Speaker = SilentSpeaker {}
-
-// Asha has had the intro from the arranger, and misheard its fourth beat.
-fn second_evening() -> Game {
-  var game = Game(2)
-  advice.fill_plan(edit game)
-  game.hold_evening()
-  game
-}
 
 test "picking a teacher plays their phrase, and shows what each free player would catch" {
   tab = open_game(Game(1))
@@ -36,7 +28,11 @@ test "a planned lesson outlasts a reload, and a press on it cancels it" {
 }
 
 test "a teacher with two seats stays picked for a second pupil, and the board warns of her mistake" {
-  tab = open_game(second_evening())
+  // Asha has had the intro from the arranger, and misheard its fourth beat.
+  var game = Game(2)
+  game.add_lesson(Lesson { teacher: :arranger, pupil: 1, phrase: :intro })
+  game.hold_evening()
+  tab = open_game(game)
   expect beads(tab, "Asha, intro") == (7, 1)
   tab.click("Asha, intro")
   tab.click("Kerwin, intro")

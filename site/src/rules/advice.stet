@@ -3,7 +3,7 @@
 import ./band { Band }
 import ./evening { at_best }
 import ./game { Game }
-import ./plan { Lesson }
+import ./plan { Lesson, seats }
 import ./playing { Musician }
 import ./tune { Phrase }
 
@@ -20,25 +20,46 @@ pub fn open_lessons(game: Game, phrases: [Phrase]) -> List<Lesson> {
   lessons.filter(lesson => game.plan.allows(game.band, lesson))
 }
 
+// How far into a phrase the rest of the band has got.
+fn furthest_besides(band: Band, id: Int, phrase: Phrase) -> Int {
+  others = band.ids().filter(other => other != id)
+  others.map(other => band.players[other].memory(phrase).beats.size).max() else 0
+}
+
+// The beats that this player alone has, and so ought to be teaching.
+fn unshared(band: Band, id: Int) -> Int {
+  Phrase.all.sum(
+    phrase => max(
+      band.players[id].memory(phrase).beats.size - furthest_besides(band, id, phrase),
+      0,
+    )
+  )
+}
+
 // Beats that nobody in the yard has yet count most, and should go to someone who can pass them on
 // to many. Otherwise whoever knows least comes first, which leaves the others free to teach.
 pub fn worth(band: Band, lesson: Lesson) -> Int {
   pupil = band.players[lesson.pupil]
-  known = at_best(band, lesson, false).beats.size
+  known = at_best(band, lesson, seats(band, lesson.teacher) == 1).beats.size
   gained = known - pupil.memory(lesson.phrase).beats.size
   if gained == 0 { return 0 }
-  furthest = band.players.map(player => player.memory(lesson.phrase).beats.size).max() else 0
-  new_to_yard = max(known - furthest, 0)
+  new_to_yard = min(max(known - furthest_besides(band, lesson.pupil, lesson.phrase), 0), gained)
   learned = pupil.memories.sum(memory => memory.beats.size)
-  max(6 * gained + new_to_yard * (2 + pupil.person.seats) - learned, 1)
+  max(
+    6 * gained
+      + new_to_yard * (2 + pupil.person.seats)
+      - learned
+      - 2 * unshared(band, lesson.pupil),
+    1,
+  )
+}
+
+pub fn next_lesson(game: Game, phrases: [Phrase]) -> Lesson? {
+  best = try open_lessons(game, phrases).max_by(lesson => worth(game.band, lesson))
+  if game.has_evenings_left() and worth(game.band, best) > 0 { best } else { none }
 }
 
 pub fn fill_plan(edit game: Game) {
-  if not game.has_evenings_left() { return }
   phrases = game.tune().phrases
-  for _ in 0..game.band.players.size {
-    best = open_lessons(game, phrases).max_by(lesson => worth(game.band, lesson)) else return
-    if worth(game.band, best) == 0 { return }
-    game.add_lesson(best)
-  }
+  while next_lesson(game, phrases) is some(lesson) { game.add_lesson(lesson) }
 }

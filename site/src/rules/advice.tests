@@ -74,17 +74,25 @@ fn first_score(seed: u32, style: Style) -> Int {
   game.verdicts[0].card.total()
 }
 
-test "the first suggestion gives the intro to a sharp ear with room for pupils" {
+test "the first suggestion gives the intro to whoever can pass it on to most" {
   var game = Game(1)
   fill_plan(edit game)
-  expect game.plan.lessons == [Lesson { teacher: :arranger, pupil: 1, phrase: :intro }]
+  expect game.plan.lessons == [Lesson { teacher: :arranger, pupil: 0, phrase: :intro }]
+}
+
+test "whoever alone knows a phrase is left free to teach it" {
+  var game = Game(1)
+  fill_plan(edit game)
+  game.hold_evening()
+  fill_plan(edit game)
+  expect game.plan.lessons_by(:player(0)).size == 2 and game.plan.lessons_by(:arranger).size == 1
 }
 
 test "suggestions keep the lessons that are already planned" {
   var game = Game(1)
   fill_plan(edit game)
   game.hold_evening()
-  chosen = Lesson { teacher: :player(1), pupil: 2, phrase: :intro }
+  chosen = Lesson { teacher: :player(0), pupil: 2, phrase: :intro }
   game.add_lesson(chosen)
   fill_plan(edit game)
   expect game.plan.lessons[0] == chosen and game.plan.lessons.size == 3

@@ -1,0 +1,69 @@
+import test_tabs { css, open_tab }
+import ../helpers { SilentSpeaker, after_evenings, beads, cash, open_game, prompt }
+import ../rules/game { Game }
+import ../sound/speaker { Speaker }
+
+with test_tabs, Speaker = SilentSpeaker {}
+
+test "a lesson is listed with its risk, and the pupil has it once the evening is held" {
+  tab = open_game(Game(7))
+  expect tab.is_visible("Just drill tonight")
+  tab.click("Miss Pearl, intro")
+  tab.click("Kerwin, intro")
+  expect tab.texts(css(".lessons span")) == ["Miss Pearl teaches Kerwin the intro"]
+
+  // A fair ear is 10%, and a pan that's 38 cents out adds 3%.
+  expect tab.texts(css(".lessons small")) == ["+6 beats · 13% risk of a slip on each new beat"]
+  tab.click("Start the evening")
+  (right, wrong) = beads(tab, "Kerwin, intro")
+  expect right + wrong == 6 and tab.count(css(".coming")) == 0
+  expect tab.is_visible("Evening 2 of 12") and tab.count(css(".lessons li")) == 0
+}
+
+test "a suggested lesson can be canceled, and there's no suggesting when nobody can teach" {
+  tab = open_game(Game(7))
+  tab.click("Suggest lessons")
+  expect tab.is_disabled("Suggest lessons")
+  tab.click("Cancel Boysie's lesson")
+  expect tab.count(css(".lessons li")) == 0 and not tab.is_disabled("Suggest lessons")
+}
+
+test "a double click spends only one evening" {
+  tab = open_game(Game(7))
+  tab.double_click("Just drill tonight")
+  expect tab.is_visible("Evening 2 of 12")
+}
+
+test "a gig takes its crew out of their lessons, keeps them out, and pays" {
+  game = after_evenings(7, 2)
+  gig = game.tonights_gig() else panic("the third evening has a gig")
+  tab = open_game(game)
+  expect tab.is_visible("Takes your best teachers, Boysie and Asha, for the evening.")
+  tab.click("Boysie, intro")
+  tab.click("Marva, intro")
+  tab.click("Take the gig")
+  expect tab.count(css(".lessons li")) == 0 and tab.count(css(".tag.away")) == 2
+  tab.click("Boysie, intro")
+  expect prompt(tab) == "Boysie is at the gig."
+  tab.click("Miss Pearl, jam")
+  expect tab.count(css(".offered")) == 2
+  tab.click("Start the evening")
+  expect cash(tab) == 600 + gig.fee and tab.count(css(".offered")) == 0
+}
+
+test "a band that knows nothing can't take a gig" {
+  tab = open_game(Game(7))
+  for _ in 0..2 { tab.click("Just drill tonight") }
+  expect tab.is_disabled("Take the gig")
+}
+
+test "two tabs play the one game, and can't book a player twice between them" {
+  first = open_game(after_evenings(7, 2))
+  second = open_tab("/")
+  first.click("Boysie, intro")
+  second.click("Take the gig")
+  first.click("Marva, intro")
+  for tab in [first, second] {
+    expect tab.is_checked("Take the gig") and tab.count(css(".lessons li")) == 0
+  }
+}
