@@ -3,7 +3,7 @@
 @palette { color: #ffc53d }
 
 /* The game happens after sunset, so the page is always dark. */
-:root {
+:root:has(.dark) {
   color-scheme: dark;
   --background: #120f28;
   --foreground: #f8f1e4;
@@ -14,7 +14,7 @@
   --secondary: #342b63;
   --muted-foreground: #b6aed3;
   --border: #372f63;
-  --input: #7d74ad;
+  --input: #8a81ba;
   --right: #ffc53d;
   --wrong: #ff6088;
   --money: #6fe0b0;

@@ -29,7 +29,7 @@ pub action play(programme: Programme, first_cue: Int = 0) {
         next.pass.strokes,
         F64(cues_sent * steps_in_phrase) * step_seconds,
         step_seconds,
-        false,
+        next.has_iron(),
       )
       cues_sent += 1
     }
@@ -54,6 +54,24 @@ pub fn stop() {
   play.stop()
   Speaker.restart()
   @playing = none
+}
+
+// Where Skip goes, which is the next teacher's call, or else the next place where players play
+// together.
+pub live next_part: Int? = next_part_of(try @playing, @cue_number)
+
+fn next_part_of(programme: Programme, from: Int) -> Int? {
+  now = (try programme.cues.get(from)).occasion
+  ahead = try programme.cues[from..].find_where(
+    next => next.occasion != now and next.occasion is :call(_, _) | :gig | :run_through
+  )
+  from + ahead
+}
+
+pub fn skip() {
+  if @playing is some(programme) and @next_part is some(first_cue) {
+    play(programme, first_cue: first_cue)
+  }
 }
 
 pub fn toggle_mute() {

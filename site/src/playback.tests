@@ -1,6 +1,7 @@
-import test_tabs { css, wait }
-import ./helpers { SilentSpeaker, heard, open_game }
+import test_tabs { BrowserTab, css, wait }
+import ./helpers { SilentSpeaker, after_evenings, heard, open_game }
 import ./rules/game { Game }
+import ./rules/plan { Lesson, name_of }
 
 with test_tabs, Speaker = SilentSpeaker {}
 
@@ -32,4 +33,83 @@ test "Mute turns the speaker off and on" {
   tab = open_game(Game(1))
   for _ in 0..2 { tab.click("Mute") }
   expect Speaker.set_muted.calls.map(call => call.args.is_muted) == [true, false]
+}
+
+// Waits until everything has been played, and gives each caption that was shown.
+fn listen(tab: BrowserTab) -> List<Text> {
+  var captions = List<Text>()
+  while tab.texts(css(".caption")).first() is some(caption) {
+    if captions.last() != caption { captions.push(caption) }
+    wait(1s)
+  }
+
+  captions
+}
+
+// Boysie and Asha are at the gig, while the arranger teaches Kerwin the jam.
+fn gig_night() -> Game {
+  var game = after_evenings(7, 2)
+  game.set_gig_booked(true)
+  game.add_lesson(Lesson { teacher: :arranger, pupil: 2, phrase: :jam })
+  game
+}
+
+test "an evening is heard as its lessons, its gig and a run-through, with nobody in two places" {
+  tab = open_game(gig_night())
+  tab.click("Start the evening")
+  expect listen(tab) == [
+    "Miss Pearl shows Kerwin the jam",
+    "Kerwin plays it back",
+    "Meanwhile, Boysie and Asha play the intro at the gig",
+    "Meanwhile, Boysie and Asha play the verse at the gig",
+    "The yard runs through the intro",
+    "The yard runs through the jam",
+  ]
+  band = gig_night().band
+  who = heard()
+    .map(strokes => Set.of(strokes.map(stroke => name_of(band, stroke.by))).keys().join(" "))
+  expect who == ["Miss Pearl", "Kerwin", "Boysie", "Asha", "Kerwin Marva", "Kerwin"]
+  expect Speaker.sound.calls.map(call => call.args.has_iron)
+    == [false, false, true, true, true, true]
+}
+
+test "a pupil is heard to repeat the very wrong note that their teacher played" {
+  var game = after_evenings(6, 1)
+  game.add_lesson(Lesson { teacher: :player(0), pupil: 1, phrase: :intro })
+  tab = open_game(game)
+  tab.click("Start the evening")
+  written = game.tune().part(:intro, :tenor)[0].pitch
+  (call, answer) = (heard()[0][0].note.pitch, heard()[1][0].note.pitch)
+  expect answer != written and answer == call + 24
+}
+
+test "Skip goes from the lessons to the gig to the run-through, and no further" {
+  tab = open_game(gig_night())
+  tab.click("Start the evening")
+  tab.click("Skip ahead")
+  expect tab.is_visible("Meanwhile, Boysie and Asha play the intro at the gig")
+  tab.click("Skip ahead")
+  expect tab.is_visible("The yard runs through the intro") and tab.is_disabled("Skip ahead")
+}
+
+test "picking the next teacher doesn't cut off a rehearsal, but the next evening does" {
+  tab = open_game(gig_night())
+  tab.click("Start the evening")
+  tab.click("Miss Pearl, chorus")
+  expect tab.is_visible("Miss Pearl shows Kerwin the jam")
+  tab.click("Asha, chorus")
+  tab.click("Start the evening")
+  expect tab.is_visible("Miss Pearl shows Asha the chorus")
+}
+
+test "an evening on which nobody knows anything is silent, and so is the band" {
+  tab = open_game(Game(1))
+  tab.click("Just drill tonight")
+  expect heard() == [] and not tab.is_visible("Hear the band so far")
+}
+
+test "the band can be heard at any time" {
+  tab = open_game(after_evenings(7, 2))
+  tab.click("Hear the band so far")
+  expect listen(tab) == ["The yard runs through the intro", "The yard runs through the verse"]
 }

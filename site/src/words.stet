@@ -2,6 +2,8 @@
 import ./rules/band { Band }
 import ./rules/memory { Memory }
 import ./rules/people { Person }
+import ./rules/plan { name_of }
+import ./rules/programme { Cue, Programme }
 import ./rules/tune { beats_in_phrase }
 
 pub fn dollars(amount: Int) -> Text { "${amount.with_commas()}" }
@@ -34,4 +36,16 @@ pub fn change(had: Memory, has: Memory) -> Text {
   if mended > 0 { parts.push("{mended} mended") }
   if spoiled > 0 { parts.push("{spoiled} wrong") }
   if parts.is_empty() { "nothing new" } else { parts.join(", ") }
+}
+
+pub fn caption(cue: Cue, playing: Programme) -> Text {
+  band = playing.band
+  phrase = "the {cue.pass.phrase.name}"
+  match cue.occasion {
+    :solo(musician) => "{name_of(band, musician)} plays {phrase}"
+    :call(teacher, pupils) => "{name_of(band, teacher)} shows {names(band, pupils)} {phrase}"
+    :answer(lesson) => "{band.name(lesson.pupil)} plays it back"
+    :gig => "Meanwhile, {names(band, playing.away)} play {phrase} at the gig"
+    :run_through => "The yard runs through {phrase}"
+  }
 }

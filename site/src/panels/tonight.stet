@@ -1,15 +1,20 @@
 // The coming evening: its gig, its lessons, and the button that starts it.
 import icons { Icon }
 import ../picking
+import ../playback
 import ../rules/evening { at_best, slip_percent }
 import ../rules/gigs { Gig, evenings_in_season }
 import ../rules/plan { Lesson, name_of }
+import ../rules/programme { whole_evening }
 import ../session
 import ../words { dollars }
 
 fn start_evening() {
   picking.clear()
   session.hold_evening()
+  if session.game.diary.last() is some(evening) {
+    playback.play(whole_evening(evening, session.tune))
+  }
 }
 
 fn suggest() {

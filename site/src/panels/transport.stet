@@ -4,6 +4,7 @@ import ../playback
 import ../rules/people { arranger_name }
 import ../rules/programme
 import ../session
+import ../words
 
 fn hear_tune() {
   playback.play(programme.solo(session.band, session.tune, :arranger, session.tune.phrases))
@@ -15,11 +16,25 @@ pub view Transport() {
       <button class="icon" aria-label="Stop" on.click={playback.stop()}>
         <Icon name={icons.square}/>
       </button>
-      <p class="caption">{cue.caption(playing.band)}</p>
+      <button
+        class="icon"
+        aria-label="Skip ahead"
+        disabled={playback.next_part is none}
+        on.click={playback.skip()}
+      >
+        <Icon name={icons.skip_forward}/>
+      </button>
+      <p class="caption">{words.caption(cue, playing)}</p>
     } else {
       <button on.click={hear_tune()}>
         <Icon name={icons.play}/>"Hear {arranger_name} play the tune"
       </button>
+      if session.band.players.any(player => player.can_perform()) {
+        <button on.click={playback.play(programme.run_through(session.band, session.tune))}>
+          <Icon name={icons.play}/>
+          "Hear the band so far"
+        </button>
+      }
     }
     <button
       class="icon ghost end"

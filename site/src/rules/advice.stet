@@ -4,13 +4,13 @@ import ./band { Band }
 import ./evening { at_best }
 import ./game { Game }
 import ./plan { Lesson, seats }
-import ./playing { Musician }
+import ./playing { musicians }
 import ./tune { Phrase }
 
 // Every lesson that could be added to tonight's plan.
 pub fn open_lessons(game: Game, phrases: [Phrase]) -> List<Lesson> {
   ids = game.band.ids()
-  teachers = [Musician.arranger] + ids.map(id => Musician.player(id))
+  teachers = musicians(game.band)
   lessons = teachers.flat_map(teacher => phrases.flat_map(phrase => ids.map(pupil => Lesson {
     teacher,
     pupil,

@@ -9,6 +9,10 @@ pub type Musician = arranger | player(Int)
 
 pub Musician is Json
 
+pub fn musicians(band: Band) -> List<Musician> {
+  [Musician.arranger] + band.ids().map(id => Musician.player(id))
+}
+
 // `note` is what was really struck, `cents` is how far out of tune it rang, and `force` is a
 // percentage.
 pub data Stroke { by: Musician, note: Note, cents: Int, late_ms: Int, force: Int }

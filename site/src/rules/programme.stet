@@ -1,22 +1,27 @@
 // Lines up what's to be heard, one pass of a phrase at a time.
 import ./band { Band }
-import ./playing { Musician, Pass, alone }
-import ./plan { name_of }
+import ./evening { Evening }
+import ./plan { Lesson, Plan }
+import ./playing { Musician, Pass, alone, is_honest, musicians, together }
 import ./tune { Phrase, Tune }
 
-pub type Occasion = solo(Musician)
+const phrases_heard_at_gig = 2
+
+// In a lesson the teacher calls, and then each pupil answers.
+pub type Occasion =
+  | solo(Musician)
+  | call(teacher: Musician, pupils: List<Int>)
+  | answer(Lesson)
+  | gig
+  | run_through
 
 pub data Cue { occasion: Occasion, pass: Pass }
 
-// `band` is the band as it was at the time.
-pub data Programme { tune: Tune, band: Band, cues: List<Cue> }
+// `band` is the band as it was at the time, and `away` is who was at a gig.
+pub data Programme { tune: Tune, band: Band, cues: List<Cue>, away: List<Int> = [] }
 
-pub fn Cue.caption(self, band: Band) -> Text {
-  phrase = "the {@pass.phrase.name}"
-  match @occasion {
-    :solo(musician) => "{name_of(band, musician)} plays {phrase}"
-  }
-}
+// The iron keeps time whenever players play together.
+pub fn Cue.has_iron(self) -> Bool { @occasion is :gig | :run_through }
 
 pub fn solo(band: Band, tune: Tune, musician: Musician, phrases: [Phrase]) -> Programme {
   cues = phrases.map(phrase => Cue {
@@ -25,4 +30,77 @@ pub fn solo(band: Band, tune: Tune, musician: Musician, phrases: [Phrase]) -> Pr
   })
 
   Programme { tune, band, cues }
+}
+
+// The phrases that none of these players has begun are left out.
+fn ensemble(band: Band, ids: [Int], tune: Tune, occasion: Occasion) -> List<Cue> {
+  claim every cue in result {
+    cue.occasion == occasion and every stroke in cue.pass.strokes {
+      stroke.by is :player(id) and ids.has(id) and is_honest(stroke, band, tune, cue.pass.phrase)
+    }
+  }
+
+  cues = tune.phrases.map(phrase => Cue { occasion, pass: together(band, ids, tune, phrase) })
+  cues.filter(cue => not cue.pass.strokes.is_empty())
+}
+
+pub fn run_through(band: Band, tune: Tune) -> Programme {
+  Programme { tune, band, cues: ensemble(band, band.ids(), tune, :run_through) }
+}
+
+// A teacher calls just once, before the first of their pupils answers.
+fn lesson_cues(band: Band, tune: Tune, circle: [Lesson]) -> List<Cue> {
+  claim every cue in result {
+    cue.occasion != :gig and every stroke in cue.pass.strokes {
+      if stroke.by is :player(id) {
+        any lesson in circle { lesson.involves(id) }
+      }
+    }
+  }
+
+  first = circle.first() else return []
+  call = Cue {
+    occasion: :call(first.teacher, circle.map(lesson => lesson.pupil)),
+    pass: alone(band, first.teacher, tune, first.phrase),
+  }
+
+  [call] + circle.map(lesson => Cue {
+    occasion: :answer(lesson),
+    pass: alone(band, :player(lesson.pupil), tune, lesson.phrase),
+  })
+}
+
+pub fn one_lesson(evening: Evening, tune: Tune, lesson: Lesson) -> Programme {
+  band = evening.band_after()
+  Programme { tune, band, cues: lesson_cues(band, tune, [lesson]), away: evening.plan.crew }
+}
+
+// Whether the players who are heard in this cue are where the plan put them.
+spec fn keeps_apart(cue: Cue, plan: Plan) -> Bool {
+  every stroke in cue.pass.strokes {
+    if stroke.by is :player(id) { plan.crew.has(id) == (cue.occasion == :gig) }
+  }
+}
+
+fn circle_cues(band: Band, tune: Tune, plan: Plan, teacher: Musician) -> List<Cue> {
+  claim every cue in result { keeps_apart(cue, plan) }
+
+  lesson_cues(band, tune, plan.lessons_by(teacher))
+}
+
+// An evening is its lessons, a moment of the gig, and then everyone in the yard playing what they
+// have.
+pub fn whole_evening(evening: Evening, tune: Tune) -> Programme {
+  // Whoever is heard at the gig isn't heard in the yard that evening.
+  claim every cue in result.cues { keeps_apart(cue, evening.plan) }
+
+  band = evening.band_after()
+  lessons = musicians(band).flat_map(teacher => circle_cues(band, tune, evening.plan, teacher))
+  var at_gig = ensemble(band, evening.plan.crew, tune, :gig)
+  at_gig.truncate(phrases_heard_at_gig)
+  in_yard = ensemble(band, evening.in_yard(), tune, :run_through)
+  prove every cue in lessons { keeps_apart(cue, evening.plan) }
+  prove every cue in at_gig { keeps_apart(cue, evening.plan) }
+  prove every cue in in_yard { keeps_apart(cue, evening.plan) }
+  Programme { tune, band, cues: lessons + at_gig + in_yard, away: evening.plan.crew }
 }
