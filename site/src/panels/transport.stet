@@ -5,6 +5,7 @@ import ../rules/people { arranger_name }
 import ../rules/programme
 import ../session
 import ../words
+import ./roll { Roll }
 
 fn hear_tune() {
   playback.play(programme.solo(session.band, session.tune, :arranger, session.tune.phrases))
@@ -25,6 +26,7 @@ pub view Transport() {
         <Icon name={icons.skip_forward}/>
       </button>
       <p class="caption">{words.caption(cue, playing)}</p>
+      <Roll cue={cue} written={cue.written(playing.tune)}/>
     } else {
       <button on.click={hear_tune()}>
         <Icon name={icons.play}/>"Hear {arranger_name} play the tune"

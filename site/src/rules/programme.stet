@@ -3,7 +3,7 @@ import ./band { Band }
 import ./evening { Evening }
 import ./plan { Lesson, Plan }
 import ./playing { Musician, Pass, alone, is_honest, musicians, together }
-import ./tune { Phrase, Tune }
+import ./tune { Note, Phrase, Tune }
 
 const phrases_heard_at_gig = 2
 
@@ -22,6 +22,21 @@ pub data Programme { tune: Tune, band: Band, cues: List<Cue>, away: List<Int> = 
 
 // The iron keeps time whenever players play together.
 pub fn Cue.has_iron(self) -> Bool { @occasion is :gig | :run_through }
+
+// The lessons that this cue is part of.
+pub fn Cue.lessons(self) -> List<Lesson> {
+  match @occasion {
+    :call(teacher, pupils) => pupils.map(pupil => Lesson { teacher, pupil, phrase: @pass.phrase })
+    :answer(lesson) => [lesson]
+    else => []
+  }
+}
+
+// The notes that ought to be heard, which for one musician alone are the melody's.
+pub fn Cue.written(self, tune: Tune) -> List<Note> {
+  if @has_iron() { return tune.notes(@pass.phrase) }
+  tune.melody(@pass.phrase, @pass.strokes.first()?.note.voice else :tenor)
+}
 
 pub fn solo(band: Band, tune: Tune, musician: Musician, phrases: [Phrase]) -> Programme {
   cues = phrases.map(phrase => Cue {

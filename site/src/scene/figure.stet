@@ -56,16 +56,19 @@ pub view Head(look: Look) {
   }
 }
 
-pub view Figure(look: Look, pan: Pan?) {
+pub type Hand = left | right
+
+pub view Figure(look: Look, pan: Pan?, striking: Hand?) {
   <ellipse rx="34" ry="5" opacity="0.3"/>
   <path d="M -7 -2 V -48 M 7 -2 V -48" stroke="#1b1736" stroke-width="11" stroke-linecap="round"/>
-  <g class="body">
+  <g class="body" class.dipping={striking is not none}>
     <path d="M -16 -44 V -80 q 0 -11 16 -11 t 16 11 V -44 Z" fill={look.shirt}/>
     <g transform="translate(0 -103)"><Head look={look}/></g>
   </g>
   if pan is some(held) {
-    <Instrument pan={held}/>
-    for side in [-1, 1] { <Arm side={side} skin={look.skin}/> }
+    <g class.ringing={striking is not none}><Instrument pan={held}/></g>
+    <Arm side={-1} skin={look.skin} is_down={striking == :left}/>
+    <Arm side={1} skin={look.skin} is_down={striking == :right}/>
   } else {
     <path
       d="M -18 -82 l -4 32 M 18 -82 l 4 32"
@@ -76,9 +79,9 @@ pub view Figure(look: Look, pan: Pan?) {
   }
 }
 
-view Arm(side: Int, skin: Literal) {
+view Arm(side: Int, skin: Literal, is_down: Bool) {
   <g transform="scale({side} 1) translate(17 -82)" stroke-linecap="round" fill="none">
-    <g class="arm">
+    <g class="arm" class.down={is_down}>
       <path d="M 0 0 l 9 13 l -9 4" stroke={skin} stroke-width="7" stroke-linejoin="round"/>
       <path d="M 0 17 l -7 10" stroke="#f7ead0" stroke-width="2.5"/>
     </g>

@@ -11,7 +11,8 @@ const houses = [
   House { x: 122, y: 166, paint: "#93506a" },
 ]
 
-pub view Sky() {
+// The gradients that every backdrop may use.
+pub view Lighting() {
   <defs>
     <linearGradient id="dusk" x2="0" y2="1">
       <stop offset="0" stop-color="#15123a"/>
@@ -24,6 +25,9 @@ pub view Sky() {
       <stop offset="1" stop-color="#ffd98a" stop-opacity="0"/>
     </radialGradient>
   </defs>
+}
+
+pub view Sky() {
   <rect width="1200" height="220" fill="url(#dusk)"/>
   for n in 0..46 {
     <circle

@@ -2,6 +2,28 @@
 
 text { fill: #fff6e3; font-size: 13px; font-weight: 600; text-anchor: middle; }
 
+.spotlight { opacity: 0; transition: opacity 0.4s; }
+.playing .spotlight { opacity: 0.8; }
+
+.arc { fill: none; stroke: #e4dcff; stroke-width: 2.5; stroke-linecap: round; stroke-dasharray: 1 7; }
+.arc-end { fill: #e4dcff; }
+
+/* A note moves sideways at an even speed while it rises and falls, which makes its path a curve. */
+.across { animation: across 1.1s linear forwards; }
+.note { fill: var(--right); animation: over 1.1s forwards; }
+.note.wrong { fill: var(--wrong); stroke: #fff; stroke-width: 0.8; scale: 1.3; }
+
+@keyframes across { to { translate: var(--across); } }
+@keyframes over {
+  0% { opacity: 0.4; animation-timing-function: ease-out; }
+  55% { opacity: 1; translate: 0 calc(var(--up) - 52px); animation-timing-function: ease-in; }
+  100% { opacity: 0; translate: 0 var(--up); }
+}
+
+@media (prefers-reduced-motion: reduce) {
+  .across { display: none; }
+}
+
 /* A narrow screen crops the scenery and keeps the band. */
 @media (width < 800px) {
   .scene { aspect-ratio: 840 / 300; }

@@ -1,20 +1,32 @@
-// The picture at the top of the page.
-import ../rules/band { Band }
-import ../rules/playing { Musician, arrangers_pan }
-import ../rules/plan { name_of }
+// The picture at the top of the page. It shows whatever is being played, or else tonight's plan.
+import ../playback
+import ../rules/judges { is_right }
+import ../rules/plan { Lesson, name_of }
+import ../rules/playing { Musician, Stroke, arrangers_pan, musicians }
+import ../rules/programme { Cue }
+import ../rules/tune { Note }
 import ../session
-import ./figure { Figure, arrangers_look, look_of }
-import ./hillside { Hillside }
+import ./figure { Figure, Hand, arrangers_look, look_of }
+import ./hillside { Hillside, Lighting }
+import ./marquee { Marquee }
+import ./spots { Spot, players_in_row, spot_of }
 
-const players_in_row = 6
+const steps_in_flight = 10
 
-data Spot { x: Int, y: Int }
+live band = playback.playing?.band else session.band
+live away = playback.playing?.away else session.plan.crew
+live is_at_gig = playback.cue?.occasion == :gig
+live crew_on_stage: List<Int> = if @is_at_gig { @away } else { [] }
+live strokes: List<Stroke> = playback.cue?.pass.strokes else []
 
-// The founders stand in front, and recruits stand on a rack behind them, in the gaps.
-fn spot_of(musician: Musician) -> Spot {
-  :player(id) = musician else return Spot { x: 262, y: 304 }
-  x = 378 + id % players_in_row * 108
-  if id < players_in_row { Spot { x, y: 304 } } else { Spot { x: x + 54, y: 232 } }
+live lessons: List<Lesson> = if playback.cue is some(cue) {
+  cue.lessons()
+} else {
+  session.plan.lessons
+}
+
+fn is_present(musician: Musician) -> Bool {
+  (musician is :player(id) and @away.has(id)) == @is_at_gig
 }
 
 pub view Scene() {
@@ -23,38 +35,95 @@ pub view Scene() {
     viewBox="0 30 1200 300"
     preserveAspectRatio="xMidYMax slice"
     role="img"
-    aria-label="The panyard"
+    aria-label={if @is_at_gig { "The gig" } else { "The panyard" }}
   >
-    <Hillside/>
-    <Musicians band={session.band}/>
-  </svg>
-}
+    <Lighting/>
+    if @is_at_gig { <Marquee/> } else { <Hillside/> }
+    if @band.players.size > players_in_row and not @is_at_gig { <Rack/> }
 
-view Musicians(band: Band) {
-  if band.players.size > players_in_row { <Rack/> }
-  for id in band.ids().reversed() { <Standing band={band} musician={:player(id)}/> }
-  <Standing band={band} musician={:arranger}/>
+    // The back row is drawn first.
+    for musician in musicians(@band).reversed() key name_of(@band, musician) {
+      if is_present(musician) { <Standing musician={musician}/> }
+    }
+    for lesson in @lessons key lesson.pupil {
+      <Arc from={spot_of(lesson.teacher)} to={spot_of(:player(lesson.pupil))}/>
+    }
+    if playback.playing is some(playing) and playback.cue is some(cue) {
+      <FlyingNotes key={playback.cue_number} cue={cue} written={cue.written(playing.tune)}/>
+    }
+  </svg>
 }
 
 view Rack() {
   <path
-    d="M 380 236 H 1026 M 390 236 v 44 M 595 236 v 44 M 811 236 v 44 M 1016 236 v 44"
+    d="M 380 232 H 1026 M 390 232 v 48 M 595 232 v 48 M 811 232 v 48 M 1016 232 v 48"
     stroke="#6d6590"
     stroke-width="6"
   />
 }
 
-view Standing(band: Band, musician: Musician) {
-  live spot = spot_of(musician)
+view Standing(musician: Musician) {
+  live spot = spot_of(musician, crew_on_stage: @crew_on_stage)
+  live own_steps =
+    Set.of(@strokes.filter(stroke => stroke.by == musician).map(stroke => stroke.note.step)).keys()
+  live hand: Hand? =
+    @own_steps.find(playback.step).map(count => if count % 2 == 0 { Hand.left } else { Hand.right })
 
-  <g class="musician" transform="translate({@spot.x} {@spot.y})">
+  <g
+    class="musician"
+    class.playing={not @own_steps.is_empty()}
+    transform="translate({@spot.x} {@spot.y})"
+  >
+    <ellipse class="spotlight" cy="-62" rx="78" ry="96" fill="url(#lamplight)"/>
     if musician is :player(id) {
-      <Figure look={look_of(band.players[id].person)} pan={band.pan(id)}/>
+      <Figure look={look_of(@band.players[id].person)} pan={@band.pan(id)} striking={@hand}/>
     } else {
-      <Figure look={arrangers_look} pan={arrangers_pan}/>
+      <Figure look={arrangers_look} pan={arrangers_pan} striking={@hand}/>
     }
-    <text y={if @spot.y < 300 { -132 } else { 19 }}>
-      {name_of(band, musician)}
+    <text y={if @spot.is_on_rack() { -134 } else { 19 }}>
+      {name_of(@band, musician)}
     </text>
+  </g>
+}
+
+// An arc runs from a teacher's head to their pupil's.
+view Arc(from: Spot, to: Spot) {
+  live top = min(from.y, to.y) - 150 - (to.x - from.x).abs() / 7
+
+  <path
+    class="arc"
+    d="M {from.x} {from.y - 132} Q {(from.x + to.x) / 2} {@top} {to.x} {to.y - 132}"
+  />
+  <circle class="arc-end" cx={to.x} cy={to.y - 132} r="4"/>
+}
+
+// A teacher's notes fly to their pupils' ears, and all other notes float away.
+view FlyingNotes(cue: Cue, written: List<Note>) {
+  for number, stroke in cue.pass.strokes
+      if 0 <= playback.step - stroke.note.step < steps_in_flight
+      key number {
+    from = spot_of(stroke.by, crew_on_stage: @crew_on_stage)
+    is_wrong = not is_right(stroke, written)
+    if cue.occasion is :call(_, pupils) {
+      for pupil in pupils {
+        <FlyingNote from={from} to={spot_of(:player(pupil))} is_wrong={is_wrong}/>
+      }
+    } else {
+      above = Spot { x: from.x + (stroke.note.pitch * 29 % 13 - 6) * 7, y: from.y - 50 }
+      <FlyingNote from={from} to={above} is_wrong={is_wrong}/>
+    }
+  }
+}
+
+view FlyingNote(from: Spot, to: Spot, is_wrong: Bool) {
+  <g transform="translate({from.x} {from.y - 62})">
+    <g class="across" style.--across="{to.x - from.x}px">
+      <path
+        class="note"
+        class.wrong={is_wrong}
+        style.--up="{to.y - from.y - 46}px"
+        d="M 4 -16 q 9 3 7 11 q -1 -5 -5 -5 V 2 a 6 4.6 -20 1 1 -2 -3.4 Z"
+      />
+    </g>
   </g>
 }
