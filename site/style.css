@@ -41,6 +41,14 @@
 .panel { display: grid; gap: 0.65rem; padding: 0.8rem 0.9rem 0.9rem; border: 1px solid var(--border); border-radius: 14px; background: var(--card); }
 .panel h2 { margin: 0; font-size: 1.3rem; line-height: 1.2; }
 
+.desk [role="tabpanel"] { margin: 0; padding: 0; }
+.lead { margin: 0; padding-block: 0.5rem; color: var(--muted-foreground); }
+
+@media (width >= 700px) {
+  .compact td { padding: 2px 4px; }
+  .compact th { height: auto; padding: 0.2rem 4px; }
+}
+
 @media (width < 1000px) {
   .desk { grid-template-columns: minmax(0, 1fr); }
 }

@@ -1,4 +1,4 @@
-import ./panels/board { Board }
+import ./panels/desk { Desk }
 import ./panels/tonight { Tonight }
 import ./panels/transport { Transport }
 import ./picking
@@ -16,7 +16,7 @@ view Page() {
     <main>
       <div class="stage"><Scene/><Transport/></div>
       <div class="desk">
-        <section><Board/></section>
+        <Desk/>
         <aside>
           <section class="panel">
             if session.game.has_evenings_left() { <Tonight/> }

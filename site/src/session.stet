@@ -4,6 +4,7 @@ import ./rules/advice
 import ./rules/compose { compose }
 import ./rules/game { Game }
 import ./rules/plan { Lesson }
+import ./rules/shop { Deal }
 
 fn random_seed() -> u32 { u32(Random.below(1_000_000_000)) }
 
@@ -30,3 +31,7 @@ pub fn suggest_lessons() { @saved.change(it => advice.fill_plan(edit it)) }
 pub fn set_gig_booked(is_booked: Bool) { @saved.change(it => it.set_gig_booked(is_booked)) }
 
 pub fn hold_evening() { @saved.change(it => it.hold_evening()) }
+
+pub fn make_deal(deal: Deal) { @saved.change(it => it.make_deal(deal)) }
+
+pub fn swap_pans(one: Int, other: Int) { @saved.change(it => it.swap_pans(one, other)) }

@@ -1,16 +1,6 @@
 .prompt { display: flex; align-items: center; justify-content: space-between; gap: 1rem; min-height: 2.4rem; }
 .prompt p { margin: 0; }
 
-.board :global(td) { padding: 2px 4px; }
-.board :global(th) { height: auto; padding-block: 0.3rem; }
-
-.nameplate { display: flex; align-items: center; gap: 0.6rem; line-height: 1.2; white-space: nowrap; }
-.nameplate small { display: block; color: var(--muted-foreground); font-size: 0.8rem; }
-
-.tag { margin-inline-start: 0.5rem; color: var(--muted-foreground); font-size: 0.8rem; }
-.tag.away { color: var(--money); font-weight: 600; }
-.tag.lacking { color: var(--wrong); }
-
 .cell { display: grid; gap: 1px; justify-content: start; justify-items: start; width: 100%; min-height: 0; padding: 5px 7px 1px; border: 1.5px solid transparent; border-radius: 8px; cursor: pointer; }
 .cell small { min-height: 1.3em; color: var(--muted-foreground); font-size: 0.76rem; line-height: 1.3; white-space: nowrap; }
 .cell:hover { background: var(--accent); }

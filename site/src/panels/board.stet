@@ -9,10 +9,10 @@ import ../rules/people { arranger_name }
 import ../rules/plan { Lesson, name_of, seats }
 import ../rules/playing { Musician }
 import ../rules/tune { Phrase }
-import ../scene/figure { Portrait, arrangers_look, look_of }
 import ../session
 import ../words
 import ./beads { Beads }
+import ./nameplate { Nameplate }
 
 // The arranger's row has no id.
 data Row { name: Text, id: Int? }
@@ -35,12 +35,12 @@ pub view Board() {
   live table = data_table.table(rows_of(session.band), row => row.name, @columns)
 
   <Prompt/>
-  <data_table.Table table={@table} label="Who knows what" cards={false} class="board pin-first">
+  <data_table.Table table={@table} label="Who knows what" cards={false} class="compact pin-first">
     view cell(row, field) {
       if Phrase.from_name(field) is some(phrase) {
         <Cell musician={row.musician()} phrase={phrase}/>
       } else {
-        <Nameplate band={session.band} musician={row.musician()}/>
+        <Nameplate musician={row.musician()}/>
       }
     }
   </data_table.Table>
@@ -63,33 +63,6 @@ view Prompt() {
     </p>
     if picking.picked is not none {
       <button class="small" on.click={picking.clear()}>"Done"</button>
-    }
-  </div>
-}
-
-view Nameplate(band: Band, musician: Musician) {
-  <div class="nameplate">
-    if musician is :player(id) {
-      person = band.players[id].person
-      <Portrait look={look_of(person)}/>
-      <div>
-        <strong>{person.label}</strong>
-        if session.plan.crew.has(id) {
-          <span class="tag away">"At the gig"</span>
-        } else if band.pan(id) is some(pan) {
-          <span class="tag">{pan.voice.label}</span>
-        } else {
-          <span class="tag lacking">"No pan"</span>
-        }
-        <small>{words.talents(person)}</small>
-      </div>
-    } else {
-      <Portrait look={arrangers_look}/>
-      <div>
-        <strong>{arranger_name}</strong>
-        <span class="tag">"Arranger"</span>
-        <small>"never slips · teaches 1"</small>
-      </div>
     }
   </div>
 }

@@ -89,7 +89,7 @@ view PlannedLesson(lesson: Lesson) {
     <button
       class="icon ghost small"
       aria-label="Cancel {@pupil.name()}'s lesson"
-      on.click={if event.click_count < 2 { session.cancel_lesson(lesson.pupil) }}
+      on.click={session.cancel_lesson(lesson.pupil)}
     >
       <Icon name={icons.x}/>
     </button>

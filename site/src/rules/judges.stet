@@ -4,7 +4,7 @@ import ./playing { Pass, Stroke }
 import ./tune { Note, Tune }
 
 const latest_in_time_ms = 25
-const furthest_in_tune_cents = 12
+pub const furthest_in_tune_cents = 12
 
 // Full marks for power take three players on each part.
 const players_for_full_power = 3

@@ -13,6 +13,8 @@ pub table pan_price(voice: Voice) -> Int {
   :guitar or :bass   => 400
 }
 
+pub fn resale_price(voice: Voice) -> Int { pan_price(voice) / 2 }
+
 pub type Deal =
   | buy_pan(id: Int, voice: Voice)
   | sell_pan(id: Int)
@@ -29,7 +31,7 @@ pub fn price(band: Band, hopefuls: [Person], deal: Deal) -> Int? {
     } else {
       none
     }
-    :sell_pan(id) => -pan_price((try band.pan(id)).voice) / 2
+    :sell_pan(id) => -resale_price((try band.pan(id)).voice)
     :tune_pan(id) => if (try band.pan(id)).drift > 0 { tuning_price } else { none }
     :chrome_pan(id) => if (try band.pan(id)).is_chromed { none } else { chrome_price }
     :recruit(person) => if hopefuls.has(person) and band.players.size < most_players {

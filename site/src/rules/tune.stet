@@ -13,11 +13,11 @@ pub type Pitch = Int
 
 // The kinds of pan. Each has its own part in the tune, and `octave` says how far below the tenor it
 // plays the melody in a lesson.
-pub table Voice | label: Str | role: Str                    | octave: Int {
-  tenor         | "Tenor"    | "carries the melody"         | 0
-  seconds       | "Seconds"  | "harmonize under the melody" | 0
-  guitar        | "Guitar"   | "strums the chords"          | 1
-  bass          | "Bass"     | "walks underneath it all"    | 2
+pub table Voice | label: Str | role: Str                     | octave: Int {
+  tenor         | "Tenor"    | "carries the melody"          | 0
+  seconds       | "Seconds"  | "harmonizes under the melody" | 0
+  guitar        | "Guitar"   | "strums the chords"           | 1
+  bass          | "Bass"     | "walks underneath it all"     | 2
 }
 
 pub table Phrase | label: Str {

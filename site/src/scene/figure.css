@@ -15,3 +15,4 @@
 .body.dipping { transform: translateY(2.5px); transition-duration: 0.06s; }
 
 .portrait { flex: none; width: 2.1rem; height: 2.1rem; border-radius: 50%; background: #54457e; }
+.pan-picture { width: 3rem; height: 2.1rem; }

@@ -89,7 +89,7 @@ view Arm(side: Int, skin: Literal, is_down: Bool) {
 }
 
 // The lower a pan's voice, the more drums it has and the longer their skirts are.
-pub view Instrument(pan: Pan) {
+view Instrument(pan: Pan) {
   <g class="pan {pan.voice.name}" class.chromed={pan.is_chromed}>
     match pan.voice {
       :tenor => <Drum x={0} radius={27} skirt={11}/>
@@ -124,4 +124,8 @@ pub view Portrait(look: Look) {
     <ellipse cy="24" rx="18" ry="13" fill={look.shirt}/>
     <Head look={look}/>
   </svg>
+}
+
+pub view PanPicture(pan: Pan) {
+  <svg class="pan-picture" viewBox="-48 -64 96 68" aria-hidden="true"><Instrument pan={pan}/></svg>
 }

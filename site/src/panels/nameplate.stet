@@ -1,0 +1,33 @@
+// A musician's face, name and talents, at the head of a row.
+import ../rules/people { arranger_name }
+import ../rules/playing { Musician }
+import ../scene/figure { Portrait, arrangers_look, look_of }
+import ../session
+import ../words
+
+pub view Nameplate(musician: Musician) {
+  <div class="nameplate">
+    if musician is :player(id) {
+      player = session.band.players.get(id) else return
+      <Portrait look={look_of(player.person)}/>
+      <div>
+        <strong>{player.name()}</strong>
+        if session.plan.crew.has(id) {
+          <span class="tag away">"At the gig"</span>
+        } else if player.pan is some(pan) {
+          <span class="tag">{pan.voice.label}</span>
+        } else {
+          <span class="tag lacking">"No pan"</span>
+        }
+        <small>{words.talents(player.person)}</small>
+      </div>
+    } else {
+      <Portrait look={arrangers_look}/>
+      <div>
+        <strong>{arranger_name}</strong>
+        <span class="tag">"Arranger"</span>
+        <small>"never slips · teaches 1"</small>
+      </div>
+    }
+  </div>
+}

@@ -1,0 +1,10 @@
+.pan, .tuning, .upkeep { display: flex; align-items: center; gap: 0.5rem; }
+.pan, .tuning { color: var(--muted-foreground); font-size: 0.88rem; }
+
+.gauge { width: 4.5rem; height: 6px; border-radius: 3px; background: var(--accent); }
+.gauge i { display: block; height: 100%; border-radius: 3px; background: var(--right); transition: width 0.4s; }
+[data-state="sweet"] i { background: var(--money); }
+[data-state="sour"] i { background: var(--wrong); }
+
+.deal { padding-block: 0.25rem; line-height: 1.25; }
+.deal small { display: block; color: var(--muted-foreground); }

@@ -1,0 +1,121 @@
+// Each player's pan, and what can be bought for it.
+import fields
+import icons { Icon }
+import extra/data_table
+import widgets/menus
+import ../rules/band { Pan, worst_drift }
+import ../rules/judges { furthest_in_tune_cents }
+import ../rules/shop { Deal, chrome_price, pan_price, tuning_price }
+import ../rules/tune { Voice }
+import ../scene/figure { PanPicture }
+import ../session
+import ../words { dollars }
+import ./nameplate { Nameplate }
+
+data Row { name: Text, id: Int }
+
+Row is fields.Fields
+
+const columns = [
+  data_table.column("name", "Player", sortable: false),
+  data_table.column("pan", "Pan", has_data: false),
+  data_table.column("tuning", "Tuning", has_data: false),
+  data_table.column("deals", "Spend", has_data: false),
+]
+
+fn tuning_word(drift: Int) -> Text {
+  if drift <= furthest_in_tune_cents {
+    "sweet"
+  } else if drift <= worst_drift / 2 {
+    "drifting"
+  } else {
+    "sour"
+  }
+}
+
+fn players_on(voice: Voice) -> Int {
+  session.band.players.count(player => player.pan?.voice == voice)
+}
+
+pub view Pans() {
+  live rows = session.band.ids().map(id => Row { name: session.band.name(id), id })
+  live table = data_table.table(@rows, row => row.name, columns)
+
+  <p class="lead">
+    "Pans drift as they're played. A sour one is easier to mishear, and the judges mark down notes that are over {furthest_in_tune_cents} cents out."
+  </p>
+  <data_table.Table table={@table} label="Pans" class="compact">
+    view cell(row, field) {
+      match (field, session.band.pan(row.id)) {
+        ("name", _) => <Nameplate musician={:player(row.id)}/>
+        ("pan", some(pan)) => <span class="pan">
+          <PanPicture pan={pan}/>{if pan.is_chromed { "chromed" } else { "painted" }}
+        </span>
+        ("tuning", some(pan)) => <Tuning pan={pan}/>
+        ("deals", some(pan)) => <Upkeep id={row.id} name={row.name} pan={pan}/>
+        ("deals", none) => <NewPan id={row.id} name={row.name}/>
+        ("pan", none) => <span class="muted">"Can't learn or play without one"</span>
+        else => {}
+      }
+    }
+  </data_table.Table>
+}
+
+view Tuning(pan: Pan) {
+  <span class="tuning" data-state={tuning_word(pan.drift)}>
+    <span class="gauge"><i style.width="{100 - 95 * pan.drift / worst_drift}%"></i></span>
+    "{tuning_word(pan.drift)}, {pan.drift} cents out"
+  </span>
+}
+
+view NewPan(id: Int, name: Text) {
+  <menus.Menu class="small" aria-label="Buy {name} a pan">
+    view label() { "Buy a pan" <Icon name={icons.chevron_down}/> }
+    for voice in Voice.all {
+      <DealItem deal={:buy_pan(id, voice)} title="{voice.label} for {dollars(pan_price(voice))}">
+        "{voice.role} · you have {players_on(voice)}"
+      </DealItem>
+    }
+  </menus.Menu>
+}
+
+view Upkeep(id: Int, name: Text, pan: Pan) {
+  <div class="upkeep">
+    <button
+      class="small"
+      aria-label="Tune {name}'s pan"
+      disabled={not session.game.can_afford(:tune_pan(id))}
+      on.click={session.make_deal(:tune_pan(id))}
+    >
+      "Tune {dollars(tuning_price)}"
+    </button>
+    <menus.Menu
+      class="small ghost"
+      aria-label="More for {name}'s pan"
+      disabled={session.game.is_judged()}
+    >
+      view label() { "More" <Icon name={icons.chevron_down}/> }
+      <DealItem deal={:chrome_pan(id)} title="Chrome it for {dollars(chrome_price)}">
+        "It will drift half as fast"
+      </DealItem>
+      <DealItem deal={:sell_pan(id)} title="Sell it for {dollars(shop.resale_price(pan.voice))}">
+        "{name} will have no pan"
+      </DealItem>
+      for other in session.band.ids() if other != id {
+        <menus.MenuItem on.click={session.swap_pans(id, other)}>
+          "{if session.band.has_pan(other) { "Swap with" } else { "Hand it to" }} {session.band.name(other)}"
+        </menus.MenuItem>
+      }
+    </menus.Menu>
+  </div>
+}
+
+view DealItem(deal: Deal, title: Text, children: view()) {
+  <menus.MenuItem
+    aria-label={title}
+    disabled={not session.game.can_afford(deal)}
+    on.click={session.make_deal(deal)}
+  >
+    <span class="deal">{title}<small>children()</small></span>
+  </menus.MenuItem>
+}
