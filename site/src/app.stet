@@ -1,4 +1,5 @@
 import ./panels/desk { Desk }
+import ./panels/diary { Diary }
 import ./panels/tonight { Tonight }
 import ./panels/transport { Transport }
 import ./picking
@@ -20,6 +21,9 @@ view Page() {
         <aside>
           <section class="panel">
             if session.game.has_evenings_left() { <Tonight/> }
+          </section>
+          <section class="panel" aria-label="Diary">
+            <Diary key="{session.game.seed} {session.game.year} {session.game.diary.size}"/>
           </section>
         </aside>
       </div>

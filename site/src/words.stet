@@ -1,19 +1,21 @@
 // How figures and lists are written on the page.
 import ./rules/band { Band }
+import ./rules/evening { Evening }
 import ./rules/memory { Memory }
 import ./rules/people { Person }
-import ./rules/plan { name_of }
+import ./rules/plan { Lesson, name_of }
 import ./rules/programme { Cue, Programme }
 import ./rules/tune { beats_in_phrase }
 
 pub fn dollars(amount: Int) -> Text { "${amount.with_commas()}" }
 
 // Such as "Asha, Kerwin and Marva".
-pub fn names(band: Band, ids: [Int]) -> Text {
-  var all = ids.map(id => band.name(id))
-  last = all.pop() else return "nobody"
-  if all.is_empty() { last } else { "{all.join(", ")} and {last}" }
+fn listed(take items: List<Text>) -> Text {
+  last = items.pop() else return "nobody"
+  if items.is_empty() { last } else { "{items.join(", ")} and {last}" }
 }
+
+pub fn names(band: Band, ids: [Int]) -> Text { listed(ids.map(id => band.name(id))) }
 
 pub fn talents(person: Person) -> Text { "{person.ear.name} ear · teaches {person.seats}" }
 
@@ -23,19 +25,38 @@ pub fn knowledge(memory: Memory) -> Text {
 
 // What a lesson does to a memory, in a few words.
 pub fn change(had: Memory, has: Memory) -> Text {
-  gained = has.beats.size - had.beats.size
-  var mended = 0, spoiled = 0
-  for at, beat in has.beats {
-    before = had.beats.get(at) else :right
-    if beat == before { continue }
-    if beat == :right { mended += 1 } else { spoiled += 1 }
+  progress = has.progress_since(had)
+  var parts = List<Text>()
+  if progress.gained > 0 { parts.push("+{progress.gained.with_noun("beat", "beats")}") }
+  if progress.mended > 0 { parts.push("{progress.mended} mended") }
+  if not progress.slips.is_empty() { parts.push("{progress.slips.size} wrong") }
+  if parts.is_empty() { "nothing new" } else { parts.join(", ") }
+}
+
+pub fn outcome(evening: Evening, lesson: Lesson) -> Text {
+  pupil = evening.band.players[lesson.pupil]
+  teacher = name_of(evening.band, lesson.teacher)
+  progress = evening.outcome(lesson).progress_since(pupil.memory(lesson.phrase))
+  opening = if progress.gained > 0 {
+    "{pupil.name()} got {progress.gained.with_noun("beat", "beats")} of the {lesson.phrase.name} from {teacher}"
+  } else {
+    "{pupil.name()} went over the {lesson.phrase.name} with {teacher}"
   }
 
-  var parts = List<Text>()
-  if gained > 0 { parts.push("+{gained.with_noun("beat", "beats")}") }
-  if mended > 0 { parts.push("{mended} mended") }
-  if spoiled > 0 { parts.push("{spoiled} wrong") }
-  if parts.is_empty() { "nothing new" } else { parts.join(", ") }
+  // A slip from an earlier evening can only have come from the teacher.
+  inherited = progress.slips.count(slip => slip.evening != evening.number)
+  misheard = progress.slips.size - inherited
+  var mishaps = List<Text>()
+  if progress.mended > 0 {
+    mishaps.push("mended {progress.mended.with_noun("mistake", "mistakes")}")
+  }
+
+  if inherited > 0 {
+    mishaps.push("inherited {inherited.with_noun("mistake", "mistakes")}")
+  }
+
+  if misheard > 0 { mishaps.push("misheard {misheard}") }
+  if mishaps.is_empty() { "{opening}." } else { "{opening}, and {listed(mishaps)}." }
 }
 
 pub fn caption(cue: Cue, playing: Programme) -> Text {

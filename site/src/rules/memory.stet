@@ -91,3 +91,16 @@ pub fn Memory.taught(self, teacher: Memory, attention: Int, as_heard: [Beat]) ->
 
   Memory { beats, grip: if @is_started() { @grip.firmer() } else { :shaky } }
 }
+
+// `slips` are the mistakes that weren't there before.
+pub data Progress { gained: Int, mended: Int = 0, slips: List<Slip> = [] }
+
+pub fn Memory.progress_since(self, had: Memory) -> Progress {
+  var progress = Progress { gained: @beats.size - had.beats.size }
+  for at, beat in @beats {
+    if beat == (had.beats.get(at) else :right) { continue }
+    if beat is :wrong(slip) { progress.slips.push(slip) } else { progress.mended += 1 }
+  }
+
+  progress
+}
