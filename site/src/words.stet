@@ -1,7 +1,7 @@
 // How figures and lists are written on the page.
 import ./rules/band { Band }
 import ./rules/evening { Evening }
-import ./rules/memory { Memory }
+import ./rules/memory { Memory, Shift }
 import ./rules/people { Person }
 import ./rules/plan { Lesson, name_of }
 import ./rules/programme { Cue, Programme }
@@ -18,6 +18,11 @@ fn listed(take items: List<Text>) -> Text {
 pub fn names(band: Band, ids: [Int]) -> Text { listed(ids.map(id => band.name(id))) }
 
 pub fn talents(person: Person) -> Text { "{person.ear.name} ear · teaches {person.seats}" }
+
+pub fn shift(semitones: Shift) -> Text {
+  size = if semitones.abs() == 1 { "a semitone" } else { "a whole tone" }
+  "{size} too {if semitones > 0 { "high" } else { "low" }}"
+}
 
 pub fn knowledge(memory: Memory) -> Text {
   "{memory.beats.size} of {beats_in_phrase} beats, {memory.wrong_count()} wrong"

@@ -1,7 +1,9 @@
 // The tabs under the picture.
 import widgets/tabs
 import ../picking
+import ../session
 import ./board { Board }
+import ./mistakes { Mistakes }
 import ./pans { Pans }
 import ./recruits { Recruits }
 
@@ -9,6 +11,7 @@ table Topic | label: Str {
   lessons   | "Lessons"
   pans      | "Pans"
   recruits  | "Recruits"
+  mistakes  | "Mistakes"
 }
 
 var topic = Topic.lessons
@@ -27,13 +30,20 @@ pub view Desk() {
       selected={@topic}
       on.select={open(value)}
     >
-      view label(tab) { {tab.label} }
+      view label(tab) {
+        {tab.label}
+        if tab == :mistakes and not session.mistakes.is_empty() {
+          " "
+          <span class="badge danger">"{session.mistakes.size}"</span>
+        }
+      }
     </tabs.Tabs>
     <tabs.Panel id="desk">
       match @topic {
         :lessons => <Board/>
         :pans => <Pans/>
         :recruits => <Recruits/>
+        :mistakes => <Mistakes/>
       }
     </tabs.Panel>
   </section>

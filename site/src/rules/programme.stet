@@ -1,6 +1,7 @@
 // Lines up what's to be heard, one pass of a phrase at a time.
 import ./band { Band }
 import ./evening { Evening }
+import ./mistakes { Mistake }
 import ./plan { Lesson, Plan }
 import ./playing { Musician, Pass, alone, is_honest, musicians, together }
 import ./tune { Note, Phrase, Tune }
@@ -38,12 +39,19 @@ pub fn Cue.written(self, tune: Tune) -> List<Note> {
   tune.melody(@pass.phrase, @pass.strokes.first()?.note.voice else :tenor)
 }
 
-pub fn solo(band: Band, tune: Tune, musician: Musician, phrases: [Phrase]) -> Programme {
-  cues = phrases.map(phrase => Cue {
-    occasion: :solo(musician),
-    pass: alone(band, musician, tune, phrase),
-  })
+fn solo_cue(band: Band, tune: Tune, musician: Musician, phrase: Phrase) -> Cue {
+  Cue { occasion: :solo(musician), pass: alone(band, musician, tune, phrase) }
+}
 
+pub fn solo(band: Band, tune: Tune, musician: Musician, phrases: [Phrase]) -> Programme {
+  Programme { tune, band, cues: phrases.map(phrase => solo_cue(band, tune, musician, phrase)) }
+}
+
+// The arranger plays the phrase as it should go, and then each player who has the mistake.
+pub fn comparison(band: Band, tune: Tune, mistake: Mistake) -> Programme {
+  carriers = mistake.carriers.filter(id => band.has_pan(id)).map(id => Musician.player(id))
+  cues =
+    ([Musician.arranger] + carriers).map(musician => solo_cue(band, tune, musician, mistake.phrase))
   Programme { tune, band, cues }
 }
 

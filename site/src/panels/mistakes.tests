@@ -1,0 +1,32 @@
+import test_tabs { role, wait }
+import ../helpers { SilentSpeaker, after_evenings, heard, open_game }
+import ../rules/plan { Lesson }
+import ../sound/speaker { Speaker }
+
+with test_tabs, Speaker = SilentSpeaker {}
+
+test "a mistake is traced to whoever began it, even after they've mended their own" {
+  var game = after_evenings(6, 1)
+  game.add_lesson(Lesson { teacher: :player(0), pupil: 1, phrase: :intro })
+  game.hold_evening()
+  tab = open_game(game)
+  tab.click(role(:tab, "Mistakes 1"))
+  expect tab.is_visible("Boysie misheard it on evening 1. Now played by Boysie and Asha.")
+  tab.click("Hear Intro, beat 1: a whole tone too high")
+  wait(13s)
+  written = game.tune().part(:intro, :tenor)[0].pitch
+  expect heard().map(strokes => strokes[0].note.pitch - written) == [0, 2 - 24, 2]
+
+  tab.click(role(:tab, "Lessons"))
+  tab.click("Miss Pearl, intro")
+  tab.click("Boysie, intro")
+  tab.click("Start the evening")
+  tab.click(role(:tab, "Mistakes 1"))
+  expect tab.is_visible("Boysie misheard it on evening 1. Now played by Asha.")
+}
+
+test "a band with no mistakes says so" {
+  tab = open_game(after_evenings(7, 1))
+  tab.click(role(:tab, "Mistakes"))
+  expect tab.is_visible("Nobody has a wrong note. Any that creep in will be traced here.")
+}
