@@ -30,8 +30,10 @@
 .masthead h1 { margin: 0; color: var(--right); font-size: 1.7rem; font-style: italic; }
 .masthead p { margin: 0; }
 
-.cash { display: flex; align-items: baseline; gap: 0.5rem; white-space: nowrap; }
-.cash strong { color: var(--money); font-size: 1.35rem; font-variant-numeric: tabular-nums; }
+.figure { display: flex; align-items: baseline; gap: 0.5rem; white-space: nowrap; }
+.figure small { color: var(--muted-foreground); }
+.figure strong { font-size: 1.35rem; font-variant-numeric: tabular-nums; }
+.cash strong { color: var(--money); }
 
 .stage { overflow: hidden; border: 1px solid var(--border); border-radius: 14px; background: var(--card); }
 

@@ -7,7 +7,7 @@ import ./rules/panorama { band_name }
 import ./scene/scene { Scene }
 import ./session
 import ./sound/speaker { Speaker, WebAudio }
-import ./words { dollars }
+import ./words { dollars, points }
 
 with Speaker = WebAudio {}
 
@@ -37,6 +37,11 @@ view Masthead() {
       <h1>"The Panyard Year"</h1>
       <p>"{band_name} · Year {session.game.year} · “{session.tune.title}”"</p>
     </hgroup>
-    <p class="cash"><small>"In the tin"</small><strong>{dollars(session.game.cash)}</strong></p>
+    <p class="figure forecast">
+      <small>"Judges would give"</small><strong>{points(session.card.total())}</strong>
+    </p>
+    <p class="figure cash">
+      <small>"In the tin"</small><strong>{dollars(session.game.cash)}</strong>
+    </p>
   </header>
 }

@@ -3,6 +3,7 @@ import storage
 import ./rules/advice
 import ./rules/compose { compose }
 import ./rules/game { Game }
+import ./rules/judges { judge }
 import ./rules/mistakes { mistakes_in }
 import ./rules/plan { Lesson }
 import ./rules/shop { Deal }
@@ -21,6 +22,7 @@ live seed = @game.seed
 live year = @game.year
 pub live tune = compose(@seed, @year)
 
+pub live card = judge(@tune, @game.on_stage())
 pub live mistakes = mistakes_in(@band)
 pub live has_suggestions = advice.next_lesson(@game, @tune.phrases) is not none
 

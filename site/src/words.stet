@@ -9,6 +9,9 @@ import ./rules/tune { beats_in_phrase }
 
 pub fn dollars(amount: Int) -> Text { "${amount.with_commas()}" }
 
+// Marks are kept in tenths of a point.
+pub fn points(tenths: Int) -> Text { "{tenths / 10}.{tenths % 10}" }
+
 // Such as "Asha, Kerwin and Marva".
 fn listed(take items: List<Text>) -> Text {
   last = items.pop() else return "nobody"

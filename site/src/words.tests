@@ -7,3 +7,4 @@ expect change(knowing(".+."), knowing(".+..")) == "+1 beat"
 expect change(knowing(".+."), knowing("+...+")) == "+2 beats, 1 mended, 2 wrong"
 expect names(Band(), [1]) == "Asha" and names(Band(), [1, 2, 3]) == "Asha, Kerwin and Marva"
 expect shift(1) == "a semitone too high" and shift(-2) == "a whole tone too low"
+expect points(0) == "0.0" and points(763) == "76.3"

@@ -3,6 +3,7 @@ import widgets/tabs
 import ../picking
 import ../session
 import ./board { Board }
+import ./judging { Judging }
 import ./mistakes { Mistakes }
 import ./pans { Pans }
 import ./recruits { Recruits }
@@ -12,6 +13,7 @@ table Topic | label: Str {
   pans      | "Pans"
   recruits  | "Recruits"
   mistakes  | "Mistakes"
+  judges    | "Judges"
 }
 
 var topic = Topic.lessons
@@ -44,6 +46,7 @@ pub view Desk() {
         :pans => <Pans/>
         :recruits => <Recruits/>
         :mistakes => <Mistakes/>
+        :judges => <Judging/>
       }
     </tabs.Panel>
   </section>
