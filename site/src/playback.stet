@@ -1,5 +1,6 @@
 // What's being played now. The speaker is given each cue ahead of time, and the picture follows by
 // the clock.
+import ./rules/judges { Tally, tally }
 import ./rules/programme { Cue, Programme }
 import ./rules/tune { steps_in_beat, steps_in_phrase }
 import ./sound/speaker { Speaker, lead }
@@ -10,6 +11,16 @@ pub var cue_number = 0
 pub var step = 0
 
 pub live cue: Cue? = @playing?.cues.get(@cue_number)
+
+live beats_gone = (@cue_number * steps_in_phrase + @step) / steps_in_beat
+pub live is_at_panorama = @cue?.occasion == :panorama
+
+// What the judges have counted so far, while they're listening.
+pub live judges_tally: Tally? = if @is_at_panorama and @playing is some(programme) {
+  tally(programme.tune, programme.heard_in(@beats_gone))
+} else {
+  none
+}
 
 pub action play(programme: Programme, first_cue: Int = 0) {
   restart if running

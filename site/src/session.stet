@@ -39,3 +39,7 @@ pub fn hold_evening() { @saved.change(it => it.hold_evening()) }
 pub fn make_deal(deal: Deal) { @saved.change(it => it.make_deal(deal)) }
 
 pub fn swap_pans(one: Int, other: Int) { @saved.change(it => it.swap_pans(one, other)) }
+
+pub fn compete() { @saved.change(it => it.compete()) }
+
+pub fn begin_next_year() { @saved.change(it => it.begin_next_year()) }

@@ -12,6 +12,13 @@ pub fn dollars(amount: Int) -> Text { "${amount.with_commas()}" }
 // Marks are kept in tenths of a point.
 pub fn points(tenths: Int) -> Text { "{tenths / 10}.{tenths % 10}" }
 
+pub table ordinal(place: Int) -> Text {
+  1    => "1st"
+  2    => "2nd"
+  3    => "3rd"
+  else => "{place}th"
+}
+
 // Such as "Asha, Kerwin and Marva".
 fn listed(take items: List<Text>) -> Text {
   last = items.pop() else return "nobody"
@@ -76,5 +83,6 @@ pub fn caption(cue: Cue, playing: Programme) -> Text {
     :answer(lesson) => "{band.name(lesson.pupil)} plays it back"
     :gig => "Meanwhile, {names(band, playing.away)} play {phrase} at the gig"
     :run_through => "The yard runs through {phrase}"
+    :panorama => "On stage at Panorama: {phrase}"
   }
 }

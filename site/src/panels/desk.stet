@@ -8,17 +8,17 @@ import ./mistakes { Mistakes }
 import ./pans { Pans }
 import ./recruits { Recruits }
 
-table Topic | label: Str {
-  lessons   | "Lessons"
-  pans      | "Pans"
-  recruits  | "Recruits"
-  mistakes  | "Mistakes"
-  judges    | "Judges"
+pub table Topic | label: Str {
+  lessons       | "Lessons"
+  pans          | "Pans"
+  recruits      | "Recruits"
+  mistakes      | "Mistakes"
+  judges        | "Judges"
 }
 
 var topic = Topic.lessons
 
-fn open(chosen: Topic) {
+pub fn open(chosen: Topic) {
   picking.clear()
   @topic = chosen
 }

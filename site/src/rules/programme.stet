@@ -1,10 +1,11 @@
 // Lines up what's to be heard, one pass of a phrase at a time.
 import ./band { Band }
 import ./evening { Evening }
+import ./game { Game }
 import ./mistakes { Mistake }
 import ./plan { Lesson, Plan }
 import ./playing { Musician, Pass, alone, is_honest, musicians, together }
-import ./tune { Note, Phrase, Tune }
+import ./tune { Note, Phrase, Tune, beats_in_phrase }
 
 const phrases_heard_at_gig = 2
 
@@ -15,6 +16,7 @@ pub type Occasion =
   | answer(Lesson)
   | gig
   | run_through
+  | panorama
 
 pub data Cue { occasion: Occasion, pass: Pass }
 
@@ -22,7 +24,7 @@ pub data Cue { occasion: Occasion, pass: Pass }
 pub data Programme { tune: Tune, band: Band, cues: List<Cue>, away: List<Int> = [] }
 
 // The iron keeps time whenever players play together.
-pub fn Cue.has_iron(self) -> Bool { @occasion is :gig | :run_through }
+pub fn Cue.has_iron(self) -> Bool { @occasion is :gig | :run_through | :panorama }
 
 // The lessons that this cue is part of.
 pub fn Cue.lessons(self) -> List<Lesson> {
@@ -126,4 +128,24 @@ pub fn whole_evening(evening: Evening, tune: Tune) -> Programme {
   prove every cue in at_gig { keeps_apart(cue, evening.plan) }
   prove every cue in in_yard { keeps_apart(cue, evening.plan) }
   Programme { tune, band, cues: lessons + at_gig + in_yard, away: evening.plan.crew }
+}
+
+pub fn at_panorama(game: Game) -> Programme {
+  // What's played is what the judges are given, with nothing added or left out.
+  claim result.cues.map(cue => cue.pass) == game.on_stage()
+
+  cues = game.on_stage().map(pass => Cue { occasion: :panorama, pass })
+  Programme { tune: game.tune(), band: game.band, cues }
+}
+
+// The passes with only the strokes of the first few beats, counting from the start of the
+// programme.
+pub fn Programme.heard_in(self, beats: Int) -> List<Pass> {
+  List.filled_by(@cues.size, number => {
+    pass = @cues[number].pass
+    Pass {
+      ..pass,
+      strokes: pass.strokes.filter(stroke => number * beats_in_phrase + stroke.note.beat() < beats),
+    }
+  })
 }

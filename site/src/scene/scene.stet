@@ -9,13 +9,28 @@ import ../session
 import ./figure { Figure, Hand, arrangers_look, look_of }
 import ./hillside { Hillside, Lighting }
 import ./marquee { Marquee }
+import ./savannah { Savannah }
 import ./spots { Spot, players_in_row, spot_of }
 
 const steps_in_flight = 10
 
+table Place | label: Str {
+  yard      | "The panyard"
+  gig       | "The gig"
+  savannah  | "The stage at Panorama"
+}
+
 live band = playback.playing?.band else session.band
 live away = playback.playing?.away else session.plan.crew
-live is_at_gig = playback.cue?.occasion == :gig
+
+live place: Place = match playback.cue?.occasion {
+  some(:gig) => :gig
+  some(:panorama) => :savannah
+  some(_) => :yard
+  none => if session.game.is_judged() { :savannah } else { :yard }
+}
+
+live is_at_gig = @place == :gig
 live crew_on_stage: List<Int> = if @is_at_gig { @away } else { [] }
 live strokes: List<Stroke> = playback.cue?.pass.strokes else []
 
@@ -35,10 +50,14 @@ pub view Scene() {
     viewBox="0 30 1200 300"
     preserveAspectRatio="xMidYMax slice"
     role="img"
-    aria-label={if @is_at_gig { "The gig" } else { "The panyard" }}
+    aria-label={@place.label}
   >
     <Lighting/>
-    if @is_at_gig { <Marquee/> } else { <Hillside/> }
+    match @place {
+      :yard => <Hillside/>
+      :gig => <Marquee/>
+      :savannah => <Savannah is_cheering={playback.is_at_panorama}/>
+    }
     if @band.players.size > players_in_row and not @is_at_gig { <Rack/> }
 
     // The back row is drawn first.
