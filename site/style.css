@@ -35,7 +35,8 @@
 .figure strong { font-size: 1.35rem; font-variant-numeric: tabular-nums; }
 .cash strong { color: var(--money); }
 
-.stage { overflow: hidden; border: 1px solid var(--border); border-radius: 14px; background: var(--card); }
+.premise { position: absolute; top: 17%; width: 100%; margin: 0; padding-inline: 1rem; font: italic clamp(0.85rem, 2vw, 1.6rem) / 1.15 var(--font-heading); text-align: center; text-shadow: 0 1px 8px #15123a; }
+.stage { position: relative; overflow: hidden; border: 1px solid var(--border); border-radius: 14px; background: var(--card); }
 
 .desk { display: grid; grid-template-columns: minmax(0, 1fr) 24rem; align-items: start; gap: 1.25rem; margin-top: 0.6rem; }
 
@@ -54,3 +55,5 @@
 @media (width < 1000px) {
   .desk { grid-template-columns: minmax(0, 1fr); }
 }
+
+dialog.help { width: min(40rem, 100% - 2rem); max-width: none; }

@@ -1,6 +1,8 @@
+import widgets/dialog
 import ./panels/desk { Desk }
 import ./panels/diary { Diary }
 import ./panels/finals { Finals }
+import ./panels/help { Help }
 import ./panels/tonight { Tonight }
 import ./panels/transport { Transport }
 import ./picking
@@ -13,11 +15,29 @@ import ./words { dollars, points }
 
 with Speaker = WebAudio {}
 
+// A band is never thrown away without asking.
+claim before session.start_over() { dialog.confirm returned true }
+
 view Page() {
   <div class="page dark" on.keydown.escape={picking.clear()}>
     <Masthead/>
     <main>
-      <div class="stage"><Scene/><Transport/></div>
+      if session.is_save_unreadable {
+        <p class="alert warning" role="alert">
+          "The saved band couldn't be read, so this is a new one."
+        </p>
+      }
+      <div class="stage">
+        <Scene/>
+        if session.game.year == 1
+            and session.game.diary.is_empty()
+            and session.plan.lessons.is_empty() {
+          <p class="premise">
+            "Six players, twelve evenings, and a tune that has to travel by ear."
+          </p>
+        }
+        <Transport/>
+      </div>
       <div class="desk">
         <Desk/>
         <aside>
@@ -30,6 +50,7 @@ view Page() {
         </aside>
       </div>
     </main>
+    <dialog.ConfirmDialog/>
   </div>
 }
 
@@ -50,5 +71,6 @@ view Masthead() {
     <p class="figure cash">
       <small>"In the tin"</small><strong>{dollars(session.game.cash)}</strong>
     </p>
+    <Help/>
   </header>
 }

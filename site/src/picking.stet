@@ -1,7 +1,7 @@
 // A lesson is planned in two presses: one on what a teacher knows, and one on a pupil.
 import ./playback
 import ./rules/plan { Lesson, name_of }
-import ./rules/playing { Musician }
+import ./rules/playing { Musician, musicians }
 import ./rules/programme
 import ./rules/tune { Phrase }
 import ./session
@@ -10,11 +10,20 @@ pub data Pick { teacher: Musician, phrase: Phrase }
 
 var last_pressed: Pick? = none
 
+// Another tab may have started a new band since the press.
+live pressed: Pick? = if @last_pressed is some(it)
+    and musicians(session.band).has(it.teacher)
+    and session.tune.phrases.has(it.phrase) {
+  it
+} else {
+  none
+}
+
 // Why the cell that was last pressed can't be taught from.
-pub live refusal: Text? = refusal_of(try @last_pressed)
+pub live refusal: Text? = refusal_of(try @pressed)
 
 // The teacher who's waiting to be given a pupil.
-pub live picked: Pick? = if @refusal is none { @last_pressed } else { none }
+pub live picked: Pick? = if @refusal is none { @pressed } else { none }
 
 fn refusal_of(pick: Pick) -> Text? {
   if not session.game.has_evenings_left() { return "The season's lessons are over." }
@@ -35,10 +44,10 @@ pub fn offer(pupil: Int, phrase: Phrase) -> Lesson? {
   if lesson.phrase == phrase and session.plan.allows(session.band, lesson) { lesson } else { none }
 }
 
-pub fn pick(pressed: Pick) {
-  if @picked == pressed { return clear() }
-  @last_pressed = pressed
-  playback.sample(programme.solo(session.band, session.tune, pressed.teacher, [pressed.phrase]))
+pub fn pick(cell: Pick) {
+  if @picked == cell { return clear() }
+  @last_pressed = cell
+  playback.sample(programme.solo(session.band, session.tune, cell.teacher, [cell.phrase]))
 }
 
 // The teacher stays picked while they could take another pupil.

@@ -14,6 +14,7 @@ var unplayed = Game(random_seed())
 live saved = storage.slot("panyard", @unplayed)
 
 pub live game = @saved.value
+pub live is_save_unreadable = @saved.is_unreadable
 pub live band = @game.band
 pub live plan = @game.plan
 
@@ -43,3 +44,5 @@ pub fn swap_pans(one: Int, other: Int) { @saved.change(it => it.swap_pans(one, o
 pub fn compete() { @saved.change(it => it.compete()) }
 
 pub fn begin_next_year() { @saved.change(it => it.begin_next_year()) }
+
+pub fn start_over() { @saved.set(Game(random_seed())) }
