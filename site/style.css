@@ -25,7 +25,7 @@
 
 .page { max-width: 1320px; margin-inline: auto; padding: 0 1rem 3rem; }
 
-.masthead { display: flex; align-items: center; gap: 0.5rem 1rem; padding-block: 0.6rem; }
+.masthead { display: flex; flex-wrap: wrap; align-items: center; gap: 0.5rem 1rem; padding-block: 0.6rem; }
 .masthead hgroup { display: flex; flex: 1; flex-wrap: wrap; align-items: baseline; gap: 0 1rem; }
 .masthead h1 { margin: 0; color: var(--right); font-size: 1.7rem; font-style: italic; }
 .masthead p { margin: 0; }
@@ -38,7 +38,7 @@
 .premise { position: absolute; top: 17%; width: 100%; margin: 0; padding-inline: 1rem; font: italic clamp(0.85rem, 2vw, 1.6rem) / 1.15 var(--font-heading); text-align: center; text-shadow: 0 1px 8px #15123a; }
 .stage { position: relative; overflow: hidden; border: 1px solid var(--border); border-radius: 14px; background: var(--card); }
 
-.desk { display: grid; grid-template-columns: minmax(0, 1fr) 24rem; align-items: start; gap: 1.25rem; margin-top: 0.6rem; }
+.desk { display: grid; grid-template-columns: minmax(0, 1fr) 23rem; align-items: start; gap: 1.25rem; margin-top: 0.6rem; }
 
 .desk > aside { display: grid; gap: 0.75rem; }
 .panel { display: grid; gap: 0.65rem; padding: 0.8rem 0.9rem 0.9rem; border: 1px solid var(--border); border-radius: 14px; background: var(--card); }
@@ -54,6 +54,15 @@
 
 @media (width < 1000px) {
   .desk { grid-template-columns: minmax(0, 1fr); }
+  .masthead { justify-content: space-between; gap: 0.2rem 0.5rem; }
+  .masthead hgroup { flex-basis: 100%; }
+}
+
+@media (width < 700px) {
+  .page { padding-inline: 0.75rem; }
+  .figure { flex-direction: column; gap: 0; line-height: 1.15; }
+  .premise { top: 0.9rem; }
+  .desk [role="tablist"] { gap: 0; justify-content: space-between; font-size: 0.9rem; }
 }
 
 dialog.help { width: min(40rem, 100% - 2rem); max-width: none; }

@@ -27,7 +27,7 @@ view Page() {
           "The saved band couldn't be read, so this is a new one."
         </p>
       }
-      <div class="stage">
+      <div class="stage" id="stage">
         <Scene/>
         if session.game.year == 1
             and session.game.diary.is_empty()

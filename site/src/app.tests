@@ -1,5 +1,6 @@
 import json
 import test_tabs { css, open_blank_tab, open_tab }
+import ./helpers { after_evenings, open_game }
 import ./rules/game { Game }
 
 with test_tabs
@@ -19,4 +20,16 @@ test "a save that can't be read gives a new band, and says so" {
   expect tab.is_visible("The saved band couldn't be read, so this is a new one.")
   tab.click("Suggest lessons")
   expect tab.count(css(".alert")) == 0
+}
+
+test "every tab fits a phone, and so do all four phrases" {
+  tab = open_game(after_evenings(6, 4))
+  tab.resize(390, 800)
+  tab.click("Suggest lessons")
+  jam = tab.bounding_box("Asha, jam")
+  expect jam.x + jam.width <= 390.0
+  for number in 1..=5 {
+    tab.click(css("[role=tab]:nth-child({number})"))
+    expect not tab.overflows_horizontally(css("html"))
+  }
 }

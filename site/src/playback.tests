@@ -8,12 +8,12 @@ with test_tabs, Speaker = SilentSpeaker {}
 test "the arranger plays each phrase of the melody in turn, back to back" {
   tune = Game(1).tune()
   tab = open_game(Game(1))
-  tab.click("Hear Miss Pearl play the tune")
+  tab.click("Hear the tune")
   expect tab.texts(css(".caption")) == ["Miss Pearl plays the intro"]
   wait(5s)
   expect tab.texts(css(".caption")) == ["Miss Pearl plays the verse"]
   wait(13s)
-  expect tab.is_visible("Hear Miss Pearl play the tune")
+  expect tab.is_visible("Hear the tune")
   expect heard().map(strokes => strokes.map(stroke => stroke.note))
     == tune.phrases.map(phrase => tune.part(phrase, :tenor))
   for n, call in Speaker.sound.calls {
@@ -23,7 +23,7 @@ test "the arranger plays each phrase of the melody in turn, back to back" {
 
 test "Stop silences the speaker, and nothing more is sent to it" {
   tab = open_game(Game(1))
-  tab.click("Hear Miss Pearl play the tune")
+  tab.click("Hear the tune")
   tab.click("Stop")
   wait(20s)
   expect Speaker.restart.calls.size == 2 and heard().size == 2

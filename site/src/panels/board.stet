@@ -35,7 +35,13 @@ pub view Board() {
   live table = data_table.table(rows_of(session.band), row => row.name, @columns)
 
   <Prompt/>
-  <data_table.Table table={@table} label="Who knows what" cards={false} class="compact pin-first">
+  <data_table.Table
+    table={@table}
+    label="Who knows what"
+    cards={false}
+    class="compact pin-first board"
+    class.crowded={session.tune.phrases.size > 5}
+  >
     view cell(row, field) {
       if Phrase.from_name(field) is some(phrase) {
         <Cell musician={row.musician()} phrase={phrase}/>
@@ -111,6 +117,10 @@ view Cell(musician: Musician, phrase: Phrase) {
     class="plain cell"
     class.planned={@role is :planned(_)}
     class.offered={@role is :offered(_)}
+    class.ready={
+      session.game.has_evenings_left()
+        and session.plan.teacher_objection(session.band, musician, phrase) is none
+    }
     class.teaching={@pupils > 0}
     aria-label="{name_of(session.band, musician)}, {phrase.name}"
     aria-description="{words.knowledge(@had)}. {@note}"

@@ -12,5 +12,5 @@ p { font-size: 0.88rem; line-height: 1.3; }
 
 .report { display: grid; gap: 0.5rem; margin: 0; padding: 0; list-style: none; }
 li { display: flex; align-items: center; justify-content: space-between; gap: 0.5rem; margin: 0; }
-.replay { display: flex; flex: none; align-items: center; gap: 0.3rem; width: auto; padding: 0.4rem; border-radius: 7px; cursor: pointer; }
+.replay { --bead-size: 8px; --bead-gap: 2px; display: flex; flex: none; align-items: center; gap: 0.3rem; width: auto; padding: 0.4rem; border-radius: 7px; cursor: pointer; }
 .replay:hover { background: var(--accent); }

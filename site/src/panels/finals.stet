@@ -10,6 +10,7 @@ import ./desk
 fn take_stage() {
   session.compete()
   desk.open(:judges)
+  Window.scroll_into_view("stage")
   playback.play(programme.at_panorama(session.game))
 }
 
@@ -46,7 +47,7 @@ table remark(place: Int) -> Str {
 
 view Result(verdict: Verdict) {
   <div role="status" class="result">
-    <Icon name={if verdict.place == 1 { icons.trophy } else { icons.medal }} class="trophy"/>
+    <Icon name={if verdict.place == 1 { icons.trophy } else { icons.award }} class="trophy"/>
     <h2>"{ordinal(verdict.place)} place, with {points(verdict.card.total())}"</h2>
     <p>{remark(verdict.place)}</p>
   </div>

@@ -18,7 +18,7 @@ Row is fields.Fields
 
 const columns = [
   data_table.column("name", "Player", sortable: false),
-  data_table.column("pan", "Pan", has_data: false),
+  data_table.column("pan", "Pan", cell_class: "wide-only", has_data: false),
   data_table.column("tuning", "Tuning", has_data: false),
   data_table.column("deals", "Spend", has_data: false),
 ]

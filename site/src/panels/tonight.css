@@ -1,5 +1,5 @@
 h2 small { color: var(--muted-foreground); font-size: 1rem; font-weight: 400; }
-p { margin: 0; }
+p { margin: 0; font-size: 0.92rem; line-height: 1.35; }
 
 .gig { display: flex; align-items: center; gap: 0.7rem; padding: 0.55rem 0.7rem; border: 1.5px dashed #6fe0b077; border-radius: 10px; cursor: pointer; }
 .gig.booked { border-style: solid; border-color: var(--money); background: #6fe0b01a; }

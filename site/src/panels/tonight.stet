@@ -8,10 +8,12 @@ import ../rules/plan { Lesson, name_of }
 import ../rules/programme { whole_evening }
 import ../session
 import ../words { dollars }
+import ./desk
 
 fn start_evening() {
   picking.clear()
   session.hold_evening()
+  Window.scroll_into_view("stage")
   if session.game.diary.last() is some(evening) {
     playback.play(whole_evening(evening, session.tune))
   }
@@ -24,15 +26,10 @@ fn suggest() {
 
 pub view Tonight() {
   live is_unplanned = session.plan.lessons.is_empty() and not session.game.is_gig_booked()
+  live empty_handed = session.band.ids().filter(id => not session.band.has_pan(id))
 
   <h2>"Evening {session.game.diary.size + 1} " <small>"of {evenings_in_season}"</small></h2>
   if session.game.tonights_gig() is some(gig) { <GigOffer gig={gig}/> }
-  <ul class="lessons" aria-label="Tonight's lessons" tabindex="-1">
-    for lesson in session.plan.lessons key lesson.pupil { <PlannedLesson lesson={lesson}/> }
-  </ul>
-  if session.plan.lessons.is_empty() {
-    <p class="muted">"No lessons yet. Anyone who's left free drills what they already know."</p>
-  }
   <div class="buttons">
     <button disabled={not session.has_suggestions} on.click={suggest()}>"Suggest lessons"</button>
     <button
@@ -42,6 +39,18 @@ pub view Tonight() {
       if @is_unplanned { "Just drill tonight" } else { "Start the evening" }
     </button>
   </div>
+  <ul class="lessons" aria-label="Tonight's lessons" tabindex="-1">
+    for lesson in session.plan.lessons key lesson.pupil { <PlannedLesson lesson={lesson}/> }
+  </ul>
+  if session.plan.lessons.is_empty() {
+    <p class="muted">"No lessons yet. Anyone who's left free drills what they already know."</p>
+  }
+  if not @empty_handed.is_empty() {
+    <p class="muted">
+      "Without a pan, {words.names(session.band, @empty_handed)} can only watch. "
+      <button class="link" on.click={desk.open(:pans)}>"See the pans"</button>
+    </p>
+  }
 }
 
 view GigOffer(gig: Gig) {
@@ -82,7 +91,7 @@ view PlannedLesson(lesson: Lesson) {
       <small>
         {words.change(@had, @hoped)}
         if @hoped.beats.size > @had.beats.size {
-          " · {slip_percent(session.band, lesson)}% risk of a slip on each new beat"
+          " · {slip_percent(session.band, lesson)}% slip risk per beat"
         }
       </small>
     </div>

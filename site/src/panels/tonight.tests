@@ -13,7 +13,7 @@ test "a lesson is listed with its risk, and the pupil has it once the evening is
   expect tab.texts(css(".lessons span")) == ["Miss Pearl teaches Kerwin the intro"]
 
   // A fair ear is 10%, and a pan that's 38 cents out adds 3%.
-  expect tab.texts(css(".lessons small")) == ["+6 beats · 13% risk of a slip on each new beat"]
+  expect tab.texts(css(".lessons small")) == ["+6 beats · 13% slip risk per beat"]
   tab.click("Start the evening")
   (right, wrong) = beads(tab, "Kerwin, intro")
   expect right + wrong == 6 and tab.count(css(".coming")) == 0

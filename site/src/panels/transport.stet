@@ -1,7 +1,6 @@
 // The strip under the picture, which says what's being played.
 import icons { Icon }
 import ../playback
-import ../rules/people { arranger_name }
 import ../rules/programme
 import ../session
 import ../words
@@ -29,7 +28,7 @@ pub view Transport() {
       <Roll cue={cue} written={cue.written(playing.tune)}/>
     } else {
       <button on.click={hear_tune()}>
-        <Icon name={icons.play}/>"Hear {arranger_name} play the tune"
+        <Icon name={icons.play}/>"Hear the tune"
       </button>
       if session.band.players.any(player => player.can_perform()) {
         <button on.click={playback.play(programme.run_through(session.band, session.tune))}>

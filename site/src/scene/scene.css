@@ -1,9 +1,9 @@
 .scene { display: block; width: 100%; aspect-ratio: 1200 / 300; }
 
-text { fill: #fff6e3; font-size: 13px; font-weight: 600; text-anchor: middle; }
+text { fill: #fff6e3; font-size: 13px; font-weight: 600; text-anchor: middle; stroke: #17122e; stroke-width: 3px; stroke-opacity: 0.6; paint-order: stroke; }
 
 .spotlight { opacity: 0; transition: opacity 0.4s; }
-.playing .spotlight { opacity: 0.8; }
+.playing .spotlight { opacity: 0.6; }
 
 .arc { fill: none; stroke: #e4dcff; stroke-width: 2.5; stroke-linecap: round; stroke-dasharray: 1 7; }
 .arc-end { fill: #e4dcff; }
@@ -16,7 +16,7 @@ text { fill: #fff6e3; font-size: 13px; font-weight: 600; text-anchor: middle; }
 @keyframes across { to { translate: var(--across); } }
 @keyframes over {
   0% { opacity: 0.4; animation-timing-function: ease-out; }
-  55% { opacity: 1; translate: 0 calc(var(--up) - 52px); animation-timing-function: ease-in; }
+  55% { opacity: 1; translate: 0 calc(var(--up) - var(--lift)); animation-timing-function: ease-in; }
   100% { opacity: 0; translate: 0 var(--up); }
 }
 

@@ -128,7 +128,10 @@ view FlyingNotes(cue: Cue, written: List<Note>) {
         <FlyingNote from={from} to={spot_of(:player(pupil))} is_wrong={is_wrong}/>
       }
     } else {
-      above = Spot { x: from.x + (stroke.note.pitch * 29 % 13 - 6) * 7, y: from.y - 50 }
+      above = Spot {
+        x: from.x + (stroke.note.pitch * 29 % 13 - 6) * 7,
+        y: from.y - if from.is_on_rack() { 45 } else { 75 },
+      }
       <FlyingNote from={from} to={above} is_wrong={is_wrong}/>
     }
   }
@@ -140,6 +143,7 @@ view FlyingNote(from: Spot, to: Spot, is_wrong: Bool) {
       <path
         class="note"
         class.wrong={is_wrong}
+        style.--lift="{(to.x - from.x).abs() / 5}px"
         style.--up="{to.y - from.y - 46}px"
         d="M 4 -16 q 9 3 7 11 q -1 -5 -5 -5 V 2 a 6 4.6 -20 1 1 -2 -3.4 Z"
       />
