@@ -37,7 +37,13 @@ pub fn set_gig_booked(is_booked: Bool) { @saved.change(it => it.set_gig_booked(i
 
 pub fn hold_evening() { @saved.change(it => it.hold_evening()) }
 
-pub fn make_deal(deal: Deal) { @saved.change(it => it.make_deal(deal)) }
+pub fn make_deal(deal: Deal) { make_deals([deal]) }
+
+pub fn make_deals(deals: [Deal]) {
+  @saved.change(it => {
+    for deal in deals { it.make_deal(deal) }
+  })
+}
 
 pub fn swap_pans(one: Int, other: Int) { @saved.change(it => it.swap_pans(one, other)) }
 

@@ -8,3 +8,5 @@
 
 .deal { padding-block: 0.25rem; line-height: 1.25; }
 .deal small { display: block; color: var(--muted-foreground); }
+
+.tune-all { margin-top: 0.75rem; }

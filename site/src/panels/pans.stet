@@ -59,6 +59,23 @@ pub view Pans() {
       }
     }
   </data_table.Table>
+  <TuneAll/>
+}
+
+view TuneAll() {
+  live drifted =
+    session.band.ids().filter(id => (session.band.pan(id)?.drift else 0) > furthest_in_tune_cents)
+  live price = @drifted.size * tuning_price
+
+  if @drifted.size > 1 and not session.game.is_judged() {
+    <button
+      class="tune-all"
+      disabled={@price > session.game.cash}
+      on.click={session.make_deals(@drifted.map(id => Deal.tune_pan(id)))}
+    >
+      "Tune the {@drifted.size} that need it for {dollars(@price)}"
+    </button>
+  }
 }
 
 view Tuning(pan: Pan) {

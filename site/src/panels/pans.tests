@@ -34,6 +34,21 @@ test "tuning is paid for once, and mends that pan alone" {
   expect cash(tab) == 550 and tab.is_disabled("Tune Kerwin's pan")
 }
 
+test "one press tunes every pan that needs it, if they can all be paid for" {
+  tab = open_game(Game(1))
+  tab.click(role(:tab, "Pans"))
+  tab.click("Tune the 3 that need it for $150")
+  expect cash(tab) == 450 and tab.count(css(".tune-all")) == 0
+  expect tab.texts(css(".tuning")).map(text => text.contains(" 0 cents"))
+    == [true, false, true, true]
+
+  var poor = Game(1)
+  for id in [0, 1] { poor.make_deal(:chrome_pan(id)) }
+  other = open_game(poor)
+  other.click(role(:tab, "Pans"))
+  expect other.is_disabled("Tune the 3 that need it for $150")
+}
+
 test "a pan can be chromed, handed over and sold" {
   tab = open_game(Game(1))
   tab.click(role(:tab, "Pans"))
