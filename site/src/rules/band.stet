@@ -85,12 +85,6 @@ pub fn Band.ids(self) -> List<Int> { List.filled_by(@players.size, id => id) }
 
 pub fn Band.name(self, id: Int) -> Text { @players[id].name() }
 
-pub fn Band.remember(edit self, id: Int, phrase: Phrase, take memory: Memory) {
-  require @has_player(id)
-
-  @players[id].memories[Int(phrase)] = memory
-}
-
 // The same players on the same pans, with new memories and some wear on each pan.
 pub fn Band.after_playing(self, memories: [List<Memory>], wear: [Drift]) -> Band {
   players = List.filled_by(@players.size, id => Player {

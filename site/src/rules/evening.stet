@@ -68,6 +68,14 @@ fn Evening.as_heard(self, lesson: Lesson) -> List<Beat> {
 }
 
 pub fn Evening.outcome(self, lesson: Lesson) -> Memory {
+  // A new beat is one that the teacher knows, and if they have it wrong then so does the pupil.
+  claim every at in @band.players[lesson.pupil].memory(
+    lesson.phrase
+  ).beats.size..result.beats.size {
+    shown_by(@band, lesson.teacher, lesson.phrase).beats.get(at) is some(beat)
+      and (beat == :right or result.beats[at] == beat)
+  }
+
   is_private = @plan.lessons_by(lesson.teacher).size == 1
   shown = shown_by(@band, lesson.teacher, lesson.phrase)
   had = @band.players[lesson.pupil].memory(lesson.phrase)

@@ -1,4 +1,4 @@
-import ./examples { band_knowing, knowing }
+import ./examples { band_knowing, knowing, remember }
 import ./plan { rebuilt }
 
 fn lesson(teacher: Int, pupil: Int) -> Lesson {
@@ -45,9 +45,9 @@ test "a beat is misheard about as often as the ear and the tuning say" {
 test "someone left alone drills three phrases, and someone in a lesson that one and one more" {
   var band = Band()
   for id in 0..6 {
-    band.remember(id, :intro, Memory { beats: [:right], grip: :settling })
+    remember(edit band, id, :intro, Memory { beats: [:right], grip: :settling })
     for phrase in [Phrase.verse, :chorus, :jam] {
-      band.remember(id, phrase, Memory { beats: [:right] })
+      remember(edit band, id, phrase, Memory { beats: [:right] })
     }
   }
 

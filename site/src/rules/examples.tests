@@ -28,8 +28,14 @@ pub fn knowing(beats: Str) -> Memory {
 pub fn band_knowing(intros: [Str]) -> Band {
   var band = Band()
   for id, beats in intros {
-    if not beats.is_empty() { band.remember(id, :intro, knowing(beats)) }
+    if not beats.is_empty() { remember(edit band, id, :intro, knowing(beats)) }
   }
 
   band
+}
+
+pub fn remember(edit band: Band, id: Int, phrase: Phrase, take memory: Memory) {
+  var memories = band.players.map(player => player.memories)
+  memories[id][Int(phrase)] = memory
+  band = band.after_playing(memories, List.filled(memories.size, 0))
 }

@@ -88,6 +88,14 @@ pub fn Game.hold_evening(edit self) {
     identical(self, old self)
   }
 
+  // The band learns what this evening's plan teaches it, and the diary has that evening.
+  claim if (old self).has_evenings_left() {
+    @diary.last() is some(held)
+      and held.band == old @band
+      and held.plan == old @plan
+      and @band == held.band_after()
+  }
+
   if not @has_evenings_left() { return }
   evening = Evening(@season_seed(), @diary.size, @band, @plan)
   @cash += @tonights_fee()
@@ -103,7 +111,19 @@ pub fn Game.price(self, deal: Deal) -> Int? {
 
 pub fn Game.can_afford(self, deal: Deal) -> Bool { @price(deal) is some(price) and price <= @cash }
 
+// Whether nobody has learned or forgotten anything, and any newcomer knows nothing.
+spec fn knows_the_same(before: Band, after: Band) -> Bool {
+  every id, player in after.players {
+    if id < before.players.size {
+      player.memories == before.players[id].memories
+    } else {
+      every memory in player.memories { memory.beats.is_empty() }
+    }
+  }
+}
+
 pub fn Game.make_deal(edit self, deal: Deal) {
+  claim knows_the_same(old @band, @band)
   claim if (old self).is_judged() { identical(self, old self) }
   claim if (old self).price(deal) is some(price) and price <= old @cash {
     @cash == old @cash - price
@@ -121,6 +141,7 @@ pub fn Game.make_deal(edit self, deal: Deal) {
 }
 
 pub fn Game.swap_pans(edit self, one: Int, other: Int) {
+  claim knows_the_same(old @band, @band)
   claim if (old self).is_judged() { identical(self, old self) }
 
   if @is_judged() or not @band.has_player(one) or not @band.has_player(other) { return }

@@ -1,11 +1,11 @@
-import ./examples { band_knowing }
+import ./examples { band_knowing, remember }
 import ./memory { Memory }
 
 expect mistakes_in(band_knowing(["........"])) == []
 
 test "a shared mistake is listed once with all who play it, and a separate slip on that beat apart" {
   var band = band_knowing(["+...", "..+", "", "..+."])
-  band.remember(2, :intro, Memory {
+  remember(edit band, 2, :intro, Memory {
     beats: [:right, :right, :wrong(Slip { shift: 1, by: 2, evening: 5 })],
   })
 

@@ -1,4 +1,4 @@
-import ./examples { band_knowing }
+import ./examples { band_knowing, remember }
 
 fn lesson(teacher: Int, pupil: Int) -> Lesson {
   Lesson { teacher: :player(teacher), pupil, phrase: :intro }
@@ -16,7 +16,7 @@ test "the arranger takes one pupil, and a player as many as they have seats for"
 
 test "each objection is given for its own reason" {
   var band = band_knowing(["....", "....", "....", "....", "...."])
-  band.remember(0, :verse, band.players[0].memory(:intro))
+  remember(edit band, 0, :verse, band.players[0].memory(:intro))
   plan = rebuilt(band, [3], [lesson(0, 1)])
   as_pupils = band.ids().map(id => plan.pupil_objection(band, id)?.name else "free")
   expect as_pupils == ["teaching", "learning", "free", "at_gig", "no_pan", "no_pan"]

@@ -1,7 +1,7 @@
 // Turns what the players remember into strokes of a stick. Strokes are all that the speakers sound,
 // and all that the judges are given.
 import json { Json }
-import ./band { Band, Pan }
+import ./band { Band, Pan, Player }
 import ./memory { Memory, flawless }
 import ./tune { Note, Phrase, Tune }
 
@@ -63,6 +63,11 @@ pub spec fn is_honest(stroke: Stroke, band: Band, tune: Tune, phrase: Phrase) ->
     and any written in tune.notes(phrase) { is_as_taught(stroke, written, player.memory(phrase)) }
 }
 
+spec fn notes_known(player: Player, tune: Tune, phrase: Phrase) -> Int {
+  pan = player.pan else return 0
+  tune.part(phrase, pan.voice).count(note => note.step / 4 < player.memory(phrase).beats.size)
+}
+
 fn own_part(band: Band, id: Int, tune: Tune, phrase: Phrase) -> List<Stroke> {
   require band.has_player(id)
   claim every stroke in result {
@@ -70,10 +75,7 @@ fn own_part(band: Band, id: Int, tune: Tune, phrase: Phrase) -> List<Stroke> {
   }
 
   // Every note that they've been taught is played, so they can't leave a mistake out.
-  claim if band.players[id].pan is some(pan) {
-    result.size == tune.part(phrase, pan.voice)
-      .count(note => note.step / 4 < band.players[id].memory(phrase).beats.size)
-  }
+  claim result.size == notes_known(band.players[id], tune, phrase)
 
   pan = band.players[id].pan else return []
   play(:player(id), pan, band.players[id].memory(phrase), tune.part(phrase, pan.voice))
@@ -85,6 +87,7 @@ pub fn together(band: Band, ids: [Int], tune: Tune, phrase: Phrase) -> Pass {
   claim result.phrase == phrase
   claim every stroke in result.strokes { is_honest(stroke, band, tune, phrase) }
   claim every stroke in result.strokes { stroke.by is :player(id) and ids.has(id) }
+  claim result.strokes.size == ids.sum(id => notes_known(band.players[id], tune, phrase))
 
   Pass { phrase, strokes: ids.flat_map(id => own_part(band, id, tune, phrase)) }
 }
@@ -113,6 +116,10 @@ pub fn alone(band: Band, by: Musician, tune: Tune, phrase: Phrase) -> Pass {
 
 // The whole band plays the tune as it would for the judges, with each phrase twice over.
 pub fn performance(band: Band, tune: Tune) -> List<Pass> {
+  claim every pass in result {
+    pass.strokes.size == band.ids().sum(id => notes_known(band.players[id], tune, pass.phrase))
+  }
+
   claim every pass in result {
     every stroke in pass.strokes { is_honest(stroke, band, tune, pass.phrase) }
   }

@@ -1,4 +1,4 @@
-import ./examples { band_knowing, knowing, plain_tune }
+import ./examples { band_knowing, knowing, plain_tune, remember }
 
 fn pitches(pass: Pass, id: Int) -> List<Int> {
   pass.strokes.filter(stroke => stroke.by == :player(id)).map(stroke => stroke.note.pitch)
@@ -26,7 +26,7 @@ test "in a lesson everyone plays the melody, and the arranger never slips" {
 test "a shaky phrase is played softer and later than a steady one" {
   var band = band_knowing(["", "........"])
   steady = together(band, [1], plain_tune(), :intro).strokes
-  band.remember(1, :intro, Memory { ..knowing("........"), grip: :shaky })
+  remember(edit band, 1, :intro, Memory { ..knowing("........"), grip: :shaky })
   shaky = together(band, [1], plain_tune(), :intro).strokes
   expect steady.all(stroke => stroke.late_ms <= 12 and stroke.force == 100)
   expect shaky.any(stroke => stroke.late_ms > 50) and shaky.all(stroke => stroke.force == 55)
