@@ -1,9 +1,9 @@
 import json
 import test_tabs { css, open_blank_tab, open_tab }
-import ./helpers { after_evenings, open_game }
+import ./helpers { SilentSpeaker, after_evenings, open_game }
 import ./rules/game { Game }
 
-with test_tabs
+with test_tabs, Speaker = SilentSpeaker {}
 
 test "the yard opens with six players, four pans, the arranger and $600" {
   tab = open_tab("/")
@@ -20,6 +20,12 @@ test "a save that can't be read gives a new band, and says so" {
   expect tab.is_visible("The saved band couldn't be read, so this is a new one.")
   tab.click("Suggest lessons")
   expect tab.count(css(".alert")) == 0
+}
+
+test "random presses and reloads don't break the page, at any point in a season" {
+  set_time_limit(120s)
+  evenings = each(0, 2, 11, 12)
+  open_game(after_evenings(6, evenings)).run_random_steps(40)
 }
 
 test "every tab fits a phone, and so do all four phrases" {

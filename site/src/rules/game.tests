@@ -1,3 +1,5 @@
+import ./tune { Voice }
+
 fn from_arranger(pupil: Int) -> Lesson { Lesson { teacher: :arranger, pupil, phrase: :intro } }
 
 // The arranger has taught Kerwin and then Asha, who caught more, and the first gig is tonight.
@@ -143,4 +145,58 @@ test "the prize funds the next year, with the same band and a tune that nobody k
   expect game.band.players.size == 6 and game.band.pan(1)?.drift == 20
   expect game.band.players.map(player => player.attention()) == [7, 9, 5, 7, 5, 9]
   expect game.on_stage().size == 8 and game.on_stage().all(pass => pass.strokes.is_empty())
+}
+
+type Id = Int where 0 <= it < 7
+
+type Move =
+  | teach(teacher: Id?, pupil: Id, phrase: Phrase)
+  | cancel(Id)
+  | book(Bool)
+  | swap(Id, Id)
+  | buy(Id, Voice)
+  | sell(Id)
+  | recruit
+  | evening
+
+fn Game.make(edit self, move: Move) {
+  match move {
+    :teach(teacher, pupil, phrase) => @add_lesson(Lesson {
+      teacher: if teacher is some(id) { :player(id) } else { :arranger },
+      pupil,
+      phrase,
+    })
+    :cancel(pupil) => @cancel_lesson(pupil)
+    :book(is_booked) => @set_gig_booked(is_booked)
+    :swap(one, other) => @swap_pans(one, other)
+    :buy(id, voice) => @make_deal(:buy_pan(id, voice))
+    :sell(id) => @make_deal(:sell_pan(id))
+    :recruit => if @hopefuls.first() is some(person) { @make_deal(:recruit(copy person)) }
+    :evening => @hold_evening()
+  }
+}
+
+test "whatever is tried, the diary shows a lesson for every phrase that anyone plays" (
+  moves: List<Move>,
+) {
+  var game = on_first_gig_night()
+  for move in moves { game.make(move) }
+
+  lessons = game.diary.flat_map(evening => evening.plan.lessons)
+  for pass in game.on_stage() {
+    for stroke in pass.strokes {
+      expect lessons.any(
+        lesson => stroke.by == :player(lesson.pupil) and lesson.phrase == pass.phrase
+      )
+    }
+  }
+
+  for evening in game.diary {
+    for lesson in evening.plan.lessons {
+      expect evening.plan.lessons_by(lesson.teacher).size
+        <= plan.seats(evening.band, lesson.teacher)
+    }
+  }
+
+  expect json.try_decode<Game>(json.encode(game)) == game
 }

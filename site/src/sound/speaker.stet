@@ -29,6 +29,17 @@ table placing(voice: Voice) -> (F64, F64) {
   :bass    => (0.62, 0.05)
 }
 
+// How far the pan's one recording has to be bent to sound this stroke.
+fn cents_from_home(stroke: Stroke) -> Int {
+  100 * (stroke.note.pitch - timbre.home_pitch(stroke.note.voice)) + stroke.cents
+}
+
+fn level_of(stroke: Stroke) -> F64 { placing(stroke.note.voice).0 * F64(stroke.force) / 100.0 }
+
+fn seconds_into_pass(stroke: Stroke, step_seconds: F64) -> F64 {
+  F64(stroke.note.step) * step_seconds + F64(stroke.late_ms) / 1000.0
+}
+
 data Rig {
   context: AudioContext,
   mix: GainNode,
@@ -113,11 +124,15 @@ fn schedule(strokes: [Stroke], from: F64, step_seconds: F64, has_iron: Bool) {
   current = @latest else return
   start = current.zero + from
   for stroke in strokes {
-    voice = stroke.note.voice
-    cents = 100 * (stroke.note.pitch - timbre.home_pitch(voice)) + stroke.cents
-    level = placing(voice).0 * F64(stroke.force) / 100.0
-    time = start + F64(stroke.note.step) * step_seconds + F64(stroke.late_ms) / 1000.0
-    rig.hit(rig.pans[Int(voice)], cents, level, time, current.sections[Int(voice)])
+    section = Int(stroke.note.voice)
+    time = start + seconds_into_pass(stroke, step_seconds)
+    rig.hit(
+      rig.pans[section],
+      cents_from_home(stroke),
+      level_of(stroke),
+      time,
+      current.sections[section],
+    )
   }
 
   if not has_iron { return }
