@@ -17,7 +17,15 @@ test "the score that's shown is the judges' mark for exactly the strokes that th
   wait(35s)
   expect heard().size == 8
   passes = List.filled_by(8, n => Pass { phrase: tune.phrases[n / 2], strokes: heard()[n] })
-  score = judge(tune, passes).total()
+  card = judge(tune, passes)
+  score = card.total()
+  expect tab.texts(css(".scorecard dd"))[..5] == [
+    "{points(card.arrangement)} / 30",
+    "{points(card.power)} / 30",
+    "{points(card.rhythm)} / 20",
+    "{points(card.tone)} / 20",
+    "−{points(card.penalty)}",
+  ]
   expect score > 300 and tab.texts(css(".total dd")) == ["{points(score)} / 100"]
   expect tab.texts(css(".result h2")) == ["4th place, with {points(score)}"]
   expect tab.texts(css(".ours")) == ["4th", "Breadfruit Hill Steel", points(score), "$1,100"]
@@ -59,7 +67,9 @@ test "the prize funds the next year, which starts with a new tune and an empty b
   tab.click("Take the stage")
   tab.click("Skip to the results")
   score = tab.texts(css(".forecast strong"))[0]
+  tab.click("Hear the tune")
   tab.click("Collect $750 and begin year 2")
+  expect tab.is_visible("Hear the tune")
   expect cash(tab) == 600 + 750 and tab.is_visible("Evening 1 of 12")
   expect tab.count(css(".cell .right")) == 4 * 8 and tab.count(css(".cell .wrong")) == 0
   tab.click(role(:tab, "Judges"))

@@ -20,6 +20,16 @@ test "a lesson is listed with its risk, and the pupil has it once the evening is
   expect tab.is_visible("Evening 2 of 12") and tab.count(css(".lessons li")) == 0
 }
 
+test "a second pupil takes away the first one's private lesson" {
+  tab = open_game(after_evenings(7, 1))
+  tab.click("Boysie, intro")
+  tab.click("Kerwin, intro")
+  expect tab.texts(css(".lessons small")) == ["+6 beats · 16% slip risk per beat"]
+  tab.click("Marva, intro")
+  expect tab.texts(css(".lessons small"))
+    == ["+4 beats · 16% slip risk per beat", "+6 beats · 10% slip risk per beat"]
+}
+
 test "a suggested lesson can be canceled, and there's no suggesting when nobody can teach" {
   tab = open_game(Game(7))
   tab.click("Suggest lessons")
@@ -39,6 +49,7 @@ test "a gig takes its crew out of their lessons, keeps them out, and pays" {
   gig = game.tonights_gig() else panic("the third evening has a gig")
   tab = open_game(game)
   expect tab.is_visible("Takes your best teachers, Boysie and Asha, for the evening.")
+  expect tab.texts(css(".gig b")) == ["${gig.fee}"]
   tab.click("Boysie, intro")
   tab.click("Marva, intro")
   tab.click("Take the gig")

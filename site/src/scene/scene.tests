@@ -34,7 +34,18 @@ test "the picture and the roll mark the notes of a wrong beat, and only those" {
   tab.click("Boysie, intro")
   wait(1s)
   expect tab.count(css(".scene .note.wrong")) == spoiled
+  expect tab.count(css(".roll :is(.right, .wrong)")) <= melody.count(note => note.step <= 8)
   wait(1m * 31 / (game.tune().tempo * 4) - 850ms)
   expect tab.count(css(".roll .wrong")) == spoiled
   expect tab.count(css(".roll .right")) == melody.size - spoiled
+}
+
+test "an old evening is shown with the band as it was then" {
+  var game = after_evenings(7, 1)
+  game.make_deal(:buy_pan(4, :guitar))
+  tab = open_game(game)
+  tab.click("Hear it again")
+  expect tab.count(css(".scene .guitar")) == 0
+  tab.click("Stop")
+  expect tab.count(css(".scene .guitar")) == 1
 }
