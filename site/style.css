@@ -25,7 +25,14 @@
 
 .page { max-width: 1320px; margin-inline: auto; padding: 0 1rem 3rem; }
 
-.masthead { display: flex; flex-wrap: wrap; align-items: center; gap: 0.5rem 1rem; padding-block: 0.6rem; }
+.masthead {
+  display: flex;
+  flex-wrap: wrap;
+  align-items: center;
+  gap: 0.5rem 1rem;
+  padding-block: 0.6rem;
+}
+
 .masthead hgroup { display: flex; flex: 1; flex-wrap: wrap; align-items: baseline; gap: 0 1rem; }
 .masthead h1 { margin: 0; color: var(--right); font-size: 1.7rem; font-style: italic; }
 .masthead p { margin: 0; }
@@ -35,13 +42,44 @@
 .figure strong { font-size: 1.35rem; font-variant-numeric: tabular-nums; }
 .cash strong { color: var(--money); }
 
-.premise { position: absolute; top: 17%; width: 100%; margin: 0; padding-inline: 1rem; font: italic clamp(0.85rem, 2vw, 1.6rem) / 1.15 var(--font-heading); text-align: center; text-shadow: 0 1px 8px #15123a; }
-.stage { position: relative; overflow: hidden; border: 1px solid var(--border); border-radius: 14px; background: var(--card); }
+.premise {
+  position: absolute;
+  top: 17%;
+  width: 100%;
+  margin: 0;
+  padding-inline: 1rem;
+  font: italic clamp(0.85rem, 2vw, 1.6rem) / 1.15 var(--font-heading);
+  text-align: center;
+  text-shadow: 0 1px 8px #15123a;
+}
 
-.desk { display: grid; grid-template-columns: minmax(0, 1fr) 23rem; align-items: start; gap: 1.25rem; margin-top: 0.6rem; }
+.stage {
+  position: relative;
+  overflow: hidden;
+  border: 1px solid var(--border);
+  border-radius: 14px;
+  background: var(--card);
+}
+
+.desk {
+  display: grid;
+  grid-template-columns: minmax(0, 1fr) 23rem;
+  align-items: start;
+  gap: 1.25rem;
+  margin-top: 0.6rem;
+}
 
 .desk > aside { display: grid; gap: 0.75rem; }
-.panel { display: grid; gap: 0.65rem; padding: 0.8rem 0.9rem 0.9rem; border: 1px solid var(--border); border-radius: 14px; background: var(--card); }
+
+.panel {
+  display: grid;
+  gap: 0.65rem;
+  padding: 0.8rem 0.9rem 0.9rem;
+  border: 1px solid var(--border);
+  border-radius: 14px;
+  background: var(--card);
+}
+
 .panel h2 { margin: 0; font-size: 1.3rem; line-height: 1.2; }
 
 .desk [role="tabpanel"] { margin: 0; padding: 0; }

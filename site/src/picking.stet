@@ -26,7 +26,10 @@ pub live refusal: Text? = refusal_of(try @pressed)
 pub live picked: Pick? = if @refusal is none { @pressed } else { none }
 
 fn refusal_of(pick: Pick) -> Text? {
-  if not session.game.has_evenings_left() { return "The season's lessons are over." }
+  if not session.game.has_evenings_left() {
+    return "The lessons are over, but any phrase can still be heard."
+  }
+
   objection = session.plan.teacher_objection(session.band, pick.teacher, pick.phrase)
   if objection is some(it) { return "{name_of(session.band, pick.teacher)} {it.reason}." }
   if has_free_pupil(pick) { none } else { "Nobody with a pan is free for a lesson." }

@@ -22,33 +22,29 @@ pub live judges_tally: Tally? = if @is_at_panorama and @playing is some(programm
   none
 }
 
+// Sends the speaker a cue that has this many others before it.
+fn send(next: Cue, cues_before: Int, steps_a_minute: Int) {
+  step_seconds = 60.0 / F64(steps_a_minute)
+  from = F64(cues_before * steps_in_phrase) * step_seconds
+  Speaker.sound(next.pass.strokes, from, step_seconds, next.has_iron())
+}
+
 pub action play(programme: Programme, first_cue: Int = 0) {
   restart if running
 
   Speaker.restart()
+  started = Clock.monotonic() + lead
   steps_a_minute = programme.tune.tempo * steps_in_beat
-  step_seconds = 60.0 / F64(steps_a_minute)
   cues = programme.cues[first_cue..]
-  started = Clock.monotonic()
   @playing = programme
-
-  var cues_sent = 0, steps_gone = 0
-  while steps_gone < cues.size * steps_in_phrase {
-    current = steps_gone / steps_in_phrase
-    while cues_sent <= current + 1 and cues.get(cues_sent) is some(next) {
-      Speaker.sound(
-        next.pass.strokes,
-        F64(cues_sent * steps_in_phrase) * step_seconds,
-        step_seconds,
-        next.has_iron(),
-      )
-      cues_sent += 1
+  if cues.first() is some(first) { send(first, 0, steps_a_minute) }
+  for current in 0..cues.size {
+    if cues.get(current + 1) is some(next) { send(next, current + 1, steps_a_minute) }
+    for step_in_cue in 0..steps_in_phrase {
+      (@cue_number, @step) = (first_cue + current, step_in_cue)
+      steps_gone = current * steps_in_phrase + step_in_cue + 1
+      await sleep(started + 1m * steps_gone / steps_a_minute - Clock.monotonic())
     }
-
-    (@cue_number, @step) = (first_cue + current, steps_gone % steps_in_phrase)
-    steps_gone += 1
-    due = started + lead + 1m * steps_gone / steps_a_minute
-    await sleep(due - Clock.monotonic())
   }
 
   @playing = none

@@ -1,6 +1,21 @@
-.beads { display: inline-grid; flex: none; grid-template-columns: repeat(var(--bead-columns, 8), auto); gap: var(--bead-gap, 3px); padding-block: 1px; }
+.beads {
+  display: inline-grid;
+  flex: none;
+  grid-template-columns: repeat(var(--bead-columns, 8), auto);
+  gap: var(--bead-gap, 3px);
+  padding-block: 1px;
+}
 
-i { --bead: #3d3568; width: var(--bead-size, 10px); height: var(--bead-size, 10px); border: 2px solid var(--bead); border-radius: 50%; background: var(--bead); transition: background 0.4s, border-color 0.4s; }
+i {
+  --bead: #3d3568;
+  width: var(--bead-size, 10px);
+  height: var(--bead-size, 10px);
+  border: 2px solid var(--bead);
+  border-radius: 50%;
+  background: var(--bead);
+  transition: background 0.4s, border-color 0.4s;
+}
+
 .blank { scale: 0.6; }
 .right { --bead: var(--right); }
 .shaky .right { --bead: #b98f3e; }

@@ -1,9 +1,38 @@
-.prompt { display: flex; align-items: center; justify-content: space-between; gap: 1rem; min-height: 2.4rem; }
+.prompt {
+  display: flex;
+  align-items: center;
+  justify-content: space-between;
+  gap: 1rem;
+  min-height: 2.4rem;
+}
+
 .prompt p { margin: 0; padding-block: 0.3rem; }
 
-.cell { display: grid; gap: 1px; grid-template-columns: 1fr; justify-items: start; width: 100%; min-height: 0; padding: 5px 7px 1px; border: 1.5px solid transparent; border-radius: 8px; cursor: pointer; }
+.cell {
+  display: grid;
+  gap: 1px;
+  grid-template-columns: 1fr;
+  justify-items: start;
+  width: 100%;
+  min-height: 0;
+  padding: 5px 7px 1px;
+  border: 1.5px solid transparent;
+  border-radius: 8px;
+  cursor: pointer;
+}
+
 /* The note is given no width of its own, so that the columns hold still as it changes. */
-.cell small { width: 0; min-width: 100%; min-height: 1.3em; color: var(--muted-foreground); font-size: 0.76rem; line-height: 1.3; text-align: start; white-space: normal; }
+.cell small {
+  width: 0;
+  min-width: 100%;
+  min-height: 1.3em;
+  color: var(--muted-foreground);
+  font-size: 0.76rem;
+  line-height: 1.3;
+  text-align: start;
+  white-space: normal;
+}
+
 .cell.ready { background: #ffffff0d; border-color: #ffffff1f; }
 .cell:hover { background: var(--accent); }
 .cell.teaching, .cell[aria-pressed="true"] { border-color: var(--right); }

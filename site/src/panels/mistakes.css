@@ -1,5 +1,15 @@
 ul { margin: 0; padding: 0; list-style: none; }
-li { display: flex; flex-wrap: wrap; align-items: center; gap: 0.3rem 0.75rem; margin: 0; padding-block: 0.5rem; border-top: 1px solid var(--border); }
+
+li {
+  display: flex;
+  flex-wrap: wrap;
+  align-items: center;
+  gap: 0.3rem 0.75rem;
+  margin: 0;
+  padding-block: 0.5rem;
+  border-top: 1px solid var(--border);
+}
+
 li div { flex: 1 1 16rem; }
 li p { margin: 0; color: var(--muted-foreground); font-size: 0.9rem; }
 

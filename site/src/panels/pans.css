@@ -2,7 +2,15 @@
 .pan, .tuning { color: var(--muted-foreground); font-size: 0.88rem; }
 
 .gauge { width: 4.5rem; height: 6px; border-radius: 3px; background: var(--accent); }
-.gauge i { display: block; height: 100%; border-radius: 3px; background: var(--right); transition: width 0.4s; }
+
+.gauge i {
+  display: block;
+  height: 100%;
+  border-radius: 3px;
+  background: var(--right);
+  transition: width 0.4s;
+}
+
 [data-state="sweet"] i { background: var(--money); }
 [data-state="sour"] i { background: var(--wrong); }
 

@@ -1,7 +1,16 @@
 h2 small { color: var(--muted-foreground); font-size: 1rem; font-weight: 400; }
 p { margin: 0; font-size: 0.92rem; line-height: 1.35; }
 
-.gig { display: flex; align-items: center; gap: 0.7rem; padding: 0.55rem 0.7rem; border: 1.5px dashed #6fe0b077; border-radius: 10px; cursor: pointer; }
+.gig {
+  display: flex;
+  align-items: center;
+  gap: 0.7rem;
+  padding: 0.55rem 0.7rem;
+  border: 1.5px dashed #6fe0b077;
+  border-radius: 10px;
+  cursor: pointer;
+}
+
 .gig.booked { border-style: solid; border-color: var(--money); background: #6fe0b01a; }
 .gig span { flex: 1; line-height: 1.3; }
 .gig b { color: var(--money); font-size: 1.1rem; }
@@ -11,6 +20,15 @@ small { color: var(--muted-foreground); font-weight: 400; }
 
 .lessons { display: grid; gap: 0.35rem; margin: 0; padding: 0; list-style: none; outline: none; }
 .lessons:empty { display: none; }
-li { display: flex; align-items: center; justify-content: space-between; margin: 0; padding-inline-start: 0.6rem; border-inline-start: 3px solid #9d8cf5; line-height: 1.25; }
+
+li {
+  display: flex;
+  align-items: center;
+  justify-content: space-between;
+  margin: 0;
+  padding-inline-start: 0.6rem;
+  border-inline-start: 3px solid #9d8cf5;
+  line-height: 1.25;
+}
 
 .buttons { display: grid; grid-template-columns: auto 1fr; gap: 0.5rem; }

@@ -1,3 +1,12 @@
-.transport { display: flex; flex-wrap: wrap; align-items: center; gap: 0.5rem; min-height: 3.6rem; padding: 0.3rem 0.6rem; outline: none; }
+.transport {
+  display: flex;
+  flex-wrap: wrap;
+  align-items: center;
+  gap: 0.5rem;
+  min-height: 3.6rem;
+  padding: 0.3rem 0.6rem;
+  outline: none;
+}
+
 .caption { flex: 1; margin: 0 0.4rem; font-weight: 600; line-height: 1.25; }
 .end { margin-inline-start: auto; }

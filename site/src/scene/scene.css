@@ -1,11 +1,27 @@
 .scene { display: block; width: 100%; aspect-ratio: 1200 / 300; }
 
-text { fill: #fff6e3; font-size: 13px; font-weight: 600; text-anchor: middle; stroke: #17122e; stroke-width: 3px; stroke-opacity: 0.6; paint-order: stroke; }
+text {
+  fill: #fff6e3;
+  font-size: 13px;
+  font-weight: 600;
+  text-anchor: middle;
+  stroke: #17122e;
+  stroke-width: 3px;
+  stroke-opacity: 0.6;
+  paint-order: stroke;
+}
 
 .spotlight { opacity: 0; transition: opacity 0.4s; }
 .playing .spotlight { opacity: 0.6; }
 
-.arc { fill: none; stroke: #e4dcff; stroke-width: 2.5; stroke-linecap: round; stroke-dasharray: 1 7; }
+.arc {
+  fill: none;
+  stroke: #e4dcff;
+  stroke-width: 2.5;
+  stroke-linecap: round;
+  stroke-dasharray: 1 7;
+}
+
 .arc-end { fill: #e4dcff; }
 
 /* A note moves sideways at an even speed while it rises and falls, which makes its path a curve. */
@@ -16,7 +32,13 @@ text { fill: #fff6e3; font-size: 13px; font-weight: 600; text-anchor: middle; st
 @keyframes across { to { translate: var(--across); } }
 @keyframes over {
   0% { opacity: 0.4; animation-timing-function: ease-out; }
-  55% { opacity: 1; translate: 0 calc(var(--up) - var(--lift)); animation-timing-function: ease-in; }
+
+  55% {
+    opacity: 1;
+    translate: 0 calc(var(--up) - var(--lift));
+    animation-timing-function: ease-in;
+  }
+
   100% { opacity: 0; translate: 0 var(--up); }
 }
 
