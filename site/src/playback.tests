@@ -60,8 +60,8 @@ test "an evening is heard as its lessons, its gig and a run-through, with nobody
   expect listen(tab) == [
     "Miss Pearl shows Kerwin the jam",
     "Kerwin plays it back",
-    "Meanwhile, Boysie and Asha play the intro at the gig",
-    "Meanwhile, Boysie and Asha play the verse at the gig",
+    "Meanwhile, at the gig: the intro, from Boysie",
+    "Meanwhile, at the gig: the verse, from Asha",
     "The yard runs through the intro",
     "The yard runs through the jam",
   ]
@@ -87,7 +87,7 @@ test "Skip goes from the lessons to the gig to the run-through, and no further" 
   tab = open_game(gig_night())
   tab.click("Start the evening")
   tab.click("Skip ahead")
-  expect tab.is_visible("Meanwhile, Boysie and Asha play the intro at the gig")
+  expect tab.is_visible("Meanwhile, at the gig: the intro, from Boysie")
   tab.click("Skip ahead")
   expect tab.is_visible("The yard runs through the intro") and tab.is_disabled("Skip ahead")
 }
@@ -105,11 +105,11 @@ test "picking the next teacher doesn't cut off a rehearsal, but the next evening
 test "an evening on which nobody knows anything is silent, and so is the band" {
   tab = open_game(Game(1))
   tab.click("Just drill tonight")
-  expect heard() == [] and not tab.is_visible("Hear the band so far")
+  expect heard() == [] and not tab.is_visible("Hear the band")
 }
 
 test "the band can be heard at any time" {
   tab = open_game(after_evenings(7, 2))
-  tab.click("Hear the band so far")
+  tab.click("Hear the band")
   expect listen(tab) == ["The yard runs through the intro", "The yard runs through the verse"]
 }

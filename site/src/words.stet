@@ -81,7 +81,10 @@ pub fn caption(cue: Cue, playing: Programme) -> Text {
     :solo(musician) => "{name_of(band, musician)} plays {phrase}"
     :call(teacher, pupils) => "{name_of(band, teacher)} shows {names(band, pupils)} {phrase}"
     :answer(lesson) => "{band.name(lesson.pupil)} plays it back"
-    :gig => "Meanwhile, {names(band, playing.away)} play {phrase} at the gig"
+    :gig => {
+      heard = playing.away.filter(id => cue.pass.strokes.any(stroke => stroke.by == :player(id)))
+      "Meanwhile, at the gig: {phrase}, from {names(band, heard)}"
+    }
     :run_through => "The yard runs through {phrase}"
     :panorama => "On stage at Panorama: {phrase}"
   }

@@ -33,7 +33,7 @@ pub view Transport() {
       if session.band.players.any(player => player.can_perform()) {
         <button on.click={playback.play(programme.run_through(session.band, session.tune))}>
           <Icon name={icons.play}/>
-          "Hear the band so far"
+          "Hear the band"
         </button>
       }
     }

@@ -18,5 +18,5 @@ test "the real speaker plays an evening through, muted and not" with test_tabs {
   tab.click("Skip ahead")
   expect tab.is_visible("The yard runs through the intro")
   wait(5s)
-  expect tab.is_visible("Hear the band so far")
+  expect tab.is_visible("Hear the band")
 }
