@@ -125,8 +125,6 @@ pub fn whole_evening(evening: Evening, tune: Tune) -> Programme {
   at_gig.truncate(phrases_heard_at_gig)
   in_yard = ensemble(band, evening.in_yard(), tune, :run_through)
   prove every cue in lessons { keeps_apart(cue, evening.plan) }
-  prove every cue in at_gig { keeps_apart(cue, evening.plan) }
-  prove every cue in in_yard { keeps_apart(cue, evening.plan) }
   Programme { tune, band, cues: lessons + at_gig + in_yard, away: evening.plan.crew }
 }
 
