@@ -58,7 +58,11 @@ pub fn Game.is_gig_booked(self) -> Bool { not @plan.crew.is_empty() }
 
 pub fn Game.tonights_gig(self) -> Gig? { @gig_on(@diary.size) }
 
-pub fn Game.set_gig_booked(edit self, is_booked: Bool) { @regroup(copy @band, is_booked) }
+pub fn Game.set_gig_booked(edit self, is_booked: Bool) {
+  claim @band == old @band
+
+  @regroup(copy @band, is_booked)
+}
 
 // A change to the band can change who the gig wants, and which lessons can still be given.
 fn Game.regroup(edit self, take band: Band, goes_to_gig: Bool) {
@@ -68,10 +72,14 @@ fn Game.regroup(edit self, take band: Band, goes_to_gig: Bool) {
 }
 
 pub fn Game.add_lesson(edit self, lesson: Lesson) {
+  claim @band == old @band
+
   if @has_evenings_left() and @tune().phrases.has(lesson.phrase) { @plan.add(@band, lesson) }
 }
 
 pub fn Game.cancel_lesson(edit self, pupil: Int) {
+  claim @band == old @band
+
   @plan = rebuilt(@band, @plan.crew, @plan.lessons.filter(lesson => lesson.pupil != pupil))
 }
 
@@ -160,6 +168,7 @@ pub fn Game.verdict(self) -> Verdict? {
 }
 
 pub fn Game.compete(edit self) {
+  claim @band == old @band
   claim if (old self).has_evenings_left() or (old self).is_judged() {
     identical(self, old self)
   } else {
