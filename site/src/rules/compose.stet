@@ -124,7 +124,7 @@ fn sing(motif: Motif, chord: Int, edit degree: Int) -> List<Touch> {
   for at, step in motif.steps {
     move = motif.moves[at]
     turned = if lowest_degree < degree + move < highest_degree { move } else { -move }
-    degree += turned
+    degree = (degree + turned).clamp(lowest_degree, highest_degree)
     is_passing = at > 0 and motif.steps.get(at + 1) == step + 1
     if not is_passing {
       degree = nearest_in_chord(degree, chord, prefers_up: turned > 0)

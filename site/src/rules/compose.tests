@@ -45,3 +45,7 @@ test "in a lesson, a bass plays the melody two octaves down" {
   on_tenor = tune.part(:verse, :tenor).map(note => (note.step, note.pitch - 24))
   expect tune.melody(:verse, :bass).map(note => (note.step, note.pitch)) == on_tenor
 }
+
+test "a melody that reaches the top of its range doesn't climb on from there" {
+  expect compose(2567110768, 5).written.all(notes => notes.all(note => note.pitch <= 88))
+}
