@@ -81,7 +81,11 @@ pub fn Band.has_pan(self, id: Int) -> Bool { @has_player(id) and @players[id].pa
 
 pub fn Band.pan(self, id: Int) -> Pan? { (try @players.get(id)).pan }
 
-pub fn Band.ids(self) -> List<Int> { List.filled_by(@players.size, id => id) }
+pub fn Band.ids(self) -> List<Int> {
+  claim result == range_list(0, @players.size)
+
+  List.filled_by(@players.size, id => id)
+}
 
 pub fn Band.name(self, id: Int) -> Text { @players[id].name() }
 

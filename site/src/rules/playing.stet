@@ -2,8 +2,8 @@
 // and all that the judges are given.
 import json { Json }
 import ./band { Band, Pan, Player }
-import ./memory { Memory, flawless }
-import ./tune { Note, Phrase, Tune }
+import ./memory { Beat, Memory, flawless }
+import ./tune { Note, Phrase, Tune, Voice }
 
 pub type Musician = arranger | player(Int)
 
@@ -41,7 +41,56 @@ fn strike(by: Musician, pan: Pan, memory: Memory, written: Note) -> Stroke {
   }
 }
 
+// Who struck which note. It leaves out how well they struck it.
+pub spec data Sound { by: Musician, voice: Voice, step: Int, pitch: Int }
+
+spec fn sound_of(stroke: Stroke) -> Sound {
+  Sound {
+    by: stroke.by,
+    voice: stroke.note.voice,
+    step: stroke.note.step,
+    pitch: stroke.note.pitch,
+  }
+}
+
+pub spec fn sounds(strokes: [Stroke]) -> [Sound] { strokes.map(sound_of) }
+
+spec fn bent(by: Musician, note: Note, beats: [Beat]) -> Sound {
+  shift = if beats.get(note.step / 4) is some(:wrong(slip)) { slip.shift } else { 0 }
+  Sound { by, voice: note.voice, step: note.step, pitch: note.pitch + shift }
+}
+
+// Each written note on a beat that's been taught, once and in order, and bent wherever that beat
+// was taught wrong.
+pub spec fn as_taught(by: Musician, written: [Note], beats: [Beat]) -> [Sound] {
+  written.filter(note => note.step / 4 < beats.size).map(note => bent(by, note, beats))
+}
+
+// All that a player should sound with the band.
+pub spec fn part_as_taught(band: Band, id: Int, tune: Tune, phrase: Phrase) -> [Sound] {
+  player = band.players.get(id) else return []
+  pan = player.pan else return []
+  as_taught(:player(id), tune.part(phrase, pan.voice), player.memory(phrase).beats)
+}
+
+// Whether this pass is these players' parts as they were taught them, and nothing else.
+pub spec fn is_played_together(pass: Pass, band: Band, ids: [Int], tune: Tune) -> Bool {
+  sounds(pass.strokes) == ids.flat_map(id => part_as_taught(band, id, tune, pass.phrase))
+}
+
+// Whether this pass is the melody as one player was taught it, or all of it from the arranger.
+pub spec fn is_played_alone(pass: Pass, band: Band, by: Musician, tune: Tune) -> Bool {
+  :player(id) = by else return sounds(pass.strokes)
+    == as_taught(by, tune.melody(pass.phrase, :tenor), flawless.beats)
+  player = band.players.get(id) else return false
+  pan = player.pan else return pass.strokes.is_empty()
+  sounds(pass.strokes)
+    == as_taught(by, tune.melody(pass.phrase, pan.voice), player.memory(pass.phrase).beats)
+}
+
 fn play(by: Musician, pan: Pan, memory: Memory, written: [Note]) -> List<Stroke> {
+  claim sounds(result) == as_taught(by, written, memory.beats)
+
   written.filter(note => note.beat() < memory.beats.size).map(note => strike(by, pan, memory, note))
 }
 
@@ -74,7 +123,8 @@ fn own_part(band: Band, id: Int, tune: Tune, phrase: Phrase) -> List<Stroke> {
     stroke.by == :player(id) and is_honest(stroke, band, tune, phrase)
   }
 
-  // Every note that they've been taught is played, so they can't leave a mistake out.
+  // Every note that they've been taught is played just once, so they can't leave a mistake out.
+  claim sounds(result) == part_as_taught(band, id, tune, phrase)
   claim result.size == notes_known(band.players[id], tune, phrase)
 
   pan = band.players[id].pan else return []
@@ -84,7 +134,7 @@ fn own_part(band: Band, id: Int, tune: Tune, phrase: Phrase) -> List<Stroke> {
 // These players play a phrase together, each taking their own pan's part.
 pub fn together(band: Band, ids: [Int], tune: Tune, phrase: Phrase) -> Pass {
   require ids.all(id => band.has_player(id))
-  claim result.phrase == phrase
+  claim result.phrase == phrase and is_played_together(result, band, ids, tune)
   claim every stroke in result.strokes { is_honest(stroke, band, tune, phrase) }
   claim every stroke in result.strokes { stroke.by is :player(id) and ids.has(id) }
   claim result.strokes.size == ids.sum(id => notes_known(band.players[id], tune, phrase))
@@ -94,7 +144,7 @@ pub fn together(band: Band, ids: [Int], tune: Tune, phrase: Phrase) -> Pass {
 
 // One musician plays a phrase's melody alone, as they do in a lesson.
 pub fn alone(band: Band, by: Musician, tune: Tune, phrase: Phrase) -> Pass {
-  claim result.phrase == phrase
+  claim result.phrase == phrase and is_played_alone(result, band, by, tune)
   claim every stroke in result.strokes { stroke.by == by }
   claim if by is :player(id) {
     every stroke in result.strokes {
@@ -116,6 +166,8 @@ pub fn alone(band: Band, by: Musician, tune: Tune, phrase: Phrase) -> Pass {
 
 // The whole band plays the tune as it would for the judges, with each phrase twice over.
 pub fn performance(band: Band, tune: Tune) -> List<Pass> {
+  claim result.map(pass => pass.phrase) == tune.phrases.flat_map(phrase => [phrase, phrase])
+  claim every pass in result { is_played_together(pass, band, band.ids(), tune) }
   claim every pass in result {
     pass.strokes.size == band.ids().sum(id => notes_known(band.players[id], tune, pass.phrase))
   }

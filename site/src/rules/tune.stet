@@ -45,10 +45,20 @@ pub data Tune { title: Text, tempo: Int, phrases: List<Phrase>, written: List<Li
 pub fn Tune.notes(self, phrase: Phrase) -> [Note] { @written[Int(phrase)] }
 
 pub fn Tune.part(self, phrase: Phrase, voice: Voice) -> List<Note> {
+  claim result == @written[Int(phrase)].filter(note => note.voice == voice)
+
   @notes(phrase).filter(note => note.voice == voice)
 }
 
 // A phrase is passed on as its melody, which each pan plays in its own range.
 pub fn Tune.melody(self, phrase: Phrase, voice: Voice) -> List<Note> {
+  spec tenors = @part(phrase, :tenor)
+  claim result.size == tenors.size
+  claim every at, note in result {
+    note.voice == voice
+      and note.step == tenors[at].step
+      and note.pitch + 12 * voice.octave == tenors[at].pitch
+  }
+
   @part(phrase, :tenor).map(note => Note { ..note, voice, pitch: note.pitch - 12 * voice.octave })
 }
