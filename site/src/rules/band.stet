@@ -77,7 +77,11 @@ pub fn Band.new() -> Band {
 
 pub fn Band.has_player(self, id: Int) -> Bool { 0 <= id < @players.size }
 
-pub fn Band.has_pan(self, id: Int) -> Bool { @has_player(id) and @players[id].pan is not none }
+pub fn Band.has_pan(self, id: Int) -> Bool {
+  claim result == (@players.get(id)?.pan is not none)
+
+  @has_player(id) and @players[id].pan is not none
+}
 
 pub fn Band.pan(self, id: Int) -> Pan? { (try @players.get(id)).pan }
 

@@ -32,6 +32,13 @@ pub fn Evening.new(seed: Int, number: Int, band: Band, plan: Plan) -> Evening {
 }
 
 pub fn shown_by(band: Band, teacher: Musician, phrase: Phrase) -> Memory {
+  // A player can show only what they remember themselves, and the arranger has it all right.
+  claim if teacher is :player(id) {
+    result == band.players[id].memories[Int(phrase)]
+  } else {
+    result.beats.size == beats_in_phrase and result.beats.all(beat => beat == :right)
+  }
+
   if teacher is :player(id) { band.players[id].memory(phrase) } else { flawless }
 }
 
@@ -57,6 +64,10 @@ pub fn at_best(band: Band, lesson: Lesson, is_private: Bool) -> Memory {
 }
 
 fn Evening.as_heard(self, lesson: Lesson) -> List<Beat> {
+  claim every beat in result {
+    if beat is :wrong(slip) { slip.by == lesson.pupil and slip.evening == @number }
+  }
+
   var rng = random.stream(@seed, @number * 100 + lesson.pupil)
   var beats = List<Beat>()
   for _ in 0..beats_in_phrase {
@@ -68,13 +79,30 @@ fn Evening.as_heard(self, lesson: Lesson) -> List<Beat> {
 }
 
 pub fn Evening.outcome(self, lesson: Lesson) -> Memory {
+  spec known = @band.players[lesson.pupil].memory(lesson.phrase).beats
+  spec teachers = shown_by(@band, lesson.teacher, lesson.phrase).beats
+
   // A new beat is one that the teacher knows, and if they have it wrong then so does the pupil.
-  claim every at in @band.players[lesson.pupil].memory(
-    lesson.phrase
-  ).beats.size..result.beats.size {
-    shown_by(@band, lesson.teacher, lesson.phrase).beats.get(at) is some(beat)
-      and (beat == :right or result.beats[at] == beat)
+  claim every at in known.size..result.beats.size {
+    teachers.get(at) is some(beat) and (beat == :right or result.beats[at] == beat)
   }
+
+  // No beat is forgotten, and one changes only to the teacher's, so a mistake never mends itself.
+  claim every at, beat in known {
+    result.beats.get(at) is some(now) and (now == beat or teachers.get(at) == now)
+  }
+
+  // Each mistake is an old one, the teacher's, or tonight's with this pupil's name on it.
+  claim every at, beat in result.beats {
+    if beat is :wrong(slip) {
+      known.get(at) == beat
+        or teachers.get(at) == beat
+        or (slip.by == lesson.pupil and slip.evening == @number)
+    }
+  }
+
+  // A first lesson always teaches something, if the teacher has anything to show.
+  claim if known.is_empty() and not teachers.is_empty() { not result.beats.is_empty() }
 
   is_private = @plan.lessons_by(lesson.teacher).size == 1
   shown = shown_by(@band, lesson.teacher, lesson.phrase)
@@ -85,6 +113,8 @@ pub fn Evening.outcome(self, lesson: Lesson) -> Memory {
 // The players who rehearse, which is everyone who has a pan and isn't at the gig.
 pub fn Evening.in_yard(self) -> List<Int> {
   claim every id in result { @band.has_pan(id) and not @plan.crew.has(id) }
+  claim result == range_list(0, @band.players.size)
+    .filter(id => @band.players[id].pan is not none and not @plan.crew.has(id))
 
   @band.ids().filter(id => @band.has_pan(id) and not @plan.crew.has(id))
 }
@@ -111,6 +141,13 @@ fn Evening.memory_after(self, id: Int, phrase: Phrase) -> Memory {
 
 pub fn Evening.band_after(self) -> Band {
   claim result.players.size == @band.players.size
+
+  // Everyone goes home with the pan that they came with.
+  claim every id, player in @band.players {
+    result.players[id].person == player.person
+      and result.players[id].pan?.number == player.pan?.number
+      and result.players[id].pan?.voice == player.pan?.voice
+  }
 
   // Beats come only from a lesson in that very phrase, and each lesson has its outcome.
   claim every id, player in @band.players {
