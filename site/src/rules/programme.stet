@@ -4,7 +4,10 @@ import ./evening { Evening }
 import ./game { Game }
 import ./mistakes { Mistake }
 import ./plan { Lesson, Plan }
-import ./playing { Musician, Pass, alone, is_honest, musicians, together }
+import ./playing {
+  Musician, Pass, alone, is_honest, is_played_alone, is_played_together, musicians, part_as_taught,
+  together,
+}
 import ./tune { Note, Phrase, Tune, beats_in_phrase }
 
 const phrases_heard_at_gig = 2
@@ -46,19 +49,40 @@ fn solo_cue(band: Band, tune: Tune, musician: Musician, phrase: Phrase) -> Cue {
 }
 
 pub fn solo(band: Band, tune: Tune, musician: Musician, phrases: [Phrase]) -> Programme {
+  claim result.cues.map(cue => cue.pass.phrase) == phrases
+  claim every cue in result.cues {
+    cue.occasion == :solo(musician) and is_played_alone(cue.pass, band, musician, tune)
+  }
+
   Programme { tune, band, cues: phrases.map(phrase => solo_cue(band, tune, musician, phrase)) }
 }
 
 // The arranger plays the phrase as it should go, and then each player who has the mistake.
 pub fn comparison(band: Band, tune: Tune, mistake: Mistake) -> Programme {
+  claim result.cues.map(cue => cue.occasion)
+    == [Occasion.solo(:arranger)]
+      + mistake.carriers.filter(id => band.has_pan(id)).map(id => Occasion.solo(:player(id)))
+  claim every cue in result.cues {
+    cue.pass.phrase == mistake.phrase
+      and cue.occasion is :solo(musician)
+      and is_played_alone(cue.pass, band, musician, tune)
+  }
+
   carriers = mistake.carriers.filter(id => band.has_pan(id)).map(id => Musician.player(id))
   cues =
     ([Musician.arranger] + carriers).map(musician => solo_cue(band, tune, musician, mistake.phrase))
   Programme { tune, band, cues }
 }
 
+// The tune's phrases in which at least one of these players has a note to play.
+spec fn phrases_known(band: Band, ids: [Int], tune: Tune) -> [Phrase] {
+  tune.phrases.filter(phrase => ids.flat_map(id => part_as_taught(band, id, tune, phrase)).size > 0)
+}
+
 // The phrases that none of these players has begun are left out.
 fn ensemble(band: Band, ids: [Int], tune: Tune, occasion: Occasion) -> List<Cue> {
+  claim result.map(cue => cue.pass.phrase) == phrases_known(band, ids, tune)
+  claim every cue in result { is_played_together(cue.pass, band, ids, tune) }
   claim every cue in result {
     cue.occasion == occasion and every stroke in cue.pass.strokes {
       stroke.by is :player(id) and ids.has(id) and is_honest(stroke, band, tune, cue.pass.phrase)
@@ -70,6 +94,11 @@ fn ensemble(band: Band, ids: [Int], tune: Tune, occasion: Occasion) -> List<Cue>
 }
 
 pub fn run_through(band: Band, tune: Tune) -> Programme {
+  claim result.cues.map(cue => cue.pass.phrase) == phrases_known(band, band.ids(), tune)
+  claim every cue in result.cues {
+    cue.occasion == :run_through and is_played_together(cue.pass, band, band.ids(), tune)
+  }
+
   Programme { tune, band, cues: ensemble(band, band.ids(), tune, :run_through) }
 }
 
