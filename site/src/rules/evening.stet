@@ -161,6 +161,14 @@ pub fn Evening.band_after(self) -> Band {
     result.players[lesson.pupil].memory(lesson.phrase) == @outcome(lesson)
   }
 
+  // A teacher ends the evening with the very beats that they showed.
+  claim every lesson in @plan.lessons {
+    if lesson.teacher is :player(id) {
+      result.players[id].memory(lesson.phrase).beats
+        == @band.players[id].memory(lesson.phrase).beats
+    }
+  }
+
   // Whoever is at the gig, or has no pan, gets nothing from the rehearsal.
   claim every id, player in @band.players {
     if @plan.crew.has(id) or player.pan is none {

@@ -10,6 +10,9 @@ pub type Musician = arranger | player(Int)
 pub Musician is Json
 
 pub fn musicians(band: Band) -> List<Musician> {
+  claim result.size == band.players.size + 1 and result[0] == :arranger
+  claim every id in 0..band.players.size { result[id + 1] == :player(id) }
+
   [Musician.arranger] + band.ids().map(id => Musician.player(id))
 }
 

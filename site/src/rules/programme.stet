@@ -102,8 +102,40 @@ pub fn run_through(band: Band, tune: Tune) -> Programme {
   Programme { tune, band, cues: ensemble(band, band.ids(), tune, :run_through) }
 }
 
+// What each cue is for, and which phrase it has.
+spec fn billing(cues: [Cue]) -> [(Occasion, Phrase)] {
+  cues.map(cue => (cue.occasion, cue.pass.phrase))
+}
+
 // A teacher calls just once, before the first of their pupils answers.
+spec fn circle_billing(circle: [Lesson]) -> [(Occasion, Phrase)] {
+  first = circle.first() else return []
+  [(Occasion.call(first.teacher, circle.map(lesson => lesson.pupil)), first.phrase)]
+    + circle.map(lesson => (Occasion.answer(lesson), lesson.phrase))
+}
+
+// Whether this cue is a teacher's call or a pupil's answer, just as that musician has the phrase.
+spec fn is_call_or_answer(cue: Cue, band: Band, tune: Tune) -> Bool {
+  match cue.occasion {
+    :call(teacher, _) => is_played_alone(cue.pass, band, teacher, tune)
+    :answer(lesson) => is_played_alone(cue.pass, band, :player(lesson.pupil), tune)
+    else => false
+  }
+}
+
+// Whether this lesson's teacher calls its phrase to its pupil, and that pupil answers.
+spec fn is_heard(lesson: Lesson, cues: [Cue]) -> Bool {
+  cues.any(
+    cue => cue.occasion is :call(teacher, pupils)
+      and teacher == lesson.teacher
+      and pupils.has(lesson.pupil)
+      and cue.pass.phrase == lesson.phrase
+  ) and cues.any(cue => cue.occasion == :answer(lesson) and cue.pass.phrase == lesson.phrase)
+}
+
 fn lesson_cues(band: Band, tune: Tune, circle: [Lesson]) -> List<Cue> {
+  claim billing(result) == circle_billing(circle)
+  claim every cue in result { is_call_or_answer(cue, band, tune) }
   claim every cue in result {
     cue.occasion != :gig and every stroke in cue.pass.strokes {
       if stroke.by is :player(id) {
@@ -125,6 +157,11 @@ fn lesson_cues(band: Band, tune: Tune, circle: [Lesson]) -> List<Cue> {
 }
 
 pub fn one_lesson(evening: Evening, tune: Tune, lesson: Lesson) -> Programme {
+  claim result.band == evening.band_after()
+  claim result.cues.size == 2 and is_heard(lesson, result.cues)
+  claim billing(result.cues) == circle_billing([lesson])
+  claim every cue in result.cues { is_call_or_answer(cue, result.band, tune) }
+
   band = evening.band_after()
   Programme { tune, band, cues: lesson_cues(band, tune, [lesson]), away: evening.plan.crew }
 }
@@ -137,23 +174,85 @@ spec fn keeps_apart(cue: Cue, plan: Plan) -> Bool {
 }
 
 fn circle_cues(band: Band, tune: Tune, plan: Plan, teacher: Musician) -> List<Cue> {
+  claim billing(result) == circle_billing(plan.lessons_by(teacher))
+  claim every lesson in plan.lessons {
+    if lesson.teacher == teacher { is_heard(lesson, result) }
+  }
+
+  claim every cue in result { is_call_or_answer(cue, band, tune) }
   claim every cue in result { keeps_apart(cue, plan) }
 
   lesson_cues(band, tune, plan.lessons_by(teacher))
 }
 
+spec fn lessons_billing(band: Band, plan: Plan) -> [(Occasion, Phrase)] {
+  musicians(band).flat_map(teacher => circle_billing(plan.lessons_by(teacher)))
+}
+
+fn all_lessons(band: Band, tune: Tune, plan: Plan) -> List<Cue> {
+  claim billing(result) == lessons_billing(band, plan)
+  claim if plan.fits(band) {
+    every lesson in plan.lessons { is_heard(lesson, result) }
+  }
+
+  claim every cue in result { is_call_or_answer(cue, band, tune) }
+  claim every cue in result { keeps_apart(cue, plan) }
+
+  teachers = musicians(band)
+  prove if plan.fits(band) {
+    every lesson in plan.lessons { teachers.has(lesson.teacher) }
+  }
+
+  var cues = List<Cue>()
+  for done, teacher in teachers {
+    invariant every lesson in plan.lessons {
+      if teachers[..done].has(lesson.teacher) { is_heard(lesson, cues) }
+    }
+
+    invariant billing(cues)
+      == teachers[..done].flat_map(earlier => circle_billing(plan.lessons_by(earlier)))
+
+    cues.append(circle_cues(band, tune, plan, teacher))
+  }
+
+  cues
+}
+
 // An evening is its lessons, a moment of the gig, and then everyone in the yard playing what they
 // have.
 pub fn whole_evening(evening: Evening, tune: Tune) -> Programme {
+  spec after = result.band
+  spec crew = evening.plan.crew
+  spec yard = evening.in_yard()
+  spec gig_phrases = phrases_known(after, crew, tune)
+  claim after == evening.band_after()
+  claim billing(result.cues)
+    == lessons_billing(after, evening.plan)
+      + gig_phrases[..min(gig_phrases.size, phrases_heard_at_gig)].map(
+        phrase => (Occasion.gig, phrase)
+      )
+      + phrases_known(after, yard, tune).map(phrase => (Occasion.run_through, phrase))
+
+  // No lesson goes unheard.
+  claim every lesson in evening.plan.lessons { is_heard(lesson, result.cues) }
+
+  // Everyone is heard to play just what they've been taught, up to and including tonight.
+  claim every cue in result.cues {
+    match cue.occasion {
+      :gig => is_played_together(cue.pass, after, crew, tune)
+      :run_through => is_played_together(cue.pass, after, yard, tune)
+      else => is_call_or_answer(cue, after, tune)
+    }
+  }
+
   // Whoever is heard at the gig isn't heard in the yard that evening.
   claim every cue in result.cues { keeps_apart(cue, evening.plan) }
 
   band = evening.band_after()
-  lessons = musicians(band).flat_map(teacher => circle_cues(band, tune, evening.plan, teacher))
+  lessons = all_lessons(band, tune, evening.plan)
   var at_gig = ensemble(band, evening.plan.crew, tune, :gig)
   at_gig.truncate(phrases_heard_at_gig)
   in_yard = ensemble(band, evening.in_yard(), tune, :run_through)
-  prove every cue in lessons { keeps_apart(cue, evening.plan) }
   Programme { tune, band, cues: lessons + at_gig + in_yard, away: evening.plan.crew }
 }
 
