@@ -4,11 +4,11 @@ import ./band { Band }
 import ./compose { compose }
 import ./evening { Evening }
 import ./gigs { Gig, evenings_in_season, gigs_offered }
-import ./judges { judge }
+import ./judges { judge, mark, tally }
 import ./panorama { Entry, Verdict }
 import ./people { Person }
 import ./plan { Lesson, Plan, rebuilt }
-import ./playing { Pass, performance }
+import ./playing { Pass, is_played_together, performance }
 import ./shop { Deal }
 import ./tune { Phrase, Tune }
 
@@ -159,7 +159,12 @@ pub fn Game.swap_pans(edit self, one: Int, other: Int) {
 }
 
 // What the band would play if it went on stage now. The page sounds this, and the judges mark it.
-pub fn Game.on_stage(self) -> List<Pass> { performance(@band, @tune()) }
+pub fn Game.on_stage(self) -> List<Pass> {
+  claim result.map(pass => pass.phrase) == @tune().phrases.flat_map(phrase => [phrase, phrase])
+  claim every pass in result { is_played_together(pass, @band, @band.ids(), @tune()) }
+
+  performance(@band, @tune())
+}
 
 pub fn Game.rivals(self) -> List<Entry> { panorama.rivals(@season_seed(), @year) }
 
@@ -173,6 +178,11 @@ pub fn Game.compete(edit self) {
     identical(self, old self)
   } else {
     @verdict() is some(verdict) and verdict.card == judge(@tune(), @on_stage())
+  }
+
+  // The mark comes from a count of those strokes, and from nothing else.
+  claim if @verdicts.size > old @verdicts.size {
+    @verdicts.last()?.card == mark(tally(@tune(), @on_stage()))
   }
 
   if @has_evenings_left() or @is_judged() { return }

@@ -1,7 +1,7 @@
 // The judges have the written tune and the strokes that were played, and know nothing else.
 import json { Json }
 import ./playing { Pass, Stroke }
-import ./tune { Note, Tune }
+import ./tune { Note, Phrase, Tune }
 
 const latest_in_time_ms = 25
 pub const furthest_in_tune_cents = 12
@@ -33,11 +33,39 @@ pub Card is Json
 
 pub fn Card.total(self) -> Int { @arrangement + @power + @rhythm + @tone - @penalty }
 
+// Whether the tune has this very pitch, for this kind of pan, on this step of this phrase.
+spec fn is_written(struck: Note, tune: Tune, phrase: Phrase) -> Bool {
+  any note in tune.written[Int(phrase)] {
+    note.voice == struck.voice and note.step == struck.step and note.pitch == struck.pitch
+  }
+}
+
+spec fn right_strokes(pass: Pass, tune: Tune) -> [Stroke] {
+  pass.strokes.filter(stroke => is_written(stroke.note, tune, pass.phrase))
+}
+
 pub fn is_right(stroke: Stroke, written: [Note]) -> Bool { written.has(stroke.note) }
 
 pub fn tally(tune: Tune, passes: [Pass]) -> Tally {
   // Every stroke is counted once, as either right or wrong.
   claim result.right + result.wrong == passes.sum(pass => pass.strokes.size)
+
+  // A stroke is right just when it's a written note, and only then can it earn anything.
+  claim result.right == passes.sum(pass => right_strokes(pass, tune).size)
+  claim result.in_time == passes.sum(
+    pass => right_strokes(pass, tune).count(stroke => stroke.late_ms <= latest_in_time_ms)
+  )
+  claim result.in_tune == passes.sum(
+    pass => right_strokes(pass, tune).count(stroke => stroke.cents.abs() <= furthest_in_tune_cents)
+  )
+
+  // A written note is covered just when somebody struck it, however many did.
+  claim result.written == passes.sum(pass => tune.written[Int(pass.phrase)].size)
+  claim result.covered == passes.sum(
+    pass => tune.written[Int(pass.phrase)].count(
+      note => pass.strokes.any(stroke => stroke.note == note)
+    )
+  )
 
   var total = Tally {}
   for pass in passes {
@@ -68,6 +96,15 @@ fn share(marks: Int, part: Int, whole: Int) -> Int {
 pub fn mark(heard: Tally) -> Card {
   claim 0 <= result.total() <= 1000
   claim if heard.right == 0 and heard.covered == 0 { result.total() == 0 }
+  claim if heard.wrong == 0 { result.penalty == 0 }
+
+  // Three flawless players on each part earn full marks.
+  claim if heard.covered == heard.written > 0
+      and heard.wrong == 0
+      and heard.in_time == heard.in_tune == heard.right
+      and heard.right >= 3 * heard.written {
+    result.total() == 1000
+  }
 
   full_power = players_for_full_power * heard.written
   arrangement = share(arrangement_marks, heard.covered, heard.written)

@@ -259,6 +259,7 @@ pub fn whole_evening(evening: Evening, tune: Tune) -> Programme {
 pub fn at_panorama(game: Game) -> Programme {
   // What's played is what the judges are given, with nothing added or left out.
   claim result.cues.map(cue => cue.pass) == game.on_stage()
+  claim result.tune == game.tune() and result.cues.all(cue => cue.occasion == :panorama)
 
   cues = game.on_stage().map(pass => Cue { occasion: :panorama, pass })
   Programme { tune: game.tune(), band: game.band, cues }
@@ -267,6 +268,16 @@ pub fn at_panorama(game: Game) -> Programme {
 // The passes with only the strokes of the first few beats, counting from the start of the
 // programme.
 pub fn Programme.heard_in(self, beats: Int) -> List<Pass> {
+  // The judges count nothing before it's played, and have missed nothing once it has been.
+  claim result.size == @cues.size
+  claim every number, pass in result {
+    if beats >= (number + 1) * beats_in_phrase { pass == @cues[number].pass }
+  }
+
+  claim every number, pass in result {
+    if beats <= number * beats_in_phrase { pass.strokes.is_empty() }
+  }
+
   List.filled_by(@cues.size, number => {
     pass = @cues[number].pass
     Pass {
