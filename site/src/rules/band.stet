@@ -35,10 +35,16 @@ pub fn Player.attention(self) -> Int { @person.ear.attention + min(@seasons, sea
 
 pub fn Player.memory(self, phrase: Phrase) -> read Memory { @memories[Int(phrase)] }
 
-pub fn Player.right_count(self) -> Int { @memories.sum(memory => memory.right_count()) }
+pub fn Player.right_count(self) -> Int {
+  claim result == @memories.sum(memory => memory.beats.count(beat => beat is not :wrong(_)))
+
+  @memories.sum(memory => memory.right_count())
+}
 
 // Whether they could go on a stage.
 pub fn Player.can_perform(self) -> Bool {
+  claim result == (@pan is not none and any memory in @memories { memory.beats.size > 0 })
+
   @pan is not none and @memories.any(memory => memory.is_started())
 }
 

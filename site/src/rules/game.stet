@@ -58,8 +58,19 @@ pub fn Game.is_gig_booked(self) -> Bool { not @plan.crew.is_empty() }
 
 pub fn Game.tonights_gig(self) -> Gig? { @gig_on(@diary.size) }
 
+spec fn changes_only_the_plan(before: Game, after: Game) -> Bool {
+  identical(after, Game { ..before, plan: after.plan })
+}
+
+// Whether the gig, if it's booked, has the crew that it would ask for from the band as it is now.
+spec fn sends_the_best(game: Game) -> Bool {
+  game.plan.crew.is_empty()
+    or (game.tonights_gig() is some(gig) and game.plan.crew == gig.crew(game.band))
+}
+
 pub fn Game.set_gig_booked(edit self, is_booked: Bool) {
-  claim @band == old @band
+  claim changes_only_the_plan(old self, self)
+  claim @plan.crew == if is_booked and @tonights_gig() is some(gig) { gig.crew(@band) } else { [] }
 
   @regroup(copy @band, is_booked)
 }
@@ -72,13 +83,13 @@ fn Game.regroup(edit self, take band: Band, goes_to_gig: Bool) {
 }
 
 pub fn Game.add_lesson(edit self, lesson: Lesson) {
-  claim @band == old @band
+  claim changes_only_the_plan(old self, self) and @plan.crew == old @plan.crew
 
   if @has_evenings_left() and @tune().phrases.has(lesson.phrase) { @plan.add(@band, lesson) }
 }
 
 pub fn Game.cancel_lesson(edit self, pupil: Int) {
-  claim @band == old @band
+  claim changes_only_the_plan(old self, self) and @plan.crew == old @plan.crew
 
   @plan = rebuilt(@band, @plan.crew, @plan.lessons.filter(lesson => lesson.pupil != pupil))
 }
@@ -104,6 +115,11 @@ pub fn Game.hold_evening(edit self) {
       and @band == held.band_after()
   }
 
+  // The tune and the earlier evenings stay as they were, and tomorrow's plan is blank.
+  claim @seed == old @seed and @year == old @year and @verdicts == old @verdicts
+  claim @diary[..old @diary.size] == old @diary
+  claim if (old self).has_evenings_left() { @plan.crew.is_empty() and @plan.lessons.is_empty() }
+
   if not @has_evenings_left() { return }
   evening = Evening(@season_seed(), @diary.size, @band, @plan)
   @cash += @tonights_fee()
@@ -121,17 +137,26 @@ pub fn Game.can_afford(self, deal: Deal) -> Bool { @price(deal) is some(price) a
 
 // Whether nobody has learned or forgotten anything, and any newcomer knows nothing.
 spec fn knows_the_same(before: Band, after: Band) -> Bool {
-  every id, player in after.players {
+  after.players.size >= before.players.size and every id, player in after.players {
     if id < before.players.size {
-      player.memories == before.players[id].memories
+      player.person == before.players[id].person and player.memories == before.players[id].memories
     } else {
       every memory in player.memories { memory.beats.is_empty() }
     }
   }
 }
 
+// Whether the tune, the diary and the scores are as they were.
+spec fn is_same_night(before: Game, after: Game) -> Bool {
+  after.seed == before.seed
+    and after.year == before.year
+    and after.diary == before.diary
+    and after.verdicts == before.verdicts
+}
+
 pub fn Game.make_deal(edit self, deal: Deal) {
-  claim knows_the_same(old @band, @band)
+  claim knows_the_same(old @band, @band) and is_same_night(old self, self)
+  claim if sends_the_best(old self) { sends_the_best(self) }
   claim if (old self).is_judged() { identical(self, old self) }
   claim if (old self).price(deal) is some(price) and price <= old @cash {
     @cash == old @cash - price
@@ -149,7 +174,8 @@ pub fn Game.make_deal(edit self, deal: Deal) {
 }
 
 pub fn Game.swap_pans(edit self, one: Int, other: Int) {
-  claim knows_the_same(old @band, @band)
+  claim knows_the_same(old @band, @band) and is_same_night(old self, self) and @cash == old @cash
+  claim if sends_the_best(old self) { sends_the_best(self) }
   claim if (old self).is_judged() { identical(self, old self) }
 
   if @is_judged() or not @band.has_player(one) or not @band.has_player(other) { return }
@@ -173,7 +199,8 @@ pub fn Game.verdict(self) -> Verdict? {
 }
 
 pub fn Game.compete(edit self) {
-  claim @band == old @band
+  claim identical(self, Game { ..old self, verdicts: @verdicts })
+  claim @verdicts[..old @verdicts.size] == old @verdicts
   claim if (old self).has_evenings_left() or (old self).is_judged() {
     identical(self, old self)
   } else {
@@ -203,6 +230,8 @@ pub fn Game.begin_next_year(edit self) {
   } else {
     identical(self, old self)
   }
+
+  claim @verdicts == old @verdicts
 
   // Nobody begins a year knowing any of its tune.
   claim if @year != old @year {

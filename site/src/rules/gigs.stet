@@ -21,6 +21,9 @@ pub data Gig { evening: Int, occasion: Text, players: Int, fee: Int } where play
 pub fn Gig.crew(self, band: Band) -> List<Int> {
   claim result.size == if band.best_teachers().size < @players { 0 } else { @players }
   claim every id in result { band.has_pan(id) }
+  claim every later in 0..result.size {
+    every earlier in 0..later { result[earlier] != result[later] }
+  }
 
   // Nobody who could have gone instead has more beats right than someone who goes.
   claim every goes in result {
