@@ -31,6 +31,10 @@ pub fn Evening.new(seed: Int, number: Int, band: Band, plan: Plan) -> Evening {
   Evening { seed, number, band, plan }
 }
 
+pub fn Evening.teaches(self, pupil: Int, phrase: Phrase) -> Bool {
+  @plan.lessons.any(lesson => lesson.pupil == pupil and lesson.phrase == phrase)
+}
+
 pub fn shown_by(band: Band, teacher: Musician, phrase: Phrase) -> Memory {
   // A player can show only what they remember themselves, and the arranger has it all right.
   claim if teacher is :player(id) {
@@ -159,6 +163,18 @@ pub fn Evening.band_after(self) -> Band {
 
   claim every lesson in @plan.lessons {
     result.players[lesson.pupil].memory(lesson.phrase) == @outcome(lesson)
+  }
+
+  // A mistake is one that somebody already had on that beat, or began in a lesson tonight.
+  claim every id, player in result.players {
+    every phrase: Phrase {
+      every at, beat in player.memory(phrase).beats {
+        if beat is :wrong(slip) {
+          (any source in @band.players { source.memory(phrase).beats.get(at) == beat })
+            or (slip.by == id and slip.evening == @number and @teaches(id, phrase))
+        }
+      }
+    }
   }
 
   // A teacher ends the evening with the very beats that they showed.

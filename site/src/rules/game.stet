@@ -5,6 +5,7 @@ import ./compose { compose }
 import ./evening { Evening }
 import ./gigs { Gig, evenings_in_season, gigs_offered }
 import ./judges { judge, mark, tally }
+import ./memory { Memory }
 import ./panorama { Entry, Verdict }
 import ./people { Person }
 import ./plan { Lesson, Plan, rebuilt }
@@ -13,6 +14,18 @@ import ./shop { Deal }
 import ./tune { Phrase, Tune }
 
 const opening_cash = 600
+
+// Whether this memory can be traced through the diary. Its player had a lesson in that phrase, and
+// each mistake began in one, on the evening that it names and with the player that it names.
+fn is_traceable(memory: Memory, id: Int, phrase: Phrase, diary: [Evening], players: Int) -> Bool {
+  (memory.beats.is_empty() or diary.any(evening => evening.teaches(id, phrase)))
+    and memory.beats.all(beat => match beat {
+      :right => true
+      :wrong(slip) => 0 <= slip.by < players
+        and 0 <= slip.evening < diary.size
+        and diary[slip.evening].teaches(slip.by, phrase)
+    })
+}
 
 // `plan` is for the coming evening, `diary` has this season's evenings so far, and `verdicts` has
 // one for each Panorama that's been played.
@@ -32,6 +45,14 @@ pub type Game {
   // A year is judged once, after its last evening.
   claim @verdicts.size == @year - 1
     or (@verdicts.size == @year and @diary.size == evenings_in_season)
+  claim every number, evening in @diary { evening.number == number }
+  // Nobody knows a phrase that they weren't taught this season.
+  // allow(slow-guard): a band has twelve players at most, and a season twelve evenings.
+  claim every id, player in @band.players {
+    every phrase in Phrase.all {
+      is_traceable(player.memory(phrase), id, phrase, @diary, @band.players.size)
+    }
+  }
 
 pub Game is Json
 
@@ -77,6 +98,8 @@ pub fn Game.set_gig_booked(edit self, is_booked: Bool) {
 
 // A change to the band can change who the gig wants, and which lessons can still be given.
 fn Game.regroup(edit self, take band: Band, goes_to_gig: Bool) {
+  proved require knows_the_same(@band, band)
+
   crew: List<Int> = if goes_to_gig and @tonights_gig() is some(gig) { gig.crew(band) } else { [] }
   @plan = rebuilt(band, crew, @plan.lessons)
   @band = band
