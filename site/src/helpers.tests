@@ -44,6 +44,19 @@ pub fn after_evenings(seed: u32, evenings: Int) -> Game {
   game
 }
 
+// The second year has reached this evening, with mistakes in the band and every gig taken.
+pub fn second_season(evenings: Int) -> Game {
+  var game = after_evenings(6, 12)
+  game.compete()
+  game.begin_next_year()
+  loop {
+    game.set_gig_booked(true)
+    advice.fill_plan(edit game)
+    if game.diary.size == evenings { return game }
+    game.hold_evening()
+  }
+}
+
 pub fn cash(tab: BrowserTab) -> Int {
   tab.texts(css(".cash strong"))[0].replace("$", "").replace(",", "").to_int()
     else panic("no cash is shown")

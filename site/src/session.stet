@@ -2,7 +2,7 @@
 import storage
 import ./rules/advice
 import ./rules/compose { compose }
-import ./rules/game { Game }
+import ./rules/game { Game, read_save }
 import ./rules/judges { judge }
 import ./rules/mistakes { mistakes_in }
 import ./rules/plan { Lesson }
@@ -11,7 +11,7 @@ import ./rules/shop { Deal }
 fn random_seed() -> u32 { u32(Random.below(1_000_000_000)) }
 
 var unplayed = Game(random_seed())
-live saved = storage.slot("panyard", @unplayed)
+live saved = storage.slot("panyard", @unplayed, from_text: read_save)
 
 pub live game = @saved.value
 pub live is_save_unreadable = @saved.is_unreadable

@@ -1,7 +1,7 @@
 // A save may have been edited or damaged. The page has to refuse it, or else work.
 import json
 import test_tabs { BrowserTab, css, open_blank_tab, role }
-import ./helpers { SilentSpeaker, after_evenings }
+import ./helpers { SilentSpeaker, after_evenings, second_season }
 import ./sound/speaker { Speaker }
 
 with test_tabs, Speaker = SilentSpeaker {}
@@ -33,4 +33,66 @@ test "a save is refused if its diary doesn't account for what the band knows" {
   expect is_refused(tab)
   tab.click(role(:tab, "Mistakes"))
   expect tab.count(css(".carriers")) == 0
+}
+
+test "a save is refused if it has somebody twice, or a number that no season could reach" {
+  (was, now) = each(
+    (`"person":"asha"`, `"person":"boysie"`),
+    (`"hopefuls":[`, `"hopefuls":["ravi","ravi",`),
+    (`"hopefuls":[`, `"hopefuls":["asha",`),
+    (`"crew":[],"lessons":[]`, `"crew":[0,0],"lessons":[]`),
+    (`{"number":1,"voice"`, `{"number":-9223372036854775807,"voice"`),
+    (`"pans_made":4`, `"pans_made":9223372036854775807`),
+    (`"cash":600`, `"cash":9223372036854775807`),
+    (`"seasons":0`, `"seasons":72057594037927936`),
+  )
+  expect is_refused(open_save(json.encode(after_evenings(6, 2)).replace(was, now)))
+}
+
+// Where the first and the last number of each field start and end. A field that's added later is
+// found too.
+fn numbers_in(save: Str) -> List<(Int, Int)> {
+  var by_field = Map<Text, List<(Int, Int)>>()
+  for start in 1..save.size {
+    if not save[start].is_digit() or save[start - 1].is_digit() { continue }
+    name_end = save[..start].find_last('"') else panic("a number has a field")
+    name_start = save[..name_end].find_last('"') else panic("a name is in quotes")
+    end = save.bytes.skip(start, ascii_set("0123456789"))
+    by_field.get_or_insert(save[name_start..name_end], []).push((start, end))
+  }
+
+  Set.of(by_field.values().flat_map(found => [found[0], found[found.size - 1]])).keys()
+}
+
+// Opens each tab, and makes each kind of move that adds to a number. A panic fails the test.
+fn play_on(tab: BrowserTab) {
+  for number in [5, 4, 3, 2] { tab.click(css("[role=tab]:nth-child({number})")) }
+  tab.click("Hear it again")
+  if tab.is_visible("Start the evening") {
+    tab.click("Start the evening")
+  } else {
+    tab.click("Take the stage")
+    tab.click("Skip to the results")
+    tab.click(css("aside .primary"))
+    tab.click(role(:tab, "Pans"))
+  }
+
+  tab.click("Buy Dexter a pan")
+  if tab.is_enabled("Guitar for $400") { tab.click("Guitar for $400") }
+}
+
+// A page takes a second to play, so all of the changes that are accepted go into one save.
+test "whichever number in a save is changed, the save is refused or the game goes on" {
+  save = json.encode(second_season(each(2, 12)))
+  wrong = each("-1", "40", "9223372036854775807", "-9223372036854775808")
+  var edited = copy save
+  for (start, end) in reverse numbers_in(save).sorted() {
+    if read_save("{save[..start]}{wrong}{save[end..]}") is not none {
+      edited = "{edited[..start]}{wrong}{edited[end..]}"
+    }
+  }
+
+  tab = open_save(edited)
+  expect edited != save and not is_refused(tab)
+  play_on(tab)
 }

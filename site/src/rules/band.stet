@@ -53,7 +53,7 @@ fn share_a_pan(one: Player, other: Player) -> Bool {
 }
 
 // Nobody leaves the band, so a player is known everywhere by their position in `players`.
-pub type Band { pub readonly players: List<Player>, pans_made: Int }
+pub type Band { pub readonly players: List<Player>, pub readonly pans_made: Int }
   claim @players.size <= most_players
   // No pan is ever in two players' hands.
   // allow(slow-guard): a band has twelve players at most.
@@ -61,7 +61,13 @@ pub type Band { pub readonly players: List<Player>, pans_made: Int }
     every earlier in 0..later { not share_a_pan(@players[earlier], @players[later]) }
   }
   claim every player in @players {
-    if player.pan is some(pan) { pan.number <= @pans_made }
+    if player.pan is some(pan) { 1 <= pan.number <= @pans_made }
+  }
+  claim @pans_made >= 0
+  // Nobody is in the band twice.
+  // allow(slow-guard): a band has twelve players at most.
+  claim every later in 0..@players.size {
+    every earlier in 0..later { @players[earlier].person != @players[later].person }
   }
 
 pub Band is Json
@@ -91,6 +97,10 @@ pub fn Band.has_pan(self, id: Int) -> Bool {
 
 pub fn Band.pan(self, id: Int) -> Pan? { (try @players.get(id)).pan }
 
+pub fn Band.has_person(self, person: Person) -> Bool {
+  @players.any(player => player.person == person)
+}
+
 pub fn Band.ids(self) -> List<Int> {
   claim result == range_list(0, @players.size)
 
@@ -111,6 +121,9 @@ pub fn Band.after_playing(self, memories: [List<Memory>], wear: [Drift]) -> Band
 }
 
 pub fn Band.after_rainy_season(self) -> Band {
+  claim result.players.size == @players.size
+  claim every id, player in result.players { player.person == @players[id].person }
+
   blank = List.filled(phrase_count, Memory {})
   rested =
     @after_playing(List.filled(@players.size, blank), List.filled(@players.size, rainy_season_wear))
@@ -139,7 +152,7 @@ pub fn Band.chrome_pan(edit self, id: Int) {
 
 // A recruit comes with no pan, and knowing none of the tune.
 pub fn Band.welcome(edit self, person: Person) {
-  require @players.size < most_players
+  require @players.size < most_players and not @has_person(person)
 
   @players.push(Player(person))
 }

@@ -45,6 +45,12 @@ pub type Game {
   // A year is judged once, after its last evening.
   claim @verdicts.size == @year - 1
     or (@verdicts.size == @year and @diary.size == evenings_in_season)
+  claim every player in @band.players { player.seasons < @year }
+  // Whoever hopes to join is asking just once, and hasn't joined already.
+  // allow(slow-guard): only fifteen people could play.
+  claim every later, person in @hopefuls {
+    not @band.has_person(person) and every earlier in 0..later { @hopefuls[earlier] != person }
+  }
   claim every number, evening in @diary { evening.number == number }
   // Nobody knows a phrase that they weren't taught this season.
   // allow(slow-guard): a band has twelve players at most, and a season twelve evenings.
@@ -55,6 +61,16 @@ pub type Game {
   }
 
 pub Game is Json
+
+// The cash and the count of pans have no limit in the rules, but a move has to be able to add to
+// them. It would take millions of years of play to reach this.
+const largest_saved_count = 1_000_000_000_000
+
+// Reading a Game tests it against all of the claims on its types.
+pub fn read_save(text: Str) -> Game? {
+  game = try json.try_decode<Game>(text)
+  if max(game.cash, game.band.pans_made) <= largest_saved_count { game } else { none }
+}
 
 pub fn Game.new(seed: u32) -> Game {
   Game { seed, band: Band(), hopefuls: shop.hopefuls_for(Band(), seed), plan: Plan() }
@@ -99,6 +115,9 @@ pub fn Game.set_gig_booked(edit self, is_booked: Bool) {
 // A change to the band can change who the gig wants, and which lessons can still be given.
 fn Game.regroup(edit self, take band: Band, goes_to_gig: Bool) {
   proved require knows_the_same(@band, band)
+  proved require every player in band.players {
+    player.seasons < @year and not @hopefuls.has(player.person)
+  }
 
   crew: List<Int> = if goes_to_gig and @tonights_gig() is some(gig) { gig.crew(band) } else { [] }
   @plan = rebuilt(band, crew, @plan.lessons)
@@ -191,9 +210,9 @@ pub fn Game.make_deal(edit self, deal: Deal) {
   if price > @cash { return }
   var band = copy @band
   shop.carry_out(edit band, deal)
+  @hopefuls.retain(person => deal != :recruit(person))
   @regroup(band, @is_gig_booked())
   @cash -= price
-  @hopefuls.retain(person => deal != :recruit(person))
 }
 
 pub fn Game.swap_pans(edit self, one: Int, other: Int) {

@@ -60,7 +60,7 @@ test "the season ends after twelve evenings" {
 test "a game reads back as it was saved" {
   var game = on_first_gig_night()
   game.set_gig_booked(true)
-  expect json.try_decode<Game>(json.encode(game)) == game
+  expect read_save(json.encode(game)) == game
 }
 
 test "a pan is paid for once, and only if there's the money" {
@@ -198,5 +198,5 @@ test "whatever is tried, the diary shows a lesson for every phrase that anyone p
     }
   }
 
-  expect json.try_decode<Game>(json.encode(game)) == game
+  expect read_save(json.encode(game)) == game
 }

@@ -27,11 +27,24 @@ pub data Tally {
   in_tune: Int = 0,
 } where 0 <= covered <= written and 0 <= in_time <= right and 0 <= in_tune <= right and 0 <= wrong
 
-pub data Card { arrangement: Int, power: Int, rhythm: Int, tone: Int, penalty: Int }
+pub type Card {
+  pub readonly arrangement: Int,
+  pub readonly power: Int,
+  pub readonly rhythm: Int,
+  pub readonly tone: Int,
+  pub readonly penalty: Int,
+}
+  claim 0 <= @arrangement <= arrangement_marks and 0 <= @power <= power_marks
+  claim 0 <= @rhythm <= rhythm_marks and 0 <= @tone <= tone_marks
+  claim 0 <= @penalty <= @arrangement + @power + @rhythm + @tone
 
 pub Card is Json
 
-pub fn Card.total(self) -> Int { @arrangement + @power + @rhythm + @tone - @penalty }
+pub fn Card.total(self) -> Int {
+  claim 0 <= result <= 1000
+
+  @arrangement + @power + @rhythm + @tone - @penalty
+}
 
 // Whether the tune has this very pitch, for this kind of pan, on this step of this phrase.
 spec fn is_written(struck: Note, tune: Tune, phrase: Phrase) -> Bool {
@@ -94,7 +107,6 @@ fn share(marks: Int, part: Int, whole: Int) -> Int {
 // Rhythm and tone are marked only over the share of the arrangement that was played, or one perfect
 // beat would earn all of both.
 pub fn mark(heard: Tally) -> Card {
-  claim 0 <= result.total() <= 1000
   claim if heard.right == 0 and heard.covered == 0 { result.total() == 0 }
   claim if heard.wrong == 0 { result.penalty == 0 }
 

@@ -23,6 +23,11 @@ pub type Plan { pub readonly crew: List<Int>, pub readonly lessons: List<Lesson>
   claim every lesson in @lessons {
     every id in @crew { not lesson.involves(id) }
   }
+  // Nobody is in the crew twice, or they'd be heard twice over.
+  // allow(slow-guard): a band has twelve players at most.
+  claim every later in 0..@crew.size {
+    every earlier in 0..later { @crew[earlier] != @crew[later] }
+  }
   // allow(slow-guard): each player takes one lesson at most.
   claim every later in 0..@lessons.size {
     every earlier in 0..later { can_share_an_evening(@lessons[earlier], @lessons[later]) }
@@ -30,7 +35,13 @@ pub type Plan { pub readonly crew: List<Int>, pub readonly lessons: List<Lesson>
 
 pub Plan is Json
 
-pub fn Plan.new(crew: List<Int> = []) -> Plan { Plan { crew, lessons: [] } }
+pub fn Plan.new(crew: List<Int> = []) -> Plan {
+  require every later in 0..crew.size {
+    every earlier in 0..later { crew[earlier] != crew[later] }
+  }
+
+  Plan { crew, lessons: [] }
+}
 
 pub table Objection | reason: Str {
   no_pan            | "has no pan"

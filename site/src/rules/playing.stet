@@ -28,7 +28,7 @@ pub const arrangers_pan = Pan { number: 0, voice: :tenor }
 // A number from 0 to 100 that looks random, but is the same each time for the same pair. So a
 // recording sounds the same whenever it's played, and a pan's sour notes stay where they are.
 fn scatter(one: Int, other: Int) -> Int {
-  ((one * 37 + other * 59 + 11) * (other + 7)).floor_mod(101)
+  ((one.floor_mod(101) * 37 + other * 59 + 11) * (other + 7)).floor_mod(101)
 }
 
 fn strike(by: Musician, pan: Pan, memory: Memory, written: Note) -> Stroke {

@@ -54,7 +54,21 @@ pub fn carry_out(edit band: Band, deal: Deal) {
 
 // The neighbors who come by this year hoping to join.
 pub fn hopefuls_for(band: Band, seed: Int) -> List<Person> {
+  claim every person in result { not band.has_person(person) }
+  claim every later in 0..result.size {
+    every earlier in 0..later { result[earlier] != result[later] }
+  }
+
   var rng = random.stream(seed, -2)
-  outsiders = Person.all.filter(person => not band.players.any(player => player.person == person))
-  rng.sample(outsiders, hopefuls_each_year).sorted_by(person => person.fee)
+  outsiders = Person.all.filter(person => not band.has_person(person))
+  prove every later in 0..outsiders.size {
+    every earlier in 0..later { outsiders[earlier] != outsiders[later] }
+  }
+
+  chosen = rng.sample(outsiders, hopefuls_each_year)
+  prove every later in 0..chosen.size {
+    every earlier in 0..later { chosen[earlier] != chosen[later] }
+  }
+
+  chosen.sorted_by(person => person.fee)
 }
