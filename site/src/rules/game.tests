@@ -200,3 +200,25 @@ test "whatever is tried, the diary shows a lesson for every phrase that anyone p
 
   expect read_save(json.encode(game)) == game
 }
+
+// site/test/speaker.mjs listens for these strokes from the real speaker. Each is its voice, step,
+// pitch, cents, lateness and force.
+data Recital { tempo: Int, passes: List<List<(Voice, Int, Int, Int, Int, Int)>> }
+
+Recital is Json
+
+const first_release_save: [u8] = embed "../../test/speaker/save.json"
+const first_release_strokes: [u8] = embed "../../test/speaker/strokes.json"
+
+// A save holds a seed and not the tune, so if this fails, people's saved seasons will change too.
+test "a season that the first release saved still loads, with the same strokes and the same mark" {
+  var game = read_save(first_release_save.utf8_lossy()) else panic("it should load")
+  passes = game.on_stage().map(pass => pass.strokes.map(stroke => {
+    note = stroke.note
+    (note.voice, Int(note.step), note.pitch, stroke.cents, stroke.late_ms, stroke.force)
+  }))
+
+  expect Recital { tempo: game.tune().tempo, passes } == json.decode<Recital>(first_release_strokes)
+  game.compete()
+  expect game.verdict()?.card.total() == 431
+}
