@@ -2,6 +2,7 @@ import test_tabs { BrowserTab, css, wait }
 import ./helpers { SilentSpeaker, after_evenings, heard, open_game }
 import ./rules/game { Game }
 import ./rules/plan { Lesson, name_of }
+import ./rules/programme { whole_evening }
 
 with test_tabs, Speaker = SilentSpeaker {}
 
@@ -112,4 +113,18 @@ test "the band can be heard at any time" {
   tab = open_game(after_evenings(7, 2))
   tab.click("Hear the band")
   expect listen(tab) == ["The yard runs through the intro", "The yard runs through the verse"]
+}
+
+test "the speaker is given all of an evening's strokes, and after Skip, all that are left" {
+  var game = gig_night()
+  tab = open_game(game)
+  game.hold_evening()
+  passes = whole_evening(game.diary[2], game.tune()).cues.map(next => next.pass.strokes)
+  tab.click("Start the evening")
+  wait(30s)
+  expect passes.size == 6 and heard() == passes
+  tab.click("Hear it again")
+  tab.click("Skip ahead")
+  wait(30s)
+  expect heard()[8..] == passes[2..] and Speaker.sound.calls[8].args.from == 0.0
 }

@@ -1,3 +1,4 @@
+import json
 import test_tabs { css, role, wait }
 import ../helpers { SilentSpeaker, after_evenings, cash, heard, open_game }
 import ../rules/judges { judge }
@@ -35,6 +36,19 @@ test "the score that's shown is the judges' mark for exactly the strokes that th
   tab.click("Hear the performance again")
   wait(35s)
   expect heard()[8..] == heard()[..8]
+}
+
+test "a tab that missed another's last deal still plays the band that's judged" {
+  var game = after_evenings(7, 12)
+  tab = open_game(game)
+  before = tab.texts(css(".forecast strong"))
+  game.make_deal(:sell_pan(0))
+  tab.store(:local, "panyard", json.encode(game), is_heard: false)
+  tab.click("Take the stage")
+  wait(35s)
+  score = points(judge(game.tune(), game.on_stage()).total())
+  expect heard() == game.on_stage().map(pass => pass.strokes)
+  expect tab.texts(css(".forecast strong")) == [score] and before != [score]
 }
 
 test "the tally counts only the notes heard so far, and the result waits for the end" {
