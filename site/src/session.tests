@@ -33,6 +33,8 @@ test "a save is refused if its diary doesn't account for what the band knows" {
   expect is_refused(tab)
   tab.click(role(:tab, "Mistakes"))
   expect tab.count(css(".carriers")) == 0
+  tab.click("Just drill tonight")
+  expect tab.stored(:local, "panyard.unread") == text.replace(was, now)
 }
 
 test "a save is refused if it has somebody twice, or a number that no season could reach" {

@@ -49,7 +49,8 @@ async function peak(tab, from) {
 listen("Panorama sounds each stroke that's judged, and only the iron besides", async (tab) => {
   await tab.click("Take the stage")
   await tab.wait(35)
-  assert.equal(await tab.run(() => document.querySelector(".result h2").textContent), "5th place, with 43.1")
+  const result = await tab.run(() => document.querySelector(".result h2").textContent)
+  assert.equal(result, "5th place, with 43.1")
   assert(await tab.run(() => microphone.isAwake()), "the sound is still suspended")
 
   const sounds = await tab.run(() => microphone.sounds())
