@@ -6,10 +6,11 @@ every lesson, and the page synthesizes all of its own sound.
 
 It's written in Stet, whose web pages are experimental. It has been tried only in Chromium.
 
-    stet run --watch    # serves it at http://127.0.0.1:8080
-    stet test           # runs the tests, some of which need Chromium
-    stet prove          # proves the claims
-    stet release        # writes the site to site/dist
+    stet run --watch       # serves it at http://127.0.0.1:8080
+    stet test              # runs the tests, some of which need Chromium
+    stet test --scripts    # also listens to the built page, so run it after changing sound/
+    stet prove             # proves the claims
+    stet release           # writes the site to site/dist
 
 ## How to play
 
@@ -27,41 +28,66 @@ The game is saved in the browser after each move. "How to play" has the button t
 
 ## The rules that it keeps
 
-The rules are in site/src/rules, which has no vars or views. What's proved is about those functions.
-That the page calls them, draws their answers and sounds their notes is only tested.
+The rules are in site/src/rules, which has no vars or views. What's proved is about those functions,
+for calls that return. That they don't panic, and that the page calls them, draws their answers and
+sounds their notes, is only tested.
 
 **Players perform only phrases they've been taught, including inherited mistakes.** It's proved that:
-- Each note that a player strikes, alone or with the band, is a written note on a beat that they
-  know, bent by their mistake on that beat if they have one. With the band, they strike as many notes
-  as they know, so a mistake can't be left out.
+- A player strikes exactly the written notes on the beats that they know, each once, and bent by
+  their mistake on that beat if they have one. So a mistake can't be left out or covered up. That's
+  their pan's part with the band, and the melody when they're alone. It holds of everything that's
+  lined up to be played: a solo, a comparison, a lesson, a gig, a run-through and Panorama.
+- An evening's recording has every lesson, as the teacher's call and the pupil's answer. The teacher
+  plays the beats that they came with, and the pupil those that the lesson left them. Then come the
+  first two phrases that the crew know, and each phrase that the yard knows.
+- Any phrase that a player knows has their lesson in this season's diary, and any mistake goes back
+  to a lesson of the player that it names. Every move has to keep that, even one that's added later.
 - During a season, a player's beats change only by a lesson in that phrase. A recruit knows nothing,
   and nor does anyone when a new year begins.
 - A pupil gains only beats that their teacher knows, and if the teacher has one of those wrong, the
-  pupil gets that same mistake.
+  pupil gets that same mistake. A beat that they already had stays, or becomes the teacher's. A first
+  lesson always teaches something.
 
-How often a beat is misheard, what it takes to mend one, and how many pupils a teacher may take are
-only tested. So is picking a pan's part, or the melody, out of the tune.
+How many beats a lesson gives, how often one is misheard, what it takes to mend one, and how many
+pupils a teacher may take are only tested. So are how late, hard and sour each stroke is, the tune's
+composition, and the list on the Mistakes tab.
 
 **Nobody rehearses and plays a gig on the same evening.** It's proved that no plan has someone both
-in a lesson and at the gig, that whoever is at the gig learns and drills nothing, and that in an
-evening's recording they're heard at the gig and nowhere else. It's proved that the crew chosen for a
-gig have at least as many beats right as anyone else who could have gone. That booking a gig sends
-that crew is only tested.
+in a lesson and at the gig, and that whoever is at the gig learns and drills nothing. In an evening's
+recording the crew are never heard in the yard, and nobody else is heard at the gig. It's proved that
+booking a gig sends a crew who have at least as many beats right as anyone else who could have gone,
+and that this stays so when pans are bought, sold or swapped. How a tie is broken is only tested.
 
 **Judges score the very notes you hear.** The judges are given the written tune and a list of strokes,
-and nothing else. It's proved that the score that's recorded is their mark for the same strokes that
-are lined up to be played at Panorama, that each stroke is counted once, that a mark is from 0 to 100,
-and that a higher count of wrong notes never raises it. A page test collects what the speaker is sent
-and checks that it earns the score that's shown. The marks for each category, the places and the
-prizes are only tested.
+and nothing else. It's proved that:
+- The score that's recorded is their mark for the same strokes that are lined up to be played at
+  Panorama, which are each phrase twice from the whole band. No later move changes that score, or
+  changes the band before the next year.
+- Each stroke is counted once, and is right just when the tune has that pitch for that kind of pan on
+  that step. The counts of notes that are covered, in time and in tune are exact too.
+- A mark is from 0 to 100, and three flawless players on each part earn 100. There's no penalty
+  without a wrong note, and a higher count of wrong notes never raises a mark.
+
+The marks in between, the places and the prizes are only tested. So is the way from those strokes to
+your ear. A page test collects what the speaker is sent, and checks that it earns the score that's
+shown. site/test/speaker.mjs then plays one band's Panorama through the real speaker, in Chromium.
+Each judged stroke has to sound once, on its own kind of pan and at its own pitch, time and force,
+with nothing else but the iron. It records the output too, to check for clipping, and for silence
+after Stop and Mute. Its clock is simulated, so it wouldn't notice a slow device falling behind.
+Nobody has yet judged the sound by ear.
 
 **Each player needs an instrument of their own.** It's proved that no pan is ever in two players'
 hands, and that a player without one makes no sound, learns nothing and is in no plan.
 
-It's also proved that the cash never goes below zero, and that a band is thrown away only after a yes.
+It's also proved that the cash never goes below zero, and that the page starts over only after a yes.
 
-The pan's sound is tested for its pitch and for clipping, and the page's real output was measured in
-Chromium. Nobody has yet judged it by ear.
+**A save is checked each time that it's read.** It's refused if it has a phrase or a mistake that its
+diary doesn't account for, a person listed twice, a shared pan, a plan that can't be carried out, or
+a mark or a count that's out of range. It's proved that no move makes such a game, except that cash
+and pans are limited to a trillion only on reading. The page then says so and starts a new band, and
+at the next move the old text is kept under the key "panyard.unread". That an accepted save can't
+break the page is only tested, by changing each kind of number in one. The check is no defense against
+cheating, since a saved score isn't judged again.
 
 ## Where the brief was silent
 
@@ -82,6 +108,10 @@ Chromium. Nobody has yet judged it by ear.
 | sound/ | The pan's timbre, and the port through which strokes reach Web Audio. |
 | session.stet, picking.stet, playback.stet | The saved game, the teacher who's picked, and what's playing. |
 | scene/, panels/ | The picture, and the controls under it. |
+
+site/test/speaker/ has a save from the first release, and the strokes that it plays at Panorama. A
+save holds a seed and not the tune, so a change that alters those strokes alters people's saved
+seasons too, and a test in game.tests fails to say so.
 
 It uses Stet's look, icons, tabs, menus, dialog and data_table. It leaves out toasts, since the diary
 keeps an evening's news; tooltips, since a finger can't hover and each hint is on the page; shortcuts,
