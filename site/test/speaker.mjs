@@ -4,10 +4,11 @@
 import assert from "node:assert/strict"
 import { readFileSync } from "node:fs"
 import { after, test } from "node:test"
-import { startBrowser } from "./speaker/browser.mjs"
+import { startBrowser } from "./support/browser.mjs"
 
 const read = (name) => readFileSync(new URL(`speaker/${name}`, import.meta.url), "utf8")
-const save = read("save.json")
+const save = JSON.stringify(read("save.json"))
+const script = `localStorage.setItem("panyard", ${save}); ${read("microphone.js")}`
 const { tempo, passes } = JSON.parse(read("strokes.json"))
 const stepSeconds = 60 / tempo / 4
 const silence = 0.001
@@ -35,7 +36,7 @@ after(() => browser.close())
 
 function listen(title, steps) {
   test(title, async (context) => {
-    const tab = await browser.open(save)
+    const tab = await browser.open({ script })
     context.after(() => tab.close())
     await steps(tab)
   })

@@ -1,14 +1,14 @@
-// Opens the built site in Chromium, on a clock that moves only when it's told to.
+// Opens the built site in Chromium.
 import { spawn } from "node:child_process"
 import { EventEmitter, once } from "node:events"
-import { mkdtempSync, readFileSync, rmSync } from "node:fs"
+import { mkdtempSync, rmSync } from "node:fs"
 import { readFile } from "node:fs/promises"
 import { createServer } from "node:http"
 import { tmpdir } from "node:os"
 import { extname, join } from "node:path"
+import { setTimeout as sleep } from "node:timers/promises"
 
 const types = { ".html": "text/html", ".js": "text/javascript", ".css": "text/css" }
-const microphone = readFileSync(new URL("microphone.js", import.meta.url), "utf8")
 
 async function serve(folder) {
   const server = createServer(async (request, response) => {
@@ -46,8 +46,10 @@ function connect(chromium) {
   return { call, events }
 }
 
-async function openTab({ call, events }, url, save) {
-  const { browserContextId } = await call("Target.createBrowserContext")
+// `script` runs before the page's own. A tab has storage of its own and a clock that moves only when
+// it's told to, unless it `isReal`. Then it has the real clock, and the browser's storage on disk.
+async function openTab({ call, events }, url, { script = "", isReal = false }) {
+  const { browserContextId } = isReal ? {} : await call("Target.createBrowserContext")
   const { targetId } = await call("Target.createTarget", { url: "about:blank", browserContextId })
   const { sessionId } = await call("Target.attachToTarget", { targetId, flatten: true })
   const send = (method, params) => call(method, params, sessionId)
@@ -66,6 +68,7 @@ async function openTab({ call, events }, url, save) {
   }
 
   async function wait(seconds) {
+    if (isReal) return sleep(1000 * seconds)
     const over = once(events, "Emulation.virtualTimeBudgetExpired")
     const policy = "pauseIfNetworkFetchesPending"
     await send("Emulation.setVirtualTimePolicy", { policy, budget: 1000 * seconds })
@@ -87,35 +90,48 @@ async function openTab({ call, events }, url, save) {
     await run(() => microphone.render())
   }
 
-  const source = `localStorage.setItem("panyard", ${JSON.stringify(save)}); ${microphone}`
   await send("Page.enable")
-  await send("Page.addScriptToEvaluateOnNewDocument", { source })
+  await send("Page.addScriptToEvaluateOnNewDocument", { source: script })
   const loaded = once(events, "Page.loadEventFired")
   await send("Page.navigate", { url })
   await loaded
   await wait(1)
-  const close = () => call("Target.disposeBrowserContext", { browserContextId })
+  const close = () => call("Target.closeTarget", { targetId })
   return { run, wait, click, endRecording, close }
 }
 
-export async function startBrowser(site) {
-  const server = await serve(site)
-  const profile = mkdtempSync(join(tmpdir(), "panyard-"))
+function launch(profile) {
   const flags = ["--headless", "--remote-debugging-pipe", `--user-data-dir=${profile}`]
 
   // Chromium has no sandbox for root, and won't start without being told so.
   if (process.getuid() === 0) flags.push("--no-sandbox")
+
+  // Its processes get a group of their own, so that they can all be killed at once.
   const chromium = spawn(process.env.CHROME_PATH ?? "chromium", flags, {
     stdio: ["ignore", "ignore", "ignore", "pipe", "pipe"],
+    detached: true,
   })
 
-  const devtools = connect(chromium)
+  return { pid: chromium.pid, exited: once(chromium, "exit"), devtools: connect(chromium) }
+}
+
+export async function startBrowser(site) {
+  const server = await serve(site)
+  const url = `http://127.0.0.1:${server.address().port}/`
+  const profile = mkdtempSync(join(tmpdir(), "panyard-"))
+  let chromium = launch(profile)
   return {
-    open: (save) => openTab(devtools, `http://127.0.0.1:${server.address().port}/`, save),
+    open: (options) => openTab(chromium.devtools, url, options),
+
+    async killAndRestart() {
+      process.kill(-chromium.pid, "SIGKILL")
+      await chromium.exited
+      chromium = launch(profile)
+    },
 
     async close() {
-      devtools.call("Browser.close")
-      await once(chromium, "exit")
+      chromium.devtools.call("Browser.close")
+      await chromium.exited
       server.close()
       rmSync(profile, { recursive: true, force: true, maxRetries: 5 })
     },
