@@ -8,7 +8,7 @@ It's written in Stet, whose web pages are experimental. It has been tried only i
 
     stet run --watch       # serves it at http://127.0.0.1:8080
     stet test              # runs the tests, some of which need Chromium
-    stet test --scripts    # also listens to the built page, so run it after changing sound/
+    stet test --scripts    # also listens to the built page, and kills its browser in mid-season
     stet prove             # proves the claims
     stet release           # writes the site to site/dist
 
@@ -24,7 +24,8 @@ It's written in Stet, whose web pages are experimental. It has been tried only i
 - **Mistakes** traces each wrong beat to whoever first misheard it, and **Judges** shows how the band
   would be marked today. The prize at Panorama funds next year, which has a new tune.
 
-The game is saved in the browser after each move. "How to play" has the button to start over.
+The game is saved in the browser after each move, and outlasts a browser that's killed. "How to play"
+has the button to start over.
 
 ## The rules that it keeps
 

@@ -1,6 +1,6 @@
 import json
-import test_tabs { css, open_blank_tab, open_tab }
-import ./helpers { SilentSpeaker, after_evenings, open_game }
+import test_tabs { css, open_tab }
+import ./helpers { SilentSpeaker, after_evenings, open_game, open_save }
 import ./rules/game { Game }
 
 with test_tabs, Speaker = SilentSpeaker {}
@@ -14,9 +14,7 @@ test "the yard opens with six players, four pans, the arranger and $600" {
 }
 
 test "a save that can't be read gives a new band, and says so" {
-  tab = open_blank_tab()
-  tab.store(:local, "panyard", json.encode(Game(1)).replace(`"cash":600`, `"cash":-5`))
-  tab.visit("/")
+  tab = open_save(json.encode(Game(1)).replace(`"cash":600`, `"cash":-5`))
   expect tab.is_visible("The saved band couldn't be read, so this is a new one.")
   tab.click("Suggest lessons")
   expect tab.count(css(".alert")) == 0

@@ -1,6 +1,6 @@
 // What the page tests share.
 import json
-import test_tabs { BrowserTab, css, open_blank_tab }
+import test_tabs { BrowserTab, css, open_tab }
 import ./rules/advice
 import ./rules/game { Game }
 import ./rules/playing { Stroke }
@@ -15,12 +15,14 @@ pub SilentSpeaker is Speaker {
   fn set_muted(self, _is_muted: Bool) {}
 }
 
-pub fn open_game(game: Game) -> BrowserTab {
-  tab = open_blank_tab()
-  tab.store(:local, "panyard", json.encode(game))
-  tab.visit("/")
+pub fn open_save(text: Str) -> BrowserTab {
+  tab = open_tab("/")
+  tab.store(:unsent, "panyard", text, is_heard: false)
+  tab.reload()
   tab
 }
+
+pub fn open_game(game: Game) -> BrowserTab { open_save(json.encode(game)) }
 
 // The strokes of each pass that the speaker has been given.
 pub fn heard() -> List<List<Stroke>> { Speaker.sound.calls.map(call => call.args.strokes) }

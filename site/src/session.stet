@@ -10,11 +10,26 @@ import ./rules/shop { Deal }
 
 fn random_seed() -> u32 { u32(Random.below(1_000_000_000)) }
 
-var unplayed = Game(random_seed())
-live saved = storage.slot("panyard", @unplayed, from_text: read_save)
+const save_key = "panyard"
+
+// Earlier releases saved in `:local`. A band from there stands in until its next move is saved.
+fn earlier_save() -> Text? {
+  if Storage.get(:unsent, save_key) is none { Storage.get(:local, save_key) } else { none }
+}
+
+fn earlier_game() -> Game? { read_save(try earlier_save()) }
+
+var unsaved = earlier_game() else Game(random_seed())
+var is_earlier_save_unreadable = earlier_save() is not none and earlier_game() is none
+
+// `:unsent` is the only area that outlasts a browser that's killed.
+live saved = storage.slot(save_key, @unsaved, from_text: read_save, area: :unsent)
 
 pub live game = @saved.value
-pub live is_save_unreadable = @saved.is_unreadable
+
+pub live is_save_unreadable =
+  @saved.is_unreadable or (@saved.found is none and @is_earlier_save_unreadable)
+
 pub live band = @game.band
 pub live plan = @game.plan
 

@@ -1,20 +1,40 @@
 // A save may have been edited or damaged. The page has to refuse it, or else work.
 import json
 import test_tabs { BrowserTab, css, open_blank_tab, role }
-import ./helpers { SilentSpeaker, after_evenings, second_season }
+import ./helpers { SilentSpeaker, after_evenings, open_save, second_season }
 import ./sound/speaker { Speaker }
 
 with test_tabs, Speaker = SilentSpeaker {}
 
-fn open_save(text: Str) -> BrowserTab {
+fn is_refused(tab: BrowserTab) -> Bool {
+  tab.is_visible("The saved band couldn't be read, so this is a new one.")
+}
+
+fn open_earlier_save(text: Str) -> BrowserTab {
   tab = open_blank_tab()
   tab.store(:local, "panyard", text)
   tab.visit("/")
   tab
 }
 
-fn is_refused(tab: BrowserTab) -> Bool {
-  tab.is_visible("The saved band couldn't be read, so this is a new one.")
+test "a band that an earlier release saved carries on, and never replaces a later save" {
+  tab = open_earlier_save(json.encode(after_evenings(6, 3)))
+  expect tab.is_visible("Evening 4 of 12") and not is_refused(tab)
+  tab.click("Just drill tonight")
+  tab.reload()
+  expect tab.is_visible("Evening 5 of 12")
+  tab.store(:unsent, "panyard", "damaged")
+  tab.reload()
+  expect tab.is_visible("Evening 1 of 12") and is_refused(tab)
+}
+
+test "an earlier release's save that can't be read is refused, and left where it is" {
+  tab = open_earlier_save("damaged")
+  expect is_refused(tab)
+  tab.click("Just drill tonight")
+  expect not is_refused(tab)
+  tab.reload()
+  expect not is_refused(tab) and tab.stored(:local, "panyard") == "damaged"
 }
 
 test "a save is refused if its diary doesn't account for what the band knows" {
@@ -34,7 +54,7 @@ test "a save is refused if its diary doesn't account for what the band knows" {
   tab.click(role(:tab, "Mistakes"))
   expect tab.count(css(".carriers")) == 0
   tab.click("Just drill tonight")
-  expect tab.stored(:local, "panyard.unread") == text.replace(was, now)
+  expect tab.stored(:unsent, "panyard.unread") == text.replace(was, now)
 }
 
 test "a save is refused if it has somebody twice, or a number that no season could reach" {

@@ -43,7 +43,7 @@ test "a tab that missed another's last deal still plays the band that's judged" 
   tab = open_game(game)
   before = tab.texts(css(".forecast strong"))
   game.make_deal(:sell_pan(0))
-  tab.store(:local, "panyard", json.encode(game), is_heard: false)
+  tab.store(:unsent, "panyard", json.encode(game), is_heard: false)
   tab.click("Take the stage")
   wait(35s)
   score = points(judge(game.tune(), game.on_stage()).total())
