@@ -87,6 +87,14 @@ listen("Panorama sounds each stroke that's judged, and only the iron besides", a
   assert.deepEqual(judged.filter((_, at) => strengths[at] < silence), [], "these can't be heard")
 })
 
+listen("a page that stalls doesn't then sound all that it missed at once", async (tab) => {
+  await tab.click("Take the stage")
+  await tab.run(() => microphone.holdPage(15))
+  await tab.wait(50)
+  const sounds = await tab.run(() => microphone.sounds())
+  assert.equal(sounds.filter((sound) => sound.notice <= 0).length, 0)
+})
+
 listen("the iron is silent in a solo", async (tab) => {
   await tab.click("Boysie, intro")
   const sounds = await tab.run(() => microphone.sounds())

@@ -22,6 +22,11 @@
     async resume() { this.#state = "running" }
   }
 
+  // A page that's held up runs its timers late.
+  let pageHeldUntil = 0
+  const { setTimeout } = window
+  window.setTimeout = (code, ms = 0) => setTimeout(code, Math.max(ms, pageHeldUntil - performance.now()))
+
   const { connect } = AudioNode.prototype
   AudioNode.prototype.connect = function (to, ...rest) {
     outputs.set(this, [...(outputs.get(this) ?? []), to])
@@ -73,6 +78,7 @@
   window.microphone = {
     now: () => context.currentTime,
     isAwake: () => context.state === "running",
+    holdPage(seconds) { pageHeldUntil = performance.now() + 1000 * seconds },
 
     sounds: () =>
       started.map(({ source, time, notice }) => {
