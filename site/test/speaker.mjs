@@ -11,19 +11,23 @@ const save = JSON.stringify(read("save.json"))
 const script = `localStorage.setItem("panyard", ${save}); ${read("microphone.js")}`
 const { tempo, passes } = JSON.parse(read("strokes.json"))
 const stepSeconds = 60 / tempo / 4
+const phrases = ["intro", "verse", "chorus", "jam"]
 const silence = 0.001
 
 // Each kind of pan has its own recording, which is known by its pitch, and so has the iron.
 const homes = { tenor: 74, seconds: 68, guitar: 60, bass: 45, iron: 94 }
 const fullGains = { tenor: 0.45, seconds: 0.324, guitar: 0.27, bass: 0.558 }
 
-const judged = passes.flatMap((strokes, pass) =>
+const judgedFrom = (starts) => passes.flatMap((strokes, pass) =>
   strokes.map(([voice, step, pitch, cents, lateMs, force]) => ({
-    time: (32 * pass + step) * stepSeconds + lateMs / 1000,
+    time: starts[pass] + step * stepSeconds + lateMs / 1000,
     home: homes[voice],
     cents: 100 * pitch + cents,
     gain: (fullGains[voice] * force) / 100,
   })))
+
+const stepsFromFirst = (times) =>
+  times.map((time) => Math.round(((time - times[0]) / stepSeconds) * 100) / 100)
 
 const isSame = (one, other) =>
   one.home === other.home
@@ -47,41 +51,48 @@ async function peak(tab, from) {
   return tab.run((from) => microphone.peak(from), from)
 }
 
-listen("Panorama sounds each stroke that's judged, and only the iron besides", async (tab) => {
-  await tab.click("Take the stage")
-  await tab.wait(35)
-  const result = await tab.run(() => document.querySelector(".result h2").textContent)
+// Checks that every pass was sounded whole and in time, and gives the time at which each began.
+async function hearPanorama(tab) {
+  const result = await tab.run(() => document.querySelector(".result h2")?.textContent)
   assert.equal(result, "5th place, with 43.1")
-  assert(await tab.run(() => microphone.isAwake()), "the sound is still suspended")
 
   const sounds = await tab.run(() => microphone.sounds())
   assert.deepEqual(sounds.filter((sound) => sound.notice <= 0), [], "these came too late to play")
 
   // The iron strikes three of each beat's four steps, beginning with the very first.
   const iron = sounds.filter((sound) => sound.home === homes.iron)
-  const zero = iron[0].time
-  const steps = Array.from({ length: 32 * passes.length }, (_, step) => step)
-  assert.deepEqual(
-    iron.map((sound) => Math.round(((sound.time - zero) / stepSeconds) * 100)),
-    steps.filter((step) => step % 4 !== 1).map((step) => 100 * step),
-  )
+  const steps = Array.from({ length: 32 }, (_, step) => step).filter((step) => step % 4 !== 1)
+  assert.equal(iron.length, passes.length * steps.length)
+  const starts = passes.map((_, pass) => {
+    const times = iron.slice(pass * steps.length, (pass + 1) * steps.length).map(({ time }) => time)
+    assert.deepEqual(stepsFromFirst(times), steps)
+    return times[0]
+  })
 
-  const pans = sounds.filter((sound) => sound.home !== homes.iron)
-  const unmatched = pans.map((sound) => ({ ...sound, time: sound.time - zero }))
-  for (const stroke of judged) {
+  const unmatched = sounds.filter((sound) => sound.home !== homes.iron)
+  for (const stroke of judgedFrom(starts)) {
     const at = unmatched.findIndex((sound) => isSame(sound, stroke))
     assert(at >= 0, `this was judged but not sounded: ${JSON.stringify(stroke)}`)
     unmatched.splice(at, 1)
   }
 
   assert.deepEqual(unmatched, [], "these were sounded but not judged")
+  return starts
+}
+
+listen("Panorama sounds each stroke that's judged, and only the iron besides", async (tab) => {
+  await tab.click("Take the stage")
+  await tab.wait(35)
+  assert(await tab.run(() => microphone.isAwake()), "the sound is still suspended")
+  const starts = await hearPanorama(tab)
+  assert.deepEqual(stepsFromFirst(starts), passes.map((_, pass) => 32 * pass))
 
   // What reaches the loudspeakers has each of those pitches in it, and doesn't clip.
   assert((await peak(tab, 0)) < 1, "the band clips")
+  const judged = judgedFrom(starts)
   const strengths = await tab.run(
-    (strokes, zero) => strokes.map(({ time, cents }) => microphone.strengthAt(zero + time, cents)),
+    (strokes) => strokes.map(({ time, cents }) => microphone.strengthAt(time, cents)),
     judged,
-    zero,
   )
 
   assert.deepEqual(judged.filter((_, at) => strengths[at] < silence), [], "these can't be heard")
@@ -93,6 +104,45 @@ listen("a page that stalls doesn't then sound all that it missed at once", async
   await tab.wait(50)
   const sounds = await tab.run(() => microphone.sounds())
   assert.equal(sounds.filter((sound) => sound.notice <= 0).length, 0)
+})
+
+// The page and the sound each have a clock, and either can be held up without the other.
+const troubles = {
+  "the page stalls": () => microphone.holdPage(15),
+  "the device is too slow to draw every step": () => microphone.slowPage(0.3),
+  "a call interrupts the sound": () => microphone.holdSound(15),
+  "the tab is frozen": () => { microphone.holdPage(15); microphone.holdSound(15) },
+}
+
+for (const [name, trouble] of Object.entries(troubles)) {
+  for (const seconds of [1, 14, 27]) {
+    listen(`Panorama is heard whole, and seen as it's heard, if ${name} at ${seconds}s`, async (tab) => {
+      await tab.click("Take the stage")
+      await tab.wait(seconds)
+      await tab.run(trouble)
+      await tab.wait(90)
+      const starts = await hearPanorama(tab)
+      const ends = starts.map((start) => start + 32 * stepSeconds)
+      assert(starts.slice(1).every((start, at) => start > ends[at] - 0.001), "passes overlap")
+
+      // Each phrase is played twice, and has to be named while it's sounding.
+      const captions = await tab.run(() => microphone.captions())
+      assert(captions.pop().time > ends.at(-1) - 0.001, "the result came before the music ended")
+      for (const { text, time } of captions) {
+        const first = 2 * phrases.findIndex((phrase) => text.endsWith(phrase))
+        const next = starts[first + 2] ?? ends.at(-1)
+        assert(starts[first] - stepSeconds < time && time < next, `"${text}" came at ${time}s`)
+      }
+    })
+  }
+}
+
+listen("if the sound never starts, the game goes on and leaves nothing to sound later", async (tab) => {
+  await tab.run(() => microphone.holdSound(60))
+  await tab.click("Take the stage")
+  await tab.wait(35)
+  assert(await tab.run(() => document.querySelector(".result") !== null))
+  assert((await peak(tab, 1.5)) < silence)
 })
 
 listen("the iron is silent in a solo", async (tab) => {

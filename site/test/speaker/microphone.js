@@ -7,9 +7,14 @@
   const started = []
   let context
 
+  // The sound's clock stands still between these two times on the page's.
+  let soundHeld = { from: 0, until: 0 }
+  const unheldTime = (now = performance.now()) =>
+    Math.min(now, soundHeld.from) + Math.max(now - soundHeld.until, 0)
+
   // Like a phone's, it's suspended until the page resumes it.
   window.AudioContext = class extends OfflineAudioContext {
-    #born = performance.now()
+    #born = unheldTime()
     #state = "suspended"
 
     constructor({ sampleRate }) {
@@ -17,15 +22,23 @@
       context = this
     }
 
-    get currentTime() { return (performance.now() - this.#born) / 1000 }
+    get currentTime() { return (unheldTime() - this.#born) / 1000 }
     get state() { return this.#state }
     async resume() { this.#state = "running" }
   }
 
-  // A page that's held up runs its timers late.
-  let pageHeldUntil = 0
+  // A page that's slow or held up runs its timers late.
+  let pageHeldUntil = 0, shortestTimer = 0
   const { setTimeout } = window
-  window.setTimeout = (code, ms = 0) => setTimeout(code, Math.max(ms, pageHeldUntil - performance.now()))
+  window.setTimeout = (code, ms = 0) =>
+    setTimeout(code, Math.max(ms, shortestTimer, pageHeldUntil - performance.now()))
+
+  // Each caption, and when it appeared on the sound's clock. Its text is null once the playing ends.
+  const captions = []
+  new MutationObserver(() => {
+    const text = document.querySelector(".caption")?.textContent ?? null
+    if (text !== (captions.at(-1)?.text ?? null)) captions.push({ text, time: context.currentTime })
+  }).observe(document, { subtree: true, childList: true, characterData: true })
 
   const { connect } = AudioNode.prototype
   AudioNode.prototype.connect = function (to, ...rest) {
@@ -78,7 +91,13 @@
   window.microphone = {
     now: () => context.currentTime,
     isAwake: () => context.state === "running",
+    captions: () => captions,
+    slowPage(seconds) { shortestTimer = 1000 * seconds },
     holdPage(seconds) { pageHeldUntil = performance.now() + 1000 * seconds },
+
+    holdSound(seconds) {
+      soundHeld = { from: performance.now(), until: performance.now() + 1000 * seconds }
+    },
 
     sounds: () =>
       started.map(({ source, time, notice }) => {
