@@ -11,6 +11,7 @@ pub data SilentSpeaker {}
 
 pub SilentSpeaker is Speaker {
   fn restart(self) {}
+  fn time_played(self) -> Duration? { none }
   fn sound(self, _strokes: [Stroke], _from: F64, _step_seconds: F64, _has_iron: Bool) {}
   fn set_muted(self, _is_muted: Bool) {}
 }

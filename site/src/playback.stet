@@ -1,9 +1,12 @@
 // What's being played now. The speaker is given each cue ahead of time, and the picture follows by
-// the clock.
+// the speaker's clock.
 import ./rules/judges { Tally, tally }
 import ./rules/programme { Cue, Programme }
 import ./rules/tune { steps_in_beat, steps_in_phrase }
 import ./sound/speaker { Speaker, lead }
+
+// The speaker's clock moves in small jumps, so there's no use in reading it more often than this.
+const shortest_wait = 10ms
 
 pub var playing: Programme? = none
 pub var is_muted = false
@@ -37,17 +40,32 @@ pub action play(programme: Programme, first_cue: Int = 0) {
   steps_a_minute = programme.tune.tempo * steps_in_beat
   cues = programme.cues[first_cue..]
   @playing = programme
-  if cues.first() is some(first) { send(first, 0, steps_a_minute) }
-  for current in 0..cues.size {
-    if cues.get(current + 1) is some(next) { send(next, current + 1, steps_a_minute) }
-    for step_in_cue in 0..steps_in_phrase {
-      (@cue_number, @step) = (first_cue + current, step_in_cue)
-      steps_gone = current * steps_in_phrase + step_in_cue + 1
-      await sleep(started + 1m * steps_gone / steps_a_minute - Clock.monotonic())
-    }
+  (@cue_number, @step) = (first_cue, 0)
+
+  // Each cue is sent as the one before it begins.
+  for number, next in cues {
+    send(next, number, steps_a_minute)
+    await follow_sound(started, steps_a_minute, first_cue, number)
   }
 
+  await follow_sound(started, steps_a_minute, first_cue, cues.size)
+
+  // A speaker that never woke would otherwise play all of this when it does.
+  if Speaker.time_played() is none { Speaker.restart() }
   @playing = none
+}
+
+// Shows whichever step is sounding, until this many cues have been played. While there's no sound
+// to follow, it goes by the page's clock.
+fn follow_sound(started: MonotonicTime, steps_a_minute: Int, first_cue: Int, cues_played: Int) {
+  loop {
+    played = Speaker.time_played() else (Clock.monotonic() - started)
+    steps_gone = max(played * steps_a_minute / 1m, 0)
+    if steps_gone >= cues_played * steps_in_phrase { return }
+    @cue_number = first_cue + steps_gone / steps_in_phrase
+    @step = steps_gone % steps_in_phrase
+    await sleep(max(1m * (steps_gone + 1) / steps_a_minute - played, shortest_wait))
+  }
 }
 
 // A sample is only a courtesy, so it doesn't cut off anything but another solo.

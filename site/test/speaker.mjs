@@ -86,6 +86,8 @@ listen("Panorama sounds each stroke that's judged, and only the iron besides", a
   assert(await tab.run(() => microphone.isAwake()), "the sound is still suspended")
   const starts = await hearPanorama(tab)
   assert.deepEqual(stepsFromFirst(starts), passes.map((_, pass) => 32 * pass))
+  const ended = await tab.run(() => microphone.captions().at(-1).time)
+  assert.equal(Math.round((ended - starts[0]) / stepSeconds), 32 * passes.length)
 
   // What reaches the loudspeakers has each of those pitches in it, and doesn't clip.
   assert((await peak(tab, 0)) < 1, "the band clips")

@@ -8,7 +8,12 @@ pub port Speaker {
   // Stops what's sounding, and starts a new clock at zero.
   restart()
 
-  // Plays one pass of a phrase, `from` this many seconds on that clock.
+  // That clock's time, which stands still while the sound is interrupted. It's none if there's been
+  // no sound since the restart.
+  time_played() -> Duration?
+
+  // Plays one pass of a phrase, `from` this many seconds on that clock. If it's too late for that,
+  // the clock is put back, so that the pass is still heard whole.
   sound(strokes: [Stroke], from: F64, step_seconds: F64, has_iron: Bool)
   set_muted(is_muted: Bool)
 }
@@ -73,8 +78,8 @@ fn build_rig() -> Rig {
 }
 
 // Everything that's played since one restart goes through one fader, so it can all be stopped at
-// once.
-data Take { fader: GainNode, sections: List<StereoPannerNode>, zero: F64 }
+// once. `made` and `zero` are times on the context's clock.
+data Take { fader: GainNode, sections: List<StereoPannerNode>, made: F64, zero: F64 }
 
 fn Rig.new_take(self) -> Take {
   fader = GainNode(@context)
@@ -82,7 +87,8 @@ fn Rig.new_take(self) -> Take {
   sections = Voice.all.map(voice => StereoPannerNode(@context, pan: placing(voice).1))
   for section in sections { section.connect(fader) }
 
-  Take { fader, sections, zero: @context.current_time + F64(lead.ms()) / 1000.0 }
+  made = @context.current_time
+  Take { fader, sections, made, zero: made + lead.float_seconds() }
 }
 
 fn Rig.hit(self, buffer: AudioBuffer, cents: Int, level: F64, time: F64, into: AudioNode) {
@@ -122,7 +128,8 @@ action wake(context: AudioContext) {
 fn schedule(strokes: [Stroke], from: F64, step_seconds: F64, has_iron: Bool) {
   rig = @built else return
   current = @latest else return
-  start = current.zero + from
+  start = max(current.zero + from, rig.context.current_time + lead.float_seconds())
+  @latest = Take { ..current, zero: start - from }
   for stroke in strokes {
     section = Int(stroke.note.voice)
     time = start + seconds_into_pass(stroke, step_seconds)
@@ -144,6 +151,11 @@ fn schedule(strokes: [Stroke], from: F64, step_seconds: F64, has_iron: Bool) {
   }
 }
 
+fn time_into_take() -> Duration? {
+  (now, current) = ((try @built).context.current_time, try @latest)
+  if now > current.made { Duration.from_float_seconds(now - current.zero) } else { none }
+}
+
 fn set_loudness(level: F64) {
   @loudness = level
   if @built is some(rig) { rig.output.gain.value = level }
@@ -153,6 +165,8 @@ pub data WebAudio {}
 
 pub WebAudio is Speaker {
   fn restart(self) { begin_take() }
+
+  fn time_played(self) -> Duration? { time_into_take() }
 
   fn sound(self, strokes: [Stroke], from: F64, step_seconds: F64, has_iron: Bool) {
     schedule(strokes, from, step_seconds, has_iron)

@@ -10,6 +10,7 @@ test "a stroke sounds at its own pitch, tuning, time and force" {
 }
 
 test "the real speaker plays an evening through, muted and not" with test_tabs {
+  set_time_limit(120s)
   tab = open_tab("/")
   tab.click("Mute")
   tab.click("Suggest lessons")
@@ -17,6 +18,8 @@ test "the real speaker plays an evening through, muted and not" with test_tabs {
   tab.click("Mute")
   tab.click("Skip ahead")
   expect tab.is_visible("The yard runs through the intro")
-  wait(5s)
+
+  // The last phrase takes four real seconds to sound, however fast the test's clock goes.
+  while tab.is_visible("Stop") { wait(1s) }
   expect tab.is_visible("Hear the band")
 }
