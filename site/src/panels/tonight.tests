@@ -1,3 +1,4 @@
+import json
 import test_tabs { css, open_tab }
 import ../helpers { SilentSpeaker, after_evenings, beads, cash, open_game, prompt }
 import ../rules/game { Game }
@@ -77,4 +78,12 @@ test "two tabs play the one game, and can't book a player twice between them" {
   for tab in [first, second] {
     expect tab.is_checked("Take the gig") and tab.count(css(".lessons li")) == 0
   }
+}
+
+test "a tab that has fallen behind doesn't spend an evening that it hasn't shown" {
+  tab = open_game(after_evenings(7, 1))
+  tab.click("Suggest lessons")
+  tab.store(:unsent, "panyard", json.encode(after_evenings(7, 5)), is_heard: false)
+  tab.click("Start the evening")
+  expect tab.texts(css("aside h2")) == ["Evening 6 of 12"]
 }
