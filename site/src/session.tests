@@ -1,7 +1,7 @@
-// A save may have been edited or damaged. The page has to refuse it, or else work.
+// A save may have been edited or damaged, or played on in another tab.
 import json
 import test_tabs { BrowserTab, css, open_blank_tab, role }
-import ./helpers { SilentSpeaker, after_evenings, open_save, second_season }
+import ./helpers { SilentSpeaker, after_evenings, heard, open_game, open_save, second_season }
 import ./sound/speaker { Speaker }
 
 with test_tabs, Speaker = SilentSpeaker {}
@@ -117,4 +117,38 @@ test "whichever number in a save is changed, the save is refused or the game goe
   tab = open_save(edited)
   expect edited != save and not is_refused(tab)
   play_on(tab)
+}
+
+fn judged(take game: Game) -> Game {
+  game.compete()
+  game
+}
+
+// For each kind of move, a game that offers it and the presses that make it.
+fn moves_on_offer() -> List<(Game, List<Text>)> {
+  [
+    (after_evenings(6, 2), ["Miss Pearl, jam", "Asha, jam"]),
+    (after_evenings(6, 2), ["Suggest lessons"]),
+    (after_evenings(6, 2), ["Take the gig"]),
+    (after_evenings(6, 2), ["Just drill tonight"]),
+    (after_evenings(6, 2), ["See the pans", "Tune Kerwin's pan"]),
+    (after_evenings(6, 2), ["See the pans", "More for Asha's pan", "Hand it to Keisha"]),
+    (second_season(0), [css(".lessons button")]),
+    (after_evenings(6, 12), ["Take the stage"]),
+    (judged(after_evenings(6, 12)), [css("aside .primary")]),
+  ]
+}
+
+test "a press on a night that's over changes nothing, and brings the tab up to date" {
+  set_time_limit(120s)
+  (shown, presses) = each(moves_on_offer())
+  latest =
+    each(second_season(2), second_season(12), judged(second_season(12)), after_evenings(7, 2))
+  tab = open_game(shown)
+  for target in presses[..presses.size - 1] { tab.click(target) }
+  sent = heard().size
+  tab.store(:unsent, "panyard", json.encode(latest), is_heard: false)
+  tab.click(presses[presses.size - 1])
+  expect tab.stored(:unsent, "panyard") == json.encode(latest)
+  expect heard().size == sent and tab.has_text(css("hgroup p"), latest.tune().title)
 }
