@@ -42,28 +42,39 @@ pub live card = judge(@tune, @game.on_stage())
 pub live mistakes = mistakes_in(@band)
 pub live has_suggestions = advice.next_lesson(@game, @tune.phrases) is not none
 
-pub fn add_lesson(lesson: Lesson) { @saved.change(it => it.add_lesson(lesson)) }
+// A sleeping tab can miss what's played in another. A move that was meant for a night that's over
+// only brings this tab up to date, and gives false.
+fn make_move(move: pure fn(edit Game)) -> ignorable Bool {
+  shown = @game.night()
+  @saved.change(it => {
+    if it.night() != shown { return false }
+    move(edit it)
+    true
+  })
+}
 
-pub fn cancel_lesson(pupil: Int) { @saved.change(it => it.cancel_lesson(pupil)) }
+pub fn add_lesson(lesson: Lesson) { make_move(it => it.add_lesson(lesson)) }
 
-pub fn suggest_lessons() { @saved.change(it => advice.fill_plan(edit it)) }
+pub fn cancel_lesson(pupil: Int) { make_move(it => it.cancel_lesson(pupil)) }
 
-pub fn set_gig_booked(is_booked: Bool) { @saved.change(it => it.set_gig_booked(is_booked)) }
+pub fn suggest_lessons() { make_move(it => advice.fill_plan(edit it)) }
 
-pub fn hold_evening() { @saved.change(it => it.hold_evening()) }
+pub fn set_gig_booked(is_booked: Bool) { make_move(it => it.set_gig_booked(is_booked)) }
+
+pub fn hold_evening() -> Bool { make_move(it => it.hold_evening()) }
 
 pub fn make_deal(deal: Deal) { make_deals([deal]) }
 
 pub fn make_deals(deals: [Deal]) {
-  @saved.change(it => {
+  make_move(it => {
     for deal in deals { it.make_deal(deal) }
   })
 }
 
-pub fn swap_pans(one: Int, other: Int) { @saved.change(it => it.swap_pans(one, other)) }
+pub fn swap_pans(one: Int, other: Int) { make_move(it => it.swap_pans(one, other)) }
 
-pub fn compete() { @saved.change(it => it.compete()) }
+pub fn compete() -> Bool { make_move(it => it.compete()) }
 
-pub fn begin_next_year() { @saved.change(it => it.begin_next_year()) }
+pub fn begin_next_year() { make_move(it => it.begin_next_year()) }
 
 pub fn start_over() { @saved.set(Game(random_seed())) }

@@ -8,7 +8,7 @@ import ../words { dollars, ordinal, points }
 import ./desk
 
 fn take_stage() {
-  session.compete()
+  if not session.compete() { return }
   desk.open(:judges)
   Window.scroll_into_view("stage")
   playback.play(programme.at_panorama(session.game))

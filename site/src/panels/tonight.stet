@@ -12,7 +12,7 @@ import ./desk
 
 fn start_evening() {
   picking.clear()
-  session.hold_evening()
+  if not session.hold_evening() { return }
   Window.scroll_into_view("stage")
   if session.game.diary.last() is some(evening) {
     playback.play(whole_evening(evening, session.tune))

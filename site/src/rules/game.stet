@@ -87,6 +87,9 @@ pub fn Game.gig_on(self, evening: Int) -> Gig? {
   @gigs().first_where(gig => gig.evening == evening)
 }
 
+// Which band this is, and the year and evening that it has reached.
+pub fn Game.night(self) -> (u32, Int, Int) { (@seed, @year, @diary.size) }
+
 pub fn Game.has_evenings_left(self) -> Bool { @diary.size < evenings_in_season }
 
 pub fn Game.is_judged(self) -> Bool { @verdicts.size == @year }
