@@ -63,6 +63,27 @@ test "a game reads back as it was saved" {
   expect read_save(json.encode(game)) == game
 }
 
+const blank_plan = `{"crew":[],"lessons":[]}`
+
+test "a save is refused if it sends players to a gig that isn't there" {
+  save = json.encode(Game(1))
+  expect read_save(save.replace(blank_plan, `{"crew":[0,1],"lessons":[]}`)) is none
+}
+
+test "a save is refused if it's in year 0" {
+  save = `{"seed":1,"year":0,"band":{"players":[],"pans_made":0},"hopefuls":[],"plan":`
+    + "{blank_plan},\"diary\":{json.encode(on_panorama_night().diary)}\}"
+  expect read_save(save.replace(`"year":0`, `"year":1`)) is not none
+  expect read_save(save) is none
+}
+
+test "a save is refused if it had more players on stage than a band has, or fewer than none" {
+  var game = on_panorama_night()
+  game.compete()
+  players = each(`"players":-1`, `"players":13`)
+  expect read_save(json.encode(game).replace(`"players":2`, players)) is none
+}
+
 test "a pan is paid for once, and only if there's the money" {
   var game = Game(1)
   for _ in 0..2 { game.make_deal(:buy_pan(4, :guitar)) }
