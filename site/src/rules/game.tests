@@ -222,6 +222,34 @@ test "whatever is tried, the diary shows a lesson for every phrase that anyone p
   expect read_save(json.encode(game)) == game
 }
 
+data UncheckedPlan { crew: List<Int>, lessons: List<Lesson> }
+
+UncheckedPlan is Json
+
+// These four begin with a pan.
+type Founder = Int where 0 <= it < 4
+
+test "a saved plan is accepted just when a person could have made it" (
+  wanted: List<(Founder?, Founder)>,
+  phrase: Phrase,
+) {
+  var game = if each(false, true) { on_panorama_night() } else { on_first_gig_night() }
+  crews: List<List<Int>> = [[], [1, 2], [1], [0, 3]]
+  crew = each(crews)
+  lessons = wanted.map(((teacher, pupil)) => Lesson {
+    teacher: if teacher is some(id) { :player(id) } else { :arranger },
+    pupil,
+    phrase,
+  })
+
+  written = json.encode(UncheckedPlan { crew, lessons })
+  save = json.encode(game).replace(blank_plan + `,"diary"`, written + `,"diary"`)
+  game.set_gig_booked(not crew.is_empty())
+  for lesson in lessons { game.add_lesson(lesson) }
+  could_be_made = game.plan.crew == crew and game.plan.lessons == lessons
+  expect (read_save(save) is not none) == could_be_made
+}
+
 // site/test/speaker.mjs listens for these strokes from the real speaker. Each is its voice, step,
 // pitch, cents, lateness and force.
 data Recital { tempo: Int, passes: List<List<(Voice, Int, Int, Int, Int, Int)>> }
