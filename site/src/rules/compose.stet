@@ -54,7 +54,7 @@ table opening_degree(phrase: Phrase) -> Int {
 }
 
 // The tune gains a phrase every second year, until it has all six.
-table phrases_for(year: Int) -> List<Phrase> {
+pub table phrases_for(year: Int) -> List<Phrase> {
   1 or 2 => [:intro, :verse, :chorus, :jam]
   3 or 4 => [:intro, :verse, :chorus, :jam, :climax]
   else   => [:intro, :verse, :chorus, :jam, :minor, :climax]

@@ -1,9 +1,9 @@
 // The whole game, as it's saved. Every move that a person can make is a method here.
 import json { Json }
-import ./band { Band }
-import ./compose { compose }
+import ./band { Band, most_players }
+import ./compose { compose, phrases_for }
 import ./evening { Evening }
-import ./gigs { Gig, evenings_in_season, gigs_offered }
+import ./gigs { Gig, evenings_in_season, gig_on, gigs_offered }
 import ./judges { judge, mark, tally }
 import ./memory { Memory }
 import ./panorama { Entry, Verdict }
@@ -27,6 +27,9 @@ fn is_traceable(memory: Memory, id: Int, phrase: Phrase, diary: [Evening], playe
     })
 }
 
+// Each year has its own luck.
+fn season_seed(seed: u32, year: Int) -> Int { (Int(seed) * 1000) +% year }
+
 // `plan` is for the coming evening, `diary` has this season's evenings so far, and `verdicts` has
 // one for each Panorama that's been played.
 pub type Game {
@@ -40,11 +43,21 @@ pub type Game {
   pub readonly verdicts: List<Verdict> = [],
 }
   claim @cash >= 0
-  claim @plan.fits(@band)
+  claim @year >= 1
+  claim @plan.fits(@band) and @plan.has_seats_for_all(@band)
+  claim every lesson in @plan.lessons {
+    @diary.size < evenings_in_season and phrases_for(@year).has(lesson.phrase)
+  }
+  // Players go only to a gig that's on tonight, and are the crew that it asks for.
+  // allow(slow-guard): a season has six gigs, and a band twelve players at most.
+  claim @plan.crew.is_empty()
+    or (gig_on(season_seed(@seed, @year), @diary.size) is some(gig)
+      and @plan.crew == gig.crew(@band))
   claim @diary.size <= evenings_in_season
   // A year is judged once, after its last evening.
   claim @verdicts.size == @year - 1
     or (@verdicts.size == @year and @diary.size == evenings_in_season)
+  claim every verdict in @verdicts { 0 <= verdict.players <= most_players }
   claim every player in @band.players { player.seasons < @year }
   // Whoever hopes to join is asking just once, and hasn't joined already.
   // allow(slow-guard): only fifteen people could play.
@@ -78,14 +91,11 @@ pub fn Game.new(seed: u32) -> Game {
 
 pub fn Game.tune(self) -> Tune { compose(@seed, @year) }
 
-// Each year has its own luck.
-fn Game.season_seed(self) -> Int { Int(@seed) * 1000 + @year }
+fn Game.season_seed(self) -> Int { season_seed(@seed, @year) }
 
 pub fn Game.gigs(self) -> List<Gig> { gigs_offered(@season_seed()) }
 
-pub fn Game.gig_on(self, evening: Int) -> Gig? {
-  @gigs().first_where(gig => gig.evening == evening)
-}
+pub fn Game.gig_on(self, evening: Int) -> Gig? { gig_on(@season_seed(), evening) }
 
 // Which band this is, and the year and evening that it has reached.
 pub fn Game.night(self) -> (u32, Int, Int) { (@seed, @year, @diary.size) }
@@ -100,12 +110,6 @@ pub fn Game.tonights_gig(self) -> Gig? { @gig_on(@diary.size) }
 
 spec fn changes_only_the_plan(before: Game, after: Game) -> Bool {
   identical(after, Game { ..before, plan: after.plan })
-}
-
-// Whether the gig, if it's booked, has the crew that it would ask for from the band as it is now.
-spec fn sends_the_best(game: Game) -> Bool {
-  game.plan.crew.is_empty()
-    or (game.tonights_gig() is some(gig) and game.plan.crew == gig.crew(game.band))
 }
 
 pub fn Game.set_gig_booked(edit self, is_booked: Bool) {
@@ -201,7 +205,6 @@ spec fn is_same_night(before: Game, after: Game) -> Bool {
 
 pub fn Game.make_deal(edit self, deal: Deal) {
   claim knows_the_same(old @band, @band) and is_same_night(old self, self)
-  claim if sends_the_best(old self) { sends_the_best(self) }
   claim if (old self).is_judged() { identical(self, old self) }
   claim if (old self).price(deal) is some(price) and price <= old @cash {
     @cash == old @cash - price
@@ -220,7 +223,6 @@ pub fn Game.make_deal(edit self, deal: Deal) {
 
 pub fn Game.swap_pans(edit self, one: Int, other: Int) {
   claim knows_the_same(old @band, @band) and is_same_night(old self, self) and @cash == old @cash
-  claim if sends_the_best(old self) { sends_the_best(self) }
   claim if (old self).is_judged() { identical(self, old self) }
 
   if @is_judged() or not @band.has_player(one) or not @band.has_player(other) { return }

@@ -55,3 +55,7 @@ pub fn gigs_offered(seed: Int) -> List<Gig> {
 
   gigs
 }
+
+pub fn gig_on(seed: Int, evening: Int) -> Gig? {
+  gigs_offered(seed).first_where(gig => gig.evening == evening)
+}

@@ -32,6 +32,7 @@ pub type Plan { pub readonly crew: List<Int>, pub readonly lessons: List<Lesson>
   claim every later in 0..@lessons.size {
     every earlier in 0..later { can_share_an_evening(@lessons[earlier], @lessons[later]) }
   }
+  claim every lesson in @lessons { lesson.teacher != :player(lesson.pupil) }
 
 pub Plan is Json
 
@@ -71,6 +72,14 @@ pub fn Plan.fits(self, band: Band) -> Bool {
   @crew.all(id => band.has_pan(id))
     and @lessons.all(
       lesson => band.has_pan(lesson.pupil) and can_teach(band, lesson.teacher, lesson.phrase)
+    )
+}
+
+// Whether the arranger has one pupil at most, and no player has more than they can take.
+pub fn Plan.has_seats_for_all(self, band: Band) -> Bool {
+  @lessons.count(lesson => lesson.teacher == :arranger) <= 1
+    and band.ids().all(
+      id => @lessons.count(lesson => lesson.teacher == :player(id)) <= band.players[id].person.seats
     )
 }
 
@@ -120,14 +129,26 @@ pub fn Plan.add(edit self, band: Band, lesson: Lesson) {
   claim @lessons
     == if (old self).allows(band, lesson) { old @lessons + [lesson] } else { old @lessons }
   claim if (old self).fits(band) { @fits(band) }
+  claim if (old self).has_seats_for_all(band) { @has_seats_for_all(band) }
 
-  if @allows(band, lesson) { @lessons.push(lesson) }
+  if not @allows(band, lesson) { return }
+  prove @lessons.count(other => other.teacher == lesson.teacher) < seats(band, lesson.teacher)
+  @lessons.push(lesson)
+  prove if (old self).has_seats_for_all(band) {
+    @lessons.count(other => other.teacher == :arranger) <= 1
+  }
+
+  prove every id, player in band.players {
+    if (old self).has_seats_for_all(band) {
+      @lessons.count(other => other.teacher == :player(id)) <= player.person.seats
+    }
+  }
 }
 
 // The plan with this crew, and whichever of these lessons are still possible.
 pub fn rebuilt(band: Band, crew: [Int], lessons: [Lesson]) -> Plan {
   require crew.all(id => band.has_pan(id))
-  claim result.crew == crew and result.fits(band)
+  claim result.crew == crew and result.fits(band) and result.has_seats_for_all(band)
 
   var plan = Plan(crew: crew)
   for lesson in lessons { plan.add(band, lesson) }
