@@ -151,6 +151,7 @@ pub fn Evening.band_after(self) -> Band {
     result.players[id].person == player.person
       and result.players[id].pan?.number == player.pan?.number
       and result.players[id].pan?.voice == player.pan?.voice
+      and result.players[id].pan?.is_chromed == player.pan?.is_chromed
   }
 
   // Beats come only from a lesson in that very phrase, and each lesson has its outcome.

@@ -144,6 +144,14 @@ pub fn Game.cancel_lesson(edit self, pupil: Int) {
 }
 
 pub fn Game.tonights_fee(self) -> Int {
+  claim if @plan.crew.is_empty() {
+    result == 0
+  } else {
+    any gig in @gigs() {
+      gig.evening == @diary.size and gig.players == @plan.crew.size and gig.fee == result
+    }
+  }
+
   if @is_gig_booked() { @tonights_gig()?.fee else 0 } else { 0 }
 }
 
@@ -203,11 +211,31 @@ spec fn is_same_night(before: Game, after: Game) -> Bool {
     and after.verdicts == before.verdicts
 }
 
+// A gig is called off only if there are no longer enough players for it.
+spec fn keeps_the_booking(before: Game, after: Game) -> Bool {
+  after.is_gig_booked()
+    == (before.is_gig_booked()
+      and after.tonights_gig() is some(gig)
+      and not gig.crew(after.band).is_empty())
+}
+
+// Whether the band has got what it paid for, or given up what it sold.
+spec fn is_delivered(deal: Deal, band: Band) -> Bool {
+  match deal {
+    :buy_pan(id, voice) => band.pan(id) is some(pan) and pan.voice == voice and pan.drift == 0
+    :sell_pan(id) => band.pan(id) is none
+    :tune_pan(id) => band.pan(id)?.drift == 0
+    :chrome_pan(id) => band.pan(id)?.is_chromed == true
+    :recruit(person) => band.players.last()?.person == person
+  }
+}
+
 pub fn Game.make_deal(edit self, deal: Deal) {
   claim knows_the_same(old @band, @band) and is_same_night(old self, self)
+  claim keeps_the_booking(old self, self)
   claim if (old self).is_judged() { identical(self, old self) }
   claim if (old self).price(deal) is some(price) and price <= old @cash {
-    @cash == old @cash - price
+    @cash == old @cash - price and is_delivered(deal, @band)
   } else {
     identical(self, old self)
   }
@@ -223,6 +251,7 @@ pub fn Game.make_deal(edit self, deal: Deal) {
 
 pub fn Game.swap_pans(edit self, one: Int, other: Int) {
   claim knows_the_same(old @band, @band) and is_same_night(old self, self) and @cash == old @cash
+  claim keeps_the_booking(old self, self)
   claim if (old self).is_judged() { identical(self, old self) }
 
   if @is_judged() or not @band.has_player(one) or not @band.has_player(other) { return }
@@ -259,6 +288,11 @@ pub fn Game.compete(edit self) {
     @verdicts.last()?.card == mark(tally(@tune(), @on_stage()))
   }
 
+  // The band is placed behind just those of this year's rivals who scored more.
+  claim if @verdicts.size > old @verdicts.size and @verdicts.last() is some(verdict) {
+    verdict.place == 1 + @rivals().count(rival => rival.score > verdict.card.total())
+  }
+
   if @has_evenings_left() or @is_judged() { return }
   card = judge(@tune(), @on_stage())
   place = panorama.place_of(card.total(), @rivals())
@@ -279,6 +313,12 @@ pub fn Game.begin_next_year(edit self) {
   }
 
   claim @verdicts == old @verdicts
+
+  // Everyone still has their pan, and its chrome.
+  claim every id, player in old @band.players {
+    @band.players[id].pan?.voice == player.pan?.voice
+      and @band.players[id].pan?.is_chromed == player.pan?.is_chromed
+  }
 
   // Nobody begins a year knowing any of its tune.
   claim if @year != old @year {
