@@ -53,6 +53,13 @@ test "an old evening sounds just as it did, whatever has changed since" {
   expect heard()[sent + 3..] == first_time[..2]
 }
 
+test "each lesson's button plays that pupil's lesson" {
+  (name, id) = each(("Asha", 1), ("Kerwin", 2), ("Marva", 3))
+  tab = open_game(after_evenings(7, 2))
+  tab.click("Hear {name}'s lesson")
+  expect heard().size == 2 and heard()[1][0].by == :player(id)
+}
+
 test "the calendar marks each coming gig, and gives its terms" {
   gigs = Game(1).gigs()
   tab = open_game(Game(1))

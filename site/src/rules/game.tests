@@ -50,6 +50,18 @@ test "a lesson can be canceled, and can't be in a phrase that the tune doesn't h
   expect game.plan.lessons == []
 }
 
+test "canceling a lesson leaves the others, and so does a purchase" {
+  var game = on_first_gig_night()
+  lessons =
+    [0, 3].map(pupil => Lesson { teacher: :player(1), pupil, phrase: :intro }) + [from_arranger(2)]
+  for lesson in lessons { game.add_lesson(lesson) }
+  game.make_deal(:tune_pan(0))
+  expect game.plan.lessons == lessons
+  canceled = each(lessons)
+  game.cancel_lesson(canceled.pupil)
+  expect game.plan.lessons == lessons.filter(lesson => lesson != canceled)
+}
+
 test "the season ends after twelve evenings" {
   var game = Game(1)
   for _ in 0..13 { game.hold_evening() }
