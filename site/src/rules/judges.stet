@@ -6,7 +6,7 @@ import ./tune { Note, Phrase, Tune }
 const latest_in_time_ms = 25
 pub const furthest_in_tune_cents = 12
 
-// Full marks for power take three players on each part.
+// Full marks for power take three right strokes for each written note, on whichever parts.
 const players_for_full_power = 3
 
 // Marks are in tenths of a point.

@@ -20,10 +20,12 @@ test "three perfect players on each part score 100, and a fourth adds nothing" {
   expect judged(once + once + once + once).total() == 1000
 }
 
-test "one part alone earns a quarter, however many play it" {
+test "one part alone earns a quarter of each mark but power, however many play it" {
   tenor = plain_tune().part(:intro, :tenor).map(perfect)
   expect judged(tenor + tenor)
     == Card { arrangement: 75, power: 50, rhythm: 50, tone: 50, penalty: 0 }
+  expect judged(List.filled(12, tenor).flat_map(part => part))
+    == Card { arrangement: 75, power: 300, rhythm: 50, tone: 50, penalty: 0 }
 }
 
 test "late notes cost rhythm and sour ones cost tone" {
