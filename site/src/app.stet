@@ -18,6 +18,9 @@ with Speaker = WebAudio {}
 // A band is never thrown away without asking.
 claim before session.start_over() { dialog.confirm returned true }
 
+// Nothing else can replace the save, or change it without checking that this tab is up to date.
+claim never uses Storage.set except [session.start_over, session.make_move]
+
 view Page() {
   <div class="page dark" on.keydown.escape={picking.clear()}>
     <Masthead/>
