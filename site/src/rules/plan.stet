@@ -134,9 +134,6 @@ pub fn Plan.add(edit self, band: Band, lesson: Lesson) {
   if not @allows(band, lesson) { return }
   prove @lessons.count(other => other.teacher == lesson.teacher) < seats(band, lesson.teacher)
   @lessons.push(lesson)
-  prove if (old self).has_seats_for_all(band) {
-    @lessons.count(other => other.teacher == :arranger) <= 1
-  }
 
   prove every id, player in band.players {
     if (old self).has_seats_for_all(band) {

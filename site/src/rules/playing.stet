@@ -11,7 +11,9 @@ pub Musician is Json
 
 pub fn musicians(band: Band) -> List<Musician> {
   claim result.size == band.players.size + 1 and result[0] == :arranger
-  claim every id in 0..band.players.size { result[id + 1] == :player(id) }
+  claim every id in 0..band.players.size {
+    result[id + 1] == :player(id) and result.has(:player(id))
+  }
 
   [Musician.arranger] + band.ids().map(id => Musician.player(id))
 }
