@@ -12,6 +12,23 @@ It's written in Stet, whose web pages are experimental. It has been tried only i
     stet prove             # proves the claims
     stet release           # writes the site to site/dist
 
+## Questions for the owner
+
+The brief doesn't settle these, so each is left as it was built.
+
+- **May the crew be heard in the yard while their gig is only planned?** "Hear the band", a press on a
+  phrase and a mistake's "Hear it" all show everyone in the yard, even if the board says "At the gig".
+  Nobody learns from that. Leaving the crew out would look right, but you couldn't listen to them.
+- **Should unticking a gig bring back the lessons that it canceled?** It doesn't. Handing over a pan
+  also cancels that player's lessons without asking, and the gig too if it's left short.
+- **Should power need all four parts?** Twelve tenors can earn all of it. Counting only three players
+  on each part would reward a balanced band.
+- **Should all of the crew be heard at a gig?** Only two phrases are played, so someone who knows
+  neither goes unheard. Playing them all would make the evening longer.
+- **Do saves that are edited by hand matter?** A changed score is believed. Cash that's set just under
+  a trillion is accepted, but the save is refused once the band has earned its way past that. The
+  page offers no way to get a refused save back.
+
 ## How to play
 
 - **Lessons.** Press a phrase that someone knows, and then a green cell to choose their pupil. Each
@@ -48,16 +65,19 @@ sounds their notes, is only tested.
 - A pupil gains only beats that their teacher knows, and if the teacher has one of those wrong, the
   pupil gets that same mistake. A beat that they already had stays, or becomes the teacher's. A first
   lesson always teaches something.
+- Tonight's plan never gives a teacher more pupils than they can take, or has a phrase that isn't in
+  this year's tune.
 
-How many beats a lesson gives, how often one is misheard, what it takes to mend one, and how many
-pupils a teacher may take are only tested. So are how late, hard and sour each stroke is, the tune's
-composition, and the list on the Mistakes tab.
+How many beats a lesson gives, how often one is misheard and what it takes to mend one are only
+tested. So are how late, hard and sour each stroke is, the tune's composition, and the list on the
+Mistakes tab.
 
 **Nobody rehearses and plays a gig on the same evening.** It's proved that no plan has someone both
 in a lesson and at the gig, and that whoever is at the gig learns and drills nothing. In an evening's
 recording the crew are never heard in the yard, and nobody else is heard at the gig. It's proved that
 booking a gig sends a crew who have at least as many beats right as anyone else who could have gone,
-and that this stays so when pans are bought, sold or swapped. How a tie is broken is only tested.
+and that every move keeps it so. A deal or a swap calls the gig off only if too few are left to play
+it, and the crew bring home that very gig's fee. How a tie is broken is only tested.
 
 **Judges score the very notes you hear.** The judges are given the written tune and a list of strokes,
 and nothing else. It's proved that:
@@ -68,27 +88,32 @@ and nothing else. It's proved that:
   that step. The counts of notes that are covered, in time and in tune are exact too.
 - A mark is from 0 to 100, and three flawless players on each part earn 100. There's no penalty
   without a wrong note, and a higher count of wrong notes never raises a mark.
+- The band is placed behind just those rivals who scored more.
 
-The marks in between, the places and the prizes are only tested. So is the way from those strokes to
-your ear. A page test collects what the speaker is sent, and checks that it earns the score that's
+The marks in between, the rivals' marks and the prizes are only tested. So is the way from the strokes
+to your ear. A page test collects what the speaker is sent, and checks that it earns the score that's
 shown. site/test/speaker.mjs then plays one band's Panorama through the real speaker, in Chromium.
 Each judged stroke has to sound once, on its own kind of pan and at its own pitch, time and force,
 with nothing else but the iron. It records the output too, to check for clipping, and for silence
-after Stop and Mute. Its clock is simulated, so it wouldn't notice a slow device falling behind.
-Nobody has yet judged the sound by ear.
+after Stop and Mute. It also stalls the page, slows its timers and interrupts the sound. Each phrase
+still has to be heard whole, though there may be a gap before it, and the result has to wait for the
+music. Its clock is simulated, so it wouldn't notice a device that takes over 120 ms to line up the
+first phrase, whose opening strokes then come late. Nobody has yet judged the sound by ear.
 
 **Each player needs an instrument of their own.** It's proved that no pan is ever in two players'
 hands, and that a player without one makes no sound, learns nothing and is in no plan.
 
-It's also proved that the cash never goes below zero, and that the page starts over only after a yes.
+It's also proved that the cash never goes below zero, that a deal that's paid for is delivered, and
+that the page starts over only after a yes. Nothing else writes the save but a move. That a move is
+dropped if another tab has gone on to a different evening is only tested.
 
-**A save is checked each time that it's read.** It's refused if it has a phrase or a mistake that its
-diary doesn't account for, a person listed twice, a shared pan, a plan that can't be carried out, or
-a mark or a count that's out of range. It's proved that no move makes such a game, except that cash
-and pans are limited to a trillion only on reading. The page then says so and starts a new band, and
-at the next move the old text is kept under the key "panyard.unread". That an accepted save can't
-break the page is only tested, by changing each kind of number in one. The check is no defense against
-cheating, since a saved score isn't judged again.
+**A save is checked each time that it's read.** It's refused if it has a phrase or a mistake with no
+lesson in its diary, a person listed twice, a shared pan, a plan for tonight that a person couldn't
+have made, or a mark or a count that's out of range. It's proved that no move makes a game that's
+refused, except that cash and pans are limited to a trillion only on reading. The page then says so
+and starts a new band, and at the next move the old text is kept under the key "panyard.unread". That
+an accepted save can't break the page is only tested, by changing each kind of number in one. The
+check is no defense against cheating, since the diary isn't replayed and a score isn't judged again.
 
 ## Where the brief was silent
 
@@ -112,7 +137,11 @@ cheating, since a saved score isn't judged again.
 
 site/test/speaker/ has a save from the first release, and the strokes that it plays at Panorama. A
 save holds a seed and not the tune, so a change that alters those strokes alters people's saved
-seasons too, and a test in game.tests fails to say so.
+seasons too, and a test in game.tests fails to say so. A saved plan is checked against the gigs and
+the teachers' seats, so a change to those has to upgrade old saves.
+
+The save is in Stet's `:unsent` area. One that an earlier release left in `:local` is read until the
+next move, and is never changed, so a rollback would show the band as it was then.
 
 It uses Stet's look, icons, tabs, menus, dialog and data_table. It leaves out toasts, since the diary
 keeps an evening's news; tooltips, since a finger can't hover and each hint is on the page; shortcuts,
