@@ -47,6 +47,14 @@ pub fn after_evenings(seed: u32, evenings: Int) -> Game {
   game
 }
 
+// Miss Pearl is to teach Boysie the chorus, and Asha to teach Marva and Kerwin the verse. There's a
+// gig on offer, which would take Boysie and Asha.
+pub fn third_evening() -> Game {
+  var game = after_evenings(7, 2)
+  advice.fill_plan(edit game)
+  game
+}
+
 // The second year has reached this evening, with mistakes in the band and every gig taken.
 pub fn second_season(evenings: Int) -> Game {
   var game = after_evenings(6, 12)

@@ -1,6 +1,8 @@
-import test_tabs { css, wait }
-import ../helpers { SilentSpeaker, after_evenings, open_game }
+import test_tabs { BrowserTab, css, wait }
+import ../helpers { SilentSpeaker, after_evenings, heard, open_game, third_evening }
+import ../rules/band { Band }
 import ../rules/game { Game }
+import ../rules/tune { Phrase }
 import ../sound/speaker { Speaker }
 
 with test_tabs, Speaker = SilentSpeaker {}
@@ -48,4 +50,62 @@ test "an old evening is shown with the band as it was then" {
   expect tab.count(css(".scene .guitar")) == 0
   tab.click("Stop")
   expect tab.count(css(".scene .guitar")) == 1
+}
+
+// Where the picture is, and who's in it.
+fn picture(tab: BrowserTab) -> Text {
+  where = tab.attribute(css(".scene"), "aria-label") else panic("the picture has a label")
+  "{where}: {tab.texts(css(".musician text")).sorted().join(", ")}"
+}
+
+fn names_in(pass: [Stroke], band: Band) -> Text {
+  Set.of(pass.map(stroke => name_of(band, stroke.by))).keys().sorted().join(", ")
+}
+
+// Who plays in each pass that the speaker has been given.
+fn players_heard() -> List<Text> { heard().map(pass => names_in(pass, Band())) }
+
+const whole_yard = "The panyard: Asha, Boysie, Dexter, Keisha, Kerwin, Marva, Miss Pearl"
+const yard_without_crew = "The panyard: Dexter, Keisha, Kerwin, Marva, Miss Pearl"
+
+test "while a gig is ticked, the band that's heard is those who stay, but all are marked" {
+  tab = open_game(third_evening())
+  tab.click("Take the gig")
+  tab.click("Hear the band")
+  expect tab.is_visible("The yard runs through the intro") and picture(tab) == yard_without_crew
+  expect players_heard() == ["Kerwin, Marva"]
+  expect tab.texts(css(".forecast strong")) == ["10.9"]
+  tab.click("Stop")
+  tab.click("Take the gig")
+  tab.click("Hear the band")
+  wait(5s)
+  expect tab.is_visible("The yard runs through the verse") and picture(tab) == whole_yard
+  expect players_heard()[1..] == ["Boysie, Kerwin, Marva", "Asha"]
+}
+
+test "there's no band to hear while all who know anything are at the gig" {
+  var game = Game(7)
+  for (pupil, phrase) in [(0, Phrase.intro), (1, Phrase.verse)] {
+    game.add_lesson(Lesson { teacher: :arranger, pupil, phrase })
+    game.hold_evening()
+  }
+
+  tab = open_game(game)
+  tab.click("Take the gig")
+  expect not tab.is_visible("Hear the band")
+  tab.click("Take the gig")
+  expect tab.is_visible("Hear the band")
+}
+
+test "one of the crew sounds the same as ever, but is pictured at the gig" {
+  tab = open_game(third_evening())
+  tab.click("Asha, verse")
+  tab.click("Stop")
+  tab.click("Take the gig")
+  tab.click("Asha, verse")
+  expect picture(tab) == "The gig: Asha, Boysie"
+  expect heard()[1] == heard()[0] and heard()[1].last()?.note.beat() == 7
+  tab.click("Kerwin, intro")
+  expect picture(tab) == yard_without_crew and players_heard() == ["Asha", "Asha", "Kerwin"]
+  expect Speaker.sound.calls.all(call => not call.args.has_iron)
 }
