@@ -1,5 +1,5 @@
-import test_tabs { BrowserTab, css, wait }
-import ../helpers { SilentSpeaker, after_evenings, heard, open_game, third_evening }
+import test_tabs { BrowserTab, css, open_tab, role, wait }
+import ../helpers { SilentSpeaker, after_evenings, heard, open_game, second_season, third_evening }
 import ../rules/band { Band }
 import ../rules/game { Game }
 import ../rules/tune { Phrase }
@@ -108,4 +108,80 @@ test "one of the crew sounds the same as ever, but is pictured at the gig" {
   tab.click("Kerwin, intro")
   expect picture(tab) == yard_without_crew and players_heard() == ["Asha", "Asha", "Kerwin"]
   expect Speaker.sound.calls.all(call => not call.args.has_iron)
+}
+
+// Each way to hear something, and the past evening that it's from, if any.
+fn ways_to_listen() -> List<(List<Text>, Int?)> {
+  [
+    (["Hear the tune"], none),
+    (["Hear the band"], none),
+    (["Marva, chorus"], none),
+    (["Boysie, jam"], none),
+    ([css("[role=tab]:nth-child(4)"), css("[role=tabpanel] li:first-child button")], none),
+    (["Evening 3", "Hear it again"], 2),
+    (["Evening 3", css(".report li:first-child .replay")], 2),
+    (["Evening 4", "Hear it again"], 3),
+  ]
+}
+
+// What happens to tonight's gig once the music has begun.
+type Twist = stays_ticked | ticked | ticked_in_other_tab | unticked | crew_changed
+
+// Gives tonight's crew afterward. The gig wants Marva and Asha, or Boysie if Marva has no pan.
+fn bring_about(twist: Twist, tab: BrowserTab) -> List<Int> {
+  match twist {
+    :stays_ticked => {}
+    :ticked | :unticked => tab.click("Take the gig")
+    :ticked_in_other_tab => open_tab("/").click("Take the gig")
+    :crew_changed => {
+      tab.click(role(:tab, "Pans"))
+      tab.click("More for Marva's pan")
+      tab.click("Hand it to Keisha")
+    }
+  }
+
+  match twist {
+    :unticked => []
+    :crew_changed => [1, 0]
+    else => [3, 1]
+  }
+}
+
+// The picture has all of the crew at the gig, or everyone else in the yard, and whoever is heard is
+// in it.
+fn expect_in_place(tab: BrowserTab, pass: [Stroke], crew: [Int]) {
+  is_away = pass.any(stroke => stroke.by is :player(id) and crew.has(id))
+  there =
+    musicians(Band()).filter(musician => (musician is :player(id) and crew.has(id)) == is_away)
+  names = there.map(musician => name_of(Band(), musician)).sorted().join(", ")
+  expect picture(tab) == "{if is_away { "The gig" } else { "The panyard" }}: {names}"
+  expect tab.texts(css(".playing text")).sorted().join(", ") == names_in(pass, Band())
+  expect not (is_away and tab.has_text(css(".caption"), "The yard"))
+}
+
+test "whatever is heard, and however the gig changes, all are where that evening has them" {
+  set_time_limit(120s)
+  (presses, evening) = each(ways_to_listen())
+  twist = each(Twist.all)
+  var game = second_season(5)
+  game.set_gig_booked(twist is not :ticked | :ticked_in_other_tab)
+  tab = open_game(game)
+  for target in presses { tab.click(target) }
+  wait(1s)
+  tonight = bring_about(twist, tab)
+  crew = if evening is some(number) { game.diary[number].plan.crew } else { tonight }
+
+  // Only a run-through that has lost players to the gig is cut off.
+  is_cut_off = presses[0] == "Hear the band" and twist is not :stays_ticked | :unticked
+  expect tab.is_visible("Stop") != is_cut_off
+  expect Speaker.restart.calls.size == if is_cut_off { 2 } else { 1 }
+
+  var played = 0
+  while tab.is_visible("Stop") {
+    expect_in_place(tab, heard()[played], crew)
+    played += 1
+    wait(1m * 8 / game.tune().tempo)
+  }
+
+  expect is_cut_off or played == heard().size
 }
