@@ -16,9 +16,6 @@ It's written in Stet, whose web pages are experimental. It has been tried only i
 
 The brief doesn't settle these, so each is left as it was built.
 
-- **May the crew be heard in the yard while their gig is only planned?** "Hear the band", a press on a
-  phrase and a mistake's "Hear it" all show everyone in the yard, even if the board says "At the gig".
-  Nobody learns from that. Leaving the crew out would look right, but you couldn't listen to them.
 - **Should unticking a gig bring back the lessons that it canceled?** It doesn't. Handing over a pan
   also cancels that player's lessons without asking, and the gig too if it's left short.
 - **Should power need all four parts?** Twelve tenors can earn all of it. Counting only three players
@@ -43,6 +40,16 @@ The brief doesn't settle these, so each is left as it was built.
 
 The game is saved in the browser after each move, and outlasts a browser that's killed. "How to play"
 has the button to start over.
+
+## While a gig is ticked
+
+- "Hear the band" plays and pictures only those who stay in the yard. It leaves out a phrase that none
+  of them has begun, and isn't offered if they can play nothing. It stops if someone who's heard in it
+  is then sent to the gig.
+- A press on a crew member's phrase, and their turn in a mistake's "Hear it", sound as they always do,
+  but picture them at the gig.
+- "Judges would give" and the Judges tab mark the whole band.
+- A replayed evening has its own players and its own crew, whatever is planned for tonight.
 
 ## The rules that it keeps
 
@@ -74,10 +81,13 @@ Mistakes tab.
 
 **Nobody rehearses and plays a gig on the same evening.** It's proved that no plan has someone both
 in a lesson and at the gig, and that whoever is at the gig learns and drills nothing. In an evening's
-recording the crew are never heard in the yard, and nobody else is heard at the gig. It's proved that
-booking a gig sends a crew who have at least as many beats right as anyone else who could have gone,
-and that every move keeps it so. A deal or a swap calls the gig off only if too few are left to play
-it, and the crew bring home that very gig's fee. How a tie is broken is only tested.
+recording the crew are never heard in the yard, and nobody else is heard at the gig. "Hear the band"
+is lined up from just those who stay, and a solo is set at the gig just when its player is in the
+crew. That the picture follows, even if the gig changes as the music plays, is only tested.
+
+It's proved that booking a gig sends a crew who have at least as many beats right as anyone else who
+could have gone, and that every move keeps it so. A deal or a swap calls the gig off only if too few
+are left to play it, and the crew bring home that very gig's fee. How a tie is broken is only tested.
 
 **Judges score the very notes you hear.** The judges are given the written tune and a list of strokes,
 and nothing else. It's proved that:

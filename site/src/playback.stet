@@ -3,6 +3,7 @@
 import ./rules/judges { Tally, tally }
 import ./rules/programme { Cue, Programme }
 import ./rules/tune { steps_in_beat, steps_in_phrase }
+import ./session
 import ./sound/speaker { Speaker, lead }
 
 // The speaker's clock moves in small jumps, so there's no use in reading it more often than this.
@@ -14,6 +15,9 @@ pub var cue_number = 0
 pub var step = 0
 
 pub live cue: Cue? = @playing?.cues.get(@cue_number)
+
+// Who's at the gig on the evening that's being heard, or else tonight.
+pub live away: List<Int> = @playing?.away(session.plan) else session.plan.crew
 
 live beats_gone = (@cue_number * steps_in_phrase + @step) / steps_in_beat
 pub live is_at_panorama = @cue?.occasion == :panorama
@@ -79,6 +83,13 @@ pub fn stop() {
   play.stop()
   Speaker.restart()
   @playing = none
+}
+
+// A run-through can't go on once some of its players have been sent to the gig.
+task stop_when_players_leave {
+  run while @playing is some(programme) and programme.has_in_yard(@away)
+
+  stop()
 }
 
 // Where Skip goes, which is the next teacher's call, or else the next place where players play

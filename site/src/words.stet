@@ -4,7 +4,7 @@ import ./rules/evening { Evening }
 import ./rules/memory { Memory, Shift }
 import ./rules/people { Person }
 import ./rules/plan { Lesson, name_of }
-import ./rules/programme { Cue, Programme }
+import ./rules/programme { Cue }
 import ./rules/tune { beats_in_phrase }
 
 pub fn dollars(amount: Int) -> Text { "${amount.with_commas()}" }
@@ -74,15 +74,14 @@ pub fn outcome(evening: Evening, lesson: Lesson) -> Text {
   if mishaps.is_empty() { "{opening}." } else { "{opening}, and {listed(mishaps)}." }
 }
 
-pub fn caption(cue: Cue, playing: Programme) -> Text {
-  band = playing.band
+pub fn caption(cue: Cue, band: Band, away: [Int]) -> Text {
   phrase = "the {cue.pass.phrase.name}"
   match cue.occasion {
     :solo(musician) => "{name_of(band, musician)} plays {phrase}"
     :call(teacher, pupils) => "{name_of(band, teacher)} shows {names(band, pupils)} {phrase}"
     :answer(lesson) => "{band.name(lesson.pupil)} plays it back"
     :gig => {
-      heard = playing.away.filter(id => cue.pass.strokes.any(stroke => stroke.by == :player(id)))
+      heard = away.filter(id => cue.pass.strokes.any(stroke => stroke.by == :player(id)))
       "Meanwhile, at the gig: {phrase}, from {names(band, heard)}"
     }
     :run_through => "The yard runs through {phrase}"

@@ -11,6 +11,8 @@ fn hear_tune() {
 }
 
 pub view Transport() {
+  live run_through = programme.run_through(session.band, session.tune, session.plan)
+
   <div class="transport" tabindex="-1">
     if playback.playing is some(playing) and playback.cue is some(cue) {
       <button class="icon" aria-label="Stop" on.click={playback.stop()}>
@@ -24,14 +26,14 @@ pub view Transport() {
       >
         <Icon name={icons.skip_forward}/>
       </button>
-      <p class="caption">{words.caption(cue, playing)}</p>
+      <p class="caption">{words.caption(cue, playing.band, playback.away)}</p>
       <Roll cue={cue} written={cue.written(playing.tune)}/>
     } else {
       <button on.click={hear_tune()}>
         <Icon name={icons.play}/>"Hear the tune"
       </button>
-      if session.band.players.any(player => player.can_perform()) {
-        <button on.click={playback.play(programme.run_through(session.band, session.tune))}>
+      if not @run_through.cues.is_empty() {
+        <button on.click={playback.play(@run_through)}>
           <Icon name={icons.play}/>
           "Hear the band"
         </button>

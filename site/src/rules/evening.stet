@@ -114,14 +114,7 @@ pub fn Evening.outcome(self, lesson: Lesson) -> Memory {
   had.taught(shown, attention(@band, lesson, is_private), @as_heard(lesson))
 }
 
-// The players who rehearse, which is everyone who has a pan and isn't at the gig.
-pub fn Evening.in_yard(self) -> List<Int> {
-  claim every id in result { @band.has_pan(id) and not @plan.crew.has(id) }
-  claim result == range_list(0, @band.players.size)
-    .filter(id => @band.players[id].pan is not none and not @plan.crew.has(id))
-
-  @band.ids().filter(id => @band.has_pan(id) and not @plan.crew.has(id))
-}
+pub fn Evening.in_yard(self) -> List<Int> { @plan.in_yard(@band) }
 
 // Everyone in the yard drills their shakiest phrase, besides any that they teach or learn. Someone
 // who's in no lesson has time for more.

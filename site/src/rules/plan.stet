@@ -83,6 +83,15 @@ pub fn Plan.has_seats_for_all(self, band: Band) -> Bool {
     )
 }
 
+// The players who rehearse, which is everyone who has a pan and isn't at the gig.
+pub fn Plan.in_yard(self, band: Band) -> List<Int> {
+  claim every id in result { band.has_pan(id) and not @crew.has(id) }
+  claim result == range_list(0, band.players.size)
+    .filter(id => band.players[id].pan is not none and not @crew.has(id))
+
+  band.ids().filter(id => band.has_pan(id) and not @crew.has(id))
+}
+
 pub fn Plan.lesson_for(self, pupil: Int) -> Lesson? {
   @lessons.first_where(lesson => lesson.pupil == pupil)
 }

@@ -23,8 +23,35 @@ pub type Occasion =
 
 pub data Cue { occasion: Occasion, pass: Pass }
 
-// `band` is the band as it was at the time, and `away` is who was at a gig.
-pub data Programme { tune: Tune, band: Band, cues: List<Cue>, away: List<Int> = [] }
+// An evening that's been held keeps its own crew, but tonight's can change as the music plays.
+pub type Night = tonight | held(crew: List<Int>)
+
+// `band` is the band as it was at the time.
+pub data Programme { tune: Tune, band: Band, cues: List<Cue>, night: Night }
+
+// Who's at the gig on this programme's evening.
+pub fn Programme.away(self, tonight: Plan) -> List<Int> {
+  if @night is :held(crew) { crew } else { tonight.crew }
+}
+
+// Someone who plays alone does so wherever they are that evening.
+pub fn Cue.is_at_gig(self, away: [Int]) -> Bool {
+  @occasion == :gig or (@occasion is :solo(:player(id)) and away.has(id))
+}
+
+// Whether this cue is set at the gig if the crew are heard in it, and in the yard if others are.
+spec fn is_in_place(cue: Cue, crew: [Int]) -> Bool {
+  every stroke in cue.pass.strokes {
+    (stroke.by is :player(id) and crew.has(id)) == cue.is_at_gig(crew)
+  }
+}
+
+pub fn Programme.has_in_yard(self, away: [Int]) -> Bool {
+  @cues.any(
+    cue => not cue.is_at_gig(away)
+      and cue.pass.strokes.any(stroke => stroke.by is :player(id) and away.has(id))
+  )
+}
 
 // The iron keeps time whenever players play together.
 pub fn Cue.has_iron(self) -> Bool { @occasion is :gig | :run_through | :panorama }
@@ -45,6 +72,8 @@ pub fn Cue.written(self, tune: Tune) -> List<Note> {
 }
 
 fn solo_cue(band: Band, tune: Tune, musician: Musician, phrase: Phrase) -> Cue {
+  claim every tonight: Plan { is_in_place(result, tonight.crew) }
+
   Cue { occasion: :solo(musician), pass: alone(band, musician, tune, phrase) }
 }
 
@@ -54,7 +83,8 @@ pub fn solo(band: Band, tune: Tune, musician: Musician, phrases: [Phrase]) -> Pr
     cue.occasion == :solo(musician) and is_played_alone(cue.pass, band, musician, tune)
   }
 
-  Programme { tune, band, cues: phrases.map(phrase => solo_cue(band, tune, musician, phrase)) }
+  cues = phrases.map(phrase => solo_cue(band, tune, musician, phrase))
+  Programme { tune, band, cues, night: :tonight }
 }
 
 // The arranger plays the phrase as it should go, and then each player who has the mistake.
@@ -71,7 +101,7 @@ pub fn comparison(band: Band, tune: Tune, mistake: Mistake) -> Programme {
   carriers = mistake.carriers.filter(id => band.has_pan(id)).map(id => Musician.player(id))
   cues =
     ([Musician.arranger] + carriers).map(musician => solo_cue(band, tune, musician, mistake.phrase))
-  Programme { tune, band, cues }
+  Programme { tune, band, cues, night: :tonight }
 }
 
 // The tune's phrases in which at least one of these players has a note to play.
@@ -93,13 +123,18 @@ fn ensemble(band: Band, ids: [Int], tune: Tune, occasion: Occasion) -> List<Cue>
   cues.filter(cue => not cue.pass.strokes.is_empty())
 }
 
-pub fn run_through(band: Band, tune: Tune) -> Programme {
-  claim result.cues.map(cue => cue.pass.phrase) == phrases_known(band, band.ids(), tune)
+// Those who stay in the yard tonight play what they have.
+pub fn run_through(band: Band, tune: Tune, tonight: Plan) -> Programme {
+  spec yard = tonight.in_yard(band)
+  claim result.cues.map(cue => cue.pass.phrase) == phrases_known(band, yard, tune)
   claim every cue in result.cues {
-    cue.occasion == :run_through and is_played_together(cue.pass, band, band.ids(), tune)
+    cue.occasion == :run_through and is_played_together(cue.pass, band, yard, tune)
   }
 
-  Programme { tune, band, cues: ensemble(band, band.ids(), tune, :run_through) }
+  claim every cue in result.cues { keeps_apart(cue, tonight) }
+
+  cues = ensemble(band, tonight.in_yard(band), tune, :run_through)
+  Programme { tune, band, cues, night: :tonight }
 }
 
 // What each cue is for, and which phrase it has.
@@ -157,13 +192,13 @@ fn lesson_cues(band: Band, tune: Tune, circle: [Lesson]) -> List<Cue> {
 }
 
 pub fn one_lesson(evening: Evening, tune: Tune, lesson: Lesson) -> Programme {
-  claim result.band == evening.band_after()
+  claim result.band == evening.band_after() and result.night == :held(evening.plan.crew)
   claim result.cues.size == 2 and is_heard(lesson, result.cues)
   claim billing(result.cues) == circle_billing([lesson])
   claim every cue in result.cues { is_call_or_answer(cue, result.band, tune) }
 
   band = evening.band_after()
-  Programme { tune, band, cues: lesson_cues(band, tune, [lesson]), away: evening.plan.crew }
+  Programme { tune, band, cues: lesson_cues(band, tune, [lesson]), night: :held(evening.plan.crew) }
 }
 
 // Whether the players who are heard in this cue are where the plan put them.
@@ -225,7 +260,7 @@ pub fn whole_evening(evening: Evening, tune: Tune) -> Programme {
   spec crew = evening.plan.crew
   spec yard = evening.in_yard()
   spec gig_phrases = phrases_known(after, crew, tune)
-  claim after == evening.band_after()
+  claim after == evening.band_after() and result.night == :held(crew)
   claim billing(result.cues)
     == lessons_billing(after, evening.plan)
       + gig_phrases[..min(gig_phrases.size, phrases_heard_at_gig)].map(
@@ -253,7 +288,7 @@ pub fn whole_evening(evening: Evening, tune: Tune) -> Programme {
   var at_gig = ensemble(band, evening.plan.crew, tune, :gig)
   at_gig.truncate(phrases_heard_at_gig)
   in_yard = ensemble(band, evening.in_yard(), tune, :run_through)
-  Programme { tune, band, cues: lessons + at_gig + in_yard, away: evening.plan.crew }
+  Programme { tune, band, cues: lessons + at_gig + in_yard, night: :held(evening.plan.crew) }
 }
 
 pub fn at_panorama(game: Game) -> Programme {
@@ -262,7 +297,7 @@ pub fn at_panorama(game: Game) -> Programme {
   claim result.tune == game.tune() and result.cues.all(cue => cue.occasion == :panorama)
 
   cues = game.on_stage().map(pass => Cue { occasion: :panorama, pass })
-  Programme { tune: game.tune(), band: game.band, cues }
+  Programme { tune: game.tune(), band: game.band, cues, night: :held([]) }
 }
 
 // The passes with only the strokes of the first few beats, counting from the start of the

@@ -21,17 +21,16 @@ table Place | label: Str {
 }
 
 live band = playback.playing?.band else session.band
-live away = playback.playing?.away else session.plan.crew
 
-live place: Place = match playback.cue?.occasion {
-  some(:gig) => :gig
-  some(:panorama) => :savannah
+live place: Place = match playback.cue {
+  some(cue) if cue.is_at_gig(playback.away) => :gig
+  some(cue) if cue.occasion == :panorama => :savannah
   some(_) => :yard
   none => if session.game.is_judged() { :savannah } else { :yard }
 }
 
 live is_at_gig = @place == :gig
-live crew_on_stage: List<Int> = if @is_at_gig { @away } else { [] }
+live crew_on_stage: List<Int> = if @is_at_gig { playback.away } else { [] }
 live strokes: List<Stroke> = playback.cue?.pass.strokes else []
 
 live lessons: List<Lesson> = if playback.cue is some(cue) {
@@ -41,7 +40,7 @@ live lessons: List<Lesson> = if playback.cue is some(cue) {
 }
 
 fn is_present(musician: Musician) -> Bool {
-  (musician is :player(id) and @away.has(id)) == @is_at_gig
+  (musician is :player(id) and playback.away.has(id)) == @is_at_gig
 }
 
 pub view Scene() {
