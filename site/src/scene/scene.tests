@@ -110,6 +110,23 @@ test "one of the crew sounds the same as ever, but is pictured at the gig" {
   expect Speaker.sound.calls.all(call => not call.args.has_iron)
 }
 
+test "a replayed evening has its own players, though they're at tonight's gig" {
+  tab = open_game(third_evening())
+  tab.click("Take the gig")
+  tab.click("Evening 2")
+  tab.click("Hear it again")
+  var pictured_playing = Set<Text>()
+  while tab.is_visible("Stop") {
+    expect picture(tab) == whole_yard
+    for name in tab.texts(css(".playing text")) { pictured_playing.add(name) }
+    wait(2s)
+  }
+
+  expect pictured_playing.has("Boysie") and pictured_playing.has("Asha")
+  expect players_heard().has("Boysie") and players_heard().has("Asha")
+  expect picture(tab) == yard_without_crew
+}
+
 // Each way to hear something, and the past evening that it's from, if any.
 fn ways_to_listen() -> List<(List<Text>, Int?)> {
   [
