@@ -1,6 +1,6 @@
 import json
-import test_tabs { css, open_tab }
-import ../helpers { SilentSpeaker, after_evenings, beads, cash, open_game, prompt }
+import test_tabs { BrowserTab, css, open_tab }
+import ../helpers { SilentSpeaker, after_evenings, beads, cash, open_game, prompt, third_evening }
 import ../rules/game { Game }
 import ../sound/speaker { Speaker }
 
@@ -86,4 +86,63 @@ test "a tab that has fallen behind doesn't spend an evening that it hasn't shown
   tab.store(:unsent, "panyard", json.encode(after_evenings(7, 5)), is_heard: false)
   tab.click("Start the evening")
   expect tab.texts(css("aside h2")) == ["Evening 6 of 12"]
+}
+
+fn lessons(tab: BrowserTab) -> List<Text> { tab.texts(css(".lessons span")) }
+
+// What the page says of the lessons that the gig canceled.
+fn notice(tab: BrowserTab) -> Text { tab.texts(css(".set-aside")).join("") }
+
+const boysies = "Miss Pearl teaches Boysie the chorus"
+const marvas = "Asha teaches Marva the verse"
+const kerwins = "Asha teaches Kerwin the verse"
+
+test "the lessons that a gig cancels are set aside, and come back even after a reload" {
+  tab = open_game(third_evening())
+  expect lessons(tab) == [boysies, marvas, kerwins] and notice(tab) == ""
+  tab.click("Take the gig")
+  while_ticked = (lessons(tab), notice(tab))
+  tab.reload()
+  tab.click("Take the gig")
+  expect lessons(tab) == [boysies, marvas, kerwins] and notice(tab) == ""
+  expect while_ticked == ([], "3 lessons are set aside for the gig.")
+}
+
+test "a lesson that's planned while the gig is ticked wins, and those who lose are named" {
+  tab = open_game(third_evening())
+  tab.click("Take the gig")
+  tab.click("Miss Pearl, jam")
+  tab.click("Kerwin, jam")
+  tab.click("Take the gig")
+  expect lessons(tab) == ["Miss Pearl teaches Kerwin the jam", marvas]
+  expect notice(tab) == "Boysie's and Kerwin's lessons didn't come back."
+  tab.click("Start the evening")
+  expect notice(tab) == ""
+}
+
+test "a lesson doesn't come back to someone whose pan was sold" {
+  tab = open_game(third_evening())
+  tab.click("Take the gig")
+  tab.click("See the pans")
+  tab.click("More for Marva's pan")
+  tab.click("Sell it for $225")
+  tab.click("Take the gig")
+  expect lessons(tab) == [boysies, kerwins] and notice(tab) == "Marva's lesson didn't come back."
+  tab.click("Buy Marva a pan")
+  tab.click("Seconds for $450")
+  expect lessons(tab) == [boysies, kerwins]
+}
+
+test "lessons that are set aside teach nothing, and are forgotten when the evening starts" {
+  tab = open_game(third_evening())
+  tab.click("Take the gig")
+  tab.click("Start the evening")
+  expect cash(tab) == 600 + 400 and notice(tab) == ""
+  for cell in ["Boysie, chorus", "Marva, verse", "Kerwin, verse"] {
+    expect beads(tab, cell) == (0, 0)
+  }
+
+  tab.click("Just drill tonight")
+  for _ in 0..2 { tab.click("Take the gig") }
+  expect tab.is_visible("Evening 5 of 12") and lessons(tab) == [] and notice(tab) == ""
 }
