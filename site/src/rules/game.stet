@@ -119,6 +119,17 @@ pub fn Game.set_gig_booked(edit self, is_booked: Bool) {
   @regroup(copy @band, is_booked)
 }
 
+// Ticking a gig and unticking it leaves the same lessons. This is here only to be proved.
+pub fn trying_a_gig_costs_nothing(before: Game) -> ProofOnly<Bool> {
+  require not before.is_gig_booked()
+  claim result
+
+  var after = copy before
+  after.set_gig_booked(true)
+  after.set_gig_booked(false)
+  proof_only(every lesson: Lesson { after.plan.lessons.has(lesson) == before.plan.lessons.has(lesson) })
+}
+
 // A change to the band can change who the gig wants, and which lessons can still be given.
 fn Game.regroup(edit self, take band: Band, goes_to_gig: Bool) {
   proved require knows_the_same(@band, band)
