@@ -16,8 +16,6 @@ It's written in Stet, whose web pages are experimental. It has been tried only i
 
 The brief doesn't settle these, so each is left as it was built.
 
-- **Should unticking a gig bring back the lessons that it canceled?** It doesn't. Handing over a pan
-  also cancels that player's lessons without asking, and the gig too if it's left short.
 - **Should power need all four parts?** Twelve tenors can earn all of it. Counting only three players
   on each part would reward a balanced band.
 - **Should all of the crew be heard at a gig?** Only two phrases are played, so someone who knows
@@ -50,6 +48,15 @@ has the button to start over.
   but picture them at the gig.
 - "Judges would give" and the Judges tab mark the whole band.
 - A replayed evening has its own players and its own crew, whatever is planned for tonight.
+- A lesson that the gig cancels, on ticking or because its crew changes, is set aside, and the page
+  says how many are. They outlast a reload, teach nothing, and are forgotten when the evening starts.
+- When the gig is unticked or called off, they go back on the end of the plan, in the order that they
+  were set aside. Each comes back only if it could be added by hand, so a lesson that's been planned
+  meanwhile wins. The page names the pupils of the rest, until the gig is ticked again or the evening
+  starts.
+- A lesson that you cancel never comes back. One that you plan again by hand is no longer set aside.
+- Selling or handing over a pan cancels that player's lessons for good, including any that are set
+  aside, even if they get another pan before the gig is unticked.
 
 ## The rules that it keeps
 
@@ -88,6 +95,17 @@ crew. That the picture follows, even if the gig changes as the music plays, is o
 It's proved that booking a gig sends a crew who have at least as many beats right as anyone else who
 could have gone, and that every move keeps it so. A deal or a swap calls the gig off only if too few
 are left to play it, and the crew bring home that very gig's fee. How a tie is broken is only tested.
+
+**Trying a gig costs nothing.** It's proved that:
+- Ticking a gig and unticking it, with nothing in between, leaves the same lessons.
+- Ticking, unticking, a deal or a swap makes up no lesson. It loses one only with a player's pan, or
+  if the gig is off and that lesson couldn't be added to the plan by hand. If the lesson had been set
+  aside, its pupil is listed as dropped.
+- A plan with lessons that have come back keeps all of the rules above, as any other does.
+- A lesson that you cancel is left neither planned nor set aside, and nothing is set aside once the
+  evening has started.
+
+Which of two lessons that clash is kept, and what the page says about them, are only tested.
 
 **Judges score the very notes you hear.** The judges are given the written tune and a list of strokes,
 and nothing else. It's proved that:
@@ -148,7 +166,8 @@ check is no defense against cheating, since the diary isn't replayed and a score
 site/test/speaker/ has a save from the first release, and the strokes that it plays at Panorama. A
 save holds a seed and not the tune, so a change that alters those strokes alters people's saved
 seasons too, and a test in game.tests fails to say so. A saved plan is checked against the gigs and
-the teachers' seats, so a change to those has to upgrade old saves.
+the teachers' seats, so a change to those has to upgrade old saves. A rollback to a release that
+didn't set lessons aside would forget any that are.
 
 The save is in Stet's `:unsent` area. One that an earlier release left in `:local` is read until the
 next move, and is never changed, so a rollback would show the band as it was then.

@@ -27,6 +27,16 @@ fn listed(take items: List<Text>) -> Text {
 
 pub fn names(band: Band, ids: [Int]) -> Text { listed(ids.map(id => band.name(id))) }
 
+pub fn set_aside(lessons: Int) -> Text {
+  "{lessons.with_noun("lesson is", "lessons are")} set aside for the gig."
+}
+
+// Each pupil is named once, however many lessons they lost.
+pub fn dropped(band: Band, pupils: [Int]) -> Text {
+  whose = band.ids().filter(id => pupils.has(id)).map(id => "{band.name(id)}'s")
+  "{listed(whose)} {if pupils.size == 1 { "lesson" } else { "lessons" }} didn't come back."
+}
+
 pub fn talents(person: Person) -> Text { "{person.ear.name} ear · teaches {person.seats}" }
 
 pub fn shift(semitones: Shift) -> Text {

@@ -8,3 +8,5 @@ expect change(knowing(".+."), knowing("+...+")) == "+2 beats, 1 mended, 2 wrong"
 expect names(Band(), [1]) == "Asha" and names(Band(), [1, 2, 3]) == "Asha, Kerwin and Marva"
 expect shift(1) == "a semitone too high" and shift(-2) == "a whole tone too low"
 expect points(0) == "0.0" and points(763) == "76.3"
+expect set_aside(1) == "1 lesson is set aside for the gig."
+expect dropped(Band(), [3, 0, 3]) == "Boysie's and Marva's lessons didn't come back."

@@ -18,6 +18,10 @@ p { margin: 0; font-size: 0.92rem; line-height: 1.35; }
 small { color: var(--muted-foreground); font-weight: 400; }
 :is(.gig, li) small { display: block; font-size: 0.82rem; }
 
+/* While it's empty it takes no room, but stays where a screen reader will notice it change. */
+.set-aside { color: var(--right); }
+.set-aside:empty { position: absolute; }
+
 .lessons { display: grid; gap: 0.35rem; margin: 0; padding: 0; list-style: none; outline: none; }
 .lessons:empty { display: none; }
 

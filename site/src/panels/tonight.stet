@@ -39,6 +39,13 @@ pub view Tonight() {
       if @is_unplanned { "Just drill tonight" } else { "Start the evening" }
     </button>
   </div>
+  <p class="set-aside" role="status">
+    if not session.game.set_aside.is_empty() {
+      {words.set_aside(session.game.set_aside.size)}
+    } else if not session.game.dropped.is_empty() and not session.game.is_gig_booked() {
+      {words.dropped(session.band, session.game.dropped)}
+    }
+  </p>
   <ul class="lessons" aria-label="Tonight's lessons" tabindex="-1">
     for lesson in session.plan.lessons key lesson.pupil { <PlannedLesson lesson={lesson}/> }
   </ul>

@@ -8,7 +8,7 @@ import ./judges { judge, mark, tally }
 import ./memory { Memory }
 import ./panorama { Entry, Verdict }
 import ./people { Person }
-import ./plan { Lesson, Plan, rebuilt }
+import ./plan { Lesson, Plan, leaves_room, rebuilt }
 import ./playing { Pass, is_played_together, performance }
 import ./shop { Deal }
 import ./tune { Phrase, Tune }
@@ -31,7 +31,8 @@ fn is_traceable(memory: Memory, id: Int, phrase: Phrase, diary: [Evening], playe
 fn season_seed(seed: u32, year: Int) -> Int { (Int(seed) * 1000) +% year }
 
 // `plan` is for the coming evening, `diary` has this season's evenings so far, and `verdicts` has
-// one for each Panorama that's been played.
+// one for each Panorama that's been played. `set_aside` has the lessons that tonight's gig has
+// canceled, earliest first, and `dropped` the pupils of any that can't come back.
 pub type Game {
   pub readonly seed: u32,
   pub readonly year: Int = 1,
@@ -41,6 +42,8 @@ pub type Game {
   pub readonly plan: Plan,
   pub readonly diary: List<Evening> = [],
   pub readonly verdicts: List<Verdict> = [],
+  pub readonly set_aside: List<Lesson> = [],
+  pub readonly dropped: List<Int> = [],
 }
   claim @cash >= 0
   claim @year >= 1
@@ -53,6 +56,16 @@ pub type Game {
   claim @plan.crew.is_empty()
     or (gig_on(season_seed(@seed, @year), @diary.size) is some(gig)
       and @plan.crew == gig.crew(@band))
+  // A lesson waits only while the gig is booked and its players keep their pans. It's never in the
+  // plan as well, or it could come back after being canceled there.
+  // allow(slow-guard): few lessons are ever planned or set aside.
+  claim every lesson in @set_aside {
+    not @plan.crew.is_empty()
+      and @diary.size < evenings_in_season
+      and phrases_for(@year).has(lesson.phrase)
+      and lesson.fits(@band)
+      and not @plan.lessons.has(lesson)
+  }
   claim @diary.size <= evenings_in_season
   // A year is judged once, after its last evening.
   claim @verdicts.size == @year - 1
@@ -109,11 +122,35 @@ pub fn Game.is_gig_booked(self) -> Bool { not @plan.crew.is_empty() }
 pub fn Game.tonights_gig(self) -> Gig? { @gig_on(@diary.size) }
 
 spec fn changes_only_the_plan(before: Game, after: Game) -> Bool {
-  identical(after, Game { ..before, plan: after.plan })
+  identical(after, Game {
+    ..before,
+    plan: after.plan,
+    set_aside: after.set_aside,
+    dropped: after.dropped,
+  })
+}
+
+// Whether this lesson is planned or set aside.
+spec fn is_kept(lesson: Lesson, game: Game) -> Bool {
+  game.plan.lessons.has(lesson) or game.set_aside.has(lesson)
+}
+
+// No lesson appears from nowhere. One is lost only with a pan, or if the gig is off and it couldn't
+// be added by hand, and then its pupil is named if it had been set aside.
+spec fn keeps_the_lessons(before: Game, after: Game) -> Bool {
+  every lesson: Lesson {
+    if is_kept(lesson, after) {
+      is_kept(lesson, before)
+    } else if is_kept(lesson, before) {
+      (not lesson.fits(after.band)
+          or (not after.is_gig_booked() and not after.plan.allows(after.band, lesson)))
+        and (not before.set_aside.has(lesson) or after.dropped.has(lesson.pupil))
+    }
+  }
 }
 
 pub fn Game.set_gig_booked(edit self, is_booked: Bool) {
-  claim changes_only_the_plan(old self, self)
+  claim changes_only_the_plan(old self, self) and keeps_the_lessons(old self, self)
   claim @plan.crew == if is_booked and @tonights_gig() is some(gig) { gig.crew(@band) } else { [] }
 
   @regroup(copy @band, is_booked)
@@ -127,7 +164,22 @@ pub fn trying_a_gig_costs_nothing(before: Game) -> ProofOnly<Bool> {
   var after = copy before
   after.set_gig_booked(true)
   after.set_gig_booked(false)
-  proof_only(every lesson: Lesson { after.plan.lessons.has(lesson) == before.plan.lessons.has(lesson) })
+  prove every lesson in after.plan.lessons { before.plan.lessons.has(lesson) }
+  prove every lesson in before.plan.lessons {
+    after.plan.lessons.has(lesson) or not after.plan.allows(before.band, lesson)
+  }
+
+  prove every lesson in before.plan.lessons { after.plan.lessons.has(lesson) } by {
+    if not after.plan.lessons.has(lesson) {
+      leaves_room(before.band, before.plan, after.plan, lesson)
+    }
+  }
+
+  proof_only(
+    every lesson: Lesson {
+      after.plan.lessons.has(lesson) == before.plan.lessons.has(lesson)
+    }
+  )
 }
 
 // A change to the band can change who the gig wants, and which lessons can still be given.
@@ -137,19 +189,38 @@ fn Game.regroup(edit self, take band: Band, goes_to_gig: Bool) {
     player.seasons < @year and not @hopefuls.has(player.person)
   }
 
+  claim keeps_the_lessons(old self, self)
+
   crew: List<Int> = if goes_to_gig and @tonights_gig() is some(gig) { gig.crew(band) } else { [] }
-  @plan = rebuilt(band, crew, @plan.lessons)
+
+  // Lessons come back after those that were planned meanwhile, and under the same rules.
+  returning: List<Lesson> = if crew.is_empty() { @set_aside } else { [] }
+  plan = rebuilt(band, crew, @plan.lessons + returning)
+  waiting = (@set_aside + @plan.lessons).filter(
+    lesson => not crew.is_empty() and lesson.fits(band) and not plan.lessons.has(lesson)
+  )
+  lost = @set_aside.filter(lesson => not plan.lessons.has(lesson) and not waiting.has(lesson))
+  if not crew.is_empty() and not @is_gig_booked() { @dropped = [] }
+  @dropped += lost.map(lesson => lesson.pupil)
+  prove every lesson in lost { @dropped.has(lesson.pupil) }
+  @set_aside = waiting
+  @plan = plan
   @band = band
 }
 
 pub fn Game.add_lesson(edit self, lesson: Lesson) {
   claim changes_only_the_plan(old self, self) and @plan.crew == old @plan.crew
 
-  if @has_evenings_left() and @tune().phrases.has(lesson.phrase) { @plan.add(@band, lesson) }
+  if not @has_evenings_left() or not @tune().phrases.has(lesson.phrase) { return }
+  @plan.add(@band, lesson)
+  @set_aside = @set_aside.filter(waiting => not @plan.lessons.has(waiting))
 }
 
 pub fn Game.cancel_lesson(edit self, pupil: Int) {
   claim changes_only_the_plan(old self, self) and @plan.crew == old @plan.crew
+  claim every lesson in old @plan.lessons {
+    if lesson.pupil == pupil { not is_kept(lesson, self) }
+  }
 
   @plan = rebuilt(@band, @plan.crew, @plan.lessons.filter(lesson => lesson.pupil != pupil))
 }
@@ -186,12 +257,19 @@ pub fn Game.hold_evening(edit self) {
   // The tune and the earlier evenings stay as they were, and tomorrow's plan is blank.
   claim @seed == old @seed and @year == old @year and @verdicts == old @verdicts
   claim @diary[..old @diary.size] == old @diary
-  claim if (old self).has_evenings_left() { @plan.crew.is_empty() and @plan.lessons.is_empty() }
+  claim if (old self).has_evenings_left() {
+    @plan.crew.is_empty()
+      and @plan.lessons.is_empty()
+      and @set_aside.is_empty()
+      and @dropped.is_empty()
+  }
 
   if not @has_evenings_left() { return }
   evening = Evening(@season_seed(), @diary.size, @band, @plan)
   @cash += @tonights_fee()
   @plan = Plan()
+  @set_aside = []
+  @dropped = []
   @band = evening.band_after()
   @diary.push(evening)
 }
@@ -243,7 +321,7 @@ spec fn is_delivered(deal: Deal, band: Band) -> Bool {
 
 pub fn Game.make_deal(edit self, deal: Deal) {
   claim knows_the_same(old @band, @band) and is_same_night(old self, self)
-  claim keeps_the_booking(old self, self)
+  claim keeps_the_booking(old self, self) and keeps_the_lessons(old self, self)
   claim if (old self).is_judged() { identical(self, old self) }
   claim if (old self).price(deal) is some(price) and price <= old @cash {
     @cash == old @cash - price and is_delivered(deal, @band)
@@ -262,7 +340,7 @@ pub fn Game.make_deal(edit self, deal: Deal) {
 
 pub fn Game.swap_pans(edit self, one: Int, other: Int) {
   claim knows_the_same(old @band, @band) and is_same_night(old self, self) and @cash == old @cash
-  claim keeps_the_booking(old self, self)
+  claim keeps_the_booking(old self, self) and keeps_the_lessons(old self, self)
   claim if (old self).is_judged() { identical(self, old self) }
 
   if @is_judged() or not @band.has_player(one) or not @band.has_player(other) { return }
@@ -347,5 +425,7 @@ pub fn Game.begin_next_year(edit self) {
     hopefuls: shop.hopefuls_for(@band, @season_seed()),
     plan: Plan(),
     verdicts: @verdicts,
+    set_aside: [],
+    dropped: [],
   }
 }

@@ -67,12 +67,14 @@ fn can_teach(band: Band, teacher: Musician, phrase: Phrase) -> Bool {
   band.has_pan(id) and band.players[id].memory(phrase).is_started()
 }
 
+// Whether its players have pans, and its teacher has something to teach.
+pub fn Lesson.fits(self, band: Band) -> Bool {
+  band.has_pan(@pupil) and can_teach(band, @teacher, @phrase)
+}
+
 // Whether everyone in the plan has a pan, and every teacher has something to teach.
 pub fn Plan.fits(self, band: Band) -> Bool {
-  @crew.all(id => band.has_pan(id))
-    and @lessons.all(
-      lesson => band.has_pan(lesson.pupil) and can_teach(band, lesson.teacher, lesson.phrase)
-    )
+  @crew.all(id => band.has_pan(id)) and @lessons.all(lesson => lesson.fits(band))
 }
 
 // Whether the arranger has one pupil at most, and no player has more than they can take.
@@ -155,6 +157,12 @@ pub fn Plan.add(edit self, band: Band, lesson: Lesson) {
 pub fn rebuilt(band: Band, crew: [Int], lessons: [Lesson]) -> Plan {
   require crew.all(id => band.has_pan(id))
   claim result.crew == crew and result.fits(band) and result.has_seats_for_all(band)
+  claim every lesson in result.lessons { lessons.has(lesson) }
+
+  // A lesson is left out only if it couldn't be added by hand.
+  claim every lesson in lessons {
+    result.lessons.has(lesson) or not result.allows(band, lesson)
+  }
 
   var plan = Plan(crew: crew)
   for lesson in lessons { plan.add(band, lesson) }
@@ -171,4 +179,28 @@ pub proof fn everyone_has_one_place_and_a_pan(plan: Plan, band: Band, lesson: Le
   }
 
   claim every id in plan.crew { band.players[id].pan is not none }
+}
+
+// Some of a plan's lessons always leave room for another of them.
+pub proof fn leaves_room(band: Band, whole: Plan, part: Plan, lesson: Lesson) {
+  require whole.fits(band) and whole.has_seats_for_all(band) and whole.lessons.has(lesson)
+  require part.crew.is_empty() and not part.lessons.has(lesson)
+  require every other in part.lessons { whole.lessons.has(other) }
+  claim part.allows(band, lesson)
+
+  pigeonhole(
+    part.lessons_by(lesson.teacher) + [lesson],
+    other => other,
+    whole.lessons_by(lesson.teacher),
+  )
+  prove if lesson.teacher is :player(id) {
+    band.ids()[id] == id
+      and whole.lessons.count(other => other.teacher == :player(id))
+        <= band.players[id].person.seats
+  }
+
+  prove whole.lessons_by(lesson.teacher).size <= seats(band, lesson.teacher)
+  prove every other in part.lessons { can_share_an_evening(other, lesson) }
+  prove part.pupil_objection(band, lesson.pupil) is none
+  prove part.teacher_objection(band, lesson.teacher, lesson.phrase) is none
 }
