@@ -1,6 +1,6 @@
 import json
 import test_tabs { css, open_tab }
-import ./helpers { SilentSpeaker, after_evenings, open_game, open_save }
+import ./helpers { SilentSpeaker, after_evenings, full_yard, open_game, open_save }
 import ./rules/game { Game }
 
 with test_tabs, Speaker = SilentSpeaker {}
@@ -36,4 +36,22 @@ test "every tab fits a phone, and so do all four phrases" {
     tab.click(css("[role=tab]:nth-child({number})"))
     expect not tab.overflows_horizontally(css("html"))
   }
+}
+
+test "a band of twelve fits a small phone on every tab" {
+  tab = open_game(full_yard(8))
+  tab.resize(each(320, 390), 800)
+  for number in 1..=5 {
+    tab.click(css("[role=tab]:nth-child({number})"))
+    expect not tab.overflows_horizontally(css("html"))
+  }
+}
+
+test "the sixth phrase shows whole on a phone" {
+  tab = open_game(full_yard(8))
+  tab.resize(390, 800)
+  board = tab.bounding_box(css(".board"))
+  column = tab.bounding_boxes(css("[aria-label$=', climax']"))
+    + [tab.bounding_box(css("th", text: "Climax"))]
+  expect column.size == 13 + 1 and column.all(box => box.x + box.width <= board.x + board.width)
 }

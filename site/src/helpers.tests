@@ -4,6 +4,7 @@ import test_tabs { BrowserTab, css, open_tab }
 import ./rules/advice
 import ./rules/game { Game }
 import ./rules/playing { Stroke }
+import ./rules/tune { Voice }
 import ./sound/speaker { Speaker }
 
 // A test reads what was sent to this speaker from the port's list of calls.
@@ -62,6 +63,30 @@ pub fn second_season(evenings: Int) -> Game {
   game.begin_next_year()
   loop {
     game.set_gig_booked(true)
+    advice.fill_plan(edit game)
+    if game.diary.size == evenings { return game }
+    game.hold_evening()
+  }
+}
+
+// The fifth year has reached this evening, with twelve players, six phrases and its lessons
+// suggested. The earlier years were spent at gigs, to pay for it all.
+pub fn full_yard(evenings: Int) -> Game {
+  var game = Game(7)
+  while game.year < 5 {
+    if game.diary.size < 3 { advice.fill_plan(edit game) }
+    game.set_gig_booked(true)
+    game.hold_evening()
+    game.compete()
+    game.begin_next_year()
+    if game.year > 3 and game.hopefuls.last() is some(person) {
+      game.make_deal(:recruit(copy person))
+    }
+  }
+
+  for person in copy game.hopefuls { game.make_deal(:recruit(person)) }
+  for id in game.band.ids() { game.make_deal(:buy_pan(id, Voice.all[id % 4])) }
+  loop {
     advice.fill_plan(edit game)
     if game.diary.size == evenings { return game }
     game.hold_evening()
