@@ -55,3 +55,59 @@ test "the sixth phrase shows whole on a phone" {
     + [tab.bounding_box(css("th", text: "Climax"))]
   expect column.size == 13 + 1 and column.all(box => box.x + box.width <= board.x + board.width)
 }
+
+// What the side panels and the board can be showing.
+type Stage = first_evening | five_phrases | lessons_planned | gig_ticked | judged
+
+fn game_at(stage: Stage) -> Game {
+  match stage {
+    :first_evening => Game(7)
+    :five_phrases => {
+      var game = Game(7)
+      while game.year < 3 {
+        game.hold_evening()
+        game.compete()
+        game.begin_next_year()
+      }
+
+      game
+    }
+    :lessons_planned => full_yard(8)
+    :gig_ticked => {
+      var game = full_yard(9)
+      game.set_gig_booked(true)
+      game
+    }
+    :judged => {
+      var game = full_yard(12)
+      game.compete()
+      game
+    }
+  }
+}
+
+// These are the narrowest windows that each of the page's layouts is used in.
+const widths = [320, 390, 700, 800, 1000]
+
+test "nothing is too wide at any stage or on any tab, except the board under 390 px" {
+  set_time_limit(120s)
+  tab = open_game(game_at(each(Stage.all)))
+  var too_wide = List<Text>()
+  for number in 1..=5 {
+    tab.click(css("[role=tab]:nth-child({number})"))
+    for width in widths {
+      tab.resize(width, 800)
+      var parts: List<Str> = [
+        "html", ".stage", ".panel", "[role=tablist]", ".cell", ".cell small", ".board th",
+      ]
+      if number > 1 or width >= 390 { parts.push(":has(> table)") }
+      for part in parts {
+        if tab.count(css(part)) > 0 and tab.overflows_horizontally(css(part)) {
+          too_wide.push("{part} on tab {number} at {width}")
+        }
+      }
+    }
+  }
+
+  expect too_wide == []
+}
