@@ -39,6 +39,9 @@ The brief doesn't settle these, so each is left as it was built.
 The game is saved in the browser after each move, and outlasts a browser that's killed. "How to play"
 has the button to start over.
 
+From 320 px up, the page never scrolls sideways. From 390 px up, the board shows every phrase whole,
+and below that it alone may scroll. That's tested in the narrowest window of each layout.
+
 ## While a gig is ticked
 
 - "Hear the band" plays and pictures only those who stay in the yard. It leaves out a phrase that none

@@ -69,10 +69,11 @@
   margin-top: 0.6rem;
 }
 
-.desk > aside { display: grid; gap: 0.75rem; }
+.desk > aside { display: grid; grid-template-columns: minmax(0, 1fr); gap: 0.75rem; }
 
 .panel {
   display: grid;
+  grid-template-columns: minmax(0, 1fr);
   gap: 0.65rem;
   padding: 0.8rem 0.9rem 0.9rem;
   border: 1px solid var(--border);
@@ -100,7 +101,7 @@
   .page { padding-inline: 0.75rem; }
   .figure { flex-direction: column; gap: 0; line-height: 1.15; }
   .premise { top: 0.9rem; }
-  .desk [role="tablist"] { gap: 0; justify-content: space-between; font-size: 0.9rem; }
+  .desk [role="tablist"] { flex-wrap: wrap; gap: 0; justify-content: space-between; font-size: 0.9rem; }
 }
 
 dialog.help { width: min(40rem, 100% - 2rem); max-width: none; }

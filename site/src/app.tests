@@ -87,7 +87,7 @@ fn game_at(stage: Stage) -> Game {
 }
 
 // These are the narrowest windows that each of the page's layouts is used in.
-const widths = [320, 390, 700, 800, 1000]
+const widths = [320, 390, 480, 700, 800, 1000]
 
 test "nothing is too wide at any stage or on any tab, except the board under 390 px" {
   set_time_limit(120s)

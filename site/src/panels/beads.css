@@ -1,10 +1,13 @@
+/* The second bar goes under the first wherever there's no room beside it. */
 .beads {
-  display: inline-grid;
+  display: inline-flex;
   flex: none;
-  grid-template-columns: repeat(var(--bead-columns, 8), auto);
+  flex-wrap: wrap;
   gap: var(--bead-gap, 3px);
   padding-block: 1px;
 }
+
+.bar { display: flex; gap: inherit; }
 
 i {
   --bead: #3d3568;

@@ -43,14 +43,24 @@
 .cell:is(.offered, .planned, .teaching) small { color: var(--foreground); }
 
 .crowded { --bead-size: 8px; --bead-gap: 2px; }
+.crowded .cell { padding-inline: 4px; }
 
-/* On a phone, the beads go in two rows and the names shrink, so that four phrases still fit. */
+/* On a phone, the beads go in two rows and the names shrink, so that every phrase fits. */
 @media (width < 700px) {
-  .board { --bead-columns: 4; --bead-size: 9px; --bead-gap: 2px; }
+  .board { --bead-size: 9px; --bead-gap: 2px; }
+  .board :global(.beads) { flex-direction: column; }
   .board :global(:is(td, th)) { padding: 2px 1px; font-size: 0.85rem; }
   .board :global(.portrait) { display: none; }
   .board :global(.nameplate small) { max-width: 4.4rem; font-size: 0.72rem; white-space: normal; }
   .board :global(.tag) { display: block; margin: 0; }
   .cell { align-content: center; min-height: 3.6rem; padding: 3px 4px 1px; }
   .cell small { font-size: 0.68rem; line-height: 1.1; }
+}
+
+@media (width < 480px) {
+  .crowded { --bead-size: 8px; }
+  .crowded :global(:is(td, th)) { font-size: 0.78rem; }
+  .crowded :global(.nameplate) { white-space: normal; }
+  .crowded .cell { min-width: 46px; padding-inline: 2px; }
+  .crowded .cell small { font-size: 0.64rem; }
 }

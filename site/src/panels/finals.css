@@ -1,4 +1,5 @@
 p { margin: 0; }
+button { white-space: normal; }
 
 .tally { color: var(--right); font-size: 1.3rem; font-variant-numeric: tabular-nums; }
 .tally span { color: var(--wrong); }

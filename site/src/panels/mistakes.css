@@ -15,5 +15,5 @@ li p { margin: 0; color: var(--muted-foreground); font-size: 0.9rem; }
 
 strong::before { content: "◆ "; color: var(--wrong); }
 
-.carriers { display: flex; padding-inline-start: 0.5rem; }
+.carriers { display: flex; flex-wrap: wrap; padding-inline-start: 0.5rem; }
 .carriers :global(.portrait) { margin-inline-start: -0.5rem; border: 2px solid var(--wrong); }

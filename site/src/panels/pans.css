@@ -1,6 +1,10 @@
 .pan, .tuning, .upkeep { display: flex; align-items: center; gap: 0.5rem; }
 .pan, .tuning { color: var(--muted-foreground); font-size: 0.88rem; }
 
+/* The words go under their picture wherever there's no room beside it. */
+.pan, .tuning { flex-wrap: wrap; row-gap: 0; }
+.pan, .tuning, .muted { white-space: normal; }
+
 .gauge { width: 4.5rem; height: 6px; border-radius: 3px; background: var(--accent); }
 
 .gauge i {

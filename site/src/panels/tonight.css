@@ -35,4 +35,5 @@ li {
   line-height: 1.25;
 }
 
-.buttons { display: grid; grid-template-columns: auto 1fr; gap: 0.5rem; }
+.buttons { display: flex; flex-wrap: wrap; gap: 0.5rem; }
+.buttons :last-child { flex: auto; }
