@@ -12,18 +12,6 @@ It's written in Stet, whose web pages are experimental. It has been tried only i
     stet prove             # proves the claims
     stet release           # writes the site to site/dist
 
-## Questions for the owner
-
-The brief doesn't settle these, so each is left as it was built.
-
-- **Should power need all four parts?** Twelve tenors can earn all of it. Counting only three players
-  on each part would reward a balanced band.
-- **Should all of the crew be heard at a gig?** Only two phrases are played, so someone who knows
-  neither goes unheard. Playing them all would make the evening longer.
-- **Do saves that are edited by hand matter?** A changed score is believed. Cash that's set just under
-  a trillion is accepted, but the save is refused once the band has earned its way past that. The
-  page offers no way to get a refused save back.
-
 ## How to play
 
 - **Lessons.** Press a phrase that someone knows, and then a green cell to choose their pupil. Each
@@ -129,7 +117,8 @@ with nothing else but the iron. It records the output too, to check for clipping
 after Stop and Mute. It also stalls the page, slows its timers and interrupts the sound. Each phrase
 still has to be heard whole, though there may be a gap before it, and the result has to wait for the
 music. Its clock is simulated, so it wouldn't notice a device that takes over 120 ms to line up the
-first phrase, whose opening strokes then come late. Nobody has yet judged the sound by ear.
+first phrase, whose opening strokes then come late. On a machine that's slowed twenty times, a sound
+may be 10 ms late, which is accepted. Nobody has yet judged the sound by ear.
 
 **Each player needs an instrument of their own.** It's proved that no pan is ever in two players'
 hands, and that a player without one makes no sound, learns nothing and is in no plan.
@@ -143,8 +132,9 @@ lesson in its diary, a person listed twice, a shared pan, a plan for tonight tha
 have made, or a mark or a count that's out of range. It's proved that no move makes a game that's
 refused, except that cash and pans are limited to a trillion only on reading. The page then says so
 and starts a new band, and at the next move the old text is kept under the key "panyard.unread". That
-an accepted save can't break the page is only tested, by changing each kind of number in one. The
-check is no defense against cheating, since the diary isn't replayed and a score isn't judged again.
+an accepted save can't break the page is only tested, by changing each kind of number in one. Saves
+that are edited by hand don't matter, so the diary isn't replayed, a score isn't judged again, and the
+page offers no way to get a refused save back.
 
 ## Where the brief was silent
 
@@ -152,6 +142,8 @@ check is no defense against cheating, since the diary isn't replayed and a score
 - A phrase is taught as its melody, so that you can hear a mistake being copied. With the band, each
   pan plays its own part of that phrase, and a wrong beat bends that part by the same amount.
 - The "best teachers" are those with the most beats right, and then those who can take more pupils.
+- A gig plays only the first two phrases that its crew know, even if one of the crew goes unheard.
+- Power doesn't need all four parts. Twelve tenors can earn all of it, but lose on the other marks.
 - An unpitched iron keeps time when players play together. It belongs to no player and isn't judged.
 - Skipping or muting Panorama doesn't change the score. A tie shares the higher place and its prize.
 - The years go on for as long as you like. The tune grows to six phrases by the fifth, and the rivals
