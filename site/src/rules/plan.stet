@@ -188,6 +188,8 @@ pub proof fn leaves_room(band: Band, whole: Plan, part: Plan, lesson: Lesson) {
   require every other in part.lessons { whole.lessons.has(other) }
   claim part.allows(band, lesson)
 
+  // With this lesson too, its teacher has no more pupils than in the whole plan, where they all
+  // fit.
   pigeonhole(
     part.lessons_by(lesson.teacher) + [lesson],
     other => other,
@@ -200,7 +202,4 @@ pub proof fn leaves_room(band: Band, whole: Plan, part: Plan, lesson: Lesson) {
   }
 
   prove whole.lessons_by(lesson.teacher).size <= seats(band, lesson.teacher)
-  prove every other in part.lessons { can_share_an_evening(other, lesson) }
-  prove part.pupil_objection(band, lesson.pupil) is none
-  prove part.teacher_objection(band, lesson.teacher, lesson.phrase) is none
 }

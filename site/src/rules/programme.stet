@@ -244,6 +244,7 @@ fn all_lessons(band: Band, tune: Tune, plan: Plan) -> List<Cue> {
       if teachers[..done].has(lesson.teacher) { is_heard(lesson, cues) }
     }
 
+    // The cues so far are those of the teachers so far, in order.
     invariant billing(cues)
       == teachers[..done].flat_map(earlier => circle_billing(plan.lessons_by(earlier)))
 
