@@ -210,6 +210,9 @@ fn Game.regroup(edit self, take band: Band, goes_to_gig: Bool) {
 
 pub fn Game.add_lesson(edit self, lesson: Lesson) {
   claim changes_only_the_plan(old self, self) and @plan.crew == old @plan.crew
+  claim every other: Lesson {
+    other == lesson or is_kept(other, self) == is_kept(other, old self)
+  }
 
   if not @has_evenings_left() or not @tune().phrases.has(lesson.phrase) { return }
   @plan.add(@band, lesson)
@@ -218,6 +221,7 @@ pub fn Game.add_lesson(edit self, lesson: Lesson) {
 
 pub fn Game.cancel_lesson(edit self, pupil: Int) {
   claim changes_only_the_plan(old self, self) and @plan.crew == old @plan.crew
+  claim @set_aside == old @set_aside
   claim every lesson in old @plan.lessons {
     if lesson.pupil == pupil { not is_kept(lesson, self) }
   }

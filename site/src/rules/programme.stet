@@ -78,7 +78,7 @@ fn solo_cue(band: Band, tune: Tune, musician: Musician, phrase: Phrase) -> Cue {
 }
 
 pub fn solo(band: Band, tune: Tune, musician: Musician, phrases: [Phrase]) -> Programme {
-  claim result.cues.map(cue => cue.pass.phrase) == phrases
+  claim result.night == :tonight and result.cues.map(cue => cue.pass.phrase) == phrases
   claim every cue in result.cues {
     cue.occasion == :solo(musician) and is_played_alone(cue.pass, band, musician, tune)
   }
@@ -89,6 +89,7 @@ pub fn solo(band: Band, tune: Tune, musician: Musician, phrases: [Phrase]) -> Pr
 
 // The arranger plays the phrase as it should go, and then each player who has the mistake.
 pub fn comparison(band: Band, tune: Tune, mistake: Mistake) -> Programme {
+  claim result.night == :tonight
   claim result.cues.map(cue => cue.occasion)
     == [Occasion.solo(:arranger)]
       + mistake.carriers.filter(id => band.has_pan(id)).map(id => Occasion.solo(:player(id)))
@@ -131,7 +132,7 @@ pub fn run_through(band: Band, tune: Tune, tonight: Plan) -> Programme {
     cue.occasion == :run_through and is_played_together(cue.pass, band, yard, tune)
   }
 
-  claim every cue in result.cues { keeps_apart(cue, tonight) }
+  claim result.night == :tonight and every cue in result.cues { keeps_apart(cue, tonight) }
 
   cues = ensemble(band, tonight.in_yard(band), tune, :run_through)
   Programme { tune, band, cues, night: :tonight }
