@@ -17,6 +17,8 @@ It's written in Stet, whose web pages are experimental. It has been tried only i
 - **Lessons.** Press a phrase that someone knows, and then a green cell to choose their pupil. Each
   bead is a beat, and a pink diamond is a wrong one. "Suggest lessons" fills in the rest of the plan,
   but is deaf to mistakes.
+- **A sectional** mends mistakes, for $100 a place. Press a phrase in the drillmaster's row, and then
+  green cells, or press "Suggest a sectional".
 - **Gigs** pay, and take your best teachers away for the evening.
 - **Pans and Recruits** are where the money goes: new pans, tuning, chrome and up to twelve players.
 - **Start the evening** to hear each teacher call and each pupil answer, and then the yard run
@@ -29,6 +31,33 @@ has the button to start over.
 
 From 320 px up, the page never scrolls sideways. From 390 px up, the board shows every phrase whole,
 and below that it alone may scroll. That's tested in the narrowest window of each layout.
+
+On a screen under 1000 px, "Start the evening" stays at the foot of the window, and pressing it shows
+the picture. Planning never moves the board's rows. In the picture, everyone in a lesson wears a tag
+in their teacher's color that says who they're with. Arcs are drawn too, while all stand in one row.
+Miss Pearl has no pan at Panorama.
+
+## The drillmaster
+
+- He holds at most one sectional an evening, on one phrase, for up to six players. A player can have a
+  place only with a pan and a wrong beat in that phrase, and if they aren't teaching, learning or at
+  the gig. Once his phrase is pressed, a press on any other cell under it says why it isn't green.
+- A place costs $100, which leaves the tin when it's planned, so tonight's gig fee can't pay for it.
+  The money returns as soon as the place is canceled, set aside or lost with a pan.
+- Places are set aside, come back and are dropped just as lessons are (see below), in one order with
+  them. One comes back only if the tin can pay again, once any deal that called the gig off is settled.
+- He mends each player's first three wrong beats in that phrase, or only the first if their pan is
+  over 30 cents out as the evening starts. Nobody mishears him. They drill, and their pans wear, as in
+  a lesson on that phrase. Whoever copied a mistake earlier keeps it.
+- After the lessons and before the gig, the sectional plays its parts as the players came, he plays
+  the melody on his own tenor, and they play again as he left them. Skip treats that as one part.
+- He's pictured only on an evening that has a sectional, and only in the yard. So a press on his row
+  makes no sound. He's never judged.
+- "Suggest a sectional" picks the phrase and the free players that mend the most beats, with as many
+  places as the tin can pay for. A tie goes to the earlier phrase. Players are added with the most
+  beats mended first, and then in the board's order. If it plans nothing it says why, as it does when
+  a sectional is planned already. Places that are set aside don't count as planned.
+- "Suggest lessons" spends nothing, and leaves the sectional's players alone.
 
 ## While a gig is ticked
 
