@@ -23,13 +23,13 @@ const columns = [
   data_table.column("deals", "Spend", has_data: false),
 ]
 
-fn tuning_word(drift: Int) -> Text {
-  if drift <= furthest_in_tune_cents {
+fn tuning_word(pan: Pan) -> Text {
+  if pan.drift <= furthest_in_tune_cents {
     "sweet"
-  } else if drift <= worst_drift / 2 {
-    "drifting"
-  } else {
+  } else if pan.is_sour() {
     "sour"
+  } else {
+    "drifting"
   }
 }
 
@@ -79,9 +79,9 @@ view TuneAll() {
 }
 
 view Tuning(pan: Pan) {
-  <span class="tuning" data-state={tuning_word(pan.drift)}>
+  <span class="tuning" data-state={tuning_word(pan)}>
     <span class="gauge"><i style.width="{100 - 95 * pan.drift / worst_drift}%"></i></span>
-    "{tuning_word(pan.drift)}, {pan.drift} cents out"
+    "{tuning_word(pan)}, {pan.drift} cents out"
   </span>
 }
 

@@ -6,6 +6,7 @@ import ./tune { Phrase, Voice, phrase_count }
 
 pub const most_players = 12
 pub const worst_drift = 60
+pub const sour_cents = 30
 const seasons_that_help = 3
 const rainy_season_wear: Drift = 20
 
@@ -14,6 +15,8 @@ pub type Drift = Int where 0 <= it <= worst_drift
 
 // `number` is painted on the pan's skirt, and tells it from every other.
 pub data Pan { number: Int, voice: Voice, drift: Drift = 0, is_chromed: Bool = false }
+
+pub fn Pan.is_sour(self) -> Bool { @drift > sour_cents }
 
 // A chromed pan holds its tuning twice as well.
 pub fn Pan.knocked(self, cents: Drift) -> Pan {

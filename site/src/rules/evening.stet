@@ -1,7 +1,7 @@
 // One evening in the yard: what everyone learns, and the wear on their pans.
 import json { Json }
 import random
-import ./band { Band, Drift }
+import ./band { Band, Drift, Player }
 import ./memory { Beat, Memory, Slip, flawless }
 import ./plan { Lesson, Plan }
 import ./playing { Musician }
@@ -10,6 +10,8 @@ import ./tune { Phrase, beats_in_phrase }
 const private_lesson_bonus = 2
 const drift_for_each_percent = 10
 const phrases_drilled_alone = 3
+const beats_mended = 3
+const beats_mended_on_sour_pan = 1
 const yard_wear: Drift = 2
 const gig_wear: Drift = 8
 
@@ -31,12 +33,15 @@ pub fn Evening.new(seed: Int, number: Int, band: Band, plan: Plan) -> Evening {
   Evening { seed, number, band, plan }
 }
 
+// A place in the sectional doesn't count, since nothing is learned or misheard there.
 pub fn Evening.teaches(self, pupil: Int, phrase: Phrase) -> Bool {
-  @plan.lessons.any(lesson => lesson.pupil == pupil and lesson.phrase == phrase)
+  @plan.lessons.any(
+    lesson => lesson.pupil == pupil and lesson.phrase == phrase and not lesson.is_place()
+  )
 }
 
 pub fn shown_by(band: Band, teacher: Musician, phrase: Phrase) -> Memory {
-  // A player can show only what they remember themselves, and the arranger has it all right.
+  // A player can show only what they remember themselves, and the others have it all right.
   claim if teacher is :player(id) {
     result == band.players[id].memories[Int(phrase)]
   } else {
@@ -60,8 +65,38 @@ pub fn slip_percent(band: Band, lesson: Lesson) -> Int {
   band.players[lesson.pupil].person.ear.slip_percent + drift / drift_for_each_percent
 }
 
+// Whether this player's first three wrong beats have been put right, or just the first if their pan
+// is over 30 cents out, and the phrase is otherwise as it was.
+spec fn is_mended(player: Player, phrase: Phrase, now: Memory) -> Bool {
+  had = player.memory(phrase).beats
+  most = if player.pan is some(pan) and pan.drift > 30 { 1 } else { 3 }
+  now.beats.size == had.size and every at, beat in had {
+    now.beats[at]
+      == if had[..at].count(earlier => earlier != :right) < most { :right } else { beat }
+  }
+}
+
+// What a player knows once the drillmaster has been over a phrase with them.
+fn after_sectional(player: Player, phrase: Phrase) -> Memory {
+  claim is_mended(player, phrase, result)
+
+  is_sour = player.pan is some(pan) and pan.is_sour()
+  player.memory(phrase).mended(if is_sour { beats_mended_on_sour_pan } else { beats_mended })
+}
+
+// The beats that a place would put right, counting from 0.
+pub fn mended_by(band: Band, place: Lesson) -> List<Int> {
+  player = band.players[place.pupil]
+  (had, has) = (player.memory(place.phrase).beats, after_sectional(player, place.phrase).beats)
+  List.filled_by(had.size, at => at).filter(at => had[at] != has[at])
+}
+
 // What a pupil would know after this lesson if they misheard nothing.
 pub fn at_best(band: Band, lesson: Lesson, is_private: Bool) -> Memory {
+  if lesson.is_place() {
+    return after_sectional(band.players[lesson.pupil], lesson.phrase)
+  }
+
   shown = shown_by(band, lesson.teacher, lesson.phrase)
   band.players[lesson.pupil].memory(lesson.phrase)
     .taught(shown, attention(band, lesson, is_private), flawless.beats)
@@ -106,7 +141,17 @@ pub fn Evening.outcome(self, lesson: Lesson) -> Memory {
   }
 
   // A first lesson always teaches something, if the teacher has anything to show.
-  claim if known.is_empty() and not teachers.is_empty() { not result.beats.is_empty() }
+  claim if not lesson.is_place() and known.is_empty() and not teachers.is_empty() {
+    not result.beats.is_empty()
+  }
+
+  claim if lesson.is_place() {
+    is_mended(@band.players[lesson.pupil], lesson.phrase, result)
+  }
+
+  if lesson.is_place() {
+    return after_sectional(@band.players[lesson.pupil], lesson.phrase)
+  }
 
   is_private = @plan.lessons_by(lesson.teacher).size == 1
   shown = shown_by(@band, lesson.teacher, lesson.phrase)
@@ -136,6 +181,12 @@ fn Evening.memory_after(self, id: Int, phrase: Phrase) -> Memory {
   if @drills(id).has(phrase) { had.drilled() } else { had }
 }
 
+// Whether these have the same beats, except for any wrong ones that have turned right.
+spec fn is_no_worse(had: Memory, has: Memory) -> Bool {
+  has.beats.size == had.beats.size
+    and every at, beat in has.beats { beat == :right or beat == had.beats[at] }
+}
+
 pub fn Evening.band_after(self) -> Band {
   claim result.players.size == @band.players.size
 
@@ -147,7 +198,7 @@ pub fn Evening.band_after(self) -> Band {
       and result.players[id].pan?.is_chromed == player.pan?.is_chromed
   }
 
-  // Beats come only from a lesson in that very phrase, and each lesson has its outcome.
+  // Beats change only by a lesson or a place in that very phrase, and each has its outcome.
   claim every id, player in @band.players {
     every phrase: Phrase {
       result.players[id].memory(phrase).beats == player.memory(phrase).beats
@@ -157,6 +208,23 @@ pub fn Evening.band_after(self) -> Band {
 
   claim every lesson in @plan.lessons {
     result.players[lesson.pupil].memory(lesson.phrase) == @outcome(lesson)
+  }
+
+  claim every lesson in @plan.lessons {
+    if lesson.teacher == :drillmaster {
+      is_mended(
+        @band.players[lesson.pupil],
+        lesson.phrase,
+        result.players[lesson.pupil].memory(lesson.phrase),
+      )
+    }
+  }
+
+  // Without a lesson in a phrase, nobody gains or loses a beat of it, or comes by a mistake.
+  claim every id, player in @band.players {
+    every phrase: Phrase {
+      @teaches(id, phrase) or is_no_worse(player.memory(phrase), result.players[id].memory(phrase))
+    }
   }
 
   // A mistake is one that somebody already had on that beat, or began in a lesson tonight.

@@ -1,5 +1,5 @@
 import ./examples { band_knowing, knowing, remember }
-import ./plan { rebuilt }
+import ./plan { place, rebuilt }
 
 fn lesson(teacher: Int, pupil: Int) -> Lesson {
   Lesson { teacher: :player(teacher), pupil, phrase: :intro }
@@ -60,4 +60,25 @@ test "the road to a gig is harder on a pan than the yard is" {
   tonight = evening(band_knowing(["...."]), [0], [])
   expect tonight.in_yard() == [1, 2, 3]
   expect tonight.band_after().players.filter_map(player => player.pan?.drift) == [30, 12, 40, 18]
+}
+
+test "a sectional mends three beats, or one on a pan that's over 30 cents out, and only for its own" {
+  var band = band_knowing(["+.++.+", "+.++.+", "+.++.+", "+.++.+"])
+  band = band.after_playing(band.players.map(player => player.memories), [8, 21, 0, 0, 0, 0])
+  expect band.pan(0)?.drift == 30 and band.pan(1)?.drift == 31
+  expect [0, 1].map(id => mended_by(band, place(id, :intro))) == [[0, 2, 3], [0]]
+  after = evening(band, [], [place(0, :intro), place(1, :intro)]).band_after()
+  expect after.players[..3].map(player => player.memory(:intro))
+    == [knowing(".....+"), knowing("..++.+"), knowing("+.++.+")]
+}
+
+test "a player in the sectional drills, and wears their pan, as in a lesson" {
+  var band = Band()
+  for phrase in [Phrase.intro, :verse, :chorus, :jam] {
+    remember(edit band, 1, phrase, Memory { ..knowing("+"), grip: :shaky })
+  }
+
+  after = evening(band, [], [place(1, :jam)]).band_after()
+  expect after.players[1].memories[..4].map(memory => Int(memory.grip)) == [1, 0, 0, 1]
+  expect after.pan(1)?.drift == 12
 }

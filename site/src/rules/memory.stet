@@ -92,6 +92,23 @@ pub fn Memory.taught(self, teacher: Memory, attention: Int, as_heard: [Beat]) ->
   Memory { beats, grip: if @is_started() { @grip.firmer() } else { :shaky } }
 }
 
+// The first few wrong beats are put right, and the phrase is drilled.
+pub fn Memory.mended(self, most: Int) -> Memory {
+  claim result.beats.size == @beats.size
+  claim every at, beat in @beats {
+    result.beats[at]
+      == if @beats[..at].count(earlier => earlier != :right) < most { :right } else { beat }
+  }
+
+  var beats = List<Beat>(), left = most
+  for beat in @beats {
+    beats.push(if left > 0 { :right } else { beat })
+    if beat != :right { left -= 1 }
+  }
+
+  Memory { ..self, beats }.drilled()
+}
+
 // `slips` are the mistakes that weren't there before.
 pub data Progress { gained: Int, mended: Int = 0, slips: List<Slip> = [] }
 

@@ -46,3 +46,10 @@ test "two players who made the same slip don't notice it in each other" {
 }
 
 expect Memory {}.drilled() == Memory {}
+
+test "mending puts the first few wrong beats right, drills the phrase, and adds no beat" {
+  had = Memory { beats: [sharp, :right, flat, sharp, flat] }
+  expect had.mended(3) == Memory { beats: [:right, :right, :right, :right, flat], grip: :settling }
+  expect had.mended(1).beats == [:right, :right, flat, sharp, flat]
+  expect Memory { beats: [:right, sharp] }.mended(3).beats == [:right, :right]
+}

@@ -32,3 +32,6 @@ pub Person is Json
 
 // The arranger makes up the tune and is the first to teach it. She doesn't play in the band.
 pub const arranger_name = "Miss Pearl"
+
+// The drillmaster is hired by the evening, to mend mistakes. He doesn't play in the band either.
+pub const drillmaster_name = "Drillmaster"

@@ -1,11 +1,20 @@
 // Who does what on one evening.
 import json { Json }
 import ./band { Band }
-import ./people { arranger_name }
+import ./people { arranger_name, drillmaster_name }
 import ./playing { Musician }
 import ./tune { Phrase }
 
+pub const places_in_sectional = 6
+
+// A place in the sectional is planned as a lesson whose teacher is the drillmaster.
 pub data Lesson { teacher: Musician, pupil: Int, phrase: Phrase }
+
+pub fn place(pupil: Int, phrase: Phrase) -> Lesson {
+  Lesson { teacher: :drillmaster, pupil, phrase }
+}
+
+pub fn Lesson.is_place(self) -> Bool { @teacher == :drillmaster }
 
 pub fn Lesson.involves(self, id: Int) -> Bool { @pupil == id or @teacher == :player(id) }
 
@@ -51,15 +60,27 @@ pub table Objection | reason: Str {
   learning          | "is already in a lesson"
   teaching          | "is already teaching"
   full              | "has no room for another pupil"
+  in_sectional      | "is in the sectional"
+  nothing_to_mend   | "has no wrong beat in that phrase"
+  other_sectional   | "is holding tonight's sectional on another phrase"
+  sectional_full    | "has filled all six places"
 }
 
 pub fn name_of(band: Band, musician: Musician) -> Text {
-  if musician is :player(id) { band.name(id) } else { arranger_name }
+  match musician {
+    :arranger => arranger_name
+    :player(id) => band.name(id)
+    :drillmaster => drillmaster_name
+  }
 }
 
 // The arranger takes one pupil an evening, so most of the band has to learn from each other.
 pub fn seats(band: Band, teacher: Musician) -> Int {
-  if teacher is :player(id) { band.players[id].person.seats } else { 1 }
+  match teacher {
+    :arranger => 1
+    :player(id) => band.players[id].person.seats
+    :drillmaster => places_in_sectional
+  }
 }
 
 fn can_teach(band: Band, teacher: Musician, phrase: Phrase) -> Bool {
@@ -67,9 +88,13 @@ fn can_teach(band: Band, teacher: Musician, phrase: Phrase) -> Bool {
   band.has_pan(id) and band.players[id].memory(phrase).is_started()
 }
 
-// Whether its players have pans, and its teacher has something to teach.
+fn Lesson.has_nothing_to_mend(self, band: Band) -> Bool {
+  @is_place() and band.players[@pupil].memory(@phrase).beats.all(beat => beat == :right)
+}
+
+// Whether its players have pans, and its teacher has something to teach or to mend.
 pub fn Lesson.fits(self, band: Band) -> Bool {
-  band.has_pan(@pupil) and can_teach(band, @teacher, @phrase)
+  band.has_pan(@pupil) and can_teach(band, @teacher, @phrase) and not @has_nothing_to_mend(band)
 }
 
 // Whether everyone in the plan has a pan, and every teacher has something to teach.
@@ -77,9 +102,10 @@ pub fn Plan.fits(self, band: Band) -> Bool {
   @crew.all(id => band.has_pan(id)) and @lessons.all(lesson => lesson.fits(band))
 }
 
-// Whether the arranger has one pupil at most, and no player has more than they can take.
+// Whether the arranger has one pupil at most, and nobody else has more than they can take.
 pub fn Plan.has_seats_for_all(self, band: Band) -> Bool {
   @lessons.count(lesson => lesson.teacher == :arranger) <= 1
+    and @lessons.count(lesson => lesson.teacher == :drillmaster) <= places_in_sectional
     and band.ids().all(
       id => @lessons.count(lesson => lesson.teacher == :player(id)) <= band.players[id].person.seats
     )
@@ -102,20 +128,32 @@ pub fn Plan.lessons_by(self, teacher: Musician) -> List<Lesson> {
   @lessons.filter(lesson => lesson.teacher == teacher)
 }
 
+pub fn Plan.places(self) -> List<Lesson> { @lessons_by(:drillmaster) }
+
+pub fn Plan.has_sectional(self) -> Bool { not @places().is_empty() }
+
+// Why this player can't teach or learn, if they're somebody's pupil already.
+fn Plan.as_pupil(self, id: Int) -> Objection? {
+  if (try @lesson_for(id)).is_place() { :in_sectional } else { :learning }
+}
+
 // Why this musician can't take one more pupil for this phrase.
 pub fn Plan.teacher_objection(self, band: Band, teacher: Musician, phrase: Phrase) -> Objection? {
   if teacher is :player(id) {
     if not band.has_pan(id) { return :no_pan }
     if not can_teach(band, teacher, phrase) { return :nothing_to_teach }
     if @crew.has(id) { return :at_gig }
-    if @lessons.any(lesson => lesson.pupil == id) { return :learning }
+    if @as_pupil(id) is some(objection) { return objection }
   }
 
   if @lessons.any(lesson => lesson.teacher == teacher and lesson.phrase != phrase) {
-    return :teaching
+    return if teacher == :drillmaster { :other_sectional } else { :teaching }
   }
 
-  if @lessons_by(teacher).size >= seats(band, teacher) { return :full }
+  if @lessons_by(teacher).size >= seats(band, teacher) {
+    return if teacher == :drillmaster { :sectional_full } else { :full }
+  }
+
   none
 }
 
@@ -123,15 +161,21 @@ pub fn Plan.teacher_objection(self, band: Band, teacher: Musician, phrase: Phras
 pub fn Plan.pupil_objection(self, band: Band, pupil: Int) -> Objection? {
   if not band.has_pan(pupil) { return :no_pan }
   if @crew.has(pupil) { return :at_gig }
-  if @lessons.any(lesson => lesson.pupil == pupil) { return :learning }
+  if @as_pupil(pupil) is some(objection) { return objection }
   if @lessons.any(lesson => lesson.teacher == :player(pupil)) { return :teaching }
   none
+}
+
+// Why this lesson's pupil can't take it, even if its teacher has room.
+pub fn Plan.objection_to(self, band: Band, lesson: Lesson) -> Objection? {
+  if @pupil_objection(band, lesson.pupil) is some(objection) { return objection }
+  if lesson.has_nothing_to_mend(band) { :nothing_to_mend } else { none }
 }
 
 pub fn Plan.allows(self, band: Band, lesson: Lesson) -> Bool {
   lesson.teacher != :player(lesson.pupil)
     and @teacher_objection(band, lesson.teacher, lesson.phrase) is none
-    and @pupil_objection(band, lesson.pupil) is none
+    and @objection_to(band, lesson) is none
 }
 
 // A lesson that isn't allowed is left out.
@@ -179,6 +223,21 @@ pub proof fn everyone_has_one_place_and_a_pan(plan: Plan, band: Band, lesson: Le
   }
 
   claim every id in plan.crew { band.players[id].pan is not none }
+}
+
+// A player with a place does nothing else that evening, and there's one sectional, of six at most.
+pub proof fn a_sectional_stands_apart(plan: Plan, band: Band, id: Int, phrase: Phrase) {
+  require plan.fits(band) and plan.has_seats_for_all(band)
+  require plan.lessons.has(Lesson { teacher: :drillmaster, pupil: id, phrase })
+  claim not plan.crew.has(id) and band.players[id].pan is not none
+  claim any beat in band.players[id].memory(phrase).beats { beat is :wrong(_) }
+  claim every lesson in plan.lessons {
+    lesson.teacher != :player(id)
+      and (lesson.pupil != id or lesson.teacher == :drillmaster)
+      and (lesson.teacher != :drillmaster or lesson.phrase == phrase)
+  }
+
+  claim plan.lessons.count(lesson => lesson.teacher == :drillmaster) <= 6
 }
 
 // Some of a plan's lessons always leave room for another of them.

@@ -38,3 +38,34 @@ test "a gig ends the lessons of those who go, and leaves the rest" {
   expect rebuilt(band, [0], lessons).lessons == [from_arranger(1)]
   expect rebuilt(band, [1, 3], lessons).lessons == [lesson(0, 2)]
 }
+
+test "a place takes a pan, a wrong beat in that phrase, and a player who's free" {
+  band = band_knowing(["+", "+", "+", "+", "+"])
+  plan = rebuilt(band, [3], [lesson(0, 1)])
+  reasons = band.ids().map(id => plan.objection_to(band, place(id, :intro))?.name else "free")
+  expect reasons == ["teaching", "learning", "free", "at_gig", "no_pan", "no_pan"]
+  expect plan.objection_to(band, place(2, :verse)) == :nothing_to_mend
+  expect plan.objection_to(band_knowing(["+", "", "...."]), place(2, :intro)) == :nothing_to_mend
+}
+
+test "a sectional has one phrase and six places, and its players neither teach nor learn" {
+  var band = band_knowing(["+", "+", "+", "+", "+", "+"])
+  band.welcome(:ravi)
+  for id in 4..7 { band.give_new_pan(id, :tenor) }
+  for phrase in [Phrase.intro, :verse] {
+    remember(edit band, 6, phrase, band.players[0].memory(:intro))
+  }
+
+  var plan = Plan()
+  for wanted in [place(0, :intro), place(6, :verse), lesson(0, 1), from_arranger(0)] {
+    plan.add(band, wanted)
+  }
+
+  expect plan.lessons == [place(0, :intro)]
+  expect plan.teacher_objection(band, :drillmaster, :verse) == :other_sectional
+  expect plan.teacher_objection(band, :player(0), :intro) == :in_sectional
+  expect plan.pupil_objection(band, 0) == :in_sectional
+  for id in band.ids() { plan.add(band, place(id, :intro)) }
+  expect plan.places().map(held => held.pupil) == [0, 1, 2, 3, 4, 5]
+  expect plan.teacher_objection(band, :drillmaster, :intro) == :sectional_full
+}

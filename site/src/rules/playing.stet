@@ -5,10 +5,11 @@ import ./band { Band, Pan, Player }
 import ./memory { Beat, Memory, flawless }
 import ./tune { Note, Phrase, Tune, Voice }
 
-pub type Musician = arranger | player(Int)
+pub type Musician = arranger | player(Int) | drillmaster
 
 pub Musician is Json
 
+// Those who belong to the yard, which the drillmaster doesn't.
 pub fn musicians(band: Band) -> List<Musician> {
   claim result.size == band.players.size + 1 and result[0] == :arranger
   claim every id in 0..band.players.size {
