@@ -8,7 +8,7 @@ import ./judges { judge, mark, tally }
 import ./memory { Memory }
 import ./panorama { Entry, Verdict }
 import ./people { Person }
-import ./plan { Lesson, Plan, leaves_room, rebuilt }
+import ./plan { Lesson, Plan, costs_no_more, leaves_room, rebuilt }
 import ./playing { Pass, is_played_together, performance }
 import ./shop { Deal }
 import ./tune { Phrase, Tune }
@@ -32,7 +32,8 @@ fn season_seed(seed: u32, year: Int) -> Int { (Int(seed) * 1000) +% year }
 
 // `plan` is for the coming evening, `diary` has this season's evenings so far, and `verdicts` has
 // one for each Panorama that's been played. `set_aside` has the lessons that tonight's gig has
-// canceled, earliest first, and `dropped` the pupils of any that can't come back.
+// canceled, places and all, earliest first. `dropped` has the pupils of any lessons that can't come
+// back, and `dropped_places` those of any places. The plan has been paid for out of `cash`.
 pub type Game {
   pub readonly seed: u32,
   pub readonly year: Int = 1,
@@ -44,6 +45,7 @@ pub type Game {
   pub readonly verdicts: List<Verdict> = [],
   pub readonly set_aside: List<Lesson> = [],
   pub readonly dropped: List<Int> = [],
+  pub readonly dropped_places: List<Int> = [],
 }
   claim @cash >= 0
   claim @year >= 1
@@ -121,18 +123,41 @@ pub fn Game.is_gig_booked(self) -> Bool { not @plan.crew.is_empty() }
 
 pub fn Game.tonights_gig(self) -> Gig? { @gig_on(@diary.size) }
 
+pub fn Game.can_pay_for(self, lesson: Lesson) -> Bool { lesson.price() <= @cash }
+
+// Whether tonight's plan has room for this lesson, and the tin has its price.
+pub fn Game.allows(self, lesson: Lesson) -> Bool {
+  @plan.allows(@band, lesson) and @can_pay_for(lesson)
+}
+
+// What the tin would have if no place were planned. So while this stays the same, each place that's
+// planned has taken $100 from the tin, and no other has taken anything.
+spec fn funds(game: Game) -> Int {
+  game.cash + 100 * game.plan.lessons.count(lesson => lesson.teacher == :drillmaster)
+}
+
 spec fn changes_only_the_plan(before: Game, after: Game) -> Bool {
-  identical(after, Game {
+  funds(after) == funds(before) and identical(after, Game {
     ..before,
+    cash: after.cash,
     plan: after.plan,
     set_aside: after.set_aside,
     dropped: after.dropped,
+    dropped_places: after.dropped_places,
   })
 }
 
 // Whether this lesson is planned or set aside.
 spec fn is_kept(lesson: Lesson, game: Game) -> Bool {
   game.plan.lessons.has(lesson) or game.set_aside.has(lesson)
+}
+
+spec fn is_named_as_dropped(lesson: Lesson, game: Game) -> Bool {
+  if lesson.is_place() {
+    game.dropped_places.has(lesson.pupil)
+  } else {
+    game.dropped.has(lesson.pupil)
+  }
 }
 
 // No lesson appears from nowhere. One is lost only with a pan, or if the gig is off and it couldn't
@@ -142,9 +167,8 @@ spec fn keeps_the_lessons(before: Game, after: Game) -> Bool {
     if is_kept(lesson, after) {
       is_kept(lesson, before)
     } else if is_kept(lesson, before) {
-      (not lesson.fits(after.band)
-          or (not after.is_gig_booked() and not after.plan.allows(after.band, lesson)))
-        and (not before.set_aside.has(lesson) or after.dropped.has(lesson.pupil))
+      (not lesson.fits(after.band) or (not after.is_gig_booked() and not after.allows(lesson)))
+        and (not before.set_aside.has(lesson) or is_named_as_dropped(lesson, after))
     }
   }
 }
@@ -156,7 +180,8 @@ pub fn Game.set_gig_booked(edit self, is_booked: Bool) {
   @regroup(copy @band, is_booked)
 }
 
-// Ticking a gig and unticking it leaves the same lessons. This is here only to be proved.
+// Ticking a gig and unticking it leaves the same lessons, places and tin. This is here only to be
+// proved.
 pub fn trying_a_gig_costs_nothing(before: Game) -> ProofOnly<Bool> {
   require not before.is_gig_booked()
   claim result
@@ -166,7 +191,7 @@ pub fn trying_a_gig_costs_nothing(before: Game) -> ProofOnly<Bool> {
   after.set_gig_booked(false)
   prove every lesson in after.plan.lessons { before.plan.lessons.has(lesson) }
   prove every lesson in before.plan.lessons {
-    after.plan.lessons.has(lesson) or not after.plan.allows(before.band, lesson)
+    after.plan.lessons.has(lesson) or not after.allows(lesson)
   }
 
   prove every lesson in before.plan.lessons { after.plan.lessons.has(lesson) } by {
@@ -175,8 +200,10 @@ pub fn trying_a_gig_costs_nothing(before: Game) -> ProofOnly<Bool> {
     }
   }
 
+  proof costs_no_more(before.plan, after.plan)
+  proof costs_no_more(after.plan, before.plan)
   proof_only(
-    every lesson: Lesson {
+    after.cash == before.cash and every lesson: Lesson {
       after.plan.lessons.has(lesson) == before.plan.lessons.has(lesson)
     }
   )
@@ -189,20 +216,26 @@ fn Game.regroup(edit self, take band: Band, goes_to_gig: Bool) {
     player.seasons < @year and not @hopefuls.has(player.person)
   }
 
-  claim keeps_the_lessons(old self, self)
+  claim keeps_the_lessons(old self, self) and funds(self) == funds(old self)
 
   crew: List<Int> = if goes_to_gig and @tonights_gig() is some(gig) { gig.crew(band) } else { [] }
 
   // Lessons come back after those that were planned meanwhile, and under the same rules.
   returning: List<Lesson> = if crew.is_empty() { @set_aside } else { [] }
-  plan = rebuilt(band, crew, @plan.lessons + returning)
+  budget = @cash + @plan.cost()
+  plan = rebuilt(band, crew, @plan.lessons + returning, budget: budget)
   waiting = (@set_aside + @plan.lessons).filter(
     lesson => not crew.is_empty() and lesson.fits(band) and not plan.lessons.has(lesson)
   )
   lost = @set_aside.filter(lesson => not plan.lessons.has(lesson) and not waiting.has(lesson))
-  if not crew.is_empty() and not @is_gig_booked() { @dropped = [] }
-  @dropped += lost.map(lesson => lesson.pupil)
-  prove every lesson in lost { @dropped.has(lesson.pupil) }
+  if not crew.is_empty() and not @is_gig_booked() { (@dropped, @dropped_places) = ([], []) }
+  @dropped += lost.filter(lesson => not lesson.is_place()).map(lesson => lesson.pupil)
+  @dropped_places += lost.filter(lesson => lesson.is_place()).map(lesson => lesson.pupil)
+  prove every lesson in lost {
+    if lesson.is_place() { @dropped_places.has(lesson.pupil) } else { @dropped.has(lesson.pupil) }
+  }
+
+  @cash = budget - plan.cost()
   @set_aside = waiting
   @plan = plan
   @band = band
@@ -214,7 +247,11 @@ pub fn Game.add_lesson(edit self, lesson: Lesson) {
     other == lesson or is_kept(other, self) == is_kept(other, old self)
   }
 
-  if not @has_evenings_left() or not @tune().phrases.has(lesson.phrase) { return }
+  if not @has_evenings_left() or not @tune().phrases.has(lesson.phrase) or not @allows(lesson) {
+    return
+  }
+
+  @cash -= lesson.price()
   @plan.add(@band, lesson)
   @set_aside = @set_aside.filter(waiting => not @plan.lessons.has(waiting))
 }
@@ -226,7 +263,14 @@ pub fn Game.cancel_lesson(edit self, pupil: Int) {
     if lesson.pupil == pupil { not is_kept(lesson, self) }
   }
 
-  @plan = rebuilt(@band, @plan.crew, @plan.lessons.filter(lesson => lesson.pupil != pupil))
+  budget = @cash + @plan.cost()
+  @plan = rebuilt(
+    @band,
+    @plan.crew,
+    @plan.lessons.filter(lesson => lesson.pupil != pupil),
+    budget: budget,
+  )
+  @cash = budget - @plan.cost()
 }
 
 pub fn Game.tonights_fee(self) -> Int {
@@ -266,6 +310,7 @@ pub fn Game.hold_evening(edit self) {
       and @plan.lessons.is_empty()
       and @set_aside.is_empty()
       and @dropped.is_empty()
+      and @dropped_places.is_empty()
   }
 
   if not @has_evenings_left() { return }
@@ -274,6 +319,7 @@ pub fn Game.hold_evening(edit self) {
   @plan = Plan()
   @set_aside = []
   @dropped = []
+  @dropped_places = []
   @band = evening.band_after()
   @diary.push(evening)
 }
@@ -328,7 +374,7 @@ pub fn Game.make_deal(edit self, deal: Deal) {
   claim keeps_the_booking(old self, self) and keeps_the_lessons(old self, self)
   claim if (old self).is_judged() { identical(self, old self) }
   claim if (old self).price(deal) is some(price) and price <= old @cash {
-    @cash == old @cash - price and is_delivered(deal, @band)
+    funds(self) == funds(old self) - price and is_delivered(deal, @band)
   } else {
     identical(self, old self)
   }
@@ -338,12 +384,15 @@ pub fn Game.make_deal(edit self, deal: Deal) {
   var band = copy @band
   shop.carry_out(edit band, deal)
   @hopefuls.retain(person => deal != :recruit(person))
-  @regroup(band, @is_gig_booked())
+
+  // The deal is settled first, since places that come back are paid for out of what it leaves.
   @cash -= price
+  @regroup(band, @is_gig_booked())
 }
 
 pub fn Game.swap_pans(edit self, one: Int, other: Int) {
-  claim knows_the_same(old @band, @band) and is_same_night(old self, self) and @cash == old @cash
+  claim knows_the_same(old @band, @band) and is_same_night(old self, self)
+  claim funds(self) == funds(old self)
   claim keeps_the_booking(old self, self) and keeps_the_lessons(old self, self)
   claim if (old self).is_judged() { identical(self, old self) }
 
@@ -431,5 +480,6 @@ pub fn Game.begin_next_year(edit self) {
     verdicts: @verdicts,
     set_aside: [],
     dropped: [],
+    dropped_places: [],
   }
 }

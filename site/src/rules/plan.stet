@@ -6,6 +6,7 @@ import ./playing { Musician }
 import ./tune { Phrase }
 
 pub const places_in_sectional = 6
+pub const place_price = 100
 
 // A place in the sectional is planned as a lesson whose teacher is the drillmaster.
 pub data Lesson { teacher: Musician, pupil: Int, phrase: Phrase }
@@ -15,6 +16,10 @@ pub fn place(pupil: Int, phrase: Phrase) -> Lesson {
 }
 
 pub fn Lesson.is_place(self) -> Bool { @teacher == :drillmaster }
+
+pub fn Lesson.price(self) -> Int {
+  if @is_place() { place_price } else { 0 }
+}
 
 pub fn Lesson.involves(self, id: Int) -> Bool { @pupil == id or @teacher == :player(id) }
 
@@ -132,6 +137,12 @@ pub fn Plan.places(self) -> List<Lesson> { @lessons_by(:drillmaster) }
 
 pub fn Plan.has_sectional(self) -> Bool { not @places().is_empty() }
 
+pub fn Plan.cost(self) -> Int {
+  claim result == 100 * @lessons.count(lesson => lesson.teacher == :drillmaster)
+
+  place_price * @places().size
+}
+
 // Why this player can't teach or learn, if they're somebody's pupil already.
 fn Plan.as_pupil(self, id: Int) -> Objection? {
   if (try @lesson_for(id)).is_place() { :in_sectional } else { :learning }
@@ -183,6 +194,8 @@ pub fn Plan.add(edit self, band: Band, lesson: Lesson) {
   claim @crew == old @crew
   claim @lessons
     == if (old self).allows(band, lesson) { old @lessons + [lesson] } else { old @lessons }
+  claim @cost()
+    == (old self).cost() + if (old self).allows(band, lesson) { lesson.price() } else { 0 }
   claim if (old self).fits(band) { @fits(band) }
   claim if (old self).has_seats_for_all(band) { @has_seats_for_all(band) }
 
@@ -197,19 +210,24 @@ pub fn Plan.add(edit self, band: Band, lesson: Lesson) {
   }
 }
 
-// The plan with this crew, and whichever of these lessons are still possible.
-pub fn rebuilt(band: Band, crew: [Int], lessons: [Lesson]) -> Plan {
-  require crew.all(id => band.has_pan(id))
+// The plan with this crew, and whichever of these lessons are still possible and within the budget.
+pub fn rebuilt(band: Band, crew: [Int], lessons: [Lesson], budget: Int = 0) -> Plan {
+  require crew.all(id => band.has_pan(id)) and budget >= 0
+  claim result.cost() <= budget
   claim result.crew == crew and result.fits(band) and result.has_seats_for_all(band)
   claim every lesson in result.lessons { lessons.has(lesson) }
 
   // A lesson is left out only if it couldn't be added by hand.
   claim every lesson in lessons {
-    result.lessons.has(lesson) or not result.allows(band, lesson)
+    result.lessons.has(lesson)
+      or not result.allows(band, lesson)
+      or result.cost() + lesson.price() > budget
   }
 
   var plan = Plan(crew: crew)
-  for lesson in lessons { plan.add(band, lesson) }
+  for lesson in lessons {
+    if plan.cost() + lesson.price() <= budget { plan.add(band, lesson) }
+  }
 
   plan
 }
@@ -246,6 +264,7 @@ pub proof fn leaves_room(band: Band, whole: Plan, part: Plan, lesson: Lesson) {
   require part.crew.is_empty() and not part.lessons.has(lesson)
   require every other in part.lessons { whole.lessons.has(other) }
   claim part.allows(band, lesson)
+  claim if lesson.is_place() { part.cost() + lesson.price() <= whole.cost() }
 
   // With this lesson too, its teacher has no more pupils than in the whole plan, where they all
   // fit.
@@ -261,4 +280,12 @@ pub proof fn leaves_room(band: Band, whole: Plan, part: Plan, lesson: Lesson) {
   }
 
   prove whole.lessons_by(lesson.teacher).size <= seats(band, lesson.teacher)
+}
+
+// Some of a plan's lessons never cost more than all of them.
+pub proof fn costs_no_more(whole: Plan, part: Plan) {
+  require every lesson in part.lessons { whole.lessons.has(lesson) }
+  claim part.cost() <= whole.cost()
+
+  pigeonhole(part.places(), lesson => lesson, whole.places())
 }

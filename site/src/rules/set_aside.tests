@@ -1,8 +1,9 @@
-// What becomes of the lessons that a gig cancels.
+// What becomes of the lessons and places that a gig cancels.
 import json
 import ./advice
 import ./game { Game, read_save }
-import ./plan { Lesson, rebuilt }
+import ./shop { Deal }
+import ./plan { Lesson, place, rebuilt }
 
 fn hold_until_gig(edit game: Game) {
   loop {
@@ -23,29 +24,67 @@ fn gig_night(number: Int) -> Game {
 
 type Id = Int where 0 <= it < 6
 
-// `teach` adds one of the lessons that are open, and `teach_again` one that's set aside.
-type Step = toggle | teach(u8) | teach_again(u8) | cancel(Id) | swap(Id, Id) | sell(Id) | evening
+// `teach` adds one of the lessons that are open, `teach_again` one that's set aside, and `mend`
+// tries for a place for someone who has a wrong beat.
+type Step =
+  | toggle
+  | teach(u8)
+  | teach_again(u8)
+  | mend(u8)
+  | cancel(Id)
+  | swap(Id, Id)
+  | sell(Id)
+  | chrome(Id)
+  | evening
 
 // The rules, followed one event at a time.
-data Model { planned: List<Lesson>, aside: List<Lesson> = [], dropped: List<Int> = [] }
+data Model {
+  cash: Int,
+  planned: List<Lesson>,
+  aside: List<Lesson> = [],
+  dropped: List<Lesson> = [],
+}
 
 fn Model.add(edit self, game: Game, lesson: Lesson) {
-  if not rebuilt(game.band, game.plan.crew, @planned).allows(game.band, lesson) { return }
+  if not rebuilt(game.band, game.plan.crew, @planned, budget: 600).allows(game.band, lesson) {
+    return
+  }
+
+  if lesson.teacher == :drillmaster {
+    if @cash < 100 { return }
+    @cash -= 100
+  }
+
   @planned.push(lesson)
   @aside.retain(other => other != lesson)
+}
+
+fn Model.remove(edit self, is_gone: fn(Lesson) -> Bool) {
+  @cash += 100 * @planned.count(lesson => is_gone(lesson) and lesson.teacher == :drillmaster)
+  @planned.retain(lesson => not is_gone(lesson))
+}
+
+fn Model.expect_to_match(self, game: Game) {
+  expect game.plan.lessons == @planned and game.set_aside == @aside and game.cash == @cash
+  for (named, is_place) in [(game.dropped, false), (game.dropped_places, true)] {
+    lost = @dropped.filter(lesson => (lesson.teacher == :drillmaster) == is_place)
+    expect named.sorted() == lost.map(lesson => lesson.pupil).sorted()
+  }
+
+  expect read_save(json.encode(game)) == game
 }
 
 fn Model.follow_band_and_crew(edit self, game: Game) {
   for id in game.band.ids() {
     if game.band.has_pan(id) { continue }
-    @planned.retain(lesson => not lesson.involves(id))
-    @dropped += @aside.filter(lesson => lesson.involves(id)).map(lesson => lesson.pupil)
+    @remove(lesson => lesson.involves(id))
+    @dropped += @aside.filter(lesson => lesson.involves(id))
     @aside.retain(lesson => not lesson.involves(id))
   }
 
   for lesson in copy @planned {
     if game.plan.crew.any(id => lesson.involves(id)) {
-      @planned.retain(other => other != lesson)
+      @remove(other => other == lesson)
       @aside.push(lesson)
     }
   }
@@ -53,8 +92,18 @@ fn Model.follow_band_and_crew(edit self, game: Game) {
   if game.is_gig_booked() { return }
   for lesson in replace(edit @aside, []) {
     @add(game, lesson)
-    if not @planned.has(lesson) { @dropped.push(lesson.pupil) }
+    if not @planned.has(lesson) { @dropped.push(lesson) }
   }
+}
+
+fn places_wanted(game: Game) -> List<Lesson> {
+  all = game.tune().phrases.flat_map(phrase => game.band.ids().map(id => place(id, phrase)))
+  all.filter(it => game.band.players[it.pupil].memory(it.phrase).wrong_count() > 0)
+}
+
+fn make_deal(edit game: Game, edit model: Model, deal: Deal) {
+  if game.price(deal) is some(price) and price <= model.cash { model.cash -= price }
+  game.make_deal(deal)
 }
 
 fn take_step(edit game: Game, edit model: Model, step: Step) {
@@ -63,11 +112,11 @@ fn take_step(edit game: Game, edit model: Model, step: Step) {
       game.set_gig_booked(not game.is_gig_booked())
       if game.is_gig_booked() { model.dropped = [] }
     }
-    :teach(n) | :teach_again(n) => {
-      choices = if step is :teach(_) {
-        advice.open_lessons(game, game.tune().phrases)
-      } else {
-        copy model.aside
+    :teach(n) | :teach_again(n) | :mend(n) => {
+      choices = match step {
+        :teach(_) => advice.open_lessons(game, game.tune().phrases)
+        :mend(_) => places_wanted(game)
+        else => copy model.aside
       }
 
       if choices.is_empty() or not game.has_evenings_left() { return }
@@ -76,13 +125,15 @@ fn take_step(edit game: Game, edit model: Model, step: Step) {
     }
     :cancel(pupil) => {
       game.cancel_lesson(pupil)
-      model.planned.retain(lesson => lesson.pupil != pupil)
+      model.remove(lesson => lesson.pupil == pupil)
     }
     :swap(one, other) => game.swap_pans(one, other)
-    :sell(id) => game.make_deal(:sell_pan(id))
+    :sell(id) => make_deal(edit game, edit model, :sell_pan(id))
+    :chrome(id) => make_deal(edit game, edit model, :chrome_pan(id))
     :evening => {
+      cash = model.cash + game.tonights_fee()
       hold_until_gig(edit game)
-      model = Model { planned: game.plan.lessons }
+      model = Model { cash, planned: game.plan.lessons }
     }
   }
 
@@ -91,13 +142,59 @@ fn take_step(edit game: Game, edit model: Model, step: Step) {
 
 test "whatever is done while a gig is ticked, the right lessons come back" (steps: List<Step>) {
   var game = gig_night(each(0..3))
-  var model = Model { planned: game.plan.lessons }
+  var model = Model { cash: 600, planned: game.plan.lessons }
   for step in [Step.toggle] + steps + [Step.toggle] {
     take_step(edit game, edit model, step)
-    expect game.plan.lessons == model.planned and game.set_aside == model.aside
-    expect game.dropped.sorted() == model.dropped.sorted()
-    expect read_save(json.encode(game)) == game
+    model.expect_to_match(game)
   }
+}
+
+// All four who have a pan have a place on the intro, and $200 is left. The gig would take Asha,
+// Boysie and Marva.
+fn with_sectional() -> Game {
+  var game = Game(6)
+  for _ in 0..7 {
+    advice.fill_plan(edit game)
+    game.hold_evening()
+  }
+
+  for id in [3, 1, 0, 2] { game.add_lesson(place(id, :intro)) }
+
+  game
+}
+
+test "places come back in one order with lessons, if they can be paid for" (steps: List<Step>) {
+  var game = with_sectional()
+  var model = Model { cash: 200, planned: game.plan.lessons }
+  opening: List<List<Step>> = [[], [:cancel(0), :cancel(2), :teach(7)], [:toggle, :chrome(2)]]
+  for step in each(opening) + steps + [Step.toggle, :toggle] {
+    take_step(edit game, edit model, step)
+    model.expect_to_match(game)
+  }
+}
+
+test "a sale that calls the gig off pays for the places that come back" {
+  var game = with_sectional()
+  game.set_gig_booked(true)
+  for deal in [
+    Deal.sell_pan(2), :chrome_pan(0), :chrome_pan(1), :tune_pan(0), :tune_pan(1), :tune_pan(3),
+  ] {
+    game.make_deal(deal)
+  }
+
+  expect game.cash == 75 and game.is_gig_booked() and game.plan.lessons == []
+  game.make_deal(:sell_pan(3))
+  expect game.plan.lessons == [place(1, :intro), place(0, :intro)]
+  expect game.cash == 75 + 225 - 200 and game.dropped_places == [3] and game.dropped == []
+}
+
+test "tonight's fee can't pay for a place" {
+  var game = with_sectional()
+  game.set_gig_booked(true)
+  game.cancel_lesson(2)
+  for id in [0, 1] { game.make_deal(:chrome_pan(id)) }
+  game.add_lesson(place(2, :intro))
+  expect game.cash == 0 and game.plan.lessons == []
 }
 
 // On the first gig night the crew are Boysie and Asha. Marva is the next best, and then Kerwin.
