@@ -1,6 +1,6 @@
 // What the page tests share.
 import json
-import test_tabs { BrowserTab, css, open_tab }
+import test_tabs { BrowserTab, css, open_tab, wait }
 import ./rules/advice
 import ./rules/game { Game }
 import ./rules/playing { Stroke }
@@ -29,6 +29,21 @@ pub fn open_game(game: Game) -> BrowserTab { open_save(json.encode(game)) }
 // The strokes of each pass that the speaker has been given.
 pub fn heard() -> List<List<Stroke>> { Speaker.sound.calls.map(call => call.args.strokes) }
 
+// Waits until everything has been played, and gives each caption that was shown.
+pub fn listen(tab: BrowserTab) -> List<Text> {
+  var captions = List<Text>()
+  while tab.texts(css(".caption")).first() is some(caption) {
+    if captions.last() != caption { captions.push(caption) }
+    wait(1s)
+  }
+
+  captions
+}
+
+pub fn is_drillmaster_pictured(tab: BrowserTab) -> Bool {
+  tab.texts(css(".musician text")).has("Drillmaster")
+}
+
 pub fn prompt(tab: BrowserTab) -> Text { tab.texts(css(".prompt p")).join("") }
 
 // How many right and wrong beads the board's cell with this label shows.
@@ -55,6 +70,11 @@ pub fn third_evening() -> Game {
   advice.fill_plan(edit game)
   game
 }
+
+// The tin has $600, and nothing is planned. The gig on offer would take Asha, Boysie and Marva.
+// Counting from 1, the intro's wrong beats are Boysie's 1, Asha's 1 and 6, Kerwin's 1 and 8, and
+// Marva's 1, 2 and 6. Boysie's and Kerwin's pans are sour.
+pub fn eighth_evening() -> Game { after_evenings(6, 7) }
 
 // The second year has reached this evening, with mistakes in the band and every gig taken.
 pub fn second_season(evenings: Int) -> Game {

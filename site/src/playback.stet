@@ -1,6 +1,7 @@
 // What's being played now. The speaker is given each cue ahead of time, and the picture follows by
 // the speaker's clock.
 import ./rules/judges { Tally, tally }
+import ./rules/plan { Plan }
 import ./rules/programme { Cue, Programme }
 import ./rules/tune { steps_in_beat, steps_in_phrase }
 import ./session
@@ -16,8 +17,9 @@ pub var step = 0
 
 pub live cue: Cue? = @playing?.cues.get(@cue_number)
 
-// Who's at the gig on the evening that's being heard, or else tonight.
-pub live away: List<Int> = @playing?.away(session.plan) else session.plan.crew
+// The plan for the evening that's being heard, or else for tonight.
+pub live plan: Plan = @playing?.plan(session.plan) else session.plan
+pub live away: List<Int> = @plan.crew
 
 live beats_gone = (@cue_number * steps_in_phrase + @step) / steps_in_beat
 pub live is_at_panorama = @cue?.occasion == :panorama
@@ -93,13 +95,17 @@ task stop_when_players_leave {
 }
 
 // Where Skip goes, which is the next teacher's call, or else the next place where players play
-// together.
+// together. A sectional is one part.
 pub live next_part: Int? = next_part_of(try @playing, @cue_number)
 
 fn next_part_of(programme: Programme, from: Int) -> Int? {
   now = (try programme.cues.get(from)).occasion
   ahead = try programme.cues[from..].find_where(
-    next => next.occasion != now and next.occasion is :call(_, _) | :gig | :run_through
+    next => next.occasion != now
+      and next.occasion is :call(:arranger | :player(_), _)
+        | :before_mending(_)
+        | :gig
+        | :run_through
   )
   from + ahead
 }

@@ -1,7 +1,8 @@
-import test_tabs { BrowserTab, css, wait }
-import ./helpers { SilentSpeaker, after_evenings, heard, open_game }
+import test_tabs { css, wait }
+import ./helpers { SilentSpeaker, after_evenings, eighth_evening, heard, listen, open_game }
 import ./rules/game { Game }
-import ./rules/plan { Lesson, name_of }
+import ./rules/plan { Lesson, name_of, place }
+import ./rules/playing { together }
 import ./rules/programme { whole_evening }
 
 with test_tabs, Speaker = SilentSpeaker {}
@@ -34,17 +35,6 @@ test "Mute turns the speaker off and on" {
   tab = open_game(Game(1))
   for _ in 0..2 { tab.click("Mute") }
   expect Speaker.set_muted.calls.map(call => call.args.is_muted) == [true, false]
-}
-
-// Waits until everything has been played, and gives each caption that was shown.
-fn listen(tab: BrowserTab) -> List<Text> {
-  var captions = List<Text>()
-  while tab.texts(css(".caption")).first() is some(caption) {
-    if captions.last() != caption { captions.push(caption) }
-    wait(1s)
-  }
-
-  captions
 }
 
 // Boysie and Asha are at the gig, while the arranger teaches Kerwin the jam.
@@ -127,4 +117,44 @@ test "the speaker is given all of an evening's strokes, and after Skip, all that
   tab.click("Skip ahead")
   wait(30s)
   expect heard()[8..] == passes[2..] and Speaker.sound.calls[8].args.from == 0.0
+}
+
+fn lesson_and_sectional() -> Game {
+  var game = eighth_evening()
+  for id in [3, 0] { game.add_lesson(place(id, :intro)) }
+  game.add_lesson(Lesson { teacher: :player(1), pupil: 2, phrase: :verse })
+  game
+}
+
+test "a sectional is heard after the lessons: as it came, from the drillmaster, and as he left it" {
+  game = lesson_and_sectional()
+  tab = open_game(game)
+  tab.click("Start the evening")
+  expect listen(tab)[..6] == [
+    "Asha shows Kerwin the verse",
+    "Kerwin plays it back",
+    "The sectional plays the intro as it came",
+    "The drillmaster shows Marva and Boysie the intro",
+    "The sectional plays the intro again",
+    "The yard runs through the intro",
+  ]
+
+  // Marva knows six beats of the seconds' part, and Boysie all of the bass's.
+  tune = game.tune()
+  parts = tune.part(:intro, :seconds).filter(note => note.beat() < 6) + tune.part(:intro, :bass)
+  expect heard()[2] == together(game.band, [3, 0], tune, :intro).strokes
+  expect heard()[2].map(stroke => stroke.note) != parts
+  expect heard()[3].map(stroke => stroke.note) == tune.part(:intro, :tenor)
+  expect heard()[3].all(stroke => stroke.by == :drillmaster and stroke.cents == 0)
+  expect heard()[4].map(stroke => stroke.note) == parts
+  expect Speaker.sound.calls[2..5].map(call => call.args.has_iron) == [true, false, true]
+}
+
+test "Skip goes to the start of the sectional, and then past it" {
+  tab = open_game(lesson_and_sectional())
+  tab.click("Start the evening")
+  tab.click("Skip ahead")
+  expect tab.is_visible("The sectional plays the intro as it came")
+  tab.click("Skip ahead")
+  expect tab.is_visible("The yard runs through the intro")
 }

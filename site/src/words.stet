@@ -4,6 +4,7 @@ import ./rules/evening { Evening }
 import ./rules/memory { Memory, Shift }
 import ./rules/people { Person }
 import ./rules/plan { Lesson, name_of }
+import ./rules/playing { Musician }
 import ./rules/programme { Cue }
 import ./rules/tune { beats_in_phrase }
 
@@ -26,6 +27,11 @@ fn listed(take items: List<Text>) -> Text {
 }
 
 pub fn names(band: Band, ids: [Int]) -> Text { listed(ids.map(id => band.name(id))) }
+
+// A musician's name, to begin a sentence with.
+pub fn subject(band: Band, musician: Musician) -> Text {
+  if musician == :drillmaster { "The drillmaster" } else { name_of(band, musician) }
+}
 
 pub fn set_aside(lessons: Int) -> Text {
   "{lessons.with_noun("lesson is", "lessons are")} set aside for the gig."
@@ -88,8 +94,10 @@ pub fn caption(cue: Cue, band: Band, away: [Int]) -> Text {
   phrase = "the {cue.pass.phrase.name}"
   match cue.occasion {
     :solo(musician) => "{name_of(band, musician)} plays {phrase}"
-    :call(teacher, pupils) => "{name_of(band, teacher)} shows {names(band, pupils)} {phrase}"
+    :call(teacher, pupils) => "{subject(band, teacher)} shows {names(band, pupils)} {phrase}"
     :answer(lesson) => "{band.name(lesson.pupil)} plays it back"
+    :before_mending(_) => "The sectional plays {phrase} as it came"
+    :after_mending(_) => "The sectional plays {phrase} again"
     :gig => {
       heard = away.filter(id => cue.pass.strokes.any(stroke => stroke.by == :player(id)))
       "Meanwhile, at the gig: {phrase}, from {names(band, heard)}"

@@ -27,6 +27,7 @@ pub data Stroke { by: Musician, note: Note, cents: Int, late_ms: Int, force: Int
 pub data Pass { phrase: Phrase, strokes: List<Stroke> }
 
 pub const arrangers_pan = Pan { number: 0, voice: :tenor }
+pub const drillmasters_pan = Pan { number: -1, voice: :tenor, is_chromed: true }
 
 // A number from 0 to 100 that looks random, but is the same each time for the same pair. So a
 // recording sounds the same whenever it's played, and a pan's sour notes stay where they are.
@@ -84,7 +85,8 @@ pub spec fn is_played_together(pass: Pass, band: Band, ids: [Int], tune: Tune) -
   sounds(pass.strokes) == ids.flat_map(id => part_as_taught(band, id, tune, pass.phrase))
 }
 
-// Whether this pass is the melody as one player was taught it, or all of it from the arranger.
+// Whether this pass is the melody as one player was taught it, or all of it from the arranger or
+// the drillmaster.
 pub spec fn is_played_alone(pass: Pass, band: Band, by: Musician, tune: Tune) -> Bool {
   :player(id) = by else return sounds(pass.strokes)
     == as_taught(by, tune.melody(pass.phrase, :tenor), flawless.beats)
@@ -160,9 +162,9 @@ pub fn alone(band: Band, by: Musician, tune: Tune, phrase: Phrase) -> Pass {
     }
   }
 
-  :player(id) = by else return Pass {
-    phrase,
-    strokes: play(by, arrangers_pan, flawless, tune.melody(phrase, :tenor)),
+  :player(id) = by else {
+    tenor = if by == :drillmaster { drillmasters_pan } else { arrangers_pan }
+    return Pass { phrase, strokes: play(by, tenor, flawless, tune.melody(phrase, :tenor)) }
   }
 
   player = band.players[id]

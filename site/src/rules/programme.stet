@@ -3,7 +3,7 @@ import ./band { Band }
 import ./evening { Evening }
 import ./game { Game }
 import ./mistakes { Mistake }
-import ./plan { Lesson, Plan }
+import ./plan { Lesson, Plan, place }
 import ./playing {
   Musician, Pass, alone, is_honest, is_played_alone, is_played_together, musicians, part_as_taught,
   together,
@@ -12,26 +12,29 @@ import ./tune { Note, Phrase, Tune, beats_in_phrase }
 
 const phrases_heard_at_gig = 2
 
-// In a lesson the teacher calls, and then each pupil answers.
+// In a lesson the teacher calls, and then each pupil answers. A sectional's players play together
+// before the drillmaster's call, and again after it.
 pub type Occasion =
   | solo(Musician)
   | call(teacher: Musician, pupils: List<Int>)
   | answer(Lesson)
+  | before_mending(pupils: List<Int>)
+  | after_mending(pupils: List<Int>)
   | gig
   | run_through
   | panorama
 
 pub data Cue { occasion: Occasion, pass: Pass }
 
-// An evening that's been held keeps its own crew, but tonight's can change as the music plays.
-pub type Night = tonight | held(crew: List<Int>)
+// An evening that's been held keeps its own plan, but tonight's can change as the music plays.
+pub type Night = tonight | held(Plan)
 
 // `band` is the band as it was at the time.
 pub data Programme { tune: Tune, band: Band, cues: List<Cue>, night: Night }
 
-// Who's at the gig on this programme's evening.
-pub fn Programme.away(self, tonight: Plan) -> List<Int> {
-  if @night is :held(crew) { crew } else { tonight.crew }
+// The plan for this programme's evening.
+pub fn Programme.plan(self, tonight: Plan) -> Plan {
+  if @night is :held(plan) { plan } else { tonight }
 }
 
 // Someone who plays alone does so wherever they are that evening.
@@ -54,13 +57,17 @@ pub fn Programme.has_in_yard(self, away: [Int]) -> Bool {
 }
 
 // The iron keeps time whenever players play together.
-pub fn Cue.has_iron(self) -> Bool { @occasion is :gig | :run_through | :panorama }
+pub fn Cue.has_iron(self) -> Bool {
+  @occasion is :before_mending(_) | :after_mending(_) | :gig | :run_through | :panorama
+}
 
 // The lessons that this cue is part of.
 pub fn Cue.lessons(self) -> List<Lesson> {
   match @occasion {
     :call(teacher, pupils) => pupils.map(pupil => Lesson { teacher, pupil, phrase: @pass.phrase })
     :answer(lesson) => [lesson]
+    :before_mending(pupils) | :after_mending(pupils) =>
+      pupils.map(pupil => place(pupil, @pass.phrase))
     else => []
   }
 }
@@ -193,13 +200,13 @@ fn lesson_cues(band: Band, tune: Tune, circle: [Lesson]) -> List<Cue> {
 }
 
 pub fn one_lesson(evening: Evening, tune: Tune, lesson: Lesson) -> Programme {
-  claim result.band == evening.band_after() and result.night == :held(evening.plan.crew)
+  claim result.band == evening.band_after() and result.night == :held(evening.plan)
   claim result.cues.size == 2 and is_heard(lesson, result.cues)
   claim billing(result.cues) == circle_billing([lesson])
   claim every cue in result.cues { is_call_or_answer(cue, result.band, tune) }
 
   band = evening.band_after()
-  Programme { tune, band, cues: lesson_cues(band, tune, [lesson]), night: :held(evening.plan.crew) }
+  Programme { tune, band, cues: lesson_cues(band, tune, [lesson]), night: :held(evening.plan) }
 }
 
 // Whether the players who are heard in this cue are where the plan put them.
@@ -228,7 +235,7 @@ spec fn lessons_billing(band: Band, plan: Plan) -> [(Occasion, Phrase)] {
 fn all_lessons(band: Band, tune: Tune, plan: Plan) -> List<Cue> {
   claim billing(result) == lessons_billing(band, plan)
   claim if plan.fits(band) {
-    every lesson in plan.lessons { is_heard(lesson, result) }
+    every lesson in plan.lessons { lesson.is_place() or is_heard(lesson, result) }
   }
 
   claim every cue in result { is_call_or_answer(cue, band, tune) }
@@ -236,7 +243,7 @@ fn all_lessons(band: Band, tune: Tune, plan: Plan) -> List<Cue> {
 
   teachers = musicians(band)
   prove if plan.fits(band) {
-    every lesson in plan.lessons { teachers.has(lesson.teacher) }
+    every lesson in plan.lessons { lesson.is_place() or teachers.has(lesson.teacher) }
   }
 
   var cues = List<Cue>()
@@ -255,29 +262,80 @@ fn all_lessons(band: Band, tune: Tune, plan: Plan) -> List<Cue> {
   cues
 }
 
-// An evening is its lessons, a moment of the gig, and then everyone in the yard playing what they
-// have.
+spec fn sectional_billing(plan: Plan) -> [(Occasion, Phrase)] {
+  first = plan.places().first() else return []
+  pupils = plan.places().map(lesson => lesson.pupil)
+  [
+    (Occasion.before_mending(pupils), first.phrase),
+    (Occasion.call(:drillmaster, pupils), first.phrase),
+    (Occasion.after_mending(pupils), first.phrase),
+  ]
+}
+
+// Whether this cue is the sectional as its players came, the drillmaster's call, or the sectional
+// as he left it.
+spec fn is_of_sectional(cue: Cue, came: Band, left: Band, tune: Tune) -> Bool {
+  match cue.occasion {
+    :before_mending(pupils) => is_played_together(cue.pass, came, pupils, tune)
+    :call(:drillmaster, _) => is_played_alone(cue.pass, left, :drillmaster, tune)
+    :after_mending(pupils) => is_played_together(cue.pass, left, pupils, tune)
+    else => false
+  }
+}
+
+fn sectional_cues(came: Band, left: Band, tune: Tune, plan: Plan) -> List<Cue> {
+  claim billing(result) == sectional_billing(plan)
+  claim every cue in result { is_of_sectional(cue, came, left, tune) }
+  claim every cue in result { keeps_apart(cue, plan) }
+
+  phrase = plan.places().first()?.phrase else return []
+  pupils = plan.places().map(lesson => lesson.pupil)
+  [
+    Cue { occasion: :before_mending(pupils), pass: together(came, pupils, tune, phrase) },
+    Cue { occasion: :call(:drillmaster, pupils), pass: alone(left, :drillmaster, tune, phrase) },
+    Cue { occasion: :after_mending(pupils), pass: together(left, pupils, tune, phrase) },
+  ]
+}
+
+pub fn sectional(evening: Evening, tune: Tune) -> Programme {
+  claim result.band == evening.band_after() and result.night == :held(evening.plan)
+  claim billing(result.cues) == sectional_billing(evening.plan)
+  claim every cue in result.cues { is_of_sectional(cue, evening.band, result.band, tune) }
+
+  band = evening.band_after()
+  Programme {
+    tune,
+    band,
+    cues: sectional_cues(evening.band, band, tune, evening.plan),
+    night: :held(evening.plan),
+  }
+}
+
+// An evening is its lessons, its sectional, a moment of the gig, and then everyone in the yard
+// playing what they have.
 pub fn whole_evening(evening: Evening, tune: Tune) -> Programme {
   spec after = result.band
   spec crew = evening.plan.crew
   spec yard = evening.in_yard()
   spec gig_phrases = phrases_known(after, crew, tune)
-  claim after == evening.band_after() and result.night == :held(crew)
+  claim after == evening.band_after() and result.night == :held(evening.plan)
   claim billing(result.cues)
     == lessons_billing(after, evening.plan)
+      + sectional_billing(evening.plan)
       + gig_phrases[..min(gig_phrases.size, phrases_heard_at_gig)].map(
         phrase => (Occasion.gig, phrase)
       )
       + phrases_known(after, yard, tune).map(phrase => (Occasion.run_through, phrase))
 
   // No lesson goes unheard.
-  claim every lesson in evening.plan.lessons { is_heard(lesson, result.cues) }
+  claim every lesson in evening.plan.lessons { lesson.is_place() or is_heard(lesson, result.cues) }
 
   // Everyone is heard to play just what they've been taught, up to and including tonight.
   claim every cue in result.cues {
     match cue.occasion {
       :gig => is_played_together(cue.pass, after, crew, tune)
       :run_through => is_played_together(cue.pass, after, yard, tune)
+      :before_mending(_) | :after_mending(_) => is_of_sectional(cue, evening.band, after, tune)
       else => is_call_or_answer(cue, after, tune)
     }
   }
@@ -287,10 +345,11 @@ pub fn whole_evening(evening: Evening, tune: Tune) -> Programme {
 
   band = evening.band_after()
   lessons = all_lessons(band, tune, evening.plan)
+  mending = sectional_cues(evening.band, band, tune, evening.plan)
   var at_gig = ensemble(band, evening.plan.crew, tune, :gig)
   at_gig.truncate(phrases_heard_at_gig)
   in_yard = ensemble(band, evening.in_yard(), tune, :run_through)
-  Programme { tune, band, cues: lessons + at_gig + in_yard, night: :held(evening.plan.crew) }
+  Programme { tune, band, cues: lessons + mending + at_gig + in_yard, night: :held(evening.plan) }
 }
 
 pub fn at_panorama(game: Game) -> Programme {
@@ -299,7 +358,7 @@ pub fn at_panorama(game: Game) -> Programme {
   claim result.tune == game.tune() and result.cues.all(cue => cue.occasion == :panorama)
 
   cues = game.on_stage().map(pass => Cue { occasion: :panorama, pass })
-  Programme { tune: game.tune(), band: game.band, cues, night: :held([]) }
+  Programme { tune: game.tune(), band: game.band, cues, night: :held(Plan()) }
 }
 
 // The passes with only the strokes of the first few beats, counting from the start of the

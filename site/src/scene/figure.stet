@@ -7,6 +7,7 @@ pub type Hair = cropped | afro | locks | wrap | hat | cap | bun
 pub data Look { skin: Literal, shirt: Literal, hair: Hair }
 
 pub const arrangers_look = Look { skin: "#7a4a2e", shirt: "#f6efe2", hair: :wrap }
+pub const drillmasters_look = Look { skin: "#68402a", shirt: "#c9303c", hair: :cap }
 
 pub fn look_of(person: Person) -> Look {
   (skin, shirt, hair): (Literal, Literal, Hair) = match person {

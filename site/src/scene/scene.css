@@ -11,6 +11,8 @@ text {
   paint-order: stroke;
 }
 
+.rack { stroke: #6d6590; stroke-width: 6; }
+
 .spotlight { opacity: 0; transition: opacity 0.4s; }
 .playing .spotlight { opacity: 0.6; }
 

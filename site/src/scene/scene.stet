@@ -2,11 +2,11 @@
 import ../playback
 import ../rules/judges { is_right }
 import ../rules/plan { Lesson, name_of }
-import ../rules/playing { Musician, Stroke, arrangers_pan, musicians }
+import ../rules/playing { Musician, Stroke, arrangers_pan, drillmasters_pan, musicians }
 import ../rules/programme { Cue }
 import ../rules/tune { Note }
 import ../session
-import ./figure { Figure, Hand, arrangers_look, look_of }
+import ./figure { Figure, Hand, arrangers_look, drillmasters_look, look_of }
 import ./hillside { Hillside, Lighting }
 import ./marquee { Marquee }
 import ./savannah { Savannah }
@@ -31,6 +31,7 @@ live place: Place = match playback.cue {
 
 live is_at_gig = @place == :gig
 live crew_on_stage: List<Int> = if @is_at_gig { playback.away } else { [] }
+live has_drillmaster = @place == :yard and playback.plan.has_sectional()
 live strokes: List<Stroke> = playback.cue?.pass.strokes else []
 
 live lessons: List<Lesson> = if playback.cue is some(cue) {
@@ -60,6 +61,10 @@ pub view Scene() {
     if @band.players.size > players_in_row and not @is_at_gig { <Rack/> }
 
     // The back row is drawn first.
+    if @has_drillmaster {
+      <path class="rack" d="M 276 232 H 364 M 286 232 v 48 M 354 232 v 48"/>
+      <Standing musician={:drillmaster}/>
+    }
     for musician in musicians(@band).reversed() key name_of(@band, musician) {
       if is_present(musician) { <Standing musician={musician}/> }
     }
@@ -74,9 +79,8 @@ pub view Scene() {
 
 view Rack() {
   <path
+    class="rack"
     d="M 380 232 H 1026 M 390 232 v 48 M 595 232 v 48 M 811 232 v 48 M 1016 232 v 48"
-    stroke="#6d6590"
-    stroke-width="6"
   />
 }
 
@@ -95,6 +99,8 @@ view Standing(musician: Musician) {
     <ellipse class="spotlight" cy="-62" rx="78" ry="96" fill="url(#lamplight)"/>
     if musician is :player(id) {
       <Figure look={look_of(@band.players[id].person)} pan={@band.pan(id)} striking={@hand}/>
+    } else if musician == :drillmaster {
+      <Figure look={drillmasters_look} pan={drillmasters_pan} striking={@hand}/>
     } else {
       <Figure look={arrangers_look} pan={arrangers_pan} striking={@hand}/>
     }

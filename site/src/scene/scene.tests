@@ -1,5 +1,8 @@
 import test_tabs { BrowserTab, css, open_tab, role, wait }
-import ../helpers { SilentSpeaker, after_evenings, heard, open_game, second_season, third_evening }
+import ../helpers {
+  SilentSpeaker, after_evenings, eighth_evening, heard, is_drillmaster_pictured, open_game,
+  second_season, third_evening,
+}
 import ../rules/band { Band }
 import ../rules/game { Game }
 import ../rules/tune { Phrase }
@@ -201,4 +204,34 @@ test "whatever is heard, and however the gig changes, all are where that evening
   }
 
   expect is_cut_off or played == heard().size
+}
+
+// Kerwin has a place, and the other three who have a pan are going to the gig.
+fn sectional_and_gig() -> Game {
+  var game = eighth_evening()
+  game.set_gig_booked(true)
+  game.add_lesson(Lesson { teacher: :drillmaster, pupil: 2, phrase: :intro })
+  game
+}
+
+test "the drillmaster is in the yard on the evening of his sectional, and leaves once it's heard" {
+  tab = open_game(sectional_and_gig())
+  yard = "The panyard: Dexter, Drillmaster, Keisha, Kerwin, Miss Pearl"
+  expect picture(tab) == yard
+  tab.click("Start the evening")
+  var seen = List<Text>()
+  while tab.is_visible("Stop") {
+    if seen.last() != picture(tab) { seen.push(picture(tab)) }
+    wait(2s)
+  }
+
+  expect seen == [yard, "The gig: Asha, Boysie, Marva", yard] and picture(tab) == whole_yard
+}
+
+test "the drillmaster isn't in the replay of another evening, or at the gig with a soloist" {
+  tab = open_game(sectional_and_gig())
+  tab.click(each("Hear it again", "Asha, intro"))
+  expect not is_drillmaster_pictured(tab)
+  tab.click("Stop")
+  expect is_drillmaster_pictured(tab)
 }

@@ -10,9 +10,11 @@ pub data Spot { x: Int, y: Int }
 
 pub fn Spot.is_on_rack(self) -> Bool { @y == rack }
 
-// The founders stand in front, and recruits stand on a rack behind them, in the gaps. At a gig, the
-// crew line up in the middle.
+// The founders stand in front, and recruits stand on a rack behind them, in the gaps. The
+// drillmaster has a stand of his own, in line with the rack. At a gig, the crew line up in the
+// middle.
 pub fn spot_of(musician: Musician, crew_on_stage: [Int] = []) -> Spot {
+  if musician == :drillmaster { return Spot { x: 320, y: rack } }
   :player(id) = musician else return Spot { x: 262, y: ground }
   if crew_on_stage.find(id) is some(place) {
     return Spot { x: 600 + (2 * place + 1 - crew_on_stage.size) * spacing / 2, y: ground }
