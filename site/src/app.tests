@@ -53,7 +53,7 @@ test "the sixth phrase shows whole on a phone" {
   board = tab.bounding_box(css(".board"))
   column = tab.bounding_boxes(css("[aria-label$=', climax']"))
     + [tab.bounding_box(css("th", text: "Climax"))]
-  expect column.size == 13 + 1 and column.all(box => box.x + box.width <= board.x + board.width)
+  expect column.size == 14 + 1 and column.all(box => box.x + box.width <= board.x + board.width)
 }
 
 // What the side panels and the board can be showing.

@@ -46,6 +46,9 @@ pub fn is_drillmaster_pictured(tab: BrowserTab) -> Bool {
 
 pub fn prompt(tab: BrowserTab) -> Text { tab.texts(css(".prompt p")).join("") }
 
+// Tonight's places, each with what it will mend.
+pub fn places(tab: BrowserTab) -> List<Text> { tab.texts(css(".places li div")) }
+
 // How many right and wrong beads the board's cell with this label shows.
 pub fn beads(tab: BrowserTab, label: Str) -> (Int, Int) {
   cell = "[aria-label='{label}']"

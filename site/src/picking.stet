@@ -1,42 +1,85 @@
-// A lesson is planned in two presses: one on what a teacher knows, and one on a pupil.
+// A lesson or a place is planned in two presses: one on what a teacher knows, and one on a pupil.
 import ./playback
-import ./rules/plan { Lesson, name_of }
+import ./rules/plan { Lesson }
 import ./rules/playing { Musician, musicians }
 import ./rules/programme
 import ./rules/tune { Phrase }
 import ./session
+import ./words
 
 pub data Pick { teacher: Musician, phrase: Phrase }
 
 var last_pressed: Pick? = none
 
+// The player who was last pressed for a place, if they couldn't have one.
+var turned_away: Int? = none
+
 // Another tab may have started a new band since the press.
 live pressed: Pick? = if @last_pressed is some(it)
-    and musicians(session.band).has(it.teacher)
+    and (it.teacher == :drillmaster or musicians(session.band).has(it.teacher))
     and session.tune.phrases.has(it.phrase) {
   it
 } else {
   none
 }
 
-// Why the cell that was last pressed can't be taught from.
-pub live refusal: Text? = refusal_of(try @pressed)
+// Why the cell that was last pressed can't be taught from, or can't have a place.
+pub live refusal: Text? = if @turned_away is some(id) and session.band.has_player(id) {
+  refusal_for(id, try @picked)
+} else {
+  refusal_of(try @pressed)
+}
 
-// The teacher who's waiting to be given a pupil.
-pub live picked: Pick? = if @refusal is none { @pressed } else { none }
+// The teacher who's waiting to be given a pupil. The drillmaster waits even if he can take nobody,
+// so that a press on a player can say why.
+pub live picked: Pick? = if @pressed is some(it)
+    and (refusal_of(it) is none
+      or (it.teacher == :drillmaster and session.game.has_evenings_left())) {
+  it
+} else {
+  none
+}
 
 fn refusal_of(pick: Pick) -> Text? {
   if not session.game.has_evenings_left() {
+    if pick.teacher == :drillmaster { return "The sectionals are over for this year." }
     return "The lessons are over, but any phrase can still be heard."
   }
 
   objection = session.plan.teacher_objection(session.band, pick.teacher, pick.phrase)
-  if objection is some(it) { return "{name_of(session.band, pick.teacher)} {it.reason}." }
-  if has_free_pupil(pick) { none } else { "Nobody with a pan is free for a lesson." }
+  if objection is some(it) {
+    return "{words.subject(session.band, pick.teacher)} {it.reason}."
+  }
+
+  match free_pupils_lesson(pick) {
+    some(lesson) => if session.game.can_pay_for(lesson) {
+      none
+    } else {
+      words.too_dear(session.game.cash)
+    }
+    none if pick.teacher == :drillmaster =>
+      "Nobody who's free to play has a wrong beat in the {pick.phrase.name}."
+    none => "Nobody with a pan is free for a lesson."
+  }
 }
 
-fn has_free_pupil(pick: Pick) -> Bool {
-  session.band.ids().any(pupil => session.plan.allows(session.band, pick.lesson(pupil)))
+fn refusal_for(pupil: Int, pick: Pick) -> Text? {
+  name = session.band.name(pupil)
+  objection = session.plan.objection_to(session.band, pick.lesson(pupil))
+  if objection is some(it) {
+    "{name} {it.reason}."
+  } else {
+    "No place for {name}. {try refusal_of(pick)}"
+  }
+}
+
+// A lesson for the first player who'd be free to take it.
+fn free_pupils_lesson(pick: Pick) -> Lesson? {
+  lessons = session.band.ids().map(pupil => pick.lesson(pupil))
+  lessons.first_where(
+    lesson => pick.teacher != :player(lesson.pupil)
+      and session.plan.objection_to(session.band, lesson) is none
+  )
 }
 
 fn Pick.lesson(self, pupil: Int) -> Lesson { Lesson { teacher: @teacher, pupil, phrase: @phrase } }
@@ -44,19 +87,30 @@ fn Pick.lesson(self, pupil: Int) -> Lesson { Lesson { teacher: @teacher, pupil, 
 // The lesson that a press on this player's cell would add.
 pub fn offer(pupil: Int, phrase: Phrase) -> Lesson? {
   lesson = (try @picked).lesson(pupil)
-  if lesson.phrase == phrase and session.plan.allows(session.band, lesson) { lesson } else { none }
+  if lesson.phrase == phrase and session.game.allows(lesson) { lesson } else { none }
 }
 
 pub fn pick(cell: Pick) {
   if @picked == cell { return clear() }
-  @last_pressed = cell
+  if @picked == Pick { ..cell, teacher: :drillmaster } and cell.teacher is :player(id) {
+    @turned_away = id
+    return
+  }
+
+  (@last_pressed, @turned_away) = (cell, none)
+
+  // He isn't in the yard until he's hired, so he has no solo.
+  if cell.teacher == :drillmaster { return }
   playback.sample(programme.solo(session.band, session.tune, cell.teacher, [cell.phrase]))
 }
 
-// The teacher stays picked while they could take another pupil.
+// The teacher stays picked while they could take another pupil, and the drillmaster while anyone
+// else could use a place.
 pub fn accept(lesson: Lesson) {
   session.add_lesson(lesson)
-  if @picked is none { clear() }
+  @turned_away = none
+  if @picked is some(it) and free_pupils_lesson(it) is not none { return }
+  clear()
 }
 
-pub fn clear() { @last_pressed = none }
+pub fn clear() { (@last_pressed, @turned_away) = (none, none) }

@@ -3,7 +3,7 @@ import ./rules/band { Band }
 import ./rules/evening { Evening }
 import ./rules/memory { Memory, Shift }
 import ./rules/people { Person }
-import ./rules/plan { Lesson, name_of }
+import ./rules/plan { Lesson, name_of, place_price }
 import ./rules/playing { Musician }
 import ./rules/programme { Cue }
 import ./rules/tune { beats_in_phrase }
@@ -33,14 +33,26 @@ pub fn subject(band: Band, musician: Musician) -> Text {
   if musician == :drillmaster { "The drillmaster" } else { name_of(band, musician) }
 }
 
-pub fn set_aside(lessons: Int) -> Text {
-  "{lessons.with_noun("lesson is", "lessons are")} set aside for the gig."
+pub fn set_aside(lessons: Int, places: Int = 0) -> Text {
+  var parts = List<Text>()
+  if lessons > 0 { parts.push(lessons.with_noun("lesson", "lessons")) }
+  if places > 0 { parts.push(places.with_noun("place", "places")) }
+  "{listed(parts)} {if lessons + places == 1 { "is" } else { "are" }} set aside for the gig."
 }
 
-// Each pupil is named once, however many lessons they lost.
-pub fn dropped(band: Band, pupils: [Int]) -> Text {
+// Each pupil is named once, however many lessons or places they lost.
+pub fn dropped(band: Band, pupils: [Int], noun: Str = "lesson") -> Text {
   whose = band.ids().filter(id => pupils.has(id)).map(id => "{band.name(id)}'s")
-  "{listed(whose)} {if pupils.size == 1 { "lesson" } else { "lessons" }} didn't come back."
+  "{listed(whose)} {noun}{if pupils.size == 1 { "" } else { "s" }} didn't come back."
+}
+
+pub fn too_dear(cash: Int) -> Text {
+  "A place costs {dollars(place_price)}, and the tin has {dollars(cash)}."
+}
+
+// Such as "beats 1, 2 and 6". They're given counting from 0.
+pub fn beats(positions: [Int]) -> Text {
+  "{if positions.size == 1 { "beat" } else { "beats" }} {listed(positions.map(at => "{at + 1}"))}"
 }
 
 pub fn talents(person: Person) -> Text { "{person.ear.name} ear · teaches {person.seats}" }

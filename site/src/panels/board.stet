@@ -1,12 +1,12 @@
-// Who knows how much of each phrase. Lessons are planned by pressing its cells.
+// Who knows how much of each phrase. Lessons and places are planned by pressing its cells.
 import fields
 import extra/data_table
 import ../picking { Pick }
 import ../rules/band { Band }
 import ../rules/evening { at_best, shown_by }
 import ../rules/memory { Memory }
-import ../rules/people { arranger_name }
-import ../rules/plan { Lesson, name_of, seats }
+import ../rules/people { arranger_name, drillmaster_name }
+import ../rules/plan { Lesson, name_of, place_price, seats }
 import ../rules/playing { Musician }
 import ../rules/tune { Phrase }
 import ../session
@@ -14,17 +14,19 @@ import ../words
 import ./beads { Beads }
 import ./nameplate { Nameplate }
 
-// The arranger's row has no id.
+// The arranger's and the drillmaster's rows have no id.
 data Row { name: Text, id: Int? }
 
 Row is fields.Fields
 
 fn Row.musician(self) -> Musician {
-  if @id is some(id) { :player(id) } else { :arranger }
+  if @id is some(id) { return :player(id) }
+  if @name == drillmaster_name { :drillmaster } else { :arranger }
 }
 
 fn rows_of(band: Band) -> List<Row> {
-  [Row { name: arranger_name, id: none }] + band.ids().map(id => Row { name: band.name(id), id })
+  [Row { name: arranger_name, id: none }, Row { name: drillmaster_name, id: none }]
+    + band.ids().map(id => Row { name: band.name(id), id })
 }
 
 live columns = [data_table.column("name", "Player", sortable: false)] + session.tune.phrases.map(
@@ -55,10 +57,12 @@ pub view Board() {
 view Prompt() {
   <div class="prompt">
     <p role="status">
-      if picking.picked is some(pick) {
-        "Who learns the {pick.phrase.name} from {name_of(session.band, pick.teacher)}? Press a green cell."
-      } else if picking.refusal is some(refusal) {
+      if picking.refusal is some(refusal) {
         {refusal}
+      } else if picking.picked is some(pick) and pick.teacher == :drillmaster {
+        "Who mends the {pick.phrase.name}, for {words.dollars(place_price)} each? Press a green cell."
+      } else if picking.picked is some(pick) {
+        "Who learns the {pick.phrase.name} from {name_of(session.band, pick.teacher)}? Press a green cell."
       } else if not session.game.has_evenings_left() {
         "Press any phrase to hear how that player has it."
       } else if session.band.players.any(player => player.can_perform()) {
@@ -99,8 +103,11 @@ view Cell(musician: Musician, phrase: Phrase) {
   }
 
   live note = match @role {
+    :planned(lesson) if lesson.is_place() => "sectional ✕"
     :planned(lesson) => "from {name_of(session.band, lesson.teacher)} ✕"
     :offered(_) => words.change(@had, @hoped)
+    :known if @pupils > 0 and musician == :drillmaster =>
+      "{@pupils} of {seats(session.band, musician)} places"
     :known if @pupils > 0 => "teaching {@pupils} of {seats(session.band, musician)}"
     :known => if @had.is_started() { @had.grip.name } else { "" }
   }

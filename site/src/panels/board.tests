@@ -1,5 +1,7 @@
-import test_tabs { css }
-import ../helpers { SilentSpeaker, beads, heard, open_game, prompt }
+import test_tabs { css, role }
+import ../helpers {
+  SilentSpeaker, after_evenings, beads, cash, eighth_evening, heard, open_game, places, prompt,
+}
 import ../rules/game { Game }
 import ../rules/plan { Lesson }
 import ../sound/speaker { Speaker }
@@ -72,4 +74,66 @@ test "a double click plans a lesson, and doesn't cancel it again" {
   tab.double_click("Miss Pearl, jam")
   tab.double_click("Asha, jam")
   expect tab.count(css(".planned")) == 1
+}
+
+test "a place is for a free player with a wrong beat, and its $100 returns when it goes" {
+  tab = open_game(eighth_evening())
+  for cell in ["Asha, verse", "Kerwin, verse", "Drillmaster, intro"] { tab.click(cell) }
+  expect prompt(tab) == "Who mends the intro, for $100 each? Press a green cell."
+  expect tab.texts(css(".offered")) == ["1 mended", "3 mended"]
+  expect tab.count(css(".offered:is([aria-label='Boysie, intro'], [aria-label='Marva, intro'])"))
+    == 2
+  tab.click("Marva, intro")
+  expect cash(tab) == 500 and beads(tab, "Marva, intro") == (6, 0)
+  expect places(tab) == ["Marva joins the sectional on the intro mends 3: beats 1, 2 and 6 · $100"]
+
+  tab.click("Marva, jam")
+  expect prompt(tab) == "Marva is in the sectional."
+  for cell in ["Miss Pearl, jam", "Marva, jam"] { tab.click(cell) }
+  expect prompt(tab) == "Marva is in the sectional." and tab.count(css(".lessons li")) == 1
+  tab.click("Drillmaster, jam")
+  expect prompt(tab) == "The drillmaster is on another phrase tonight."
+  tab.click("Boysie, jam")
+  expect prompt(tab) == "No place for Boysie. The drillmaster is on another phrase tonight."
+
+  tab.click(each("Cancel Marva's place", "Marva, intro"))
+  expect cash(tab) == 600 and places(tab) == []
+  for cell in ["Drillmaster, intro", "Marva, intro"] { tab.click(cell) }
+  expect cash(tab) == 500
+  for target in [role(:tab, "Pans"), "More for Marva's pan", "Sell it for $225"] {
+    tab.click(target)
+  }
+
+  expect cash(tab) == 825 and places(tab) == []
+}
+
+test "a press under the drillmaster that gives no place says why, and leaves him picked" {
+  tab = open_game(eighth_evening())
+  for cell in ["Asha, verse", "Kerwin, verse", "Drillmaster, intro"] { tab.click(cell) }
+  for (name, reason) in [
+    ("Asha", "is already teaching"),
+    ("Kerwin", "is already in a lesson"),
+    ("Dexter", "has no pan"),
+  ] {
+    tab.click("{name}, intro")
+    expect prompt(tab) == "{name} {reason}." and tab.count(css(".offered")) == 2
+  }
+
+  tab.click("Marva, intro")
+  expect prompt(tab).starts_with("Who mends the intro")
+  tab.click("Boysie, intro")
+  expect places(tab).size == 2 and not tab.is_visible("Done")
+}
+
+test "the drillmaster makes no sound when he's pressed, and says if he has nothing to do" {
+  tab = open_game(Game(1))
+  tab.click("Drillmaster, jam")
+  expect prompt(tab) == "Nobody who's free to play has a wrong beat in the jam." and heard() == []
+  tab.click("Asha, jam")
+  expect prompt(tab) == "Asha has no wrong beat in that phrase."
+
+  over = open_game(after_evenings(6, 12))
+  over.click("Drillmaster, jam")
+  expect prompt(over) == "The sectionals are over for this year."
+    and over.count(css(".offered")) == 0
 }

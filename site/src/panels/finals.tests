@@ -85,7 +85,7 @@ test "the prize funds the next year, which starts with a new tune and an empty b
   tab.click("Collect $750 and begin year 2")
   expect tab.is_visible("Hear the tune")
   expect cash(tab) == 600 + 750 and tab.is_visible("Evening 1 of 12")
-  expect tab.count(css(".cell .right")) == 4 * 8 and tab.count(css(".cell .wrong")) == 0
+  expect tab.count(css(".cell .right")) == 2 * 4 * 8 and tab.count(css(".cell .wrong")) == 0
   tab.click(role(:tab, "Judges"))
   expect tab.texts(css(".years li"))
     == ["Year 1: “{game.tune().title}” 4 players 5th, with {score}"]

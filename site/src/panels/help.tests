@@ -46,7 +46,7 @@ test "starting over in one tab is safe while another is listening to a recruit" 
   second.click("Start a new band")
   second.click("Start over")
   for tab in [first, second] {
-    expect cash(tab) == 600 and tab.count(css(".nameplate")) == 7
+    expect cash(tab) == 600 and tab.count(css(".nameplate")) == 8
     expect prompt(tab).starts_with("Only Miss Pearl knows the tune.")
   }
 }

@@ -1,7 +1,8 @@
 // A musician's face, name and talents, at the head of a row.
-import ../rules/people { arranger_name }
+import ../rules/people { arranger_name, drillmaster_name }
+import ../rules/plan { place_price, places_in_sectional }
 import ../rules/playing { Musician }
-import ../scene/figure { Portrait, arrangers_look, look_of }
+import ../scene/figure { Portrait, arrangers_look, drillmasters_look, look_of }
 import ../session
 import ../words
 
@@ -20,6 +21,13 @@ pub view Nameplate(musician: Musician) {
           <span class="tag lacking">"No pan"</span>
         }
         <small>{words.talents(player.person)}</small>
+      </div>
+    } else if musician == :drillmaster {
+      <Portrait look={drillmasters_look}/>
+      <div>
+        <strong>{drillmaster_name}</strong>
+        <span class="tag">"For hire"</span>
+        <small>"{words.dollars(place_price)} each · takes {places_in_sectional}"</small>
       </div>
     } else {
       <Portrait look={arrangers_look}/>

@@ -22,8 +22,8 @@ small { color: var(--muted-foreground); font-weight: 400; }
 .set-aside { color: var(--right); }
 .set-aside:empty { position: absolute; }
 
-.lessons { display: grid; gap: 0.35rem; margin: 0; padding: 0; list-style: none; outline: none; }
-.lessons:empty { display: none; }
+.lessons, .places { display: grid; gap: 0.35rem; margin: 0; padding: 0; list-style: none; outline: none; }
+:is(.lessons, .places):empty { display: none; }
 
 li {
   display: flex;
@@ -34,6 +34,8 @@ li {
   border-inline-start: 3px solid #9d8cf5;
   line-height: 1.25;
 }
+
+.places li { border-color: var(--money); }
 
 .buttons { display: flex; flex-wrap: wrap; gap: 0.5rem; }
 .buttons :last-child { flex: auto; }

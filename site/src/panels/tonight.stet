@@ -1,8 +1,9 @@
-// The coming evening: its gig, its lessons, and the button that starts it.
+// The coming evening: its gig, its sectional, its lessons, and the button that starts it.
 import icons { Icon }
 import ../picking
 import ../playback
-import ../rules/evening { at_best, slip_percent }
+import ../rules/evening { at_best, mended_by, slip_percent }
+import ../rules/game { Game }
 import ../rules/gigs { Gig, evenings_in_season }
 import ../rules/plan { Lesson, name_of }
 import ../rules/programme { whole_evening }
@@ -24,8 +25,25 @@ fn suggest() {
   session.suggest_lessons()
 }
 
+fn set_aside_notice(game: Game) -> Text? {
+  places = game.set_aside.count(lesson => lesson.is_place())
+  if not game.set_aside.is_empty() {
+    return words.set_aside(game.set_aside.size - places, places: places)
+  }
+
+  if game.is_gig_booked() { return none }
+  var lines = List<Text>()
+  if not game.dropped.is_empty() { lines.push(words.dropped(game.band, game.dropped)) }
+  if not game.dropped_places.is_empty() {
+    lines.push(words.dropped(game.band, game.dropped_places, noun: "place"))
+  }
+
+  if lines.is_empty() { none } else { lines.join(" ") }
+}
+
 pub view Tonight() {
   live is_unplanned = session.plan.lessons.is_empty() and not session.game.is_gig_booked()
+  live lessons = session.plan.lessons.filter(lesson => not lesson.is_place())
   live empty_handed = session.band.ids().filter(id => not session.band.has_pan(id))
 
   <h2>"Evening {session.game.diary.size + 1} " <small>"of {evenings_in_season}"</small></h2>
@@ -40,16 +58,15 @@ pub view Tonight() {
     </button>
   </div>
   <p class="set-aside" role="status">
-    if not session.game.set_aside.is_empty() {
-      {words.set_aside(session.game.set_aside.size)}
-    } else if not session.game.dropped.is_empty() and not session.game.is_gig_booked() {
-      {words.dropped(session.band, session.game.dropped)}
-    }
+    if set_aside_notice(session.game) is some(notice) { {notice} }
   </p>
-  <ul class="lessons" aria-label="Tonight's lessons" tabindex="-1">
-    for lesson in session.plan.lessons key lesson.pupil { <PlannedLesson lesson={lesson}/> }
+  <ul class="places" aria-label="Tonight's sectional" tabindex="-1">
+    for place in session.plan.places() key place.pupil { <PlannedPlace place={place}/> }
   </ul>
-  if session.plan.lessons.is_empty() {
+  <ul class="lessons" aria-label="Tonight's lessons" tabindex="-1">
+    for lesson in @lessons key lesson.pupil { <PlannedLesson lesson={lesson}/> }
+  </ul>
+  if @lessons.is_empty() {
     <p class="muted">"No lessons yet. Anyone who's left free drills what they already know."</p>
   }
   if not @empty_handed.is_empty() {
@@ -106,6 +123,29 @@ view PlannedLesson(lesson: Lesson) {
       class="icon ghost small"
       aria-label="Cancel {@pupil.name()}'s lesson"
       on.click={session.cancel_lesson(lesson.pupil)}
+    >
+      <Icon name={icons.x}/>
+    </button>
+  </li>
+}
+
+view PlannedPlace(place: Lesson) {
+  live name = session.band.name(place.pupil)
+  live mended = mended_by(session.band, place)
+
+  <li>
+    <div>
+      <span>"{@name} joins the sectional on the {place.phrase.name}"</span>
+      <small>
+        "mends {@mended.size}: {words.beats(@mended)}"
+        if session.band.pan(place.pupil)?.is_sour() == true { " · sour pan" }
+        " · {dollars(place.price())}"
+      </small>
+    </div>
+    <button
+      class="icon ghost small"
+      aria-label="Cancel {@name}'s place"
+      on.click={session.cancel_lesson(place.pupil)}
     >
       <Icon name={icons.x}/>
     </button>

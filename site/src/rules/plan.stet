@@ -67,7 +67,7 @@ pub table Objection | reason: Str {
   full              | "has no room for another pupil"
   in_sectional      | "is in the sectional"
   nothing_to_mend   | "has no wrong beat in that phrase"
-  other_sectional   | "is holding tonight's sectional on another phrase"
+  other_sectional   | "is on another phrase tonight"
   sectional_full    | "has filled all six places"
 }
 
