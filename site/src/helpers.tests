@@ -116,6 +116,14 @@ pub fn full_yard(evenings: Int) -> Game {
   }
 }
 
+// That band is on evening 9, with its lessons canceled.
+pub fn unplanned_full_yard() -> Game {
+  var game = full_yard(8)
+  for id in game.band.ids() { game.cancel_lesson(id) }
+
+  game
+}
+
 pub fn cash(tab: BrowserTab) -> Int {
   tab.texts(css(".cash strong"))[0].replace("$", "").replace(",", "").to_int()
     else panic("no cash is shown")

@@ -57,6 +57,8 @@ pub fn add_lesson(lesson: Lesson) { make_move(it => it.add_lesson(lesson)) }
 
 pub fn cancel_lesson(pupil: Int) { make_move(it => it.cancel_lesson(pupil)) }
 
+pub fn suggest_sectional() { make_move(it => advice.plan_sectional(edit it)) }
+
 pub fn suggest_lessons() { make_move(it => advice.fill_plan(edit it)) }
 
 pub fn set_gig_booked(is_booked: Bool) { make_move(it => it.set_gig_booked(is_booked)) }

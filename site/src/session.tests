@@ -129,6 +129,7 @@ fn moves_on_offer() -> List<(Game, List<Text>)> {
   [
     (after_evenings(6, 2), ["Miss Pearl, jam", "Asha, jam"]),
     (after_evenings(6, 2), ["Suggest lessons"]),
+    (after_evenings(6, 2), ["Suggest a sectional"]),
     (after_evenings(6, 2), ["Take the gig"]),
     (after_evenings(6, 2), ["Just drill tonight"]),
     (after_evenings(6, 2), ["See the pans", "Tune Kerwin's pan"]),

@@ -1,4 +1,5 @@
 // How figures and lists are written on the page.
+import ./rules/advice { Obstacle }
 import ./rules/band { Band }
 import ./rules/evening { Evening }
 import ./rules/memory { Memory, Shift }
@@ -48,6 +49,15 @@ pub fn dropped(band: Band, pupils: [Int], noun: Str = "lesson") -> Text {
 
 pub fn too_dear(cash: Int) -> Text {
   "A place costs {dollars(place_price)}, and the tin has {dollars(cash)}."
+}
+
+pub fn no_sectional(obstacle: Obstacle, cash: Int) -> Text {
+  match obstacle {
+    :already_planned => "A sectional is planned already, and he holds only one."
+    :nothing_to_mend => "There's nothing to mend."
+    :nobody_free => "Everyone who has a wrong beat is busy tonight, or has no pan."
+    :too_dear => too_dear(cash)
+  }
 }
 
 // Such as "beats 1, 2 and 6". They're given counting from 0.

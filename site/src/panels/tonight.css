@@ -19,8 +19,8 @@ small { color: var(--muted-foreground); font-weight: 400; }
 :is(.gig, li) small { display: block; font-size: 0.82rem; }
 
 /* While it's empty it takes no room, but stays where a screen reader will notice it change. */
-.set-aside { color: var(--right); }
-.set-aside:empty { position: absolute; }
+.obstacle, .set-aside { color: var(--right); }
+:is(.obstacle, .set-aside):empty { position: absolute; }
 
 .lessons, .places { display: grid; gap: 0.35rem; margin: 0; padding: 0; list-style: none; outline: none; }
 :is(.lessons, .places):empty { display: none; }
@@ -38,4 +38,5 @@ li {
 .places li { border-color: var(--money); }
 
 .buttons { display: flex; flex-wrap: wrap; gap: 0.5rem; }
-.buttons :last-child { flex: auto; }
+.buttons button { flex: auto; padding-inline: 0.6rem; }
+.buttons :last-child { flex-basis: 100%; }

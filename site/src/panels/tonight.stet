@@ -2,6 +2,7 @@
 import icons { Icon }
 import ../picking
 import ../playback
+import ../rules/advice { Obstacle, sectional_obstacle }
 import ../rules/evening { at_best, mended_by, slip_percent }
 import ../rules/game { Game }
 import ../rules/gigs { Gig, evenings_in_season }
@@ -20,7 +21,7 @@ fn start_evening() {
   }
 }
 
-fn suggest() {
+fn suggest_lessons() {
   picking.clear()
   session.suggest_lessons()
 }
@@ -42,14 +43,31 @@ fn set_aside_notice(game: Game) -> Text? {
 }
 
 pub view Tonight() {
+  // Why the last press on "Suggest a sectional" planned nothing. It's shown only while it's so.
+  var last_obstacle: Obstacle? = none
   live is_unplanned = session.plan.lessons.is_empty() and not session.game.is_gig_booked()
   live lessons = session.plan.lessons.filter(lesson => not lesson.is_place())
   live empty_handed = session.band.ids().filter(id => not session.band.has_pan(id))
 
+  fn suggest_sectional() {
+    picking.clear()
+    @last_obstacle = sectional_obstacle(session.game)
+    session.suggest_sectional()
+  }
+
+  task forget_obstacle {
+    restart on session.game.night()
+
+    @last_obstacle = none
+  }
+
   <h2>"Evening {session.game.diary.size + 1} " <small>"of {evenings_in_season}"</small></h2>
   if session.game.tonights_gig() is some(gig) { <GigOffer gig={gig}/> }
   <div class="buttons">
-    <button disabled={not session.has_suggestions} on.click={suggest()}>"Suggest lessons"</button>
+    <button on.click={suggest_sectional()}>"Suggest a sectional"</button>
+    <button disabled={not session.has_suggestions} on.click={suggest_lessons()}>
+      "Suggest lessons"
+    </button>
     <button
       class.primary={not @is_unplanned}
       on.click={if event.click_count < 2 { start_evening() }}
@@ -57,6 +75,11 @@ pub view Tonight() {
       if @is_unplanned { "Just drill tonight" } else { "Start the evening" }
     </button>
   </div>
+  <p class="obstacle" role="status">
+    if @last_obstacle is some(obstacle) and sectional_obstacle(session.game) == obstacle {
+      {words.no_sectional(obstacle, session.game.cash)}
+    }
+  </p>
   <p class="set-aside" role="status">
     if set_aside_notice(session.game) is some(notice) { {notice} }
   </p>

@@ -1,9 +1,10 @@
 // Suggests lessons for whoever is still free. It spreads the tune as fast as it can, and is deaf to
-// mistakes, so there's plenty left for a person to do better.
+// mistakes, so there's plenty left for a person to do better. It also suggests a sectional.
 import ./band { Band }
-import ./evening { at_best }
+import ./evening { at_best, mended_by }
 import ./game { Game }
-import ./plan { Lesson, seats }
+import ./mistakes { mistakes_in }
+import ./plan { Lesson, place, place_price, places_in_sectional, seats }
 import ./playing { musicians }
 import ./tune { Phrase }
 
@@ -62,4 +63,36 @@ pub fn next_lesson(game: Game, phrases: [Phrase]) -> Lesson? {
 pub fn fill_plan(edit game: Game) {
   phrases = game.tune().phrases
   while next_lesson(game, phrases) is some(lesson) { game.add_lesson(lesson) }
+}
+
+// Why no sectional can be suggested.
+pub type Obstacle = already_planned | nothing_to_mend | nobody_free | too_dear
+
+// The places that are open on this phrase, money aside, with those that mend most first.
+fn open_places(game: Game, phrase: Phrase) -> List<Lesson> {
+  game.band.ids()
+    .map(id => place(id, phrase))
+    .filter(wanted => game.plan.allows(game.band, wanted))
+    .sorted_by(wanted => -mended_by(game.band, wanted).size)
+}
+
+pub fn sectional_obstacle(game: Game) -> Obstacle? {
+  if game.plan.has_sectional() { return :already_planned }
+  if mistakes_in(game.band).is_empty() { return :nothing_to_mend }
+  if Phrase.all.all(phrase => open_places(game, phrase).is_empty()) { return :nobody_free }
+  if game.cash < place_price { :too_dear } else { none }
+}
+
+pub fn plan_sectional(edit game: Game) {
+  if game.plan.has_sectional() { return }
+  affordable = min(game.cash / place_price, places_in_sectional)
+  sectionals = game.tune().phrases.map(phrase => {
+    var places = open_places(game, phrase)
+    places.truncate(affordable)
+    places
+  })
+
+  best =
+    sectionals.max_by(places => places.sum(wanted => mended_by(game.band, wanted).size)) else return
+  for wanted in best { game.add_lesson(wanted) }
 }

@@ -112,3 +112,57 @@ test "a careful captain can fill the yard and win within four years" {
 
   expect game.band.players.size == 12 and game.verdicts.any(verdict => verdict.place == 1)
 }
+
+// Tries every phrase, and adds one player at a time, working from the beats themselves.
+fn plainly_best_sectional(game: Game) -> List<Lesson> {
+  var best = List<Lesson>(), most_mended = 0
+  for phrase in game.tune().phrases {
+    var places = List<Lesson>(), mended = 0
+    for beats in [3, 2, 1] {
+      for id, player in game.band.players {
+        pan = player.pan else continue
+        is_busy = game.plan.crew.has(id) or game.plan.lessons.any(lesson => lesson.involves(id))
+        mends = min(player.memory(phrase).wrong_count(), if pan.drift > 30 { 1 } else { 3 })
+        if mends == beats
+            and not is_busy
+            and places.size < 6
+            and 100 * (places.size + 1) <= game.cash {
+          places.push(Lesson { teacher: :drillmaster, pupil: id, phrase })
+          mended += mends
+        }
+      }
+    }
+
+    if mended > most_mended { (best, most_mended) = (places, mended) }
+  }
+
+  best
+}
+
+test "the suggested sectional mends the most that the tin can pay for, and lessons leave it alone" {
+  var game = Game(each(1, 2, 3))
+  var sizes = Set<Int>()
+  while game.year < 4 {
+    grow(edit game)
+    game.set_gig_booked(game.diary.size % 3 != 0)
+    if game.diary.size % 2 == 0 and next_lesson(game, game.tune().phrases) is some(lesson) {
+      game.add_lesson(lesson)
+    }
+
+    if game.diary.size > 4 {
+      (wanted, cash) = (plainly_best_sectional(game), game.cash)
+      expect (sectional_obstacle(game) is none) != wanted.is_empty()
+      for _ in 0..2 { plan_sectional(edit game) }
+      fill_plan(edit game)
+      expect game.plan.places() == wanted and game.cash == cash - 100 * wanted.size
+      sizes.add(wanted.size)
+    }
+
+    fill_plan(edit game)
+    game.hold_evening()
+    game.compete()
+    game.begin_next_year()
+  }
+
+  expect sizes.size >= 4
+}
