@@ -3,10 +3,11 @@ import json
 import test_tabs { BrowserTab, css, role }
 import ./helpers {
   SilentSpeaker, beads, cash, eighth_evening, is_drillmaster_pictured, listen, open_game, places,
-  prompt, unplanned_full_yard,
+  prompt, unplanned_full_yard, heard,
 }
 import ./rules/game { Game }
 import ./rules/plan { place }
+import ./rules/playing { Stroke }
 import ./sound/speaker { Speaker }
 
 with test_tabs, Speaker = SilentSpeaker {}
@@ -107,6 +108,40 @@ test "a place that can't be paid for again is dropped, and its player is named" 
   expect notice(tab) == "Boysie's place didn't come back."
   tab.click("Start the evening")
   expect notice(tab) == "" and cash(tab) == 0
+}
+
+// The beats of the intro on which a wrong note was struck, counting from 1.
+fn heard_wrong(pass: [Stroke]) -> List<Int> {
+  wrong = pass.filter(stroke => not eighth_evening().tune().notes(:intro).has(stroke.note))
+  Set.of(wrong.map(stroke => stroke.note.beat() + 1)).keys()
+}
+
+test "a sectional on a gig night is heard before the gig, and sounds the same after another" {
+  tab = open_game(eighth_evening())
+  for target in ["Take the gig", "Suggest a sectional"] { tab.click(target) }
+  expect tab.texts(css(".places span")) == ["Kerwin joins the sectional on the intro"]
+  tab.click("Start the evening")
+  expect listen(tab).map(caption => copy caption.cut(':').0)[..6] == [
+    "The sectional plays the intro as it came",
+    "The drillmaster shows Kerwin the intro",
+    "The sectional plays the intro again",
+    "Meanwhile, at the gig",
+    "Meanwhile, at the gig",
+    "The yard runs through the intro",
+  ]
+  first_time = heard()
+  expect first_time[..3].map(pass => heard_wrong(pass)) == [[1, 8], [], [8]]
+  expect (first_time[0] + first_time[2]).all(stroke => stroke.by == :player(2))
+  expect intros(tab) == [[1], [1, 6], [8], [1, 2, 6]] and cash(tab) == 1250 and mark(tab) == "31.0"
+
+  for target in ["Drillmaster, intro", "Kerwin, intro", "Start the evening"] { tab.click(target) }
+  expect wrong_beats(tab, "Kerwin, intro") == []
+  tab.reload()
+  sent = heard().size
+  for target in ["Evening 8", "Hear it again"] { tab.click(target) }
+  expect is_drillmaster_pictured(tab)
+  _ = listen(tab)
+  expect heard()[sent..] == first_time
 }
 
 test "a sectional has only the places that the tin can pay for" {

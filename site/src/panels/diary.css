@@ -33,9 +33,10 @@ p { font-size: 0.88rem; line-height: 1.3; }
 .report { display: grid; gap: 0.5rem; margin: 0; padding: 0; list-style: none; }
 li { display: flex; align-items: center; justify-content: space-between; gap: 0.5rem; margin: 0; }
 
+.mended { padding-inline: 0.75rem 1.7rem; }
+.mended, .replay { --bead-size: 8px; --bead-gap: 2px; }
+
 .replay {
-  --bead-size: 8px;
-  --bead-gap: 2px;
   display: flex;
   flex: none;
   align-items: center;
@@ -43,6 +44,7 @@ li { display: flex; align-items: center; justify-content: space-between; gap: 0.
   width: auto;
   padding: 0.4rem;
   border-radius: 7px;
+  font-size: 0.88rem;
   cursor: pointer;
 }
 

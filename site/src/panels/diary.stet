@@ -2,7 +2,7 @@
 // gig.
 import icons { Icon }
 import ../playback
-import ../rules/evening { Evening }
+import ../rules/evening { Evening, mended_by }
 import ../rules/gigs { evenings_in_season }
 import ../rules/plan { Lesson }
 import ../rules/programme
@@ -46,6 +46,7 @@ pub view Diary() {
 
 view Report(evening: Evening) {
   live recording = programme.whole_evening(evening, session.tune)
+  live lessons = evening.plan.lessons.filter(lesson => not lesson.is_place())
 
   <header>
     <h3>"How evening {evening.number + 1} went"</h3>
@@ -56,15 +57,16 @@ view Report(evening: Evening) {
     }
   </header>
   <ul class="report">
-    for lesson in evening.plan.lessons key lesson.pupil {
+    for lesson in @lessons key lesson.pupil {
       <Outcome evening={evening} lesson={lesson}/>
     }
+    <Sectional evening={evening}/>
     if not evening.plan.crew.is_empty() and session.game.gig_on(evening.number) is some(gig) {
       <li>
         <p>"{words.names(evening.band, evening.plan.crew)} brought home {dollars(gig.fee)}."</p>
       </li>
     }
-    if evening.plan.lessons.is_empty() { <li><p>"There were no lessons."</p></li> }
+    if @lessons.is_empty() { <li><p>"There were no lessons."</p></li> }
   </ul>
 }
 
@@ -80,4 +82,30 @@ view Outcome(evening: Evening, lesson: Lesson) {
       <Icon name={icons.play}/>
     </button>
   </li>
+}
+
+view Sectional(evening: Evening) {
+  phrase = evening.plan.places().first()?.phrase else return
+
+  <li>
+    <p>
+      "The drillmaster held a sectional on the {phrase.name}, for {dollars(evening.plan.cost())}."
+    </p>
+    <button
+      class="plain replay"
+      aria-label="Hear the sectional"
+      on.click={playback.play(programme.sectional(evening, session.tune))}
+    >
+      "Hear it"
+      <Icon name={icons.play}/>
+    </button>
+  </li>
+  for place in evening.plan.places() key place.pupil {
+    <li class="mended">
+      <p>
+        "{evening.band.name(place.pupil)} mended {words.beats(mended_by(evening.band, place))}."
+      </p>
+      <Beads memory={evening.outcome(place)}/>
+    </li>
+  }
 }

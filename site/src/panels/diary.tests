@@ -1,5 +1,5 @@
 import test_tabs { css, wait }
-import ../helpers { SilentSpeaker, after_evenings, heard, open_game }
+import ../helpers { SilentSpeaker, after_evenings, eighth_evening, heard, open_game }
 import ../rules/game { Game }
 import ../sound/speaker { Speaker }
 
@@ -67,4 +67,22 @@ test "the calendar marks each coming gig, and gives its terms" {
   expect marked.map(day => copy day.replace("$", "").trim()) == gigs.map(gig => "{gig.evening + 1}")
   tab.click("Evening 3")
   expect tab.is_visible("Evening 3: {gigs[0].occasion} wants 2 players, and pays ${gigs[0].fee}.")
+}
+
+test "the diary gives a sectional's cost and each player's mended beats, and plays it alone" {
+  tab = open_game(eighth_evening())
+  for button in ["Suggest a sectional", "Start the evening"] { tab.click(button) }
+  expect tab.texts(css(".report p")) == [
+    "The drillmaster held a sectional on the intro, for $400.",
+    "Marva mended beats 1, 2 and 6.",
+    "Asha mended beats 1 and 6.",
+    "Boysie mended beat 1.",
+    "Kerwin mended beat 1.",
+    "There were no lessons.",
+  ]
+  wait(40s)
+  first_time = heard()
+  tab.click("Hear the sectional")
+  wait(40s)
+  expect heard()[first_time.size..] == first_time[..3]
 }

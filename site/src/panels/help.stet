@@ -2,9 +2,12 @@
 import icons { Icon }
 import widgets/dialog
 import ../playback
+import ../rules/band { sour_cents }
 import ../rules/memory { Memory, Slip }
 import ../rules/people { arranger_name }
+import ../rules/plan { place_price }
 import ../session
+import ../words { dollars }
 import ./beads { Beads }
 import ./desk
 
@@ -67,6 +70,10 @@ view Rules() {
     <li>
       <b>"Drill. "</b>
       "Each evening in the yard takes a player's phrases from shaky toward steady. Steady players keep time, but their mistakes are harder to mend."
+    </li>
+    <li>
+      <b>"Hire. "</b>
+      "The drillmaster holds one sectional an evening, on one phrase, for up to six players who are free. Press a phrase in his row, and then green cells. A place costs {dollars(place_price)} when you plan it, which comes back if you cancel. He mends each player's first three wrong beats, or only the first if their pan is sour (over {sour_cents} cents out), and nobody mishears him."
     </li>
     <li>
       <b>"Earn. "</b>

@@ -19,7 +19,7 @@ fn with_recruit() -> Game {
 test "the rules open and close" {
   tab = open_game(Game(1))
   tab.click("How to play")
-  expect tab.count(css("dialog li")) == 6
+  expect tab.count(css("dialog li")) == 7 and tab.has_text(css("dialog"), "A place costs $100")
   tab.click("Back to the yard")
   expect tab.count(css("dialog")) == 0
 }

@@ -12,7 +12,7 @@ pub view Mistakes() {
     <p class="lead">"Nobody has a wrong note. Any that creep in will be traced here."</p>
   } else {
     <p class="lead">
-      "To mend a mistake, have someone who plays that beat right teach the phrase again. Do it before it's passed on."
+      "To mend a mistake, have someone who plays that beat right teach the phrase again, or pay for a sectional. Do it before it's passed on."
     </p>
     <ul>
       for place, mistake in session.mistakes key place { <Trace mistake={mistake}/> }
