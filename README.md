@@ -34,7 +34,7 @@ and below that it alone may scroll. That's tested in the narrowest window of eac
 
 On a screen under 1000 px, "Start the evening" stays at the foot of the window, and pressing it shows
 the picture. Planning never moves the board's rows. In the picture, everyone in a lesson wears a tag
-in their teacher's color that says who they're with. Arcs are drawn too, while all stand in one row.
+in their group's color that says who they're with. Arcs are drawn too, while all stand in one row.
 Miss Pearl has no pan at Panorama.
 
 ## The drillmaster

@@ -38,7 +38,7 @@ pub view Sky() {
       opacity="0.6"
     />
   }
-  <path d="M 1010 82 a 15 15 0 1 0 19 19 a 14 14 0 0 1 -19 -19" fill="#fff1c9"/>
+  <path d="M 1032 82 a 15 15 0 1 0 19 19 a 14 14 0 0 1 -19 -19" fill="#fff1c9"/>
 }
 
 pub view Hillside() {

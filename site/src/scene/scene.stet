@@ -11,6 +11,7 @@ import ./hillside { Hillside, Lighting }
 import ./marquee { Marquee }
 import ./savannah { Savannah }
 import ./spots { Spot, players_in_row, spot_of }
+import ./tags { Tags }
 
 const steps_in_flight = 10
 
@@ -68,9 +69,14 @@ pub view Scene() {
     for musician in musicians(@band).reversed() key name_of(@band, musician) {
       if is_present(musician) { <Standing musician={musician}/> }
     }
-    for lesson in @lessons key lesson.pupil {
-      <Arc from={spot_of(lesson.teacher)} to={spot_of(:player(lesson.pupil))}/>
+
+    // Arcs would run through the names and faces of a back row.
+    if @band.players.size <= players_in_row and not @has_drillmaster {
+      for lesson in @lessons key lesson.pupil {
+        <Arc from={spot_of(lesson.teacher)} to={spot_of(:player(lesson.pupil))}/>
+      }
     }
+    <Tags band={@band} plan={playback.plan} lessons={@lessons}/>
     if playback.playing is some(playing) and playback.cue is some(cue) {
       <FlyingNotes key={playback.cue_number} cue={cue} written={cue.written(playing.tune)}/>
     }

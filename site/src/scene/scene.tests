@@ -1,8 +1,9 @@
 import test_tabs { BrowserTab, css, open_tab, role, wait }
 import ../helpers {
   SilentSpeaker, after_evenings, eighth_evening, heard, is_drillmaster_pictured, open_game,
-  second_season, third_evening,
+  second_season, third_evening, full_yard, unplanned_full_yard,
 }
+import ../rules/advice
 import ../rules/band { Band }
 import ../rules/game { Game }
 import ../rules/tune { Phrase }
@@ -234,4 +235,66 @@ test "the drillmaster isn't in the replay of another evening, or at the gig with
   expect not is_drillmaster_pictured(tab)
   tab.click("Stop")
   expect is_drillmaster_pictured(tab)
+}
+
+// Each tag's words, after the name that it's nearest to.
+fn tags(tab: BrowserTab) -> List<Text> {
+  (names, boxes) = (tab.texts(css(".musician text")), tab.bounding_boxes(css(".musician text")))
+  var found = List<Text>()
+  for at, tag in tab.bounding_boxes(css(".with rect")) {
+    distances = boxes.map(
+      box => (box.x + box.width / 2.0 - tag.x - tag.width / 2.0).abs() + (box.y - tag.y).abs()
+    )
+    nearest = distances.find(distances.min() else panic("there are names")) else panic("it's there")
+    found.push("{names[nearest]} {tab.texts(css(".with text"))[at]}")
+  }
+
+  found
+}
+
+fn crowded_evening() -> Game {
+  var game = unplanned_full_yard()
+  advice.plan_sectional(edit game)
+  advice.fill_plan(edit game)
+  game
+}
+
+test "tags say who's with whom, and each group has a color of its own" {
+  tab = open_game(crowded_evening())
+  expect tags(tab) == [
+    "Drillmaster sectional", "Dexter in sectional", "Keisha in sectional", "Ravi in sectional",
+    "Junior in sectional", "Odette in sectional", "Anil in sectional",
+    "Miss Pearl teaching", "Selwyn with Miss Pearl",
+    "Boysie teaching", "Asha with Boysie", "Marva with Boysie", "Kerwin with Boysie",
+  ]
+  colors = ["#6fe0b0", "#ffd95c", "#b9a8ff"]
+  expect colors.map(color => tab.count(css(".with rect[fill='{color}']"))) == [7, 2, 4]
+}
+
+test "in a crowd there are no arcs, and no tag covers a name, a face or another tag" {
+  tab = open_game(if each(false, true) { crowded_evening() } else { full_yard(8) })
+  tab.resize(each(390, 1280), 800)
+  scene = tab.bounding_box(css(".scene"))
+  labels = tab.bounding_boxes(css(".musician text, .with rect"))
+  faces = tab.bounding_boxes(css(".musician .body > g"))
+  expect tab.count(css(".arc")) == 0 and labels.size >= 13 + 13
+  for at, label in labels {
+    expect label.x >= scene.x and label.x + label.width <= scene.x + scene.width
+    expect labels[..at].all(other => not other.overlaps(label))
+  }
+
+  for tag in tab.bounding_boxes(css(".with rect")) {
+    expect faces.all(face => not face.overlaps(tag))
+  }
+
+  expect not tab.overflows_horizontally(css("html"))
+}
+
+test "a small band's arcs give way to the drillmaster" {
+  var game = eighth_evening()
+  game.add_lesson(Lesson { teacher: :arranger, pupil: 2, phrase: :jam })
+  tab = open_game(game)
+  expect tab.count(css(".arc")) == 1
+  tab.click("Suggest a sectional")
+  expect tab.count(css(".arc")) == 0 and tab.count(css(".with")) == 2 + 4
 }
