@@ -108,7 +108,11 @@ view Standing(musician: Musician) {
     } else if musician == :drillmaster {
       <Figure look={drillmasters_look} pan={drillmasters_pan} striking={@hand}/>
     } else {
-      <Figure look={arrangers_look} pan={arrangers_pan} striking={@hand}/>
+      <Figure
+        look={arrangers_look}
+        pan={if @place == :savannah { none } else { arrangers_pan }}
+        striking={@hand}
+      />
     }
     <text y={if @spot.is_on_rack() { -134 } else { 19 }}>
       {name_of(@band, musician)}

@@ -298,3 +298,22 @@ test "a small band's arcs give way to the drillmaster" {
   tab.click("Suggest a sectional")
   expect tab.count(css(".arc")) == 0 and tab.count(css(".with")) == 2 + 4
 }
+
+test "only the players have pans at Panorama, and the drillmaster isn't there" {
+  var game = crowded_evening()
+  while game.has_evenings_left() {
+    advice.plan_sectional(edit game)
+    game.hold_evening()
+  }
+
+  tab = open_game(game)
+  expect tab.count(css(".scene .pan")) == 12 + 1 and game.diary[11].plan.has_sectional()
+  for button in ["Take the stage", "Skip to the results"] {
+    tab.click(button)
+    expect picture(tab).starts_with("The stage at Panorama") and picture(tab).contains("Miss Pearl")
+    expect tab.count(css(".scene .pan")) == 12 and not is_drillmaster_pictured(tab)
+  }
+
+  tab.click("Hear the tune")
+  expect tab.count(css(".scene .pan")) == 12 + 1
+}
