@@ -40,7 +40,7 @@
 .figure { display: flex; align-items: baseline; gap: 0.5rem; white-space: nowrap; }
 .figure small { color: var(--muted-foreground); }
 .figure strong { font-size: 1.35rem; font-variant-numeric: tabular-nums; }
-.cash strong { color: var(--money); }
+.cash strong { min-width: 6.5ch; color: var(--money); }
 
 .premise {
   position: absolute;

@@ -1,6 +1,9 @@
 import json
-import test_tabs { css, open_tab }
-import ./helpers { SilentSpeaker, after_evenings, full_yard, open_game, open_save }
+import test_tabs { BrowserTab, css, open_tab }
+import ./helpers {
+  SilentSpeaker, after_evenings, eighth_evening, full_yard, open_game, open_save,
+  unplanned_full_yard,
+}
 import ./rules/game { Game }
 
 with test_tabs, Speaker = SilentSpeaker {}
@@ -110,4 +113,55 @@ test "nothing is too wide at any stage or on any tab, except the board under 390
   }
 
   expect too_wide == []
+}
+
+// Where each of the board's rows is on the page, and how tall it is.
+fn rows(tab: BrowserTab) -> List<(F64, F64)> {
+  top = tab.bounding_box(css(".page")).y
+  tab.bounding_boxes(css(".board tr")).map(row => ((row.y - top).round(), row.height))
+}
+
+fn has_room_for_notes(tab: BrowserTab) -> Bool {
+  rooms = tab.bounding_boxes(css(".cell small:has(span:not(:empty))"))
+  notes = tab.bounding_boxes(css(".cell small span:not(:empty)"))
+  for at, note in notes {
+    if note.height > rooms[at].height + 3.0 or note.width > rooms[at].width + 1.0 { return false }
+  }
+
+  true
+}
+
+// Games with nothing planned, and presses that bring out the longest prompts and notes.
+fn ways_to_plan() -> List<(Game, List<Text>)> {
+  [
+    (Game(7), ["Miss Pearl, chorus", "Kerwin, chorus", "Drillmaster, chorus"]),
+    (
+      eighth_evening(),
+      ["Marva, chorus", "Suggest a sectional", "Drillmaster, jam", "Boysie, jam", "Take the gig"],
+    ),
+    (
+      unplanned_full_yard(),
+      [
+        "Boysie, jam",
+        "Kerwin, intro",
+        "Suggest a sectional",
+        "Suggest lessons",
+        "Drillmaster, jam",
+        "Winston, jam",
+      ],
+    ),
+  ]
+}
+
+test "planning never moves the board's rows, and every note fits its cell" {
+  set_time_limit(120s)
+  (game, presses) = each(ways_to_plan())
+  tab = open_game(game)
+  tab.resize(each(widths[..] + [1280]), 800)
+  unplanned = rows(tab)
+  for target in presses {
+    tab.click(target)
+    expect (target, rows(tab)) == (target, unplanned)
+    expect has_room_for_notes(tab) and not tab.overflows_horizontally(css("html"))
+  }
 }

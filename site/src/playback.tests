@@ -134,7 +134,7 @@ test "a sectional is heard after the lessons: as it came, from the drillmaster, 
     "Asha shows Kerwin the verse",
     "Kerwin plays it back",
     "The sectional plays the intro as it came",
-    "The drillmaster shows Marva and Boysie the intro",
+    "The drillmaster shows them the intro",
     "The sectional plays the intro again",
     "The yard runs through the intro",
   ]

@@ -123,7 +123,7 @@ test "a sectional on a gig night is heard before the gig, and sounds the same af
   tab.click("Start the evening")
   expect listen(tab).map(caption => copy caption.cut(':').0)[..6] == [
     "The sectional plays the intro as it came",
-    "The drillmaster shows Kerwin the intro",
+    "The drillmaster shows them the intro",
     "The sectional plays the intro again",
     "Meanwhile, at the gig",
     "Meanwhile, at the gig",

@@ -76,13 +76,14 @@ pub fn knowledge(memory: Memory) -> Text {
   "{memory.beats.size} of {beats_in_phrase} beats, {memory.wrong_count()} wrong"
 }
 
-// What a lesson does to a memory, in a few words.
-pub fn change(had: Memory, has: Memory) -> Text {
+// What a lesson does to a memory, in a few words. A brief one has to fit in a cell of the board.
+pub fn change(had: Memory, has: Memory, is_brief: Bool = false) -> Text {
   progress = has.progress_since(had)
   var parts = List<Text>()
   if progress.gained > 0 { parts.push("+{progress.gained.with_noun("beat", "beats")}") }
   if progress.mended > 0 { parts.push("{progress.mended} mended") }
   if not progress.slips.is_empty() { parts.push("{progress.slips.size} wrong") }
+  if is_brief and parts.size == 3 { parts[0] = "+{progress.gained}" }
   if parts.is_empty() { "nothing new" } else { parts.join(", ") }
 }
 
@@ -116,7 +117,8 @@ pub fn caption(cue: Cue, band: Band, away: [Int]) -> Text {
   phrase = "the {cue.pass.phrase.name}"
   match cue.occasion {
     :solo(musician) => "{name_of(band, musician)} plays {phrase}"
-    :call(teacher, pupils) => "{subject(band, teacher)} shows {names(band, pupils)} {phrase}"
+    :call(:drillmaster, _) => "The drillmaster shows them {phrase}"
+    :call(teacher, pupils) => "{name_of(band, teacher)} shows {names(band, pupils)} {phrase}"
     :answer(lesson) => "{band.name(lesson.pupil)} plays it back"
     :before_mending(_) => "The sectional plays {phrase} as it came"
     :after_mending(_) => "The sectional plays {phrase} again"

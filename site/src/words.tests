@@ -5,6 +5,7 @@ expect knowledge(knowing(".+.")) == "3 of 8 beats, 1 wrong"
 expect change(knowing(".+."), knowing(".+.")) == "nothing new"
 expect change(knowing(".+."), knowing(".+..")) == "+1 beat"
 expect change(knowing(".+."), knowing("+...+")) == "+2 beats, 1 mended, 2 wrong"
+expect change(knowing(".+."), knowing("+...+"), is_brief: true) == "+2, 1 mended, 2 wrong"
 expect names(Band(), [1]) == "Asha" and names(Band(), [1, 2, 3]) == "Asha, Kerwin and Marva"
 expect shift(1) == "a semitone too high" and shift(-2) == "a whole tone too low"
 expect points(0) == "0.0" and points(763) == "76.3"

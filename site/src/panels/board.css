@@ -1,3 +1,4 @@
+/* It has room for its longest sentence, so that the board holds still as it changes. */
 .prompt {
   display: flex;
   align-items: center;
@@ -6,7 +7,7 @@
   min-height: 2.4rem;
 }
 
-.prompt p { margin: 0; padding-block: 0.3rem; }
+.prompt p { margin: 0; line-height: 1.25; }
 
 .cell {
   display: grid;
@@ -15,22 +16,29 @@
   justify-items: start;
   width: 100%;
   min-height: 0;
-  padding: 5px 7px 1px;
+  padding: 4px 7px 0;
   border: 1.5px solid transparent;
   border-radius: 8px;
   cursor: pointer;
 }
 
-/* The note is given no width of its own, so that the columns hold still as it changes. */
+/* The note has no width of its own, and always the height of the longest, so that the columns and
+   the rows hold still as it changes. */
+.note { container-type: inline-size; width: 100%; }
+
 .cell small {
-  width: 0;
-  min-width: 100%;
-  min-height: 1.3em;
+  display: block;
+  height: 2.1em;
   color: var(--muted-foreground);
   font-size: 0.76rem;
-  line-height: 1.3;
+  line-height: 1.05;
   text-align: start;
   white-space: normal;
+  text-wrap: balance;
+}
+
+@container (width < 80px) {
+  .cell small { height: 3.15em; font-size: 0.7rem; }
 }
 
 .cell.ready { background: #ffffff0d; border-color: #ffffff1f; }
@@ -43,18 +51,20 @@
 .cell:is(.offered, .planned, .teaching) small { color: var(--foreground); }
 
 .crowded { --bead-size: 8px; --bead-gap: 2px; }
-.crowded .cell { padding-inline: 4px; }
+.crowded .cell { padding-inline: 3px; }
+.crowded .cell small { font-size: 0.7rem; }
 
 /* On a phone, the beads go in two rows and the names shrink, so that every phrase fits. */
 @media (width < 700px) {
+  .prompt { min-height: 3.6rem; font-size: 0.9rem; }
   .board { --bead-size: 9px; --bead-gap: 2px; }
   .board :global(.beads) { flex-direction: column; }
   .board :global(:is(td, th)) { padding: 2px 1px; font-size: 0.85rem; }
   .board :global(.portrait) { display: none; }
   .board :global(.nameplate small) { max-width: 4.4rem; font-size: 0.72rem; white-space: normal; }
   .board :global(.tag) { display: block; margin: 0; }
-  .cell { align-content: center; min-height: 3.6rem; padding: 3px 4px 1px; }
-  .cell small { font-size: 0.68rem; line-height: 1.1; }
+  .cell { padding: 3px 4px 0; }
+  .cell small, .crowded .cell small { font-size: 0.68rem; }
 }
 
 @media (width < 480px) {

@@ -105,7 +105,7 @@ view Cell(musician: Musician, phrase: Phrase) {
   live note = match @role {
     :planned(lesson) if lesson.is_place() => "sectional ✕"
     :planned(lesson) => "from {name_of(session.band, lesson.teacher)} ✕"
-    :offered(_) => words.change(@had, @hoped)
+    :offered(_) => words.change(@had, @hoped, is_brief: true)
     :known if @pupils > 0 and musician == :drillmaster =>
       "{@pupils} of {seats(session.band, musician)} places"
     :known if @pupils > 0 => "teaching {@pupils} of {seats(session.band, musician)}"
@@ -135,6 +135,6 @@ view Cell(musician: Musician, phrase: Phrase) {
     on.click={if event.click_count < 2 { press() }}
   >
     <Beads memory={@hoped} had={@had}/>
-    <small>{@note}</small>
+    <span class="note"><small><span>{@note}</span></small></span>
   </button>
 }

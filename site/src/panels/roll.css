@@ -1,4 +1,4 @@
-.roll { flex: 0 1 32rem; min-width: 0; border-radius: 6px; background: var(--background); }
+.roll { flex: 0 1 min(32rem, 50%); min-width: 0; border-radius: 6px; background: var(--background); }
 .playhead { fill: #ffffff1c; }
 
 path { stroke-width: 4.5; stroke-linecap: round; }
@@ -7,5 +7,5 @@ path { stroke-width: 4.5; stroke-linecap: round; }
 .wrong { stroke: var(--wrong); stroke-width: 6.5; stroke-linecap: square; }
 
 @media (width < 800px) {
-  .roll { order: 1; flex-basis: 100%; }
+  .roll { order: 1; flex-basis: 100%; height: 2rem; }
 }

@@ -10,3 +10,8 @@
 
 .caption { flex: 1; margin: 0 0.4rem; font-weight: 600; line-height: 1.25; }
 .end { margin-inline-start: auto; }
+
+/* The roll has a line of its own here. Room is kept for it, so that a solo doesn't move the board. */
+@media (width < 800px) {
+  .transport { align-content: center; row-gap: 0.25rem; min-height: 5.4rem; }
+}
