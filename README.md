@@ -33,7 +33,8 @@ From 320 px up, the page never scrolls sideways. From 390 px up, the board shows
 and below that it alone may scroll. That's tested in the narrowest window of each layout.
 
 On a screen under 1000 px, "Start the evening" stays at the foot of the window, and pressing it shows
-the picture. Planning never moves the board's rows. In the picture, everyone in a lesson wears a tag
+the picture. The line that says what to press, or why a press was refused, stays above the board's
+rows there. Planning never moves the board's rows. In the picture, everyone in a lesson wears a tag
 in their group's color that says who they're with. Arcs are drawn too, while all stand in one row.
 Miss Pearl has no pan at Panorama.
 

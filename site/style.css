@@ -92,6 +92,10 @@
 }
 
 @media (width < 1000px) {
+  /* Nothing is left under the board's prompt or the evening's button, which both stay in sight. */
+  :root { scroll-padding-block: 4rem 4.5rem; }
+  .page { padding-bottom: 5rem; }
+
   .desk { grid-template-columns: minmax(0, 1fr); }
   .masthead { justify-content: space-between; gap: 0.2rem 0.5rem; }
   .masthead hgroup { flex-basis: 100%; }

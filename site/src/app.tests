@@ -1,5 +1,5 @@
 import json
-import test_tabs { BrowserTab, css, open_tab }
+import test_tabs { BrowserTab, css, open_tab, wait }
 import ./helpers {
   SilentSpeaker, after_evenings, eighth_evening, full_yard, open_game, open_save,
   unplanned_full_yard,
@@ -164,4 +164,25 @@ test "planning never moves the board's rows, and every note fits its cell" {
     expect (target, rows(tab)) == (target, unplanned)
     expect has_room_for_notes(tab) and not tab.overflows_horizontally(css("html"))
   }
+}
+
+fn is_in_sight(tab: BrowserTab, target: Str) -> Bool {
+  box = tab.bounding_box(target)
+  box.y >= 0.0 and box.y + box.height <= 800.0 and box.x >= 0.0 and box.x + box.width <= 390.0
+}
+
+test "on a phone, the main button and the prompt are in sight from any row, and it shows the picture" {
+  tab = open_game(unplanned_full_yard())
+  tab.resize(390, 800)
+  for button in ["Suggest a sectional", "Suggest lessons"] { tab.click(button) }
+  for cell in ["Miss Pearl, intro", "Drillmaster, jam", "Winston, jam"] {
+    tab.click(cell)
+    expect [cell, "Start the evening", css(".prompt")].all(target => is_in_sight(tab, target))
+    expect not tab.bounding_box(cell).overlaps(tab.bounding_box(css(".start")))
+  }
+
+  expect not is_in_sight(tab, css(".scene"))
+  tab.click("Start the evening")
+  wait(1s)
+  expect is_in_sight(tab, css(".scene")) and tab.is_visible("Stop")
 }

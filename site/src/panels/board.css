@@ -54,6 +54,11 @@
 .crowded .cell { padding-inline: 3px; }
 .crowded .cell small { font-size: 0.7rem; }
 
+/* The board is taller than a small window, and a refusal has to be seen from its last row. */
+@media (width < 1000px) {
+  .prompt { position: sticky; top: 0; z-index: 4; background: var(--background); }
+}
+
 /* On a phone, the beads go in two rows and the names shrink, so that every phrase fits. */
 @media (width < 700px) {
   .prompt { min-height: 3.6rem; font-size: 0.9rem; }

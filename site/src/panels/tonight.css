@@ -39,4 +39,16 @@ li {
 
 .buttons { display: flex; flex-wrap: wrap; gap: 0.5rem; }
 .buttons button { flex: auto; padding-inline: 0.6rem; }
-.buttons :last-child { flex-basis: 100%; }
+.start { display: flex; flex-basis: 100%; }
+
+/* This panel is far below the board here, so its main button stays at the foot of the window. */
+@media (width < 1000px) {
+  .start {
+    position: fixed;
+    inset: auto 0 0;
+    z-index: 5;
+    padding: 0.5rem 0.75rem max(0.5rem, env(safe-area-inset-bottom));
+    border-top: 1px solid var(--border);
+    background: var(--card);
+  }
+}

@@ -68,12 +68,14 @@ pub view Tonight() {
     <button disabled={not session.has_suggestions} on.click={suggest_lessons()}>
       "Suggest lessons"
     </button>
-    <button
-      class.primary={not @is_unplanned}
-      on.click={if event.click_count < 2 { start_evening() }}
-    >
-      if @is_unplanned { "Just drill tonight" } else { "Start the evening" }
-    </button>
+    <div class="start">
+      <button
+        class.primary={not @is_unplanned}
+        on.click={if event.click_count < 2 { start_evening() }}
+      >
+        if @is_unplanned { "Just drill tonight" } else { "Start the evening" }
+      </button>
+    </div>
   </div>
   <p class="obstacle" role="status">
     if @last_obstacle is some(obstacle) and sectional_obstacle(session.game) == obstacle {
