@@ -56,11 +56,15 @@ pub fn worth(band: Band, lesson: Lesson) -> Int {
 }
 
 pub fn next_lesson(game: Game, phrases: [Phrase]) -> Lesson? {
+  claim if result is some(lesson) { not lesson.is_place() }
+
   best = try open_lessons(game, phrases).max_by(lesson => worth(game.band, lesson))
   if game.has_evenings_left() and worth(game.band, best) > 0 { best } else { none }
 }
 
 pub fn fill_plan(edit game: Game) {
+  claim game.cash == old game.cash and game.plan.places() == old game.plan.places()
+
   phrases = game.tune().phrases
   while next_lesson(game, phrases) is some(lesson) { game.add_lesson(lesson) }
 }

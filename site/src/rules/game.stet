@@ -188,6 +188,13 @@ pub fn trying_a_gig_costs_nothing(before: Game) -> ProofOnly<Bool> {
 
   var after = copy before
   after.set_gig_booked(true)
+  prove every lesson in before.plan.lessons { is_kept(lesson, after) } by {
+    // If there's no gig to be had, the plan has been rebuilt with room for all that it had.
+    if not after.is_gig_booked() and not after.plan.lessons.has(lesson) {
+      leaves_room(before.band, before.plan, after.plan, lesson)
+    }
+  }
+
   after.set_gig_booked(false)
   prove every lesson in after.plan.lessons { before.plan.lessons.has(lesson) }
   prove every lesson in before.plan.lessons {
@@ -246,6 +253,15 @@ pub fn Game.add_lesson(edit self, lesson: Lesson) {
   claim every other: Lesson {
     other == lesson or is_kept(other, self) == is_kept(other, old self)
   }
+
+  claim @plan.lessons
+    == if (old self).has_evenings_left()
+        and @tune().phrases.has(lesson.phrase)
+        and (old self).allows(lesson) {
+          old @plan.lessons + [lesson]
+        } else {
+          old @plan.lessons
+        }
 
   if not @has_evenings_left() or not @tune().phrases.has(lesson.phrase) or not @allows(lesson) {
     return

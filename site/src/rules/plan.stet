@@ -225,7 +225,14 @@ pub fn rebuilt(band: Band, crew: [Int], lessons: [Lesson], budget: Int = 0) -> P
   }
 
   var plan = Plan(crew: crew)
-  for lesson in lessons {
+  for done, lesson in lessons {
+    // The plan only fills up and grows dearer, so what it has turned away stays out of reach.
+    invariant every earlier in lessons[..done] {
+      plan.lessons.has(earlier)
+        or not plan.allows(band, earlier)
+        or plan.cost() + earlier.price() > budget
+    }
+
     if plan.cost() + lesson.price() <= budget { plan.add(band, lesson) }
   }
 

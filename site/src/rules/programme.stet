@@ -234,18 +234,16 @@ spec fn lessons_billing(band: Band, plan: Plan) -> [(Occasion, Phrase)] {
 
 fn all_lessons(band: Band, tune: Tune, plan: Plan) -> List<Cue> {
   claim billing(result) == lessons_billing(band, plan)
-  claim if plan.fits(band) {
-    every lesson in plan.lessons { lesson.is_place() or is_heard(lesson, result) }
+  claim every lesson in plan.lessons {
+    if lesson.teacher == :arranger or (lesson.teacher is :player(id) and band.has_player(id)) {
+      is_heard(lesson, result)
+    }
   }
 
   claim every cue in result { is_call_or_answer(cue, band, tune) }
   claim every cue in result { keeps_apart(cue, plan) }
 
   teachers = musicians(band)
-  prove if plan.fits(band) {
-    every lesson in plan.lessons { lesson.is_place() or teachers.has(lesson.teacher) }
-  }
-
   var cues = List<Cue>()
   for done, teacher in teachers {
     invariant every lesson in plan.lessons {
