@@ -42,7 +42,8 @@ Miss Pearl has no pan at Panorama.
 
 - He holds at most one sectional an evening, on one phrase, for up to six players. A player can have a
   place only with a pan and a wrong beat in that phrase, and if they aren't teaching, learning or at
-  the gig. Once his phrase is pressed, a press on any other cell under it says why it isn't green.
+  the gig. Once his phrase is pressed, a press on a cell under it that isn't green says why, until
+  "Done" or another phrase is pressed.
 - A place costs $100, which leaves the tin when it's planned, so tonight's gig fee can't pay for it.
   The money returns as soon as the place is canceled, set aside or lost with a pan.
 - Places are set aside, come back and are dropped just as lessons are (see below), in one order with
@@ -89,23 +90,42 @@ sounds their notes, is only tested.
 - A player strikes exactly the written notes on the beats that they know, each once, and bent by
   their mistake on that beat if they have one. So a mistake can't be left out or covered up. That's
   their pan's part with the band, and the melody when they're alone. It holds of everything that's
-  lined up to be played: a solo, a comparison, a lesson, a gig, a run-through and Panorama.
+  lined up to be played: a solo, a comparison, a lesson, a sectional, a gig, a run-through and
+  Panorama.
 - An evening's recording has every lesson, as the teacher's call and the pupil's answer. The teacher
-  plays the beats that they came with, and the pupil those that the lesson left them. Then come the
-  first two phrases that the crew know, and each phrase that the yard knows.
+  plays the beats that they came with, and the pupil those that the lesson left them. Then come any
+  sectional, the first two phrases that the crew know, and each phrase that the yard knows.
 - Any phrase that a player knows has their lesson in this season's diary, and any mistake goes back
   to a lesson of the player that it names. Every move has to keep that, even one that's added later.
-- During a season, a player's beats change only by a lesson in that phrase. A recruit knows nothing,
-  and nor does anyone when a new year begins.
+- During a season, a player's beats change only by a lesson or a sectional in that phrase. A recruit
+  knows nothing, and nor does anyone when a new year begins.
 - A pupil gains only beats that their teacher knows, and if the teacher has one of those wrong, the
   pupil gets that same mistake. A beat that they already had stays, or becomes the teacher's. A first
   lesson always teaches something.
 - Tonight's plan never gives a teacher more pupils than they can take, or has a phrase that isn't in
   this year's tune.
 
-How many beats a lesson gives, how often one is misheard and what it takes to mend one are only
-tested. So are how late, hard and sour each stroke is, the tune's composition, and the list on the
-Mistakes tab.
+How many beats a lesson gives, how often one is misheard and what it takes for a lesson to mend one
+are only tested. So are how late, hard and sour each stroke is, the tune's composition, and the list
+on the Mistakes tab.
+
+**The drillmaster only turns wrong beats right, and only in his sectional.** It's proved that:
+- A place mends the first three wrong beats of its phrase, or the first alone if the pan is over 30
+  cents out, and changes no other beat. Without a lesson in a phrase, nobody gains a beat of it or a
+  mistake.
+- A player with a place has a pan and a wrong beat in that phrase, and doesn't teach, take a lesson or
+  play the gig that evening. There are six places at most, all on one phrase.
+- The sectional is lined up as its players' parts as they came, his melody with every beat right, and
+  their parts as he left them. Only players' strokes are judged.
+- Planning, canceling, ticking, unticking and swapping pans don't change the sum of the tin and $100
+  for each planned place, and a deal changes it by just its price. Starting the evening adds only the
+  gig's fee to the tin. So each place that's held costs exactly $100, and any other costs nothing.
+- A place that the rules allow and the tin can pay for is planned when it's asked for.
+- "Suggest lessons" leaves the tin and the places as they were.
+
+How a sectional's players drill, the wear on their pans, where he's pictured, the beats that the page
+lists, and that canceling one place leaves the others are only tested. So is "Suggest a sectional",
+against a plain search over three seasons of three bands.
 
 **Nobody rehearses and plays a gig on the same evening.** It's proved that no plan has someone both
 in a lesson and at the gig, and that whoever is at the gig learns and drills nothing. In an evening's
@@ -118,7 +138,7 @@ could have gone, and that every move keeps it so. A deal or a swap calls the gig
 are left to play it, and the crew bring home that very gig's fee. How a tie is broken is only tested.
 
 **Trying a gig costs nothing.** It's proved that:
-- Ticking a gig and unticking it, with nothing in between, leaves the same lessons.
+- Ticking a gig and unticking it, with nothing in between, leaves the same lessons, places and tin.
 - Ticking, unticking, a deal or a swap makes up no lesson. It loses one only with a player's pan, or
   if the gig is off and that lesson couldn't be added to the plan by hand. If the lesson had been set
   aside, its pupil is listed as dropped.
@@ -126,7 +146,8 @@ are left to play it, and the crew bring home that very gig's fee. How a tie is b
 - A lesson that you cancel is left neither planned nor set aside, and nothing is set aside once the
   evening has started.
 
-Which of two lessons that clash is kept, and what the page says about them, are only tested.
+Those all hold of places too. Which of two lessons or places is kept when they clash, or when the tin
+can't pay for both, and what the page says about them, are only tested.
 
 **Judges score the very notes you hear.** The judges are given the written tune and a list of strokes,
 and nothing else. It's proved that:
@@ -177,7 +198,7 @@ page offers no way to get a refused save back.
 - An unpitched iron keeps time when players play together. It belongs to no player and isn't judged.
 - Skipping or muting Panorama doesn't change the score. A tie shares the higher place and its prize.
 - The years go on for as long as you like. The tune grows to six phrases by the fifth, and the rivals
-  improve until the fifth. A band that has bought everything has only tuning left to spend on.
+  improve until the fifth. A band that has bought everything still has tuning and sectionals to pay for.
 
 ## The code
 
@@ -192,7 +213,11 @@ site/test/speaker/ has a save from the first release, and the strokes that it pl
 save holds a seed and not the tune, so a change that alters those strokes alters people's saved
 seasons too, and a test in game.tests fails to say so. A saved plan is checked against the gigs and
 the teachers' seats, so a change to those has to upgrade old saves. A rollback to a release that
-didn't set lessons aside would forget any that are.
+didn't set lessons aside would forget any that are. One to a release without the drillmaster would
+refuse a save whose season has a place in it, whether it's held, planned or set aside.
+
+In the code, a place is a `Lesson` whose teacher is `:drillmaster`. That's how places share the plan's
+rules, and one order with the lessons that are set aside.
 
 The save is in Stet's `:unsent` area. One that an earlier release left in `:local` is read until the
 next move, and is never changed, so a rollback would show the band as it was then.

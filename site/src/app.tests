@@ -4,6 +4,7 @@ import ./helpers {
   SilentSpeaker, after_evenings, eighth_evening, full_yard, open_game, open_save,
   unplanned_full_yard,
 }
+import ./rules/advice
 import ./rules/game { Game }
 
 with test_tabs, Speaker = SilentSpeaker {}
@@ -60,7 +61,7 @@ test "the sixth phrase shows whole on a phone" {
 }
 
 // What the side panels and the board can be showing.
-type Stage = first_evening | five_phrases | lessons_planned | gig_ticked | judged
+type Stage = first_evening | five_phrases | lessons_planned | gig_ticked | sectionals | judged
 
 fn game_at(stage: Stage) -> Game {
   match stage {
@@ -78,6 +79,15 @@ fn game_at(stage: Stage) -> Game {
     :lessons_planned => full_yard(8)
     :gig_ticked => {
       var game = full_yard(9)
+      game.set_gig_booked(true)
+      game
+    }
+    :sectionals => {
+      var game = unplanned_full_yard()
+      advice.plan_sectional(edit game)
+      game.hold_evening()
+      advice.plan_sectional(edit game)
+      advice.fill_plan(edit game)
       game.set_gig_booked(true)
       game
     }

@@ -1,3 +1,4 @@
+import ./advice
 import ./tune { Voice }
 
 fn from_arranger(pupil: Int) -> Lesson { Lesson { teacher: :arranger, pupil, phrase: :intro } }
@@ -184,6 +185,7 @@ type Id = Int where 0 <= it < 7
 
 type Move =
   | teach(teacher: Id?, pupil: Id, phrase: Phrase)
+  | mend(Id, Phrase)
   | cancel(Id)
   | book(Bool)
   | swap(Id, Id)
@@ -199,6 +201,7 @@ fn Game.make(edit self, move: Move) {
       pupil,
       phrase,
     })
+    :mend(pupil, phrase) => @add_lesson(plan.place(pupil, phrase))
     :cancel(pupil) => @cancel_lesson(pupil)
     :book(is_booked) => @set_gig_booked(is_booked)
     :swap(one, other) => @swap_pans(one, other)
@@ -215,7 +218,8 @@ test "whatever is tried, the diary shows a lesson for every phrase that anyone p
   var game = on_first_gig_night()
   for move in moves { game.make(move) }
 
-  lessons = game.diary.flat_map(evening => evening.plan.lessons)
+  lessons =
+    game.diary.flat_map(evening => evening.plan.lessons).filter(lesson => not lesson.is_place())
   for pass in game.on_stage() {
     for stroke in pass.strokes {
       expect lessons.any(
@@ -260,6 +264,23 @@ test "a saved plan is accepted just when a person could have made it" (
   for lesson in lessons { game.add_lesson(lesson) }
   could_be_made = game.plan.crew == crew and game.plan.lessons == lessons
   expect (read_save(save) is not none) == could_be_made
+}
+
+test "a saved sectional is accepted just when a person could have planned it" (
+  wanted: List<(Id, Bool)>,
+) {
+  var game = Game(6)
+  for _ in 0..7 {
+    advice.fill_plan(edit game)
+    game.hold_evening()
+  }
+
+  lessons =
+    wanted.map(((pupil, is_intro)) => plan.place(pupil, if is_intro { :intro } else { :verse }))
+  written = json.encode(UncheckedPlan { crew: [], lessons })
+  save = json.encode(game).replace(blank_plan + `,"diary"`, written + `,"diary"`)
+  for lesson in lessons { game.add_lesson(lesson) }
+  expect (read_save(save) is not none) == (game.plan.lessons == lessons)
 }
 
 // site/test/speaker.mjs listens for these strokes from the real speaker. Each is its voice, step,

@@ -254,3 +254,11 @@ test "a season that was saved with its gig ticked, before lessons were set aside
   opened = read_save("{saved}\}") else panic("it should load")
   expect opened.plan == game.plan and opened.band == game.band and opened.set_aside == []
 }
+
+test "a season that was saved with lessons set aside, before there were places, opens as it was" {
+  (saved, _) = json.encode(ticked()).cut_text(`,"set_aside"`)
+  ending = `,"set_aside":[{"teacher":"arranger","pupil":0,"phrase":"chorus"},`
+    + `{"teacher":{"player":1},"pupil":3,"phrase":"verse"},`
+    + `{"teacher":{"player":1},"pupil":2,"phrase":"verse"}],"dropped":[]}`
+  expect read_save("{saved}{ending}") == ticked()
+}
