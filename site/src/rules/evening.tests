@@ -6,7 +6,7 @@ fn lesson(teacher: Int, pupil: Int) -> Lesson {
 }
 
 fn evening(band: Band, crew: [Int], lessons: [Lesson], seed: Int = 1) -> Evening {
-  Evening { seed, number: 3, band, plan: rebuilt(band, crew, lessons) }
+  Evening { seed, number: 3, band, plan: rebuilt(band, crew, lessons, budget: 600) }
 }
 
 fn intro_sizes(band: Band) -> List<Int> {
