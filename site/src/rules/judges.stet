@@ -84,6 +84,7 @@ pub fn tally(tune: Tune, passes: [Pass]) -> Tally {
   for pass in passes {
     written = tune.notes(pass.phrase)
     right = pass.strokes.filter(stroke => is_right(stroke, written))
+    prove right == right_strokes(pass, tune)
     total = Tally {
       written: total.written + written.size,
       covered: total.covered + written.count(note => right.any(stroke => stroke.note == note)),
