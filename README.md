@@ -21,6 +21,7 @@ It's written in Stet, whose web pages are experimental. It has been tried only i
   green cells, or press "Suggest a sectional".
 - **Gigs** pay, and take your best teachers away for the evening.
 - **Pans and Recruits** are where the money goes: new pans, tuning, chrome and up to twelve players.
+  A pan's "More" menu also lends it for the evening, which is free.
 - **Start the evening** to hear each teacher call and each pupil answer, and then the yard run
   through what it has. The calendar replays any evening of the season.
 - **Mistakes** traces each wrong beat to whoever first misheard it, and **Judges** shows how the band
@@ -36,7 +37,8 @@ On a screen under 1000 px, "Start the evening" stays at the foot of the window, 
 the picture. The line that says what to press, or why a press was refused, stays above the board's
 rows there. Planning never moves the board's rows. In the picture, everyone in a lesson wears a tag
 in their group's color that says who they're with. Arcs are drawn too, while all stand in one row.
-Miss Pearl has no pan at Panorama.
+Under 800 px, the tags' words are as large as the names, and are shortened to fit. Miss Pearl has no
+pan at Panorama.
 
 ## The drillmaster
 
@@ -60,6 +62,25 @@ Miss Pearl has no pan at Panorama.
   beats mended first, and then in the board's order. If it plans nothing it says why, as it does when
   a sectional is planned already. Places that are set aside don't count as planned.
 - "Suggest lessons" spends nothing, and leaves the sectional's players alone.
+
+## Lending a pan
+
+- A pan can be lent for tonight to any player who owns none and isn't borrowing one, but not after
+  the twelfth evening. A loan outlasts a reload.
+- For that evening the borrower learns, teaches and plays on it like anyone else, in a sectional or at
+  the gig too, and is pictured at it. So they are in a replay. They keep what they learned.
+- The owner has no pan for that evening, so they make no sound, and don't drill or go to the gig.
+  Lending cancels their lessons and place, and can change or call off the gig, just as handing the pan
+  over does. Taking it back doesn't bring those back.
+- The pan is back once the evening is over, with that evening's wear, which is a gig's if the borrower
+  took it to one.
+- It's still the owner's. It stays in their row on the Pans tab, where it can be tuned or chromed. It
+  can't be sold, swapped, handed over or lent again, and the owner can't be bought, handed or lent
+  another.
+- "Take it back" ends the loan, and cancels the borrower's lessons and place, as selling a pan does.
+  If the borrower is bought or handed a pan, the loan ends and their lessons and place stay.
+- "Judges would give" and the Judges tab mark the band with every pan at its owner, as it would be at
+  Panorama.
 
 ## While a gig is ticked
 
