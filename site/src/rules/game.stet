@@ -5,6 +5,7 @@ import ./compose { compose, phrases_for }
 import ./evening { Evening }
 import ./gigs { Gig, evenings_in_season, gig_on, gigs_offered }
 import ./judges { judge, mark, tally }
+import ./loans { Loan, are_apart, exchanged }
 import ./memory { Memory }
 import ./panorama { Entry, Verdict }
 import ./people { Person }
@@ -34,6 +35,7 @@ fn season_seed(seed: u32, year: Int) -> Int { (Int(seed) * 1000) +% year }
 // one for each Panorama that's been played. `set_aside` has the lessons that tonight's gig has
 // canceled, places and all, earliest first. `dropped` has the pupils of any lessons that can't come
 // back, and `dropped_places` those of any places. The plan has been paid for out of `cash`.
+// `band` has each pan with whoever plays it tonight, and `loans` says which of those are borrowed.
 pub type Game {
   pub readonly seed: u32,
   pub readonly year: Int = 1,
@@ -46,6 +48,7 @@ pub type Game {
   pub readonly set_aside: List<Lesson> = [],
   pub readonly dropped: List<Int> = [],
   pub readonly dropped_places: List<Int> = [],
+  pub readonly loans: List<Loan> = [],
 }
   claim @cash >= 0
   claim @year >= 1
@@ -68,6 +71,14 @@ pub type Game {
       and lesson.fits(@band)
       and not @plan.lessons.has(lesson)
   }
+  // A pan is lent only for a coming evening, and its owner's hands are free to take it back.
+  claim every loan in @loans {
+    @diary.size < evenings_in_season
+      and @band.has_pan(loan.borrower)
+      and not @band.has_pan(loan.owner)
+  }
+  // allow(slow-guard): a band has twelve players at most.
+  claim are_apart(@loans, @band)
   claim @diary.size <= evenings_in_season
   // A year is judged once, after its last evening.
   claim @verdicts.size == @year - 1
@@ -123,6 +134,11 @@ pub fn Game.is_gig_booked(self) -> Bool { not @plan.crew.is_empty() }
 
 pub fn Game.tonights_gig(self) -> Gig? { @gig_on(@diary.size) }
 
+// The band with every pan back with its owner.
+pub fn Game.owners(self) -> Band { exchanged(@band, @loans) }
+
+pub fn Game.is_lending(self, id: Int) -> Bool { @loans.any(loan => loan.owner == id) }
+
 pub fn Game.can_pay_for(self, lesson: Lesson) -> Bool { lesson.price() <= @cash }
 
 // Whether tonight's plan has room for this lesson, and the tin has its price.
@@ -177,7 +193,7 @@ pub fn Game.set_gig_booked(edit self, is_booked: Bool) {
   claim changes_only_the_plan(old self, self) and keeps_the_lessons(old self, self)
   claim @plan.crew == if is_booked and @tonights_gig() is some(gig) { gig.crew(@band) } else { [] }
 
-  @regroup(copy @band, is_booked)
+  @regroup(copy @band, copy @loans, is_booked)
 }
 
 // Ticking a gig and unticking it leaves the same lessons, places and tin. This is here only to be
@@ -217,7 +233,7 @@ pub fn trying_a_gig_costs_nothing(before: Game) -> ProofOnly<Bool> {
 }
 
 // A change to the band can change who the gig wants, and which lessons can still be given.
-fn Game.regroup(edit self, take band: Band, goes_to_gig: Bool) {
+fn Game.regroup(edit self, take band: Band, take loans: List<Loan>, goes_to_gig: Bool) {
   proved require knows_the_same(@band, band)
   proved require every player in band.players {
     player.seasons < @year and not @hopefuls.has(player.person)
@@ -246,6 +262,13 @@ fn Game.regroup(edit self, take band: Band, goes_to_gig: Bool) {
   @set_aside = waiting
   @plan = plan
   @band = band
+  @loans = loans
+}
+
+// Gives out the owners' pans for tonight. A loan ends once its borrower has a pan of their own.
+fn Game.share_out(edit self, owners: Band, loans: [Loan]) {
+  standing = loans.filter(loan => not owners.has_pan(loan.borrower))
+  @regroup(exchanged(owners, standing), standing, @is_gig_booked())
 }
 
 pub fn Game.add_lesson(edit self, lesson: Lesson) {
@@ -336,13 +359,15 @@ pub fn Game.hold_evening(edit self) {
   @set_aside = []
   @dropped = []
   @dropped_places = []
-  @band = evening.band_after()
+  @band = exchanged(evening.band_after(), @loans)
+  @loans = []
   @diary.push(evening)
 }
 
 // The band stays just as it was judged until the next year begins, so it can be heard again.
 pub fn Game.price(self, deal: Deal) -> Int? {
-  if @is_judged() { none } else { shop.price(@band, @hopefuls, deal) }
+  if @is_judged() or (deal is :sell_pan(id) and @is_lending(id)) { return none }
+  shop.price(@owners(), @hopefuls, deal)
 }
 
 pub fn Game.can_afford(self, deal: Deal) -> Bool { @price(deal) is some(price) and price <= @cash }
@@ -397,13 +422,17 @@ pub fn Game.make_deal(edit self, deal: Deal) {
 
   price = @price(deal) else return
   if price > @cash { return }
-  var band = copy @band
-  shop.carry_out(edit band, deal)
+  var owners = @owners()
+  shop.carry_out(edit owners, deal)
   @hopefuls.retain(person => deal != :recruit(person))
 
   // The deal is settled first, since places that come back are paid for out of what it leaves.
   @cash -= price
-  @regroup(band, @is_gig_booked())
+  @share_out(owners, copy @loans)
+}
+
+pub fn Game.can_swap(self, one: Int, other: Int) -> Bool {
+  not @is_judged() and [one, other].all(id => @band.has_player(id) and not @is_lending(id))
 }
 
 pub fn Game.swap_pans(edit self, one: Int, other: Int) {
@@ -412,18 +441,37 @@ pub fn Game.swap_pans(edit self, one: Int, other: Int) {
   claim keeps_the_booking(old self, self) and keeps_the_lessons(old self, self)
   claim if (old self).is_judged() { identical(self, old self) }
 
-  if @is_judged() or not @band.has_player(one) or not @band.has_player(other) { return }
-  var band = copy @band
-  band.swap_pans(one, other)
-  @regroup(band, @is_gig_booked())
+  if not @can_swap(one, other) { return }
+  var owners = @owners()
+  owners.swap_pans(one, other)
+  @share_out(owners, copy @loans)
 }
 
-// What the band would play if it went on stage now. The page sounds this, and the judges mark it.
+pub fn Game.can_lend(self, loan: Loan) -> Bool {
+  @has_evenings_left()
+    and @band.has_pan(loan.owner)
+    and @band.has_player(loan.borrower)
+    and not @band.has_pan(loan.borrower)
+    and not @loans.any(other => other.involves(loan.owner) or other.involves(loan.borrower))
+}
+
+pub fn Game.lend(edit self, loan: Loan) {
+  if @can_lend(loan) { @share_out(@owners(), @loans + [loan]) }
+}
+
+pub fn Game.take_back(edit self, owner: Int) {
+  if @is_lending(owner) {
+    @share_out(@owners(), @loans.filter(loan => loan.owner != owner))
+  }
+}
+
+// What the band would play if it went on stage now, where nobody has a borrowed pan. The page
+// sounds this, and the judges mark it.
 pub fn Game.on_stage(self) -> List<Pass> {
   claim result.map(pass => pass.phrase) == @tune().phrases.flat_map(phrase => [phrase, phrase])
-  claim every pass in result { is_played_together(pass, @band, @band.ids(), @tune()) }
+  claim every pass in result { is_played_together(pass, @owners(), @band.ids(), @tune()) }
 
-  performance(@band, @tune())
+  performance(@owners(), @tune())
 }
 
 pub fn Game.rivals(self) -> List<Entry> { panorama.rivals(@season_seed(), @year) }
@@ -497,5 +545,6 @@ pub fn Game.begin_next_year(edit self) {
     set_aside: [],
     dropped: [],
     dropped_places: [],
+    loans: [],
   }
 }

@@ -189,6 +189,8 @@ type Move =
   | cancel(Id)
   | book(Bool)
   | swap(Id, Id)
+  | lend(Id, Id)
+  | take_back(Id)
   | buy(Id, Voice)
   | sell(Id)
   | recruit
@@ -205,6 +207,8 @@ fn Game.make(edit self, move: Move) {
     :cancel(pupil) => @cancel_lesson(pupil)
     :book(is_booked) => @set_gig_booked(is_booked)
     :swap(one, other) => @swap_pans(one, other)
+    :lend(owner, borrower) => @lend(Loan { owner, borrower })
+    :take_back(owner) => @take_back(owner)
     :buy(id, voice) => @make_deal(:buy_pan(id, voice))
     :sell(id) => @make_deal(:sell_pan(id))
     :recruit => if @hopefuls.first() is some(person) { @make_deal(:recruit(copy person)) }

@@ -2,6 +2,7 @@
 import json
 import ./advice
 import ./game { Game, read_save }
+import ./loans { Loan }
 import ./shop { Deal }
 import ./plan { Lesson, place, rebuilt }
 
@@ -33,6 +34,8 @@ type Step =
   | mend(u8)
   | cancel(Id)
   | swap(Id, Id)
+  | lend(Id, Id)
+  | take_back(Id)
   | sell(Id)
   | chrome(Id)
   | evening
@@ -128,6 +131,8 @@ fn take_step(edit game: Game, edit model: Model, step: Step) {
       model.remove(lesson => lesson.pupil == pupil)
     }
     :swap(one, other) => game.swap_pans(one, other)
+    :lend(owner, borrower) => game.lend(Loan { owner, borrower })
+    :take_back(owner) => game.take_back(owner)
     :sell(id) => make_deal(edit game, edit model, :sell_pan(id))
     :chrome(id) => make_deal(edit game, edit model, :chrome_pan(id))
     :evening => {

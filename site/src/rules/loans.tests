@@ -1,0 +1,197 @@
+import json
+import ./advice
+import ./band { Pan }
+import ./game { Game, read_save }
+import ./plan { Lesson, place }
+import ./tune { Phrase }
+
+const marva_to_keisha = Loan { owner: 3, borrower: 5 }
+
+fn after_evenings(evenings: Int) -> Game {
+  var game = Game(6)
+  for _ in 0..evenings {
+    advice.fill_plan(edit game)
+    game.hold_evening()
+  }
+
+  game
+}
+
+// Keisha has learned the intro and the verse on Marva's pan, and Boysie the intro, which is all
+// that anyone knows. Tonight's gig wants two players.
+fn keisha_knows_most() -> Game {
+  var game = Game(6)
+  for (pupil, phrase) in [(5, Phrase.intro), (5, :verse), (0, :intro)] {
+    game.lend(marva_to_keisha)
+    game.add_lesson(Lesson { teacher: :arranger, pupil, phrase })
+    game.hold_evening()
+  }
+
+  while game.tonights_gig() is none { game.hold_evening() }
+
+  game
+}
+
+test "a borrower can go to the gig, and the pan comes home with a gig's wear" {
+  var game = keisha_knows_most()
+  drift = game.band.pan(3)?.drift else panic("Marva has her pan")
+  game.lend(marva_to_keisha)
+  game.set_gig_booked(true)
+  expect game.plan.crew == [5, 0]
+  game.hold_evening()
+  expect game.band.pan(3)?.drift == drift + 8 and game.band.pan(5) is none
+}
+
+test "taking a pan back calls off a gig that needed its borrower" {
+  var game = keisha_knows_most()
+  game.lend(marva_to_keisha)
+  game.set_gig_booked(true)
+  game.take_back(3)
+  expect game == keisha_knows_most()
+}
+
+test "the owner only watches, and their place is canceled for good" {
+  var game = after_evenings(7)
+  game.add_lesson(place(0, :intro))
+  expect game.cash == 500 and game.band.players[0].memory(:jam).grip == :shaky
+  game.lend(Loan { owner: 0, borrower: 5 })
+  is_taken_back = each(false, true)
+  if is_taken_back { game.take_back(0) }
+  expect game.plan.lessons == [] and game.cash == 600
+  game.hold_evening()
+  expect game.band.players[0].memory(:jam).grip == if is_taken_back { :settling } else { :shaky }
+}
+
+test "a borrower's place goes with the pan, and stays if they're handed another" {
+  var game = after_evenings(7)
+  game.swap_pans(3, 4)
+  game.lend(Loan { owner: 0, borrower: 3 })
+  game.add_lesson(place(3, :intro))
+  expect game.cash == 500
+  var handed = copy game
+  handed.swap_pans(4, 3)
+  expect handed.plan.lessons == [place(3, :intro)] and handed.cash == 500 and handed.loans == []
+  expect handed.band == after_evenings(7).band
+  game.take_back(0)
+  expect game.plan.lessons == [] and game.cash == 600
+}
+
+test "a save is refused if its loans couldn't have been made" {
+  var game = Game(6)
+  game.lend(marva_to_keisha)
+  game.lend(Loan { owner: 2, borrower: 4 })
+  save = json.encode(game)
+  expect read_save(save) == game
+  wrong = each([(3, 4), (2, 5), (3, 2), (0, 5), (5, 3), (3, 3), (3, 6), (6, 5), (-1, 5), (3, -1)])
+  edited = save.replace(`"owner":2,"borrower":4`, "\"owner\":{wrong.0},\"borrower\":{wrong.1}")
+  expect read_save(edited) is none
+}
+
+test "a save is refused if it has a loan after the twelfth evening" {
+  var game = after_evenings(12)
+  game.swap_pans(3, 5)
+  save = json.encode(game)
+  expect read_save(save) == game
+  expect read_save(save.replace(`"loans":[]`, `"loans":[{"owner":3,"borrower":5}]`)) is none
+}
+
+test "a season that was saved before pans were lent opens as it was" {
+  (saved, ending) = json.encode(after_evenings(7)).cut_text(`,"loans"`)
+  expect ending == `:[]}` and read_save("{saved}\}") == after_evenings(7)
+}
+
+type Id = Int where 0 <= it < 6
+
+type Step =
+  | lend(Id, Id)
+  | take_back(Id)
+  | swap(Id, Id)
+  | buy(Id)
+  | sell(Id)
+  | tune(Id)
+  | chrome(Id)
+  | suggest
+  | toggle
+  | evening
+
+// The ticket's rules, with each pan kept beside its owner.
+data Model { pans: List<Pan?>, lent_to: List<Int?> = List.filled(6, none) }
+
+fn Model.in_hand(self, id: Int) -> Pan? {
+  if @lent_to.find(id) is some(owner) { return @pans[owner] }
+  if @lent_to[id] is none { @pans[id] } else { none }
+}
+
+// `game` is as it was before the step.
+fn Model.follow(edit self, game: Game, step: Step) {
+  match step {
+    :lend(owner, borrower) => if game.diary.size < 12
+        and @pans[owner] is not none
+        and @lent_to[owner] is none
+        and @pans[borrower] is none
+        and not @lent_to.has(borrower) {
+      @lent_to[owner] = borrower
+    }
+    :take_back(owner) => @lent_to[owner] = none
+    :swap(one, other) => if @lent_to[one] is none and @lent_to[other] is none {
+      @pans.swap(one, other)
+    }
+    :buy(id) => if @pans[id] is none and game.cash >= 400 {
+      @pans[id] = Pan { number: game.band.pans_made + 1, voice: :guitar }
+    }
+    :sell(id) => if @lent_to[id] is none { @pans[id] = none }
+    :tune(id) => if game.cash >= 50 and edit @pans[id] is some(pan) { pan.drift = 0 }
+    :chrome(id) => if game.cash >= 300 and edit @pans[id] is some(pan) { pan.is_chromed = true }
+    :suggest | :toggle => {}
+    :evening => if game.diary.size < 12 {
+      for id in 0..6 {
+        wear = if game.plan.crew.has(@lent_to[id].take() else id) { 8 } else { 2 }
+        if edit @pans[id] is some(pan) {
+          pan.drift = min(pan.drift + if pan.is_chromed { wear / 2 } else { wear }, 60)
+        }
+      }
+    }
+  }
+
+  for edit borrower in @lent_to {
+    if borrower is some(id) and @pans[id] is not none { borrower = none }
+  }
+}
+
+fn take_step(edit game: Game, step: Step) {
+  match step {
+    :lend(owner, borrower) => game.lend(Loan { owner, borrower })
+    :take_back(owner) => game.take_back(owner)
+    :swap(one, other) => game.swap_pans(one, other)
+    :buy(id) => game.make_deal(:buy_pan(id, :guitar))
+    :sell(id) => game.make_deal(:sell_pan(id))
+    :tune(id) => game.make_deal(:tune_pan(id))
+    :chrome(id) => game.make_deal(:chrome_pan(id))
+    :suggest => {
+      advice.plan_sectional(edit game)
+      advice.fill_plan(edit game)
+    }
+    :toggle => game.set_gig_booked(not game.is_gig_booked())
+    :evening => game.hold_evening()
+  }
+}
+
+test "whatever is done, each pan is where the rules say, and a loan is free and unjudged" (
+  steps: List<Step>,
+) {
+  var game = after_evenings(each(2, 11))
+  var model = Model { pans: game.band.players.map(player => player.pan) }
+  for step in [Step.lend(3, 5)] + steps + [Step.evening] {
+    before = copy game
+    model.follow(game, step)
+    take_step(edit game, step)
+    expect game.owners().players.map(player => player.pan) == model.pans
+    expect game.band.ids().all(id => game.band.pan(id) == model.in_hand(id))
+    if step is :lend(_, _) | :take_back(_) {
+      expect game.cash + game.plan.cost() == before.cash + before.plan.cost()
+      expect game.on_stage() == before.on_stage()
+    }
+  }
+
+  expect game.loans == []
+}
