@@ -55,6 +55,16 @@ pub fn beads(tab: BrowserTab, label: Str) -> (Int, Int) {
   (tab.count(css("{cell} .right")), tab.count(css("{cell} .wrong")))
 }
 
+// The board's wrong beats in one cell, counting from 1.
+pub fn wrong_beats(tab: BrowserTab, cell: Str) -> List<Int> {
+  [1, 2, 3, 4, 5, 6, 7, 8].filter(beat => {
+    bead = ".bar:nth-child({(beat + 3) / 4}) .wrong:nth-child({(beat - 1) % 4 + 1})"
+    tab.count(css("[aria-label='{cell}'] {bead}")) == 1
+  })
+}
+
+pub fn mark(tab: BrowserTab) -> Text { tab.texts(css(".forecast strong")).join("") }
+
 // A game in which this many evenings have gone by on suggested lessons.
 pub fn after_evenings(seed: u32, evenings: Int) -> Game {
   var game = Game(seed)

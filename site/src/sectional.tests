@@ -3,7 +3,7 @@ import json
 import test_tabs { BrowserTab, css, role }
 import ./helpers {
   SilentSpeaker, beads, cash, eighth_evening, is_drillmaster_pictured, listen, open_game, places,
-  prompt, unplanned_full_yard, heard,
+  prompt, unplanned_full_yard, heard, mark, wrong_beats,
 }
 import ./rules/game { Game }
 import ./rules/plan { place }
@@ -12,22 +12,12 @@ import ./sound/speaker { Speaker }
 
 with test_tabs, Speaker = SilentSpeaker {}
 
-fn mark(tab: BrowserTab) -> Text { tab.texts(css(".forecast strong")).join("") }
-
 fn notice(tab: BrowserTab) -> Text { tab.texts(css(".set-aside")).join("") }
 
 fn obstacle(tab: BrowserTab) -> Text { tab.texts(css(".obstacle")).join("") }
 
 // The names of those who have a place.
 fn placed(tab: BrowserTab) -> List<Text> { places(tab).map(line => copy line.cut(' ').0) }
-
-// The board's wrong beats in one cell, counting from 1.
-fn wrong_beats(tab: BrowserTab, cell: Str) -> List<Int> {
-  [1, 2, 3, 4, 5, 6, 7, 8].filter(beat => {
-    bead = ".bar:nth-child({(beat + 3) / 4}) .wrong:nth-child({(beat - 1) % 4 + 1})"
-    tab.count(css("[aria-label='{cell}'] {bead}")) == 1
-  })
-}
 
 fn intros(tab: BrowserTab) -> List<List<Int>> {
   ["Boysie", "Asha", "Kerwin", "Marva"].map(name => wrong_beats(tab, "{name}, intro"))

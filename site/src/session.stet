@@ -4,6 +4,7 @@ import ./rules/advice
 import ./rules/compose { compose }
 import ./rules/game { Game, read_save }
 import ./rules/judges { judge }
+import ./rules/loans { Loan }
 import ./rules/mistakes { mistakes_in }
 import ./rules/plan { Lesson }
 import ./rules/shop { Deal }
@@ -31,6 +32,7 @@ pub live is_save_unreadable =
   @saved.is_unreadable or (@saved.found is none and @is_earlier_save_unreadable)
 
 pub live band = @game.band
+pub live owners = @game.owners()
 pub live plan = @game.plan
 
 // These two seldom change, so the tune isn't composed again at each move.
@@ -74,6 +76,10 @@ pub fn make_deals(deals: [Deal]) {
 }
 
 pub fn swap_pans(one: Int, other: Int) { make_move(it => it.swap_pans(one, other)) }
+
+pub fn lend(loan: Loan) { make_move(it => it.lend(loan)) }
+
+pub fn take_back(owner: Int) { make_move(it => it.take_back(owner)) }
 
 pub fn compete() -> Bool { make_move(it => it.compete()) }
 

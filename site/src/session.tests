@@ -2,6 +2,7 @@
 import json
 import test_tabs { BrowserTab, css, open_blank_tab, role }
 import ./helpers { SilentSpeaker, after_evenings, heard, open_game, open_save, second_season }
+import ./rules/loans { Loan }
 import ./sound/speaker { Speaker }
 
 with test_tabs, Speaker = SilentSpeaker {}
@@ -124,6 +125,11 @@ fn judged(take game: Game) -> Game {
   game
 }
 
+fn with_loan(take game: Game) -> Game {
+  game.lend(Loan { owner: 1, borrower: 5 })
+  game
+}
+
 // For each kind of move, a game that offers it and the presses that make it.
 fn moves_on_offer() -> List<(Game, List<Text>)> {
   [
@@ -134,6 +140,11 @@ fn moves_on_offer() -> List<(Game, List<Text>)> {
     (after_evenings(6, 2), ["Just drill tonight"]),
     (after_evenings(6, 2), ["See the pans", "Tune Kerwin's pan"]),
     (after_evenings(6, 2), ["See the pans", "More for Asha's pan", "Hand it to Keisha"]),
+    (
+      after_evenings(6, 2),
+      ["See the pans", "More for Asha's pan", "Lend it to Keisha for tonight"],
+    ),
+    (with_loan(after_evenings(6, 2)), ["See the pans", "Take it back"]),
     (second_season(0), [css(".lessons button")]),
     (after_evenings(6, 12), ["Take the stage"]),
     (judged(after_evenings(6, 12)), [css("aside .primary")]),

@@ -17,6 +17,8 @@ pub view Nameplate(musician: Musician) {
           <span class="tag away">"At the gig"</span>
         } else if player.pan is some(pan) {
           <span class="tag">{pan.voice.label}</span>
+        } else if session.game.is_lending(id) {
+          <span class="tag lacking">"Pan lent"</span>
         } else {
           <span class="tag lacking">"No pan"</span>
         }

@@ -18,6 +18,9 @@
 [data-state="sweet"] i { background: var(--money); }
 [data-state="sour"] i { background: var(--wrong); }
 
+.loan { display: flex; flex-wrap: wrap; align-items: center; gap: 0.15rem 0.5rem; white-space: normal; }
+.loan span { color: var(--right); font-size: 0.88rem; }
+
 .deal { padding-block: 0.25rem; line-height: 1.25; }
 .deal small { display: block; color: var(--muted-foreground); }
 

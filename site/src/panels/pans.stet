@@ -1,10 +1,11 @@
-// Each player's pan, and what can be bought for it.
+// Each player's own pan, what can be bought for it, and whom it's lent to.
 import fields
 import icons { Icon }
 import extra/data_table
 import widgets/menus
 import ../rules/band { Pan, worst_drift }
 import ../rules/judges { furthest_in_tune_cents }
+import ../rules/loans { Loan }
 import ../rules/shop { Deal, chrome_price, pan_price, tuning_price }
 import ../rules/tune { Voice }
 import ../scene/figure { PanPicture }
@@ -37,6 +38,8 @@ fn players_on(voice: Voice) -> Int {
   session.band.players.count(player => player.pan?.voice == voice)
 }
 
+fn loan_of(id: Int) -> Loan? { session.game.loans.first_where(loan => loan.involves(id)) }
+
 pub view Pans() {
   live rows = session.band.ids().map(id => Row { name: session.band.name(id), id })
   live table = data_table.table(@rows, row => row.name, columns)
@@ -46,15 +49,21 @@ pub view Pans() {
   </p>
   <data_table.Table table={@table} label="Pans" class="compact">
     view cell(row, field) {
-      match (field, session.band.pan(row.id)) {
+      match (field, session.owners.pan(row.id)) {
         ("name", _) => <Nameplate musician={:player(row.id)}/>
         ("pan", some(pan)) => <span class="pan">
           <PanPicture pan={pan}/>{if pan.is_chromed { "chromed" } else { "painted" }}
         </span>
-        ("tuning", some(pan)) => <Tuning pan={pan}/>
+        ("tuning", some(pan)) => {
+          <Tuning pan={pan}/>
+          if loan_of(row.id) is some(loan) { <Lent loan={loan}/> }
+        }
+        ("tuning", none) => if loan_of(row.id) is some(loan) { <Borrowed loan={loan}/> }
         ("deals", some(pan)) => <Upkeep id={row.id} name={row.name} pan={pan}/>
         ("deals", none) => <NewPan id={row.id} name={row.name}/>
-        ("pan", none) => <span class="muted">"Can't learn or play without one"</span>
+        ("pan", none) => if loan_of(row.id) is none {
+          <span class="muted">"Can't learn or play without one"</span>
+        }
         else => {}
       }
     }
@@ -64,7 +73,7 @@ pub view Pans() {
 
 view TuneAll() {
   live drifted =
-    session.band.ids().filter(id => (session.band.pan(id)?.drift else 0) > furthest_in_tune_cents)
+    session.band.ids().filter(id => (session.owners.pan(id)?.drift else 0) > furthest_in_tune_cents)
   live price = @drifted.size * tuning_price
 
   if @drifted.size > 1 and not session.game.is_judged() {
@@ -83,6 +92,22 @@ view Tuning(pan: Pan) {
     <span class="gauge"><i style.width="{100 - 95 * pan.drift / worst_drift}%"></i></span>
     "{tuning_word(pan)}, {pan.drift} cents out"
   </span>
+}
+
+view Lent(loan: Loan) {
+  fn take_back() {
+    session.take_back(loan.owner)
+    Window.focus("more-{loan.owner}")
+  }
+
+  <span class="loan">
+    <span>"lent to {session.band.name(loan.borrower)}"</span>
+    <button class="small" on.click={take_back()}>"Take it back"</button>
+  </span>
+}
+
+view Borrowed(loan: Loan) {
+  <span class="loan"><span>"has {session.band.name(loan.owner)}'s pan tonight"</span></span>
 }
 
 view NewPan(id: Int, name: Text) {
@@ -107,6 +132,7 @@ view Upkeep(id: Int, name: Text, pan: Pan) {
       "Tune {dollars(tuning_price)}"
     </button>
     <menus.Menu
+      id="more-{id}"
       class="small ghost"
       aria-label="More for {name}'s pan"
       disabled={session.game.is_judged()}
@@ -116,11 +142,16 @@ view Upkeep(id: Int, name: Text, pan: Pan) {
         "It will drift half as fast"
       </DealItem>
       <DealItem deal={:sell_pan(id)} title="Sell it for {dollars(shop.resale_price(pan.voice))}">
-        "{name} will have no pan"
+        if session.game.is_lending(id) { "Not while it's lent" } else { "{name} will have no pan" }
       </DealItem>
-      for other in session.band.ids() if other != id {
+      for borrower in session.band.ids() if session.game.can_lend(Loan { owner: id, borrower }) {
+        <menus.MenuItem on.click={session.lend(Loan { owner: id, borrower })}>
+          "Lend it to {session.band.name(borrower)} for tonight"
+        </menus.MenuItem>
+      }
+      for other in session.band.ids() if other != id and session.game.can_swap(id, other) {
         <menus.MenuItem on.click={session.swap_pans(id, other)}>
-          "{if session.band.has_pan(other) { "Swap with" } else { "Hand it to" }} {session.band.name(other)}"
+          "{if session.owners.has_pan(other) { "Swap with" } else { "Hand it to" }} {session.band.name(other)}"
         </menus.MenuItem>
       }
     </menus.Menu>
