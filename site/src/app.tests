@@ -6,6 +6,7 @@ import ./helpers {
 }
 import ./rules/advice
 import ./rules/game { Game }
+import ./rules/loans { Loan }
 
 with test_tabs, Speaker = SilentSpeaker {}
 
@@ -61,7 +62,7 @@ test "the sixth phrase shows whole on a phone" {
 }
 
 // What the side panels and the board can be showing.
-type Stage = first_evening | five_phrases | lessons_planned | gig_ticked | sectionals | judged
+type Stage = first_evening | five_phrases | lessons_planned | gig_ticked | sectionals | loans | judged
 
 fn game_at(stage: Stage) -> Game {
   match stage {
@@ -89,6 +90,16 @@ fn game_at(stage: Stage) -> Game {
       advice.plan_sectional(edit game)
       advice.fill_plan(edit game)
       game.set_gig_booked(true)
+      game
+    }
+    :loans => {
+      var game = full_yard(8)
+      for id in 6..12 {
+        game.make_deal(:sell_pan(id))
+        game.lend(Loan { owner: id - 6, borrower: id })
+      }
+
+      advice.fill_plan(edit game)
       game
     }
     :judged => {
@@ -179,6 +190,17 @@ test "planning never moves the board's rows, and every note fits its cell" {
 fn is_in_sight(tab: BrowserTab, target: Str) -> Bool {
   box = tab.bounding_box(target)
   box.y >= 0.0 and box.y + box.height <= 800.0 and box.x >= 0.0 and box.x + box.width <= 390.0
+}
+
+test "the longest menu of loans can be used to its end on a phone" {
+  var game = full_yard(8)
+  for id in 1..12 { game.make_deal(:sell_pan(id)) }
+  tab = open_game(game)
+  tab.resize(390, 800)
+  for target in ["See the pans", "More for Boysie's pan"] { tab.click(target) }
+  expect tab.count(css("[role=menuitem]")) == 2 + 11 + 11 and is_in_sight(tab, css("[role=menu]"))
+  tab.click(each("Lend it to Winston for tonight", "Hand it to Winston"))
+  expect tab.texts(css(".musician:has(.bass) text")) == ["Winston"]
 }
 
 test "on a phone, the main button and the prompt are in sight from any row, and it shows the picture" {

@@ -84,6 +84,10 @@ view Rules() {
       "Every player needs a pan of their own, and the tune has parts for four kinds. You start with no guitar pan."
     </li>
     <li>
+      <b>"Lend. "</b>
+      "A pan's More menu lends it, for free, to a player who has none. They learn, teach and play on it for that evening while its owner watches, and then it goes back by itself. The judges don't count a loan."
+    </li>
+    <li>
       <b>"Win. "</b>
       "The judges mark the very notes that you hear. The prize funds next year, when there's a new tune and your players learn a little faster."
     </li>

@@ -19,7 +19,8 @@ fn with_recruit() -> Game {
 test "the rules open and close" {
   tab = open_game(Game(1))
   tab.click("How to play")
-  expect tab.count(css("dialog li")) == 7 and tab.has_text(css("dialog"), "A place costs $100")
+  expect tab.count(css("dialog li")) == 8 and tab.has_text(css("dialog"), "A place costs $100")
+  expect tab.has_text(css("dialog"), "More menu lends it")
   tab.click("Back to the yard")
   expect tab.count(css("dialog")) == 0
 }
