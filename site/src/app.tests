@@ -62,7 +62,14 @@ test "the sixth phrase shows whole on a phone" {
 }
 
 // What the side panels and the board can be showing.
-type Stage = first_evening | five_phrases | lessons_planned | gig_ticked | sectionals | loans | judged
+type Stage =
+  | first_evening
+  | five_phrases
+  | lessons_planned
+  | gig_ticked
+  | sectionals
+  | loans
+  | judged
 
 fn game_at(stage: Stage) -> Game {
   match stage {

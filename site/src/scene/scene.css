@@ -1,8 +1,8 @@
-.scene { display: block; width: 100%; aspect-ratio: 1200 / 300; }
+.scene { --name-size: 13px; display: block; width: 100%; aspect-ratio: 1200 / 300; }
 
 text {
   fill: #fff6e3;
-  font-size: 13px;
+  font-size: var(--name-size);
   font-weight: 600;
   text-anchor: middle;
   stroke: #17122e;
@@ -50,6 +50,5 @@ text {
 
 /* A narrow screen crops the scenery and keeps the band. */
 @media (width < 800px) {
-  .scene { aspect-ratio: 840 / 300; }
-  text { font-size: 19px; }
+  .scene { --name-size: 19px; aspect-ratio: 840 / 300; }
 }

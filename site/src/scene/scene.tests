@@ -271,6 +271,36 @@ test "tags say who's with whom, and each group has a color of its own" {
   expect colors.map(color => tab.count(css(".with rect[fill='{color}']"))) == [7, 2, 4]
 }
 
+// Winston has the widest name, and teaches on this evening.
+fn winstons_evening() -> Game { full_yard(10) }
+
+test "on a phone, the tags' words are shortened, and still say who's with whom" {
+  tab = open_game(crowded_evening())
+  tab.resize(390, 800)
+  expect tags(tab) == [
+    "Drillmaster sectional", "Dexter sectional", "Keisha sectional", "Ravi sectional",
+    "Junior sectional", "Odette sectional", "Anil sectional",
+    "Miss Pearl teaching", "Selwyn w/Pearl",
+    "Boysie teaching", "Asha w/Boysie", "Marva w/Boysie", "Kerwin w/Boysie",
+  ]
+}
+
+test "on a phone, the tags' words are as large as the names, and stay on their tags" {
+  tab = open_game(if each(false, true) { crowded_evening() } else { winstons_evening() })
+  tab.resize(each(320, 390, 799), 800)
+
+  // Chromium rounds a line's height, so at 320 px even the names have two.
+  names = tab.bounding_boxes(css(".musician text"))
+  rects = tab.bounding_boxes(css(".with rect"))
+  lines = tab.bounding_boxes(css(".with .short"))
+  expect lines.size == 13 and rects.size == 13
+  for at, line in lines {
+    expect names.any(name => (line.height - name.height).abs() < 0.1)
+    expect line.height <= rects[at].height
+    expect line.x >= rects[at].x and line.x + line.width <= rects[at].x + rects[at].width
+  }
+}
+
 test "in a crowd there are no arcs, and no tag covers a name, a face or another tag" {
   tab = open_game(if each(false, true) { crowded_evening() } else { full_yard(8) })
   tab.resize(each(390, 1280), 800)

@@ -19,28 +19,34 @@ fn color_of(teacher: Musician, plan: Plan) -> Literal {
   if teachers.find(teacher) is some(at) { lesson_colors[at] } else { sectional_color }
 }
 
+fn short_label_for(lesson: Lesson, band: Band) -> Text {
+  match lesson.teacher {
+    :arranger => "w/Pearl"
+    :player(id) => "w/{band.name(id)}"
+    :drillmaster => "sectional"
+  }
+}
+
 // `lessons` are those of the plan that are to be shown.
 pub view Tags(band: Band, plan: Plan, lessons: List<Lesson>) {
   for teacher in Set.of(lessons.map(lesson => lesson.teacher)).keys() key name_of(band, teacher) {
     color = color_of(teacher, plan)
-    <Tag
-      wearer={teacher}
-      color={color}
-      label={if teacher == :drillmaster { "sectional" } else { "teaching" }}
-      is_teacher={true}
-    />
+    label = if teacher == :drillmaster { "sectional" } else { "teaching" }
+    <Tag wearer={teacher} color={color} label={label} short_label={label} is_teacher={true}/>
     for lesson in lessons if lesson.teacher == teacher key lesson.pupil {
       <Tag
         wearer={:player(lesson.pupil)}
         color={color}
         label={if lesson.is_place() { "in sectional" } else { "with {name_of(band, teacher)}" }}
+        short_label={short_label_for(lesson, band)}
         is_teacher={false}
       />
     }
   }
 }
 
-view Tag(wearer: Musician, color: Literal, label: Text, is_teacher: Bool) {
+// A narrow screen shows the short label, in larger letters.
+view Tag(wearer: Musician, color: Literal, label: Text, short_label: Text, is_teacher: Bool) {
   live spot = spot_of(wearer)
 
   <g
@@ -49,6 +55,7 @@ view Tag(wearer: Musician, color: Literal, label: Text, is_teacher: Bool) {
     transform="translate({@spot.x} {@spot.y - if @spot.is_on_rack() { 166 } else { 13 }})"
   >
     <rect x="-48" y="-10" width="96" height="20" rx={if is_teacher { 2 } else { 10 }} fill={color}/>
-    <text y="4">{label}</text>
+    <text class="full" y="4">{label}</text>
+    <text class="short" y="6">{short_label}</text>
   </g>
 }
