@@ -198,6 +198,12 @@ pub fn Evening.band_after(self) -> Band {
       and result.players[id].pan?.is_chromed == player.pan?.is_chromed
   }
 
+  // Each pan takes one evening's wear, which is more at a gig.
+  claim every id, player in @band.players {
+    result.players[id].pan
+      == player.pan.map(pan => pan.knocked(if @plan.crew.has(id) { 8 } else { 2 }))
+  }
+
   // Beats change only by a lesson or a place in that very phrase, and each has its outcome.
   claim every id, player in @band.players {
     every phrase: Phrase {

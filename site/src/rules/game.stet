@@ -1,6 +1,6 @@
 // The whole game, as it's saved. Every move that a person can make is a method here.
 import json { Json }
-import ./band { Band, most_players }
+import ./band { Band, Pan, most_players }
 import ./compose { compose, phrases_for }
 import ./evening { Evening }
 import ./gigs { Gig, evenings_in_season, gig_on, gigs_offered }
@@ -135,7 +135,11 @@ pub fn Game.is_gig_booked(self) -> Bool { not @plan.crew.is_empty() }
 pub fn Game.tonights_gig(self) -> Gig? { @gig_on(@diary.size) }
 
 // The band with every pan back with its owner.
-pub fn Game.owners(self) -> Band { exchanged(@band, @loans) }
+pub fn Game.owners(self) -> Band {
+  claim if @loans.is_empty() or not @has_evenings_left() { result == @band }
+
+  exchanged(@band, @loans)
+}
 
 pub fn Game.is_lending(self, id: Int) -> Bool { @loans.any(loan => loan.owner == id) }
 
@@ -239,6 +243,10 @@ fn Game.regroup(edit self, take band: Band, take loans: List<Loan>, goes_to_gig:
     player.seasons < @year and not @hopefuls.has(player.person)
   }
 
+  proved require are_apart(loans, band) and every loan in loans {
+    @has_evenings_left() and band.has_pan(loan.borrower) and not band.has_pan(loan.owner)
+  }
+
   claim keeps_the_lessons(old self, self) and funds(self) == funds(old self)
 
   crew: List<Int> = if goes_to_gig and @tonights_gig() is some(gig) { gig.crew(band) } else { [] }
@@ -267,6 +275,17 @@ fn Game.regroup(edit self, take band: Band, take loans: List<Loan>, goes_to_gig:
 
 // Gives out the owners' pans for tonight. A loan ends once its borrower has a pan of their own.
 fn Game.share_out(edit self, owners: Band, loans: [Loan]) {
+  proved require knows_the_same(@band, owners) and are_apart(loans, owners)
+  proved require every player in owners.players {
+    player.seasons < @year and not @hopefuls.has(player.person)
+  }
+
+  proved require every loan in loans { @has_evenings_left() and owners.has_pan(loan.owner) }
+  claim @owners() == owners and @loans == loans.filter(loan => not owners.has_pan(loan.borrower))
+  claim keeps_the_lessons(old self, self) and funds(self) == funds(old self)
+  claim keeps_the_booking(old self, self)
+  claim knows_the_same(old @band, @band) and is_same_night(old self, self)
+
   standing = loans.filter(loan => not owners.has_pan(loan.borrower))
   @regroup(exchanged(owners, standing), standing, @is_gig_booked())
 }
@@ -324,6 +343,12 @@ pub fn Game.tonights_fee(self) -> Int {
   if @is_gig_booked() { @tonights_gig()?.fee else 0 } else { 0 }
 }
 
+// Whether this is the same pan, 2 cents further out or 8 after a gig, or half that if it's chromed.
+spec fn is_worn(was: Pan, now: Pan, was_at_gig: Bool) -> Bool {
+  wear = (if was_at_gig { 8 } else { 2 }) / (if was.is_chromed { 2 } else { 1 })
+  now == Pan { ..was, drift: now.drift } and now.drift == min(was.drift + wear, 60)
+}
+
 pub fn Game.hold_evening(edit self) {
   // Money comes in only if someone went out to earn it.
   claim if (old @plan).crew.is_empty() { @cash == old @cash }
@@ -338,7 +363,22 @@ pub fn Game.hold_evening(edit self) {
     @diary.last() is some(held)
       and held.band == old @band
       and held.plan == old @plan
-      and @band == held.band_after()
+      and @band == exchanged(held.band_after(), old @loans)
+  }
+
+  // Each lent pan is back with its owner, with that one evening's wear.
+  claim if (old self).has_evenings_left() {
+    @loans.is_empty() and every loan in old @loans {
+      (old self).owners().pan(loan.owner) is some(pan)
+        and @band.pan(loan.owner) is some(back)
+        and is_worn(pan, back, (old @plan).crew.has(loan.borrower))
+        and @band.pan(loan.borrower) is none
+    }
+  }
+
+  // Nobody gains or loses a pan by an evening.
+  claim every id, player in (old self).owners().players {
+    @band.pan(id)?.number == player.pan?.number
   }
 
   // The tune and the earlier evenings stay as they were, and tomorrow's plan is blank.
@@ -410,15 +450,27 @@ spec fn is_delivered(deal: Deal, band: Band) -> Bool {
   }
 }
 
+// A lent pan stays its owner's, and stays lent unless its borrower now has a pan of their own.
+// Either way the borrower has a pan tonight, so none of their lessons is lost for want of one.
+spec fn keeps_the_loans(before: Game, after: Game) -> Bool {
+  after.loans.all(loan => before.loans.has(loan)) and every loan in before.loans {
+    after.owners().pan(loan.owner)?.number == before.owners().pan(loan.owner)?.number
+      and after.loans.has(loan) != after.owners().has_pan(loan.borrower)
+      and after.band.has_pan(loan.borrower)
+  }
+}
+
 pub fn Game.make_deal(edit self, deal: Deal) {
   claim knows_the_same(old @band, @band) and is_same_night(old self, self)
   claim keeps_the_booking(old self, self) and keeps_the_lessons(old self, self)
   claim if (old self).is_judged() { identical(self, old self) }
   claim if (old self).price(deal) is some(price) and price <= old @cash {
-    funds(self) == funds(old self) - price and is_delivered(deal, @band)
+    funds(self) == funds(old self) - price and is_delivered(deal, @owners())
   } else {
     identical(self, old self)
   }
+
+  claim keeps_the_loans(old self, self)
 
   price = @price(deal) else return
   if price > @cash { return }
@@ -441,6 +493,8 @@ pub fn Game.swap_pans(edit self, one: Int, other: Int) {
   claim keeps_the_booking(old self, self) and keeps_the_lessons(old self, self)
   claim if (old self).is_judged() { identical(self, old self) }
 
+  claim keeps_the_loans(old self, self)
+
   if not @can_swap(one, other) { return }
   var owners = @owners()
   owners.swap_pans(one, other)
@@ -455,13 +509,55 @@ pub fn Game.can_lend(self, loan: Loan) -> Bool {
     and not @loans.any(other => other.involves(loan.owner) or other.involves(loan.borrower))
 }
 
+// A loan changes who plays a pan tonight, and not whose it is, the money or the judges' mark.
+spec fn costs_nothing(before: Game, after: Game) -> Bool {
+  funds(after) == funds(before)
+    and after.owners() == before.owners()
+    and judge(after.tune(), after.on_stage()) == judge(before.tune(), before.on_stage())
+}
+
 pub fn Game.lend(edit self, loan: Loan) {
+  claim costs_nothing(old self, self)
+  claim knows_the_same(old @band, @band) and is_same_night(old self, self)
+  claim keeps_the_booking(old self, self) and keeps_the_lessons(old self, self)
+
+  // A pan can be lent by its owner, once, to someone who has none of their own or anyone else's.
+  spec owners = (old self).owners()
+  claim if (old self).has_evenings_left()
+      and owners.has_pan(loan.owner)
+      and owners.has_player(loan.borrower)
+      and not owners.has_pan(loan.borrower)
+      and (old @loans).all(other => other.owner != loan.owner and other.borrower != loan.borrower) {
+    @loans == old @loans + [loan] and @band.pan(loan.borrower) == owners.pan(loan.owner)
+  } else {
+    identical(self, old self)
+  }
+
   if @can_lend(loan) { @share_out(@owners(), @loans + [loan]) }
 }
 
 pub fn Game.take_back(edit self, owner: Int) {
-  if @is_lending(owner) {
-    @share_out(@owners(), @loans.filter(loan => loan.owner != owner))
+  claim costs_nothing(old self, self)
+  claim knows_the_same(old @band, @band) and is_same_night(old self, self)
+  claim keeps_the_booking(old self, self) and keeps_the_lessons(old self, self)
+  claim every loan: Loan {
+    @loans.has(loan) == ((old @loans).has(loan) and loan.owner != owner)
+  }
+
+  // The owner has the pan again, and the borrower is in no lesson that's planned or set aside.
+  claim every loan in old @loans {
+    if loan.owner == owner {
+      @band.pan(owner) == (old @band).pan(loan.borrower)
+        and every lesson in @plan.lessons + @set_aside { not lesson.involves(loan.borrower) }
+    }
+  }
+
+  if not @is_lending(owner) { return }
+  @share_out(@owners(), @loans.filter(loan => loan.owner != owner))
+
+  // Only someone who has a pan can be in a lesson.
+  prove every loan in old @loans {
+    if loan.owner == owner { not @band.has_pan(loan.borrower) }
   }
 }
 

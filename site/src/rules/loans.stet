@@ -18,6 +18,18 @@ pub fn are_apart(loans: [Loan], band: Band) -> Bool {
 
 // Each owner and borrower swap what they hold. That lends the pans out, or else brings them back.
 pub fn exchanged(band: Band, loans: [Loan]) -> Band {
+  proved require are_apart(loans, band)
+  claim result.players.size == band.players.size and result.pans_made == band.pans_made
+  claim every id, player in band.players {
+    identical(result.players[id], Player { ..player, pan: result.players[id].pan })
+      and (result.players[id].pan == player.pan or loans.any(loan => loan.involves(id)))
+  }
+
+  claim every loan in loans {
+    result.pan(loan.owner) == band.pan(loan.borrower)
+      and result.pan(loan.borrower) == band.pan(loan.owner)
+  }
+
   var after = copy band
   for loan in loans { after.swap_pans(loan.owner, loan.borrower) }
 
