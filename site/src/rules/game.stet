@@ -5,7 +5,7 @@ import ./compose { compose, phrases_for }
 import ./evening { Evening }
 import ./gigs { Gig, evenings_in_season, gig_on, gigs_offered }
 import ./judges { judge, mark, tally }
-import ./loans { Loan, are_apart, exchanged }
+import ./loans { Loan, are_apart, exchanged, share_nobody }
 import ./memory { Memory }
 import ./panorama { Entry, Verdict }
 import ./people { Person }
@@ -137,6 +137,11 @@ pub fn Game.tonights_gig(self) -> Gig? { @gig_on(@diary.size) }
 // The band with every pan back with its owner.
 pub fn Game.owners(self) -> Band {
   claim if @loans.is_empty() or not @has_evenings_left() { result == @band }
+  claim every loan in @loans {
+    result.pan(loan.owner) == @band.pan(loan.borrower)
+      and result.has_pan(loan.owner)
+      and not result.has_pan(loan.borrower)
+  }
 
   exchanged(@band, @loans)
 }
@@ -285,6 +290,12 @@ fn Game.share_out(edit self, owners: Band, loans: [Loan]) {
   claim keeps_the_lessons(old self, self) and funds(self) == funds(old self)
   claim keeps_the_booking(old self, self)
   claim knows_the_same(old @band, @band) and is_same_night(old self, self)
+
+  // A borrower has the owner's pan, and whoever is in no loan has their own.
+  claim every loan in @loans { @band.pan(loan.borrower) == owners.pan(loan.owner) }
+  claim every id: Int {
+    @loans.any(loan => loan.involves(id)) or @band.pan(id) == owners.pan(id)
+  }
 
   standing = loans.filter(loan => not owners.has_pan(loan.borrower))
   @regroup(exchanged(owners, standing), standing, @is_gig_booked())
@@ -555,9 +566,13 @@ pub fn Game.take_back(edit self, owner: Int) {
   if not @is_lending(owner) { return }
   @share_out(@owners(), @loans.filter(loan => loan.owner != owner))
 
-  // Only someone who has a pan can be in a lesson.
+  // Neither of them was in another loan, and only someone who has a pan can be in a lesson.
   prove every loan in old @loans {
-    if loan.owner == owner { not @band.has_pan(loan.borrower) }
+    if loan.owner == owner {
+      @band.pan(owner) == (old @band).pan(loan.borrower) and not @band.has_pan(loan.borrower)
+    }
+  } by {
+    share_nobody(old @loans, old @band, loan)
   }
 }
 

@@ -35,3 +35,11 @@ pub fn exchanged(band: Band, loans: [Loan]) -> Band {
 
   after
 }
+
+// Whoever is in one loan is in no other.
+pub proof fn share_nobody(loans: [Loan], band: Band, loan: Loan) {
+  require are_apart(loans, band) and loans.has(loan)
+  claim every other in loans {
+    other == loan or (not other.involves(loan.owner) and not other.involves(loan.borrower))
+  }
+}
