@@ -37,8 +37,8 @@ On a screen under 1000 px, "Start the evening" stays at the foot of the window, 
 the picture. The line that says what to press, or why a press was refused, stays above the board's
 rows there. Planning never moves the board's rows. In the picture, everyone in a lesson wears a tag
 in their group's color that says who they're with. Arcs are drawn too, while all stand in one row.
-Under 800 px, the tags' words are as large as the names, and are shortened to fit. Miss Pearl has no
-pan at Panorama.
+Under 800 px, the tags' words are as large as the names, and are shortened to fit, as in "w/Boysie".
+Miss Pearl has no pan at Panorama.
 
 ## The drillmaster
 
@@ -68,10 +68,10 @@ pan at Panorama.
 - A pan can be lent for tonight to any player who owns none and isn't borrowing one, but not after
   the twelfth evening. A loan outlasts a reload.
 - For that evening the borrower learns, teaches and plays on it like anyone else, in a sectional or at
-  the gig too, and is pictured at it. So they are in a replay. They keep what they learned.
+  the gig too. They're pictured at it, then and in any replay, and they keep what they learned.
 - The owner has no pan for that evening, so they make no sound, and don't drill or go to the gig.
   Lending cancels their lessons and place, and can change or call off the gig, just as handing the pan
-  over does. Taking it back doesn't bring those back.
+  over does. Taking it back doesn't restore those lessons, or tick the gig again.
 - The pan is back once the evening is over, with that evening's wear, which is a gig's if the borrower
   took it to one.
 - It's still the owner's. It stays in their row on the Pans tab, where it can be tuned or chromed. It
@@ -98,8 +98,8 @@ pan at Panorama.
   meanwhile wins. The page names the pupils of the rest, until the gig is ticked again or the evening
   starts.
 - A lesson that you cancel never comes back. One that you plan again by hand is no longer set aside.
-- Selling or handing over a pan cancels that player's lessons for good, including any that are set
-  aside, even if they get another pan before the gig is unticked.
+- Selling, handing over or lending a pan cancels that player's lessons for good, including any that
+  are set aside, even if they get another pan before the gig is unticked.
 
 ## The rules that it keeps
 
@@ -155,14 +155,15 @@ is lined up from just those who stay, and a solo is set at the gig just when its
 crew. That the picture follows, even if the gig changes as the music plays, is only tested.
 
 It's proved that booking a gig sends a crew who have at least as many beats right as anyone else who
-could have gone, and that every move keeps it so. A deal or a swap calls the gig off only if too few
-are left to play it, and the crew bring home that very gig's fee. How a tie is broken is only tested.
+could have gone, and that every move keeps it so. A deal, a swap or a loan calls the gig off only if
+too few are left to play it, and the crew bring home that very gig's fee. How a tie is broken is only
+tested.
 
 **Trying a gig costs nothing.** It's proved that:
 - Ticking a gig and unticking it, with nothing in between, leaves the same lessons, places and tin.
-- Ticking, unticking, a deal or a swap makes up no lesson. It loses one only with a player's pan, or
-  if the gig is off and that lesson couldn't be added to the plan by hand. If the lesson had been set
-  aside, its pupil is listed as dropped.
+- Ticking, unticking, a deal, a swap or a loan makes up no lesson. It loses one only with a player's
+  pan, or if the gig is off and that lesson couldn't be added to the plan by hand. If the lesson had
+  been set aside, its pupil is listed as dropped.
 - A plan with lessons that have come back keeps all of the rules above, as any other does.
 - A lesson that you cancel is left neither planned nor set aside, and nothing is set aside once the
   evening has started.
@@ -195,18 +196,35 @@ may be 10 ms late, which is accepted. Nobody has yet judged the sound by ear.
 **Each player needs an instrument of their own.** It's proved that no pan is ever in two players'
 hands, and that a player without one makes no sound, learns nothing and is in no plan.
 
+**A loan is free, and lasts one evening.** It's proved that:
+- When an evening is over nothing is lent, and everyone has the pan that they own. One that was lent
+  is just as it was, but for one evening's wear: 2 cents, or 8 if its borrower was at the gig, or half
+  that if it's chromed, up to the worst of 60.
+- Lending and taking back don't change who owns which pan, what anyone knows, or what the judges would
+  give. Nor do they change the sum of the tin and $100 for each planned place.
+- A pan is lent when it's asked for, just if there's an evening left, its owner hasn't lent it, and
+  the borrower owns none and isn't borrowing one. The borrower then holds that very pan.
+- Taking it back ends that loan alone, and leaves the borrower in no lesson or place, planned or set
+  aside.
+- No deal or swap takes a lent pan from its owner. One ends a loan just when it gives the borrower a
+  pan of their own, so they never lose a lesson for want of one.
+
+What the menus offer, what the rows say, where the borrower is pictured, and that a lent pan can be
+tuned and chromed are only tested. Generated moves are also compared with a plain model of who has
+which pan.
+
 It's also proved that the cash never goes below zero, that a deal that's paid for is delivered, and
 that the page starts over only after a yes. Nothing else writes the save but a move. That a move is
 dropped if another tab has gone on to a different evening is only tested.
 
 **A save is checked each time that it's read.** It's refused if it has a phrase or a mistake with no
-lesson in its diary, a person listed twice, a shared pan, a plan for tonight that a person couldn't
-have made, or a mark or a count that's out of range. It's proved that no move makes a game that's
-refused, except that cash and pans are limited to a trillion only on reading. The page then says so
-and starts a new band, and at the next move the old text is kept under the key "panyard.unread". That
-an accepted save can't break the page is only tested, by changing each kind of number in one. Saves
-that are edited by hand don't matter, so the diary isn't replayed, a score isn't judged again, and the
-page offers no way to get a refused save back.
+lesson in its diary, a person listed twice, a shared pan, a plan or a loan for tonight that a person
+couldn't have made, or a mark or a count that's out of range. It's proved that no move makes a game
+that's refused, except that cash and pans are limited to a trillion only on reading. The page then
+says so and starts a new band, and at the next move the old text is kept under the key
+"panyard.unread". That an accepted save can't break the page is only tested, by changing each kind of
+number in one. Saves that are edited by hand don't matter, so the diary isn't replayed, a score isn't
+judged again, and the page offers no way to get a refused save back.
 
 ## Where the brief was silent
 
@@ -235,10 +253,14 @@ save holds a seed and not the tune, so a change that alters those strokes alters
 seasons too, and a test in game.tests fails to say so. A saved plan is checked against the gigs and
 the teachers' seats, so a change to those has to upgrade old saves. A rollback to a release that
 didn't set lessons aside would forget any that are. One to a release without the drillmaster would
-refuse a save whose season has a place in it, whether it's held, planned or set aside.
+refuse a save whose season has a place in it, whether it's held, planned or set aside. One to a
+release without loans would forget tonight's, and leave each pan as if it had been handed over.
 
 In the code, a place is a `Lesson` whose teacher is `:drillmaster`. That's how places share the plan's
 rules, and one order with the lessons that are set aside.
+
+A game's `band` has each pan with whoever plays it tonight, which is all that plans, evenings and the
+picture need. `owners()` has each with its owner, for the judges, the deals and the Pans tab.
 
 The save is in Stet's `:unsent` area. One that an earlier release left in `:local` is read until the
 next move, and is never changed, so a rollback would show the band as it was then.
