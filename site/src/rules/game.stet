@@ -503,13 +503,18 @@ pub fn Game.swap_pans(edit self, one: Int, other: Int) {
   claim funds(self) == funds(old self)
   claim keeps_the_booking(old self, self) and keeps_the_lessons(old self, self)
   claim if (old self).is_judged() { identical(self, old self) }
-
   claim keeps_the_loans(old self, self)
 
   if not @can_swap(one, other) { return }
   var owners = @owners()
   owners.swap_pans(one, other)
+
+  // The swap leaves each lent pan with its owner, so every borrower has that or one of their own.
+  prove every loan in @loans { owners.pan(loan.owner) == @owners().pan(loan.owner) }
   @share_out(owners, copy @loans)
+  prove every loan in old @loans { @band.has_pan(loan.borrower) } by {
+    share_nobody(old @loans, old @band, loan)
+  }
 }
 
 pub fn Game.can_lend(self, loan: Loan) -> Bool {
