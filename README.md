@@ -103,21 +103,21 @@ Miss Pearl has no pan at Panorama.
 
 ## The rules that it keeps
 
-The rules are in site/src/rules, which has no vars or views. What's proved is about those functions,
-for calls that return. That they don't panic, and that the page calls them, draws their answers and
-sounds their notes, is only tested.
+The proofs are about the game's rules, in site/src/rules. That the rules never crash, and that the
+page follows them in what it shows and sounds, is only tested. What's proved of music holds of the
+band as it was when the music began. Music that's already playing doesn't follow a loan, a sale or a
+swap (see REVIEWS.md).
 
 **Players perform only phrases they've been taught, including inherited mistakes.** It's proved that:
 - A player strikes exactly the written notes on the beats that they know, each once, and bent by
   their mistake on that beat if they have one. So a mistake can't be left out or covered up. That's
-  their pan's part with the band, and the melody when they're alone. It holds of everything that's
-  lined up to be played: a solo, a comparison, a lesson, a sectional, a gig, a run-through and
-  Panorama.
+  their pan's part with the band, and the melody when they're alone. It holds of a solo, a mistake's
+  "Hear it", a lesson, a sectional, a gig, a run-through and Panorama.
 - An evening's recording has every lesson, as the teacher's call and the pupil's answer. The teacher
   plays the beats that they came with, and the pupil those that the lesson left them. Then come any
   sectional, the first two phrases that the crew know, and each phrase that the yard knows.
 - Any phrase that a player knows has their lesson in this season's diary, and any mistake goes back
-  to a lesson of the player that it names. Every move has to keep that, even one that's added later.
+  to a lesson of the player who's said to have misheard it.
 - During a season, a player's beats change only by a lesson or a sectional in that phrase. A recruit
   knows nothing, and nor does anyone when a new year begins.
 - A pupil gains only beats that their teacher knows, and if the teacher has one of those wrong, the
@@ -136,23 +136,22 @@ on the Mistakes tab.
   mistake.
 - A player with a place has a pan and a wrong beat in that phrase, and doesn't teach, take a lesson or
   play the gig that evening. There are six places at most, all on one phrase.
-- The sectional is lined up as its players' parts as they came, his melody with every beat right, and
+- In a sectional you hear the players' parts as they came, his melody with every beat right, and
   their parts as he left them. Only players' strokes are judged.
-- Planning, canceling, ticking, unticking and swapping pans don't change the sum of the tin and $100
-  for each planned place, and a deal changes it by just its price. Starting the evening adds only the
-  gig's fee to the tin. So each place that's held costs exactly $100, and any other costs nothing.
-- A place that the rules allow and the tin can pay for is planned when it's asked for.
+- Each place that's held costs exactly $100, and any other costs nothing. During a season, only places,
+  deals and gig fees change the tin. A deal is a purchase, a sale, tuning, chrome or a recruit.
+- A place is planned when it's asked for, if the game finds no objection and the tin can pay. That it
+  never objects without cause is only tested.
 - "Suggest lessons" leaves the tin and the places as they were.
 
-How a sectional's players drill, the wear on their pans, where he's pictured, the beats that the page
-lists, and that canceling one place leaves the others are only tested. So is "Suggest a sectional",
-against a plain search over three seasons of three bands.
+How a sectional's players drill, where he's pictured and the beats that the page lists are only
+tested. So is "Suggest a sectional", against a plain search over three seasons of three bands.
 
 **Nobody rehearses and plays a gig on the same evening.** It's proved that no plan has someone both
 in a lesson and at the gig, and that whoever is at the gig learns and drills nothing. In an evening's
 recording the crew are never heard in the yard, and nobody else is heard at the gig. "Hear the band"
-is lined up from just those who stay, and a solo is set at the gig just when its player is in the
-crew. That the picture follows, even if the gig changes as the music plays, is only tested.
+plays only those who stay, and a solo is set at the gig if its player is in the crew, and otherwise in
+the yard. That the picture follows, even if the gig changes as the music plays, is only tested.
 
 It's proved that booking a gig sends a crew who have at least as many beats right as anyone else who
 could have gone, and that every move keeps it so. A deal, a swap or a loan calls the gig off only if
@@ -161,25 +160,24 @@ tested.
 
 **Trying a gig costs nothing.** It's proved that:
 - Ticking a gig and unticking it, with nothing in between, leaves the same lessons, places and tin.
-- Ticking, unticking, a deal, a swap or a loan makes up no lesson. It loses one only with a player's
-  pan, or if the gig is off and that lesson couldn't be added to the plan by hand. If the lesson had
-  been set aside, its pupil is listed as dropped.
+- Ticking, unticking, deals, swaps and loans never invent a lesson. They lose one only if its teacher
+  or pupil is left without a pan, or if the gig is off and it couldn't be added to the plan by hand.
+  If it had been set aside, its pupil is listed as dropped.
 - A plan with lessons that have come back keeps all of the rules above, as any other does.
 - A lesson that you cancel is left neither planned nor set aside, and nothing is set aside once the
   evening has started.
 
-Those all hold of places too. Which of two lessons or places is kept when they clash, or when the tin
-can't pay for both, and what the page says about them, are only tested.
+Those all hold of places too. It's only tested that canceling one lesson or place leaves the others.
+So are which of two is kept when they clash or the tin can't pay for both, and what the page says.
 
 **Judges score the very notes you hear.** The judges are given the written tune and a list of strokes,
 and nothing else. It's proved that:
-- The score that's recorded is their mark for the same strokes that are lined up to be played at
-  Panorama, which are each phrase twice from the whole band. No later move changes that score, or
-  changes the band before the next year.
+- The score is their mark for the very strokes that the band plays at Panorama, which are each phrase
+  twice. No later move changes that score, or changes the band before the next year.
 - Each stroke is counted once, and is right just when the tune has that pitch for that kind of pan on
   that step. The counts of notes that are covered, in time and in tune are exact too.
-- A mark is from 0 to 100, and three flawless players on each part earn 100. There's no penalty
-  without a wrong note, and a higher count of wrong notes never raises a mark.
+- A mark is from 0 to 100. Three players on each part earn 100 if every note is right, in time and in
+  tune. There's no penalty without a wrong note, and an extra wrong note never raises a mark.
 - The band is placed behind just those rivals who scored more.
 
 The marks in between, the rivals' marks and the prizes are only tested. So is the way from the strokes
@@ -201,30 +199,37 @@ hands, and that a player without one makes no sound, learns nothing and is in no
   is just as it was, but for one evening's wear: 2 cents, or 8 if its borrower was at the gig, or half
   that if it's chromed, up to the worst of 60.
 - Lending and taking back don't change who owns which pan, what anyone knows, or what the judges would
-  give. Nor do they change the sum of the tin and $100 for each planned place.
-- A pan is lent when it's asked for, just if there's an evening left, its owner hasn't lent it, and
-  the borrower owns none and isn't borrowing one. The borrower then holds that very pan.
+  give. There's no charge for either. They can change tonight's plan, though, and the tin then moves
+  by $100 for each place that goes or comes back.
+- A pan can be lent if there's an evening left, it isn't lent already, and the borrower neither owns
+  nor is borrowing one. The borrower then holds that very pan. Any other loan is refused.
 - Taking it back ends that loan alone, and leaves the borrower in no lesson or place, planned or set
   aside.
-- No deal or swap takes a lent pan from its owner. One ends a loan just when it gives the borrower a
-  pan of their own, so they never lose a lesson for want of one.
+- No deal or swap takes a lent pan from its owner, or leaves its borrower without a pan. The loan ends
+  if the borrower gets a pan of their own, and otherwise goes on.
 
 What the menus offer, what the rows say, where the borrower is pictured, and that a lent pan can be
 tuned and chromed are only tested. Generated moves are also compared with a plain model of who has
 which pan.
 
-It's also proved that the cash never goes below zero, that a deal that's paid for is delivered, and
-that the page starts over only after a yes. Nothing else writes the save but a move. That a move is
-dropped if another tab has gone on to a different evening is only tested.
+**You get what you pay for.** It's proved that the tin never goes below zero, and that a deal is
+charged once and delivered. The prices, which deals are on offer, that a deal does nothing more to the
+pans, and that a swap exchanges them are only tested.
+
+**A band is never thrown away without asking.** It's proved that the page starts over only after a
+yes, and that otherwise only a move changes the save. That a move is dropped if another tab has gone
+on to a different evening is only tested.
 
 **A save is checked each time that it's read.** It's refused if it has a phrase or a mistake with no
 lesson in its diary, a person listed twice, a shared pan, a plan or a loan for tonight that a person
-couldn't have made, or a mark or a count that's out of range. It's proved that no move makes a game
-that's refused, except that cash and pans are limited to a trillion only on reading. The page then
-says so and starts a new band, and at the next move the old text is kept under the key
-"panyard.unread". That an accepted save can't break the page is only tested, by changing each kind of
-number in one. Saves that are edited by hand don't matter, so the diary isn't replayed, a score isn't
-judged again, and the page offers no way to get a refused save back.
+couldn't have made, or a mark or a count that's out of range. The page then says so and starts a new
+band, and at the next move the old text is kept under the key "panyard.unread". Saves that are edited
+by hand don't matter, so the diary isn't replayed, a score isn't judged again, and the page offers no
+way to get a refused save back.
+
+It's proved that no move makes a game that fails those checks, short of a trillion dollars or pans.
+That a save reads back as it was written is only tested. So is that an accepted save can't break the
+page, by changing each kind of number in one.
 
 ## Where the brief was silent
 
