@@ -60,3 +60,51 @@ README.md allows each of these.
 
 The late opening strokes that README.md mentions came only with the processor slowed twenty times
 (11 strokes, by up to 0.34 s), and not at six times.
+
+## 2027-01-09, of 8c2729f
+
+The code is as it was for the review above, so I looked where that one didn't, in Chromium:
+
+- **Later years.** I played 28 seasons of three bands through the page, as far as year 12. The preview
+  and the diary's line for 1,614 lessons, the diary's for 426 places, and the Mistakes tab after each
+  evening all agreed with the save. Gig fees, forecasts, placings and prizes added up.
+- **The largest sound.** I recorded twelve players in a six-phrase Panorama, and again with the save
+  edited to all tenors, all guitars and all basses. Nothing clipped or came late. I didn't judge it
+  by ear.
+- **Other ways to play.** I tried an emulated touch screen at 15 widths from 320 to 1024 px, the
+  keyboard, forced colors, and year 12 with the processor slowed six times.
+- **Saves.** I tried blocked storage, starting over on a save that was cut short, the Back button, a
+  prize collected in one tab during Panorama in another, and a move in the instant before a killed
+  browser's season comes back. No saved season was lost.
+
+### Bugs, worst first
+
+Both are small.
+
+1. **"Suggest lessons" gives up while there are still beats to teach.** In a new game of seed 6, hold
+   ten evenings of suggested lessons (`after_evenings(6, 10)`). Marva has six beats of the intro,
+   Boysie has all eight, and nothing is planned.
+   - Right: it suggests a lesson that gives Marva the rest. README.md says that it "fills in the rest
+     of the plan, but is deaf to mistakes", and this lesson does more than mend them. Planned by hand,
+     Boysie's is listed as "+2 beats, 2 mended", and she gets both beats.
+   - Seen: the button is disabled on evenings 11 and 12, as if nobody had anything left to teach.
+     Marva goes to Panorama with six beats, and the band scores 37.5, against 40.3 with that one
+     lesson. Over the first seasons of seeds 1 to 8, it missed such a lesson on one other evening:
+     Boysie's jam, on seed 7's eleventh.
+2. **On a touch screen, picking a teacher moves the board's rows.** Open evening 8 (as above) at 390 by
+   844 px with touch emulated, scroll down 150 px, and tap Miss Pearl's intro.
+   - Right: the rows hold still, as they do with a mouse at that size. README.md says that "Planning
+     never moves the board's rows".
+   - Seen: the board jumps up 12 px, and drops back by itself four seconds later, when her solo ends.
+     A tap where the top edge of Asha's green cell had just been then planned Boysie's lesson. The
+     jump is 12 px from 320 to 390 px wide, and 3 px the other way from 412 to 768 px. There was none
+     from 800 px up, or with the picture and its buttons scrolled out of sight.
+
+### For the owner to decide
+
+- **Should the notice of a failed save leave the evening's button clear?** With storage blocked, at
+  390 px, "Your changes couldn't be saved on this device" covers nearly all of "Start the evening",
+  and a tap on its middle does nothing. The game goes on once the notice is dismissed.
+- **Should the keyboard's focus be kept through Panorama?** After Enter on the twelfth evening's
+  button, "Take the stage", "Skip to the results" or "Collect", nothing has the focus. It's the same
+  after "Suggest lessons", "Tune" and canceling the only lesson. README.md promises nothing here.
