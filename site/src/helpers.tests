@@ -1,6 +1,6 @@
 // What the page tests share.
 import json
-import test_tabs { BrowserTab, css, open_tab, wait }
+import test_tabs { BrowserTab, css, open_tab, role, wait }
 import ./rules/advice
 import ./rules/game { Game }
 import ./rules/playing { Stroke }
@@ -38,6 +38,18 @@ pub fn listen(tab: BrowserTab) -> List<Text> {
   }
 
   captions
+}
+
+pub fn choose(tab: BrowserTab, owner: Str, item: Str) {
+  for target in [role(:tab, "Pans"), "More for {owner}'s pan", item] { tab.click(target) }
+}
+
+pub fn lend(tab: BrowserTab, owner: Str, borrower: Str) {
+  choose(tab, owner, "Lend it to {borrower} for tonight")
+}
+
+pub fn pictured_at(tab: BrowserTab, voice: Voice) -> List<Text> {
+  tab.texts(css(".musician:has(.{voice.name}) text")).sorted()
 }
 
 pub fn is_drillmaster_pictured(tab: BrowserTab) -> Bool {

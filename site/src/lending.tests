@@ -2,7 +2,8 @@
 import json
 import test_tabs { BrowserTab, css, in_row, role }
 import ./helpers {
-  SilentSpeaker, beads, cash, eighth_evening, heard, listen, mark, open_game, wrong_beats,
+  SilentSpeaker, beads, cash, choose, eighth_evening, heard, lend, listen, mark, open_game,
+  pictured_at, wrong_beats,
 }
 import ./rules/game { Game }
 import ./rules/loans { Loan }
@@ -10,14 +11,6 @@ import ./rules/tune { Voice }
 import ./sound/speaker { Speaker }
 
 with test_tabs, Speaker = SilentSpeaker {}
-
-fn choose(tab: BrowserTab, owner: Str, item: Str) {
-  for target in [role(:tab, "Pans"), "More for {owner}'s pan", item] { tab.click(target) }
-}
-
-fn lend(tab: BrowserTab, owner: Str, borrower: Str) {
-  choose(tab, owner, "Lend it to {borrower} for tonight")
-}
 
 fn teach_intro(tab: BrowserTab, teacher: Str, pupil: Str) {
   for target in [role(:tab, "Lessons"), "{teacher}, intro", "{pupil}, intro", "Stop"] {
@@ -44,10 +37,6 @@ fn row(tab: BrowserTab, name: Str) -> Text {
   tab.click(role(:tab, "Pans"))
   id = tab.texts(css(".nameplate strong")).find(name) else panic("they're in the band")
   tab.texts(css("tbody tr:nth-child({id + 1}) :is(.tag, .tuning, .loan span)")).join(" / ")
-}
-
-fn pictured_at(tab: BrowserTab, voice: Voice) -> List<Text> {
-  tab.texts(css(".musician:has(.{voice.name}) text")).sorted()
 }
 
 // The kinds of pan that Keisha has been heard on, after this many passes.
