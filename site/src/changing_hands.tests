@@ -1,4 +1,5 @@
 // What becomes of the music that's playing when a pan changes hands.
+import json
 import test_tabs { BrowserTab, css, role, wait }
 import ./helpers {
   SilentSpeaker, choose, eighth_evening, heard, lend, listen, open_game, pictured_at,
@@ -6,6 +7,7 @@ import ./helpers {
 import ./rules/game { Game }
 import ./rules/loans { Loan }
 import ./rules/plan { Lesson }
+import ./rules/shop { Deal }
 import ./sound/speaker { Speaker }
 
 with test_tabs, Speaker = SilentSpeaker {}
@@ -100,4 +102,76 @@ test "a replayed evening plays on as it happened, though Marva's pan is lent" {
   captions = listen(tab)
   expect captions.count(caption => caption.contains(" shows ")) == 2
   expect captions[captions.size - 4..] == whole_run_through
+}
+
+// Keisha knows the intro, and has Kerwin's pan tonight. Dexter knows nothing, and has no pan.
+fn ninth_evening() -> Game {
+  var game = eighth_evening()
+  game.lend(Loan { owner: 2, borrower: 5 })
+  game.add_lesson(Lesson { teacher: :arranger, pupil: 5, phrase: :intro })
+  game.hold_evening()
+  game.lend(Loan { owner: 2, borrower: 5 })
+  game
+}
+
+fn after(game: Game, move: fn(edit Game)) -> Game {
+  var next = copy game
+  move(edit next)
+  next
+}
+
+// Each game that one deal, swap, loan or evening can make of this one.
+fn next_games(game: Game) -> List<Game> {
+  var games = [after(game, it => it.hold_evening())]
+    + game.hopefuls.map(person => after(game, it => it.make_deal(:recruit(person))))
+  for id in game.band.ids() {
+    games.push(after(game, it => it.take_back(id)))
+    for deal in [Deal.buy_pan(id, :tenor), :sell_pan(id), :tune_pan(id), :chrome_pan(id)] {
+      games.push(after(game, it => it.make_deal(deal)))
+    }
+
+    for other in game.band.ids() {
+      games.push(after(game, it => it.lend(Loan { owner: id, borrower: other })))
+      if other < id { games.push(after(game, it => it.swap_pans(id, other))) }
+    }
+  }
+
+  games.filter(next => next != game)
+}
+
+// The presses that start each kind of music, and whether it's from an evening that's been held.
+fn ways_to_listen() -> List<(List<Text>, Bool)> {
+  [
+    (["Hear the tune"], false),
+    (["Hear the band"], false),
+    (["Asha, intro"], false),
+    (["Keisha, intro"], false),
+    ([css("[role=tab]:nth-child(4)"), css("[role=tabpanel] li:first-child button")], false),
+    (["Hear it again"], true),
+    (["Hear Keisha's lesson"], true),
+  ]
+}
+
+test "after any move, music goes on just if it's of a past evening, or all in it keep their pans" {
+  set_time_limit(120s)
+  (presses, is_held) = each(ways_to_listen())
+  game = ninth_evening()
+  tab = open_game(game)
+  for target in presses { tab.click(target) }
+  _ = listen(tab)
+  players =
+    game.band.ids().filter(id => heard().any(pass => pass.any(stroke => stroke.by == :player(id))))
+
+  // Each move is made in another tab, so that no button can be what stops the music.
+  expect next_games(game).size == 30
+  for next in next_games(game) {
+    tab.store(:unsent, "panyard", json.encode(game))
+    tab.reload()
+    for target in presses { tab.click(target) }
+    silenced = Speaker.restart.calls.size
+    tab.store(:unsent, "panyard", json.encode(next))
+    goes_on = is_held or players.all(id => next.band.pan(id)?.number == game.band.pan(id)?.number)
+    expect tab.is_visible("Stop") == goes_on
+    expect (Speaker.restart.calls.size == silenced) == goes_on
+  }
 }
