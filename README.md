@@ -82,6 +82,14 @@ Miss Pearl has no pan at Panorama.
 - "Judges would give" and the Judges tab mark the band with every pan at its owner, as it would be at
   Panorama.
 
+## When a pan changes hands in mid-tune
+
+- "Hear the band", a player's solo and a mistake's "Hear it" stop as soon as anyone who's heard in them
+  no longer holds the pan that they're playing, even if their turn is over or another tab made the move.
+- They go on through tuning, chrome and changes that touch nobody who's heard. Until they end, the
+  sound and the picture have the pans as they were when the music began.
+- An evening or a Panorama that's been held plays on as it happened.
+
 ## While a gig is ticked
 
 - "Hear the band" plays and pictures only those who stay in the yard. It leaves out a phrase that none
@@ -105,8 +113,7 @@ Miss Pearl has no pan at Panorama.
 
 The proofs are about the game's rules, in site/src/rules. That the rules never crash, and that the
 page follows them in what it shows and sounds, is only tested. What's proved of music holds of the
-band as it was when the music began. Music that's already playing doesn't follow a loan, a sale or a
-swap (see REVIEWS.md).
+band as it was when the music began.
 
 **Players perform only phrases they've been taught, including inherited mistakes.** It's proved that:
 - A player strikes exactly the written notes on the beats that they know, each once, and bent by
@@ -193,6 +200,9 @@ may be 10 ms late, which is accepted. Nobody has yet judged the sound by ear.
 
 **Each player needs an instrument of their own.** It's proved that no pan is ever in two players'
 hands, and that a player without one makes no sound, learns nothing and is in no plan.
+
+Except in an evening or a Panorama that's been held, nobody is heard on a pan that they no longer
+hold. That's only tested, by trying every deal, swap and loan of one evening against each kind of music.
 
 **A loan is free, and lasts one evening.** It's proved that:
 - When an evening is over nothing is lent, and everyone has the pan that they own. One that was lent

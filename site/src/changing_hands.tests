@@ -166,7 +166,10 @@ test "after any move, music goes on just if it's of a past evening, or all in it
   expect next_games(game).size == 30
   for next in next_games(game) {
     tab.store(:unsent, "panyard", json.encode(game))
-    tab.reload()
+    for button in ["Stop", "Done"] {
+      if tab.is_visible(button) { tab.click(button) }
+    }
+
     for target in presses { tab.click(target) }
     silenced = Speaker.restart.calls.size
     tab.store(:unsent, "panyard", json.encode(next))

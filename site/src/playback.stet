@@ -87,9 +87,10 @@ pub fn stop() {
   @playing = none
 }
 
-// A run-through can't go on once some of its players have been sent to the gig.
-task stop_when_players_leave {
-  run while @playing is some(programme) and programme.has_in_yard(@away)
+// The music can't go on once one of its players has been sent to the gig, or parted from their pan.
+task stop_when_players_or_pans_leave {
+  run while @playing is some(programme)
+    and (programme.has_in_yard(@away) or programme.has_lost_a_pan(session.band))
 
   stop()
 }

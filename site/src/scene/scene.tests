@@ -131,6 +131,11 @@ test "a replayed evening has its own players, though they're at tonight's gig" {
   expect picture(tab) == yard_without_crew
 }
 
+// Boysie, Kerwin and Marva have the first mistake, and only Kerwin has the fourth.
+fn hear_mistake(number: Int) -> List<Text> {
+  [css("[role=tab]:nth-child(4)"), css("[role=tabpanel] li:nth-child({number}) button")]
+}
+
 // Each way to hear something, and the past evening that it's from, if any.
 fn ways_to_listen() -> List<(List<Text>, Int?)> {
   [
@@ -138,7 +143,8 @@ fn ways_to_listen() -> List<(List<Text>, Int?)> {
     (["Hear the band"], none),
     (["Marva, chorus"], none),
     (["Boysie, jam"], none),
-    ([css("[role=tab]:nth-child(4)"), css("[role=tabpanel] li:first-child button")], none),
+    (hear_mistake(1), none),
+    (hear_mistake(4), none),
     (["Evening 3", "Hear it again"], 2),
     (["Evening 3", css(".report li:first-child .replay")], 2),
     (["Evening 4", "Hear it again"], 3),
@@ -192,8 +198,9 @@ test "whatever is heard, and however the gig changes, all are where that evening
   tonight = bring_about(twist, tab)
   crew = if evening is some(number) { game.diary[number].plan.crew } else { tonight }
 
-  // Only a run-through that has lost players to the gig is cut off.
-  is_cut_off = presses[0] == "Hear the band" and twist is not :stays_ticked | :unticked
+  // A run-through that has lost players to the gig is cut off, and so is Marva once her pan goes.
+  is_cut_off = (presses[0] == "Hear the band" and twist is not :stays_ticked | :unticked)
+    or ((presses == ["Marva, chorus"] or presses == hear_mistake(1)) and twist == :crew_changed)
   expect tab.is_visible("Stop") != is_cut_off
   expect Speaker.restart.calls.size == if is_cut_off { 2 } else { 1 }
 
