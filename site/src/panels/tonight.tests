@@ -146,3 +146,25 @@ test "lessons that are set aside teach nothing, and are forgotten when the eveni
   for _ in 0..2 { tab.click("Take the gig") }
   expect tab.is_visible("Evening 5 of 12") and lessons(tab) == [] and notice(tab) == ""
 }
+
+test "a lesson is suggested even if its pupil would gain a beat only by being taught alone" {
+  tab = open_game(after_evenings(6, 10))
+  expect not tab.is_disabled("Suggest lessons")
+  tab.click("Suggest lessons")
+  expect tab.texts(css(".lessons li span")) == ["Boysie teaches Marva the intro"]
+  expect tab.texts(css(".lessons li small"))[0].starts_with("+2 beats, 2 mended")
+  tab.click("Start the evening")
+
+  // A lesson that would only mend her wrong beat isn't suggested.
+  expect beads(tab, "Marva, intro") == (7, 1) and tab.is_disabled("Suggest lessons")
+}
+
+test "such a lesson comes after the others, and then there's nothing more to suggest" {
+  tab = open_game(after_evenings(7, 10))
+  tab.click("Suggest lessons")
+  expect tab.texts(css(".lessons li span"))
+    == ["Miss Pearl teaches Kerwin the verse", "Asha teaches Boysie the jam"]
+  expect tab.texts(css(".lessons li small")).map(text => text.cut_text(" · ").0)
+    == ["+1 beat", "+2 beats, 2 mended"]
+  expect tab.is_disabled("Suggest lessons")
+}
