@@ -3,7 +3,7 @@ import fields
 import extra/data_table
 import ../picking { Pick }
 import ../rules/band { Band }
-import ../rules/evening { at_best, shown_by }
+import ../rules/evening { hoped_for, shown_by }
 import ../rules/memory { Memory }
 import ../rules/people { arranger_name, drillmaster_name }
 import ../rules/plan { Lesson, name_of, place_price, seats }
@@ -95,10 +95,7 @@ view Cell(musician: Musician, phrase: Phrase) {
   live had = shown_by(session.band, musician, phrase)
   live pupils = session.plan.lessons_by(musician).count(lesson => lesson.phrase == phrase)
   live hoped: Memory = match @role {
-    :planned(lesson) =>
-      at_best(session.band, lesson, session.plan.lessons_by(lesson.teacher).size == 1)
-    :offered(lesson) =>
-      at_best(session.band, lesson, session.plan.lessons_by(lesson.teacher).is_empty())
+    :planned(lesson) | :offered(lesson) => hoped_for(session.band, session.plan, lesson)
     :known => @had
   }
 

@@ -3,7 +3,7 @@ import icons { Icon }
 import ../picking
 import ../playback
 import ../rules/advice { Obstacle, sectional_obstacle }
-import ../rules/evening { at_best, mended_by, slip_percent }
+import ../rules/evening { hoped_for, mended_by, slip_percent }
 import ../rules/game { Game }
 import ../rules/gigs { Gig, evenings_in_season }
 import ../rules/plan { Lesson, name_of }
@@ -129,7 +129,7 @@ view GigOffer(gig: Gig) {
 
 view PlannedLesson(lesson: Lesson) {
   live pupil = session.band.players[lesson.pupil]
-  live hoped = at_best(session.band, lesson, session.plan.lessons_by(lesson.teacher).size == 1)
+  live hoped = hoped_for(session.band, session.plan, lesson)
   live had = @pupil.memory(lesson.phrase)
 
   <li>

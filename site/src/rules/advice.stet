@@ -1,7 +1,7 @@
 // Suggests lessons for whoever is still free. It spreads the tune as fast as it can, and is deaf to
 // mistakes, so there's plenty left for a person to do better. It also suggests a sectional.
 import ./band { Band }
-import ./evening { at_best, mended_by }
+import ./evening { at_best, hoped_for, mended_by }
 import ./game { Game }
 import ./mistakes { mistakes_in }
 import ./plan { Lesson, place, place_price, places_in_sectional, seats }
@@ -55,8 +55,26 @@ pub fn worth(band: Band, lesson: Lesson) -> Int {
   )
 }
 
+// How many new beats this lesson would be listed with, if it were added to tonight's plan.
+fn new_beats(game: Game, lesson: Lesson) -> Int {
+  hoped_for(game.band, game.plan, lesson).beats.size
+    - game.band.players[lesson.pupil].memory(lesson.phrase).beats.size
+}
+
+// Whether a person could add this lesson by hand, and would see it listed with a new beat.
+spec fn is_left_to_teach(lesson: Lesson, game: Game, phrases: [Phrase]) -> Bool {
+  game.has_evenings_left()
+    and phrases.has(lesson.phrase)
+    and game.allows(lesson)
+    and new_beats(game, lesson) > 0
+}
+
 pub fn next_lesson(game: Game, phrases: [Phrase]) -> Lesson? {
-  claim if result is some(lesson) { not lesson.is_place() }
+  claim if result is some(lesson) {
+    not lesson.is_place() and is_left_to_teach(lesson, game, phrases)
+  } else {
+    every lesson: Lesson { not is_left_to_teach(lesson, game, phrases) }
+  }
 
   best = try open_lessons(game, phrases).max_by(lesson => worth(game.band, lesson))
   if game.has_evenings_left() and worth(game.band, best) > 0 { best } else { none }
@@ -64,6 +82,7 @@ pub fn next_lesson(game: Game, phrases: [Phrase]) -> Lesson? {
 
 pub fn fill_plan(edit game: Game) {
   claim game.cash == old game.cash and game.plan.places() == old game.plan.places()
+  claim every lesson: Lesson { not is_left_to_teach(lesson, game, game.tune().phrases) }
 
   phrases = game.tune().phrases
   while next_lesson(game, phrases) is some(lesson) { game.add_lesson(lesson) }

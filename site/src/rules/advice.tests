@@ -98,6 +98,32 @@ test "suggestions keep the lessons that are already planned" {
   expect game.plan.lessons[0] == chosen and game.plan.lessons.size == 3
 }
 
+// How many beats this lesson's pupil gains when the evening is really held.
+fn beats_gained(game: Game, lesson: Lesson) -> Int {
+  var held = copy game
+  held.hold_evening()
+  held.band.players[lesson.pupil].memory(lesson.phrase).beats.size
+    - game.band.players[lesson.pupil].memory(lesson.phrase).beats.size
+}
+
+test "each suggested lesson gives a new beat, and none that could be added to them would" {
+  var game = Game(u32(each(1..=20)))
+  takes_gigs = each(false, true)
+  while game.has_evenings_left() {
+    if takes_gigs { grow(edit game) }
+    game.set_gig_booked(takes_gigs)
+    fill_plan(edit game)
+    expect game.plan.lessons.filter(lesson => beats_gained(game, lesson) == 0) == []
+    for lesson in open_lessons(game, game.tune().phrases) {
+      var by_hand = copy game
+      by_hand.add_lesson(lesson)
+      expect (lesson, beats_gained(by_hand, lesson)) == (lesson, 0)
+    }
+
+    game.hold_evening()
+  }
+}
+
 test "spending beats saving, and mending mistakes beats ignoring them" {
   totals = Style.all.map(style => [1, 2, 3, 4, 5].sum(seed => first_score(u32(seed), style)))
   expect totals[0] + 500 < totals[1] and totals[1] + 300 < totals[2]

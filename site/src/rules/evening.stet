@@ -102,6 +102,11 @@ pub fn at_best(band: Band, lesson: Lesson, is_private: Bool) -> Memory {
     .taught(shown, attention(band, lesson, is_private), flawless.beats)
 }
 
+// What a lesson is listed with, whether it's in this plan already or could be added to it.
+pub fn hoped_for(band: Band, plan: Plan, lesson: Lesson) -> Memory {
+  at_best(band, lesson, plan.lessons_by(lesson.teacher).all(other => other == lesson))
+}
+
 fn Evening.as_heard(self, lesson: Lesson) -> List<Beat> {
   claim every beat in result {
     if beat is :wrong(slip) { slip.by == lesson.pupil and slip.evening == @number }
