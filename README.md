@@ -16,7 +16,9 @@ It's written in Stet, whose web pages are experimental. It has been tried only i
 
 - **Lessons.** Press a phrase that someone knows, and then a green cell to choose their pupil. Each
   bead is a beat, and a pink diamond is a wrong one. "Suggest lessons" fills in the rest of the plan,
-  but is deaf to mistakes.
+  for as long as any lesson would give a new beat. It's deaf to mistakes, so it never suggests a lesson
+  that only mends. Those that give a new beat only because the pupil is taught alone, by a teacher who
+  has room for more, come last, with the most beats first.
 - **A sectional** mends mistakes, for $100 a place. Press a phrase in the drillmaster's row, and then
   green cells, or press "Suggest a sectional".
 - **Gigs** pay, and take your best teachers away for the evening.
@@ -136,6 +138,11 @@ band as it was when the music began.
 How many beats a lesson gives, how often one is misheard and what it takes for a lesson to mend one
 are only tested. So are how late, hard and sour each stroke is, the tune's composition, and the list
 on the Mistakes tab.
+
+**After "Suggest lessons", no lesson that would give a new beat can be added by hand.** It's proved
+that each lesson that it picks would be listed with a new beat, and that it has none to pick only when
+no such lesson could be added. That the listed beats are those that the evening gives, which lesson
+comes first, and that the button is disabled just when there's none are only tested.
 
 **The drillmaster only turns wrong beats right, and only in his sectional.** It's proved that:
 - A place mends the first three wrong beats of its phrase, or the first alone if the pan is over 30

@@ -5,18 +5,46 @@ import ./evening { at_best, hoped_for, mended_by }
 import ./game { Game }
 import ./mistakes { mistakes_in }
 import ./plan { Lesson, place, place_price, places_in_sectional, seats }
-import ./playing { musicians }
+import ./playing { Musician, musicians }
 import ./tune { Phrase }
+
+// This teacher's lesson in each of these phrases, for each player.
+fn lessons_from(band: Band, teacher: Musician, phrases: [Phrase]) -> List<Lesson> {
+  claim every lesson in result { lesson.teacher == teacher and phrases.has(lesson.phrase) }
+  claim every phrase in phrases {
+    every pupil in 0..band.players.size { result.has(Lesson { teacher, pupil, phrase }) }
+  }
+
+  phrases.flat_map(phrase => band.ids().map(pupil => Lesson { teacher, pupil, phrase }))
+}
 
 // Every lesson that could be added to tonight's plan.
 pub fn open_lessons(game: Game, phrases: [Phrase]) -> List<Lesson> {
-  ids = game.band.ids()
-  teachers = musicians(game.band)
-  lessons = teachers.flat_map(teacher => phrases.flat_map(phrase => ids.map(pupil => Lesson {
-    teacher,
-    pupil,
-    phrase,
-  })))
+  claim every lesson in result {
+    not lesson.is_place() and phrases.has(lesson.phrase) and game.plan.allows(game.band, lesson)
+  }
+
+  claim every lesson: Lesson {
+    if not lesson.is_place()
+        and phrases.has(lesson.phrase)
+        and game.plan.allows(game.band, lesson) {
+      result.has(lesson)
+    }
+  }
+
+  lessons = musicians(game.band).flat_map(teacher => lessons_from(game.band, teacher, phrases))
+  prove every lesson: Lesson {
+    if not lesson.is_place() and game.plan.allows(game.band, lesson) {
+      musicians(game.band).has(lesson.teacher) and game.band.has_player(lesson.pupil)
+    }
+  }
+
+  prove every lesson: Lesson {
+    if musicians(game.band).has(lesson.teacher)
+        and lessons_from(game.band, lesson.teacher, phrases).has(lesson) {
+      lessons.has(lesson)
+    }
+  }
 
   lessons.filter(lesson => game.plan.allows(game.band, lesson))
 }
@@ -76,8 +104,14 @@ pub fn next_lesson(game: Game, phrases: [Phrase]) -> Lesson? {
     every lesson: Lesson { not is_left_to_teach(lesson, game, phrases) }
   }
 
-  best = try open_lessons(game, phrases).max_by(lesson => worth(game.band, lesson))
-  if game.has_evenings_left() and worth(game.band, best) > 0 { best } else { none }
+  if not game.has_evenings_left() { return none }
+  useful = open_lessons(game, phrases).filter(lesson => new_beats(game, lesson) > 0)
+  best = try useful.max_by(lesson => worth(game.band, lesson))
+  if worth(game.band, best) > 0 { return best }
+
+  // The rest give a new beat only to a pupil who's taught alone, so they wait until nobody else
+  // could use that teacher's other seats.
+  useful.max_by(lesson => new_beats(game, lesson))
 }
 
 pub fn fill_plan(edit game: Game) {

@@ -59,11 +59,12 @@ pub fn Programme.has_in_yard(self, away: [Int]) -> Bool {
 // Whether someone who's heard in this no longer holds the pan that they play in it. An evening
 // that's been held is over, so it doesn't matter where its pans are now.
 pub fn Programme.has_lost_a_pan(self, now: Band) -> Bool {
-  @night == :tonight and @cues.any(
-    cue => cue.pass.strokes.any(
-      stroke => stroke.by is :player(id) and now.pan(id)?.number != @band.pan(id)?.number
+  @night == :tonight
+    and @cues.any(
+      cue => cue.pass.strokes.any(
+        stroke => stroke.by is :player(id) and now.pan(id)?.number != @band.pan(id)?.number
+      )
     )
-  )
 }
 
 // The iron keeps time whenever players play together.
