@@ -194,6 +194,23 @@ test "planning never moves the board's rows, and every note fits its cell" {
   }
 }
 
+fn press(tab: BrowserTab, target: Str, has_touch: Bool) {
+  if has_touch { tab.tap(target) } else { tab.click(target) }
+}
+
+test "Asha's row is in the same place before Miss Pearl's solo, during it and after it" {
+  has_touch = each(true, false)
+  tab = open_game(eighth_evening(), has_touch: has_touch)
+  tab.resize(each(390, 320, 412, 768), 844)
+  tab.scroll_by(css(".scene"), 0.0, 150.0)
+  before = tab.bounding_box("Asha, intro").y
+  expect tab.bounding_box(css(".page")).y == -150.0
+  press(tab, "Miss Pearl, intro", has_touch)
+  expect tab.is_visible("Stop") and tab.bounding_box("Asha, intro").y == before
+  wait(5s)
+  expect not tab.is_visible("Stop") and tab.bounding_box("Asha, intro").y == before
+}
+
 fn is_in_sight(tab: BrowserTab, target: Str) -> Bool {
   box = tab.bounding_box(target)
   box.y >= 0.0 and box.y + box.height <= 800.0 and box.x >= 0.0 and box.x + box.width <= 390.0

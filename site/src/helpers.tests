@@ -1,6 +1,6 @@
 // What the page tests share.
 import json
-import test_tabs { BrowserTab, css, open_tab, role, wait }
+import test_tabs { BrowserTab, css, open_blank_tab, role, wait }
 import ./rules/advice
 import ./rules/game { Game }
 import ./rules/playing { Stroke }
@@ -17,14 +17,18 @@ pub SilentSpeaker is Speaker {
   fn set_muted(self, _is_muted: Bool) {}
 }
 
-pub fn open_save(text: Str) -> BrowserTab {
-  tab = open_tab("/")
+pub fn open_save(text: Str, has_touch: Bool = false) -> BrowserTab {
+  tab = open_blank_tab()
+  if has_touch { tab.add_touch_screen() }
+  tab.visit("/")
   tab.store(:unsent, "panyard", text, is_heard: false)
   tab.reload()
   tab
 }
 
-pub fn open_game(game: Game) -> BrowserTab { open_save(json.encode(game)) }
+pub fn open_game(game: Game, has_touch: Bool = false) -> BrowserTab {
+  open_save(json.encode(game), has_touch: has_touch)
+}
 
 // The strokes of each pass that the speaker has been given.
 pub fn heard() -> List<List<Stroke>> { Speaker.sound.calls.map(call => call.args.strokes) }
