@@ -1,7 +1,7 @@
 import json
 import test_tabs { BrowserTab, css, open_tab, wait }
 import ./helpers {
-  SilentSpeaker, after_evenings, eighth_evening, full_yard, open_game, open_save,
+  SilentSpeaker, after_evenings, eighth_evening, full_yard, heard, open_game, open_save,
   unplanned_full_yard,
 }
 import ./rules/advice
@@ -184,7 +184,7 @@ fn ways_to_plan() -> List<(Game, List<Text>)> {
 test "planning never moves the board's rows, and every note fits its cell" {
   set_time_limit(120s)
   (game, presses) = each(ways_to_plan())
-  tab = open_game(game)
+  tab = open_game(game, has_touch: each(false, true))
   tab.resize(each(widths[..] + [1280]), 800)
   unplanned = rows(tab)
   for target in presses {
@@ -209,6 +209,34 @@ test "Asha's row is in the same place before Miss Pearl's solo, during it and af
   expect tab.is_visible("Stop") and tab.bounding_box("Asha, intro").y == before
   wait(5s)
   expect not tab.is_visible("Stop") and tab.bounding_box("Asha, intro").y == before
+}
+
+// Where each of the board's rows is in the window.
+fn rows_in_window(tab: BrowserTab) -> List<F64> {
+  tab.bounding_boxes(css(".board tr")).map(row => row.y)
+}
+
+test "no solo moves the rows in the window, at any width or scroll, with a finger or a mouse" {
+  set_time_limit(120s)
+  var game = eighth_evening()
+  game.set_gig_booked(true)
+  tab = open_game(game, has_touch: each(false, true))
+  tab.resize(each(widths[..] + [1280]), 800)
+
+  // Each part of the strip under the picture comes to the top of the window in turn. These presses
+  // go straight to their buttons, since a click would first scroll to one that's out of sight.
+  for scrolled in 0..=420 by 30 {
+    expect tab.bounding_box(css(".page")).y == -F64(scrolled)
+    before = rows_in_window(tab)
+    for target in ["Miss Pearl, chorus", "Asha, intro", "Stop"] {
+      tab.fire_event(target, "click")
+      expect (scrolled, target, rows_in_window(tab)) == (scrolled, target, before)
+    }
+
+    tab.scroll_by(css(".board tr:nth-child(2) .nameplate"), 0.0, 30.0)
+  }
+
+  expect heard().size == 2 * 15
 }
 
 fn is_in_sight(tab: BrowserTab, target: Str) -> Bool {
