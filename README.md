@@ -37,10 +37,14 @@ and below that it alone may scroll. That's tested in the narrowest window of eac
 
 On a screen under 1000 px, "Start the evening" stays at the foot of the window, and pressing it shows
 the picture. The line that says what to press, or why a press was refused, stays above the board's
-rows there. Planning never moves the board's rows. In the picture, everyone in a lesson wears a tag
-in their group's color that says who they're with. Arcs are drawn too, while all stand in one row.
-Under 800 px, the tags' words are as large as the names, and are shortened to fit, as in "w/Boysie".
-Miss Pearl has no pan at Panorama.
+rows there.
+
+Planning never moves the board's rows, and nor does a solo as it starts, ends or is stopped, wherever
+the page is scrolled to. That's tested in each layout, with a mouse and an emulated touch screen.
+
+In the picture, everyone in a lesson wears a tag in their group's color that says who they're with.
+Arcs are drawn too, while all stand in one row. Under 800 px, the tags' words are as large as the
+names, and are shortened to fit, as in "w/Boysie". Miss Pearl has no pan at Panorama.
 
 ## The drillmaster
 

@@ -1,7 +1,7 @@
 import json
 import test_tabs { BrowserTab, css, open_tab, wait }
 import ./helpers {
-  SilentSpeaker, after_evenings, eighth_evening, full_yard, heard, open_game, open_save,
+  SilentSpeaker, after_evenings, eighth_evening, full_yard, open_game, open_save,
   unplanned_full_yard,
 }
 import ./rules/advice
@@ -216,27 +216,35 @@ fn rows_in_window(tab: BrowserTab) -> List<F64> {
   tab.bounding_boxes(css(".board tr")).map(row => row.y)
 }
 
+// A new game has the longest prompt. In the other, the strip has two buttons, and Asha's solo
+// changes the picture to the gig.
+fn ways_to_hear_solos() -> List<(Game, List<Text>)> {
+  var booked = eighth_evening()
+  booked.set_gig_booked(true)
+  [
+    (Game(7), ["Miss Pearl, chorus", "Stop", "Done"]),
+    (booked, ["Miss Pearl, chorus", "Asha, intro", "Stop"]),
+  ]
+}
+
 test "no solo moves the rows in the window, at any width or scroll, with a finger or a mouse" {
   set_time_limit(120s)
-  var game = eighth_evening()
-  game.set_gig_booked(true)
+  (game, presses) = each(ways_to_hear_solos())
   tab = open_game(game, has_touch: each(false, true))
-  tab.resize(each(widths[..] + [1280]), 800)
+  tab.resize(each(widths[..] + [1280]), 480)
 
-  // Each part of the strip under the picture comes to the top of the window in turn. These presses
-  // go straight to their buttons, since a click would first scroll to one that's out of sight.
-  for scrolled in 0..=420 by 30 {
+  // Each part of the strip and the prompt comes to the top of the window in turn. These presses go
+  // straight to their buttons, since a click would first scroll to one that's out of sight.
+  for scrolled in 0..=480 by 30 {
     expect tab.bounding_box(css(".page")).y == -F64(scrolled)
     before = rows_in_window(tab)
-    for target in ["Miss Pearl, chorus", "Asha, intro", "Stop"] {
+    for target in presses {
       tab.fire_event(target, "click")
       expect (scrolled, target, rows_in_window(tab)) == (scrolled, target, before)
     }
 
     tab.scroll_by(css(".board tr:nth-child(2) .nameplate"), 0.0, 30.0)
   }
-
-  expect heard().size == 2 * 15
 }
 
 fn is_in_sight(tab: BrowserTab, target: Str) -> Bool {

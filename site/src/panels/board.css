@@ -1,10 +1,12 @@
-/* It has room for its longest sentence, so that the board holds still as it changes. */
+/* It has room for its longest sentence, and the browser doesn't scroll the page to follow its words,
+   so that the board holds still as it changes. */
 .prompt {
   display: flex;
   align-items: center;
   justify-content: space-between;
   gap: 1rem;
-  min-height: 2.4rem;
+  min-height: 2.6rem;
+  overflow-anchor: none;
 }
 
 .prompt p { margin: 0; line-height: 1.25; }
