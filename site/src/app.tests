@@ -1,5 +1,5 @@
 import json
-import test_tabs { BrowserTab, css, open_tab, wait }
+import test_tabs { BrowserTab, css, open_tab, role, wait }
 import ./helpers {
   SilentSpeaker, after_evenings, eighth_evening, full_yard, open_game, open_save,
   unplanned_full_yard,
@@ -277,4 +277,16 @@ test "on a phone, the main button and the prompt are in sight from any row, and 
   tab.click("Start the evening")
   wait(1s)
   expect is_in_sight(tab, css(".scene")) and tab.is_visible("Stop")
+}
+
+test "the opening line goes once anyone is recruited" {
+  tab = open_game(Game(6))
+  tab.click(role(:tab, "Recruits"))
+  expect tab.is_visible("Six players, twelve evenings, and a tune that has to travel by ear.")
+  tab.click("Recruit Ravi for $150")
+  expect tab.count(css(".premise")) == 0
+  tab.reload()
+  for target in [role(:tab, "Recruits"), "Recruit Camille for $220"] { tab.click(target) }
+  expect tab.count(css(".premise")) == 0
+  expect tab.texts(css(".musician text"))[..2] == ["Camille", "Ravi"]
 }
