@@ -290,3 +290,18 @@ test "the opening line goes once anyone is recruited" {
   expect tab.count(css(".premise")) == 0
   expect tab.texts(css(".musician text"))[..2] == ["Camille", "Ravi"]
 }
+
+test "the opening line covers no name, face or tag, whatever is done on the first evening" {
+  var game = Game(6)
+  game.lend(Loan { owner: 3, borrower: 5 })
+  for person in copy game.hopefuls[..each(0..=3)] { game.make_deal(:recruit(person)) }
+  if each(false, true) { advice.fill_plan(edit game) }
+  tab = open_game(game)
+  if tab.count(css(".premise")) == 0 { return }
+  for width in widths[..] + [1280] {
+    tab.resize(width, 800)
+    line = tab.bounding_box(css(".premise"))
+    parts = tab.bounding_boxes(css(".musician text, .musician .body > g, .with rect"))
+    expect (width, parts.count(part => part.overlaps(line))) == (width, 0)
+  }
+}
