@@ -44,7 +44,8 @@ the page is scrolled to. That's tested in each layout, with a mouse and an emula
 
 In the picture, everyone in a lesson wears a tag in their group's color that says who they're with.
 Arcs are drawn too, while all stand in one row. Under 800 px, the tags' words are as large as the
-names, and are shortened to fit, as in "w/Boysie". Miss Pearl has no pan at Panorama.
+names, and are shortened to fit, as in "w/Boysie". Miss Pearl has no pan at Panorama. The opening
+line is shown on a new band's first evening, while no lesson is planned and nobody has been recruited.
 
 ## The drillmaster
 

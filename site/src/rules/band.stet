@@ -90,6 +90,8 @@ pub fn Band.new() -> Band {
   }
 }
 
+pub fn Band.has_recruits(self) -> Bool { @players.size > Band().players.size }
+
 pub fn Band.has_player(self, id: Int) -> Bool { 0 <= id < @players.size }
 
 pub fn Band.has_pan(self, id: Int) -> Bool {
