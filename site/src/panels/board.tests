@@ -137,3 +137,16 @@ test "the drillmaster makes no sound when he's pressed, and says if he has nothi
   expect prompt(over) == "The sectionals are over for this year."
     and over.count(css(".offered")) == 0
 }
+
+test "after the twelfth evening, a press that plays nothing says why" {
+  var game = Game(6)
+  for _ in 0..12 { game.hold_evening() }
+  tab = open_game(game)
+  tab.click("Keisha, intro")
+  expect prompt(tab) == "Keisha has no pan."
+  tab.click("Asha, intro")
+  expect prompt(tab) == "Asha hasn't been taught that phrase." and heard() == []
+  tab.click("Miss Pearl, intro")
+  expect prompt(tab) == "The lessons are over, but any phrase can still be heard."
+  expect heard().size == 1
+}
