@@ -3,6 +3,7 @@ import ../helpers {
   SilentSpeaker, after_evenings, beads, cash, eighth_evening, heard, open_game, places, prompt,
 }
 import ../rules/game { Game }
+import ../rules/loans { Loan }
 import ../rules/plan { Lesson }
 import ../sound/speaker { Speaker }
 
@@ -148,5 +149,39 @@ test "after the twelfth evening, a press that plays nothing says why" {
   expect prompt(tab) == "Asha hasn't been taught that phrase." and heard() == []
   tab.click("Miss Pearl, intro")
   expect prompt(tab) == "The lessons are over, but any phrase can still be heard."
+  expect heard().size == 1
+}
+
+// Boysie knows the verse, and Keisha has learned the intro on a pan that she no longer has.
+fn patchy_band(evenings: Int) -> Game {
+  var game = Game(6)
+  for lesson in [
+    Lesson { teacher: :arranger, pupil: 5, phrase: :intro },
+    Lesson { teacher: :arranger, pupil: 0, phrase: :verse },
+  ] {
+    game.lend(Loan { owner: 3, borrower: 5 })
+    game.add_lesson(lesson)
+    game.hold_evening()
+  }
+
+  while game.diary.size < evenings { game.hold_evening() }
+
+  game
+}
+
+test "at any point in the year, a player's phrase is either heard, or the board says why it isn't" {
+  var game = patchy_band(each(2, 11, 12))
+  if each(false, true) { game.compete() }
+  tab = open_game(game)
+  for player in game.band.players {
+    for phrase in game.tune().phrases {
+      sent = heard().size
+      tab.click("{player.name()}, {phrase.name}")
+      reason = if player.pan is none { "has no pan" } else { "hasn't been taught that phrase" }
+      expect (heard().size == sent) == (prompt(tab) == "{player.name()} {reason}.")
+      tab.press("escape")
+    }
+  }
+
   expect heard().size == 1
 }
