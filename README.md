@@ -19,6 +19,8 @@ It's written in Stet, whose web pages are experimental. It has been tried only i
   for as long as any lesson would give a new beat. It's deaf to mistakes, so it never suggests a lesson
   that only mends. Those that give a new beat only because the pupil is taught alone, by a teacher who
   has room for more, come last, with the most beats first.
+- **A phrase is heard** when it's pressed, even after the twelfth evening. If its player has no pan or
+  hasn't been taught it, the board says so instead.
 - **A sectional** mends mistakes, for $100 a place. Press a phrase in the drillmaster's row, and then
   green cells, or press "Suggest a sectional".
 - **Gigs** pay, and take your best teachers away for the evening.

@@ -41,14 +41,14 @@ pub live picked: Pick? = if @pressed is some(it)
 }
 
 fn refusal_of(pick: Pick) -> Text? {
-  if not session.game.has_evenings_left() {
-    if pick.teacher == :drillmaster { return "The sectionals are over for this year." }
-    return "The lessons are over, but any phrase can still be heard."
-  }
-
   objection = session.plan.teacher_objection(session.band, pick.teacher, pick.phrase)
   if objection is some(it) {
     return "{words.subject(session.band, pick.teacher)} {it.reason}."
+  }
+
+  if not session.game.has_evenings_left() {
+    if pick.teacher == :drillmaster { return "The sectionals are over for this year." }
+    return "The lessons are over, but any phrase can still be heard."
   }
 
   match free_pupils_lesson(pick) {
