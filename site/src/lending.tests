@@ -159,7 +159,7 @@ test "a lent pan can be chromed, and is tuned with the rest" {
   tab.click("Tune the 3 that need it for $150")
   expect cash(tab) == 150 and tab.texts(css(".musician:has(.chromed) text")) == ["Keisha"]
   tab.click("Start the evening")
-  expect row(tab, "Marva") == "Seconds / sweet, 1 cents out"
+  expect row(tab, "Marva") == "Seconds / sweet, 1 cent out"
 }
 
 test "a pan that's lent for the twelfth evening is back for Panorama, and none can be lent then" {

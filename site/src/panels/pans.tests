@@ -1,5 +1,5 @@
 import test_tabs { css, role }
-import ../helpers { SilentSpeaker, cash, open_game }
+import ../helpers { SilentSpeaker, cash, choose, open_game }
 import ../rules/game { Game }
 import ../sound/speaker { Speaker }
 
@@ -70,4 +70,13 @@ test "a recruit joins the yard without a pan, and a double click signs only one"
   tab.double_click("Recruit {person.label} for ${person.fee}")
   expect cash(tab) == 600 - person.fee and tab.count(css("li h3")) == 2
   expect tab.texts(css(".musician text"))[0] == person.label and tab.count(css(".scene .pan")) == 5
+}
+
+test "a pan is 1 cent out, or else so many cents" {
+  tab = open_game(Game(6))
+  for target in [role(:tab, "Pans"), "Tune Marva's pan"] { tab.click(target) }
+  choose(tab, "Marva", "Chrome it for $300")
+  tab.click("Just drill tonight")
+  expect tab.texts(css(".tuning"))[1..]
+    == ["sweet, 12 cents out", "sour, 40 cents out", "sweet, 1 cent out"]
 }
