@@ -90,7 +90,7 @@ view TuneAll() {
 view Tuning(pan: Pan) {
   <span class="tuning" data-state={tuning_word(pan)}>
     <span class="gauge"><i style.width="{100 - 95 * pan.drift / worst_drift}%"></i></span>
-    "{tuning_word(pan)}, {pan.drift} cents out"
+    "{tuning_word(pan)}, {pan.drift.with_noun("cent", "cents")} out"
   </span>
 }
 
