@@ -32,7 +32,8 @@ It's written in Stet, whose web pages are experimental. It has been tried only i
   would be marked today. The prize at Panorama funds next year, which has a new tune.
 
 The game is saved in the browser after each move, and outlasts a browser that's killed. "How to play"
-has the button to start over.
+has the button to start over. If a save fails, its notice may cover the evening's button until it's
+dismissed.
 
 From 320 px up, the page never scrolls sideways. From 390 px up, the board shows every phrase whole,
 and below that it alone may scroll. That's tested in the narrowest window of each layout.
@@ -46,15 +47,19 @@ the page is scrolled to. That's tested in each layout, with a mouse and an emula
 
 In the picture, everyone in a lesson wears a tag in their group's color that says who they're with.
 Arcs are drawn too, while all stand in one row. Under 800 px, the tags' words are as large as the
-names, and are shortened to fit, as in "w/Boysie". Miss Pearl has no pan at Panorama. The opening
-line is shown on a new band's first evening, while no lesson is planned and nobody has been recruited.
+names, and are shortened to fit, as in "w/Boysie". That goes by the width alone, so a phone on its
+side keeps the smaller tags from 800 px up. Miss Pearl has no pan at Panorama. The opening line is
+shown on a new band's first evening, while no lesson is planned and nobody has been recruited.
+
+The keyboard's focus may be lost when its button goes or is disabled.
 
 ## The drillmaster
 
 - He holds at most one sectional an evening, on one phrase, for up to six players. A player can have a
   place only with a pan and a wrong beat in that phrase, and if they aren't teaching, learning or at
   the gig. Once his phrase is pressed, a press on a cell under it that isn't green says why, until
-  "Done" or another phrase is pressed.
+  "Done" or another phrase is pressed. But a press on a cell that shows ✕ cancels its lesson, even
+  while he's picked.
 - A place costs $100, which leaves the tin when it's planned, so tonight's gig fee can't pay for it.
   The money returns as soon as the place is canceled, set aside or lost with a pan.
 - Places are set aside, come back and are dropped just as lessons are (see below), in one order with
@@ -80,7 +85,8 @@ line is shown on a new band's first evening, while no lesson is planned and nobo
   the gig too. They're pictured at it, then and in any replay, and they keep what they learned.
 - The owner has no pan for that evening, so they make no sound, and don't drill or go to the gig.
   Lending cancels their lessons and place, and can change or call off the gig, just as handing the pan
-  over does. Taking it back doesn't restore those lessons, or tick the gig again.
+  over does. Taking it back doesn't restore the plan. Those lessons stay canceled, a gig that was called
+  off stays off, and whatever was set aside or came back meanwhile isn't undone.
 - The pan is back once the evening is over, with that evening's wear, which is a gig's if the borrower
   took it to one.
 - It's still the owner's. It stays in their row on the Pans tab, where it can be tuned or chromed. It
