@@ -19,8 +19,8 @@ It's written in Stet, whose web pages are experimental. It has been tried only i
   for as long as any lesson would give a new beat. It's deaf to mistakes, so it never suggests a lesson
   that only mends. Those that give a new beat only because the pupil is taught alone, by a teacher who
   has room for more, come last, with the most beats first.
-- **A phrase is heard** when it's pressed, even after the twelfth evening. If its player has no pan or
-  hasn't been taught it, the board says so instead.
+- **A phrase is heard** when it's pressed, even after the twelfth evening, but it cuts off only
+  another solo. If its player has no pan or hasn't been taught it, the board says so instead.
 - **A sectional** mends mistakes, for $100 a place. Press a phrase in the drillmaster's row, and then
   green cells, or press "Suggest a sectional".
 - **Gigs** pay, and take your best teachers away for the evening.
@@ -222,7 +222,8 @@ may be 10 ms late, which is accepted. Nobody has yet judged the sound by ear.
 hands, and that a player without one makes no sound, learns nothing and is in no plan.
 
 Except in an evening or a Panorama that's been held, nobody is heard on a pan that they no longer
-hold. That's only tested, by trying every deal, swap and loan of one evening against each kind of music.
+hold. That's only tested, by trying each player's deals, swaps and loans on one evening, during the
+band's run-through, solos, a mistake's "Hear it" and replays.
 
 **A loan is free, and lasts one evening.** It's proved that:
 - When an evening is over nothing is lent, and everyone has the pan that they own. One that was lent
