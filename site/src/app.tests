@@ -1,12 +1,11 @@
 import json
 import test_tabs { BrowserTab, css, open_tab, role, wait }
-import ./helpers {
-  SilentSpeaker, after_evenings, eighth_evening, full_yard, open_game, open_save,
-  unplanned_full_yard,
-}
+import ./helpers { SilentSpeaker, open_game, open_save, tab_for }
+import ./panels/desk { Topic }
 import ./rules/advice
 import ./rules/game { Game }
 import ./rules/loans { Loan }
+import ./rules/seasons { after_evenings, eighth_evening, full_yard, unplanned_full_yard }
 
 with test_tabs, Speaker = SilentSpeaker {}
 
@@ -37,8 +36,8 @@ test "every tab fits a phone, and so do all four phrases" {
   tab.click("Suggest lessons")
   jam = tab.bounding_box("Asha, jam")
   expect jam.x + jam.width <= 390.0
-  for number in 1..=5 {
-    tab.click(css("[role=tab]:nth-child({number})"))
+  for topic in Topic.all {
+    tab.click(tab_for(topic))
     expect not tab.overflows_horizontally(css("html"))
   }
 }
@@ -46,8 +45,8 @@ test "every tab fits a phone, and so do all four phrases" {
 test "a band of twelve fits a small phone on every tab" {
   tab = open_game(full_yard(8))
   tab.resize(each(320, 390), 800)
-  for number in 1..=5 {
-    tab.click(css("[role=tab]:nth-child({number})"))
+  for topic in Topic.all {
+    tab.click(tab_for(topic))
     expect not tab.overflows_horizontally(css("html"))
   }
 }
@@ -124,17 +123,17 @@ test "nothing is too wide at any stage or on any tab, except the board under 390
   set_time_limit(120s)
   tab = open_game(game_at(each(Stage.all)))
   var too_wide = List<Text>()
-  for number in 1..=5 {
-    tab.click(css("[role=tab]:nth-child({number})"))
+  for topic in Topic.all {
+    tab.click(tab_for(topic))
     for width in widths {
       tab.resize(width, 800)
       var parts: List<Str> = [
         "html", ".stage", ".panel", "[role=tablist]", ".cell", ".cell small", ".board th",
       ]
-      if number > 1 or width >= 390 { parts.push(":has(> table)") }
+      if topic != :lessons or width >= 390 { parts.push(":has(> table)") }
       for part in parts {
         if tab.count(css(part)) > 0 and tab.overflows_horizontally(css(part)) {
-          too_wide.push("{part} on tab {number} at {width}")
+          too_wide.push("{part} on {topic.label} at {width}")
         }
       }
     }

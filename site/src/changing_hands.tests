@@ -1,12 +1,11 @@
 // What becomes of the music that's playing when a pan changes hands.
 import json
 import test_tabs { BrowserTab, css, role, wait }
-import ./helpers {
-  SilentSpeaker, choose, eighth_evening, heard, lend, listen, open_game, pictured_at,
-}
+import ./helpers { SilentSpeaker, choose, heard, lend, listen, open_game, pictured_at, tab_for }
 import ./rules/game { Game }
 import ./rules/loans { Loan }
 import ./rules/plan { Lesson }
+import ./rules/seasons { eighth_evening }
 import ./rules/shop { Deal }
 import ./sound/speaker { Speaker }
 
@@ -45,7 +44,7 @@ test "the band, Marva's solo and her mistake all stop when her pan is sold, hand
   presses: List<Text> = each(
     ["Hear the band"],
     ["Marva, intro"],
-    [css("[role=tab]:nth-child(4)"), css("[aria-label^='Hear Intro, beat 2']")],
+    [tab_for(:mistakes), css("[aria-label^='Hear Intro, beat 2']")],
   )
   for target in presses { tab.click(target) }
   expect tab.is_visible("Stop")
@@ -146,7 +145,7 @@ fn ways_to_listen() -> List<(List<Text>, Bool)> {
     (["Hear the band"], false),
     (["Asha, intro"], false),
     (["Keisha, intro"], false),
-    ([css("[role=tab]:nth-child(4)"), css("[role=tabpanel] li:first-child button")], false),
+    ([tab_for(:mistakes), css("[role=tabpanel] li:first-child button")], false),
     (["Hear it again"], true),
     (["Hear Keisha's lesson"], true),
   ]

@@ -1,7 +1,7 @@
 // What the page tests share.
 import json
 import test_tabs { BrowserTab, css, open_blank_tab, role, wait }
-import ./rules/advice
+import ./panels/desk { Topic }
 import ./rules/game { Game }
 import ./rules/playing { Stroke }
 import ./rules/tune { Voice }
@@ -44,6 +44,9 @@ pub fn listen(tab: BrowserTab) -> List<Text> {
   captions
 }
 
+// One of the tabs under the picture. Its label may be followed by a count, as in "Mistakes 3".
+pub fn tab_for(topic: Topic) -> Text { css("[role=tab]", showing: topic.label) }
+
 pub fn choose(tab: BrowserTab, owner: Str, item: Str) {
   for target in [role(:tab, "Pans"), "More for {owner}'s pan", item] { tab.click(target) }
 }
@@ -61,6 +64,15 @@ pub fn is_drillmaster_pictured(tab: BrowserTab) -> Bool {
 }
 
 pub fn prompt(tab: BrowserTab) -> Text { tab.texts(css(".prompt p")).join("") }
+
+// Tonight's lessons, each with what it will teach and its risk.
+pub fn lessons(tab: BrowserTab) -> List<Text> { tab.texts(css(".lessons li div")) }
+
+// Who's to teach what to whom tonight.
+pub fn lesson_titles(tab: BrowserTab) -> List<Text> { tab.texts(css(".lessons span")) }
+
+// What the page says of the lessons and places that the gig canceled.
+pub fn notice(tab: BrowserTab) -> Text { tab.texts(css(".set-aside")).join("") }
 
 // Tonight's places, each with what it will mend.
 pub fn places(tab: BrowserTab) -> List<Text> { tab.texts(css(".places li div")) }
@@ -80,75 +92,6 @@ pub fn wrong_beats(tab: BrowserTab, cell: Str) -> List<Int> {
 }
 
 pub fn mark(tab: BrowserTab) -> Text { tab.texts(css(".forecast strong")).join("") }
-
-// A game in which this many evenings have gone by on suggested lessons.
-pub fn after_evenings(seed: u32, evenings: Int) -> Game {
-  var game = Game(seed)
-  for _ in 0..evenings {
-    advice.fill_plan(edit game)
-    game.hold_evening()
-  }
-
-  game
-}
-
-// Miss Pearl is to teach Boysie the chorus, and Asha to teach Marva and Kerwin the verse. There's a
-// gig on offer, which would take Boysie and Asha.
-pub fn third_evening() -> Game {
-  var game = after_evenings(7, 2)
-  advice.fill_plan(edit game)
-  game
-}
-
-// The tin has $600, and nothing is planned. The gig on offer would take Asha, Boysie and Marva.
-// Counting from 1, the intro's wrong beats are Boysie's 1, Asha's 1 and 6, Kerwin's 1 and 8, and
-// Marva's 1, 2 and 6. Boysie's and Kerwin's pans are sour.
-pub fn eighth_evening() -> Game { after_evenings(6, 7) }
-
-// The second year has reached this evening, with mistakes in the band and every gig taken.
-pub fn second_season(evenings: Int) -> Game {
-  var game = after_evenings(6, 12)
-  game.compete()
-  game.begin_next_year()
-  loop {
-    game.set_gig_booked(true)
-    advice.fill_plan(edit game)
-    if game.diary.size == evenings { return game }
-    game.hold_evening()
-  }
-}
-
-// The fifth year has reached this evening, with twelve players, six phrases and its lessons
-// suggested. The earlier years were spent at gigs, to pay for it all.
-pub fn full_yard(evenings: Int) -> Game {
-  var game = Game(7)
-  while game.year < 5 {
-    if game.diary.size < 3 { advice.fill_plan(edit game) }
-    game.set_gig_booked(true)
-    game.hold_evening()
-    game.compete()
-    game.begin_next_year()
-    if game.year > 3 and game.hopefuls.last() is some(person) {
-      game.make_deal(:recruit(copy person))
-    }
-  }
-
-  for person in copy game.hopefuls { game.make_deal(:recruit(person)) }
-  for id in game.band.ids() { game.make_deal(:buy_pan(id, Voice.all[id % 4])) }
-  loop {
-    advice.fill_plan(edit game)
-    if game.diary.size == evenings { return game }
-    game.hold_evening()
-  }
-}
-
-// That band is on evening 9, with its lessons canceled.
-pub fn unplanned_full_yard() -> Game {
-  var game = full_yard(8)
-  for id in game.band.ids() { game.cancel_lesson(id) }
-
-  game
-}
 
 pub fn cash(tab: BrowserTab) -> Int {
   tab.texts(css(".cash strong"))[0].replace("$", "").replace(",", "").to_int()

@@ -2,11 +2,12 @@
 import json
 import test_tabs { BrowserTab, css, in_row, role }
 import ./helpers {
-  SilentSpeaker, beads, cash, choose, eighth_evening, heard, lend, listen, mark, open_game,
+  SilentSpeaker, beads, cash, choose, heard, lend, lesson_titles, lessons, listen, mark, open_game,
   pictured_at, wrong_beats,
 }
 import ./rules/game { Game }
 import ./rules/loans { Loan }
+import ./rules/seasons { eighth_evening }
 import ./rules/tune { Voice }
 import ./sound/speaker { Speaker }
 
@@ -17,8 +18,6 @@ fn teach_intro(tab: BrowserTab, teacher: Str, pupil: Str) {
     tab.click(target)
   }
 }
-
-fn lessons(tab: BrowserTab) -> List<Text> { tab.texts(css(".lessons li div")) }
 
 // What a pan's menu offers, after chrome and a sale.
 fn offers(tab: BrowserTab, owner: Str) -> List<Text> {
@@ -46,7 +45,7 @@ fn keisha_heard_on(since: Int) -> List<Voice> {
 }
 
 // Keisha has Marva's pan, and is to learn the intro from Miss Pearl.
-fn with_loan() -> BrowserTab {
+fn open_with_keishas_lesson() -> BrowserTab {
   tab = open_game(Game(6))
   lend(tab, "Marva", "Keisha")
   teach_intro(tab, "Miss Pearl", "Keisha")
@@ -73,7 +72,7 @@ test "a borrower learns on the pan, which outlasts a reload and is back the next
 }
 
 test "a borrower plays and teaches but isn't judged, and each replay has that evening's pan" {
-  tab = with_loan()
+  tab = open_with_keishas_lesson()
   var sent = heard().size
   tab.click("Start the evening")
   _ = listen(tab)
@@ -103,7 +102,7 @@ test "a borrower plays and teaches but isn't judged, and each replay has that ev
 }
 
 test "taking a pan back cancels the borrower's lesson for good" {
-  tab = with_loan()
+  tab = open_with_keishas_lesson()
   for target in [role(:tab, "Pans"), "Take it back"] { tab.click(target) }
   expect lessons(tab) == [] and cash(tab) == 600 and tab.is_focused("More for Marva's pan")
   expect row(tab, "Marva") == "Seconds / drifting, 16 cents out"
@@ -112,10 +111,10 @@ test "taking a pan back cancels the borrower's lesson for good" {
 }
 
 test "a pan that's bought for the borrower ends the loan, and their lesson stays" {
-  tab = with_loan()
+  tab = open_with_keishas_lesson()
   for target in [role(:tab, "Pans"), "Buy Keisha a pan", "Guitar for $400"] { tab.click(target) }
   expect cash(tab) == 200 and row(tab, "Marva") == "Seconds / drifting, 16 cents out"
-  expect tab.texts(css(".lessons span")) == ["Miss Pearl teaches Keisha the intro"]
+  expect lesson_titles(tab) == ["Miss Pearl teaches Keisha the intro"]
   tab.click("Start the evening")
   expect listen(tab)[1] == "Keisha plays it back" and keisha_heard_on(0) == [:guitar]
   expect row(tab, "Keisha") == "Guitar / sweet, 2 cents out"
@@ -123,11 +122,11 @@ test "a pan that's bought for the borrower ends the loan, and their lesson stays
 }
 
 test "so does a pan that's handed to them" {
-  tab = with_loan()
+  tab = open_with_keishas_lesson()
   choose(tab, "Asha", "Hand it to Keisha")
   expect ["Asha", "Marva", "Keisha"].map(name => row(tab, name))
     == ["No pan", "Seconds / drifting, 16 cents out", "Tenor / sweet, 10 cents out"]
-  expect tab.texts(css(".lessons span")) == ["Miss Pearl teaches Keisha the intro"]
+  expect lesson_titles(tab) == ["Miss Pearl teaches Keisha the intro"]
 }
 
 test "a lent pan can be tuned by its owner, but can't change hands" {
@@ -154,7 +153,7 @@ test "a lent pan can be tuned by its owner, but can't change hands" {
 }
 
 test "a lent pan can be chromed, and is tuned with the rest" {
-  tab = with_loan()
+  tab = open_with_keishas_lesson()
   choose(tab, "Marva", "Chrome it for $300")
   tab.click("Tune the 3 that need it for $150")
   expect cash(tab) == 150 and tab.texts(css(".musician:has(.chromed) text")) == ["Keisha"]

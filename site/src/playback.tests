@@ -1,9 +1,10 @@
 import test_tabs { css, wait }
-import ./helpers { SilentSpeaker, after_evenings, eighth_evening, heard, listen, open_game }
+import ./helpers { SilentSpeaker, heard, listen, open_game }
 import ./rules/game { Game }
 import ./rules/plan { Lesson, name_of, place }
 import ./rules/playing { together }
 import ./rules/programme { whole_evening }
+import ./rules/seasons { after_evenings, eighth_evening }
 
 with test_tabs, Speaker = SilentSpeaker {}
 

@@ -2,17 +2,16 @@
 import json
 import test_tabs { BrowserTab, css, role }
 import ./helpers {
-  SilentSpeaker, beads, cash, eighth_evening, is_drillmaster_pictured, listen, open_game, places,
-  prompt, unplanned_full_yard, heard, mark, wrong_beats,
+  SilentSpeaker, beads, cash, heard, is_drillmaster_pictured, lesson_titles, listen, mark, notice,
+  open_game, places, prompt, tab_for, wrong_beats,
 }
 import ./rules/game { Game }
 import ./rules/plan { place }
 import ./rules/playing { Stroke }
+import ./rules/seasons { eighth_evening, unplanned_full_yard }
 import ./sound/speaker { Speaker }
 
 with test_tabs, Speaker = SilentSpeaker {}
-
-fn notice(tab: BrowserTab) -> Text { tab.texts(css(".set-aside")).join("") }
 
 fn obstacle(tab: BrowserTab) -> Text { tab.texts(css(".obstacle")).join("") }
 
@@ -52,7 +51,7 @@ test "the suggested sectional is paid for at once, outlasts a reload, and mends 
   expect cash(tab) == 200 and mark(tab) == "38.9" and is_drillmaster_pictured(tab)
   _ = listen(tab)
   expect not is_drillmaster_pictured(tab)
-  tab.click(css("[role=tab]:nth-child(4)"))
+  tab.click(tab_for(:mistakes))
   on_intro = tab.texts(css("[role=tabpanel] li div")).filter(line => line.contains("Intro"))
   expect on_intro.size == 1
     and on_intro[0].contains("beat 8")
@@ -199,7 +198,7 @@ test "a band of twelve fills the six places, and a seventh is refused" {
 test "suggested lessons leave the sectional's players alone, and spend nothing" {
   tab = open_game(unplanned_full_yard())
   for button in ["Suggest a sectional", "Suggest lessons"] { tab.click(button) }
-  lessons = tab.texts(css(".lessons span"))
+  lessons = lesson_titles(tab)
   expect placed(tab).size == 6 and not lessons.is_empty() and cash(tab) == 10_650
   expect placed(tab).all(name => lessons.all(lesson => not lesson.contains(name)))
 }

@@ -1,8 +1,10 @@
 // A save may have been edited or damaged, or played on in another tab.
 import json
 import test_tabs { BrowserTab, css, open_blank_tab, role }
-import ./helpers { SilentSpeaker, after_evenings, heard, open_game, open_save, second_season }
+import ./helpers { SilentSpeaker, heard, open_game, open_save, tab_for }
+import ./panels/desk { Topic }
 import ./rules/loans { Loan }
+import ./rules/seasons { after_evenings, second_season }
 import ./sound/speaker { Speaker }
 
 with test_tabs, Speaker = SilentSpeaker {}
@@ -89,7 +91,7 @@ fn numbers_in(save: Str) -> List<(Int, Int)> {
 
 // Opens each tab, and makes each kind of move that adds to a number. A panic fails the test.
 fn play_on(tab: BrowserTab) {
-  for number in [5, 4, 3, 2] { tab.click(css("[role=tab]:nth-child({number})")) }
+  for topic in [Topic.judges, :mistakes, :recruits, :pans] { tab.click(tab_for(topic)) }
   tab.click("Hear it again")
   if tab.is_visible("Start the evening") {
     tab.click("Start the evening")
@@ -120,12 +122,12 @@ test "whichever number in a save is changed, the save is refused or the game goe
   play_on(tab)
 }
 
-fn judged(take game: Game) -> Game {
+fn after_panorama(take game: Game) -> Game {
   game.compete()
   game
 }
 
-fn with_loan(take game: Game) -> Game {
+fn with_ashas_pan_lent(take game: Game) -> Game {
   game.lend(Loan { owner: 1, borrower: 5 })
   game
 }
@@ -144,18 +146,22 @@ fn moves_on_offer() -> List<(Game, List<Text>)> {
       after_evenings(6, 2),
       ["See the pans", "More for Asha's pan", "Lend it to Keisha for tonight"],
     ),
-    (with_loan(after_evenings(6, 2)), ["See the pans", "Take it back"]),
+    (with_ashas_pan_lent(after_evenings(6, 2)), ["See the pans", "Take it back"]),
     (second_season(0), [css(".lessons button")]),
     (after_evenings(6, 12), ["Take the stage"]),
-    (judged(after_evenings(6, 12)), [css("aside .primary")]),
+    (after_panorama(after_evenings(6, 12)), [css("aside .primary")]),
   ]
 }
 
 test "a press on a night that's over changes nothing, and brings the tab up to date" {
   set_time_limit(120s)
   (shown, presses) = each(moves_on_offer())
-  latest =
-    each(second_season(2), second_season(12), judged(second_season(12)), after_evenings(7, 2))
+  latest = each(
+    second_season(2),
+    second_season(12),
+    after_panorama(second_season(12)),
+    after_evenings(7, 2),
+  )
   tab = open_game(shown)
   for target in presses[..presses.size - 1] { tab.click(target) }
   sent = heard().size

@@ -1,10 +1,9 @@
 import test_tabs { css, role }
-import ../helpers {
-  SilentSpeaker, after_evenings, beads, cash, eighth_evening, heard, open_game, places, prompt,
-}
+import ../helpers { SilentSpeaker, beads, cash, heard, open_game, places, prompt }
 import ../rules/game { Game }
 import ../rules/loans { Loan }
 import ../rules/plan { Lesson }
+import ../rules/seasons { after_evenings, eighth_evening }
 import ../sound/speaker { Speaker }
 
 with test_tabs, Speaker = SilentSpeaker {}

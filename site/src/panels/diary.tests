@@ -1,6 +1,7 @@
 import test_tabs { css, wait }
-import ../helpers { SilentSpeaker, after_evenings, eighth_evening, heard, open_game }
+import ../helpers { SilentSpeaker, heard, open_game }
 import ../rules/game { Game }
+import ../rules/seasons { after_evenings, eighth_evening }
 import ../sound/speaker { Speaker }
 
 with test_tabs, Speaker = SilentSpeaker {}

@@ -1,9 +1,10 @@
 import json
 import test_tabs { css, role, wait }
-import ../helpers { SilentSpeaker, after_evenings, cash, heard, open_game }
+import ../helpers { SilentSpeaker, cash, heard, open_game }
 import ../rules/judges { judge }
 import ../rules/playing { Pass }
 import ../rules/game { Game }
+import ../rules/seasons { after_evenings }
 import ../sound/speaker { Speaker }
 
 with test_tabs, Speaker = SilentSpeaker {}

@@ -1,12 +1,13 @@
 import test_tabs { css, open_tab }
-import ../helpers { SilentSpeaker, after_evenings, cash, open_game, prompt }
+import ../helpers { SilentSpeaker, cash, open_game, prompt }
 import ../rules/game { Game }
 import ../rules/plan { Lesson }
+import ../rules/seasons { after_evenings }
 import ../sound/speaker { Speaker }
 
 with test_tabs, Speaker = SilentSpeaker {}
 
-// The seventh player has borrowed Asha's pan, and learned the intro on it.
+// The seventh player has been handed Asha's pan, and learned the intro on it.
 fn with_recruit() -> Game {
   var game = Game(1)
   game.make_deal(:recruit(copy game.hopefuls[0]))

@@ -1,6 +1,7 @@
 import test_tabs { css, role }
-import ../helpers { SilentSpeaker, after_evenings, open_game }
+import ../helpers { SilentSpeaker, open_game }
 import ../rules/game { Game }
+import ../rules/seasons { after_evenings }
 import ../rules/tune { Voice }
 import ../sound/speaker { Speaker }
 import ../words { points }

@@ -1,6 +1,7 @@
 import test_tabs { role, wait }
-import ../helpers { SilentSpeaker, after_evenings, heard, open_game }
+import ../helpers { SilentSpeaker, heard, open_game }
 import ../rules/plan { Lesson }
+import ../rules/seasons { after_evenings }
 import ../sound/speaker { Speaker }
 
 with test_tabs, Speaker = SilentSpeaker {}

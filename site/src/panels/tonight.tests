@@ -1,7 +1,8 @@
 import json
-import test_tabs { BrowserTab, css, open_tab }
-import ../helpers { SilentSpeaker, after_evenings, beads, cash, open_game, prompt, third_evening }
+import test_tabs { css, open_tab }
+import ../helpers { SilentSpeaker, beads, cash, lesson_titles, notice, open_game, prompt }
 import ../rules/game { Game }
+import ../rules/seasons { after_evenings, third_evening }
 import ../sound/speaker { Speaker }
 
 with test_tabs, Speaker = SilentSpeaker {}
@@ -11,7 +12,7 @@ test "a lesson is listed with its risk, and the pupil has it once the evening is
   expect tab.is_visible("Just drill tonight")
   tab.click("Miss Pearl, intro")
   tab.click("Kerwin, intro")
-  expect tab.texts(css(".lessons span")) == ["Miss Pearl teaches Kerwin the intro"]
+  expect lesson_titles(tab) == ["Miss Pearl teaches Kerwin the intro"]
 
   // A fair ear is 10%, and a pan that's 38 cents out adds 3%.
   expect tab.texts(css(".lessons small")) == ["+6 beats · 13% slip risk per beat"]
@@ -88,23 +89,18 @@ test "a tab that has fallen behind doesn't spend an evening that it hasn't shown
   expect tab.texts(css("aside h2")) == ["Evening 6 of 12"]
 }
 
-fn lessons(tab: BrowserTab) -> List<Text> { tab.texts(css(".lessons span")) }
-
-// What the page says of the lessons that the gig canceled.
-fn notice(tab: BrowserTab) -> Text { tab.texts(css(".set-aside")).join("") }
-
 const boysies = "Miss Pearl teaches Boysie the chorus"
 const marvas = "Asha teaches Marva the verse"
 const kerwins = "Asha teaches Kerwin the verse"
 
 test "the lessons that a gig cancels are set aside, and come back even after a reload" {
   tab = open_game(third_evening())
-  expect lessons(tab) == [boysies, marvas, kerwins] and notice(tab) == ""
+  expect lesson_titles(tab) == [boysies, marvas, kerwins] and notice(tab) == ""
   tab.click("Take the gig")
-  while_ticked = (lessons(tab), notice(tab))
+  while_ticked = (lesson_titles(tab), notice(tab))
   tab.reload()
   tab.click("Take the gig")
-  expect lessons(tab) == [boysies, marvas, kerwins] and notice(tab) == ""
+  expect lesson_titles(tab) == [boysies, marvas, kerwins] and notice(tab) == ""
   expect while_ticked == ([], "3 lessons are set aside for the gig.")
 }
 
@@ -114,7 +110,7 @@ test "a lesson that's planned while the gig is ticked wins, and those who lose a
   tab.click("Miss Pearl, jam")
   tab.click("Kerwin, jam")
   tab.click("Take the gig")
-  expect lessons(tab) == ["Miss Pearl teaches Kerwin the jam", marvas]
+  expect lesson_titles(tab) == ["Miss Pearl teaches Kerwin the jam", marvas]
   expect notice(tab) == "Boysie's and Kerwin's lessons didn't come back."
   tab.click("Start the evening")
   expect notice(tab) == ""
@@ -127,10 +123,11 @@ test "a lesson doesn't come back to someone whose pan was sold" {
   tab.click("More for Marva's pan")
   tab.click("Sell it for $225")
   tab.click("Take the gig")
-  expect lessons(tab) == [boysies, kerwins] and notice(tab) == "Marva's lesson didn't come back."
+  expect lesson_titles(tab) == [boysies, kerwins]
+    and notice(tab) == "Marva's lesson didn't come back."
   tab.click("Buy Marva a pan")
   tab.click("Seconds for $450")
-  expect lessons(tab) == [boysies, kerwins]
+  expect lesson_titles(tab) == [boysies, kerwins]
 }
 
 test "lessons that are set aside teach nothing, and are forgotten when the evening starts" {
@@ -144,14 +141,14 @@ test "lessons that are set aside teach nothing, and are forgotten when the eveni
 
   tab.click("Just drill tonight")
   for _ in 0..2 { tab.click("Take the gig") }
-  expect tab.is_visible("Evening 5 of 12") and lessons(tab) == [] and notice(tab) == ""
+  expect tab.is_visible("Evening 5 of 12") and lesson_titles(tab) == [] and notice(tab) == ""
 }
 
 test "a lesson is suggested even if its pupil would gain a beat only by being taught alone" {
   tab = open_game(after_evenings(6, 10))
   expect not tab.is_disabled("Suggest lessons")
   tab.click("Suggest lessons")
-  expect tab.texts(css(".lessons li span")) == ["Boysie teaches Marva the intro"]
+  expect lesson_titles(tab) == ["Boysie teaches Marva the intro"]
   expect tab.texts(css(".lessons li small"))[0].starts_with("+2 beats, 2 mended")
   tab.click("Start the evening")
 
@@ -162,7 +159,7 @@ test "a lesson is suggested even if its pupil would gain a beat only by being ta
 test "such a lesson comes after the others, and then there's nothing more to suggest" {
   tab = open_game(after_evenings(7, 10))
   tab.click("Suggest lessons")
-  expect tab.texts(css(".lessons li span"))
+  expect lesson_titles(tab)
     == ["Miss Pearl teaches Kerwin the verse", "Asha teaches Boysie the jam"]
   expect tab.texts(css(".lessons li small")).map(text => text.cut_text(" · ").0)
     == ["+1 beat", "+2 beats, 2 mended"]

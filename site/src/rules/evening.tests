@@ -1,9 +1,5 @@
-import ./examples { band_knowing, knowing, remember }
+import ./examples { band_knowing, from_player, knowing, remember }
 import ./plan { place, rebuilt }
-
-fn lesson(teacher: Int, pupil: Int) -> Lesson {
-  Lesson { teacher: :player(teacher), pupil, phrase: :intro }
-}
 
 fn evening(band: Band, crew: [Int], lessons: [Lesson], seed: Int = 1) -> Evening {
   Evening { seed, number: 3, band, plan: rebuilt(band, crew, lessons, budget: 600) }
@@ -15,14 +11,18 @@ fn intro_sizes(band: Band) -> List<Int> {
 
 test "a pupil catches what their ear allows, and two beats more if they're taught alone" {
   band = band_knowing(["........"])
-  circle = evening(band, [], [lesson(0, 1), lesson(0, 2), lesson(0, 3)])
+  circle = evening(band, [], [from_player(0, 1), from_player(0, 2), from_player(0, 3)])
   expect intro_sizes(circle.band_after()) == [8, 8, 4, 6, 0, 0]
-  expect intro_sizes(evening(band, [], [lesson(0, 2)]).band_after()) == [8, 0, 6, 0, 0, 0]
+  expect intro_sizes(evening(band, [], [from_player(0, 2)]).band_after()) == [8, 0, 6, 0, 0, 0]
 }
 
 test "every pupil inherits the teacher's mistake" (seed: u32) {
-  after =
-    evening(band_knowing([".+......"]), [], [lesson(0, 1), lesson(0, 2)], seed: seed).band_after()
+  after = evening(
+    band_knowing([".+......"]),
+    [],
+    [from_player(0, 1), from_player(0, 2)],
+    seed: seed,
+  ).band_after()
   for id in [1, 2] {
     expect after.players[id].memory(:intro).beats[1] == knowing("+").beats[0]
   }
@@ -31,10 +31,10 @@ test "every pupil inherits the teacher's mistake" (seed: u32) {
 test "a beat is misheard about as often as the ear and the tuning say" {
   // Kerwin's ear gives 10%, and the two pans are 22 and 38 cents out, which adds 6%.
   band = band_knowing(["........"])
-  expect slip_percent(band, lesson(0, 2)) == 16
+  expect slip_percent(band, from_player(0, 2)) == 16
   var slips = 0
   for seed in 0..500 {
-    heard = evening(band, [], [lesson(0, 2)], seed: seed).outcome(lesson(0, 2))
+    heard = evening(band, [], [from_player(0, 2)], seed: seed).outcome(from_player(0, 2))
     expect heard.beats.all(beat => beat is :right | :wrong(Slip { by: 2, evening: 3, .. }))
     slips += heard.wrong_count()
   }
@@ -51,7 +51,7 @@ test "someone left alone drills three phrases, and someone in a lesson that one 
     }
   }
 
-  after = evening(band, [3], [lesson(0, 1)]).band_after()
+  after = evening(band, [3], [from_player(0, 1)]).band_after()
   grips = after.players.map(player => player.memories[..4].map(memory => Int(memory.grip)))
   expect grips[..5] == [[2, 1, 0, 0], [2, 1, 0, 0], [1, 1, 1, 1], [1, 0, 0, 0], [1, 0, 0, 0]]
 }

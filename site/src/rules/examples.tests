@@ -1,6 +1,7 @@
-// Small tunes and bands whose results can be worked out by hand.
+// Small tunes, bands and lessons whose results can be worked out by hand.
 import ./band { Band }
 import ./memory { Beat, Memory, Slip }
+import ./plan { Lesson }
 import ./tune { Note, Phrase, Tune, Voice, phrase_count }
 
 // One phrase, in which each of the four pans has one note on each of the eight beats.
@@ -38,4 +39,13 @@ pub fn remember(edit band: Band, id: Int, phrase: Phrase, take memory: Memory) {
   var memories = band.players.map(player => player.memories)
   memories[id][Int(phrase)] = memory
   band = band.after_playing(memories, List.filled(memories.size, 0))
+}
+
+// One player teaches another the intro.
+pub fn from_player(teacher: Int, pupil: Int) -> Lesson {
+  Lesson { teacher: :player(teacher), pupil, phrase: :intro }
+}
+
+pub fn from_arranger(pupil: Int, phrase: Phrase = :intro) -> Lesson {
+  Lesson { teacher: :arranger, pupil, phrase }
 }

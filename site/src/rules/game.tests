@@ -1,7 +1,6 @@
-import ./advice
+import ./examples { from_arranger }
+import ./seasons { eighth_evening }
 import ./tune { Voice }
-
-fn from_arranger(pupil: Int) -> Lesson { Lesson { teacher: :arranger, pupil, phrase: :intro } }
 
 // The arranger has taught Kerwin and then Asha, who caught more, and the first gig is tonight.
 fn on_first_gig_night() -> Game {
@@ -132,7 +131,7 @@ test "a player who gives up their pan drops out of the plan" {
   expect game.cash == 825 and not game.is_gig_booked()
 }
 
-test "the best teacher can't be hidden from a gig by lending out their pan" {
+test "the best teacher can't be hidden from a gig by handing their pan over" {
   var game = Game(1)
   for pupil in [1, 2, 3] {
     game.add_lesson(from_arranger(pupil))
@@ -273,12 +272,7 @@ test "a saved plan is accepted just when a person could have made it" (
 test "a saved sectional is accepted just when a person could have planned it" (
   wanted: List<(Id, Bool)>,
 ) {
-  var game = Game(6)
-  for _ in 0..7 {
-    advice.fill_plan(edit game)
-    game.hold_evening()
-  }
-
+  var game = eighth_evening()
   lessons =
     wanted.map(((pupil, is_intro)) => plan.place(pupil, if is_intro { :intro } else { :verse }))
   written = json.encode(UncheckedPlan { crew: [], lessons })

@@ -3,19 +3,10 @@ import ./advice
 import ./band { Pan }
 import ./game { Game, read_save }
 import ./plan { Lesson, place }
+import ./seasons { after_evenings, eighth_evening }
 import ./tune { Phrase }
 
 const marva_to_keisha = Loan { owner: 3, borrower: 5 }
-
-fn after_evenings(evenings: Int) -> Game {
-  var game = Game(6)
-  for _ in 0..evenings {
-    advice.fill_plan(edit game)
-    game.hold_evening()
-  }
-
-  game
-}
 
 // Keisha has learned the intro and the verse on Marva's pan, and Boysie the intro, which is all
 // that anyone knows. Tonight's gig wants two players.
@@ -51,7 +42,7 @@ test "taking a pan back calls off a gig that needed its borrower" {
 }
 
 test "the owner only watches, and their place is canceled for good" {
-  var game = after_evenings(7)
+  var game = eighth_evening()
   game.add_lesson(place(0, :intro))
   expect game.cash == 500 and game.band.players[0].memory(:jam).grip == :shaky
   game.lend(Loan { owner: 0, borrower: 5 })
@@ -63,7 +54,7 @@ test "the owner only watches, and their place is canceled for good" {
 }
 
 test "a borrower's place goes with the pan, and stays if they're handed another" {
-  var game = after_evenings(7)
+  var game = eighth_evening()
   game.swap_pans(3, 4)
   game.lend(Loan { owner: 0, borrower: 3 })
   game.add_lesson(place(3, :intro))
@@ -71,7 +62,7 @@ test "a borrower's place goes with the pan, and stays if they're handed another"
   var handed = copy game
   handed.swap_pans(4, 3)
   expect handed.plan.lessons == [place(3, :intro)] and handed.cash == 500 and handed.loans == []
-  expect handed.band == after_evenings(7).band
+  expect handed.band == eighth_evening().band
   game.take_back(0)
   expect game.plan.lessons == [] and game.cash == 600
 }
@@ -88,7 +79,7 @@ test "a save is refused if its loans couldn't have been made" {
 }
 
 test "a save is refused if it has a loan after the twelfth evening" {
-  var game = after_evenings(12)
+  var game = after_evenings(6, 12)
   game.swap_pans(3, 5)
   save = json.encode(game)
   expect read_save(save) == game
@@ -96,8 +87,8 @@ test "a save is refused if it has a loan after the twelfth evening" {
 }
 
 test "a season that was saved before pans were lent opens as it was" {
-  (saved, ending) = json.encode(after_evenings(7)).cut_text(`,"loans"`)
-  expect ending == `:[]}` and read_save("{saved}\}") == after_evenings(7)
+  (saved, ending) = json.encode(eighth_evening()).cut_text(`,"loans"`)
+  expect ending == `:[]}` and read_save("{saved}\}") == eighth_evening()
 }
 
 type Id = Int where 0 <= it < 6
@@ -114,7 +105,7 @@ type Step =
   | toggle
   | evening
 
-// The ticket's rules, with each pan kept beside its owner.
+// The rules of lending, with each pan kept beside its owner.
 data Model { pans: List<Pan?>, lent_to: List<Int?> = List.filled(6, none) }
 
 fn Model.in_hand(self, id: Int) -> Pan? {
@@ -179,7 +170,7 @@ fn take_step(edit game: Game, step: Step) {
 test "whatever is done, each pan is where the rules say, and a loan is free and unjudged" (
   steps: List<Step>,
 ) {
-  var game = after_evenings(each(2, 11))
+  var game = after_evenings(6, each(2, 11))
   var model = Model { pans: game.band.players.map(player => player.pan) }
   for step in [Step.lend(3, 5)] + steps + [Step.evening] {
     before = copy game

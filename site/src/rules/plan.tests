@@ -1,23 +1,17 @@
-import ./examples { band_knowing, remember }
-
-fn lesson(teacher: Int, pupil: Int) -> Lesson {
-  Lesson { teacher: :player(teacher), pupil, phrase: :intro }
-}
-
-fn from_arranger(pupil: Int) -> Lesson { Lesson { teacher: :arranger, pupil, phrase: :intro } }
+import ./examples { band_knowing, from_arranger, from_player, remember }
 
 test "the arranger takes one pupil, and a player as many as they have seats for" {
   band = band_knowing(["", "...."])
   expect rebuilt(band, [], [from_arranger(0), from_arranger(2)]).lessons == [from_arranger(0)]
-  plan = rebuilt(band, [], [lesson(1, 0), lesson(1, 2), lesson(1, 3)])
-  expect plan.lessons == [lesson(1, 0), lesson(1, 2)]
+  plan = rebuilt(band, [], [from_player(1, 0), from_player(1, 2), from_player(1, 3)])
+  expect plan.lessons == [from_player(1, 0), from_player(1, 2)]
   expect plan.teacher_objection(band, :player(1), :intro) == :full
 }
 
 test "each objection is given for its own reason" {
   var band = band_knowing(["....", "....", "....", "....", "...."])
   remember(edit band, 0, :verse, band.players[0].memory(:intro))
-  plan = rebuilt(band, [3], [lesson(0, 1)])
+  plan = rebuilt(band, [3], [from_player(0, 1)])
   as_pupils = band.ids().map(id => plan.pupil_objection(band, id)?.name else "free")
   expect as_pupils == ["teaching", "learning", "free", "at_gig", "no_pan", "no_pan"]
   as_teachers =
@@ -29,19 +23,19 @@ test "each objection is given for its own reason" {
 
 test "nobody teaches themselves, or someone who isn't in the band" {
   band = band_knowing(["...."])
-  expect rebuilt(band, [], [lesson(0, 0), lesson(0, 6), lesson(-1, 1)]).lessons == []
+  expect rebuilt(band, [], [from_player(0, 0), from_player(0, 6), from_player(-1, 1)]).lessons == []
 }
 
 test "a gig ends the lessons of those who go, and leaves the rest" {
   band = band_knowing(["....", "...."])
-  lessons = [lesson(0, 2), from_arranger(1), lesson(0, 3)]
+  lessons = [from_player(0, 2), from_arranger(1), from_player(0, 3)]
   expect rebuilt(band, [0], lessons).lessons == [from_arranger(1)]
-  expect rebuilt(band, [1, 3], lessons).lessons == [lesson(0, 2)]
+  expect rebuilt(band, [1, 3], lessons).lessons == [from_player(0, 2)]
 }
 
 test "a place takes a pan, a wrong beat in that phrase, and a player who's free" {
   band = band_knowing(["+", "+", "+", "+", "+"])
-  plan = rebuilt(band, [3], [lesson(0, 1)])
+  plan = rebuilt(band, [3], [from_player(0, 1)])
   reasons = band.ids().map(id => plan.objection_to(band, place(id, :intro))?.name else "free")
   expect reasons == ["teaching", "learning", "free", "at_gig", "no_pan", "no_pan"]
   expect plan.objection_to(band, place(2, :verse)) == :nothing_to_mend
@@ -57,7 +51,7 @@ test "a sectional has one phrase and six places, and its players neither teach n
   }
 
   var plan = Plan()
-  for wanted in [place(0, :intro), place(6, :verse), lesson(0, 1), from_arranger(0)] {
+  for wanted in [place(0, :intro), place(6, :verse), from_player(0, 1), from_arranger(0)] {
     plan.add(band, wanted)
   }
 

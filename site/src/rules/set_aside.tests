@@ -1,8 +1,10 @@
 // What becomes of the lessons and places that a gig cancels.
 import json
 import ./advice
+import ./examples { from_arranger }
 import ./game { Game, read_save }
 import ./loans { Loan }
+import ./seasons { eighth_evening }
 import ./shop { Deal }
 import ./plan { Lesson, place, rebuilt }
 
@@ -15,7 +17,7 @@ fn hold_until_gig(edit game: Game) {
 }
 
 // Lessons are planned for one of the season's first three gig nights.
-fn gig_night(number: Int) -> Game {
+fn planned_for_gig(number: Int) -> Game {
   var game = Game(7)
   advice.fill_plan(edit game)
   for _ in 0..=number { hold_until_gig(edit game) }
@@ -146,7 +148,7 @@ fn take_step(edit game: Game, edit model: Model, step: Step) {
 }
 
 test "whatever is done while a gig is ticked, the right lessons come back" (steps: List<Step>) {
-  var game = gig_night(each(0..3))
+  var game = planned_for_gig(each(0..3))
   var model = Model { cash: 600, planned: game.plan.lessons }
   for step in [Step.toggle] + steps + [Step.toggle] {
     take_step(edit game, edit model, step)
@@ -157,12 +159,7 @@ test "whatever is done while a gig is ticked, the right lessons come back" (step
 // All four who have a pan have a place on the intro, and $200 is left. The gig would take Asha,
 // Boysie and Marva.
 fn with_sectional() -> Game {
-  var game = Game(6)
-  for _ in 0..7 {
-    advice.fill_plan(edit game)
-    game.hold_evening()
-  }
-
+  var game = eighth_evening()
   for id in [3, 1, 0, 2] { game.add_lesson(place(id, :intro)) }
 
   game
@@ -208,18 +205,17 @@ const marvas = Lesson { teacher: :player(1), pupil: 3, phrase: :verse }
 const kerwins = Lesson { teacher: :player(1), pupil: 2, phrase: :verse }
 
 fn ticked() -> Game {
-  var game = gig_night(0)
+  var game = planned_for_gig(0)
   game.set_gig_booked(true)
   game
 }
 
-fn jam_for(pupil: Int) -> Lesson { Lesson { teacher: :arranger, pupil, phrase: :jam } }
-
 test "a new crew's lessons are set aside too, and the earlier of two that clash comes back" {
   var game = ticked()
-  game.add_lesson(jam_for(3))
+  game.add_lesson(from_arranger(3, phrase: :jam))
   game.swap_pans(0, 4)
-  expect game.plan.crew == [1, 3] and game.set_aside == [marvas, kerwins, jam_for(3)]
+  expect game.plan.crew == [1, 3]
+    and game.set_aside == [marvas, kerwins, from_arranger(3, phrase: :jam)]
   game.set_gig_booked(false)
   expect game.plan.lessons == [marvas, kerwins] and game.dropped == [0, 3]
 }
@@ -241,12 +237,13 @@ test "a lesson that's lost with a pan stays lost, though there's a new pan befor
 }
 
 test "a lesson that's planned again and then canceled doesn't come back" {
-  // With Boysie's pan lent out, Marva goes in his place. Once he has it back, she's free.
+  // With Boysie's pan handed to Dexter, Marva goes instead. Once it's handed back, she's free.
   var game = ticked()
-  game.add_lesson(jam_for(3))
+  game.add_lesson(from_arranger(3, phrase: :jam))
   for _ in 0..2 { game.swap_pans(0, 4) }
-  game.add_lesson(jam_for(3))
-  expect game.plan.lessons == [jam_for(3)] and game.set_aside == [marvas, kerwins]
+  game.add_lesson(from_arranger(3, phrase: :jam))
+  expect game.plan.lessons == [from_arranger(3, phrase: :jam)]
+    and game.set_aside == [marvas, kerwins]
   game.cancel_lesson(3)
   game.set_gig_booked(false)
   expect game.plan.lessons == [marvas, kerwins] and game.dropped == [0]
@@ -254,7 +251,7 @@ test "a lesson that's planned again and then canceled doesn't come back" {
 
 test "a season that was saved with its gig ticked, before lessons were set aside, opens as it was" {
   var game = ticked()
-  game.add_lesson(jam_for(2))
+  game.add_lesson(from_arranger(2, phrase: :jam))
   (saved, _) = json.encode(game).cut_text(`,"set_aside"`)
   opened = read_save("{saved}\}") else panic("it should load")
   expect opened.plan == game.plan and opened.band == game.band and opened.set_aside == []

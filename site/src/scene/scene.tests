@@ -1,11 +1,11 @@
 import test_tabs { BrowserTab, css, open_tab, role, wait }
-import ../helpers {
-  SilentSpeaker, after_evenings, eighth_evening, heard, is_drillmaster_pictured, open_game,
-  second_season, third_evening, full_yard, unplanned_full_yard,
-}
+import ../helpers { SilentSpeaker, heard, is_drillmaster_pictured, open_game, tab_for }
 import ../rules/advice
 import ../rules/band { Band }
 import ../rules/game { Game }
+import ../rules/seasons {
+  after_evenings, eighth_evening, full_yard, second_season, third_evening, unplanned_full_yard,
+}
 import ../rules/tune { Phrase }
 import ../sound/speaker { Speaker }
 
@@ -133,7 +133,7 @@ test "a replayed evening has its own players, though they're at tonight's gig" {
 
 // Boysie, Kerwin and Marva have the first mistake, and only Kerwin has the fourth.
 fn hear_mistake(number: Int) -> List<Text> {
-  [css("[role=tab]:nth-child(4)"), css("[role=tabpanel] li:nth-child({number}) button")]
+  [tab_for(:mistakes), css("[role=tabpanel] li:nth-child({number}) button")]
 }
 
 // Each way to hear something, and the past evening that it's from, if any.
