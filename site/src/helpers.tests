@@ -2,7 +2,9 @@
 import json
 import test_tabs { BrowserTab, css, open_blank_tab, role, wait }
 import ./panels/desk { Topic }
+import ./rules/band { Band }
 import ./rules/game { Game }
+import ./rules/plan { name_of }
 import ./rules/playing { Stroke }
 import ./rules/tune { Voice }
 import ./sound/speaker { Speaker }
@@ -57,6 +59,17 @@ pub fn lend(tab: BrowserTab, owner: Str, borrower: Str) {
 
 pub fn pictured_at(tab: BrowserTab, voice: Voice) -> List<Text> {
   tab.texts(css(".musician:has(.{voice.name}) text")).sorted()
+}
+
+// Where the picture is, and who's in it.
+pub fn picture(tab: BrowserTab) -> Text {
+  where = tab.attribute(css(".scene"), "aria-label") else panic("the picture has a label")
+  "{where}: {tab.texts(css(".musician text")).sorted().join(", ")}"
+}
+
+// Who's heard in this pass.
+pub fn names_in(pass: [Stroke], band: Band) -> Text {
+  Set.of(pass.map(stroke => name_of(band, stroke.by))).keys().sorted().join(", ")
 }
 
 pub fn is_drillmaster_pictured(tab: BrowserTab) -> Bool {

@@ -4,7 +4,7 @@ import ./rules/game { Game }
 import ./rules/plan { Lesson, name_of, place }
 import ./rules/playing { together }
 import ./rules/programme { whole_evening }
-import ./rules/seasons { after_evenings, eighth_evening }
+import ./rules/seasons { after_evenings, eighth_evening, gig_night }
 
 with test_tabs, Speaker = SilentSpeaker {}
 
@@ -24,26 +24,10 @@ test "the arranger plays each phrase of the melody in turn, back to back" {
   }
 }
 
-test "Stop silences the speaker, and nothing more is sent to it" {
-  tab = open_game(Game(1))
-  tab.click("Hear the tune")
-  tab.click("Stop")
-  wait(20s)
-  expect Speaker.restart.calls.size == 2 and heard().size == 2
-}
-
 test "Mute turns the speaker off and on" {
   tab = open_game(Game(1))
   for _ in 0..2 { tab.click("Mute") }
   expect Speaker.set_muted.calls.map(call => call.args.is_muted) == [true, false]
-}
-
-// Boysie and Asha are at the gig, while the arranger teaches Kerwin the jam.
-fn gig_night() -> Game {
-  var game = after_evenings(7, 2)
-  game.set_gig_booked(true)
-  game.add_lesson(Lesson { teacher: :arranger, pupil: 2, phrase: :jam })
-  game
 }
 
 test "an evening is heard as its lessons, its gig and a run-through, with nobody in two places" {
@@ -82,16 +66,6 @@ test "Skip goes from the lessons to the gig to the run-through, and no further" 
   expect tab.is_visible("Meanwhile, at the gig: the intro, from Boysie")
   tab.click("Skip ahead")
   expect tab.is_visible("The yard runs through the intro") and tab.is_disabled("Skip ahead")
-}
-
-test "picking the next teacher doesn't cut off a rehearsal, but the next evening does" {
-  tab = open_game(gig_night())
-  tab.click("Start the evening")
-  tab.click("Miss Pearl, chorus")
-  expect tab.is_visible("Miss Pearl shows Kerwin the jam")
-  tab.click("Asha, chorus")
-  tab.click("Start the evening")
-  expect tab.is_visible("Miss Pearl shows Asha the chorus")
 }
 
 test "an evening on which nobody knows anything is silent, and so is the band" {

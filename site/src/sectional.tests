@@ -101,11 +101,13 @@ test "a place that can't be paid for again is dropped, and its player is named" 
 
 // The beats of the intro on which a wrong note was struck, counting from 1.
 fn heard_wrong(pass: [Stroke]) -> List<Int> {
-  wrong = pass.filter(stroke => not eighth_evening().tune().notes(:intro).has(stroke.note))
+  tune = eighth_evening().tune()
+  wrong = pass.filter(stroke => not tune.notes(:intro).has(stroke.note))
   Set.of(wrong.map(stroke => stroke.note.beat() + 1)).keys()
 }
 
 test "a sectional on a gig night is heard before the gig, and sounds the same after another" {
+  set_time_limit(120s)
   tab = open_game(eighth_evening())
   for target in ["Take the gig", "Suggest a sectional"] { tab.click(target) }
   expect tab.texts(css(".places span")) == ["Kerwin joins the sectional on the intro"]

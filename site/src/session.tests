@@ -13,6 +13,13 @@ fn is_refused(tab: BrowserTab) -> Bool {
   tab.is_visible("The saved band couldn't be read, so this is a new one.")
 }
 
+test "a save that can't be read gives a new band, and says so" {
+  tab = open_save(json.encode(Game(1)).replace(`"cash":600`, `"cash":-5`))
+  expect tab.is_visible("The saved band couldn't be read, so this is a new one.")
+  tab.click("Suggest lessons")
+  expect tab.count(css(".alert")) == 0
+}
+
 fn open_earlier_save(text: Str) -> BrowserTab {
   tab = open_blank_tab()
   tab.store(:local, "panyard", text)

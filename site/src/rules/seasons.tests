@@ -1,6 +1,7 @@
 // Games that have been played up to some evening, for the tests of the rules and of the page.
 import ./advice
 import ./game { Game }
+import ./plan { Lesson }
 import ./tune { Voice }
 
 // A game in which this many evenings have gone by on suggested lessons.
@@ -19,6 +20,14 @@ pub fn after_evenings(seed: u32, evenings: Int) -> Game {
 pub fn third_evening() -> Game {
   var game = after_evenings(7, 2)
   advice.fill_plan(edit game)
+  game
+}
+
+// Boysie and Asha are at the gig, while the arranger teaches Kerwin the jam.
+pub fn gig_night() -> Game {
+  var game = after_evenings(7, 2)
+  game.set_gig_booked(true)
+  game.add_lesson(Lesson { teacher: :arranger, pupil: 2, phrase: :jam })
   game
 }
 

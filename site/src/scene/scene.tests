@@ -1,10 +1,10 @@
-import test_tabs { BrowserTab, css, open_tab, role, wait }
-import ../helpers { SilentSpeaker, heard, is_drillmaster_pictured, open_game, tab_for }
+import test_tabs { BrowserTab, css, wait }
+import ../helpers { SilentSpeaker, heard, is_drillmaster_pictured, names_in, open_game, picture }
 import ../rules/advice
 import ../rules/band { Band }
 import ../rules/game { Game }
 import ../rules/seasons {
-  after_evenings, eighth_evening, full_yard, second_season, third_evening, unplanned_full_yard,
+  after_evenings, eighth_evening, full_yard, third_evening, unplanned_full_yard,
 }
 import ../rules/tune { Phrase }
 import ../sound/speaker { Speaker }
@@ -54,16 +54,6 @@ test "an old evening is shown with the band as it was then" {
   expect tab.count(css(".scene .guitar")) == 0
   tab.click("Stop")
   expect tab.count(css(".scene .guitar")) == 1
-}
-
-// Where the picture is, and who's in it.
-fn picture(tab: BrowserTab) -> Text {
-  where = tab.attribute(css(".scene"), "aria-label") else panic("the picture has a label")
-  "{where}: {tab.texts(css(".musician text")).sorted().join(", ")}"
-}
-
-fn names_in(pass: [Stroke], band: Band) -> Text {
-  Set.of(pass.map(stroke => name_of(band, stroke.by))).keys().sorted().join(", ")
 }
 
 // Who plays in each pass that the speaker has been given.
@@ -129,89 +119,6 @@ test "a replayed evening has its own players, though they're at tonight's gig" {
   expect pictured_playing.has("Boysie") and pictured_playing.has("Asha")
   expect players_heard().has("Boysie") and players_heard().has("Asha")
   expect picture(tab) == yard_without_crew
-}
-
-// Boysie, Kerwin and Marva have the first mistake, and only Kerwin has the fourth.
-fn hear_mistake(number: Int) -> List<Text> {
-  [tab_for(:mistakes), css("[role=tabpanel] li:nth-child({number}) button")]
-}
-
-// Each way to hear something, and the past evening that it's from, if any.
-fn ways_to_listen() -> List<(List<Text>, Int?)> {
-  [
-    (["Hear the tune"], none),
-    (["Hear the band"], none),
-    (["Marva, chorus"], none),
-    (["Boysie, jam"], none),
-    (hear_mistake(1), none),
-    (hear_mistake(4), none),
-    (["Evening 3", "Hear it again"], 2),
-    (["Evening 3", css(".report li:first-child .replay")], 2),
-    (["Evening 4", "Hear it again"], 3),
-  ]
-}
-
-// What happens to tonight's gig once the music has begun.
-type Twist = stays_ticked | ticked | ticked_in_other_tab | unticked | crew_changed
-
-// Gives tonight's crew afterward. The gig wants Marva and Asha, or Boysie if Marva has no pan.
-fn bring_about(twist: Twist, tab: BrowserTab) -> List<Int> {
-  match twist {
-    :stays_ticked => {}
-    :ticked | :unticked => tab.click("Take the gig")
-    :ticked_in_other_tab => open_tab("/").click("Take the gig")
-    :crew_changed => {
-      tab.click(role(:tab, "Pans"))
-      tab.click("More for Marva's pan")
-      tab.click("Hand it to Keisha")
-    }
-  }
-
-  match twist {
-    :unticked => []
-    :crew_changed => [1, 0]
-    else => [3, 1]
-  }
-}
-
-// The picture has all of the crew at the gig, or everyone else in the yard, and whoever is heard is
-// in it.
-fn expect_in_place(tab: BrowserTab, pass: [Stroke], crew: [Int]) {
-  is_away = pass.any(stroke => stroke.by is :player(id) and crew.has(id))
-  there =
-    musicians(Band()).filter(musician => (musician is :player(id) and crew.has(id)) == is_away)
-  names = there.map(musician => name_of(Band(), musician)).sorted().join(", ")
-  expect picture(tab) == "{if is_away { "The gig" } else { "The panyard" }}: {names}"
-  expect tab.texts(css(".playing text")).sorted().join(", ") == names_in(pass, Band())
-  expect not (is_away and tab.has_text(css(".caption"), "The yard"))
-}
-
-test "whatever is heard, and however the gig changes, all are where that evening has them" {
-  set_time_limit(120s)
-  (presses, evening) = each(ways_to_listen())
-  twist = each(Twist.all)
-  var game = second_season(5)
-  game.set_gig_booked(twist is not :ticked | :ticked_in_other_tab)
-  tab = open_game(game)
-  for target in presses { tab.click(target) }
-  wait(1s)
-  tonight = bring_about(twist, tab)
-  crew = if evening is some(number) { game.diary[number].plan.crew } else { tonight }
-
-  // A run-through that has lost players to the gig is cut off, and so is Marva once her pan goes.
-  is_cut_off = (presses[0] == "Hear the band" and twist is not :stays_ticked | :unticked)
-    or ((presses == ["Marva, chorus"] or presses == hear_mistake(1)) and twist == :crew_changed)
-  expect tab.is_visible("Stop") != is_cut_off
-  expect Speaker.restart.calls.size == if is_cut_off { 2 } else { 1 }
-
-  var played = 0
-  while tab.is_visible("Stop") {
-    expect_in_place(tab, heard()[played], crew)
-    played += 1
-    wait(1m * 8 / game.tune().tempo)
-  }
-
-  expect is_cut_off or played == heard().size
 }
 
 // Kerwin has a place, and the other three who have a pan are going to the gig.

@@ -1,11 +1,15 @@
-// What becomes of the music that's playing when a pan changes hands.
+// What stops the music that's playing, and what it plays on through.
 import json
-import test_tabs { BrowserTab, css, role, wait }
-import ./helpers { SilentSpeaker, choose, heard, lend, listen, open_game, pictured_at, tab_for }
+import test_tabs { BrowserTab, css, open_tab, role, wait }
+import ./helpers {
+  SilentSpeaker, choose, heard, lend, listen, names_in, open_game, picture, pictured_at, tab_for,
+}
+import ./rules/band { Band }
 import ./rules/game { Game }
 import ./rules/loans { Loan }
-import ./rules/plan { Lesson }
-import ./rules/seasons { eighth_evening }
+import ./rules/plan { Lesson, name_of }
+import ./rules/playing { Stroke, musicians }
+import ./rules/seasons { eighth_evening, gig_night, second_season }
 import ./rules/shop { Deal }
 import ./sound/speaker { Speaker }
 
@@ -24,6 +28,24 @@ fn expect_stopped(tab: BrowserTab) {
   sent = heard().size
   wait(20s)
   expect heard().size == sent
+}
+
+test "Stop silences the speaker, and nothing more is sent to it" {
+  tab = open_game(Game(1))
+  tab.click("Hear the tune")
+  tab.click("Stop")
+  wait(20s)
+  expect Speaker.restart.calls.size == 2 and heard().size == 2
+}
+
+test "picking the next teacher doesn't cut off a rehearsal, but the next evening does" {
+  tab = open_game(gig_night())
+  tab.click("Start the evening")
+  tab.click("Miss Pearl, chorus")
+  expect tab.is_visible("Miss Pearl shows Kerwin the jam")
+  tab.click("Asha, chorus")
+  tab.click("Start the evening")
+  expect tab.is_visible("Miss Pearl shows Asha the chorus")
 }
 
 test "the band stops when Marva's pan is lent, and is heard again without her" {
@@ -138,22 +160,28 @@ fn next_games(game: Game) -> List<Game> {
   games.filter(next => next != game)
 }
 
-// The presses that start each kind of music, and whether it's from an evening that's been held.
-fn ways_to_listen() -> List<(List<Text>, Bool)> {
+// The presses that start some music, and the past evening that it's from, if any.
+data Music { presses: List<Text>, evening: Int? = none }
+
+fn hear_mistake(number: Int) -> List<Text> {
+  [tab_for(:mistakes), css("[role=tabpanel] li:nth-child({number}) button")]
+}
+
+fn music_on_ninth_evening() -> List<Music> {
   [
-    (["Hear the tune"], false),
-    (["Hear the band"], false),
-    (["Asha, intro"], false),
-    (["Keisha, intro"], false),
-    ([tab_for(:mistakes), css("[role=tabpanel] li:first-child button")], false),
-    (["Hear it again"], true),
-    (["Hear Keisha's lesson"], true),
+    Music { presses: ["Hear the tune"] },
+    Music { presses: ["Hear the band"] },
+    Music { presses: ["Asha, intro"] },
+    Music { presses: ["Keisha, intro"] },
+    Music { presses: hear_mistake(1) },
+    Music { presses: ["Hear it again"], evening: 7 },
+    Music { presses: ["Hear Keisha's lesson"], evening: 7 },
   ]
 }
 
 test "after any move, music goes on just if it's of a past evening, or all in it keep their pans" {
   set_time_limit(120s)
-  (presses, is_held) = each(ways_to_listen())
+  Music { presses, evening } = each(music_on_ninth_evening())
   game = ninth_evening()
   tab = open_game(game)
   for target in presses { tab.click(target) }
@@ -172,8 +200,87 @@ test "after any move, music goes on just if it's of a past evening, or all in it
     for target in presses { tab.click(target) }
     silenced = Speaker.restart.calls.size
     tab.store(:unsent, "panyard", json.encode(next))
-    goes_on = is_held or players.all(id => next.band.pan(id)?.number == game.band.pan(id)?.number)
+    goes_on = evening is not none
+      or players.all(id => next.band.pan(id)?.number == game.band.pan(id)?.number)
     expect tab.is_visible("Stop") == goes_on
     expect (Speaker.restart.calls.size == silenced) == goes_on
   }
+}
+
+// Boysie, Kerwin and Marva have the first mistake, and only Kerwin has the fourth.
+fn music_in_second_season() -> List<Music> {
+  [
+    Music { presses: ["Hear the tune"] },
+    Music { presses: ["Hear the band"] },
+    Music { presses: ["Marva, chorus"] },
+    Music { presses: ["Boysie, jam"] },
+    Music { presses: hear_mistake(1) },
+    Music { presses: hear_mistake(4) },
+    Music { presses: ["Evening 3", "Hear it again"], evening: 2 },
+    Music { presses: ["Evening 3", css(".report li:first-child .replay")], evening: 2 },
+    Music { presses: ["Evening 4", "Hear it again"], evening: 3 },
+  ]
+}
+
+// What happens to tonight's gig once the music has begun.
+type Twist = stays_ticked | ticked | ticked_in_other_tab | unticked | crew_changed
+
+// Gives tonight's crew afterward. The gig wants Marva and Asha, or Boysie if Marva has no pan.
+fn bring_about(twist: Twist, tab: BrowserTab) -> List<Int> {
+  match twist {
+    :stays_ticked => {}
+    :ticked | :unticked => tab.click("Take the gig")
+    :ticked_in_other_tab => open_tab("/").click("Take the gig")
+    :crew_changed => {
+      tab.click(role(:tab, "Pans"))
+      tab.click("More for Marva's pan")
+      tab.click("Hand it to Keisha")
+    }
+  }
+
+  match twist {
+    :unticked => []
+    :crew_changed => [1, 0]
+    else => [3, 1]
+  }
+}
+
+// The picture has all of the crew at the gig, or everyone else in the yard, and whoever is heard is
+// in it.
+fn expect_pictured(tab: BrowserTab, pass: [Stroke], crew: [Int]) {
+  is_away = pass.any(stroke => stroke.by is :player(id) and crew.has(id))
+  there =
+    musicians(Band()).filter(musician => (musician is :player(id) and crew.has(id)) == is_away)
+  names = there.map(musician => name_of(Band(), musician)).sorted().join(", ")
+  expect picture(tab) == "{if is_away { "The gig" } else { "The panyard" }}: {names}"
+  expect tab.texts(css(".playing text")).sorted().join(", ") == names_in(pass, Band())
+  expect not (is_away and tab.has_text(css(".caption"), "The yard"))
+}
+
+test "however the gig changes, music stops, or goes on with all where that evening has them" {
+  set_time_limit(120s)
+  Music { presses, evening } = each(music_in_second_season())
+  twist = each(Twist.all)
+  var game = second_season(5)
+  game.set_gig_booked(twist is not :ticked | :ticked_in_other_tab)
+  tab = open_game(game)
+  for target in presses { tab.click(target) }
+  wait(1s)
+  tonight = bring_about(twist, tab)
+  crew = if evening is some(number) { game.diary[number].plan.crew } else { tonight }
+
+  // A run-through that has lost players to the gig is cut off, and so is Marva once her pan goes.
+  is_cut_off = (presses[0] == "Hear the band" and twist is not :stays_ticked | :unticked)
+    or ((presses == ["Marva, chorus"] or presses == hear_mistake(1)) and twist == :crew_changed)
+  expect tab.is_visible("Stop") != is_cut_off
+  expect Speaker.restart.calls.size == if is_cut_off { 2 } else { 1 }
+
+  var played = 0
+  while tab.is_visible("Stop") {
+    expect_pictured(tab, heard()[played], crew)
+    played += 1
+    wait(1m * 8 / game.tune().tempo)
+  }
+
+  expect is_cut_off or played == heard().size
 }
