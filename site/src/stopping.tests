@@ -7,10 +7,10 @@ import ./helpers {
 import ./rules/band { Band }
 import ./rules/game { Game }
 import ./rules/loans { Loan }
+import ./rules/moves { Move, make }
 import ./rules/plan { Lesson, name_of }
 import ./rules/playing { Stroke, musicians }
 import ./rules/seasons { eighth_evening, gig_night, second_season }
-import ./rules/shop { Deal }
 import ./sound/speaker { Speaker }
 
 with test_tabs, Speaker = SilentSpeaker {}
@@ -135,27 +135,22 @@ fn ninth_evening() -> Game {
   game
 }
 
-fn after(game: Game, move: fn(edit Game)) -> Game {
-  var next = copy game
-  move(edit next)
-  next
-}
-
 // Each game that one deal, swap, loan or evening can make of this one.
 fn next_games(game: Game) -> List<Game> {
-  var games = [after(game, it => it.hold_evening())]
-    + game.hopefuls.map(person => after(game, it => it.make_deal(:recruit(person))))
+  var moves: List<Move> = [:evening, :recruit(0), :recruit(1), :recruit(2)]
   for id in game.band.ids() {
-    games.push(after(game, it => it.take_back(id)))
-    for deal in [Deal.buy_pan(id, :tenor), :sell_pan(id), :tune_pan(id), :chrome_pan(id)] {
-      games.push(after(game, it => it.make_deal(deal)))
-    }
-
+    moves += [:take_back(id), :buy(id, :tenor), :sell(id), :tune(id), :chrome(id)]
     for other in game.band.ids() {
-      games.push(after(game, it => it.lend(Loan { owner: id, borrower: other })))
-      if other < id { games.push(after(game, it => it.swap_pans(id, other))) }
+      moves.push(:lend(id, other))
+      if other < id { moves.push(:swap(id, other)) }
     }
   }
+
+  games = moves.map(move => {
+    var next = copy game
+    make(edit next, move)
+    next
+  })
 
   games.filter(next => next != game)
 }

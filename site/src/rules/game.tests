@@ -1,4 +1,5 @@
 import ./examples { from_arranger }
+import ./moves { Id, Move, make }
 import ./seasons { eighth_evening }
 import ./tune { Voice }
 
@@ -180,46 +181,11 @@ test "the prize funds the next year, with the same band and a tune that nobody k
   expect game.on_stage().size == 8 and game.on_stage().all(pass => pass.strokes.is_empty())
 }
 
-type Id = Int where 0 <= it < 7
-
-type Move =
-  | teach(teacher: Id?, pupil: Id, phrase: Phrase)
-  | mend(Id, Phrase)
-  | cancel(Id)
-  | book(Bool)
-  | swap(Id, Id)
-  | lend(Id, Id)
-  | take_back(Id)
-  | buy(Id, Voice)
-  | sell(Id)
-  | recruit
-  | evening
-
-fn Game.make(edit self, move: Move) {
-  match move {
-    :teach(teacher, pupil, phrase) => @add_lesson(Lesson {
-      teacher: if teacher is some(id) { :player(id) } else { :arranger },
-      pupil,
-      phrase,
-    })
-    :mend(pupil, phrase) => @add_lesson(plan.place(pupil, phrase))
-    :cancel(pupil) => @cancel_lesson(pupil)
-    :book(is_booked) => @set_gig_booked(is_booked)
-    :swap(one, other) => @swap_pans(one, other)
-    :lend(owner, borrower) => @lend(Loan { owner, borrower })
-    :take_back(owner) => @take_back(owner)
-    :buy(id, voice) => @make_deal(:buy_pan(id, voice))
-    :sell(id) => @make_deal(:sell_pan(id))
-    :recruit => if @hopefuls.first() is some(person) { @make_deal(:recruit(copy person)) }
-    :evening => @hold_evening()
-  }
-}
-
 test "whatever is tried, the diary shows a lesson for every phrase that anyone plays" (
   moves: List<Move>,
 ) {
   var game = on_first_gig_night()
-  for move in moves { game.make(move) }
+  for move in moves { make(edit game, move) }
 
   lessons =
     game.diary.flat_map(evening => evening.plan.lessons).filter(lesson => not lesson.is_place())

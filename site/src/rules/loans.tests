@@ -1,7 +1,7 @@
 import json
-import ./advice
 import ./band { Pan }
 import ./game { Game, read_save }
+import ./moves { Move, make }
 import ./plan { Lesson, place }
 import ./seasons { after_evenings, eighth_evening }
 import ./tune { Phrase }
@@ -91,31 +91,31 @@ test "a season that was saved before pans were lent opens as it was" {
   expect ending == `:[]}` and read_save("{saved}\}") == eighth_evening()
 }
 
-type Id = Int where 0 <= it < 6
+// The moves that shift or wear a pan, and those that give it lessons and gigs to be played at.
+type PanMove = Move
+  where it is :lend(_, _)
+    | :take_back(_)
+    | :swap(_, _)
+    | :buy(_, _)
+    | :sell(_)
+    | :tune(_)
+    | :chrome(_)
+    | :suggest
+    | :toggle
+    | :evening
 
-type Step =
-  | lend(Id, Id)
-  | take_back(Id)
-  | swap(Id, Id)
-  | buy(Id)
-  | sell(Id)
-  | tune(Id)
-  | chrome(Id)
-  | suggest
-  | toggle
-  | evening
-
-// The rules of lending, with each pan kept beside its owner.
-data Model { pans: List<Pan?>, lent_to: List<Int?> = List.filled(6, none) }
+// The rules of lending, with each pan kept beside its owner. The seventh player never joins.
+data Model { pans: List<Pan?>, lent_to: List<Int?> = List.filled(7, none) }
 
 fn Model.in_hand(self, id: Int) -> Pan? {
   if @lent_to.find(id) is some(owner) { return @pans[owner] }
   if @lent_to[id] is none { @pans[id] } else { none }
 }
 
-// `game` is as it was before the step.
-fn Model.follow(edit self, game: Game, step: Step) {
-  match step {
+// `game` is as it was before the move.
+fn Model.follow(edit self, game: Game, move: Move) {
+  match move {
+    :lend(_, 6) | :swap(6, _) | :swap(_, 6) | :buy(6, _) => {}
     :lend(owner, borrower) => if game.diary.size < 12
         and @pans[owner] is not none
         and @lent_to[owner] is none
@@ -127,13 +127,15 @@ fn Model.follow(edit self, game: Game, step: Step) {
     :swap(one, other) => if @lent_to[one] is none and @lent_to[other] is none {
       @pans.swap(one, other)
     }
-    :buy(id) => if @pans[id] is none and game.cash >= 400 {
-      @pans[id] = Pan { number: game.band.pans_made + 1, voice: :guitar }
+    :buy(id, voice) => {
+      price = if voice is :tenor | :seconds { 450 } else { 400 }
+      if @pans[id] is none and game.cash >= price {
+        @pans[id] = Pan { number: game.band.pans_made + 1, voice }
+      }
     }
     :sell(id) => if @lent_to[id] is none { @pans[id] = none }
     :tune(id) => if game.cash >= 50 and edit @pans[id] is some(pan) { pan.drift = 0 }
     :chrome(id) => if game.cash >= 300 and edit @pans[id] is some(pan) { pan.is_chromed = true }
-    :suggest | :toggle => {}
     :evening => if game.diary.size < 12 {
       for id in 0..6 {
         wear = if game.plan.crew.has(@lent_to[id].take() else id) { 8 } else { 2 }
@@ -142,6 +144,7 @@ fn Model.follow(edit self, game: Game, step: Step) {
         }
       }
     }
+    else => {}
   }
 
   for edit borrower in @lent_to {
@@ -149,36 +152,18 @@ fn Model.follow(edit self, game: Game, step: Step) {
   }
 }
 
-fn take_step(edit game: Game, step: Step) {
-  match step {
-    :lend(owner, borrower) => game.lend(Loan { owner, borrower })
-    :take_back(owner) => game.take_back(owner)
-    :swap(one, other) => game.swap_pans(one, other)
-    :buy(id) => game.make_deal(:buy_pan(id, :guitar))
-    :sell(id) => game.make_deal(:sell_pan(id))
-    :tune(id) => game.make_deal(:tune_pan(id))
-    :chrome(id) => game.make_deal(:chrome_pan(id))
-    :suggest => {
-      advice.plan_sectional(edit game)
-      advice.fill_plan(edit game)
-    }
-    :toggle => game.set_gig_booked(not game.is_gig_booked())
-    :evening => game.hold_evening()
-  }
-}
-
 test "whatever is done, each pan is where the rules say, and a loan is free and unjudged" (
-  steps: List<Step>,
+  moves: List<PanMove>,
 ) {
   var game = after_evenings(6, each(2, 11))
-  var model = Model { pans: game.band.players.map(player => player.pan) }
-  for step in [Step.lend(3, 5)] + steps + [Step.evening] {
+  var model = Model { pans: game.band.players.map(player => player.pan) + [none] }
+  for move in [Move.lend(3, 5)] + moves + [Move.evening] {
     before = copy game
-    model.follow(game, step)
-    take_step(edit game, step)
-    expect game.owners().players.map(player => player.pan) == model.pans
+    model.follow(game, move)
+    make(edit game, move)
+    expect game.owners().players.map(player => player.pan) == model.pans[..6]
     expect game.band.ids().all(id => game.band.pan(id) == model.in_hand(id))
-    if step is :lend(_, _) | :take_back(_) {
+    if move is :lend(_, _) | :take_back(_) {
       expect game.cash + game.plan.cost() == before.cash + before.plan.cost()
       expect game.on_stage() == before.on_stage()
     }

@@ -3,44 +3,45 @@ import json
 import ./advice
 import ./examples { from_arranger }
 import ./game { Game, read_save }
-import ./loans { Loan }
+import ./moves { Move, make }
 import ./seasons { eighth_evening }
 import ./shop { Deal }
 import ./plan { Lesson, place, rebuilt }
 
-fn hold_until_gig(edit game: Game) {
+// Suggested lessons are planned and held, until they're planned for a gig night.
+fn plan_until_gig(edit game: Game) {
   loop {
-    game.hold_evening()
     advice.fill_plan(edit game)
     if game.tonights_gig() is not none or not game.has_evenings_left() { return }
+    game.hold_evening()
   }
 }
 
 // Lessons are planned for one of the season's first three gig nights.
 fn planned_for_gig(number: Int) -> Game {
   var game = Game(7)
-  advice.fill_plan(edit game)
-  for _ in 0..=number { hold_until_gig(edit game) }
+  plan_until_gig(edit game)
+  for _ in 0..number {
+    game.hold_evening()
+    plan_until_gig(edit game)
+  }
 
   game
 }
 
-type Id = Int where 0 <= it < 6
-
-// `teach` adds one of the lessons that are open, `teach_again` one that's set aside, and `mend`
-// tries for a place for someone who has a wrong beat.
-type Step =
-  | toggle
-  | teach(u8)
-  | teach_again(u8)
-  | mend(u8)
-  | cancel(Id)
-  | swap(Id, Id)
-  | lend(Id, Id)
-  | take_back(Id)
-  | sell(Id)
-  | chrome(Id)
-  | evening
+// The moves that change the plan, the crew or the tin.
+type PlanMove = Move
+  where it is :toggle
+    | :teach_open(_)
+    | :plan_again(_)
+    | :mend_wrong(_)
+    | :cancel(_)
+    | :swap(_, _)
+    | :lend(_, _)
+    | :take_back(_)
+    | :sell(_)
+    | :chrome(_)
+    | :evening
 
 // The rules, followed one event at a time.
 data Model {
@@ -101,59 +102,37 @@ fn Model.follow_band_and_crew(edit self, game: Game) {
   }
 }
 
-fn places_wanted(game: Game) -> List<Lesson> {
-  all = game.tune().phrases.flat_map(phrase => game.band.ids().map(id => place(id, phrase)))
-  all.filter(it => game.band.players[it.pupil].memory(it.phrase).wrong_count() > 0)
-}
-
-fn make_deal(edit game: Game, edit model: Model, deal: Deal) {
-  if game.price(deal) is some(price) and price <= model.cash { model.cash -= price }
-  game.make_deal(deal)
-}
-
-fn take_step(edit game: Game, edit model: Model, step: Step) {
-  match step {
-    :toggle => {
-      game.set_gig_booked(not game.is_gig_booked())
-      if game.is_gig_booked() { model.dropped = [] }
-    }
-    :teach(n) | :teach_again(n) | :mend(n) => {
-      choices = match step {
-        :teach(_) => advice.open_lessons(game, game.tune().phrases)
-        :mend(_) => places_wanted(game)
-        else => copy model.aside
-      }
-
-      if choices.is_empty() or not game.has_evenings_left() { return }
-      model.add(game, choices[n % choices.size])
-      game.add_lesson(choices[n % choices.size])
-    }
-    :cancel(pupil) => {
-      game.cancel_lesson(pupil)
-      model.remove(lesson => lesson.pupil == pupil)
-    }
-    :swap(one, other) => game.swap_pans(one, other)
-    :lend(owner, borrower) => game.lend(Loan { owner, borrower })
-    :take_back(owner) => game.take_back(owner)
-    :sell(id) => make_deal(edit game, edit model, :sell_pan(id))
-    :chrome(id) => make_deal(edit game, edit model, :chrome_pan(id))
-    :evening => {
-      cash = model.cash + game.tonights_fee()
-      hold_until_gig(edit game)
-      model = Model { cash, planned: game.plan.lessons }
-    }
+// `game` is as it was before the move.
+fn Model.follow(edit self, game: Game, move: Move) {
+  if game.has_evenings_left() and move.lesson(game) is some(lesson) { @add(game, lesson) }
+  if move.deal(game) is some(deal) and game.price(deal) is some(price) and price <= @cash {
+    @cash -= price
   }
 
-  model.follow_band_and_crew(game)
+  if move is :cancel(pupil) { @remove(lesson => lesson.pupil == pupil) }
+  if move == :evening { @cash += game.tonights_fee() }
 }
 
-test "whatever is done while a gig is ticked, the right lessons come back" (steps: List<Step>) {
-  var game = planned_for_gig(each(0..3))
-  var model = Model { cash: 600, planned: game.plan.lessons }
-  for step in [Step.toggle] + steps + [Step.toggle] {
-    take_step(edit game, edit model, step)
+// Makes each move in both, and compares them. After an evening, they go on to the next gig night.
+fn expect_to_agree(take game: Game, take model: Model, moves: [Move]) {
+  for move in moves {
+    model.follow(game, move)
+    make(edit game, move)
+    if move == :toggle and game.is_gig_booked() { model.dropped = [] }
+    if move == :evening {
+      plan_until_gig(edit game)
+      model = Model { cash: model.cash, planned: game.plan.lessons }
+    }
+
+    model.follow_band_and_crew(game)
     model.expect_to_match(game)
   }
+}
+
+test "whatever is done while a gig is ticked, the right lessons come back" (moves: List<PlanMove>) {
+  game = planned_for_gig(each(0..3))
+  model = Model { cash: 600, planned: game.plan.lessons }
+  expect_to_agree(game, model, [Move.toggle] + moves + [Move.toggle])
 }
 
 // All four who have a pan have a place on the intro, and $200 is left. The gig would take Asha,
@@ -165,14 +144,11 @@ fn with_sectional() -> Game {
   game
 }
 
-test "places come back in one order with lessons, if they can be paid for" (steps: List<Step>) {
-  var game = with_sectional()
-  var model = Model { cash: 200, planned: game.plan.lessons }
-  opening: List<List<Step>> = [[], [:cancel(0), :cancel(2), :teach(7)], [:toggle, :chrome(2)]]
-  for step in each(opening) + steps + [Step.toggle, :toggle] {
-    take_step(edit game, edit model, step)
-    model.expect_to_match(game)
-  }
+test "places come back in one order with lessons, if they can be paid for" (moves: List<PlanMove>) {
+  game = with_sectional()
+  model = Model { cash: 200, planned: game.plan.lessons }
+  opening: List<List<Move>> = [[], [:cancel(0), :cancel(2), :teach_open(7)], [:toggle, :chrome(2)]]
+  expect_to_agree(game, model, each(opening) + moves + [Move.toggle, :toggle])
 }
 
 test "a sale that calls the gig off pays for the places that come back" {
