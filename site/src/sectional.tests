@@ -1,9 +1,9 @@
 // A sectional, from its suggestion to the morning after.
 import json
-import test_tabs { BrowserTab, css, role }
+import test_tabs { BrowserTab, css, in_row, role }
 import ./helpers {
-  SilentSpeaker, beads, cash, heard, is_drillmaster_pictured, lesson_titles, listen, mark, notice,
-  open_game, places, prompt, tab_for, wrong_beats,
+  SilentSpeaker, beads, cash, choose, heard, is_drillmaster_pictured, lend, lesson_titles, listen,
+  mark, notice, open_game, places, prompt, tab_for, wrong_beats,
 }
 import ./rules/game { Game }
 import ./rules/plan { place }
@@ -97,6 +97,41 @@ test "a place that can't be paid for again is dropped, and its player is named" 
   expect notice(tab) == "Boysie's place didn't come back."
   tab.click("Start the evening")
   expect notice(tab) == "" and cash(tab) == 0
+}
+
+test "loans that call the gig off bring places back, and taking the pans back undoes none of it" {
+  tab = suggested()
+  tab.click("Take the gig")
+  lend(tab, "Asha", "Keisha")
+  lend(tab, "Kerwin", "Dexter")
+  for is_taken_back in [false, true] {
+    if is_taken_back {
+      for owner in ["Asha", "Kerwin"] { tab.click(in_row(owner, "Take it back")) }
+    }
+
+    expect not tab.is_checked("Take the gig") and tab.is_enabled("Take the gig") == is_taken_back
+    expect placed(tab) == ["Marva", "Boysie"] and cash(tab) == 400
+    expect notice(tab) == "Asha's and Kerwin's places didn't come back."
+  }
+
+  tab.click("Take the gig")
+  expect tab.is_checked("Take the gig")
+}
+
+test "lessons and places are counted apart while they're set aside, and named apart once lost" {
+  tab = open_game(eighth_evening())
+  for target in [
+    "Miss Pearl, jam", "Asha, jam", "Drillmaster, intro", "Marva, intro", "Take the gig",
+  ] {
+    tab.click(target)
+  }
+
+  expect notice(tab) == "1 lesson and 1 place are set aside for the gig."
+  choose(tab, "Marva", "Sell it for $225")
+  expect notice(tab) == "1 lesson is set aside for the gig."
+  choose(tab, "Asha", "Sell it for $225")
+  expect not tab.is_checked("Take the gig") and cash(tab) == 1050
+  expect notice(tab) == "Asha's lesson didn't come back. Marva's place didn't come back."
 }
 
 // The beats of the intro on which a wrong note was struck, counting from 1.

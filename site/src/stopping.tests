@@ -2,7 +2,8 @@
 import json
 import test_tabs { BrowserTab, css, open_tab, role, wait }
 import ./helpers {
-  SilentSpeaker, choose, heard, lend, listen, names_in, open_game, picture, pictured_at, tab_for,
+  SilentSpeaker, choose, heard, lend, listen, names_in, open_game, picture, pictured_at, prompt,
+  tab_for,
 }
 import ./rules/band { Band }
 import ./rules/game { Game }
@@ -36,6 +37,27 @@ test "Stop silences the speaker, and nothing more is sent to it" {
   tab.click("Stop")
   wait(20s)
   expect Speaker.restart.calls.size == 2 and heard().size == 2
+}
+
+fn hear_mistake(number: Int) -> List<Text> {
+  [tab_for(:mistakes), css("[role=tabpanel] li:nth-child({number}) button")]
+}
+
+test "a pressed phrase cuts off the tune, or a mistake" {
+  tab = open_game(eighth_evening())
+  (presses, phrase): (List<Text>, Text) =
+    each((["Hear the tune"], "intro"), (hear_mistake(1) + [tab_for(:lessons)], "verse"))
+  for target in presses { tab.click(target) }
+  expect tab.texts(css(".caption")) == ["Miss Pearl plays the intro"]
+  tab.click("Asha, {phrase}")
+  expect Speaker.restart.calls.size == 2 and listen(tab) == ["Asha plays the {phrase}"]
+}
+
+test "a pressed phrase picks its teacher, and doesn't cut off the band" {
+  tab = open_game(eighth_evening())
+  for target in ["Hear the band", "Asha, intro"] { tab.click(target) }
+  expect prompt(tab) == "Who learns the intro from Asha? Press a green cell."
+  expect Speaker.restart.calls.size == 1 and listen(tab) == whole_run_through
 }
 
 test "picking the next teacher doesn't cut off a rehearsal, but the next evening does" {
@@ -157,10 +179,6 @@ fn next_games(game: Game) -> List<Game> {
 
 // The presses that start some music, and the past evening that it's from, if any.
 data Music { presses: List<Text>, evening: Int? = none }
-
-fn hear_mistake(number: Int) -> List<Text> {
-  [tab_for(:mistakes), css("[role=tabpanel] li:nth-child({number}) button")]
-}
 
 fn music_on_ninth_evening() -> List<Music> {
   [

@@ -1,5 +1,5 @@
 import test_tabs { css, role }
-import ../helpers { SilentSpeaker, beads, cash, heard, open_game, places, prompt }
+import ../helpers { SilentSpeaker, beads, cash, heard, lessons, open_game, places, prompt }
 import ../rules/game { Game }
 import ../rules/loans { Loan }
 import ../rules/plan { Lesson }
@@ -123,6 +123,18 @@ test "a press under the drillmaster that gives no place says why, and leaves him
   expect prompt(tab).starts_with("Who mends the intro")
   tab.click("Boysie, intro")
   expect places(tab).size == 2 and not tab.is_visible("Done")
+}
+
+test "a press on a planned lesson cancels it while the drillmaster is picked, and he stays picked" {
+  tab = open_game(eighth_evening())
+  for cell in ["Asha, intro", "Marva, intro", "Drillmaster, intro"] { tab.click(cell) }
+  expect tab.texts(css("[aria-label='Marva, intro']")) == ["from Asha ✕"]
+  tab.click("Marva, intro")
+  expect lessons(tab) == [] and places(tab) == [] and cash(tab) == 600
+  expect prompt(tab) == "Who mends the intro, for $100 each? Press a green cell."
+  tab.click("Marva, intro")
+  expect places(tab) == ["Marva joins the sectional on the intro mends 3: beats 1, 2 and 6 · $100"]
+  expect cash(tab) == 500
 }
 
 test "the drillmaster makes no sound when he's pressed, and says if he has nothing to do" {

@@ -1,7 +1,8 @@
-import test_tabs { role, wait }
-import ../helpers { SilentSpeaker, heard, open_game }
+import test_tabs { css, role, wait }
+import ../helpers { SilentSpeaker, heard, lend, listen, names_in, open_game, tab_for }
+import ../rules/band { Band }
 import ../rules/plan { Lesson }
-import ../rules/seasons { after_evenings }
+import ../rules/seasons { after_evenings, eighth_evening }
 import ../sound/speaker { Speaker }
 
 with test_tabs, Speaker = SilentSpeaker {}
@@ -24,6 +25,19 @@ test "a mistake is traced to whoever began it, even after they've mended their o
   tab.click("Start the evening")
   tab.click(role(:tab, "Mistakes 1"))
   expect tab.is_visible("Boysie misheard it on evening 1. Now played by Asha.")
+}
+
+test "someone whose pan is lent is still listed with their mistake, but isn't heard in it" {
+  tab = open_game(eighth_evening())
+  lend(tab, "Marva", "Keisha")
+  tab.click(tab_for(:mistakes))
+  trace = tab.texts(css("[role=tabpanel] li div"))[0]
+  expect trace.starts_with("Intro, beat 1:")
+  expect trace.ends_with("Now played by Boysie, Asha, Kerwin and Marva.")
+  tab.click(css("[aria-label^='Hear Intro, beat 1:']"))
+  players: List<Text> = ["Miss Pearl", "Boysie", "Asha", "Kerwin"]
+  expect listen(tab) == players.map(name => "{name} plays the intro")
+  expect heard().map(pass => names_in(pass, Band())) == players
 }
 
 test "a band with no mistakes says so" {

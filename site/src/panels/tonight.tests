@@ -1,8 +1,8 @@
 import json
 import test_tabs { css, open_tab }
-import ../helpers { SilentSpeaker, beads, cash, lesson_titles, notice, open_game, prompt }
+import ../helpers { SilentSpeaker, beads, cash, lend, lesson_titles, notice, open_game, prompt }
 import ../rules/game { Game }
-import ../rules/seasons { after_evenings, third_evening }
+import ../rules/seasons { after_evenings, eighth_evening, third_evening }
 import ../sound/speaker { Speaker }
 
 with test_tabs, Speaker = SilentSpeaker {}
@@ -68,6 +68,17 @@ test "a band that knows nothing can't take a gig" {
   tab = open_game(Game(7))
   for _ in 0..2 { tab.click("Just drill tonight") }
   expect tab.is_disabled("Take the gig")
+}
+
+test "a gig's offer goes by who holds a pan tonight, and not by who owns one" {
+  tab = open_game(eighth_evening())
+  lend(tab, "Marva", "Keisha")
+  expect tab.is_visible("Takes your best teachers, Asha, Boysie and Kerwin, for the evening.")
+  tab.click("Take the gig")
+  expect tab.is_checked("Take the gig")
+  lend(tab, "Asha", "Dexter")
+  expect not tab.is_checked("Take the gig") and tab.is_disabled("Take the gig")
+  expect tab.is_visible("They want 3 players who have a pan and know some of the tune.")
 }
 
 test "two tabs play the one game, and can't book a player twice between them" {

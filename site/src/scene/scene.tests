@@ -1,5 +1,7 @@
 import test_tabs { BrowserTab, css, wait }
-import ../helpers { SilentSpeaker, heard, is_drillmaster_pictured, names_in, open_game, picture }
+import ../helpers {
+  SilentSpeaker, heard, is_drillmaster_pictured, names_in, open_game, picture, pictured_at, tab_for,
+}
 import ../rules/advice
 import ../rules/band { Band }
 import ../rules/game { Game }
@@ -54,6 +56,21 @@ test "an old evening is shown with the band as it was then" {
   expect tab.count(css(".scene .guitar")) == 0
   tab.click("Stop")
   expect tab.count(css(".scene .guitar")) == 1
+}
+
+test "a pan that's bought while the band plays is pictured only once the music ends" {
+  tab = open_game(eighth_evening())
+  for target in ["Hear the band", tab_for(:pans), "Buy Dexter a pan", "Guitar for $400"] {
+    tab.click(target)
+  }
+
+  expect tab.is_visible("The yard runs through the intro")
+  while tab.is_visible("Stop") {
+    expect pictured_at(tab, :guitar) == []
+    wait(1s)
+  }
+
+  expect heard().size == 4 and pictured_at(tab, :guitar) == ["Dexter"]
 }
 
 // Who plays in each pass that the speaker has been given.
