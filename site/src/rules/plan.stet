@@ -130,6 +130,9 @@ pub fn Plan.lesson_for(self, pupil: Int) -> Lesson? {
 }
 
 pub fn Plan.lessons_by(self, teacher: Musician) -> List<Lesson> {
+  // The claims on an evening's recording rely on this to leave nobody out.
+  claim result == @lessons.filter(lesson => lesson.teacher == teacher)
+
   @lessons.filter(lesson => lesson.teacher == teacher)
 }
 

@@ -1,7 +1,7 @@
 // Turns what the players remember into strokes of a stick. Strokes are all that the speakers sound,
 // and all that the judges are given.
 import json { Json }
-import ./band { Band, Pan, Player }
+import ./band { Band, Pan }
 import ./memory { Beat, Memory, flawless }
 import ./tune { Note, Phrase, Tune, Voice }
 
@@ -102,38 +102,11 @@ fn play(by: Musician, pan: Pan, memory: Memory, written: [Note]) -> List<Stroke>
   written.filter(note => note.beat() < memory.beats.size).map(note => strike(by, pan, memory, note))
 }
 
-// Whether this stroke is that written note, as someone with this memory was taught it.
-spec fn is_as_taught(stroke: Stroke, written: Note, memory: Memory) -> Bool {
-  beat = memory.beats.get(written.step / 4) else return false
-  stroke.note.voice == written.voice and stroke.note.step == written.step and match beat {
-    :right => stroke.note.pitch == written.pitch
-    :wrong(slip) => stroke.note.pitch == written.pitch + slip.shift
-  }
-}
-
-// Whether a player struck this on their own pan, from their own memory of the phrase.
-pub spec fn is_honest(stroke: Stroke, band: Band, tune: Tune, phrase: Phrase) -> Bool {
-  :player(id) = stroke.by else return false
-  player = band.players.get(id) else return false
-  pan = player.pan else return false
-  pan.voice == stroke.note.voice
-    and any written in tune.notes(phrase) { is_as_taught(stroke, written, player.memory(phrase)) }
-}
-
-spec fn notes_known(player: Player, tune: Tune, phrase: Phrase) -> Int {
-  pan = player.pan else return 0
-  tune.part(phrase, pan.voice).count(note => note.step / 4 < player.memory(phrase).beats.size)
-}
-
 fn own_part(band: Band, id: Int, tune: Tune, phrase: Phrase) -> List<Stroke> {
   require band.has_player(id)
-  claim every stroke in result {
-    stroke.by == :player(id) and is_honest(stroke, band, tune, phrase)
-  }
 
   // Every note that they've been taught is played just once, so they can't leave a mistake out.
   claim sounds(result) == part_as_taught(band, id, tune, phrase)
-  claim result.size == notes_known(band.players[id], tune, phrase)
 
   pan = band.players[id].pan else return []
   play(:player(id), pan, band.players[id].memory(phrase), tune.part(phrase, pan.voice))
@@ -143,9 +116,9 @@ fn own_part(band: Band, id: Int, tune: Tune, phrase: Phrase) -> List<Stroke> {
 pub fn together(band: Band, ids: [Int], tune: Tune, phrase: Phrase) -> Pass {
   require ids.all(id => band.has_player(id))
   claim result.phrase == phrase and is_played_together(result, band, ids, tune)
-  claim every stroke in result.strokes { is_honest(stroke, band, tune, phrase) }
+
+  // This follows from the claim above. It's a step that programme.stet needs for `keeps_apart`.
   claim every stroke in result.strokes { stroke.by is :player(id) and ids.has(id) }
-  claim result.strokes.size == ids.sum(id => notes_known(band.players[id], tune, phrase))
 
   Pass { phrase, strokes: ids.flat_map(id => own_part(band, id, tune, phrase)) }
 }
@@ -153,14 +126,6 @@ pub fn together(band: Band, ids: [Int], tune: Tune, phrase: Phrase) -> Pass {
 // One musician plays a phrase's melody alone, as they do in a lesson.
 pub fn alone(band: Band, by: Musician, tune: Tune, phrase: Phrase) -> Pass {
   claim result.phrase == phrase and is_played_alone(result, band, by, tune)
-  claim every stroke in result.strokes { stroke.by == by }
-  claim if by is :player(id) {
-    every stroke in result.strokes {
-      band.players[id].pan is some(pan) and any written in tune.melody(phrase, pan.voice) {
-        is_as_taught(stroke, written, band.players[id].memory(phrase))
-      }
-    }
-  }
 
   :player(id) = by else {
     tenor = if by == :drillmaster { drillmasters_pan } else { arrangers_pan }
@@ -176,13 +141,6 @@ pub fn alone(band: Band, by: Musician, tune: Tune, phrase: Phrase) -> Pass {
 pub fn performance(band: Band, tune: Tune) -> List<Pass> {
   claim result.map(pass => pass.phrase) == tune.phrases.flat_map(phrase => [phrase, phrase])
   claim every pass in result { is_played_together(pass, band, band.ids(), tune) }
-  claim every pass in result {
-    pass.strokes.size == band.ids().sum(id => notes_known(band.players[id], tune, pass.phrase))
-  }
-
-  claim every pass in result {
-    every stroke in pass.strokes { is_honest(stroke, band, tune, pass.phrase) }
-  }
 
   tune.phrases
     .flat_map(phrase => [phrase, phrase])

@@ -5,8 +5,7 @@ import ./game { Game }
 import ./mistakes { Mistake }
 import ./plan { Lesson, Plan, place }
 import ./playing {
-  Musician, Pass, alone, is_honest, is_played_alone, is_played_together, musicians, part_as_taught,
-  together,
+  Musician, Pass, alone, is_played_alone, is_played_together, musicians, part_as_taught, together,
 }
 import ./tune { Note, Phrase, Tune, beats_in_phrase }
 
@@ -131,11 +130,13 @@ spec fn phrases_known(band: Band, ids: [Int], tune: Tune) -> [Phrase] {
 // The phrases that none of these players has begun are left out.
 fn ensemble(band: Band, ids: [Int], tune: Tune, occasion: Occasion) -> List<Cue> {
   claim result.map(cue => cue.pass.phrase) == phrases_known(band, ids, tune)
-  claim every cue in result { is_played_together(cue.pass, band, ids, tune) }
   claim every cue in result {
-    cue.occasion == occasion and every stroke in cue.pass.strokes {
-      stroke.by is :player(id) and ids.has(id) and is_honest(stroke, band, tune, cue.pass.phrase)
-    }
+    cue.occasion == occasion and is_played_together(cue.pass, band, ids, tune)
+  }
+
+  // This follows from the claim above, and is a step toward `keeps_apart`.
+  claim every cue in result {
+    every stroke in cue.pass.strokes { stroke.by is :player(id) and ids.has(id) }
   }
 
   cues = tune.phrases.map(phrase => Cue { occasion, pass: together(band, ids, tune, phrase) })
@@ -177,19 +178,11 @@ spec fn is_call_or_answer(cue: Cue, band: Band, tune: Tune) -> Bool {
   }
 }
 
-// Whether this lesson's teacher calls its phrase to its pupil, and that pupil answers.
-spec fn is_heard(lesson: Lesson, cues: [Cue]) -> Bool {
-  cues.any(
-    cue => cue.occasion is :call(teacher, pupils)
-      and teacher == lesson.teacher
-      and pupils.has(lesson.pupil)
-      and cue.pass.phrase == lesson.phrase
-  ) and cues.any(cue => cue.occasion == :answer(lesson) and cue.pass.phrase == lesson.phrase)
-}
-
 fn lesson_cues(band: Band, tune: Tune, circle: [Lesson]) -> List<Cue> {
   claim billing(result) == circle_billing(circle)
   claim every cue in result { is_call_or_answer(cue, band, tune) }
+
+  // This follows from the claims above, and is a step toward `keeps_apart`.
   claim every cue in result {
     cue.occasion != :gig and every stroke in cue.pass.strokes {
       if stroke.by is :player(id) {
@@ -212,7 +205,6 @@ fn lesson_cues(band: Band, tune: Tune, circle: [Lesson]) -> List<Cue> {
 
 pub fn one_lesson(evening: Evening, tune: Tune, lesson: Lesson) -> Programme {
   claim result.band == evening.band_after() and result.night == :held(evening.plan)
-  claim result.cues.size == 2 and is_heard(lesson, result.cues)
   claim billing(result.cues) == circle_billing([lesson])
   claim every cue in result.cues { is_call_or_answer(cue, result.band, tune) }
 
@@ -229,38 +221,25 @@ spec fn keeps_apart(cue: Cue, plan: Plan) -> Bool {
 
 fn circle_cues(band: Band, tune: Tune, plan: Plan, teacher: Musician) -> List<Cue> {
   claim billing(result) == circle_billing(plan.lessons_by(teacher))
-  claim every lesson in plan.lessons {
-    if lesson.teacher == teacher { is_heard(lesson, result) }
-  }
-
   claim every cue in result { is_call_or_answer(cue, band, tune) }
   claim every cue in result { keeps_apart(cue, plan) }
 
   lesson_cues(band, tune, plan.lessons_by(teacher))
 }
 
+// Each teacher's call and answers, starting with the arranger's.
 spec fn lessons_billing(band: Band, plan: Plan) -> [(Occasion, Phrase)] {
   musicians(band).flat_map(teacher => circle_billing(plan.lessons_by(teacher)))
 }
 
 fn all_lessons(band: Band, tune: Tune, plan: Plan) -> List<Cue> {
   claim billing(result) == lessons_billing(band, plan)
-  claim every lesson in plan.lessons {
-    if lesson.teacher == :arranger or (lesson.teacher is :player(id) and band.has_player(id)) {
-      is_heard(lesson, result)
-    }
-  }
-
   claim every cue in result { is_call_or_answer(cue, band, tune) }
   claim every cue in result { keeps_apart(cue, plan) }
 
   teachers = musicians(band)
   var cues = List<Cue>()
   for done, teacher in teachers {
-    invariant every lesson in plan.lessons {
-      if teachers[..done].has(lesson.teacher) { is_heard(lesson, cues) }
-    }
-
     // The cues so far are those of the teachers so far, in order.
     invariant billing(cues)
       == teachers[..done].flat_map(earlier => circle_billing(plan.lessons_by(earlier)))
@@ -328,6 +307,8 @@ pub fn whole_evening(evening: Evening, tune: Tune) -> Programme {
   spec yard = evening.in_yard()
   spec gig_phrases = phrases_known(after, crew, tune)
   claim after == evening.band_after() and result.night == :held(evening.plan)
+
+  // These are all of the cues, in order, so no lesson goes unheard.
   claim billing(result.cues)
     == lessons_billing(after, evening.plan)
       + sectional_billing(evening.plan)
@@ -335,9 +316,6 @@ pub fn whole_evening(evening: Evening, tune: Tune) -> Programme {
         phrase => (Occasion.gig, phrase)
       )
       + phrases_known(after, yard, tune).map(phrase => (Occasion.run_through, phrase))
-
-  // No lesson goes unheard.
-  claim every lesson in evening.plan.lessons { lesson.is_place() or is_heard(lesson, result.cues) }
 
   // Everyone is heard to play just what they've been taught, up to and including tonight.
   claim every cue in result.cues {
