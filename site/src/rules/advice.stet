@@ -8,6 +8,13 @@ import ./plan { Lesson, place, place_price, places_in_sectional, seats }
 import ./playing { Musician, musicians }
 import ./tune { Phrase }
 
+// The weights in `worth`, for each beat. A beat that's new to the yard earns its bonus on top, and
+// one more for each pupil that its learner can teach.
+const gained_weight = 6
+const new_to_yard_bonus = 2
+const known_penalty = 1
+const unshared_penalty = 2
+
 // This teacher's lesson in each of these phrases, for each player.
 fn lessons_from(band: Band, teacher: Musician, phrases: [Phrase]) -> List<Lesson> {
   claim every lesson in result { lesson.teacher == teacher and phrases.has(lesson.phrase) }
@@ -65,20 +72,25 @@ fn unshared(band: Band, id: Int) -> Int {
   )
 }
 
+// Whether this lesson stays private however the rest of the plan is filled in. One that's private
+// so far may not, and would lose beats to a second pupil.
+fn is_surely_private(band: Band, lesson: Lesson) -> Bool { seats(band, lesson.teacher) == 1 }
+
 // Beats that nobody in the yard has yet count most, and should go to someone who can pass them on
-// to many. Otherwise whoever knows least comes first, which leaves the others free to teach.
+// to many. Otherwise whoever knows least comes first, which leaves the others free to teach. It
+// counts only the beats that are sure, and is 0 just when there are none.
 pub fn worth(band: Band, lesson: Lesson) -> Int {
   pupil = band.players[lesson.pupil]
-  known = at_best(band, lesson, seats(band, lesson.teacher) == 1).beats.size
-  gained = known - pupil.memory(lesson.phrase).beats.size
+  reached = at_best(band, lesson, is_surely_private(band, lesson)).beats.size
+  gained = reached - pupil.memory(lesson.phrase).beats.size
   if gained == 0 { return 0 }
-  new_to_yard = min(max(known - furthest_besides(band, lesson.pupil, lesson.phrase), 0), gained)
-  learned = pupil.memories.sum(memory => memory.beats.size)
+  new_to_yard = min(max(reached - furthest_besides(band, lesson.pupil, lesson.phrase), 0), gained)
+  known = pupil.memories.sum(memory => memory.beats.size)
   max(
-    6 * gained
-      + new_to_yard * (2 + pupil.person.seats)
-      - learned
-      - 2 * unshared(band, lesson.pupil),
+    gained_weight * gained
+      + (new_to_yard_bonus + pupil.person.seats) * new_to_yard
+      - known_penalty * known
+      - unshared_penalty * unshared(band, lesson.pupil),
     1,
   )
 }
@@ -109,8 +121,8 @@ pub fn next_lesson(game: Game, phrases: [Phrase]) -> Lesson? {
   best = try useful.max_by(lesson => worth(game.band, lesson))
   if worth(game.band, best) > 0 { return best }
 
-  // The rest give a new beat only to a pupil who's taught alone, so they wait until nobody else
-  // could use that teacher's other seats.
+  // What's left is listed with a new beat and has no worth, so it gives that beat only while it's
+  // private. It has waited until nobody else could use its teacher's other seats.
   useful.max_by(lesson => new_beats(game, lesson))
 }
 

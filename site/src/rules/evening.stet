@@ -51,10 +51,6 @@ pub fn shown_by(band: Band, teacher: Musician, phrase: Phrase) -> Memory {
   if teacher is :player(id) { band.players[id].memory(phrase) } else { flawless }
 }
 
-fn attention(band: Band, lesson: Lesson, is_private: Bool) -> Int {
-  band.players[lesson.pupil].attention() + if is_private { private_lesson_bonus } else { 0 }
-}
-
 fn drift_of(band: Band, musician: Musician) -> Int {
   if musician is :player(id) { band.players[id].pan?.drift else 0 } else { 0 }
 }
@@ -91,20 +87,23 @@ pub fn mended_by(band: Band, place: Lesson) -> List<Int> {
   List.filled_by(had.size, at => at).filter(at => had[at] != has[at])
 }
 
+// What a pupil knows afterward. `as_heard` is how each beat reaches them if it's played right.
+fn learned(band: Band, lesson: Lesson, is_private: Bool, as_heard: [Beat]) -> Memory {
+  pupil = band.players[lesson.pupil]
+  if lesson.is_place() { return after_sectional(pupil, lesson.phrase) }
+  attention = pupil.attention() + if is_private { private_lesson_bonus } else { 0 }
+  pupil.memory(lesson.phrase)
+    .taught(shown_by(band, lesson.teacher, lesson.phrase), attention, as_heard)
+}
+
 // What a pupil would know after this lesson if they misheard nothing.
 pub fn at_best(band: Band, lesson: Lesson, is_private: Bool) -> Memory {
-  if lesson.is_place() {
-    return after_sectional(band.players[lesson.pupil], lesson.phrase)
-  }
-
-  shown = shown_by(band, lesson.teacher, lesson.phrase)
-  band.players[lesson.pupil].memory(lesson.phrase)
-    .taught(shown, attention(band, lesson, is_private), flawless.beats)
+  learned(band, lesson, is_private, flawless.beats)
 }
 
 // What a lesson is listed with, whether it's in this plan already or could be added to it.
 pub fn hoped_for(band: Band, plan: Plan, lesson: Lesson) -> Memory {
-  at_best(band, lesson, plan.lessons_by(lesson.teacher).all(other => other == lesson))
+  at_best(band, lesson, plan.is_private(lesson))
 }
 
 fn Evening.as_heard(self, lesson: Lesson) -> List<Beat> {
@@ -112,6 +111,8 @@ fn Evening.as_heard(self, lesson: Lesson) -> List<Beat> {
     if beat is :wrong(slip) { slip.by == lesson.pupil and slip.evening == @number }
   }
 
+  // Nobody mishears the drillmaster.
+  if lesson.is_place() { return flawless.beats }
   var rng = random.stream(@seed, @number * 100 + lesson.pupil)
   var beats = List<Beat>()
   for _ in 0..beats_in_phrase {
@@ -122,6 +123,7 @@ fn Evening.as_heard(self, lesson: Lesson) -> List<Beat> {
   beats
 }
 
+// What the pupil of one of this evening's lessons knows afterward.
 pub fn Evening.outcome(self, lesson: Lesson) -> Memory {
   spec known = @band.players[lesson.pupil].memory(lesson.phrase).beats
   spec teachers = shown_by(@band, lesson.teacher, lesson.phrase).beats
@@ -154,14 +156,7 @@ pub fn Evening.outcome(self, lesson: Lesson) -> Memory {
     is_mended(@band.players[lesson.pupil], lesson.phrase, result)
   }
 
-  if lesson.is_place() {
-    return after_sectional(@band.players[lesson.pupil], lesson.phrase)
-  }
-
-  is_private = @plan.lessons_by(lesson.teacher).size == 1
-  shown = shown_by(@band, lesson.teacher, lesson.phrase)
-  had = @band.players[lesson.pupil].memory(lesson.phrase)
-  had.taught(shown, attention(@band, lesson, is_private), @as_heard(lesson))
+  learned(@band, lesson, @plan.is_private(lesson), @as_heard(lesson))
 }
 
 pub fn Evening.in_yard(self) -> List<Int> { @plan.in_yard(@band) }

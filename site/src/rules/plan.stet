@@ -136,6 +136,11 @@ pub fn Plan.lessons_by(self, teacher: Musician) -> List<Lesson> {
   @lessons.filter(lesson => lesson.teacher == teacher)
 }
 
+// Whether this lesson's pupil has the teacher to themselves, or would if it were added.
+pub fn Plan.is_private(self, lesson: Lesson) -> Bool {
+  @lessons.all(other => other.teacher != lesson.teacher or other == lesson)
+}
+
 pub fn Plan.places(self) -> List<Lesson> { @lessons_by(:drillmaster) }
 
 pub fn Plan.has_sectional(self) -> Bool { not @places().is_empty() }
