@@ -95,7 +95,7 @@ task stop_when_players_or_pans_leave {
   stop()
 }
 
-// Where Skip goes, which is the next teacher's call, or else the next place where players play
+// Where Skip goes, which is the next teacher's call, or else the next time that players play
 // together. A sectional is one part.
 pub live next_part: Int? = next_part_of(try @playing, @cue_number)
 

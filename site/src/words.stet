@@ -14,11 +14,11 @@ pub fn dollars(amount: Int) -> Text { "${amount.with_commas()}" }
 // Marks are kept in tenths of a point.
 pub fn points(tenths: Int) -> Text { "{tenths / 10}.{tenths % 10}" }
 
-pub table ordinal(place: Int) -> Text {
+pub table ordinal(placing: Int) -> Text {
   1    => "1st"
   2    => "2nd"
   3    => "3rd"
-  else => "{place}th"
+  else => "{placing}th"
 }
 
 // Such as "Asha, Kerwin and Marva".

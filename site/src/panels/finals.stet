@@ -38,7 +38,7 @@ pub view Finals() {
   }
 }
 
-table remark(place: Int) -> Str {
+table remark(placing: Int) -> Str {
   1      => "Champions! Nobody on the hill will sleep tonight."
   2 or 3 => "The whole hill is proud, and the big bands are looking over their shoulders."
   4 or 5 => "A respectable showing. Miss Pearl is already humming next year's tune."
@@ -47,12 +47,12 @@ table remark(place: Int) -> Str {
 
 view Result(verdict: Verdict) {
   <div role="status" class="result">
-    <Icon name={if verdict.place == 1 { icons.trophy } else { icons.award }} class="trophy"/>
-    <h2>"{ordinal(verdict.place)} place, with {points(verdict.card.total())}"</h2>
-    <p>{remark(verdict.place)}</p>
+    <Icon name={if verdict.placing == 1 { icons.trophy } else { icons.award }} class="trophy"/>
+    <h2>"{ordinal(verdict.placing)} place, with {points(verdict.card.total())}"</h2>
+    <p>{remark(verdict.placing)}</p>
   </div>
   <button class="primary" on.click={begin_next_year()}>
-    "Collect {dollars(prize_for(verdict.place))} and begin year {session.game.year + 1}"
+    "Collect {dollars(prize_for(verdict.placing))} and begin year {session.game.year + 1}"
   </button>
   <button on.click={playback.play(programme.at_panorama(session.game))}>
     <Icon name={icons.play}/>

@@ -38,12 +38,12 @@ view Rumors() {
   </ul>
 }
 
-data StandingRow { place: Text, name: Text, score: Text, prize: Text }
+data StandingRow { placing: Text, name: Text, score: Text, prize: Text }
 
 StandingRow is fields.Fields
 
 const standing_columns = [
-  data_table.column("place", "Place", sortable: false),
+  data_table.column("placing", "Place", sortable: false),
   data_table.column("name", "Band", sortable: false),
   data_table.column("score", "Score", sortable: false, numeric: true),
   data_table.column("prize", "Prize", sortable: false, numeric: true),
@@ -51,7 +51,7 @@ const standing_columns = [
 
 view Standings(verdict: Verdict) {
   live rows = standings(verdict.card.total(), session.game.rivals()).map(row => StandingRow {
-    place: ordinal(row.place),
+    placing: ordinal(row.placing),
     name: row.name,
     score: points(row.score),
     prize: dollars(row.prize),
@@ -75,7 +75,7 @@ view PastYears() {
           "Year {before + 1}: “{verdict.title}”"
           <small>{verdict.players.with_noun("player", "players")}</small>
         </div>
-        "{ordinal(verdict.place)}, with {points(verdict.card.total())}"
+        "{ordinal(verdict.placing)}, with {points(verdict.card.total())}"
       </li>
     }
   </ol>

@@ -15,7 +15,7 @@ pub view Mistakes() {
       "To mend a mistake, have someone who plays that beat right teach the phrase again, or pay for a sectional. Do it before it's passed on."
     </p>
     <ul>
-      for place, mistake in session.mistakes key place { <Trace mistake={mistake}/> }
+      for position, mistake in session.mistakes key position { <Trace mistake={mistake}/> }
     </ul>
   }
 }

@@ -136,7 +136,7 @@ test "a careful captain can fill the yard and win within four years" {
     game.begin_next_year()
   }
 
-  expect game.band.players.size == 12 and game.verdicts.any(verdict => verdict.place == 1)
+  expect game.band.players.size == 12 and game.verdicts.any(verdict => verdict.placing == 1)
 }
 
 // Tries every phrase, and adds one player at a time, working from the beats themselves.

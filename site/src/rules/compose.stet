@@ -75,7 +75,7 @@ fn pick<T: Copy>(edit rng: Rng, choices: [T]) -> T {
   rng.choice(choices) else panic("there's nothing to choose from")
 }
 
-// One note of a half bar, before it has a key or a place in the phrase.
+// One note of a half bar, before it has a key or a position in the phrase.
 data Touch { voice: Voice, step: Int, degree: Int }
 
 // A rhythm, and how many degrees the melody moves to reach each of its notes.

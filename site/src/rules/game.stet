@@ -612,24 +612,24 @@ pub fn Game.compete(edit self) {
 
   // The band is placed behind just those of this year's rivals who scored more.
   claim if @verdicts.size > old @verdicts.size and @verdicts.last() is some(verdict) {
-    verdict.place == 1 + @rivals().count(rival => rival.score > verdict.card.total())
+    verdict.placing == 1 + @rivals().count(rival => rival.score > verdict.card.total())
   }
 
   if @has_evenings_left() or @is_judged() { return }
   card = judge(@tune(), @on_stage())
-  place = panorama.place_of(card.total(), @rivals())
+  placing = panorama.placing_of(card.total(), @rivals())
   @verdicts.push(Verdict {
     title: @tune().title,
     players: @band.players.count(player => player.can_perform()),
     card,
-    place,
+    placing,
   })
 }
 
 // The prize is paid, the old tune is put away, and the pans have sat through a rainy season.
 pub fn Game.begin_next_year(edit self) {
   claim if (old self).verdict() is some(verdict) {
-    @cash == old @cash + panorama.prize_for(verdict.place) and @year == old @year + 1
+    @cash == old @cash + panorama.prize_for(verdict.placing) and @year == old @year + 1
   } else {
     identical(self, old self)
   }
@@ -653,7 +653,7 @@ pub fn Game.begin_next_year(edit self) {
   self = Game {
     seed: @seed,
     year: @year + 1,
-    cash: @cash + panorama.prize_for(verdict.place),
+    cash: @cash + panorama.prize_for(verdict.placing),
     band: @band.after_rainy_season(),
     hopefuls: shop.hopefuls_for(@band, @season_seed()),
     plan: Plan(),

@@ -76,6 +76,12 @@ test "a game reads back as it was saved" {
   expect read_save(json.encode(game)) == game
 }
 
+test "a verdict's placing is saved under the name that earlier releases gave it" {
+  var game = on_panorama_night()
+  game.compete()
+  expect json.encode(game).contains(`,"place":6}`) and read_save(json.encode(game)) == game
+}
+
 const blank_plan = `{"crew":[],"lessons":[]}`
 
 test "a save is refused if it sends players to a gig that isn't there" {
@@ -167,7 +173,7 @@ test "Panorama comes once, after the last evening, and then the band can't be ch
   game.make_deal(:tune_pan(1))
   game.swap_pans(1, 5)
   expect game == judged
-    and game.verdicts.map(verdict => (verdict.players, verdict.place)) == [(2, 6)]
+    and game.verdicts.map(verdict => (verdict.players, verdict.placing)) == [(2, 6)]
 }
 
 test "the prize funds the next year, with the same band and a tune that nobody knows" {

@@ -1,10 +1,11 @@
 // The competition that ends each season.
+import json { Json }
 import random
 import ./judges { Card }
 
 pub const band_name = "Breadfruit Hill Steel"
 
-// Even last place wins enough for a pan, so no band is ever stuck without one.
+// Even the last band wins enough for a pan, so no band is ever stuck without one.
 pub const prizes = [3000, 2200, 1600, 1100, 750, 500]
 
 // Scores are in tenths of a point. Each rival aims for a little more every year, up to its peak.
@@ -29,21 +30,25 @@ pub fn rivals(seed: Int, year: Int) -> List<Entry> {
   })
 }
 
-// Bands that tie share the higher place.
-pub fn place_of(score: Int, field: [Entry]) -> Int { 1 + field.count(other => other.score > score) }
+// Bands that tie share the higher placing.
+pub fn placing_of(score: Int, field: [Entry]) -> Int {
+  1 + field.count(other => other.score > score)
+}
 
-pub fn prize_for(place: Int) -> Int { prizes[place - 1] }
+pub fn prize_for(placing: Int) -> Int { prizes[placing - 1] }
 
-pub data Standing { place: Int, name: Text, score: Int, prize: Int }
+pub data Standing { placing: Int, name: Text, score: Int, prize: Int }
 
 pub fn standings(score: Int, others: [Entry]) -> List<Standing> {
   field = [Entry { name: band_name, score }] + others
   field.sorted_by(entry => -entry.score).map(entry => {
-    place = place_of(entry.score, field)
-    Standing { place, name: entry.name, score: entry.score, prize: prize_for(place) }
+    placing = placing_of(entry.score, field)
+    Standing { placing, name: entry.name, score: entry.score, prize: prize_for(placing) }
   })
 }
 
 // How one year ended.
-pub data Verdict { title: Text, players: Int, card: Card, place: Int }
-  where 1 <= place <= prizes.size
+pub data Verdict { title: Text, players: Int, card: Card, placing: Int }
+  where 1 <= placing <= prizes.size
+
+pub Verdict is Json { placing as "place" }

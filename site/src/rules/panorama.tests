@@ -1,6 +1,6 @@
-test "the standings go by score, and a tie shares the higher place and its prize" {
+test "the standings go by score, and a tie shares the higher placing and its prize" {
   others = [500, 900, 700, 100, 800].map(score => Entry { name: "{score}", score })
-  rows = standings(700, others).map(row => "{row.place} {row.name} {row.prize}")
+  rows = standings(700, others).map(row => "{row.placing} {row.name} {row.prize}")
   expect rows
     == ["1 900 3000", "2 800 2200", "3 {band_name} 1600", "3 700 1600", "5 500 750", "6 100 500"]
 }

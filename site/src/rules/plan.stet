@@ -248,7 +248,7 @@ pub fn rebuilt(band: Band, crew: [Int], lessons: [Lesson], budget: Int = 0) -> P
 }
 
 // What the claims on Plan come to, said without the helpers that they share with the code.
-pub proof fn everyone_has_one_place_and_a_pan(plan: Plan, band: Band, lesson: Lesson) {
+pub proof fn everyone_has_one_task_and_a_pan(plan: Plan, band: Band, lesson: Lesson) {
   require plan.fits(band) and plan.lessons.has(lesson)
   claim not plan.crew.has(lesson.pupil) and band.players[lesson.pupil].pan is not none
   claim if lesson.teacher is :player(id) {

@@ -42,7 +42,7 @@ pub fn Cue.is_at_gig(self, away: [Int]) -> Bool {
 }
 
 // Whether this cue is set at the gig if the crew are heard in it, and in the yard if others are.
-spec fn is_in_place(cue: Cue, crew: [Int]) -> Bool {
+spec fn is_set_where_heard(cue: Cue, crew: [Int]) -> Bool {
   every stroke in cue.pass.strokes {
     (stroke.by is :player(id) and crew.has(id)) == cue.is_at_gig(crew)
   }
@@ -89,7 +89,7 @@ pub fn Cue.written(self, tune: Tune) -> List<Note> {
 }
 
 fn solo_cue(band: Band, tune: Tune, musician: Musician, phrase: Phrase) -> Cue {
-  claim every tonight: Plan { is_in_place(result, tonight.crew) }
+  claim every tonight: Plan { is_set_where_heard(result, tonight.crew) }
 
   Cue { occasion: :solo(musician), pass: alone(band, musician, tune, phrase) }
 }

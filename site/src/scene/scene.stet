@@ -15,24 +15,24 @@ import ./tags { Tags }
 
 const steps_in_flight = 10
 
-table Place | label: Str {
-  yard      | "The panyard"
-  gig       | "The gig"
-  savannah  | "The stage at Panorama"
+table Backdrop | label: Str {
+  yard         | "The panyard"
+  gig          | "The gig"
+  savannah     | "The stage at Panorama"
 }
 
 live band = playback.playing?.band else session.band
 
-live place: Place = match playback.cue {
+live backdrop: Backdrop = match playback.cue {
   some(cue) if cue.is_at_gig(playback.away) => :gig
   some(cue) if cue.occasion == :panorama => :savannah
   some(_) => :yard
   none => if session.game.is_judged() { :savannah } else { :yard }
 }
 
-live is_at_gig = @place == :gig
+live is_at_gig = @backdrop == :gig
 live crew_on_stage: List<Int> = if @is_at_gig { playback.away } else { [] }
-live has_drillmaster = @place == :yard and playback.plan.has_sectional()
+live has_drillmaster = @backdrop == :yard and playback.plan.has_sectional()
 live strokes: List<Stroke> = playback.cue?.pass.strokes else []
 
 live lessons: List<Lesson> = if playback.cue is some(cue) {
@@ -51,10 +51,10 @@ pub view Scene() {
     viewBox="0 30 1200 300"
     preserveAspectRatio="xMidYMax slice"
     role="img"
-    aria-label={@place.label}
+    aria-label={@backdrop.label}
   >
     <Lighting/>
-    match @place {
+    match @backdrop {
       :yard => <Hillside/>
       :gig => <Marquee/>
       :savannah => <Savannah is_cheering={playback.is_at_panorama}/>
@@ -110,7 +110,7 @@ view Standing(musician: Musician) {
     } else {
       <Figure
         look={arrangers_look}
-        pan={if @place == :savannah { none } else { arrangers_pan }}
+        pan={if @backdrop == :savannah { none } else { arrangers_pan }}
         striking={@hand}
       />
     }

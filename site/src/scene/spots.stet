@@ -16,8 +16,8 @@ pub fn Spot.is_on_rack(self) -> Bool { @y == rack }
 pub fn spot_of(musician: Musician, crew_on_stage: [Int] = []) -> Spot {
   if musician == :drillmaster { return Spot { x: 320, y: rack } }
   :player(id) = musician else return Spot { x: 262, y: ground }
-  if crew_on_stage.find(id) is some(place) {
-    return Spot { x: 600 + (2 * place + 1 - crew_on_stage.size) * spacing / 2, y: ground }
+  if crew_on_stage.find(id) is some(position) {
+    return Spot { x: 600 + (2 * position + 1 - crew_on_stage.size) * spacing / 2, y: ground }
   }
 
   x = 378 + id % players_in_row * spacing
