@@ -34,7 +34,7 @@ view Page() {
         <Scene/>
         if session.game.year == 1
             and session.game.diary.is_empty()
-            and session.plan.lessons.is_empty()
+            and session.plan.pairings.is_empty()
             and not session.band.has_recruits() {
           <p class="premise">
             "Six players, twelve evenings, and a tune that has to travel by ear."

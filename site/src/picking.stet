@@ -1,6 +1,6 @@
 // A lesson or a place is planned in two presses: one on what a teacher knows, and one on a pupil.
 import ./playback
-import ./rules/plan { Lesson }
+import ./rules/plan { Pairing }
 import ./rules/playing { Musician, musicians }
 import ./rules/programme
 import ./rules/tune { Phrase }
@@ -51,8 +51,8 @@ fn refusal_of(pick: Pick) -> Text? {
     return "The lessons are over, but any phrase can still be heard."
   }
 
-  match free_pupils_lesson(pick) {
-    some(lesson) => if session.game.can_pay_for(lesson) {
+  match free_pupils_pairing(pick) {
+    some(pairing) => if session.game.can_pay_for(pairing) {
       none
     } else {
       words.too_dear(session.game.cash)
@@ -65,7 +65,7 @@ fn refusal_of(pick: Pick) -> Text? {
 
 fn refusal_for(pupil: Int, pick: Pick) -> Text? {
   name = session.band.name(pupil)
-  objection = session.plan.objection_to(session.band, pick.lesson(pupil))
+  objection = session.plan.objection_to(session.band, pick.pairing(pupil))
   if objection is some(it) {
     "{name} {it.reason}."
   } else {
@@ -73,21 +73,23 @@ fn refusal_for(pupil: Int, pick: Pick) -> Text? {
   }
 }
 
-// A lesson for the first player who'd be free to take it.
-fn free_pupils_lesson(pick: Pick) -> Lesson? {
-  lessons = session.band.ids().map(pupil => pick.lesson(pupil))
-  lessons.first_where(
-    lesson => pick.teacher != :player(lesson.pupil)
-      and session.plan.objection_to(session.band, lesson) is none
+// A pairing for the first player who'd be free to take it.
+fn free_pupils_pairing(pick: Pick) -> Pairing? {
+  pairings = session.band.ids().map(pupil => pick.pairing(pupil))
+  pairings.first_where(
+    pairing => pick.teacher != :player(pairing.pupil)
+      and session.plan.objection_to(session.band, pairing) is none
   )
 }
 
-fn Pick.lesson(self, pupil: Int) -> Lesson { Lesson { teacher: @teacher, pupil, phrase: @phrase } }
+fn Pick.pairing(self, pupil: Int) -> Pairing {
+  Pairing { teacher: @teacher, pupil, phrase: @phrase }
+}
 
-// The lesson that a press on this player's cell would add.
-pub fn offer(pupil: Int, phrase: Phrase) -> Lesson? {
-  lesson = (try @picked).lesson(pupil)
-  if lesson.phrase == phrase and session.game.allows(lesson) { lesson } else { none }
+// The lesson or place that a press on this player's cell would add.
+pub fn offer(pupil: Int, phrase: Phrase) -> Pairing? {
+  pairing = (try @picked).pairing(pupil)
+  if pairing.phrase == phrase and session.game.allows(pairing) { pairing } else { none }
 }
 
 pub fn pick(cell: Pick) {
@@ -106,10 +108,10 @@ pub fn pick(cell: Pick) {
 
 // The teacher stays picked while they could take another pupil, and the drillmaster while anyone
 // else could use a place.
-pub fn accept(lesson: Lesson) {
-  session.add_lesson(lesson)
+pub fn accept(pairing: Pairing) {
+  session.add_pairing(pairing)
   @turned_away = none
-  if @picked is some(it) and free_pupils_lesson(it) is not none { return }
+  if @picked is some(it) and free_pupils_pairing(it) is not none { return }
   clear()
 }
 

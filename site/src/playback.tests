@@ -1,7 +1,7 @@
 import test_tabs { css, wait }
 import ./helpers { SilentSpeaker, heard, listen, open_game }
 import ./rules/game { Game }
-import ./rules/plan { Lesson, name_of, place }
+import ./rules/plan { Pairing, name_of, place }
 import ./rules/playing { together }
 import ./rules/programme { whole_evening }
 import ./rules/seasons { after_evenings, eighth_evening, gig_night }
@@ -51,7 +51,7 @@ test "an evening is heard as its lessons, its gig and a run-through, with nobody
 
 test "a pupil is heard to repeat the very wrong note that their teacher played" {
   var game = after_evenings(6, 1)
-  game.add_lesson(Lesson { teacher: :player(0), pupil: 1, phrase: :intro })
+  game.add_pairing(Pairing { teacher: :player(0), pupil: 1, phrase: :intro })
   tab = open_game(game)
   tab.click("Start the evening")
   written = game.tune().part(:intro, :tenor)[0].pitch
@@ -96,8 +96,8 @@ test "the speaker is given all of an evening's strokes, and after Skip, all that
 
 fn lesson_and_sectional() -> Game {
   var game = eighth_evening()
-  for id in [3, 0] { game.add_lesson(place(id, :intro)) }
-  game.add_lesson(Lesson { teacher: :player(1), pupil: 2, phrase: :verse })
+  for id in [3, 0] { game.add_pairing(place(id, :intro)) }
+  game.add_pairing(Pairing { teacher: :player(1), pupil: 2, phrase: :verse })
   game
 }
 

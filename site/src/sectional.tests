@@ -245,7 +245,7 @@ test "two tabs can't spend the same money on places" {
   game.make_deal(:buy_pan(4, :tenor))
   tab = open_game(game)
   tab.click("Drillmaster, intro")
-  game.add_lesson(place(3, :intro))
+  game.add_pairing(place(3, :intro))
   tab.store(:unsent, "panyard", json.encode(game), is_heard: false)
   tab.click("Asha, intro")
   expect placed(tab) == ["Marva"] and cash(tab) == 50

@@ -6,7 +6,7 @@ import ./rules/game { Game, read_save }
 import ./rules/judges { judge }
 import ./rules/loans { Loan }
 import ./rules/mistakes { mistakes_in }
-import ./rules/plan { Lesson }
+import ./rules/plan { Pairing }
 import ./rules/shop { Deal }
 
 fn random_seed() -> u32 { u32(Random.below(1_000_000_000)) }
@@ -55,9 +55,9 @@ fn make_move(move: pure fn(edit Game)) -> ignorable Bool {
   })
 }
 
-pub fn add_lesson(lesson: Lesson) { make_move(it => it.add_lesson(lesson)) }
+pub fn add_pairing(pairing: Pairing) { make_move(it => it.add_pairing(pairing)) }
 
-pub fn cancel_lesson(pupil: Int) { make_move(it => it.cancel_lesson(pupil)) }
+pub fn cancel_pairing(pupil: Int) { make_move(it => it.cancel_pairing(pupil)) }
 
 pub fn suggest_sectional() { make_move(it => advice.plan_sectional(edit it)) }
 

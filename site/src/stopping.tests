@@ -9,7 +9,7 @@ import ./rules/band { Band }
 import ./rules/game { Game }
 import ./rules/loans { Loan }
 import ./rules/moves { Move, make }
-import ./rules/plan { Lesson, name_of }
+import ./rules/plan { Pairing, name_of }
 import ./rules/playing { Stroke, musicians }
 import ./rules/seasons { eighth_evening, gig_night, second_season }
 import ./sound/speaker { Speaker }
@@ -100,7 +100,7 @@ test "the band, Marva's solo and her mistake all stop when her pan is sold, hand
 fn second_loan() -> Game {
   var game = Game(6)
   game.lend(Loan { owner: 3, borrower: 5 })
-  game.add_lesson(Lesson { teacher: :arranger, pupil: 5, phrase: :intro })
+  game.add_pairing(Pairing { teacher: :arranger, pupil: 5, phrase: :intro })
   game.hold_evening()
   game.lend(Loan { owner: 3, borrower: 5 })
   game
@@ -151,7 +151,7 @@ test "a replayed evening plays on as it happened, though Marva's pan is lent" {
 fn ninth_evening() -> Game {
   var game = eighth_evening()
   game.lend(Loan { owner: 2, borrower: 5 })
-  game.add_lesson(Lesson { teacher: :arranger, pupil: 5, phrase: :intro })
+  game.add_pairing(Pairing { teacher: :arranger, pupil: 5, phrase: :intro })
   game.hold_evening()
   game.lend(Loan { owner: 2, borrower: 5 })
   game

@@ -4,7 +4,7 @@ import ./rules/band { Band }
 import ./rules/evening { Evening }
 import ./rules/memory { Memory, Shift }
 import ./rules/people { Person }
-import ./rules/plan { Lesson, name_of, place_price }
+import ./rules/plan { Pairing, name_of, place_price }
 import ./rules/playing { Musician }
 import ./rules/programme { Cue }
 import ./rules/tune { beats_in_phrase }
@@ -87,7 +87,7 @@ pub fn change(had: Memory, has: Memory, is_brief: Bool = false) -> Text {
   if parts.is_empty() { "nothing new" } else { parts.join(", ") }
 }
 
-pub fn outcome(evening: Evening, lesson: Lesson) -> Text {
+pub fn outcome(evening: Evening, lesson: Pairing) -> Text {
   pupil = evening.band.players[lesson.pupil]
   teacher = name_of(evening.band, lesson.teacher)
   progress = evening.outcome(lesson).progress_since(pupil.memory(lesson.phrase))

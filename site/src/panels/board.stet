@@ -6,7 +6,7 @@ import ../rules/band { Band }
 import ../rules/evening { hoped_for, shown_by }
 import ../rules/memory { Memory }
 import ../rules/people { arranger_name, drillmaster_name }
-import ../rules/plan { Lesson, name_of, place_price, seats }
+import ../rules/plan { Pairing, name_of, place_price, seats }
 import ../rules/playing { Musician }
 import ../rules/tune { Phrase }
 import ../session
@@ -78,30 +78,30 @@ view Prompt() {
 }
 
 // What a cell shows, and so what a press on it does.
-type Role = planned(Lesson) | offered(Lesson) | known
+type Role = planned(Pairing) | offered(Pairing) | known
 
 fn role_of(musician: Musician, phrase: Phrase) -> Role {
   :player(id) = musician else return :known
-  if session.plan.lesson_for(id) is some(lesson) and lesson.phrase == phrase {
-    return :planned(lesson)
+  if session.plan.pairing_for(id) is some(pairing) and pairing.phrase == phrase {
+    return :planned(pairing)
   }
 
-  if picking.offer(id, phrase) is some(lesson) { :offered(lesson) } else { :known }
+  if picking.offer(id, phrase) is some(pairing) { :offered(pairing) } else { :known }
 }
 
 // It's one button whatever its role, so that it keeps the focus when it's pressed.
 view Cell(musician: Musician, phrase: Phrase) {
   live role = role_of(musician, phrase)
   live had = shown_by(session.band, musician, phrase)
-  live pupils = session.plan.lessons_by(musician).count(lesson => lesson.phrase == phrase)
+  live pupils = session.plan.pairings_with(musician).count(pairing => pairing.phrase == phrase)
   live hoped: Memory = match @role {
-    :planned(lesson) | :offered(lesson) => hoped_for(session.band, session.plan, lesson)
+    :planned(pairing) | :offered(pairing) => hoped_for(session.band, session.plan, pairing)
     :known => @had
   }
 
   live note = match @role {
-    :planned(lesson) if lesson.is_place() => "sectional ✕"
-    :planned(lesson) => "from {name_of(session.band, lesson.teacher)} ✕"
+    :planned(pairing) if pairing.is_place() => "sectional ✕"
+    :planned(pairing) => "from {name_of(session.band, pairing.teacher)} ✕"
     :offered(_) => words.change(@had, @hoped, is_brief: true)
     :known if @pupils > 0 and musician == :drillmaster =>
       "{@pupils} of {seats(session.band, musician)} places"
@@ -111,8 +111,8 @@ view Cell(musician: Musician, phrase: Phrase) {
 
   fn press() {
     match @role {
-      :planned(lesson) => session.cancel_lesson(lesson.pupil)
-      :offered(lesson) => picking.accept(lesson)
+      :planned(pairing) => session.cancel_pairing(pairing.pupil)
+      :offered(pairing) => picking.accept(pairing)
       :known => picking.pick(Pick { teacher: musician, phrase })
     }
   }

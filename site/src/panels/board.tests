@@ -2,7 +2,7 @@ import test_tabs { css, role }
 import ../helpers { SilentSpeaker, beads, cash, heard, lessons, open_game, places, prompt }
 import ../rules/game { Game }
 import ../rules/loans { Loan }
-import ../rules/plan { Lesson }
+import ../rules/plan { Pairing }
 import ../rules/seasons { after_evenings, eighth_evening }
 import ../sound/speaker { Speaker }
 
@@ -32,7 +32,7 @@ test "a planned lesson outlasts a reload, and a press on it cancels it" {
 test "a teacher with two seats stays picked for a second pupil, and the board warns of her mistake" {
   // Asha has had the intro from the arranger, and misheard its fourth beat.
   var game = Game(2)
-  game.add_lesson(Lesson { teacher: :arranger, pupil: 1, phrase: :intro })
+  game.add_pairing(Pairing { teacher: :arranger, pupil: 1, phrase: :intro })
   game.hold_evening()
   tab = open_game(game)
   expect beads(tab, "Asha, intro") == (7, 1)
@@ -167,11 +167,11 @@ test "after the twelfth evening, a press that plays nothing says why" {
 fn patchy_band(evenings: Int) -> Game {
   var game = Game(6)
   for lesson in [
-    Lesson { teacher: :arranger, pupil: 5, phrase: :intro },
-    Lesson { teacher: :arranger, pupil: 0, phrase: :verse },
+    Pairing { teacher: :arranger, pupil: 5, phrase: :intro },
+    Pairing { teacher: :arranger, pupil: 0, phrase: :verse },
   ] {
     game.lend(Loan { owner: 3, borrower: 5 })
-    game.add_lesson(lesson)
+    game.add_pairing(lesson)
     game.hold_evening()
   }
 

@@ -4,7 +4,7 @@ import icons { Icon }
 import ../playback
 import ../rules/evening { Evening, mended_by }
 import ../rules/gigs { evenings_in_season }
-import ../rules/plan { Lesson }
+import ../rules/plan { Pairing }
 import ../rules/programme
 import ../session
 import ../words { dollars }
@@ -46,7 +46,7 @@ pub view Diary() {
 
 view Report(evening: Evening) {
   live recording = programme.whole_evening(evening, session.tune)
-  live lessons = evening.plan.lessons.filter(lesson => not lesson.is_place())
+  live lessons = evening.plan.lessons()
 
   <header>
     <h3>"How evening {evening.number + 1} went"</h3>
@@ -70,7 +70,7 @@ view Report(evening: Evening) {
   </ul>
 }
 
-view Outcome(evening: Evening, lesson: Lesson) {
+view Outcome(evening: Evening, lesson: Pairing) {
   <li>
     <p>{words.outcome(evening, lesson)}</p>
     <button

@@ -1,7 +1,7 @@
 import test_tabs { css, open_tab }
 import ../helpers { SilentSpeaker, cash, open_game, prompt }
 import ../rules/game { Game }
-import ../rules/plan { Lesson }
+import ../rules/plan { Pairing }
 import ../rules/seasons { after_evenings }
 import ../sound/speaker { Speaker }
 
@@ -12,7 +12,7 @@ fn with_recruit() -> Game {
   var game = Game(1)
   game.make_deal(:recruit(copy game.hopefuls[0]))
   game.swap_pans(1, 6)
-  game.add_lesson(Lesson { teacher: :arranger, pupil: 6, phrase: :intro })
+  game.add_pairing(Pairing { teacher: :arranger, pupil: 6, phrase: :intro })
   game.hold_evening()
   game
 }

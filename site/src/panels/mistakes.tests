@@ -1,7 +1,7 @@
 import test_tabs { css, role, wait }
 import ../helpers { SilentSpeaker, heard, lend, listen, names_in, open_game, tab_for }
 import ../rules/band { Band }
-import ../rules/plan { Lesson }
+import ../rules/plan { Pairing }
 import ../rules/seasons { after_evenings, eighth_evening }
 import ../sound/speaker { Speaker }
 
@@ -9,7 +9,7 @@ with test_tabs, Speaker = SilentSpeaker {}
 
 test "a mistake is traced to whoever began it, even after they've mended their own" {
   var game = after_evenings(6, 1)
-  game.add_lesson(Lesson { teacher: :player(0), pupil: 1, phrase: :intro })
+  game.add_pairing(Pairing { teacher: :player(0), pupil: 1, phrase: :intro })
   game.hold_evening()
   tab = open_game(game)
   tab.click(role(:tab, "Mistakes 1"))

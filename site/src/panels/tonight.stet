@@ -6,7 +6,7 @@ import ../rules/advice { Obstacle, sectional_obstacle }
 import ../rules/evening { hoped_for, mended_by, slip_percent }
 import ../rules/game { Game }
 import ../rules/gigs { Gig, evenings_in_season }
-import ../rules/plan { Lesson, name_of }
+import ../rules/plan { Pairing, name_of }
 import ../rules/programme { whole_evening }
 import ../session
 import ../words { dollars }
@@ -45,8 +45,8 @@ fn set_aside_notice(game: Game) -> Text? {
 pub view Tonight() {
   // Why the last press on "Suggest a sectional" planned nothing. It's shown only while it's so.
   var last_obstacle: Obstacle? = none
-  live is_unplanned = session.plan.lessons.is_empty() and not session.game.is_gig_booked()
-  live lessons = session.plan.lessons.filter(lesson => not lesson.is_place())
+  live is_unplanned = session.plan.pairings.is_empty() and not session.game.is_gig_booked()
+  live lessons = session.plan.lessons()
   live empty_handed = session.band.ids().filter(id => not session.band.has_pan(id))
 
   fn suggest_sectional() {
@@ -127,7 +127,7 @@ view GigOffer(gig: Gig) {
   </label>
 }
 
-view PlannedLesson(lesson: Lesson) {
+view PlannedLesson(lesson: Pairing) {
   live pupil = session.band.players[lesson.pupil]
   live hoped = hoped_for(session.band, session.plan, lesson)
   live had = @pupil.memory(lesson.phrase)
@@ -147,14 +147,14 @@ view PlannedLesson(lesson: Lesson) {
     <button
       class="icon ghost small"
       aria-label="Cancel {@pupil.name()}'s lesson"
-      on.click={session.cancel_lesson(lesson.pupil)}
+      on.click={session.cancel_pairing(lesson.pupil)}
     >
       <Icon name={icons.x}/>
     </button>
   </li>
 }
 
-view PlannedPlace(place: Lesson) {
+view PlannedPlace(place: Pairing) {
   live name = session.band.name(place.pupil)
   live mended = mended_by(session.band, place)
 
@@ -170,7 +170,7 @@ view PlannedPlace(place: Lesson) {
     <button
       class="icon ghost small"
       aria-label="Cancel {@name}'s place"
-      on.click={session.cancel_lesson(place.pupil)}
+      on.click={session.cancel_pairing(place.pupil)}
     >
       <Icon name={icons.x}/>
     </button>

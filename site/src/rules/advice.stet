@@ -4,7 +4,7 @@ import ./band { Band }
 import ./evening { at_best, hoped_for, mended_by }
 import ./game { Game }
 import ./mistakes { mistakes_in }
-import ./plan { Lesson, place, place_price, places_in_sectional, seats }
+import ./plan { Pairing, place, place_price, places_in_sectional, seats }
 import ./playing { Musician, musicians }
 import ./tune { Phrase }
 
@@ -16,40 +16,40 @@ const known_penalty = 1
 const unshared_penalty = 2
 
 // This teacher's lesson in each of these phrases, for each player.
-fn lessons_from(band: Band, teacher: Musician, phrases: [Phrase]) -> List<Lesson> {
+fn lessons_from(band: Band, teacher: Musician, phrases: [Phrase]) -> List<Pairing> {
   claim every lesson in result { lesson.teacher == teacher and phrases.has(lesson.phrase) }
   claim every phrase in phrases {
-    every pupil in 0..band.players.size { result.has(Lesson { teacher, pupil, phrase }) }
+    every pupil in 0..band.players.size { result.has(Pairing { teacher, pupil, phrase }) }
   }
 
-  phrases.flat_map(phrase => band.ids().map(pupil => Lesson { teacher, pupil, phrase }))
+  phrases.flat_map(phrase => band.ids().map(pupil => Pairing { teacher, pupil, phrase }))
 }
 
 // Every lesson that could be added to tonight's plan.
-pub fn open_lessons(game: Game, phrases: [Phrase]) -> List<Lesson> {
-  claim every lesson in result {
-    not lesson.is_place() and phrases.has(lesson.phrase) and game.plan.allows(game.band, lesson)
+pub fn open_lessons(game: Game, phrases: [Phrase]) -> List<Pairing> {
+  claim every pairing in result {
+    not pairing.is_place() and phrases.has(pairing.phrase) and game.plan.allows(game.band, pairing)
   }
 
-  claim every lesson: Lesson {
-    if not lesson.is_place()
-        and phrases.has(lesson.phrase)
-        and game.plan.allows(game.band, lesson) {
-      result.has(lesson)
+  claim every pairing: Pairing {
+    if not pairing.is_place()
+        and phrases.has(pairing.phrase)
+        and game.plan.allows(game.band, pairing) {
+      result.has(pairing)
     }
   }
 
   lessons = musicians(game.band).flat_map(teacher => lessons_from(game.band, teacher, phrases))
-  prove every lesson: Lesson {
-    if not lesson.is_place() and game.plan.allows(game.band, lesson) {
-      musicians(game.band).has(lesson.teacher) and game.band.has_player(lesson.pupil)
+  prove every pairing: Pairing {
+    if not pairing.is_place() and game.plan.allows(game.band, pairing) {
+      musicians(game.band).has(pairing.teacher) and game.band.has_player(pairing.pupil)
     }
   }
 
-  prove every lesson: Lesson {
-    if musicians(game.band).has(lesson.teacher)
-        and lessons_from(game.band, lesson.teacher, phrases).has(lesson) {
-      lessons.has(lesson)
+  prove every pairing: Pairing {
+    if musicians(game.band).has(pairing.teacher)
+        and lessons_from(game.band, pairing.teacher, phrases).has(pairing) {
+      lessons.has(pairing)
     }
   }
 
@@ -74,12 +74,12 @@ fn unshared(band: Band, id: Int) -> Int {
 
 // Whether this lesson stays private however the rest of the plan is filled in. One that's private
 // so far may not, and would lose beats to a second pupil.
-fn is_surely_private(band: Band, lesson: Lesson) -> Bool { seats(band, lesson.teacher) == 1 }
+fn is_surely_private(band: Band, lesson: Pairing) -> Bool { seats(band, lesson.teacher) == 1 }
 
 // Beats that nobody in the yard has yet count most, and should go to someone who can pass them on
 // to many. Otherwise whoever knows least comes first, which leaves the others free to teach. It
 // counts only the beats that are sure, and is 0 just when there are none.
-pub fn worth(band: Band, lesson: Lesson) -> Int {
+pub fn worth(band: Band, lesson: Pairing) -> Int {
   pupil = band.players[lesson.pupil]
   reached = at_best(band, lesson, is_surely_private(band, lesson)).beats.size
   gained = reached - pupil.memory(lesson.phrase).beats.size
@@ -96,24 +96,24 @@ pub fn worth(band: Band, lesson: Lesson) -> Int {
 }
 
 // How many new beats this lesson would be listed with, if it were added to tonight's plan.
-fn new_beats(game: Game, lesson: Lesson) -> Int {
+fn new_beats(game: Game, lesson: Pairing) -> Int {
   hoped_for(game.band, game.plan, lesson).beats.size
     - game.band.players[lesson.pupil].memory(lesson.phrase).beats.size
 }
 
-// Whether a person could add this lesson by hand, and would see it listed with a new beat.
-spec fn is_left_to_teach(lesson: Lesson, game: Game, phrases: [Phrase]) -> Bool {
+// Whether a person could add this by hand, and would see it listed with a new beat.
+spec fn is_left_to_teach(pairing: Pairing, game: Game, phrases: [Phrase]) -> Bool {
   game.has_evenings_left()
-    and phrases.has(lesson.phrase)
-    and game.allows(lesson)
-    and new_beats(game, lesson) > 0
+    and phrases.has(pairing.phrase)
+    and game.allows(pairing)
+    and new_beats(game, pairing) > 0
 }
 
-pub fn next_lesson(game: Game, phrases: [Phrase]) -> Lesson? {
+pub fn next_lesson(game: Game, phrases: [Phrase]) -> Pairing? {
   claim if result is some(lesson) {
     not lesson.is_place() and is_left_to_teach(lesson, game, phrases)
   } else {
-    every lesson: Lesson { not is_left_to_teach(lesson, game, phrases) }
+    every pairing: Pairing { not is_left_to_teach(pairing, game, phrases) }
   }
 
   if not game.has_evenings_left() { return none }
@@ -128,17 +128,17 @@ pub fn next_lesson(game: Game, phrases: [Phrase]) -> Lesson? {
 
 pub fn fill_plan(edit game: Game) {
   claim game.cash == old game.cash and game.plan.places() == old game.plan.places()
-  claim every lesson: Lesson { not is_left_to_teach(lesson, game, game.tune().phrases) }
+  claim every pairing: Pairing { not is_left_to_teach(pairing, game, game.tune().phrases) }
 
   phrases = game.tune().phrases
-  while next_lesson(game, phrases) is some(lesson) { game.add_lesson(lesson) }
+  while next_lesson(game, phrases) is some(lesson) { game.add_pairing(lesson) }
 }
 
 // Why no sectional can be suggested.
 pub type Obstacle = already_planned | nothing_to_mend | nobody_free | too_dear
 
 // The places that are open on this phrase, money aside, with those that mend most first.
-fn open_places(game: Game, phrase: Phrase) -> List<Lesson> {
+fn open_places(game: Game, phrase: Phrase) -> List<Pairing> {
   game.band.ids()
     .map(id => place(id, phrase))
     .filter(wanted => game.plan.allows(game.band, wanted))
@@ -163,5 +163,5 @@ pub fn plan_sectional(edit game: Game) {
 
   best =
     sectionals.max_by(places => places.sum(wanted => mended_by(game.band, wanted).size)) else return
-  for wanted in best { game.add_lesson(wanted) }
+  for wanted in best { game.add_pairing(wanted) }
 }

@@ -32,7 +32,7 @@ fn tune_pans(edit game: Game, worse_than: Int) {
   }
 }
 
-fn careful_worth(band: Band, lesson: Lesson) -> Int {
+fn careful_worth(band: Band, lesson: Pairing) -> Int {
   had = band.players[lesson.pupil].memory(lesson.phrase)
   worth(band, lesson) + 10 * (had.wrong_count() - at_best(band, lesson, false).wrong_count())
 }
@@ -43,7 +43,7 @@ fn plan_carefully(edit game: Game) {
         .max_by(lesson => careful_worth(game.band, lesson))
       else return
     if careful_worth(game.band, best) <= 0 { return }
-    game.add_lesson(best)
+    game.add_pairing(best)
   }
 }
 
@@ -77,7 +77,7 @@ fn first_score(seed: u32, style: Style) -> Int {
 test "the first suggestion gives the intro to whoever can pass it on to most" {
   var game = Game(1)
   fill_plan(edit game)
-  expect game.plan.lessons == [Lesson { teacher: :arranger, pupil: 0, phrase: :intro }]
+  expect game.plan.pairings == [Pairing { teacher: :arranger, pupil: 0, phrase: :intro }]
 }
 
 test "whoever alone knows a phrase is left free to teach it" {
@@ -85,21 +85,22 @@ test "whoever alone knows a phrase is left free to teach it" {
   fill_plan(edit game)
   game.hold_evening()
   fill_plan(edit game)
-  expect game.plan.lessons_by(:player(0)).size == 2 and game.plan.lessons_by(:arranger).size == 1
+  expect game.plan.pairings_with(:player(0)).size == 2
+    and game.plan.pairings_with(:arranger).size == 1
 }
 
 test "suggestions keep the lessons that are already planned" {
   var game = Game(1)
   fill_plan(edit game)
   game.hold_evening()
-  chosen = Lesson { teacher: :player(0), pupil: 2, phrase: :intro }
-  game.add_lesson(chosen)
+  chosen = Pairing { teacher: :player(0), pupil: 2, phrase: :intro }
+  game.add_pairing(chosen)
   fill_plan(edit game)
-  expect game.plan.lessons[0] == chosen and game.plan.lessons.size == 3
+  expect game.plan.pairings[0] == chosen and game.plan.pairings.size == 3
 }
 
 // How many beats this lesson's pupil gains when the evening is really held.
-fn beats_gained(game: Game, lesson: Lesson) -> Int {
+fn beats_gained(game: Game, lesson: Pairing) -> Int {
   var held = copy game
   held.hold_evening()
   held.band.players[lesson.pupil].memory(lesson.phrase).beats.size
@@ -113,10 +114,10 @@ test "each suggested lesson gives a new beat, and none that could be added to th
     if takes_gigs { grow(edit game) }
     game.set_gig_booked(takes_gigs)
     fill_plan(edit game)
-    expect game.plan.lessons.filter(lesson => beats_gained(game, lesson) == 0) == []
+    expect game.plan.pairings.filter(lesson => beats_gained(game, lesson) == 0) == []
     for lesson in open_lessons(game, game.tune().phrases) {
       var by_hand = copy game
-      by_hand.add_lesson(lesson)
+      by_hand.add_pairing(lesson)
       expect (lesson, beats_gained(by_hand, lesson)) == (lesson, 0)
     }
 
@@ -140,20 +141,20 @@ test "a careful captain can fill the yard and win within four years" {
 }
 
 // Tries every phrase, and adds one player at a time, working from the beats themselves.
-fn plainly_best_sectional(game: Game) -> List<Lesson> {
-  var best = List<Lesson>(), most_mended = 0
+fn plainly_best_sectional(game: Game) -> List<Pairing> {
+  var best = List<Pairing>(), most_mended = 0
   for phrase in game.tune().phrases {
-    var places = List<Lesson>(), mended = 0
+    var places = List<Pairing>(), mended = 0
     for beats in [3, 2, 1] {
       for id, player in game.band.players {
         pan = player.pan else continue
-        is_busy = game.plan.crew.has(id) or game.plan.lessons.any(lesson => lesson.involves(id))
+        is_busy = game.plan.crew.has(id) or game.plan.pairings.any(pairing => pairing.involves(id))
         mends = min(player.memory(phrase).wrong_count(), if pan.drift > 30 { 1 } else { 3 })
         if mends == beats
             and not is_busy
             and places.size < 6
             and 100 * (places.size + 1) <= game.cash {
-          places.push(Lesson { teacher: :drillmaster, pupil: id, phrase })
+          places.push(Pairing { teacher: :drillmaster, pupil: id, phrase })
           mended += mends
         }
       }
@@ -172,7 +173,7 @@ test "the suggested sectional mends the most that the tin can pay for, and lesso
     grow(edit game)
     game.set_gig_booked(game.diary.size % 3 != 0)
     if game.diary.size % 2 == 0 and next_lesson(game, game.tune().phrases) is some(lesson) {
-      game.add_lesson(lesson)
+      game.add_pairing(lesson)
     }
 
     if game.diary.size > 4 {

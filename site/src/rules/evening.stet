@@ -3,7 +3,7 @@ import json { Json }
 import random
 import ./band { Band, Drift, Player }
 import ./memory { Beat, Memory, Slip, flawless }
-import ./plan { Lesson, Plan }
+import ./plan { Pairing, Plan }
 import ./playing { Musician }
 import ./tune { Phrase, beats_in_phrase }
 
@@ -35,8 +35,8 @@ pub fn Evening.new(seed: Int, number: Int, band: Band, plan: Plan) -> Evening {
 
 // A place in the sectional doesn't count, since nothing is learned or misheard there.
 pub fn Evening.teaches(self, pupil: Int, phrase: Phrase) -> Bool {
-  @plan.lessons.any(
-    lesson => lesson.pupil == pupil and lesson.phrase == phrase and not lesson.is_place()
+  @plan.pairings.any(
+    pairing => pairing.pupil == pupil and pairing.phrase == phrase and not pairing.is_place()
   )
 }
 
@@ -56,9 +56,9 @@ fn drift_of(band: Band, musician: Musician) -> Int {
 }
 
 // A note is harder to catch when either pan is out of tune.
-pub fn slip_percent(band: Band, lesson: Lesson) -> Int {
-  drift = drift_of(band, lesson.teacher) + drift_of(band, :player(lesson.pupil))
-  band.players[lesson.pupil].person.ear.slip_percent + drift / drift_for_each_percent
+pub fn slip_percent(band: Band, pairing: Pairing) -> Int {
+  drift = drift_of(band, pairing.teacher) + drift_of(band, :player(pairing.pupil))
+  band.players[pairing.pupil].person.ear.slip_percent + drift / drift_for_each_percent
 }
 
 // Whether this player's first three wrong beats have been put right, or just the first if their pan
@@ -81,52 +81,52 @@ fn after_sectional(player: Player, phrase: Phrase) -> Memory {
 }
 
 // The beats that a place would put right, counting from 0.
-pub fn mended_by(band: Band, place: Lesson) -> List<Int> {
+pub fn mended_by(band: Band, place: Pairing) -> List<Int> {
   player = band.players[place.pupil]
   (had, has) = (player.memory(place.phrase).beats, after_sectional(player, place.phrase).beats)
   List.filled_by(had.size, at => at).filter(at => had[at] != has[at])
 }
 
 // What a pupil knows afterward. `as_heard` is how each beat reaches them if it's played right.
-fn learned(band: Band, lesson: Lesson, is_private: Bool, as_heard: [Beat]) -> Memory {
-  pupil = band.players[lesson.pupil]
-  if lesson.is_place() { return after_sectional(pupil, lesson.phrase) }
+fn learned(band: Band, pairing: Pairing, is_private: Bool, as_heard: [Beat]) -> Memory {
+  pupil = band.players[pairing.pupil]
+  if pairing.is_place() { return after_sectional(pupil, pairing.phrase) }
   attention = pupil.attention() + if is_private { private_lesson_bonus } else { 0 }
-  pupil.memory(lesson.phrase)
-    .taught(shown_by(band, lesson.teacher, lesson.phrase), attention, as_heard)
+  pupil.memory(pairing.phrase)
+    .taught(shown_by(band, pairing.teacher, pairing.phrase), attention, as_heard)
 }
 
-// What a pupil would know after this lesson if they misheard nothing.
-pub fn at_best(band: Band, lesson: Lesson, is_private: Bool) -> Memory {
-  learned(band, lesson, is_private, flawless.beats)
+// What a pupil would know after this pairing if they misheard nothing.
+pub fn at_best(band: Band, pairing: Pairing, is_private: Bool) -> Memory {
+  learned(band, pairing, is_private, flawless.beats)
 }
 
-// What a lesson is listed with, whether it's in this plan already or could be added to it.
-pub fn hoped_for(band: Band, plan: Plan, lesson: Lesson) -> Memory {
-  at_best(band, lesson, plan.is_private(lesson))
+// What a pairing is listed with, whether it's in this plan already or could be added to it.
+pub fn hoped_for(band: Band, plan: Plan, pairing: Pairing) -> Memory {
+  at_best(band, pairing, plan.is_private(pairing))
 }
 
-fn Evening.as_heard(self, lesson: Lesson) -> List<Beat> {
+fn Evening.as_heard(self, pairing: Pairing) -> List<Beat> {
   claim every beat in result {
-    if beat is :wrong(slip) { slip.by == lesson.pupil and slip.evening == @number }
+    if beat is :wrong(slip) { slip.by == pairing.pupil and slip.evening == @number }
   }
 
   // Nobody mishears the drillmaster.
-  if lesson.is_place() { return flawless.beats }
-  var rng = random.stream(@seed, @number * 100 + lesson.pupil)
+  if pairing.is_place() { return flawless.beats }
+  var rng = random.stream(@seed, @number * 100 + pairing.pupil)
   var beats = List<Beat>()
   for _ in 0..beats_in_phrase {
-    slip = Slip { shift: [-2, -1, 1, 2][rng.below(4)], by: lesson.pupil, evening: @number }
-    beats.push(if rng.below(100) < slip_percent(@band, lesson) { :wrong(slip) } else { :right })
+    slip = Slip { shift: [-2, -1, 1, 2][rng.below(4)], by: pairing.pupil, evening: @number }
+    beats.push(if rng.below(100) < slip_percent(@band, pairing) { :wrong(slip) } else { :right })
   }
 
   beats
 }
 
-// What the pupil of one of this evening's lessons knows afterward.
-pub fn Evening.outcome(self, lesson: Lesson) -> Memory {
-  spec known = @band.players[lesson.pupil].memory(lesson.phrase).beats
-  spec teachers = shown_by(@band, lesson.teacher, lesson.phrase).beats
+// What the pupil of one of this evening's pairings knows afterward.
+pub fn Evening.outcome(self, pairing: Pairing) -> Memory {
+  spec known = @band.players[pairing.pupil].memory(pairing.phrase).beats
+  spec teachers = shown_by(@band, pairing.teacher, pairing.phrase).beats
 
   // A new beat is one that the teacher knows, and if they have it wrong then so does the pupil.
   claim every at in known.size..result.beats.size {
@@ -143,41 +143,44 @@ pub fn Evening.outcome(self, lesson: Lesson) -> Memory {
     if beat is :wrong(slip) {
       known.get(at) == beat
         or teachers.get(at) == beat
-        or (slip.by == lesson.pupil and slip.evening == @number)
+        or (slip.by == pairing.pupil and slip.evening == @number)
     }
   }
 
   // A first lesson always teaches something, if the teacher has anything to show.
-  claim if not lesson.is_place() and known.is_empty() and not teachers.is_empty() {
+  claim if not pairing.is_place() and known.is_empty() and not teachers.is_empty() {
     not result.beats.is_empty()
   }
 
-  claim if lesson.is_place() {
-    is_mended(@band.players[lesson.pupil], lesson.phrase, result)
+  claim if pairing.is_place() {
+    is_mended(@band.players[pairing.pupil], pairing.phrase, result)
   }
 
-  learned(@band, lesson, @plan.is_private(lesson), @as_heard(lesson))
+  learned(@band, pairing, @plan.is_private(pairing), @as_heard(pairing))
 }
 
 pub fn Evening.in_yard(self) -> List<Int> { @plan.in_yard(@band) }
 
 // Everyone in the yard drills their shakiest phrase, besides any that they teach or learn. Someone
-// who's in no lesson has time for more.
+// who's in no pairing has time for more.
 fn Evening.drills(self, id: Int) -> List<Phrase> {
   player = @band.players[id]
-  in_lesson = @plan.lessons.first_where(lesson => lesson.involves(id))?.phrase
+  paired_on = @plan.pairings.first_where(pairing => pairing.involves(id))?.phrase
   var shakiest =
-    Phrase.all.filter(phrase => player.memory(phrase).is_started() and in_lesson != phrase)
+    Phrase.all.filter(phrase => player.memory(phrase).is_started() and paired_on != phrase)
   shakiest.sort_by(phrase => Int(player.memory(phrase).grip))
-  shakiest.truncate(if in_lesson is none { phrases_drilled_alone } else { 1 })
-  if in_lesson is some(phrase) { shakiest.push(phrase) }
+  shakiest.truncate(if paired_on is none { phrases_drilled_alone } else { 1 })
+  if paired_on is some(phrase) { shakiest.push(phrase) }
   shakiest
 }
 
 fn Evening.memory_after(self, id: Int, phrase: Phrase) -> Memory {
   had = @band.players[id].memory(phrase)
   if not @band.has_pan(id) or @plan.crew.has(id) { return had }
-  if @plan.lesson_for(id) is some(lesson) and lesson.phrase == phrase { return @outcome(lesson) }
+  if @plan.pairing_for(id) is some(pairing) and pairing.phrase == phrase {
+    return @outcome(pairing)
+  }
+
   if @drills(id).has(phrase) { had.drilled() } else { had }
 }
 
@@ -208,20 +211,20 @@ pub fn Evening.band_after(self) -> Band {
   claim every id, player in @band.players {
     every phrase: Phrase {
       result.players[id].memory(phrase).beats == player.memory(phrase).beats
-        or any lesson in @plan.lessons { lesson.pupil == id and lesson.phrase == phrase }
+        or any pairing in @plan.pairings { pairing.pupil == id and pairing.phrase == phrase }
     }
   }
 
-  claim every lesson in @plan.lessons {
-    result.players[lesson.pupil].memory(lesson.phrase) == @outcome(lesson)
+  claim every pairing in @plan.pairings {
+    result.players[pairing.pupil].memory(pairing.phrase) == @outcome(pairing)
   }
 
-  claim every lesson in @plan.lessons {
-    if lesson.teacher == :drillmaster {
+  claim every pairing in @plan.pairings {
+    if pairing.teacher == :drillmaster {
       is_mended(
-        @band.players[lesson.pupil],
-        lesson.phrase,
-        result.players[lesson.pupil].memory(lesson.phrase),
+        @band.players[pairing.pupil],
+        pairing.phrase,
+        result.players[pairing.pupil].memory(pairing.phrase),
       )
     }
   }
@@ -246,10 +249,10 @@ pub fn Evening.band_after(self) -> Band {
   }
 
   // A teacher ends the evening with the very beats that they showed.
-  claim every lesson in @plan.lessons {
-    if lesson.teacher is :player(id) {
-      result.players[id].memory(lesson.phrase).beats
-        == @band.players[id].memory(lesson.phrase).beats
+  claim every pairing in @plan.pairings {
+    if pairing.teacher is :player(id) {
+      result.players[id].memory(pairing.phrase).beats
+        == @band.players[id].memory(pairing.phrase).beats
     }
   }
 

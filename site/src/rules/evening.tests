@@ -1,8 +1,8 @@
 import ./examples { band_knowing, from_player, knowing, remember }
 import ./plan { place, rebuilt }
 
-fn evening(band: Band, crew: [Int], lessons: [Lesson], seed: Int = 1) -> Evening {
-  Evening { seed, number: 3, band, plan: rebuilt(band, crew, lessons, budget: 600) }
+fn evening(band: Band, crew: [Int], pairings: [Pairing], seed: Int = 1) -> Evening {
+  Evening { seed, number: 3, band, plan: rebuilt(band, crew, pairings, budget: 600) }
 }
 
 fn intro_sizes(band: Band) -> List<Int> {

@@ -1,7 +1,7 @@
 // Small tunes, bands and lessons whose results can be worked out by hand.
 import ./band { Band }
 import ./memory { Beat, Memory, Slip }
-import ./plan { Lesson }
+import ./plan { Pairing }
 import ./tune { Note, Phrase, Tune, Voice, phrase_count }
 
 // One phrase, in which each of the four pans has one note on each of the eight beats.
@@ -42,10 +42,10 @@ pub fn remember(edit band: Band, id: Int, phrase: Phrase, take memory: Memory) {
 }
 
 // One player teaches another the intro.
-pub fn from_player(teacher: Int, pupil: Int) -> Lesson {
-  Lesson { teacher: :player(teacher), pupil, phrase: :intro }
+pub fn from_player(teacher: Int, pupil: Int) -> Pairing {
+  Pairing { teacher: :player(teacher), pupil, phrase: :intro }
 }
 
-pub fn from_arranger(pupil: Int, phrase: Phrase = :intro) -> Lesson {
-  Lesson { teacher: :arranger, pupil, phrase }
+pub fn from_arranger(pupil: Int, phrase: Phrase = :intro) -> Pairing {
+  Pairing { teacher: :arranger, pupil, phrase }
 }

@@ -9,7 +9,7 @@ import ./loans { Loan, are_apart, exchanged, share_nobody }
 import ./memory { Memory }
 import ./panorama { Entry, Verdict }
 import ./people { Person }
-import ./plan { Lesson, Plan, costs_no_more, leaves_room, rebuilt }
+import ./plan { Pairing, Plan, costs_no_more, leaves_room, rebuilt }
 import ./playing { Pass, is_played_together, performance }
 import ./shop { Deal }
 import ./tune { Phrase, Tune }
@@ -32,8 +32,8 @@ fn is_traceable(memory: Memory, id: Int, phrase: Phrase, diary: [Evening], playe
 fn season_seed(seed: u32, year: Int) -> Int { (Int(seed) * 1000) +% year }
 
 // `plan` is for the coming evening, `diary` has this season's evenings so far, and `verdicts` has
-// one for each Panorama that's been played. `set_aside` has the lessons that tonight's gig has
-// canceled, places and all, earliest first. `dropped` has the pupils of any lessons that can't come
+// one for each Panorama that's been played. `set_aside` has the pairings that tonight's gig has
+// canceled, earliest first. `dropped` has the pupils of any lessons that can't come
 // back, and `dropped_places` those of any places. The plan has been paid for out of `cash`.
 // `band` has each pan with whoever plays it tonight, and `loans` says which of those are borrowed.
 pub type Game {
@@ -45,7 +45,7 @@ pub type Game {
   pub readonly plan: Plan,
   pub readonly diary: List<Evening> = [],
   pub readonly verdicts: List<Verdict> = [],
-  pub readonly set_aside: List<Lesson> = [],
+  pub readonly set_aside: List<Pairing> = [],
   pub readonly dropped: List<Int> = [],
   pub readonly dropped_places: List<Int> = [],
   pub readonly loans: List<Loan> = [],
@@ -53,23 +53,23 @@ pub type Game {
   claim @cash >= 0
   claim @year >= 1
   claim @plan.fits(@band) and @plan.has_seats_for_all(@band)
-  claim every lesson in @plan.lessons {
-    @diary.size < evenings_in_season and phrases_for(@year).has(lesson.phrase)
+  claim every pairing in @plan.pairings {
+    @diary.size < evenings_in_season and phrases_for(@year).has(pairing.phrase)
   }
   // Players go only to a gig that's on tonight, and are the crew that it asks for.
   // allow(slow-guard): a season has six gigs, and a band twelve players at most.
   claim @plan.crew.is_empty()
     or (gig_on(season_seed(@seed, @year), @diary.size) is some(gig)
       and @plan.crew == gig.crew(@band))
-  // A lesson waits only while the gig is booked and its players keep their pans. It's never in the
+  // A pairing waits only while the gig is booked and its players keep their pans. It's never in the
   // plan as well, or it could come back after being canceled there.
-  // allow(slow-guard): few lessons are ever planned or set aside.
-  claim every lesson in @set_aside {
+  // allow(slow-guard): few pairings are ever planned or set aside.
+  claim every pairing in @set_aside {
     not @plan.crew.is_empty()
       and @diary.size < evenings_in_season
-      and phrases_for(@year).has(lesson.phrase)
-      and lesson.fits(@band)
-      and not @plan.lessons.has(lesson)
+      and phrases_for(@year).has(pairing.phrase)
+      and pairing.fits(@band)
+      and not @plan.pairings.has(pairing)
   }
   // A pan is lent only for a coming evening, and its owner's hands are free to take it back.
   claim every loan in @loans {
@@ -148,17 +148,17 @@ pub fn Game.owners(self) -> Band {
 
 pub fn Game.is_lending(self, id: Int) -> Bool { @loans.any(loan => loan.owner == id) }
 
-pub fn Game.can_pay_for(self, lesson: Lesson) -> Bool { lesson.price() <= @cash }
+pub fn Game.can_pay_for(self, pairing: Pairing) -> Bool { pairing.price() <= @cash }
 
-// Whether tonight's plan has room for this lesson, and the tin has its price.
-pub fn Game.allows(self, lesson: Lesson) -> Bool {
-  @plan.allows(@band, lesson) and @can_pay_for(lesson)
+// Whether tonight's plan has room for this pairing, and the tin has its price.
+pub fn Game.allows(self, pairing: Pairing) -> Bool {
+  @plan.allows(@band, pairing) and @can_pay_for(pairing)
 }
 
 // What the tin would have if no place were planned. So while this stays the same, each place that's
 // planned has taken $100 from the tin, and no other has taken anything.
 spec fn funds(game: Game) -> Int {
-  game.cash + 100 * game.plan.lessons.count(lesson => lesson.teacher == :drillmaster)
+  game.cash + 100 * game.plan.pairings.count(pairing => pairing.teacher == :drillmaster)
 }
 
 spec fn changes_only_the_plan(before: Game, after: Game) -> Bool {
@@ -172,34 +172,34 @@ spec fn changes_only_the_plan(before: Game, after: Game) -> Bool {
   })
 }
 
-// Whether this lesson is planned or set aside.
-spec fn is_kept(lesson: Lesson, game: Game) -> Bool {
-  game.plan.lessons.has(lesson) or game.set_aside.has(lesson)
+// Whether this pairing is planned or set aside.
+spec fn is_kept(pairing: Pairing, game: Game) -> Bool {
+  game.plan.pairings.has(pairing) or game.set_aside.has(pairing)
 }
 
-spec fn is_named_as_dropped(lesson: Lesson, game: Game) -> Bool {
-  if lesson.is_place() {
-    game.dropped_places.has(lesson.pupil)
+spec fn is_named_as_dropped(pairing: Pairing, game: Game) -> Bool {
+  if pairing.is_place() {
+    game.dropped_places.has(pairing.pupil)
   } else {
-    game.dropped.has(lesson.pupil)
+    game.dropped.has(pairing.pupil)
   }
 }
 
-// No lesson appears from nowhere. One is lost only with a pan, or if the gig is off and it couldn't
-// be added by hand, and then its pupil is named if it had been set aside.
-spec fn keeps_the_lessons(before: Game, after: Game) -> Bool {
-  every lesson: Lesson {
-    if is_kept(lesson, after) {
-      is_kept(lesson, before)
-    } else if is_kept(lesson, before) {
-      (not lesson.fits(after.band) or (not after.is_gig_booked() and not after.allows(lesson)))
-        and (not before.set_aside.has(lesson) or is_named_as_dropped(lesson, after))
+// No pairing appears from nowhere. One is lost only with a pan, or if the gig is off and it
+// couldn't be added by hand, and then its pupil is named if it had been set aside.
+spec fn keeps_the_pairings(before: Game, after: Game) -> Bool {
+  every pairing: Pairing {
+    if is_kept(pairing, after) {
+      is_kept(pairing, before)
+    } else if is_kept(pairing, before) {
+      (not pairing.fits(after.band) or (not after.is_gig_booked() and not after.allows(pairing)))
+        and (not before.set_aside.has(pairing) or is_named_as_dropped(pairing, after))
     }
   }
 }
 
 pub fn Game.set_gig_booked(edit self, is_booked: Bool) {
-  claim changes_only_the_plan(old self, self) and keeps_the_lessons(old self, self)
+  claim changes_only_the_plan(old self, self) and keeps_the_pairings(old self, self)
   claim @plan.crew == if is_booked and @tonights_gig() is some(gig) { gig.crew(@band) } else { [] }
 
   @regroup(copy @band, copy @loans, is_booked)
@@ -213,35 +213,35 @@ pub fn trying_a_gig_costs_nothing(before: Game) -> ProofOnly<Bool> {
 
   var after = copy before
   after.set_gig_booked(true)
-  prove every lesson in before.plan.lessons { is_kept(lesson, after) } by {
+  prove every pairing in before.plan.pairings { is_kept(pairing, after) } by {
     // If there's no gig to be had, the plan has been rebuilt with room for all that it had.
-    if not after.is_gig_booked() and not after.plan.lessons.has(lesson) {
-      leaves_room(before.band, before.plan, after.plan, lesson)
+    if not after.is_gig_booked() and not after.plan.pairings.has(pairing) {
+      leaves_room(before.band, before.plan, after.plan, pairing)
     }
   }
 
   after.set_gig_booked(false)
-  prove every lesson in after.plan.lessons { before.plan.lessons.has(lesson) }
-  prove every lesson in before.plan.lessons {
-    after.plan.lessons.has(lesson) or not after.allows(lesson)
+  prove every pairing in after.plan.pairings { before.plan.pairings.has(pairing) }
+  prove every pairing in before.plan.pairings {
+    after.plan.pairings.has(pairing) or not after.allows(pairing)
   }
 
-  prove every lesson in before.plan.lessons { after.plan.lessons.has(lesson) } by {
-    if not after.plan.lessons.has(lesson) {
-      leaves_room(before.band, before.plan, after.plan, lesson)
+  prove every pairing in before.plan.pairings { after.plan.pairings.has(pairing) } by {
+    if not after.plan.pairings.has(pairing) {
+      leaves_room(before.band, before.plan, after.plan, pairing)
     }
   }
 
   proof costs_no_more(before.plan, after.plan)
   proof costs_no_more(after.plan, before.plan)
   proof_only(
-    after.cash == before.cash and every lesson: Lesson {
-      after.plan.lessons.has(lesson) == before.plan.lessons.has(lesson)
+    after.cash == before.cash and every pairing: Pairing {
+      after.plan.pairings.has(pairing) == before.plan.pairings.has(pairing)
     }
   )
 }
 
-// A change to the band can change who the gig wants, and which lessons can still be given.
+// A change to the band can change who the gig wants, and which pairings are still possible.
 fn Game.regroup(edit self, take band: Band, take loans: List<Loan>, goes_to_gig: Bool) {
   proved require knows_the_same(@band, band)
   proved require every player in band.players {
@@ -252,23 +252,27 @@ fn Game.regroup(edit self, take band: Band, take loans: List<Loan>, goes_to_gig:
     @has_evenings_left() and band.has_pan(loan.borrower) and not band.has_pan(loan.owner)
   }
 
-  claim keeps_the_lessons(old self, self) and funds(self) == funds(old self)
+  claim keeps_the_pairings(old self, self) and funds(self) == funds(old self)
 
   crew: List<Int> = if goes_to_gig and @tonights_gig() is some(gig) { gig.crew(band) } else { [] }
 
-  // Lessons come back after those that were planned meanwhile, and under the same rules.
-  returning: List<Lesson> = if crew.is_empty() { @set_aside } else { [] }
+  // Pairings come back after those that were planned meanwhile, and under the same rules.
+  returning: List<Pairing> = if crew.is_empty() { @set_aside } else { [] }
   budget = @cash + @plan.cost()
-  plan = rebuilt(band, crew, @plan.lessons + returning, budget: budget)
-  waiting = (@set_aside + @plan.lessons).filter(
-    lesson => not crew.is_empty() and lesson.fits(band) and not plan.lessons.has(lesson)
+  plan = rebuilt(band, crew, @plan.pairings + returning, budget: budget)
+  waiting = (@set_aside + @plan.pairings).filter(
+    pairing => not crew.is_empty() and pairing.fits(band) and not plan.pairings.has(pairing)
   )
-  lost = @set_aside.filter(lesson => not plan.lessons.has(lesson) and not waiting.has(lesson))
+  lost = @set_aside.filter(pairing => not plan.pairings.has(pairing) and not waiting.has(pairing))
   if not crew.is_empty() and not @is_gig_booked() { (@dropped, @dropped_places) = ([], []) }
-  @dropped += lost.filter(lesson => not lesson.is_place()).map(lesson => lesson.pupil)
-  @dropped_places += lost.filter(lesson => lesson.is_place()).map(lesson => lesson.pupil)
-  prove every lesson in lost {
-    if lesson.is_place() { @dropped_places.has(lesson.pupil) } else { @dropped.has(lesson.pupil) }
+  @dropped += lost.filter(pairing => not pairing.is_place()).map(pairing => pairing.pupil)
+  @dropped_places += lost.filter(pairing => pairing.is_place()).map(pairing => pairing.pupil)
+  prove every pairing in lost {
+    if pairing.is_place() {
+      @dropped_places.has(pairing.pupil)
+    } else {
+      @dropped.has(pairing.pupil)
+    }
   }
 
   @cash = budget - plan.cost()
@@ -287,7 +291,7 @@ fn Game.share_out(edit self, owners: Band, loans: [Loan]) {
 
   proved require every loan in loans { @has_evenings_left() and owners.has_pan(loan.owner) }
   claim @owners() == owners and @loans == loans.filter(loan => not owners.has_pan(loan.borrower))
-  claim keeps_the_lessons(old self, self) and funds(self) == funds(old self)
+  claim keeps_the_pairings(old self, self) and funds(self) == funds(old self)
   claim keeps_the_booking(old self, self)
   claim knows_the_same(old @band, @band) and is_same_night(old self, self)
 
@@ -301,42 +305,42 @@ fn Game.share_out(edit self, owners: Band, loans: [Loan]) {
   @regroup(exchanged(owners, standing), standing, @is_gig_booked())
 }
 
-pub fn Game.add_lesson(edit self, lesson: Lesson) {
+pub fn Game.add_pairing(edit self, pairing: Pairing) {
   claim changes_only_the_plan(old self, self) and @plan.crew == old @plan.crew
-  claim every other: Lesson {
-    other == lesson or is_kept(other, self) == is_kept(other, old self)
+  claim every other: Pairing {
+    other == pairing or is_kept(other, self) == is_kept(other, old self)
   }
 
-  claim @plan.lessons
+  claim @plan.pairings
     == if (old self).has_evenings_left()
-        and @tune().phrases.has(lesson.phrase)
-        and (old self).allows(lesson) {
-          old @plan.lessons + [lesson]
+        and @tune().phrases.has(pairing.phrase)
+        and (old self).allows(pairing) {
+          old @plan.pairings + [pairing]
         } else {
-          old @plan.lessons
+          old @plan.pairings
         }
 
-  if not @has_evenings_left() or not @tune().phrases.has(lesson.phrase) or not @allows(lesson) {
+  if not @has_evenings_left() or not @tune().phrases.has(pairing.phrase) or not @allows(pairing) {
     return
   }
 
-  @cash -= lesson.price()
-  @plan.add(@band, lesson)
-  @set_aside = @set_aside.filter(waiting => not @plan.lessons.has(waiting))
+  @cash -= pairing.price()
+  @plan.add(@band, pairing)
+  @set_aside = @set_aside.filter(waiting => not @plan.pairings.has(waiting))
 }
 
-pub fn Game.cancel_lesson(edit self, pupil: Int) {
+pub fn Game.cancel_pairing(edit self, pupil: Int) {
   claim changes_only_the_plan(old self, self) and @plan.crew == old @plan.crew
   claim @set_aside == old @set_aside
-  claim every lesson in old @plan.lessons {
-    if lesson.pupil == pupil { not is_kept(lesson, self) }
+  claim every pairing in old @plan.pairings {
+    if pairing.pupil == pupil { not is_kept(pairing, self) }
   }
 
   budget = @cash + @plan.cost()
   @plan = rebuilt(
     @band,
     @plan.crew,
-    @plan.lessons.filter(lesson => lesson.pupil != pupil),
+    @plan.pairings.filter(pairing => pairing.pupil != pupil),
     budget: budget,
   )
   @cash = budget - @plan.cost()
@@ -397,7 +401,7 @@ pub fn Game.hold_evening(edit self) {
   claim @diary[..old @diary.size] == old @diary
   claim if (old self).has_evenings_left() {
     @plan.crew.is_empty()
-      and @plan.lessons.is_empty()
+      and @plan.pairings.is_empty()
       and @set_aside.is_empty()
       and @dropped.is_empty()
       and @dropped_places.is_empty()
@@ -462,7 +466,7 @@ spec fn is_delivered(deal: Deal, band: Band) -> Bool {
 }
 
 // A lent pan stays its owner's, and stays lent unless its borrower now has a pan of their own.
-// Either way the borrower has a pan tonight, so none of their lessons is lost for want of one.
+// Either way the borrower has a pan tonight, so none of their pairings is lost for want of one.
 spec fn keeps_the_loans(before: Game, after: Game) -> Bool {
   after.loans.all(loan => before.loans.has(loan)) and every loan in before.loans {
     after.owners().pan(loan.owner)?.number == before.owners().pan(loan.owner)?.number
@@ -473,7 +477,7 @@ spec fn keeps_the_loans(before: Game, after: Game) -> Bool {
 
 pub fn Game.make_deal(edit self, deal: Deal) {
   claim knows_the_same(old @band, @band) and is_same_night(old self, self)
-  claim keeps_the_booking(old self, self) and keeps_the_lessons(old self, self)
+  claim keeps_the_booking(old self, self) and keeps_the_pairings(old self, self)
   claim if (old self).is_judged() { identical(self, old self) }
   claim if (old self).price(deal) is some(price) and price <= old @cash {
     funds(self) == funds(old self) - price and is_delivered(deal, @owners())
@@ -501,7 +505,7 @@ pub fn Game.can_swap(self, one: Int, other: Int) -> Bool {
 pub fn Game.swap_pans(edit self, one: Int, other: Int) {
   claim knows_the_same(old @band, @band) and is_same_night(old self, self)
   claim funds(self) == funds(old self)
-  claim keeps_the_booking(old self, self) and keeps_the_lessons(old self, self)
+  claim keeps_the_booking(old self, self) and keeps_the_pairings(old self, self)
   claim if (old self).is_judged() { identical(self, old self) }
   claim keeps_the_loans(old self, self)
 
@@ -535,7 +539,7 @@ spec fn costs_nothing(before: Game, after: Game) -> Bool {
 pub fn Game.lend(edit self, loan: Loan) {
   claim costs_nothing(old self, self)
   claim knows_the_same(old @band, @band) and is_same_night(old self, self)
-  claim keeps_the_booking(old self, self) and keeps_the_lessons(old self, self)
+  claim keeps_the_booking(old self, self) and keeps_the_pairings(old self, self)
 
   // A pan can be lent by its owner, once, to someone who has none of their own or anyone else's.
   spec owners = (old self).owners()
@@ -555,23 +559,23 @@ pub fn Game.lend(edit self, loan: Loan) {
 pub fn Game.take_back(edit self, owner: Int) {
   claim costs_nothing(old self, self)
   claim knows_the_same(old @band, @band) and is_same_night(old self, self)
-  claim keeps_the_booking(old self, self) and keeps_the_lessons(old self, self)
+  claim keeps_the_booking(old self, self) and keeps_the_pairings(old self, self)
   claim every loan: Loan {
     @loans.has(loan) == ((old @loans).has(loan) and loan.owner != owner)
   }
 
-  // The owner has the pan again, and the borrower is in no lesson that's planned or set aside.
+  // The owner has the pan again, and the borrower is in no pairing that's planned or set aside.
   claim every loan in old @loans {
     if loan.owner == owner {
       @band.pan(owner) == (old @band).pan(loan.borrower)
-        and every lesson in @plan.lessons + @set_aside { not lesson.involves(loan.borrower) }
+        and every pairing in @plan.pairings + @set_aside { not pairing.involves(loan.borrower) }
     }
   }
 
   if not @is_lending(owner) { return }
   @share_out(@owners(), @loans.filter(loan => loan.owner != owner))
 
-  // Neither of them was in another loan, and only someone who has a pan can be in a lesson.
+  // Neither of them was in another loan, and only someone who has a pan can be in a pairing.
   prove every loan in old @loans {
     if loan.owner == owner {
       @band.pan(owner) == (old @band).pan(loan.borrower) and not @band.has_pan(loan.borrower)

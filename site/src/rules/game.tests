@@ -7,7 +7,7 @@ import ./tune { Voice }
 fn on_first_gig_night() -> Game {
   var game = Game(1)
   for pupil in [2, 1] {
-    game.add_lesson(from_arranger(pupil))
+    game.add_pairing(from_arranger(pupil))
     game.hold_evening()
   }
 
@@ -16,10 +16,10 @@ fn on_first_gig_night() -> Game {
 
 test "a gig takes the best teachers out of their lessons, and pays its fee" {
   var game = on_first_gig_night()
-  game.add_lesson(Lesson { teacher: :player(1), pupil: 0, phrase: :intro })
-  game.add_lesson(from_arranger(3))
+  game.add_pairing(Pairing { teacher: :player(1), pupil: 0, phrase: :intro })
+  game.add_pairing(from_arranger(3))
   game.set_gig_booked(true)
-  expect game.plan.crew == [1, 2] and game.plan.lessons == [from_arranger(3)]
+  expect game.plan.crew == [1, 2] and game.plan.pairings == [from_arranger(3)]
   game.hold_evening()
   expect game.cash == 600 + game.gigs()[0].fee
   expect game.plan == Plan()
@@ -35,7 +35,7 @@ test "a gig that's called off pays nothing" {
 
 test "a gig can't be booked when there's none, or too few know anything to play" {
   var game = Game(1)
-  game.add_lesson(from_arranger(1))
+  game.add_pairing(from_arranger(1))
   for _ in 0..3 {
     game.set_gig_booked(true)
     expect not game.is_gig_booked()
@@ -45,29 +45,29 @@ test "a gig can't be booked when there's none, or too few know anything to play"
 
 test "a lesson can be canceled, and can't be in a phrase that the tune doesn't have" {
   var game = Game(1)
-  game.add_lesson(from_arranger(1))
-  game.cancel_lesson(1)
-  game.add_lesson(Lesson { teacher: :arranger, pupil: 1, phrase: :climax })
-  expect game.plan.lessons == []
+  game.add_pairing(from_arranger(1))
+  game.cancel_pairing(1)
+  game.add_pairing(Pairing { teacher: :arranger, pupil: 1, phrase: :climax })
+  expect game.plan.pairings == []
 }
 
 test "canceling a lesson leaves the others, and so does a purchase" {
   var game = on_first_gig_night()
   lessons =
-    [0, 3].map(pupil => Lesson { teacher: :player(1), pupil, phrase: :intro }) + [from_arranger(2)]
-  for lesson in lessons { game.add_lesson(lesson) }
+    [0, 3].map(pupil => Pairing { teacher: :player(1), pupil, phrase: :intro }) + [from_arranger(2)]
+  for lesson in lessons { game.add_pairing(lesson) }
   game.make_deal(:tune_pan(0))
-  expect game.plan.lessons == lessons
+  expect game.plan.pairings == lessons
   canceled = each(lessons)
-  game.cancel_lesson(canceled.pupil)
-  expect game.plan.lessons == lessons.filter(lesson => lesson != canceled)
+  game.cancel_pairing(canceled.pupil)
+  expect game.plan.pairings == lessons.filter(lesson => lesson != canceled)
 }
 
 test "the season ends after twelve evenings" {
   var game = Game(1)
   for _ in 0..13 { game.hold_evening() }
-  game.add_lesson(from_arranger(1))
-  expect game.diary.size == 12 and game.plan.lessons == []
+  game.add_pairing(from_arranger(1))
+  expect game.diary.size == 12 and game.plan.pairings == []
 }
 
 test "a game reads back as it was saved" {
@@ -130,10 +130,10 @@ test "a hopeful joins once, with no pan, and a stranger can't" {
 
 test "a player who gives up their pan drops out of the plan" {
   var game = on_first_gig_night()
-  game.add_lesson(from_arranger(3))
+  game.add_pairing(from_arranger(3))
   game.set_gig_booked(true)
   game.swap_pans(3, 4)
-  expect game.plan.lessons == [] and game.plan.crew == [1, 2]
+  expect game.plan.pairings == [] and game.plan.crew == [1, 2]
   game.make_deal(:sell_pan(1))
   expect game.cash == 825 and not game.is_gig_booked()
 }
@@ -141,7 +141,7 @@ test "a player who gives up their pan drops out of the plan" {
 test "the best teacher can't be hidden from a gig by handing their pan over" {
   var game = Game(1)
   for pupil in [1, 2, 3] {
-    game.add_lesson(from_arranger(pupil))
+    game.add_pairing(from_arranger(pupil))
     game.hold_evening()
   }
 
@@ -193,8 +193,7 @@ test "whatever is tried, the diary shows a lesson for every phrase that anyone p
   var game = on_first_gig_night()
   for move in moves { make(edit game, move) }
 
-  lessons =
-    game.diary.flat_map(evening => evening.plan.lessons).filter(lesson => not lesson.is_place())
+  lessons = game.diary.flat_map(evening => evening.plan.lessons())
   for pass in game.on_stage() {
     for stroke in pass.strokes {
       expect lessons.any(
@@ -204,16 +203,16 @@ test "whatever is tried, the diary shows a lesson for every phrase that anyone p
   }
 
   for evening in game.diary {
-    for lesson in evening.plan.lessons {
-      expect evening.plan.lessons_by(lesson.teacher).size
-        <= plan.seats(evening.band, lesson.teacher)
+    for pairing in evening.plan.pairings {
+      expect evening.plan.pairings_with(pairing.teacher).size
+        <= plan.seats(evening.band, pairing.teacher)
     }
   }
 
   expect read_save(json.encode(game)) == game
 }
 
-data UncheckedPlan { crew: List<Int>, lessons: List<Lesson> }
+data UncheckedPlan { crew: List<Int>, lessons: List<Pairing> }
 
 UncheckedPlan is Json
 
@@ -227,7 +226,7 @@ test "a saved plan is accepted just when a person could have made it" (
   var game = if each(false, true) { on_panorama_night() } else { on_first_gig_night() }
   crews: List<List<Int>> = [[], [1, 2], [1], [0, 3]]
   crew = each(crews)
-  lessons = wanted.map(((teacher, pupil)) => Lesson {
+  lessons = wanted.map(((teacher, pupil)) => Pairing {
     teacher: if teacher is some(id) { :player(id) } else { :arranger },
     pupil,
     phrase,
@@ -236,8 +235,8 @@ test "a saved plan is accepted just when a person could have made it" (
   written = json.encode(UncheckedPlan { crew, lessons })
   save = json.encode(game).replace(blank_plan + `,"diary"`, written + `,"diary"`)
   game.set_gig_booked(not crew.is_empty())
-  for lesson in lessons { game.add_lesson(lesson) }
-  could_be_made = game.plan.crew == crew and game.plan.lessons == lessons
+  for lesson in lessons { game.add_pairing(lesson) }
+  could_be_made = game.plan.crew == crew and game.plan.pairings == lessons
   expect (read_save(save) is not none) == could_be_made
 }
 
@@ -245,12 +244,12 @@ test "a saved sectional is accepted just when a person could have planned it" (
   wanted: List<(Id, Bool)>,
 ) {
   var game = eighth_evening()
-  lessons =
+  places =
     wanted.map(((pupil, is_intro)) => plan.place(pupil, if is_intro { :intro } else { :verse }))
-  written = json.encode(UncheckedPlan { crew: [], lessons })
+  written = json.encode(UncheckedPlan { crew: [], lessons: places })
   save = json.encode(game).replace(blank_plan + `,"diary"`, written + `,"diary"`)
-  for lesson in lessons { game.add_lesson(lesson) }
-  expect (read_save(save) is not none) == (game.plan.lessons == lessons)
+  for wanted_place in places { game.add_pairing(wanted_place) }
+  expect (read_save(save) is not none) == (game.plan.pairings == places)
 }
 
 // site/test/speaker.mjs listens for these strokes from the real speaker. Each is its voice, step,

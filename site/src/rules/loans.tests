@@ -2,7 +2,7 @@ import json
 import ./band { Pan }
 import ./game { Game, read_save }
 import ./moves { Move, make }
-import ./plan { Lesson, place }
+import ./plan { Pairing, place }
 import ./seasons { after_evenings, eighth_evening }
 import ./tune { Phrase }
 
@@ -14,7 +14,7 @@ fn keisha_knows_most() -> Game {
   var game = Game(6)
   for (pupil, phrase) in [(5, Phrase.intro), (5, :verse), (0, :intro)] {
     game.lend(marva_to_keisha)
-    game.add_lesson(Lesson { teacher: :arranger, pupil, phrase })
+    game.add_pairing(Pairing { teacher: :arranger, pupil, phrase })
     game.hold_evening()
   }
 
@@ -43,12 +43,12 @@ test "taking a pan back calls off a gig that needed its borrower" {
 
 test "the owner only watches, and their place is canceled for good" {
   var game = eighth_evening()
-  game.add_lesson(place(0, :intro))
+  game.add_pairing(place(0, :intro))
   expect game.cash == 500 and game.band.players[0].memory(:jam).grip == :shaky
   game.lend(Loan { owner: 0, borrower: 5 })
   is_taken_back = each(false, true)
   if is_taken_back { game.take_back(0) }
-  expect game.plan.lessons == [] and game.cash == 600
+  expect game.plan.pairings == [] and game.cash == 600
   game.hold_evening()
   expect game.band.players[0].memory(:jam).grip == if is_taken_back { :settling } else { :shaky }
 }
@@ -57,14 +57,14 @@ test "a borrower's place goes with the pan, and stays if they're handed another"
   var game = eighth_evening()
   game.swap_pans(3, 4)
   game.lend(Loan { owner: 0, borrower: 3 })
-  game.add_lesson(place(3, :intro))
+  game.add_pairing(place(3, :intro))
   expect game.cash == 500
   var handed = copy game
   handed.swap_pans(4, 3)
-  expect handed.plan.lessons == [place(3, :intro)] and handed.cash == 500 and handed.loans == []
+  expect handed.plan.pairings == [place(3, :intro)] and handed.cash == 500 and handed.loans == []
   expect handed.band == eighth_evening().band
   game.take_back(0)
-  expect game.plan.lessons == [] and game.cash == 600
+  expect game.plan.pairings == [] and game.cash == 600
 }
 
 test "a save is refused if its loans couldn't have been made" {

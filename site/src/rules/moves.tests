@@ -2,7 +2,7 @@
 import ./advice
 import ./game { Game }
 import ./loans { Loan }
-import ./plan { Lesson, place }
+import ./plan { Pairing, place }
 import ./shop { Deal }
 import ./tune { Phrase, Voice }
 
@@ -35,16 +35,16 @@ fn one_of<T: Copy>(choices: [T], number: u8) -> T? {
   if choices.is_empty() { none } else { choices[number % choices.size] }
 }
 
-fn places_wanted(game: Game) -> List<Lesson> {
+fn places_wanted(game: Game) -> List<Pairing> {
   all = game.tune().phrases.flat_map(phrase => game.band.ids().map(id => place(id, phrase)))
   all.filter(it => game.band.players[it.pupil].memory(it.phrase).wrong_count() > 0)
 }
 
 // What this move asks to have planned, if anything.
-pub fn Move.lesson(self, game: Game) -> Lesson? {
+pub fn Move.pairing(self, game: Game) -> Pairing? {
   match self {
-    :teach(some(id), pupil, phrase) => Lesson { teacher: :player(id), pupil, phrase }
-    :teach(none, pupil, phrase) => Lesson { teacher: :arranger, pupil, phrase }
+    :teach(some(id), pupil, phrase) => Pairing { teacher: :player(id), pupil, phrase }
+    :teach(none, pupil, phrase) => Pairing { teacher: :arranger, pupil, phrase }
     :mend(pupil, phrase) => place(pupil, phrase)
     :teach_open(number) => one_of(advice.open_lessons(game, game.tune().phrases), number)
     :plan_again(number) => one_of(game.set_aside, number)
@@ -71,7 +71,7 @@ pub fn make(edit game: Game, move: Move) {
       | :mend(_, _)
       | :teach_open(_)
       | :plan_again(_)
-      | :mend_wrong(_) => if move.lesson(game) is some(lesson) { game.add_lesson(lesson) }
+      | :mend_wrong(_) => if move.pairing(game) is some(pairing) { game.add_pairing(pairing) }
     :buy(_, _) | :sell(_) | :tune(_) | :chrome(_) | :recruit(_) => if move.deal(game)
         is some(deal) {
       game.make_deal(deal)
@@ -80,7 +80,7 @@ pub fn make(edit game: Game, move: Move) {
       advice.plan_sectional(edit game)
       advice.fill_plan(edit game)
     }
-    :cancel(pupil) => game.cancel_lesson(pupil)
+    :cancel(pupil) => game.cancel_pairing(pupil)
     :book(is_booked) => game.set_gig_booked(is_booked)
     :toggle => game.set_gig_booked(not game.is_gig_booked())
     :swap(one, other) => game.swap_pans(one, other)

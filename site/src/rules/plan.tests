@@ -2,9 +2,9 @@ import ./examples { band_knowing, from_arranger, from_player, remember }
 
 test "the arranger takes one pupil, and a player as many as they have seats for" {
   band = band_knowing(["", "...."])
-  expect rebuilt(band, [], [from_arranger(0), from_arranger(2)]).lessons == [from_arranger(0)]
+  expect rebuilt(band, [], [from_arranger(0), from_arranger(2)]).pairings == [from_arranger(0)]
   plan = rebuilt(band, [], [from_player(1, 0), from_player(1, 2), from_player(1, 3)])
-  expect plan.lessons == [from_player(1, 0), from_player(1, 2)]
+  expect plan.pairings == [from_player(1, 0), from_player(1, 2)]
   expect plan.teacher_objection(band, :player(1), :intro) == :full
 }
 
@@ -23,14 +23,15 @@ test "each objection is given for its own reason" {
 
 test "nobody teaches themselves, or someone who isn't in the band" {
   band = band_knowing(["...."])
-  expect rebuilt(band, [], [from_player(0, 0), from_player(0, 6), from_player(-1, 1)]).lessons == []
+  expect rebuilt(band, [], [from_player(0, 0), from_player(0, 6), from_player(-1, 1)]).pairings
+    == []
 }
 
 test "a gig ends the lessons of those who go, and leaves the rest" {
   band = band_knowing(["....", "...."])
   lessons = [from_player(0, 2), from_arranger(1), from_player(0, 3)]
-  expect rebuilt(band, [0], lessons).lessons == [from_arranger(1)]
-  expect rebuilt(band, [1, 3], lessons).lessons == [from_player(0, 2)]
+  expect rebuilt(band, [0], lessons).pairings == [from_arranger(1)]
+  expect rebuilt(band, [1, 3], lessons).pairings == [from_player(0, 2)]
 }
 
 test "a place takes a pan, a wrong beat in that phrase, and a player who's free" {
@@ -55,7 +56,7 @@ test "a sectional has one phrase and six places, and its players neither teach n
     plan.add(band, wanted)
   }
 
-  expect plan.lessons == [place(0, :intro)]
+  expect plan.pairings == [place(0, :intro)]
   expect plan.teacher_objection(band, :drillmaster, :verse) == :other_sectional
   expect plan.teacher_objection(band, :player(0), :intro) == :in_sectional
   expect plan.pupil_objection(band, 0) == :in_sectional

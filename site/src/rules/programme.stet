@@ -3,7 +3,7 @@ import ./band { Band }
 import ./evening { Evening }
 import ./game { Game }
 import ./mistakes { Mistake }
-import ./plan { Lesson, Plan, place }
+import ./plan { Pairing, Plan, place }
 import ./playing {
   Musician, Pass, alone, is_played_alone, is_played_together, musicians, part_as_taught, together,
 }
@@ -16,7 +16,7 @@ const phrases_heard_at_gig = 2
 pub type Occasion =
   | solo(Musician)
   | call(teacher: Musician, pupils: List<Int>)
-  | answer(Lesson)
+  | answer(Pairing)
   | before_mending(pupils: List<Int>)
   | after_mending(pupils: List<Int>)
   | gig
@@ -71,10 +71,10 @@ pub fn Cue.has_iron(self) -> Bool {
   @occasion is :before_mending(_) | :after_mending(_) | :gig | :run_through | :panorama
 }
 
-// The lessons that this cue is part of.
-pub fn Cue.lessons(self) -> List<Lesson> {
+// The lessons or places that this cue is part of.
+pub fn Cue.pairings(self) -> List<Pairing> {
   match @occasion {
-    :call(teacher, pupils) => pupils.map(pupil => Lesson { teacher, pupil, phrase: @pass.phrase })
+    :call(teacher, pupils) => pupils.map(pupil => Pairing { teacher, pupil, phrase: @pass.phrase })
     :answer(lesson) => [lesson]
     :before_mending(pupils) | :after_mending(pupils) =>
       pupils.map(pupil => place(pupil, @pass.phrase))
@@ -163,7 +163,7 @@ spec fn billing(cues: [Cue]) -> [(Occasion, Phrase)] {
 }
 
 // A teacher calls just once, before the first of their pupils answers.
-spec fn circle_billing(circle: [Lesson]) -> [(Occasion, Phrase)] {
+spec fn circle_billing(circle: [Pairing]) -> [(Occasion, Phrase)] {
   first = circle.first() else return []
   [(Occasion.call(first.teacher, circle.map(lesson => lesson.pupil)), first.phrase)]
     + circle.map(lesson => (Occasion.answer(lesson), lesson.phrase))
@@ -178,7 +178,7 @@ spec fn is_call_or_answer(cue: Cue, band: Band, tune: Tune) -> Bool {
   }
 }
 
-fn lesson_cues(band: Band, tune: Tune, circle: [Lesson]) -> List<Cue> {
+fn lesson_cues(band: Band, tune: Tune, circle: [Pairing]) -> List<Cue> {
   claim billing(result) == circle_billing(circle)
   claim every cue in result { is_call_or_answer(cue, band, tune) }
 
@@ -203,7 +203,7 @@ fn lesson_cues(band: Band, tune: Tune, circle: [Lesson]) -> List<Cue> {
   })
 }
 
-pub fn one_lesson(evening: Evening, tune: Tune, lesson: Lesson) -> Programme {
+pub fn one_lesson(evening: Evening, tune: Tune, lesson: Pairing) -> Programme {
   claim result.band == evening.band_after() and result.night == :held(evening.plan)
   claim billing(result.cues) == circle_billing([lesson])
   claim every cue in result.cues { is_call_or_answer(cue, result.band, tune) }
@@ -220,16 +220,16 @@ spec fn keeps_apart(cue: Cue, plan: Plan) -> Bool {
 }
 
 fn circle_cues(band: Band, tune: Tune, plan: Plan, teacher: Musician) -> List<Cue> {
-  claim billing(result) == circle_billing(plan.lessons_by(teacher))
+  claim billing(result) == circle_billing(plan.pairings_with(teacher))
   claim every cue in result { is_call_or_answer(cue, band, tune) }
   claim every cue in result { keeps_apart(cue, plan) }
 
-  lesson_cues(band, tune, plan.lessons_by(teacher))
+  lesson_cues(band, tune, plan.pairings_with(teacher))
 }
 
 // Each teacher's call and answers, starting with the arranger's.
 spec fn lessons_billing(band: Band, plan: Plan) -> [(Occasion, Phrase)] {
-  musicians(band).flat_map(teacher => circle_billing(plan.lessons_by(teacher)))
+  musicians(band).flat_map(teacher => circle_billing(plan.pairings_with(teacher)))
 }
 
 fn all_lessons(band: Band, tune: Tune, plan: Plan) -> List<Cue> {
@@ -242,7 +242,7 @@ fn all_lessons(band: Band, tune: Tune, plan: Plan) -> List<Cue> {
   for done, teacher in teachers {
     // The cues so far are those of the teachers so far, in order.
     invariant billing(cues)
-      == teachers[..done].flat_map(earlier => circle_billing(plan.lessons_by(earlier)))
+      == teachers[..done].flat_map(earlier => circle_billing(plan.pairings_with(earlier)))
 
     cues.append(circle_cues(band, tune, plan, teacher))
   }
@@ -252,7 +252,7 @@ fn all_lessons(band: Band, tune: Tune, plan: Plan) -> List<Cue> {
 
 spec fn sectional_billing(plan: Plan) -> [(Occasion, Phrase)] {
   first = plan.places().first() else return []
-  pupils = plan.places().map(lesson => lesson.pupil)
+  pupils = plan.places().map(held => held.pupil)
   [
     (Occasion.before_mending(pupils), first.phrase),
     (Occasion.call(:drillmaster, pupils), first.phrase),
@@ -277,7 +277,7 @@ fn sectional_cues(came: Band, left: Band, tune: Tune, plan: Plan) -> List<Cue> {
   claim every cue in result { keeps_apart(cue, plan) }
 
   phrase = plan.places().first()?.phrase else return []
-  pupils = plan.places().map(lesson => lesson.pupil)
+  pupils = plan.places().map(held => held.pupil)
   [
     Cue { occasion: :before_mending(pupils), pass: together(came, pupils, tune, phrase) },
     Cue { occasion: :call(:drillmaster, pupils), pass: alone(left, :drillmaster, tune, phrase) },

@@ -1,7 +1,7 @@
 // Games that have been played up to some evening, for the tests of the rules and of the page.
 import ./advice
 import ./game { Game }
-import ./plan { Lesson }
+import ./plan { Pairing }
 import ./tune { Voice }
 
 // A game in which this many evenings have gone by on suggested lessons.
@@ -27,7 +27,7 @@ pub fn third_evening() -> Game {
 pub fn gig_night() -> Game {
   var game = after_evenings(7, 2)
   game.set_gig_booked(true)
-  game.add_lesson(Lesson { teacher: :arranger, pupil: 2, phrase: :jam })
+  game.add_pairing(Pairing { teacher: :arranger, pupil: 2, phrase: :jam })
   game
 }
 
@@ -76,7 +76,7 @@ pub fn full_yard(evenings: Int) -> Game {
 // That band is on evening 9, with its lessons canceled.
 pub fn unplanned_full_yard() -> Game {
   var game = full_yard(8)
-  for id in game.band.ids() { game.cancel_lesson(id) }
+  for id in game.band.ids() { game.cancel_pairing(id) }
 
   game
 }

@@ -6,7 +6,7 @@ import ./game { Game, read_save }
 import ./moves { Move, make }
 import ./seasons { eighth_evening }
 import ./shop { Deal }
-import ./plan { Lesson, place, rebuilt }
+import ./plan { Pairing, place, rebuilt }
 
 // Suggested lessons are planned and held, until they're planned for a gig night.
 fn plan_until_gig(edit game: Game) {
@@ -46,35 +46,35 @@ type PlanMove = Move
 // The rules, followed one event at a time.
 data Model {
   cash: Int,
-  planned: List<Lesson>,
-  aside: List<Lesson> = [],
-  dropped: List<Lesson> = [],
+  planned: List<Pairing>,
+  aside: List<Pairing> = [],
+  dropped: List<Pairing> = [],
 }
 
-fn Model.add(edit self, game: Game, lesson: Lesson) {
-  if not rebuilt(game.band, game.plan.crew, @planned, budget: 600).allows(game.band, lesson) {
+fn Model.add(edit self, game: Game, pairing: Pairing) {
+  if not rebuilt(game.band, game.plan.crew, @planned, budget: 600).allows(game.band, pairing) {
     return
   }
 
-  if lesson.teacher == :drillmaster {
+  if pairing.teacher == :drillmaster {
     if @cash < 100 { return }
     @cash -= 100
   }
 
-  @planned.push(lesson)
-  @aside.retain(other => other != lesson)
+  @planned.push(pairing)
+  @aside.retain(other => other != pairing)
 }
 
-fn Model.remove(edit self, is_gone: fn(Lesson) -> Bool) {
-  @cash += 100 * @planned.count(lesson => is_gone(lesson) and lesson.teacher == :drillmaster)
-  @planned.retain(lesson => not is_gone(lesson))
+fn Model.remove(edit self, is_gone: fn(Pairing) -> Bool) {
+  @cash += 100 * @planned.count(pairing => is_gone(pairing) and pairing.teacher == :drillmaster)
+  @planned.retain(pairing => not is_gone(pairing))
 }
 
 fn Model.expect_to_match(self, game: Game) {
-  expect game.plan.lessons == @planned and game.set_aside == @aside and game.cash == @cash
+  expect game.plan.pairings == @planned and game.set_aside == @aside and game.cash == @cash
   for (named, is_place) in [(game.dropped, false), (game.dropped_places, true)] {
-    lost = @dropped.filter(lesson => (lesson.teacher == :drillmaster) == is_place)
-    expect named.sorted() == lost.map(lesson => lesson.pupil).sorted()
+    lost = @dropped.filter(pairing => (pairing.teacher == :drillmaster) == is_place)
+    expect named.sorted() == lost.map(pairing => pairing.pupil).sorted()
   }
 
   expect read_save(json.encode(game)) == game
@@ -83,33 +83,33 @@ fn Model.expect_to_match(self, game: Game) {
 fn Model.follow_band_and_crew(edit self, game: Game) {
   for id in game.band.ids() {
     if game.band.has_pan(id) { continue }
-    @remove(lesson => lesson.involves(id))
-    @dropped += @aside.filter(lesson => lesson.involves(id))
-    @aside.retain(lesson => not lesson.involves(id))
+    @remove(pairing => pairing.involves(id))
+    @dropped += @aside.filter(pairing => pairing.involves(id))
+    @aside.retain(pairing => not pairing.involves(id))
   }
 
-  for lesson in copy @planned {
-    if game.plan.crew.any(id => lesson.involves(id)) {
-      @remove(other => other == lesson)
-      @aside.push(lesson)
+  for pairing in copy @planned {
+    if game.plan.crew.any(id => pairing.involves(id)) {
+      @remove(other => other == pairing)
+      @aside.push(pairing)
     }
   }
 
   if game.is_gig_booked() { return }
-  for lesson in replace(edit @aside, []) {
-    @add(game, lesson)
-    if not @planned.has(lesson) { @dropped.push(lesson) }
+  for pairing in replace(edit @aside, []) {
+    @add(game, pairing)
+    if not @planned.has(pairing) { @dropped.push(pairing) }
   }
 }
 
 // `game` is as it was before the move.
 fn Model.follow(edit self, game: Game, move: Move) {
-  if game.has_evenings_left() and move.lesson(game) is some(lesson) { @add(game, lesson) }
+  if game.has_evenings_left() and move.pairing(game) is some(pairing) { @add(game, pairing) }
   if move.deal(game) is some(deal) and game.price(deal) is some(price) and price <= @cash {
     @cash -= price
   }
 
-  if move is :cancel(pupil) { @remove(lesson => lesson.pupil == pupil) }
+  if move is :cancel(pupil) { @remove(pairing => pairing.pupil == pupil) }
   if move == :evening { @cash += game.tonights_fee() }
 }
 
@@ -121,7 +121,7 @@ fn expect_to_agree(take game: Game, take model: Model, moves: [Move]) {
     if move == :toggle and game.is_gig_booked() { model.dropped = [] }
     if move == :evening {
       plan_until_gig(edit game)
-      model = Model { cash: model.cash, planned: game.plan.lessons }
+      model = Model { cash: model.cash, planned: game.plan.pairings }
     }
 
     model.follow_band_and_crew(game)
@@ -131,7 +131,7 @@ fn expect_to_agree(take game: Game, take model: Model, moves: [Move]) {
 
 test "whatever is done while a gig is ticked, the right lessons come back" (moves: List<PlanMove>) {
   game = planned_for_gig(each(0..3))
-  model = Model { cash: 600, planned: game.plan.lessons }
+  model = Model { cash: 600, planned: game.plan.pairings }
   expect_to_agree(game, model, [Move.toggle] + moves + [Move.toggle])
 }
 
@@ -139,14 +139,14 @@ test "whatever is done while a gig is ticked, the right lessons come back" (move
 // Boysie and Marva.
 fn with_sectional() -> Game {
   var game = eighth_evening()
-  for id in [3, 1, 0, 2] { game.add_lesson(place(id, :intro)) }
+  for id in [3, 1, 0, 2] { game.add_pairing(place(id, :intro)) }
 
   game
 }
 
 test "places come back in one order with lessons, if they can be paid for" (moves: List<PlanMove>) {
   game = with_sectional()
-  model = Model { cash: 200, planned: game.plan.lessons }
+  model = Model { cash: 200, planned: game.plan.pairings }
   opening: List<List<Move>> = [[], [:cancel(0), :cancel(2), :teach_open(7)], [:toggle, :chrome(2)]]
   expect_to_agree(game, model, each(opening) + moves + [Move.toggle, :toggle])
 }
@@ -160,25 +160,25 @@ test "a sale that calls the gig off pays for the places that come back" {
     game.make_deal(deal)
   }
 
-  expect game.cash == 75 and game.is_gig_booked() and game.plan.lessons == []
+  expect game.cash == 75 and game.is_gig_booked() and game.plan.pairings == []
   game.make_deal(:sell_pan(3))
-  expect game.plan.lessons == [place(1, :intro), place(0, :intro)]
+  expect game.plan.pairings == [place(1, :intro), place(0, :intro)]
   expect game.cash == 75 + 225 - 200 and game.dropped_places == [3] and game.dropped == []
 }
 
 test "tonight's fee can't pay for a place" {
   var game = with_sectional()
   game.set_gig_booked(true)
-  game.cancel_lesson(2)
+  game.cancel_pairing(2)
   for id in [0, 1] { game.make_deal(:chrome_pan(id)) }
-  game.add_lesson(place(2, :intro))
-  expect game.cash == 0 and game.plan.lessons == []
+  game.add_pairing(place(2, :intro))
+  expect game.cash == 0 and game.plan.pairings == []
 }
 
 // On the first gig night the crew are Boysie and Asha. Marva is the next best, and then Kerwin.
-const boysies = Lesson { teacher: :arranger, pupil: 0, phrase: :chorus }
-const marvas = Lesson { teacher: :player(1), pupil: 3, phrase: :verse }
-const kerwins = Lesson { teacher: :player(1), pupil: 2, phrase: :verse }
+const boysies = Pairing { teacher: :arranger, pupil: 0, phrase: :chorus }
+const marvas = Pairing { teacher: :player(1), pupil: 3, phrase: :verse }
+const kerwins = Pairing { teacher: :player(1), pupil: 2, phrase: :verse }
 
 fn ticked() -> Game {
   var game = planned_for_gig(0)
@@ -188,20 +188,20 @@ fn ticked() -> Game {
 
 test "a new crew's lessons are set aside too, and the earlier of two that clash comes back" {
   var game = ticked()
-  game.add_lesson(from_arranger(3, phrase: :jam))
+  game.add_pairing(from_arranger(3, phrase: :jam))
   game.swap_pans(0, 4)
   expect game.plan.crew == [1, 3]
     and game.set_aside == [marvas, kerwins, from_arranger(3, phrase: :jam)]
   game.set_gig_booked(false)
-  expect game.plan.lessons == [marvas, kerwins] and game.dropped == [0, 3]
+  expect game.plan.pairings == [marvas, kerwins] and game.dropped == [0, 3]
 }
 
 test "lessons come back when the gig is called off, and a tick that fails forgets no names" {
   var game = ticked()
   for id in [1, 2, 3] { game.make_deal(:sell_pan(id)) }
-  expect not game.is_gig_booked() and game.plan.lessons == [boysies] and game.set_aside == []
+  expect not game.is_gig_booked() and game.plan.pairings == [boysies] and game.set_aside == []
   game.set_gig_booked(true)
-  expect game.plan.lessons == [boysies] and game.dropped == [3, 2]
+  expect game.plan.pairings == [boysies] and game.dropped == [3, 2]
 }
 
 test "a lesson that's lost with a pan stays lost, though there's a new pan before unticking" {
@@ -209,25 +209,25 @@ test "a lesson that's lost with a pan stays lost, though there's a new pan befor
   game.make_deal(:sell_pan(3))
   game.make_deal(:buy_pan(3, :guitar))
   game.set_gig_booked(false)
-  expect game.plan.lessons == [boysies, kerwins] and game.dropped == [3]
+  expect game.plan.pairings == [boysies, kerwins] and game.dropped == [3]
 }
 
 test "a lesson that's planned again and then canceled doesn't come back" {
   // With Boysie's pan handed to Dexter, Marva goes instead. Once it's handed back, she's free.
   var game = ticked()
-  game.add_lesson(from_arranger(3, phrase: :jam))
+  game.add_pairing(from_arranger(3, phrase: :jam))
   for _ in 0..2 { game.swap_pans(0, 4) }
-  game.add_lesson(from_arranger(3, phrase: :jam))
-  expect game.plan.lessons == [from_arranger(3, phrase: :jam)]
+  game.add_pairing(from_arranger(3, phrase: :jam))
+  expect game.plan.pairings == [from_arranger(3, phrase: :jam)]
     and game.set_aside == [marvas, kerwins]
-  game.cancel_lesson(3)
+  game.cancel_pairing(3)
   game.set_gig_booked(false)
-  expect game.plan.lessons == [marvas, kerwins] and game.dropped == [0]
+  expect game.plan.pairings == [marvas, kerwins] and game.dropped == [0]
 }
 
 test "a season that was saved with its gig ticked, before lessons were set aside, opens as it was" {
   var game = ticked()
-  game.add_lesson(from_arranger(2, phrase: :jam))
+  game.add_pairing(from_arranger(2, phrase: :jam))
   (saved, _) = json.encode(game).cut_text(`,"set_aside"`)
   opened = read_save("{saved}\}") else panic("it should load")
   expect opened.plan == game.plan and opened.band == game.band and opened.set_aside == []

@@ -1,7 +1,7 @@
 // The picture at the top of the page. It shows whatever is being played, or else tonight's plan.
 import ../playback
 import ../rules/judges { is_right }
-import ../rules/plan { Lesson, name_of }
+import ../rules/plan { Pairing, name_of }
 import ../rules/playing { Musician, Stroke, arrangers_pan, drillmasters_pan, musicians }
 import ../rules/programme { Cue }
 import ../rules/tune { Note }
@@ -35,10 +35,10 @@ live crew_on_stage: List<Int> = if @is_at_gig { playback.away } else { [] }
 live has_drillmaster = @backdrop == :yard and playback.plan.has_sectional()
 live strokes: List<Stroke> = playback.cue?.pass.strokes else []
 
-live lessons: List<Lesson> = if playback.cue is some(cue) {
-  cue.lessons()
+live pairings: List<Pairing> = if playback.cue is some(cue) {
+  cue.pairings()
 } else {
-  session.plan.lessons
+  session.plan.pairings
 }
 
 fn is_present(musician: Musician) -> Bool {
@@ -72,11 +72,11 @@ pub view Scene() {
 
     // Arcs would run through the names and faces of a back row.
     if @band.players.size <= players_in_row and not @has_drillmaster {
-      for lesson in @lessons key lesson.pupil {
-        <Arc from={spot_of(lesson.teacher)} to={spot_of(:player(lesson.pupil))}/>
+      for pairing in @pairings key pairing.pupil {
+        <Arc from={spot_of(pairing.teacher)} to={spot_of(:player(pairing.pupil))}/>
       }
     }
-    <Tags band={@band} plan={playback.plan} lessons={@lessons}/>
+    <Tags band={@band} plan={playback.plan} pairings={@pairings}/>
     if playback.playing is some(playing) and playback.cue is some(cue) {
       <FlyingNotes key={playback.cue_number} cue={cue} written={cue.written(playing.tune)}/>
     }

@@ -97,7 +97,7 @@ test "while a gig is ticked, the band that's heard is those who stay, but all ar
 test "there's no band to hear while all who know anything are at the gig" {
   var game = Game(7)
   for (pupil, phrase) in [(0, Phrase.intro), (1, Phrase.verse)] {
-    game.add_lesson(Lesson { teacher: :arranger, pupil, phrase })
+    game.add_pairing(Pairing { teacher: :arranger, pupil, phrase })
     game.hold_evening()
   }
 
@@ -142,7 +142,7 @@ test "a replayed evening has its own players, though they're at tonight's gig" {
 fn sectional_and_gig() -> Game {
   var game = eighth_evening()
   game.set_gig_booked(true)
-  game.add_lesson(Lesson { teacher: :drillmaster, pupil: 2, phrase: :intro })
+  game.add_pairing(Pairing { teacher: :drillmaster, pupil: 2, phrase: :intro })
   game
 }
 
@@ -253,7 +253,7 @@ test "in a crowd there are no arcs, and no tag covers a name, a face or another 
 
 test "a small band's arcs give way to the drillmaster" {
   var game = eighth_evening()
-  game.add_lesson(Lesson { teacher: :arranger, pupil: 2, phrase: :jam })
+  game.add_pairing(Pairing { teacher: :arranger, pupil: 2, phrase: :jam })
   tab = open_game(game)
   expect tab.count(css(".arc")) == 1
   tab.click("Suggest a sectional")

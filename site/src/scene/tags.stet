@@ -1,6 +1,6 @@
 // Shows who's with whom. A teacher and their pupils wear tags of one color, beside their names.
 import ../rules/band { Band }
-import ../rules/plan { Lesson, Plan, name_of }
+import ../rules/plan { Pairing, Plan, name_of }
 import ../rules/playing { Musician }
 import ./spots { spot_of }
 
@@ -13,32 +13,31 @@ const lesson_colors: List<Literal> = [
 
 // A group keeps its color all evening, since that goes by the whole plan.
 fn color_of(teacher: Musician, plan: Plan) -> Literal {
-  teachers = Set.of(
-    plan.lessons.filter(lesson => not lesson.is_place()).map(lesson => lesson.teacher)
-  ).keys()
+  teachers = Set.of(plan.lessons().map(lesson => lesson.teacher)).keys()
   if teachers.find(teacher) is some(at) { lesson_colors[at] } else { sectional_color }
 }
 
-fn short_label_for(lesson: Lesson, band: Band) -> Text {
-  match lesson.teacher {
+fn short_label_for(pairing: Pairing, band: Band) -> Text {
+  match pairing.teacher {
     :arranger => "w/Pearl"
     :player(id) => "w/{band.name(id)}"
     :drillmaster => "sectional"
   }
 }
 
-// `lessons` are those of the plan that are to be shown.
-pub view Tags(band: Band, plan: Plan, lessons: List<Lesson>) {
-  for teacher in Set.of(lessons.map(lesson => lesson.teacher)).keys() key name_of(band, teacher) {
+// `pairings` are those of the plan that are to be shown.
+pub view Tags(band: Band, plan: Plan, pairings: List<Pairing>) {
+  for teacher in Set.of(pairings.map(pairing => pairing.teacher)).keys()
+      key name_of(band, teacher) {
     color = color_of(teacher, plan)
     label = if teacher == :drillmaster { "sectional" } else { "teaching" }
     <Tag wearer={teacher} color={color} label={label} short_label={label} is_teacher={true}/>
-    for lesson in lessons if lesson.teacher == teacher key lesson.pupil {
+    for pairing in pairings if pairing.teacher == teacher key pairing.pupil {
       <Tag
-        wearer={:player(lesson.pupil)}
+        wearer={:player(pairing.pupil)}
         color={color}
-        label={if lesson.is_place() { "in sectional" } else { "with {name_of(band, teacher)}" }}
-        short_label={short_label_for(lesson, band)}
+        label={if pairing.is_place() { "in sectional" } else { "with {name_of(band, teacher)}" }}
+        short_label={short_label_for(pairing, band)}
         is_teacher={false}
       />
     }
