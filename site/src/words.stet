@@ -2,6 +2,7 @@
 import ./rules/advice { Obstacle }
 import ./rules/band { Band }
 import ./rules/evening { Evening }
+import ./rules/game { Game }
 import ./rules/memory { Memory, Shift }
 import ./rules/people { Person }
 import ./rules/plan { Pairing, name_of, place_price }
@@ -34,7 +35,7 @@ pub fn subject(band: Band, musician: Musician) -> Text {
   if musician == :drillmaster { "The drillmaster" } else { name_of(band, musician) }
 }
 
-pub fn set_aside(lessons: Int, places: Int = 0) -> Text {
+fn set_aside(lessons: Int, places: Int = 0) -> Text {
   var parts = List<Text>()
   if lessons > 0 { parts.push(lessons.with_noun("lesson", "lessons")) }
   if places > 0 { parts.push(places.with_noun("place", "places")) }
@@ -42,9 +43,24 @@ pub fn set_aside(lessons: Int, places: Int = 0) -> Text {
 }
 
 // Each pupil is named once, however many lessons or places they lost.
-pub fn dropped(band: Band, pupils: [Int], noun: Str = "lesson") -> Text {
+fn dropped(band: Band, pupils: [Int], noun: Str = "lesson") -> Text {
   whose = band.ids().filter(id => pupils.has(id)).map(id => "{band.name(id)}'s")
   "{listed(whose)} {noun}{if pupils.size == 1 { "" } else { "s" }} didn't come back."
+}
+
+// How much the gig has set aside, or else, once it's off, whose lessons and places were lost.
+pub fn set_aside_notice(game: Game) -> Text? {
+  if not game.set_aside.is_empty() {
+    places = game.set_aside.count(pairing => pairing.is_place())
+    return set_aside(game.set_aside.size - places, places: places)
+  }
+
+  if game.is_gig_booked() { return none }
+  lost = game.dropped.value
+  var lines = List<Text>()
+  if not lost.lessons.is_empty() { lines.push(dropped(game.band, lost.lessons)) }
+  if not lost.places.is_empty() { lines.push(dropped(game.band, lost.places, noun: "place")) }
+  if lines.is_empty() { none } else { lines.join(" ") }
 }
 
 pub fn too_dear(cash: Int) -> Text {

@@ -4,7 +4,6 @@ import ../picking
 import ../playback
 import ../rules/advice { Obstacle, sectional_obstacle }
 import ../rules/evening { hoped_for, mended_by, slip_percent }
-import ../rules/game { Game }
 import ../rules/gigs { Gig, evenings_in_season }
 import ../rules/plan { Pairing, name_of }
 import ../rules/programme { whole_evening }
@@ -24,22 +23,6 @@ fn start_evening() {
 fn suggest_lessons() {
   picking.clear()
   session.suggest_lessons()
-}
-
-fn set_aside_notice(game: Game) -> Text? {
-  places = game.set_aside.count(lesson => lesson.is_place())
-  if not game.set_aside.is_empty() {
-    return words.set_aside(game.set_aside.size - places, places: places)
-  }
-
-  if game.is_gig_booked() { return none }
-  var lines = List<Text>()
-  if not game.dropped.is_empty() { lines.push(words.dropped(game.band, game.dropped)) }
-  if not game.dropped_places.is_empty() {
-    lines.push(words.dropped(game.band, game.dropped_places, noun: "place"))
-  }
-
-  if lines.is_empty() { none } else { lines.join(" ") }
 }
 
 pub view Tonight() {
@@ -83,7 +66,7 @@ pub view Tonight() {
     }
   </p>
   <p class="set-aside" role="status">
-    if set_aside_notice(session.game) is some(notice) { {notice} }
+    if words.set_aside_notice(session.game) is some(notice) { {notice} }
   </p>
   <ul class="places" aria-label="Tonight's sectional" tabindex="-1">
     for place in session.plan.places() key place.pupil { <PlannedPlace place={place}/> }

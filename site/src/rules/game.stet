@@ -1,4 +1,5 @@
 // The whole game, as it's saved. Every move that a person can make is a method here.
+import format { Flat }
 import json { Json }
 import ./band { Band, Pan, most_players }
 import ./compose { compose, phrases_for }
@@ -11,6 +12,7 @@ import ./panorama { Entry, Verdict }
 import ./people { Person }
 import ./plan { Pairing, Plan, costs_no_more, leaves_room, rebuilt }
 import ./playing { Pass, is_played_together, performance }
+import ./set_aside { Dropped, is_named_as_dropped }
 import ./shop { Deal }
 import ./tune { Phrase, Tune }
 
@@ -46,8 +48,7 @@ pub type Game {
   pub readonly diary: List<Evening> = [],
   pub readonly verdicts: List<Verdict> = [],
   pub readonly set_aside: List<Pairing> = [],
-  pub readonly dropped: List<Int> = [],
-  pub readonly dropped_places: List<Int> = [],
+  pub readonly dropped: Flat<Dropped> = Flat(Dropped {}),
   pub readonly loans: List<Loan> = [],
 }
   claim @cash >= 0
@@ -168,21 +169,12 @@ spec fn changes_only_the_plan(before: Game, after: Game) -> Bool {
     plan: after.plan,
     set_aside: after.set_aside,
     dropped: after.dropped,
-    dropped_places: after.dropped_places,
   })
 }
 
 // Whether this pairing is planned or set aside.
 spec fn is_kept(pairing: Pairing, game: Game) -> Bool {
   game.plan.pairings.has(pairing) or game.set_aside.has(pairing)
-}
-
-spec fn is_named_as_dropped(pairing: Pairing, game: Game) -> Bool {
-  if pairing.is_place() {
-    game.dropped_places.has(pairing.pupil)
-  } else {
-    game.dropped.has(pairing.pupil)
-  }
 }
 
 // No pairing appears from nowhere. One is lost only with a pan, or if the gig is off and it
@@ -193,7 +185,7 @@ spec fn keeps_the_pairings(before: Game, after: Game) -> Bool {
       is_kept(pairing, before)
     } else if is_kept(pairing, before) {
       (not pairing.fits(after.band) or (not after.is_gig_booked() and not after.allows(pairing)))
-        and (not before.set_aside.has(pairing) or is_named_as_dropped(pairing, after))
+        and (not before.set_aside.has(pairing) or is_named_as_dropped(pairing, after.dropped.value))
     }
   }
 }
@@ -264,17 +256,8 @@ fn Game.regroup(edit self, take band: Band, take loans: List<Loan>, goes_to_gig:
     pairing => not crew.is_empty() and pairing.fits(band) and not plan.pairings.has(pairing)
   )
   lost = @set_aside.filter(pairing => not plan.pairings.has(pairing) and not waiting.has(pairing))
-  if not crew.is_empty() and not @is_gig_booked() { (@dropped, @dropped_places) = ([], []) }
-  @dropped += lost.filter(pairing => not pairing.is_place()).map(pairing => pairing.pupil)
-  @dropped_places += lost.filter(pairing => pairing.is_place()).map(pairing => pairing.pupil)
-  prove every pairing in lost {
-    if pairing.is_place() {
-      @dropped_places.has(pairing.pupil)
-    } else {
-      @dropped.has(pairing.pupil)
-    }
-  }
-
+  if not crew.is_empty() and not @is_gig_booked() { @dropped = Flat(Dropped {}) }
+  @dropped.value.add(lost)
   @cash = budget - plan.cost()
   @set_aside = waiting
   @plan = plan
@@ -403,8 +386,7 @@ pub fn Game.hold_evening(edit self) {
     @plan.crew.is_empty()
       and @plan.pairings.is_empty()
       and @set_aside.is_empty()
-      and @dropped.is_empty()
-      and @dropped_places.is_empty()
+      and @dropped.value == Dropped {}
   }
 
   if not @has_evenings_left() { return }
@@ -412,8 +394,7 @@ pub fn Game.hold_evening(edit self) {
   @cash += @tonights_fee()
   @plan = Plan()
   @set_aside = []
-  @dropped = []
-  @dropped_places = []
+  @dropped = Flat(Dropped {})
   @band = exchanged(evening.band_after(), @loans)
   @loans = []
   @diary.push(evening)
@@ -663,8 +644,6 @@ pub fn Game.begin_next_year(edit self) {
     plan: Plan(),
     verdicts: @verdicts,
     set_aside: [],
-    dropped: [],
-    dropped_places: [],
     loans: [],
   }
 }

@@ -72,7 +72,10 @@ fn Model.remove(edit self, is_gone: fn(Pairing) -> Bool) {
 
 fn Model.expect_to_match(self, game: Game) {
   expect game.plan.pairings == @planned and game.set_aside == @aside and game.cash == @cash
-  for (named, is_place) in [(game.dropped, false), (game.dropped_places, true)] {
+  for (named, is_place) in [
+    (game.dropped.value.lessons, false),
+    (game.dropped.value.places, true),
+  ] {
     lost = @dropped.filter(pairing => (pairing.teacher == :drillmaster) == is_place)
     expect named.sorted() == lost.map(pairing => pairing.pupil).sorted()
   }
@@ -163,7 +166,7 @@ test "a sale that calls the gig off pays for the places that come back" {
   expect game.cash == 75 and game.is_gig_booked() and game.plan.pairings == []
   game.make_deal(:sell_pan(3))
   expect game.plan.pairings == [place(1, :intro), place(0, :intro)]
-  expect game.cash == 75 + 225 - 200 and game.dropped_places == [3] and game.dropped == []
+  expect game.cash == 75 + 225 - 200 and game.dropped.value == Dropped { places: [3] }
 }
 
 test "tonight's fee can't pay for a place" {
@@ -193,7 +196,8 @@ test "a new crew's lessons are set aside too, and the earlier of two that clash 
   expect game.plan.crew == [1, 3]
     and game.set_aside == [marvas, kerwins, from_arranger(3, phrase: :jam)]
   game.set_gig_booked(false)
-  expect game.plan.pairings == [marvas, kerwins] and game.dropped == [0, 3]
+  expect game.plan.pairings == [marvas, kerwins]
+    and game.dropped.value == Dropped { lessons: [0, 3] }
 }
 
 test "lessons come back when the gig is called off, and a tick that fails forgets no names" {
@@ -201,7 +205,7 @@ test "lessons come back when the gig is called off, and a tick that fails forget
   for id in [1, 2, 3] { game.make_deal(:sell_pan(id)) }
   expect not game.is_gig_booked() and game.plan.pairings == [boysies] and game.set_aside == []
   game.set_gig_booked(true)
-  expect game.plan.pairings == [boysies] and game.dropped == [3, 2]
+  expect game.plan.pairings == [boysies] and game.dropped.value == Dropped { lessons: [3, 2] }
 }
 
 test "a lesson that's lost with a pan stays lost, though there's a new pan before unticking" {
@@ -209,7 +213,7 @@ test "a lesson that's lost with a pan stays lost, though there's a new pan befor
   game.make_deal(:sell_pan(3))
   game.make_deal(:buy_pan(3, :guitar))
   game.set_gig_booked(false)
-  expect game.plan.pairings == [boysies, kerwins] and game.dropped == [3]
+  expect game.plan.pairings == [boysies, kerwins] and game.dropped.value == Dropped { lessons: [3] }
 }
 
 test "a lesson that's planned again and then canceled doesn't come back" {
@@ -222,7 +226,7 @@ test "a lesson that's planned again and then canceled doesn't come back" {
     and game.set_aside == [marvas, kerwins]
   game.cancel_pairing(3)
   game.set_gig_booked(false)
-  expect game.plan.pairings == [marvas, kerwins] and game.dropped == [0]
+  expect game.plan.pairings == [marvas, kerwins] and game.dropped.value == Dropped { lessons: [0] }
 }
 
 test "a season that was saved with its gig ticked, before lessons were set aside, opens as it was" {
@@ -239,4 +243,15 @@ test "a season that was saved with lessons set aside, before there were places, 
     + `{"teacher":{"player":1},"pupil":3,"phrase":"verse"},`
     + `{"teacher":{"player":1},"pupil":2,"phrase":"verse"}],"dropped":[]}`
   expect read_save("{saved}{ending}") == ticked()
+}
+
+test "whoever was dropped is saved under the names that earlier releases gave the two lists" {
+  var game = with_sectional()
+  game.cancel_pairing(1)
+  game.add_pairing(from_arranger(1, phrase: :jam))
+  game.set_gig_booked(true)
+  for id in [3, 1] { game.make_deal(:sell_pan(id)) }
+  expect json.encode(game)
+    .ends_with(`,"set_aside":[],"dropped":[1],"dropped_places":[3],"loans":[]}`)
+  expect read_save(json.encode(game)) == game
 }
