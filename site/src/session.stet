@@ -2,11 +2,12 @@
 import storage
 import ./rules/advice
 import ./rules/compose { compose }
-import ./rules/game { Game, read_save }
+import ./rules/game { Game }
 import ./rules/judges { judge }
 import ./rules/loans { Loan }
 import ./rules/mistakes { mistakes_in }
 import ./rules/plan { Pairing }
+import ./rules/save { read_save }
 import ./rules/shop { Deal }
 
 fn random_seed() -> u32 { u32(Random.below(1_000_000_000)) }

@@ -1,18 +1,7 @@
 import ./examples { from_arranger }
-import ./moves { Id, Move, make }
-import ./seasons { eighth_evening }
-import ./tune { Voice }
-
-// The arranger has taught Kerwin and then Asha, who caught more, and the first gig is tonight.
-fn on_first_gig_night() -> Game {
-  var game = Game(1)
-  for pupil in [2, 1] {
-    game.add_pairing(from_arranger(pupil))
-    game.hold_evening()
-  }
-
-  game
-}
+import ./moves { Move, make }
+import ./save { read_save }
+import ./seasons { on_first_gig_night, on_panorama_night }
 
 test "a gig takes the best teachers out of their lessons, and pays its fee" {
   var game = on_first_gig_night()
@@ -70,39 +59,6 @@ test "the season ends after twelve evenings" {
   expect game.diary.size == 12 and game.plan.pairings == []
 }
 
-test "a game reads back as it was saved" {
-  var game = on_first_gig_night()
-  game.set_gig_booked(true)
-  expect read_save(json.encode(game)) == game
-}
-
-test "a verdict's placing is saved under the name that earlier releases gave it" {
-  var game = on_panorama_night()
-  game.compete()
-  expect json.encode(game).contains(`,"place":6}`) and read_save(json.encode(game)) == game
-}
-
-const blank_plan = `{"crew":[],"lessons":[]}`
-
-test "a save is refused if it sends players to a gig that isn't there" {
-  save = json.encode(Game(1))
-  expect read_save(save.replace(blank_plan, `{"crew":[0,1],"lessons":[]}`)) is none
-}
-
-test "a save is refused if it's in year 0" {
-  save = `{"seed":1,"year":0,"band":{"players":[],"pans_made":0},"hopefuls":[],"plan":`
-    + "{blank_plan},\"diary\":{json.encode(on_panorama_night().diary)}\}"
-  expect read_save(save.replace(`"year":0`, `"year":1`)) is not none
-  expect read_save(save) is none
-}
-
-test "a save is refused if it had more players on stage than a band has, or fewer than none" {
-  var game = on_panorama_night()
-  game.compete()
-  players = each(`"players":-1`, `"players":13`)
-  expect read_save(json.encode(game).replace(`"players":2`, players)) is none
-}
-
 test "a pan is paid for once, and only if there's the money" {
   var game = Game(1)
   for _ in 0..2 { game.make_deal(:buy_pan(4, :guitar)) }
@@ -154,13 +110,6 @@ test "the best teacher can't be hidden from a gig by handing their pan over" {
   expect game.plan.crew.has(best)
 }
 
-fn on_panorama_night() -> Game {
-  var game = on_first_gig_night()
-  while game.has_evenings_left() { game.hold_evening() }
-
-  game
-}
-
 test "Panorama comes once, after the last evening, and then the band can't be changed" {
   var early = on_first_gig_night()
   early.compete()
@@ -210,66 +159,4 @@ test "whatever is tried, the diary shows a lesson for every phrase that anyone p
   }
 
   expect read_save(json.encode(game)) == game
-}
-
-data UncheckedPlan { crew: List<Int>, lessons: List<Pairing> }
-
-UncheckedPlan is Json
-
-// These four begin with a pan.
-type Founder = Int where 0 <= it < 4
-
-test "a saved plan is accepted just when a person could have made it" (
-  wanted: List<(Founder?, Founder)>,
-  phrase: Phrase,
-) {
-  var game = if each(false, true) { on_panorama_night() } else { on_first_gig_night() }
-  crews: List<List<Int>> = [[], [1, 2], [1], [0, 3]]
-  crew = each(crews)
-  lessons = wanted.map(((teacher, pupil)) => Pairing {
-    teacher: if teacher is some(id) { :player(id) } else { :arranger },
-    pupil,
-    phrase,
-  })
-
-  written = json.encode(UncheckedPlan { crew, lessons })
-  save = json.encode(game).replace(blank_plan + `,"diary"`, written + `,"diary"`)
-  game.set_gig_booked(not crew.is_empty())
-  for lesson in lessons { game.add_pairing(lesson) }
-  could_be_made = game.plan.crew == crew and game.plan.pairings == lessons
-  expect (read_save(save) is not none) == could_be_made
-}
-
-test "a saved sectional is accepted just when a person could have planned it" (
-  wanted: List<(Id, Bool)>,
-) {
-  var game = eighth_evening()
-  places =
-    wanted.map(((pupil, is_intro)) => plan.place(pupil, if is_intro { :intro } else { :verse }))
-  written = json.encode(UncheckedPlan { crew: [], lessons: places })
-  save = json.encode(game).replace(blank_plan + `,"diary"`, written + `,"diary"`)
-  for wanted_place in places { game.add_pairing(wanted_place) }
-  expect (read_save(save) is not none) == (game.plan.pairings == places)
-}
-
-// site/test/speaker.mjs listens for these strokes from the real speaker. Each is its voice, step,
-// pitch, cents, lateness and force.
-data Recital { tempo: Int, passes: List<List<(Voice, Int, Int, Int, Int, Int)>> }
-
-Recital is Json
-
-const first_release_save: [u8] = embed "../../test/speaker/save.json"
-const first_release_strokes: [u8] = embed "../../test/speaker/strokes.json"
-
-// A save holds a seed and not the tune, so if this fails, people's saved seasons will change too.
-test "a season that the first release saved still loads, with the same strokes and the same mark" {
-  var game = read_save(first_release_save.utf8_lossy()) else panic("it should load")
-  passes = game.on_stage().map(pass => pass.strokes.map(stroke => {
-    note = stroke.note
-    (note.voice, Int(note.step), note.pitch, stroke.cents, stroke.late_ms, stroke.force)
-  }))
-
-  expect Recital { tempo: game.tune().tempo, passes } == json.decode<Recital>(first_release_strokes)
-  game.compete()
-  expect game.verdict()?.card.total() == 431
 }

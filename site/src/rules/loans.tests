@@ -1,6 +1,5 @@
-import json
 import ./band { Pan }
-import ./game { Game, read_save }
+import ./game { Game }
 import ./moves { Move, make }
 import ./plan { Pairing, place }
 import ./seasons { after_evenings, eighth_evening }
@@ -65,30 +64,6 @@ test "a borrower's place goes with the pan, and stays if they're handed another"
   expect handed.band == eighth_evening().band
   game.take_back(0)
   expect game.plan.pairings == [] and game.cash == 600
-}
-
-test "a save is refused if its loans couldn't have been made" {
-  var game = Game(6)
-  game.lend(marva_to_keisha)
-  game.lend(Loan { owner: 2, borrower: 4 })
-  save = json.encode(game)
-  expect read_save(save) == game
-  wrong = each([(3, 4), (2, 5), (3, 2), (0, 5), (5, 3), (3, 3), (3, 6), (6, 5), (-1, 5), (3, -1)])
-  edited = save.replace(`"owner":2,"borrower":4`, "\"owner\":{wrong.0},\"borrower\":{wrong.1}")
-  expect read_save(edited) is none
-}
-
-test "a save is refused if it has a loan after the twelfth evening" {
-  var game = after_evenings(6, 12)
-  game.swap_pans(3, 5)
-  save = json.encode(game)
-  expect read_save(save) == game
-  expect read_save(save.replace(`"loans":[]`, `"loans":[{"owner":3,"borrower":5}]`)) is none
-}
-
-test "a season that was saved before pans were lent opens as it was" {
-  (saved, ending) = json.encode(eighth_evening()).cut_text(`,"loans"`)
-  expect ending == `:[]}` and read_save("{saved}\}") == eighth_evening()
 }
 
 // The moves that shift or wear a pan, and those that give it lessons and gigs to be played at.

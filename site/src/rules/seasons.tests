@@ -1,5 +1,6 @@
 // Games that have been played up to some evening, for the tests of the rules and of the page.
 import ./advice
+import ./examples { from_arranger }
 import ./game { Game }
 import ./plan { Pairing }
 import ./tune { Voice }
@@ -20,6 +21,13 @@ pub fn after_evenings(seed: u32, evenings: Int) -> Game {
 pub fn third_evening() -> Game {
   var game = after_evenings(7, 2)
   advice.fill_plan(edit game)
+  game
+}
+
+// That gig is ticked, and has set all three lessons aside.
+pub fn third_evening_ticked() -> Game {
+  var game = third_evening()
+  game.set_gig_booked(true)
   game
 }
 
@@ -77,6 +85,25 @@ pub fn full_yard(evenings: Int) -> Game {
 pub fn unplanned_full_yard() -> Game {
   var game = full_yard(8)
   for id in game.band.ids() { game.cancel_pairing(id) }
+
+  game
+}
+
+// The arranger has taught Kerwin and then Asha, who caught more, and the first gig is tonight.
+pub fn on_first_gig_night() -> Game {
+  var game = Game(1)
+  for pupil in [2, 1] {
+    game.add_pairing(from_arranger(pupil))
+    game.hold_evening()
+  }
+
+  game
+}
+
+// That band has only drilled since, and the twelfth evening is over.
+pub fn on_panorama_night() -> Game {
+  var game = on_first_gig_night()
+  while game.has_evenings_left() { game.hold_evening() }
 
   game
 }

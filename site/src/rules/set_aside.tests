@@ -1,12 +1,12 @@
-// What becomes of the lessons and places that a gig cancels.
 import json
 import ./advice
 import ./examples { from_arranger }
-import ./game { Game, read_save }
+import ./game { Game }
 import ./moves { Move, make }
-import ./seasons { eighth_evening }
+import ./save { read_save }
+import ./seasons { eighth_evening, third_evening_ticked }
 import ./shop { Deal }
-import ./plan { Pairing, place, rebuilt }
+import ./plan { place, rebuilt }
 
 // Suggested lessons are planned and held, until they're planned for a gig night.
 fn plan_until_gig(edit game: Game) {
@@ -183,14 +183,8 @@ const boysies = Pairing { teacher: :arranger, pupil: 0, phrase: :chorus }
 const marvas = Pairing { teacher: :player(1), pupil: 3, phrase: :verse }
 const kerwins = Pairing { teacher: :player(1), pupil: 2, phrase: :verse }
 
-fn ticked() -> Game {
-  var game = planned_for_gig(0)
-  game.set_gig_booked(true)
-  game
-}
-
 test "a new crew's lessons are set aside too, and the earlier of two that clash comes back" {
-  var game = ticked()
+  var game = third_evening_ticked()
   game.add_pairing(from_arranger(3, phrase: :jam))
   game.swap_pans(0, 4)
   expect game.plan.crew == [1, 3]
@@ -201,7 +195,7 @@ test "a new crew's lessons are set aside too, and the earlier of two that clash 
 }
 
 test "lessons come back when the gig is called off, and a tick that fails forgets no names" {
-  var game = ticked()
+  var game = third_evening_ticked()
   for id in [1, 2, 3] { game.make_deal(:sell_pan(id)) }
   expect not game.is_gig_booked() and game.plan.pairings == [boysies] and game.set_aside == []
   game.set_gig_booked(true)
@@ -209,7 +203,7 @@ test "lessons come back when the gig is called off, and a tick that fails forget
 }
 
 test "a lesson that's lost with a pan stays lost, though there's a new pan before unticking" {
-  var game = ticked()
+  var game = third_evening_ticked()
   game.make_deal(:sell_pan(3))
   game.make_deal(:buy_pan(3, :guitar))
   game.set_gig_booked(false)
@@ -218,7 +212,7 @@ test "a lesson that's lost with a pan stays lost, though there's a new pan befor
 
 test "a lesson that's planned again and then canceled doesn't come back" {
   // With Boysie's pan handed to Dexter, Marva goes instead. Once it's handed back, she's free.
-  var game = ticked()
+  var game = third_evening_ticked()
   game.add_pairing(from_arranger(3, phrase: :jam))
   for _ in 0..2 { game.swap_pans(0, 4) }
   game.add_pairing(from_arranger(3, phrase: :jam))
@@ -227,31 +221,4 @@ test "a lesson that's planned again and then canceled doesn't come back" {
   game.cancel_pairing(3)
   game.set_gig_booked(false)
   expect game.plan.pairings == [marvas, kerwins] and game.dropped.value == Dropped { lessons: [0] }
-}
-
-test "a season that was saved with its gig ticked, before lessons were set aside, opens as it was" {
-  var game = ticked()
-  game.add_pairing(from_arranger(2, phrase: :jam))
-  (saved, _) = json.encode(game).cut_text(`,"set_aside"`)
-  opened = read_save("{saved}\}") else panic("it should load")
-  expect opened.plan == game.plan and opened.band == game.band and opened.set_aside == []
-}
-
-test "a season that was saved with lessons set aside, before there were places, opens as it was" {
-  (saved, _) = json.encode(ticked()).cut_text(`,"set_aside"`)
-  ending = `,"set_aside":[{"teacher":"arranger","pupil":0,"phrase":"chorus"},`
-    + `{"teacher":{"player":1},"pupil":3,"phrase":"verse"},`
-    + `{"teacher":{"player":1},"pupil":2,"phrase":"verse"}],"dropped":[]}`
-  expect read_save("{saved}{ending}") == ticked()
-}
-
-test "whoever was dropped is saved under the names that earlier releases gave the two lists" {
-  var game = with_sectional()
-  game.cancel_pairing(1)
-  game.add_pairing(from_arranger(1, phrase: :jam))
-  game.set_gig_booked(true)
-  for id in [3, 1] { game.make_deal(:sell_pan(id)) }
-  expect json.encode(game)
-    .ends_with(`,"set_aside":[],"dropped":[1],"dropped_places":[3],"loans":[]}`)
-  expect read_save(json.encode(game)) == game
 }
