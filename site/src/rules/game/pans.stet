@@ -10,9 +10,7 @@ fn Game.share_out(edit self, owners: Band, loans: [Loan]) {
 
   proved require every loan in loans { @has_evenings_left() and owners.has_pan(loan.owner) }
   claim @owners() == owners and @loans == loans.filter(loan => not owners.has_pan(loan.borrower))
-  claim keeps_the_pairings(old self, self) and funds(self) == funds(old self)
-  claim keeps_the_booking(old self, self)
-  claim knows_the_same(old @band, @band) and is_same_night(old self, self)
+  claim keeps_the_season(old self, self) and funds(self) == funds(old self)
 
   // A borrower has the owner's pan, and whoever is in no loan has their own.
   claim every loan in @loans { @band.pan(loan.borrower) == owners.pan(loan.owner) }
@@ -44,8 +42,7 @@ spec fn is_delivered(deal: Deal, band: Band) -> Bool {
 }
 
 pub fn Game.make_deal(edit self, deal: Deal) {
-  claim knows_the_same(old @band, @band) and is_same_night(old self, self)
-  claim keeps_the_booking(old self, self) and keeps_the_pairings(old self, self)
+  claim keeps_the_season(old self, self)
   claim if (old self).is_judged() { identical(self, old self) }
   claim if (old self).price(deal) is some(price) and price <= old @cash {
     funds(self) == funds(old self) - price and is_delivered(deal, @owners())
@@ -71,9 +68,7 @@ pub fn Game.can_swap(self, one: Int, other: Int) -> Bool {
 }
 
 pub fn Game.swap_pans(edit self, one: Int, other: Int) {
-  claim knows_the_same(old @band, @band) and is_same_night(old self, self)
-  claim funds(self) == funds(old self)
-  claim keeps_the_booking(old self, self) and keeps_the_pairings(old self, self)
+  claim keeps_the_season(old self, self) and funds(self) == funds(old self)
   claim if (old self).is_judged() { identical(self, old self) }
   claim keeps_the_loans(old self, self)
 
@@ -98,9 +93,7 @@ pub fn Game.can_lend(self, loan: Loan) -> Bool {
 }
 
 pub fn Game.lend(edit self, loan: Loan) {
-  claim costs_nothing(old self, self)
-  claim knows_the_same(old @band, @band) and is_same_night(old self, self)
-  claim keeps_the_booking(old self, self) and keeps_the_pairings(old self, self)
+  claim keeps_the_season(old self, self) and costs_nothing(old self, self)
 
   // A pan can be lent by its owner, once, to someone who has none of their own or anyone else's.
   spec owners = (old self).owners()
@@ -118,9 +111,7 @@ pub fn Game.lend(edit self, loan: Loan) {
 }
 
 pub fn Game.take_back(edit self, owner: Int) {
-  claim costs_nothing(old self, self)
-  claim knows_the_same(old @band, @band) and is_same_night(old self, self)
-  claim keeps_the_booking(old self, self) and keeps_the_pairings(old self, self)
+  claim keeps_the_season(old self, self) and costs_nothing(old self, self)
   claim every loan: Loan {
     @loans.has(loan) == ((old @loans).has(loan) and loan.owner != owner)
   }

@@ -32,6 +32,14 @@ pub fn Game.add_pairing(edit self, pairing: Pairing) {
   @set_aside = @set_aside.filter(waiting => not @plan.pairings.has(waiting))
 }
 
+// A new plan from whichever of these can be had, and what it leaves in the tin. Every place in the
+// old plan is refunded first, so one that goes returns its price, and one that stays costs no more.
+fn Game.replanned(self, band: Band, crew: [Int], wanted: [Pairing]) -> (Plan, Int) {
+  refunded = @cash + @plan.cost()
+  plan = rebuilt(band, crew, wanted, budget: refunded)
+  (plan, refunded - plan.cost())
+}
+
 pub fn Game.cancel_pairing(edit self, pupil: Int) {
   claim changes_only_the_plan(old self, self) and @plan.crew == old @plan.crew
   claim @set_aside == old @set_aside
@@ -39,21 +47,36 @@ pub fn Game.cancel_pairing(edit self, pupil: Int) {
     if pairing.pupil == pupil { not is_kept(pairing, self) }
   }
 
-  budget = @cash + @plan.cost()
-  @plan = rebuilt(
-    @band,
-    @plan.crew,
-    @plan.pairings.filter(pairing => pairing.pupil != pupil),
-    budget: budget,
-  )
-  @cash = budget - @plan.cost()
+  others = @plan.pairings.filter(pairing => pairing.pupil != pupil)
+  (@plan, @cash) = @replanned(@band, @plan.crew, others)
 }
 
-pub fn Game.set_gig_booked(edit self, is_booked: Bool) {
-  claim changes_only_the_plan(old self, self) and keeps_the_pairings(old self, self)
-  claim @plan.crew == if is_booked and @tonights_gig() is some(gig) { gig.crew(@band) } else { [] }
+// Whom tonight's gig would take from this band, which is nobody if there's no gig or too few.
+fn Game.crew_from(self, band: Band) -> List<Int> {
+  if @tonights_gig() is some(gig) { gig.crew(band) } else { [] }
+}
 
-  @regroup(copy @band, copy @loans, is_booked)
+// Once the gig is off, what it set aside asks to come back, after whatever was planned meanwhile.
+fn Game.wanted_with(self, crew: [Int]) -> List<Pairing> {
+  if crew.is_empty() { @plan.pairings + @set_aside } else { @plan.pairings }
+}
+
+// What this new plan leaves out only because of its gig, earliest first.
+fn Game.set_aside_by(self, plan: Plan, band: Band) -> List<Pairing> {
+  (@set_aside + @plan.pairings).filter(
+    pairing => not plan.crew.is_empty() and pairing.fits(band) and not plan.pairings.has(pairing)
+  )
+}
+
+// Adds the pupils of whatever was set aside, and is now neither planned nor waiting. The earlier
+// names are forgotten when the gig is ticked again.
+fn Game.dropped_by(self, plan: Plan, waiting: [Pairing]) -> Dropped {
+  is_newly_booked = not plan.crew.is_empty() and not @is_gig_booked()
+  var dropped = if is_newly_booked { Dropped {} } else { @dropped.value }
+  dropped.add(
+    @set_aside.filter(pairing => not plan.pairings.has(pairing) and not waiting.has(pairing))
+  )
+  dropped
 }
 
 // A change to the band can change who the gig wants, and which pairings are still possible.
@@ -69,21 +92,16 @@ fn Game.regroup(edit self, take band: Band, take loans: List<Loan>, goes_to_gig:
 
   claim keeps_the_pairings(old self, self) and funds(self) == funds(old self)
 
-  crew: List<Int> = if goes_to_gig and @tonights_gig() is some(gig) { gig.crew(band) } else { [] }
+  crew: List<Int> = if goes_to_gig { @crew_from(band) } else { [] }
+  (plan, cash) = @replanned(band, crew, @wanted_with(crew))
+  waiting = @set_aside_by(plan, band)
+  @dropped = Flat(@dropped_by(plan, waiting))
+  (@band, @loans, @plan, @cash, @set_aside) = (band, loans, plan, cash, waiting)
+}
 
-  // Pairings come back after those that were planned meanwhile, and under the same rules.
-  returning: List<Pairing> = if crew.is_empty() { @set_aside } else { [] }
-  budget = @cash + @plan.cost()
-  plan = rebuilt(band, crew, @plan.pairings + returning, budget: budget)
-  waiting = (@set_aside + @plan.pairings).filter(
-    pairing => not crew.is_empty() and pairing.fits(band) and not plan.pairings.has(pairing)
-  )
-  lost = @set_aside.filter(pairing => not plan.pairings.has(pairing) and not waiting.has(pairing))
-  if not crew.is_empty() and not @is_gig_booked() { @dropped = Flat(Dropped {}) }
-  @dropped.value.add(lost)
-  @cash = budget - plan.cost()
-  @set_aside = waiting
-  @plan = plan
-  @band = band
-  @loans = loans
+pub fn Game.set_gig_booked(edit self, is_booked: Bool) {
+  claim changes_only_the_plan(old self, self) and keeps_the_pairings(old self, self)
+  claim @plan.crew == if is_booked and @tonights_gig() is some(gig) { gig.crew(@band) } else { [] }
+
+  @regroup(copy @band, copy @loans, is_booked)
 }

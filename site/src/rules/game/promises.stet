@@ -52,6 +52,15 @@ spec fn keeps_the_pairings(before: Game, after: Game) -> Bool {
   }
 }
 
+// What every deal, swap and loan leaves alone: what's been learned and played, and as much of
+// tonight's gig and plan as the pans allow.
+spec fn keeps_the_season(before: Game, after: Game) -> Bool {
+  knows_the_same(before.band, after.band)
+    and is_same_night(before, after)
+    and keeps_the_booking(before, after)
+    and keeps_the_pairings(before, after)
+}
+
 spec fn changes_only_the_plan(before: Game, after: Game) -> Bool {
   funds(after) == funds(before) and identical(after, Game {
     ..before,
