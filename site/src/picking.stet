@@ -1,6 +1,6 @@
 // A lesson or a place is planned in two presses: one on what a teacher knows, and one on a pupil.
 import ./playback
-import ./rules/plan { Pairing }
+import ./rules/plan { Pairing, place, place_price }
 import ./rules/playing { Musician, musicians }
 import ./rules/programme
 import ./rules/tune { Phrase }
@@ -9,81 +9,100 @@ import ./words
 
 pub data Pick { teacher: Musician, phrase: Phrase }
 
-var last_pressed: Pick? = none
+// `turned_away` is the player who was last pressed for a place, if they couldn't have one.
+type Press = for_lesson(Pick) | for_sectional(phrase: Phrase, turned_away: Int?)
 
-// The player who was last pressed for a place, if they couldn't have one.
-var turned_away: Int? = none
+// What the board is waiting for. The drillmaster waits even if he can take nobody, so that a press
+// on a player can say why.
+pub type Stage =
+  | idle
+  | refused(reason: Text)
+  | choosing_pupil(Pick)
+  | filling_sectional(phrase: Phrase, refusal: Text?)
 
-// Another tab may have started a new band since the press.
-live pressed: Pick? = if @last_pressed is some(it)
-    and (it.teacher == :drillmaster or musicians(session.band).has(it.teacher))
-    and session.tune.phrases.has(it.phrase) {
-  it
-} else {
-  none
+var last_press: Press? = none
+
+// The game may have changed since the press, even to a new band in another tab, so the stage is
+// always worked out from both.
+pub live stage: Stage = match @last_press {
+  none => :idle
+  some(:for_lesson(it)) => lesson_stage(it)
+  some(:for_sectional(phrase, turned_away)) => sectional_stage(phrase, turned_away)
 }
 
-// Why the cell that was last pressed can't be taught from, or can't have a place.
-pub live refusal: Text? = if @turned_away is some(id) and session.band.has_player(id) {
-  refusal_for(id, try @picked)
-} else {
-  refusal_of(try @pressed)
-}
-
-// The teacher who's waiting to be given a pupil. The drillmaster waits even if he can take nobody,
-// so that a press on a player can say why.
-pub live picked: Pick? = if @pressed is some(it)
-    and (refusal_of(it) is none
-      or (it.teacher == :drillmaster and session.game.has_evenings_left())) {
-  it
-} else {
-  none
-}
-
-fn refusal_of(pick: Pick) -> Text? {
-  objection = session.plan.teacher_objection(session.band, pick.teacher, pick.phrase)
-  if objection is some(it) {
-    return "{words.subject(session.band, pick.teacher)} {it.reason}."
-  }
-
-  if not session.game.has_evenings_left() {
-    if pick.teacher == :drillmaster { return "The sectionals are over for this year." }
-    return "The lessons are over, but any phrase can still be heard."
-  }
-
-  match free_pupils_pairing(pick) {
-    some(pairing) => if session.game.can_pay_for(pairing) {
-      none
-    } else {
-      words.too_dear(session.game.cash)
-    }
-    none if pick.teacher == :drillmaster =>
-      "Nobody who's free to play has a wrong beat in the {pick.phrase.name}."
-    none => "Nobody with a pan is free for a lesson."
-  }
-}
-
-fn refusal_for(pupil: Int, pick: Pick) -> Text? {
-  name = session.band.name(pupil)
-  objection = session.plan.objection_to(session.band, pick.pairing(pupil))
-  if objection is some(it) {
-    "{name} {it.reason}."
-  } else {
-    "No place for {name}. {try refusal_of(pick)}"
-  }
-}
-
-// A pairing for the first player who'd be free to take it.
-fn free_pupils_pairing(pick: Pick) -> Pairing? {
-  pairings = session.band.ids().map(pupil => pick.pairing(pupil))
-  pairings.first_where(
-    pairing => pick.teacher != :player(pairing.pupil)
-      and session.plan.objection_to(session.band, pairing) is none
-  )
+// The teacher who's waiting to be given a pupil.
+pub live picked: Pick? = match @stage {
+  :choosing_pupil(it) => it
+  :filling_sectional(phrase, _) => drillmaster_on(phrase)
+  :idle | :refused(_) => none
 }
 
 fn Pick.pairing(self, pupil: Int) -> Pairing {
   Pairing { teacher: @teacher, pupil, phrase: @phrase }
+}
+
+fn drillmaster_on(phrase: Phrase) -> Pick { Pick { teacher: :drillmaster, phrase } }
+
+fn has_free_pupil(pick: Pick) -> Bool {
+  session.band.ids().any(
+    pupil => pick.teacher != :player(pupil)
+      and session.plan.objection_to(session.band, pick.pairing(pupil)) is none
+  )
+}
+
+fn teachers_objection(pick: Pick) -> Text? {
+  objection = try session.plan.teacher_objection(session.band, pick.teacher, pick.phrase)
+  "{words.subject(session.band, pick.teacher)} {objection.reason}."
+}
+
+fn lesson_stage(pick: Pick) -> Stage {
+  if not musicians(session.band).has(pick.teacher) or not session.tune.phrases.has(pick.phrase) {
+    return :idle
+  }
+
+  // The teacher's own reason comes first. It may be why their phrase was silent, and the next line
+  // would promise that it can be heard.
+  if teachers_objection(pick) is some(reason) { return :refused(reason) }
+  if not session.game.has_evenings_left() {
+    return :refused("The lessons are over, but any phrase can still be heard.")
+  }
+
+  // Pupils come last, since finding one is no help while either of the above holds.
+  if not has_free_pupil(pick) { return :refused("Nobody with a pan is free for a lesson.") }
+  :choosing_pupil(pick)
+}
+
+// Why the drillmaster can give nobody a place on this phrase. Money comes last, so that nobody
+// raises it for a place that they still couldn't have.
+fn why_no_places(phrase: Phrase) -> Text? {
+  if teachers_objection(drillmaster_on(phrase)) is some(reason) { return reason }
+  if not has_free_pupil(drillmaster_on(phrase)) {
+    return "Nobody who's free to play has a wrong beat in the {phrase.name}."
+  }
+
+  if session.game.cash < place_price { words.too_dear(session.game.cash) } else { none }
+}
+
+// The press was on this player, so their own reason comes before his.
+fn why_turned_away(pupil: Int, phrase: Phrase) -> Text? {
+  name = session.band.name(pupil)
+  if session.plan.objection_to(session.band, place(pupil, phrase)) is some(objection) {
+    return "{name} {objection.reason}."
+  }
+
+  "No place for {name}. {try why_no_places(phrase)}"
+}
+
+fn sectional_stage(phrase: Phrase, turned_away: Int?) -> Stage {
+  if not session.tune.phrases.has(phrase) { return :idle }
+  is_open = session.game.has_evenings_left()
+  if turned_away is some(id) and session.band.has_player(id) {
+    // If another tab has ended the season since, there's no place left to explain.
+    return if is_open { :filling_sectional(phrase, why_turned_away(id, phrase)) } else { :idle }
+  }
+
+  if not is_open { return :refused("The sectionals are over for this year.") }
+  :filling_sectional(phrase, why_no_places(phrase))
 }
 
 // The lesson or place that a press on this player's cell would add.
@@ -92,27 +111,28 @@ pub fn offer(pupil: Int, phrase: Phrase) -> Pairing? {
   if pairing.phrase == phrase and session.game.allows(pairing) { pairing } else { none }
 }
 
+// A press on a cell that has nothing planned or on offer.
 pub fn pick(cell: Pick) {
   if @picked == cell { return clear() }
-  if @picked == Pick { ..cell, teacher: :drillmaster } and cell.teacher is :player(id) {
-    @turned_away = id
-    return
+  match cell.teacher {
+    // He isn't in the yard until he's hired, so he has no solo.
+    :drillmaster => @last_press = :for_sectional(cell.phrase, none)
+    :player(id) if @picked == drillmaster_on(cell.phrase) =>
+      @last_press = :for_sectional(cell.phrase, id)
+    else => {
+      @last_press = :for_lesson(cell)
+      playback.sample(programme.solo(session.band, session.tune, cell.teacher, [cell.phrase]))
+    }
   }
-
-  (@last_pressed, @turned_away) = (cell, none)
-
-  // He isn't in the yard until he's hired, so he has no solo.
-  if cell.teacher == :drillmaster { return }
-  playback.sample(programme.solo(session.band, session.tune, cell.teacher, [cell.phrase]))
 }
 
 // The teacher stays picked while they could take another pupil, and the drillmaster while anyone
 // else could use a place.
 pub fn accept(pairing: Pairing) {
   session.add_pairing(pairing)
-  @turned_away = none
-  if @picked is some(it) and free_pupils_pairing(it) is not none { return }
+  if edit @last_press is some(:for_sectional(_, turned_away)) { turned_away = none }
+  if @picked is some(it) and has_free_pupil(it) { return }
   clear()
 }
 
-pub fn clear() { (@last_pressed, @turned_away) = (none, none) }
+pub fn clear() { @last_press = none }

@@ -5,7 +5,7 @@ import ../picking { Pick }
 import ../rules/band { Band }
 import ../rules/evening { hoped_for, shown_by }
 import ../rules/memory { Memory }
-import ../rules/people { arranger_name, drillmaster_name }
+import ../rules/people { arranger_name }
 import ../rules/plan { Pairing, name_of, place_price, seats }
 import ../rules/playing { Musician }
 import ../rules/tune { Phrase }
@@ -14,19 +14,13 @@ import ../words
 import ./beads { Beads }
 import ./nameplate { Nameplate }
 
-// The arranger's and the drillmaster's rows have no id.
-data Row { name: Text, id: Int? }
+data Row { name: Text, musician: Musician }
 
 Row is fields.Fields
 
-fn Row.musician(self) -> Musician {
-  if @id is some(id) { return :player(id) }
-  if @name == drillmaster_name { :drillmaster } else { :arranger }
-}
-
 fn rows_of(band: Band) -> List<Row> {
-  [Row { name: arranger_name, id: none }, Row { name: drillmaster_name, id: none }]
-    + band.ids().map(id => Row { name: band.name(id), id })
+  everyone = [Musician.arranger, :drillmaster] + band.ids().map(id => Musician.player(id))
+  everyone.map(musician => Row { name: name_of(band, musician), musician })
 }
 
 live columns = [data_table.column("name", "Player", sortable: false)] + session.tune.phrases.map(
@@ -46,9 +40,9 @@ pub view Board() {
   >
     view cell(row, field) {
       if Phrase.from_name(field) is some(phrase) {
-        <Cell musician={row.musician()} phrase={phrase}/>
+        <Cell musician={row.musician} phrase={phrase}/>
       } else {
-        <Nameplate musician={row.musician()}/>
+        <Nameplate musician={row.musician}/>
       }
     }
   </data_table.Table>
@@ -57,18 +51,21 @@ pub view Board() {
 view Prompt() {
   <div class="prompt">
     <p role="status">
-      if picking.refusal is some(refusal) {
-        {refusal}
-      } else if picking.picked is some(pick) and pick.teacher == :drillmaster {
-        "Who mends the {pick.phrase.name}, for {words.dollars(place_price)} each? Press a green cell."
-      } else if picking.picked is some(pick) {
-        "Who learns the {pick.phrase.name} from {name_of(session.band, pick.teacher)}? Press a green cell."
-      } else if not session.game.has_evenings_left() {
-        "Press any phrase to hear how that player has it."
-      } else if session.band.players.any(player => player.can_perform()) {
-        "Press a phrase that someone knows, to hear it and to have them teach it."
-      } else {
-        "Only {arranger_name} knows the tune. Press a phrase in her row, and then choose her pupil."
+      match picking.stage {
+        :refused(reason) | :filling_sectional(_, some(reason)) => "{reason}"
+        :filling_sectional(
+          phrase, none,
+        ) => "Who mends the {phrase.name}, for {words.dollars(place_price)} each? Press a green cell."
+        :choosing_pupil(
+          pick
+        ) => "Who learns the {pick.phrase.name} from {name_of(session.band, pick.teacher)}? Press a green cell."
+        :idle => if not session.game.has_evenings_left() {
+          "Press any phrase to hear how that player has it."
+        } else if session.band.players.any(player => player.can_perform()) {
+          "Press a phrase that someone knows, to hear it and to have them teach it."
+        } else {
+          "Only {arranger_name} knows the tune. Press a phrase in her row, and then choose her pupil."
+        }
       }
     </p>
     if picking.picked is not none {

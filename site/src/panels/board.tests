@@ -1,3 +1,4 @@
+import json
 import test_tabs { css, role }
 import ../helpers { SilentSpeaker, beads, cash, heard, lessons, open_game, places, prompt }
 import ../rules/game { Game }
@@ -148,6 +149,34 @@ test "the drillmaster makes no sound when he's pressed, and says if he has nothi
   over.click("Drillmaster, jam")
   expect prompt(over) == "The sectionals are over for this year."
     and over.count(css(".offered")) == 0
+}
+
+test "the drillmaster says that nobody could use a place, before he says that the tin can't pay" {
+  var game = eighth_evening()
+  for id in [0, 1] { game.make_deal(:chrome_pan(id)) }
+  game.set_gig_booked(true)
+  tab = open_game(game)
+  tab.click("Drillmaster, intro")
+  expect prompt(tab) == "A place costs $100, and the tin has $0."
+  tab.click("Asha, intro")
+  expect prompt(tab) == "Asha is at the gig."
+  for cell in ["Miss Pearl, jam", "Kerwin, jam", "Drillmaster, intro"] { tab.click(cell) }
+  expect prompt(tab) == "Nobody who's free to play has a wrong beat in the intro."
+}
+
+test "the drillmaster is no longer picked once another tab has ended the season" {
+  tab = open_game(eighth_evening())
+  is_turned_away = each(false, true)
+  tab.click("Drillmaster, intro")
+  if is_turned_away { tab.click("Dexter, intro") }
+  tab.store(:unsent, "panyard", json.encode(after_evenings(6, 12)))
+  expect not tab.is_visible("Done")
+  expect prompt(tab)
+    == if is_turned_away {
+      "Press any phrase to hear how that player has it."
+    } else {
+      "The sectionals are over for this year."
+    }
 }
 
 test "after the twelfth evening, a press that plays nothing says why" {
