@@ -133,7 +133,9 @@ pub fn Plan.pairing_for(self, pupil: Int) -> Pairing? {
 
 pub fn Plan.pairings_with(self, teacher: Musician) -> List<Pairing> {
   // The claims on an evening's recording rely on this to leave nobody out.
-  claim result == @pairings.filter(pairing => pairing.teacher == teacher)
+  claim every pairing: Pairing {
+    result.has(pairing) == (@pairings.has(pairing) and pairing.teacher == teacher)
+  }
 
   @pairings.filter(pairing => pairing.teacher == teacher)
 }
